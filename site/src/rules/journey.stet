@@ -1,0 +1,73 @@
+// One traveler's progress along its way. It can only pass the stop line on a booking, and it can
+// only get one of those from the desk.
+import ./desk { Desk, must_give_way }
+import ./ledger { Hold, TravelerId, keeps_bookings }
+import ./motion { Motion, Speed, can_stop_by, is_possible, stop_line }
+import ./plan { Patch, Plan, is_over }
+
+// `step` is how far through the plan the traveler has got.
+pub type Booking {
+  pub readonly plan: Plan,
+  pub readonly holds: List<Hold>,
+  pub readonly step: Size,
+}
+
+pub type Journey {
+  pub readonly traveler: TravelerId,
+  pub readonly motion: Motion,
+  pub readonly booking: Booking? = none,
+}
+  // A traveler without a booking can always stop before the junction.
+  claim if @booking is none { can_stop_by(@motion, stop_line) }
+  // One with a booking is exactly where its plan says, for as long as the plan lasts.
+  claim if @booking is some(booking) and booking.step < booking.plan.motions.size {
+    @motion == booking.plan.motions[booking.step]
+  }
+
+// Returns none if the traveler would already be too near the line to stop.
+pub fn Journey.start(traveler: TravelerId, motion: Motion) -> Journey? {
+  claim (result is none) == not can_stop_by(motion, stop_line)
+
+  if motion.stop_point() > stop_line { return none }
+  Journey { traveler, motion }
+}
+
+// Asks the desk for every square that the plan would take the traveler over.
+pub fn Journey.ask(edit self, edit desk: Desk, take plan: Plan, patches: [Patch]) -> Bool {
+  require @booking is none and plan.start == desk.now and plan.motions[0] == @motion
+  claim result == (@booking is not none)
+  claim @motion == old @motion
+  claim if result { not must_give_way(old desk, @traveler) }
+  claim keeps_bookings(old desk.ledger, desk.ledger, desk.now)
+  claim if @booking is some(booking) {
+    every patch in patches {
+      every step in 0..booking.plan.motions.size - 1 {
+        if is_over(booking.plan, step, patch) {
+          desk.ledger.is_booked(patch.square, desk.now + step, @traveler)
+        }
+      }
+    }
+  }
+
+  holds = patches.map(patch => plan.hold_on(patch))
+  if not desk.request(@traveler, holds) { return false }
+  @booking = Booking { plan, holds, step: 0 }
+  true
+}
+
+// Moves on by a tick. `wish` only matters to a traveler who has no plan to follow.
+pub fn Journey.advance(edit self, wish: Speed) {
+  claim is_possible(old @motion, @motion)
+  claim (@booking is none) == (old @booking is none)
+  claim if @booking is none { @motion.at <= stop_line }
+  claim if @booking is some(booking) and old @booking is some(before) {
+    booking.step == before.step + 1 and identical(booking.plan, before.plan)
+  }
+
+  if edit @booking is some(booking) {
+    booking.step += 1
+    @motion = booking.plan.motions.get(booking.step) else @motion.toward(wish)
+  } else {
+    @motion = @motion.short_of(stop_line, wish)
+  }
+}
