@@ -1,0 +1,88 @@
+// The roads that meet at the junction, as the viewer has arranged them.
+
+pub const fewest_roads = 3
+
+// Roads that were any closer than this would take a junction too large for the window.
+pub const narrowest_angle = 40
+
+// Each road is named for the color of the light that its traffic leaves.
+pub table RoadName | title: Str     | css: Literal | hex: u32 {
+  amber            | "Amber Avenue" | "#ffa62e"    | 0xffa62e
+  teal             | "Teal Street"  | "#1fe0c4"    | 0x1fe0c4
+  rose             | "Rose Road"    | "#ff4f93"    | 0xff4f93
+  azure            | "Azure Way"    | "#3d9bff"    | 0x3d9bff
+  lime             | "Lime Lane"    | "#a6e83a"    | 0xa6e83a
+  violet           | "Violet Drive" | "#a875ff"    | 0xa875ff
+  coral            | "Coral Row"    | "#ff6242"    | 0xff6242
+}
+
+// The direction from the junction, in degrees clockwise from the top of the picture.
+pub type Bearing = Int where 0 <= it < 360
+
+// The number of lanes in each direction.
+pub type Lanes = Int where 1 <= it <= 3
+
+// How many of each come down a road in a minute.
+pub data Demand { cars: Size = 22, buses: Size = 1, walkers: Size = 2 }
+
+pub data Road { key name: RoadName, bearing: Bearing, lanes: Lanes = 2, demand: Demand = Demand {} }
+
+pub fn angle_between(a: Bearing, b: Bearing) -> Int { min((a - b).abs(), 360 - (a - b).abs()) }
+
+pub type Layout { pub readonly roads: List<Road> }
+  claim @roads.size >= fewest_roads
+  claim every j in 0..@roads.size {
+    every i in 0..j { can_meet(@roads[i], @roads[j]) }
+  }
+
+fn can_meet(a: Road, b: Road) -> Bool {
+  a.name != b.name and angle_between(a.bearing, b.bearing) >= narrowest_angle
+}
+
+// Returns none if there are too few roads, or two of them have one name or are too close.
+pub fn Layout.of(roads: [Road]) -> Layout? {
+  if roads.size < fewest_roads { return none }
+  for j in 0..roads.size {
+    if not roads[..j].all(other => can_meet(other, roads[j])) { return none }
+  }
+
+  Layout { roads }
+}
+
+pub fn Layout.road(self, name: RoadName) -> Road? { @roads.first_where(road => road.name == name) }
+
+// Adds a road or replaces the one of that name. If its bearing is too close to another road's, it
+// takes the nearest that isn't. Returns false if there's none.
+pub fn Layout.put(edit self, road: Road) -> ignorable Bool {
+  place = @roads.find_where(other => other.name == road.name) else @roads.size
+  for turn in 0..=180 {
+    for bearing in [road.bearing + turn, road.bearing - turn] {
+      turned = Road { ..road, bearing: bearing.floor_mod(360) }
+      self =
+        Layout.of(@roads[..place] + [turned] + @roads[min(place + 1, @roads.size)..]) else continue
+      return true
+    }
+  }
+
+  false
+}
+
+// Lays a new road as near to this bearing as it fits. Returns none if the junction is full.
+pub fn Layout.add(edit self, bearing: Bearing) -> RoadName? {
+  name = try RoadName.all.first_where(unused => @road(unused) is none)
+  if @put(Road { name, bearing }) { name } else { none }
+}
+
+// Does nothing if it would leave too few roads.
+pub fn Layout.remove(edit self, name: RoadName) {
+  self = Layout.of(@roads.filter(road => road.name != name)) else return
+}
+
+// The bearing that's farthest from every road.
+pub fn Layout.roomiest_bearing(self) -> Bearing {
+  room = List.filled_by(360, bearing => {
+    @roads.map(road => angle_between(road.bearing, bearing)).min() else 0
+  })
+
+  room.find(room.max() else 0) else 0
+}
