@@ -1,0 +1,100 @@
+// The course that one traveler takes through the junction, and the squares that it sweeps.
+// A place on a course is in centimeters from its stop line, as it is in the rules.
+import shading { Vec2, sqrt, vec2 }
+import ../rules/ledger { Square }
+import ../rules/motion { Speed, stop_line, ticks_per_second, top_speed }
+import ../rules/plan { Patch }
+import ./junction { Junction, Way, line_setback }
+import ./path { Path, round_handle }
+import ./squares { Body }
+
+// Sizes are in centimeters, and a walker's include some elbow room. A traveler appears `approach`
+// before its line, begins asking at `asks_from`, and disappears `departure` after the junction.
+pub table Kind | length: Int | width: Int | cruise: Speed | approach: Int | asks_from: Int
+    | departure: Int {
+  car    | 440  | 180 | top_speed | 12_000 | 4200 | 12_000
+  bus    | 1100 | 240 | top_speed | 12_000 | 4200 | 12_000
+  walker | 100  | 100 | 18        | 1600   | 200  | 1600
+}
+
+// `swing` stretches the curve. It's a little different for everyone, which spreads their paths out.
+pub data Trip { kind: Kind, from: Way, to: Way, swing: F32 = 1 }
+
+pub const widest_swing: F32 = 1.3
+
+// In meters a second, squared.
+const cornering_grip: F32 = 6
+
+// In centimeters a tick, squared.
+const braking_for_a_turn = 4
+
+// Any vehicle is back at its top speed this far after the junction. So it needs no squares beyond
+// there, where nobody can gain on anyone else.
+const run_out = 2600
+
+// The body is placed this often along the course. The margin, in meters, covers the gaps.
+const sweep_step = 40
+const sweep_margin = vec2(0.3, 0.2)
+
+// The curve ends at `curve_end`, and the booking at `booked_end`.
+pub type Course {
+  pub readonly trip: Trip,
+  pub readonly curve_end: Int,
+  pub readonly booked_end: Int,
+  path: Path,
+  turn_speed: Speed,
+}
+
+pub fn meters(centimeters: Int) -> F32 { F32(centimeters) / 100 }
+
+fn centimeters(length: F32) -> Int { (length * 100).round().to_int_clamped() }
+
+pub fn Course.new(junction: Junction, trip: Trip) -> Course {
+  (from, to) = (junction.entrance(trip.from), junction.exit(trip.to))
+  is_on_foot = trip.kind == :walker
+
+  // People cut straight across, where vehicles take a smooth curve.
+  path = Path.between(from, to, (if is_on_foot { 3 } else { round_handle(from, to) }) * trip.swing)
+  curve_end = centimeters(line_setback + path.length())
+  grip_speed = centimeters(sqrt(cornering_grip * path.tightest_radius())) / ticks_per_second
+  Course {
+    trip,
+    curve_end,
+    booked_end: curve_end + (if is_on_foot { 300 } else { run_out }),
+    path,
+    turn_speed: grip_speed.clamp(Kind.walker.cruise, trip.kind.cruise),
+  }
+}
+
+// The fastest that it's comfortable to go here.
+pub fn Course.speed_limit(self, at: Int) -> Speed {
+  if at > @curve_end - centimeters(line_setback) { return @trip.kind.cruise }
+  to_curve = max(centimeters(line_setback) - at, 0)
+  sqrt(F32(@turn_speed * @turn_speed + 2 * braking_for_a_turn * to_curve))
+    .to_int_clamped(0, @trip.kind.cruise)
+}
+
+// `along` is in meters from the stop line.
+pub fn Course.point_at(self, along: F32) -> Vec2 { @path.point_at(along - line_setback) }
+
+// The nose and the tail both keep to the path, so a long body cuts the inside of a bend.
+pub fn Course.body_at(self, along: F32) -> Body {
+  size = vec2(meters(@trip.kind.length), meters(@trip.kind.width))
+  (nose, tail) = (@point_at(along), @point_at(along - size.x))
+  heading = (nose - tail).normalize_or_zero()
+  Body { center: nose.mix(tail, 0.5), heading, half_size: size / 2 }
+}
+
+// Every square that the body touches, from when its nose passes the line to the booking's end.
+pub fn Course.sweep(self) -> List<Patch> {
+  var patches = Map<Square, Patch>()
+  for at in stop_line..=@booked_end + sweep_step / 2 by sweep_step {
+    body = @body_at(meters(at))
+    (enter, leave) = (max(at - sweep_step / 2, stop_line + 1), at + sweep_step / 2)
+    for square in Body { ..body, half_size: body.half_size + sweep_margin }.squares() {
+      patches.get_or_insert(square, Patch { square, enter, leave }).leave = leave
+    }
+  }
+
+  patches.values()
+}
