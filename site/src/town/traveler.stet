@@ -1,0 +1,138 @@
+// How a car, a bus or a walker chooses its speed, and searches for a crossing that it can book.
+// Nothing here has to be trusted, since the rules check whatever it proposes.
+import ../rules/desk { Desk }
+import ../rules/journey { Journey }
+import ../rules/ledger { Tick, TravelerId }
+import ../rules/motion { Motion, Speed, stop_line }
+import ../rules/plan { Patch, Plan }
+import ./course { Course, Kind, meters }
+
+// Until it has a booking, a traveler loses this much speed in each tick, down to a crawl. It's
+// better to roll up slowly than to stop and start again.
+const easing = 2
+const crawl = 50
+
+// A plan may hang back for this many ticks before it goes. One that needs longer isn't proposed,
+// so bookings are only ever a few moments ahead.
+const longest_hesitation = 45
+const hesitation_step = 2
+
+// A follower leaves this much room in centimeters, and as far again as it goes in `headway` ticks.
+const standing_gap = 140
+const headway = 3
+
+// Once a leader's tail is this far past the line, its squares protect it from its follower.
+const following_ends = 600
+
+// `patches` is empty until the traveler first asks. `was_at` is where it was a tick ago.
+pub type Traveler {
+  pub readonly journey: Journey,
+  pub readonly course: Course,
+  pub readonly was_at: Int,
+  patches: List<Patch> = [],
+}
+
+// A traveler who's cruising at this place. Returns none if it couldn't stop for the line from
+// there, or for the one ahead.
+pub fn Traveler.enter(
+  id: TravelerId,
+  course: Course,
+  at: Int,
+  leader: read Traveler?,
+) -> Traveler? {
+  motion = Motion { at, speed: course.trip.kind.cruise }
+  if leader is some(ahead) {
+    if at > ahead.tail() - standing_gap or behind(leader, 0, motion, motion.speed) < motion.speed {
+      return none
+    }
+  }
+
+  Traveler { journey: try Journey.start(id, motion), course, was_at: at - motion.speed }
+}
+
+pub fn Traveler.id(self) -> TravelerId { @journey.traveler }
+
+pub fn Traveler.kind(self) -> Kind { @course.trip.kind }
+
+pub fn Traveler.at(self) -> Int { @journey.motion.at }
+
+pub fn Traveler.tail(self) -> Int { @at() - @kind().length }
+
+pub fn Traveler.is_booked(self) -> Bool { @journey.booking is not none }
+
+pub fn Traveler.is_gone(self) -> Bool { @at() > @course.curve_end + @kind().departure }
+
+// A traveler asks once it's near the junction, and the one ahead of it has a booking. Any sooner,
+// it couldn't say when it would arrive.
+pub fn Traveler.is_asking(self, leader: read Traveler?) -> Bool {
+  not @is_booked() and @at() >= -@kind().asks_from and leader?.is_booked() != false
+}
+
+// Where it will be in this many ticks. For one without a booking, that's only known of tick 0.
+fn Traveler.motion_in(self, ticks: Int) -> Motion {
+  booking = @journey.booking else return @journey.motion
+  booking.plan.motions.get(booking.step + ticks) else booking.plan.last()
+}
+
+// The nearest speed to `wish` that keeps a safe distance from the leader, this many ticks from now.
+fn behind(leader: read Traveler?, ticks: Int, motion: Motion, wish: Speed) -> Speed {
+  ahead = leader else return wish
+  its_motion = ahead.motion_in(ticks)
+  if its_motion.at - ahead.kind().length > following_ends { return wish }
+
+  room = ahead.kind().length + standing_gap + motion.speed * headway
+  motion.short_of(its_motion.stop_point() - room, wish).speed
+}
+
+// The speed for one who isn't going through yet.
+fn Traveler.hanging_back(self, motion: Motion) -> Speed {
+  is_near = motion.at >= -@kind().asks_from
+  eased = if is_near { max(motion.speed - easing, crawl) } else { @kind().cruise }
+  motion.short_of(stop_line, min(eased, @course.speed_limit(motion.at))).speed
+}
+
+// The plan that hangs back for a while, and then goes as fast as it comfortably can.
+fn Traveler.plan(self, now: Tick, hesitation: Int, leader: read Traveler?) -> Plan {
+  var plan = Plan(now, @journey.motion)
+  while plan.last().at <= @course.booked_end {
+    (ticks, motion) = (plan.motions.size - 1, plan.last())
+    wish = if ticks < hesitation { @hanging_back(motion) } else { @course.speed_limit(motion.at) }
+    plan.extend(behind(leader, ticks, motion, wish))
+  }
+
+  plan
+}
+
+// The earliest plan whose squares are all free.
+pub fn Traveler.search(self, desk: Desk, leader: read Traveler?) -> Plan? {
+  for hesitation in 0..=longest_hesitation by hesitation_step {
+    plan = @plan(desk.now, hesitation, leader)
+    if @patches.all(patch => desk.ledger.is_free(plan.hold_on(patch), @id())) { return plan }
+  }
+
+  none
+}
+
+// Joins the wait at the desk, and works out which squares to ask for.
+pub fn Traveler.enroll(edit self, edit desk: Desk) {
+  desk.enroll(@id())
+  if @patches.is_empty() { @patches = @course.sweep() }
+}
+
+pub fn Traveler.ask(edit self, edit desk: Desk, take plan: Plan) -> Bool {
+  @journey.ask(edit desk, plan, @patches)
+}
+
+// The speed that it would like next, if it has no plan to follow.
+pub fn Traveler.wish(self, leader: read Traveler?) -> Speed {
+  if @is_booked() { return @kind().cruise }
+  behind(leader, 0, @journey.motion, @hanging_back(@journey.motion))
+}
+
+pub fn Traveler.advance(edit self, wish: Speed) {
+  @was_at = @at()
+  @journey.advance(wish)
+}
+
+// How many meters past the line its nose is, when `share` of the last tick had gone by.
+pub fn Traveler.along(self, share: F32) -> F32 { meters(@was_at) + meters(@at() - @was_at) * share }

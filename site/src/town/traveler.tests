@@ -1,0 +1,57 @@
+import ../rules/ledger { Hold }
+import ./course { Trip }
+import ./junction { Junction, Way }
+import ./layout { RoadName }
+import ./presets { Preset }
+
+fn course_between(from: RoadName, to: RoadName) -> Course {
+  (entrance, exit) = (Way { road: from, track: :lane(0) }, Way { road: to, track: :lane(0) })
+  Course(Junction(Preset.crossroads.layout()), Trip { kind: :car, from: entrance, to: exit })
+}
+
+fn car(id: TravelerId, from: RoadName, to: RoadName, at: Int) -> Traveler {
+  Traveler.enter(id, course_between(from, to), at, none) else panic("it has room to stop")
+}
+
+fn book(edit traveler: Traveler, edit desk: Desk) -> Plan? {
+  traveler.enroll(edit desk)
+  plan = try traveler.search(desk, none)
+  if traveler.ask(edit desk, plan) { plan } else { none }
+}
+
+fn slowest(plan: Plan?) -> Int? { (try plan).motions.map(motion => Int(motion.speed)).min() }
+
+test "two cars that would meet in the middle both get through without stopping" {
+  var desk = Desk(0, 50), south = car(1, :teal, :azure, -3640), east = car(2, :amber, :rose, -4000)
+  expect slowest(book(edit south, edit desk)) == 140
+  expect slowest(book(edit east, edit desk)) is some(speed) and crawl < speed < 140
+}
+
+test "a car that can get no booking eases off, and stops at the line" {
+  var desk = Desk(0, 50), blocked = car(1, :teal, :azure, -4000)
+  square = blocked.course.sweep()[200].square
+  expect desk.request(2, [Hold { square, from: 0, until: 1000 }])
+  expect book(edit blocked, edit desk) is none
+
+  for _ in 0..10 { blocked.advance(blocked.wish(none)) }
+  expect blocked.journey.motion.speed == 120
+  for _ in 0..90 { blocked.advance(blocked.wish(none)) }
+  expect blocked.journey.motion == Motion { at: stop_line, speed: 0 }
+}
+
+test "a follower pulls up behind its leader, and doesn't ask before the leader is booked" {
+  var leader = car(1, :teal, :azure, -4000), follower = car(2, :teal, :azure, -6000)
+  for _ in 0..200 {
+    leader.advance(leader.wish(none))
+    follower.advance(follower.wish(leader))
+  }
+
+  expect follower.at() == -440 - standing_gap
+  expect leader.is_asking(none) and not follower.is_asking(leader)
+}
+
+test "nobody enters on top of the one ahead" {
+  leader = car(1, :teal, :azure, -11_800)
+  expect Traveler.enter(2, course_between(:teal, :azure), -12_000, leader) is none
+  expect Traveler.enter(2, course_between(:teal, :azure), -13_000, leader) is not none
+}
