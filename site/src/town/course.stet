@@ -12,9 +12,9 @@ import ./squares { Body }
 // before its line, begins asking at `asks_from`, and disappears `departure` after the junction.
 pub table Kind | length: Int | width: Int | cruise: Speed | approach: Int | asks_from: Int
     | departure: Int {
-  car    | 440  | 180 | top_speed | 12_000 | 4200 | 12_000
-  bus    | 1100 | 240 | top_speed | 12_000 | 4200 | 12_000
-  walker | 100  | 100 | 18        | 1600   | 200  | 1600
+  car    | 440  | 180 | top_speed | 12_000 | 5400 | 12_000
+  bus    | 1100 | 240 | top_speed | 12_000 | 5400 | 12_000
+  walker | 100  | 100 | 20        | 1600   | 200  | 1600
 }
 
 // `swing` stretches the curve. It's a little different for everyone, which spreads their paths out.

@@ -23,7 +23,7 @@ pub type Bearing = Int where 0 <= it < 360
 pub type Lanes = Int where 1 <= it <= 3
 
 // How many of each come down a road in a minute.
-pub data Demand { cars: Size = 22, buses: Size = 1, walkers: Size = 2 }
+pub data Demand { cars: Size = 24, buses: Size = 1, walkers: Size = 2 }
 
 pub data Road { key name: RoadName, bearing: Bearing, lanes: Lanes = 2, demand: Demand = Demand {} }
 

@@ -9,12 +9,12 @@ import ./course { Course, Kind, meters }
 
 // Until it has a booking, a traveler loses this much speed in each tick, down to a crawl. It's
 // better to roll up slowly than to stop and start again.
-const easing = 2
-const crawl = 50
+const easing = 4
+const crawl = 32
 
 // A plan may hang back for this many ticks before it goes. One that needs longer isn't proposed,
 // so bookings are only ever a few moments ahead.
-const longest_hesitation = 45
+const longest_hesitation = 56
 const hesitation_step = 2
 
 // A follower leaves this much room in centimeters, and as far again as it goes in `headway` ticks.

@@ -34,7 +34,7 @@ test "a car that can get no booking eases off, and stops at the line" {
   expect book(edit blocked, edit desk) is none
 
   for _ in 0..10 { blocked.advance(blocked.wish(none)) }
-  expect blocked.journey.motion.speed == 120
+  expect blocked.journey.motion.speed == 100
   for _ in 0..90 { blocked.advance(blocked.wish(none)) }
   expect blocked.journey.motion == Motion { at: stop_line, speed: 0 }
 }

@@ -1,0 +1,99 @@
+// Everyone who's on their way through the junction, moved on a tick at a time.
+import random { Rng }
+import ../rules/desk { Desk }
+import ../rules/ledger { TravelerId }
+import ../rules/motion { ticks_per_second }
+import ../rules/plan { Plan }
+import ./course { Course, Kind, Trip }
+import ./junction { Junction, Way }
+import ./layout { Layout }
+import ./traveler { Traveler }
+import ./trips { per_minute, random_trip }
+
+const ticks_per_minute = 60 * ticks_per_second
+
+// A booking that has just been made, for a traveler who had waited this many ticks for it.
+pub data Grant { id: TravelerId, course: Course, plan: Plan, waited: Int }
+
+// `travelers` are in order of arrival, so a leader always comes before its followers.
+pub type Traffic {
+  pub readonly junction: Junction,
+  pub readonly desk: Desk,
+  pub readonly travelers: List<Traveler> = [],
+  rng: Rng,
+  next_id: TravelerId = 0,
+}
+
+pub fn Traffic.new(layout: Layout, wait_limit: Size, seed: Int) -> Traffic {
+  Traffic { junction: Junction(layout), desk: Desk(0, wait_limit), rng: random.new(seed) }
+}
+
+pub fn Traffic.tick(edit self) -> ignorable List<Grant> {
+  @travelers.retain(traveler => not traveler.is_gone())
+  @admit_arrivals()
+  leaders = @leaders()
+  grants = @hear_requests(leaders)
+  for i in 0..@travelers.size {
+    wish = @travelers[i].wish(@traveler_at(leaders[i]))
+    @travelers[i].advance(wish)
+  }
+
+  @desk.tick()
+  grants
+}
+
+// Starts a trip at this place on its course, or a few lengths back if someone's in the way.
+// Returns false if there's no room even there.
+pub fn Traffic.admit(edit self, trip: Trip, at: Int) -> ignorable Bool {
+  last = @travelers.find_last_where(other => other.course.trip.from == trip.from)
+  course = Course(@junction, trip)
+  for lengths_back in 0..8 {
+    start = at - lengths_back * trip.kind.length
+    traveler = Traveler.enter(@next_id, course, start, @traveler_at(last)) else continue
+    @travelers.push(traveler)
+    @next_id += 1
+    return true
+  }
+
+  false
+}
+
+// Anyone who finds the road backed up to its end goes some other way.
+fn Traffic.admit_arrivals(edit self) {
+  layout = @junction.layout
+  for road in layout.roads {
+    for kind in Kind.all {
+      if @rng.below(ticks_per_minute) < per_minute(road.demand, kind) {
+        @admit(random_trip(edit @rng, layout, road, kind), -kind.approach)
+      }
+    }
+  }
+}
+
+fn Traffic.traveler_at(self, index: Int?) -> read Traveler? { @travelers[try index] }
+
+// For each traveler, the index of the one who came down the same way just before it.
+fn Traffic.leaders(self) -> List<Int?> {
+  var latest = Map<Way, Int>(), leaders = List<Int?>()
+  for i, traveler in @travelers { leaders.push(latest.put(traveler.course.trip.from, i)) }
+  leaders
+}
+
+// Whoever has waited longest gets the first chance at the squares.
+fn Traffic.hear_requests(edit self, leaders: [Int?]) -> List<Grant> {
+  var asking = List<Int>(), grants = List<Grant>()
+  for i, traveler in @travelers {
+    if traveler.is_asking(@traveler_at(leaders[i])) { asking.push(i) }
+  }
+
+  for i in asking.sorted_by(i => -@desk.waited(@travelers[i].id())) {
+    id = @travelers[i].id()
+    @travelers[i].enroll(edit @desk)
+    if not @desk.is_turn_of(id) { continue }
+    plan = @travelers[i].search(@desk, @traveler_at(leaders[i])) else continue
+    grant = Grant { id, course: @travelers[i].course, plan, waited: @desk.waited(id) }
+    if @travelers[i].ask(edit @desk, plan) { grants.push(grant) }
+  }
+
+  grants
+}

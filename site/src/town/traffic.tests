@@ -1,0 +1,109 @@
+// These tests watch whole runs of traffic from outside, as a bystander with a tape measure would.
+import ../rules/motion { acceleration, braking }
+import ./course { meters }
+import ./layout { Bearing, Demand, Lanes, Road }
+import ./presets { Preset }
+import ./samples { awkward_layouts, layout_of, outline }
+import ./squares { Body, square_at }
+
+const rush_hour = Demand { cars: 60, buses: 6, walkers: 8 }
+
+fn with_demand(take layout: Layout, demand: Demand) -> Layout {
+  for road in copy layout.roads { layout.put(Road { ..road, demand }) }
+  layout
+}
+
+// Two rectangles overlap unless one of their four axes separates them.
+fn overlap(a: Body, b: Body) -> Bool {
+  if (a.center - b.center).length() > 12 { return false }
+  [a.heading, a.heading.perpendicular(), b.heading, b.heading.perpendicular()].all(axis => {
+    (a.center - b.center).dot(axis).abs() < [a, b].sum(body => {
+      body.half_size.x * body.heading.dot(axis).abs()
+        + body.half_size.y * body.heading.cross(axis).abs()
+    })
+  })
+}
+
+fn expect_no_collision(traffic: Traffic, share: F32) {
+  bodies = traffic.travelers.map(traveler => traveler.course.body_at(traveler.along(share)))
+  for j in 0..bodies.size {
+    for i in 0..j { expect not overlap(bodies[i], bodies[j]) }
+  }
+}
+
+// Whoever is in the junction has booked the ground under them, and everyone else can stop.
+fn expect_bookings_kept(traffic: Traffic) {
+  for traveler in traffic.travelers {
+    (at, speed) = (traveler.at(), traveler.journey.motion.speed)
+    if not traveler.is_booked() {
+      expect at + List.filled_by(30, k => max(speed - braking * (k + 1), 0)).sum() <= 0
+    } else if 0 < at <= traveler.course.booked_end {
+      for point in outline(traveler.course.body_at(meters(at))) {
+        expect traffic.desk.ledger.is_booked(square_at(point), traffic.desk.now, traveler.id())
+      }
+    }
+  }
+}
+
+// Nobody who was granted in this tick had asked later than someone who's still past the limit.
+fn expect_fairness(traffic: Traffic, grants: [Grant]) {
+  for id, _ in traffic.desk.waiting {
+    waited = traffic.desk.waited(id) - 1
+    expect waited <= traffic.desk.wait_limit or grants.all(grant => grant.waited >= waited)
+  }
+}
+
+// Runs the traffic, checks every rule at every tick, and returns all the grants.
+fn watch(edit traffic: Traffic, seconds: Int) -> List<Grant> {
+  var all_grants = List<Grant>()
+  for _ in 0..seconds * ticks_per_second {
+    speeds = Map.of(traffic.travelers, each => (each.id(), Int(each.journey.motion.speed)))
+    grants = traffic.tick()
+    for traveler in traffic.travelers {
+      before = speeds.get(traveler.id()) else continue
+      expect -braking <= traveler.at() - traveler.was_at - before <= acceleration
+    }
+
+    for share in [F32(0.5), 1] { expect_no_collision(traffic, share) }
+    expect_bookings_kept(traffic)
+    expect_fairness(traffic, grants)
+    all_grants.append(grants)
+  }
+
+  all_grants
+}
+
+test "each preset keeps the rules, and serves every kind of traveler" {
+  set_time_limit(2m)
+  var traffic = Traffic(each(Preset.all).layout(), 60, 1)
+  grants = watch(edit traffic, 90)
+  expect grants.size > 100
+  expect Kind.all.all(kind => grants.any(grant => grant.course.trip.kind == kind))
+}
+
+test "the most awkward junctions keep the rules at rush hour" {
+  set_time_limit(2m)
+  var traffic = Traffic(with_demand(each(awkward_layouts()), rush_hour), 30, 2)
+  expect watch(edit traffic, 60).size > 20
+}
+
+test "any junction keeps the rules" (shapes: List<(Bearing, Lanes)>, wait_limit: u8, seed: u8) {
+  set_time_limit(2m)
+  var traffic = Traffic(with_demand(layout_of(shapes), rush_hour), wait_limit, seed)
+  expect not watch(edit traffic, 20).is_empty()
+}
+
+test "at rush hour the limit is reached, and still nobody waits for long" {
+  set_time_limit(2m)
+  var traffic = Traffic(with_demand(Preset.five_ways.layout(), rush_hour), 30, 3)
+  longest = watch(edit traffic, 120).map(grant => grant.waited).max() else 0
+  expect 30 < longest < 600
+  expect traffic.desk.waiting.all((id, _) => traffic.desk.waited(id) < 600)
+}
+
+test "roads with no demand stay empty" {
+  none_at_all = Demand { cars: 0, buses: 0, walkers: 0 }
+  var traffic = Traffic(with_demand(Preset.fork.layout(), none_at_all), 60, 1)
+  for _ in 0..600 { traffic.tick() }
+  expect traffic.travelers.is_empty()
+}
