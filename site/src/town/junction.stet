@@ -57,6 +57,11 @@ pub fn Junction.road(self, name: RoadName) -> Road {
   @layout.road(name) else panic("{name.title} doesn't reach this junction")
 }
 
+pub fn Junction.has(self, way: Way) -> Bool {
+  road = @layout.road(way.road) else return false
+  if way.track is :lane(lane) { lane < road.lanes } else { true }
+}
+
 // Where this way comes into the junction.
 pub fn Junction.entrance(self, way: Way) -> Pose {
   road = @road(way.road)

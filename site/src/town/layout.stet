@@ -51,6 +51,11 @@ pub fn Layout.of(roads: [Road]) -> Layout? {
 
 pub fn Layout.road(self, name: RoadName) -> Road? { @roads.first_where(road => road.name == name) }
 
+// Whether the two layouts differ in nothing but their demand.
+pub fn Layout.has_shape_of(self, other: Layout) -> Bool { @shape() == other.shape() }
+
+fn Layout.shape(self) -> List<Road> { @roads.map(road => Road { ..road, demand: Demand {} }) }
+
 // Adds a road or replaces the one of that name. If its bearing is too close to another road's, it
 // takes the nearest that isn't. Returns false if there's none.
 pub fn Layout.put(edit self, road: Road) -> ignorable Bool {

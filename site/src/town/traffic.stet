@@ -15,11 +15,13 @@ const ticks_per_minute = 60 * ticks_per_second
 // A booking that has just been made, for a traveler who had waited this many ticks for it.
 pub data Grant { id: TravelerId, course: Course, plan: Plan, waited: Int }
 
-// `travelers` are in order of arrival, so a leader always comes before its followers.
+// `travelers` are in order of arrival, so a leader always comes before its followers. While the
+// junction is closed, no requests are heard, so everyone without a booking stops at the line.
 pub type Traffic {
   pub readonly junction: Junction,
   pub readonly desk: Desk,
   pub readonly travelers: List<Traveler> = [],
+  pub is_closed: Bool = false,
   rng: Rng,
   next_id: TravelerId = 0,
 }
@@ -32,7 +34,7 @@ pub fn Traffic.tick(edit self) -> ignorable List<Grant> {
   @travelers.retain(traveler => not traveler.is_gone())
   @admit_arrivals()
   leaders = @leaders()
-  grants = @hear_requests(leaders)
+  grants: List<Grant> = if @is_closed { [] } else { @hear_requests(leaders) }
   for i in 0..@travelers.size {
     wish = @travelers[i].wish(@traveler_at(leaders[i]))
     @travelers[i].advance(wish)
@@ -40,6 +42,28 @@ pub fn Traffic.tick(edit self) -> ignorable List<Grant> {
 
   @desk.tick()
   grants
+}
+
+pub fn Traffic.set_wait_limit(edit self, ticks: Size) { @desk.wait_limit = ticks }
+
+// Takes up a new layout. Bookings mean nothing in a junction of another shape, so if the shape has
+// changed, everyone starts again at a new desk. Those who are too far along to stop, or whose way
+// is gone, are lifted out and returned.
+pub fn Traffic.rebuild(edit self, layout: Layout) -> ignorable List<Traveler> {
+  is_same_shape = layout.has_shape_of(@junction.layout)
+  @junction = Junction(layout)
+  if is_same_shape { return [] }
+
+  @desk = Desk(@desk.now, @desk.wait_limit)
+  var lifted = List<Traveler>()
+  for traveler in take replace(edit @travelers, []) {
+    match traveler.moved_to(@junction) {
+      some(moved) => @travelers.push(moved)
+      none => lifted.push(traveler)
+    }
+  }
+
+  lifted
 }
 
 // Starts a trip at this place on its course, or a few lengths back if someone's in the way.

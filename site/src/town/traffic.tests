@@ -107,3 +107,58 @@ test "roads with no demand stay empty" {
   for _ in 0..600 { traffic.tick() }
   expect traffic.travelers.is_empty()
 }
+
+fn busy_five_ways() -> Traffic {
+  var traffic = Traffic(Preset.five_ways.layout(), 60, 1)
+  for _ in 0..200 { traffic.tick() }
+  traffic
+}
+
+test "a change of demand disturbs nobody" {
+  var traffic = busy_five_ways()
+  before = traffic.travelers.map(traveler => traveler.journey)
+  expect traffic.rebuild(with_demand(traffic.junction.layout, rush_hour)).is_empty()
+  expect traffic.travelers.map(traveler => traveler.journey) == before
+  expect traffic.junction.road(:amber).demand == rush_hour
+}
+
+test "while a road is held, everyone stops at the lines, and afterward they all get through" {
+  var traffic = busy_five_ways(), layout = copy traffic.junction.layout
+  layout.put(Road { name: :amber, bearing: 240 })
+  population = traffic.travelers.size
+  lifted = traffic.rebuild(layout)
+  expect lifted.size > 0 and lifted.size + traffic.travelers.size == population
+
+  traffic.is_closed = true
+  expect watch(edit traffic, 20).is_empty()
+  held = traffic.travelers.filter(each => each.journey.motion.speed == 0).map(each => each.id())
+  expect held.size > 10
+
+  traffic.is_closed = false
+  granted = watch(edit traffic, 40).map(grant => grant.id)
+  expect held.all(id => granted.has(id))
+}
+
+type Edit = swing(Bearing) | widen(Lanes) | add(Bearing) | remove | toggle_closed | limit(u8)
+type Edits = List<(Edit, u8)> where it.size <= 6
+
+test "the rules hold however the viewer meddles" (edits: Edits) {
+  set_time_limit(2m)
+  var traffic = Traffic(with_demand(Preset.crossroads.layout(), rush_hour), 30, 4)
+  for _ in 0..70 { traffic.tick() }
+  for (change, pick) in edits {
+    var layout = copy traffic.junction.layout
+    road = copy layout.roads[Int(pick) % layout.roads.size]
+    match change {
+      :swing(bearing) => layout.put(Road { ..road, bearing })
+      :widen(lanes) => layout.put(Road { ..road, lanes })
+      :add(bearing) => _ = layout.add(bearing)
+      :remove => layout.remove(road.name)
+      :toggle_closed => traffic.is_closed = not traffic.is_closed
+      :limit(ticks) => traffic.set_wait_limit(ticks)
+    }
+
+    traffic.rebuild(layout)
+    _ = watch(edit traffic, 3)
+  }
+}

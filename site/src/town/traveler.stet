@@ -6,6 +6,7 @@ import ../rules/ledger { Tick, TravelerId }
 import ../rules/motion { Motion, Speed, stop_line }
 import ../rules/plan { Patch, Plan }
 import ./course { Course, Kind, meters }
+import ./junction { Junction }
 
 // Until it has a booking, a traveler loses this much speed in each tick, down to a crawl. It's
 // better to roll up slowly than to stop and start again.
@@ -29,6 +30,7 @@ pub type Traveler {
   pub readonly journey: Journey,
   pub readonly course: Course,
   pub readonly was_at: Int,
+  pub readonly is_braking: Bool = false,
   patches: List<Patch> = [],
 }
 
@@ -48,6 +50,14 @@ pub fn Traveler.enter(
   }
 
   Traveler { journey: try Journey.start(id, motion), course, was_at: at - motion.speed }
+}
+
+// The same traveler in a junction of another shape, with no booking. Returns none if it couldn't
+// stop for the line, or if one of its ways is gone.
+pub fn Traveler.moved_to(self, junction: Junction) -> Traveler? {
+  journey = try Journey.start(@id(), @journey.motion)
+  if not junction.has(@course.trip.from) or not junction.has(@course.trip.to) { return none }
+  Traveler { journey, course: Course(junction, @course.trip), was_at: @was_at }
 }
 
 pub fn Traveler.id(self) -> TravelerId { @journey.traveler }
@@ -130,8 +140,10 @@ pub fn Traveler.wish(self, leader: read Traveler?) -> Speed {
 }
 
 pub fn Traveler.advance(edit self, wish: Speed) {
-  @was_at = @at()
+  before = @journey.motion
   @journey.advance(wish)
+  @was_at = before.at
+  @is_braking = @journey.motion.speed < max(before.speed, 1)
 }
 
 // How many meters past the line its nose is, when `share` of the last tick had gone by.

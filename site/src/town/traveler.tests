@@ -1,6 +1,6 @@
 import ../rules/ledger { Hold }
 import ./course { Trip }
-import ./junction { Junction, Way }
+import ./junction { Way }
 import ./layout { RoadName }
 import ./presets { Preset }
 

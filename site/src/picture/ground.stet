@@ -1,0 +1,109 @@
+// The asphalt, its markings, the sidewalks and the grass between the roads.
+import gpu
+import graphics as g
+import shading {
+  Camera2d, Rgb, Vec2, fract, gray, noise, rgb, smoothstep, srgb, step, transparent, vec2,
+}
+import ../town/junction {
+  Junction, distance_past, half_width, lane_width, line_setback, outward, sidewalk_width,
+}
+import ../town/squares { square_size }
+import ./lens { Lens, relative_to }
+
+const asphalt = rgb(0.085, 0.09, 0.11)
+const paving = rgb(0.3, 0.29, 0.3)
+const grass = rgb(0.07, 0.17, 0.11)
+const paint = gray(0.75)
+
+// The map of the curbs reaches this many meters beyond the mouths. Out there, roads are straight.
+const map_margin: F32 = 20
+const map_texels = 256
+
+data Street { outward: Vec2, half_width: F32, color: Rgb }
+
+// `curb_map` has each place's distance past the nearest curb, which is too slow to work out for
+// every pixel.
+pub type Ground { streets: gpu.Buffer<Street>, radius: F32, curb_map: g.Texture }
+
+pub fn Ground.new(junction: Junction) -> Ground {
+  (curbs, reach) = (junction.curbs(), junction.radius + map_margin)
+  curb_map = g.create_texture_by_drawing(
+    map_texels,
+    map_texels,
+    transparent,
+    (edit pass) => {
+      pass.camera = Camera2d { top_left: vec2(-reach, -reach), size: vec2(reach, reach) * 2 }
+      pass.fill(pixel => gray(distance_past(curbs, pixel.position_2d())))
+    },
+    sampler: g.Sampler { repeats: false, mipmaps: false },
+  )
+
+  streets = junction.layout.roads.map(road => Street {
+    outward: outward(road),
+    half_width: half_width(road),
+    color: srgb(road.name.hex),
+  })
+
+  Ground { streets: gpu.Buffer.of(streets), radius: junction.radius, curb_map }
+}
+
+// The color of the ground under white light.
+pub fn Ground.color_at(self, pixel: g.Fragment, lens: Lens) -> Rgb {
+  at = pixel.position_2d()
+  street = @nearest_street(at)
+  on_street = relative_to(street.outward, at)
+  reach = @radius + map_margin
+  mapped = pixel.sample(@curb_map, at / (2 * reach) + vec2(0.5, 0.5)).r
+  past_curb = if on_street.x > @radius {
+    on_street.y.abs() - street.half_width
+  } else if at.length() < reach {
+    mapped
+  } else {
+    map_margin
+  }
+
+  // Walkers cut the corners, so the paving spreads out into a round plaza.
+  past_paving = min(past_curb - sidewalk_width, at.length() - @radius - 7)
+  land = lawn(at).mix(pavement(at, past_curb, lens), lens.inside(past_paving))
+  roadway =
+    marked(roadbed(at, on_street.x - @radius, lens), street, on_street - vec2(@radius, 0), lens)
+  land.mix(roadway * (0.7 + 0.3 * smoothstep(0, -0.9, past_curb)), lens.inside(past_curb))
+}
+
+fn Ground.nearest_street(self, at: Vec2) -> Street {
+  var nearest = Street { outward: vec2(0, 0), half_width: 0, color: paint }, best: F32 = -1000
+  for street in @streets.items() {
+    if street.outward.dot(at) > best { (nearest, best) = (street, street.outward.dot(at)) }
+  }
+
+  nearest
+}
+
+fn lawn(at: Vec2) -> Rgb {
+  grass * (0.55 + noise(at * 0.15) * 0.6 + noise(at * 1.7) * 0.25)
+}
+
+// The paving is laid in courses that follow the curb.
+fn pavement(at: Vec2, past_curb: F32, lens: Lens) -> Rgb {
+  joints = lens.lines(past_curb, sidewalk_width / 3, 0.06)
+  curbstone = lens.inside(past_curb - 0.25)
+  paving * (0.8 + noise(at * 0.6) * 0.25 - joints * 0.4 + curbstone * 0.6)
+}
+
+// Inside the stop lines, the asphalt is ruled into the squares that can be booked.
+fn roadbed(at: Vec2, past_mouth: F32, lens: Lens) -> Rgb {
+  ruling = max(lens.lines(at.x, square_size, 0.05), lens.lines(at.y, square_size, 0.05))
+  is_visible = smoothstep(square_size / 2.5, square_size / 5, lens.pixel)
+  ruled = ruling * is_visible * smoothstep(line_setback + 6, line_setback - 2, past_mouth)
+  asphalt * (0.8 + noise(at * 0.25) * 0.3 + noise(at * 3) * 0.12 + ruled * 0.9)
+}
+
+// `at` is measured along the street from its mouth, and across it toward its outbound side.
+fn marked(surface: Rgb, street: Street, at: Vec2, lens: Lens) -> Rgb {
+  if at.x < line_setback - 0.8 { return surface }
+  is_between_lanes = step(1, at.y.abs()) * step(at.y.abs(), street.half_width - 1)
+  dashes = lens.lines(at.y, lane_width, 0.14) * is_between_lanes * step(0.55, fract(at.x / 6))
+  center_line = lens.line(at.y.abs() - 0.16, 0.13)
+  stop_line = lens.line(at.x - line_setback + 0.45, 0.4) * lens.inside(at.y)
+  surface.mix(paint, dashes * 0.7).mix(street.color * 1.6, max(center_line, stop_line))
+}
