@@ -28,14 +28,15 @@ task find_gpu {
 task play {
   run while @has_gpu == true and @screen is some(canvas)
 
-  var world = World(Preset.five_ways.layout(), 60, 1)
-  stage = Stage(world)
+  var world = World(Preset.five_ways.layout(), 60)
+  var stage = Stage(world)
   var last_frame = await Window.next_frame()
   loop {
     now = await Window.next_frame()
     world.run_for(F32(min((now - last_frame) / 1000.0, longest_frame_seconds)))
     last_frame = now
     graphics.resize_to_display(canvas)
+    stage.catch_up(world)
     stage.draw(world, canvas, world.traffic.junction.radius + 20)
   }
 }

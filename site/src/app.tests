@@ -2,6 +2,7 @@
 // way, so a second copy of it says where to look.
 import shading { Vec2, vec2 }
 import test_tabs { BrowserTab, TestColor, css, open_blank_tab, open_tab, wait }
+import ./exposure { Stitch }
 import ./picture/figures { Figure }
 import ./picture/lens { Lens }
 import ./town/junction { place_on }
@@ -18,7 +19,7 @@ fn open_town() -> BrowserTab {
   tab
 }
 
-fn first_world() -> World { World(Preset.five_ways.layout(), 60, 1) }
+fn first_world() -> World { World(Preset.five_ways.layout(), 60) }
 
 // Where a place on the ground is in the window.
 fn on_screen(world: World, at: Vec2) -> Vec2 {
@@ -50,10 +51,71 @@ test "the picture has the roads, and the cars and buses on them" with test_tabs 
   lime = world.traffic.junction.road(:lime)
   stop_line = color_on(tab, world, place_on(lime, world.traffic.junction.radius + 2.55, -5))
   expect stop_line.g > stop_line.b + 40
-  expect brightness(color_on(tab, world, place_on(lime, 36, 9)))
-    > brightness(color_on(tab, world, place_on(lime, 36, 6)))
+
+  // The sidewalk is paler than the asphalt on one side of it, and than the land on the other.
+  azure = world.traffic.junction.road(:azure)
+  [asphalt, sidewalk, land] = [F32(-6.95), -9, -12].map(across => {
+    average(
+      tab,
+      world,
+      List.filled_by(6, k => place_on(azure, 44 + F32(k) * 4, across)),
+      brightness,
+    )
+  }) else panic("there are three")
+
+  expect sidewalk > asphalt + 15 and sidewalk > land + 15
 }
 
 test "a browser without a GPU is told why there's no picture" with test_tabs {
   expect open_tab("/").is_visible("This page needs WebGPU.")
+}
+
+// How much more blue or green there is than red. A walker's lantern gives none.
+fn coolness(color: TestColor) -> Int { max(color.g, color.b) - color.r }
+
+fn is_cool(stitch: Stitch) -> Bool { stitch.color.r < 0.1 }
+
+fn distance_to_nearest(figures: [Figure], at: Vec2) -> F32 {
+  figures.map(figure => (figure.center - at).length()).min() else 1000
+}
+
+// The average of a measure over about twenty of these places.
+fn average(tab: BrowserTab, world: World, places: [Vec2], measure: fn(TestColor) -> Int) -> Int {
+  sample = places.chunks(places.size / 20 + 1).map(chunk => chunk[0])
+  sample.sum(at => measure(color_on(tab, world, at))) / sample.size
+}
+
+test "paths shine ahead of the cars, linger behind them, and open around a walker" with test_tabs {
+  set_time_limit(3m)
+  (tab, world) = (open_town(), first_world())
+  (figures, now) = (figures_in_view(world), world.now())
+  walkers = figures.filter(figure => figure.kind == :walker)
+  tracks = world.exposure.tracks.filter(stitch => is_cool(stitch) and stitch.to.length() < 24)
+  in_the_open = tracks.filter(stitch => {
+    distance_to_nearest(walkers, stitch.to) > 9 and distance_to_nearest(figures, stitch.to) > 3
+  })
+
+  ahead = in_the_open.filter(stitch => now + 1 < stitch.to_tick < now + 10).map(stitch => stitch.to)
+  behind =
+    in_the_open.filter(stitch => now - 200 < stitch.to_tick < now - 50).map(stitch => stitch.to)
+  underfoot = tracks.map(stitch => stitch.to).filter(at => distance_to_nearest(walkers, at) < 2.2)
+  glow_ahead = average(tab, world, ahead, color => max(color.g, color.b))
+  expect glow_ahead > 210
+  expect 110 < average(tab, world, behind, color => max(color.g, color.b)) < glow_ahead - 40
+  expect average(tab, world, behind, coolness) > 50
+  expect average(tab, world, underfoot, coolness) < 10
+}
+
+test "walkers shine, and so do the steps that they've booked" with test_tabs {
+  set_time_limit(3m)
+  (tab, world) = (open_town(), first_world())
+  walkers = figures_in_view(world).filter(figure => figure.kind == :walker)
+  shoulders = walkers.map(walker => walker.center + walker.heading.perpendicular() * 0.33)
+  expect average(tab, world, shoulders, brightness) > 540
+
+  steps = world.exposure.footsteps
+    .filter(step => 10 < step.to_tick - world.now() < 60)
+    .map(step => step.to)
+  expect average(tab, world, steps, color => color.r) > 170
+  expect average(tab, world, steps.map(at => at + vec2(0.3, 0.3)), color => color.r) < 130
 }

@@ -1,4 +1,5 @@
 // The town as it runs in real time. It knows nothing about the page or the GPU.
+import ./exposure { Exposure }
 import ./rules/motion { ticks_per_second }
 import ./town/layout { Layout }
 import ./town/traffic { Traffic }
@@ -6,11 +7,18 @@ import ./town/traffic { Traffic }
 // The town has been awake for this long when the viewer arrives.
 const head_start_seconds = 40
 
+// With this seed, the first thing that they see has a bus in it, and a walker in mid-stream.
+const seed = 41
+
 // The rules move in whole ticks, so the picture is always part of the way through the last one.
 // `share` says how far.
-pub type World { pub readonly traffic: Traffic, pub readonly share: F32 = 0 }
+pub type World {
+  pub readonly traffic: Traffic,
+  pub readonly exposure: Exposure = Exposure(),
+  pub readonly share: F32 = 0,
+}
 
-pub fn World.new(layout: Layout, wait_limit: Size, seed: Int) -> World {
+pub fn World.new(layout: Layout, wait_limit: Size) -> World {
   var world = World { traffic: Traffic(layout, wait_limit, seed) }
   for _ in 0..head_start_seconds * ticks_per_second { world.tick() }
   world
@@ -24,4 +32,9 @@ pub fn World.run_for(edit self, seconds: F32) {
   }
 }
 
-fn World.tick(edit self) { @traffic.tick() }
+// The moment that the picture shows, in ticks.
+pub fn World.now(self) -> F32 { F32(@traffic.desk.now - 1) + @share }
+
+fn World.tick(edit self) {
+  for grant in @traffic.tick() { @exposure.add(grant) }
+}

@@ -10,13 +10,13 @@ import ./lens { Lens, relative_to, rounded_box }
 const headlight = rgb(1, 0.92, 0.78)
 const taillight = rgb(1, 0.04, 0.03)
 const glass = rgb(0.006, 0.012, 0.025)
-pub const lantern = rgb(1, 0.8, 0.5)
+pub const lantern = rgb(1, 0.66, 0.3)
 
 // How far a headlight's beam reaches, in meters.
 const beam_length: F32 = 13
 
-// `color` is that of the road it came from. `booked`, `braking` and `opacity` run from 0 to 1, and
-// so does `seed`, which makes each one look a little different.
+// `color` is that of the road it came from. `along` is in meters from its line. The fields after
+// that run from 0 to 1: `crossing` is 1 in the junction, and `seed` varies the look a little.
 pub data Figure {
   kind: Kind,
   center: Vec2,
@@ -24,6 +24,7 @@ pub data Figure {
   half_size: Vec2,
   color: Rgb,
   along: F32,
+  crossing: F32,
   booked: F32,
   braking: F32,
   opacity: F32,
@@ -43,6 +44,7 @@ pub fn Figure.of(traveler: Traveler, share: F32) -> Figure {
     half_size: body.half_size,
     color: srgb(traveler.course.trip.from.road.hex),
     along,
+    crossing: smoothstep(-1, 2, min(along, meters(traveler.course.curve_end) + 1 - along)),
     booked: if traveler.is_booked() { 1 } else { 0 },
     braking: if traveler.is_braking { 1 } else { 0 },
     opacity: saturate(to_either_end / 2),
@@ -75,17 +77,17 @@ pub fn Figure.color_at(self, pixel: g.Fragment, light: Rgb, lens: Lens) -> Rgba 
   }
 
   coverage = lens.inside(edge)
-  (color * coverage).with_alpha(max(coverage, smoothstep(0.7, -0.2, edge) * 0.85)) * @opacity
+  (color * coverage).with_alpha(max(coverage, smoothstep(0.8, 0.1, edge) * 0.92)) * @opacity
 }
 
 // Each of these gives the color at a place on the body, and the distance to the body's edge.
 fn Figure.car(self, at: Vec2, light: Rgb, lens: Lens) -> (Rgb, F32) {
   edge = rounded_box(at, @half_size - vec2(@seed * 0.25, 0), 0.62)
-  shell = gray(0.75).mix(@color, 0.25 + 0.6 * @booked) * (0.45 + 0.55 * smoothstep(0, -0.4, edge))
+  shell = @livery() * (0.45 + 0.55 * smoothstep(0, -0.4, edge))
   cabin = lens.inside(rounded_box(at + vec2(0.2, 0), vec2(1.35, 0.7), 0.5))
   roof = lens.inside(rounded_box(at + vec2(0.35, 0), vec2(0.45 + @seed * 0.3, 0.6), 0.2))
   beacon = lens.inside((at + vec2(0.3, 0)).length() - 0.2) * @booked
-  body = (shell * (light * 0.6 + gray(0.42))).mix(glass, cabin * (1 - roof))
+  body = (shell * @sheen(light)).mix(glass, cabin * (1 - roof))
   (body + (@color + gray(0.3)) * (beacon * 2.5) + @lamps(at, edge), edge)
 }
 
@@ -93,10 +95,15 @@ fn Figure.bus(self, at: Vec2, light: Rgb, lens: Lens) -> (Rgb, F32) {
   edge = rounded_box(at, @half_size, 0.45)
   roof = lens.inside(rounded_box(at + vec2(0.2, 0), @half_size - vec2(0.55, 0.34), 0.2))
   hatches = lens.lines(at.x - 1.6, 3.2, 1.5) * lens.line(at.y, 1)
-  shell = gray(0.8).mix(@color, (0.25 + 0.7 * @booked) * (1 - hatches * 0.8))
+  shell = @livery().mix(gray(0.3), hatches * 0.8)
   windows = lantern * (1.3 * (1 - lens.lines(at.x, 1.1, 0.3)) * lens.inside(at.x.abs() - 4.7))
-  ((glass + windows).mix(shell * (light * 0.6 + gray(0.42)), roof) + @lamps(at, edge), edge)
+  ((glass + windows).mix(shell * @sheen(light), roof) + @lamps(at, edge), edge)
 }
+
+// A vehicle is gray while it waits, and lights up in its road's color when it gets a booking.
+fn Figure.livery(self) -> Rgb { gray(0.55).mix(@color, 0.12 + 0.88 * @booked) }
+
+fn Figure.sheen(self, light: Rgb) -> Rgb { light * 0.4 + gray(0.55 + 0.4 * @booked) }
 
 fn Figure.lamps(self, at: Vec2, edge: F32) -> Rgb {
   at_corner = smoothstep(-0.3, -0.15, edge) * smoothstep(0.25, 0.4, at.y.abs())
@@ -124,7 +131,7 @@ pub fn Figure.beam_quad(self) -> Quad {
 pub fn Figure.beam_at(self, pixel: g.Fragment) -> Rgba {
   at = @local(pixel)
   if @kind == :walker {
-    return (lantern * (smoothstep(4.2, 0, at.length()).powi(2) * 1.5)).with_alpha(@opacity)
+    return (lantern * (smoothstep(4.2, 0, at.length()).powi(3) * 2)).with_alpha(@opacity)
   }
 
   ahead = at.x - @half_size.x

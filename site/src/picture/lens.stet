@@ -1,5 +1,6 @@
 // The part of the town that the window shows, and shapes for shaders to cut out with it.
-import shading { Camera2d, Vec2, saturate, vec2 }
+import graphics as g
+import shading { Camera2d, Rgb, Vec2, saturate, vec2 }
 
 // `pixel` is the size of one in meters.
 pub data Lens { camera: Camera2d, pixel: F32 }
@@ -17,6 +18,11 @@ pub fn Lens.new(reach: F32, width: Int, height: Int) -> Lens {
 
 // Where a place on the ground is in a texture that covers the window.
 pub fn Lens.uv(self, at: Vec2) -> Vec2 { (at - @camera.top_left) / @camera.size }
+
+// What such a texture has at this pixel's place.
+pub fn Lens.read(self, pixel: g.Fragment, texture: g.Texture) -> Rgb {
+  pixel.sample(texture, @uv(pixel.position_2d())).rgb()
+}
 
 // How much of a pixel is inside a shape whose edge is this far away. Inside is negative.
 pub fn Lens.inside(self, distance: F32) -> F32 { saturate(0.5 - distance / @pixel) }

@@ -3,46 +3,102 @@ import browser
 import gpu
 import graphics as g
 import shading { rgb, transparent }
-import ../town/junction { Junction }
+import ../exposure { Exposure, Stitch }
 import ../world { World }
 import ./figures { Figure }
 import ./film
 import ./ground { Ground }
 import ./lens { Lens }
+import ./weave
 
-const moonlight = rgb(0.075, 0.105, 0.2)
+const moonlight = rgb(0.05, 0.07, 0.14)
 
-// What's kept on the GPU from one frame to the next, and the junction that it was made for.
-pub type Stage { junction: Junction, ground: Ground }
+type Threads { edition: Int, tracks: gpu.Buffer<Stitch>, footsteps: gpu.Buffer<Stitch> }
+
+fn Threads.new(exposure: Exposure) -> Threads {
+  (tracks, footsteps) = (gpu.Buffer.of(exposure.tracks), gpu.Buffer.of(exposure.footsteps))
+  Threads { edition: exposure.edition, tracks, footsteps }
+}
+
+// The parts of the world that change too seldom to be worth sending to the GPU for every frame.
+pub type Stage { ground: Ground, threads: Threads }
 
 pub fn Stage.new(world: World) -> Stage {
-  Stage { junction: world.traffic.junction, ground: Ground(world.traffic.junction) }
+  Stage { ground: Ground(world.traffic.junction), threads: Threads(world.exposure) }
+}
+
+pub fn Stage.catch_up(edit self, world: World) {
+  if @threads.edition != world.exposure.edition { @threads = Threads(world.exposure) }
 }
 
 // `reach` is how many meters the window shows around the middle.
 pub fn Stage.draw(self, world: World, canvas: HTMLCanvasElement, reach: F32) {
   var frame = g.Frame.new(canvas)
-  lens = Lens(reach, frame.width, frame.height)
-  figures = gpu.Buffer.of(world.traffic.travelers.map(traveler => Figure.of(traveler, world.share)))
-  (half_width, half_height) = (max(frame.width / 2, 1), max(frame.height / 2, 1))
-
-  light = frame.render_to_texture(half_width, half_height, moonlight.opaque(), (edit pass) => {
-    pass.camera = lens.camera
-    pass.draw_quads(figures, :add, each => each.beam_quad(), (pixel, each) => each.beam_at(pixel))
-  })
+  (lens, now) = (Lens(reach, frame.width, frame.height), world.now())
+  everyone = world.traffic.travelers.map(traveler => Figure.of(traveler, world.share))
+  figures = gpu.Buffer.of(everyone)
+  light = @draw_light(edit frame, lens, figures)
+  threads = @draw_threads(edit frame, lens, now)
+  parting = draw_parting(edit frame, lens, everyone.filter(figure => figure.kind == :walker))
 
   scene = frame.render_to_texture(frame.width, frame.height, transparent, (edit pass) => {
     pass.camera = lens.camera
-    pass.fill(pixel => @ground.color_at(pixel, lens) * pixel.sample(light, pixel.uv).rgb())
+    pass.fill(pixel => {
+      lit_ground = @ground.color_at(pixel, lens) * pixel.sample(light, pixel.uv).rgb()
+      lit_ground + weave.parted(pixel, threads, parting, lens)
+    })
+
+    pass.draw_quads(
+      @threads.footsteps,
+      :add,
+      step => weave.footstep_quad(step),
+      (pixel, step) => weave.footstep_color(pixel, step, now, lens),
+    )
     pass.draw_quads(
       figures,
       :premultiplied,
       each => each.quad(),
-      (pixel, each) => {
-        each.color_at(pixel, pixel.sample(light, lens.uv(pixel.position_2d())).rgb(), lens)
-      },
+      (pixel, each) => each.color_at(pixel, lens.read(pixel, light), lens),
     )
   })
 
   film.develop(frame, scene)
+}
+
+// The light that falls on each place. It's soft, so half as many pixels each way will do.
+fn Stage.draw_light(
+  self,
+  edit frame: g.Frame,
+  lens: Lens,
+  figures: gpu.Buffer<Figure>,
+) -> g.Texture {
+  (width, height) = (max(frame.width / 2, 1), max(frame.height / 2, 1))
+  frame.render_to_texture(width, height, moonlight.opaque(), (edit pass) => {
+    pass.camera = lens.camera
+    pass.draw_quads(figures, :add, each => each.beam_quad(), (pixel, each) => each.beam_at(pixel))
+  })
+}
+
+fn Stage.draw_threads(self, edit frame: g.Frame, lens: Lens, now: F32) -> g.Texture {
+  frame.render_to_texture(frame.width, frame.height, transparent, (edit pass) => {
+    pass.camera = lens.camera
+    pass.draw_quads(
+      @threads.tracks,
+      :add,
+      stitch => weave.track_quad(stitch, now, lens),
+      (pixel, stitch) => weave.track_color(pixel, stitch, now, lens),
+    )
+  })
+}
+
+fn draw_parting(edit frame: g.Frame, lens: Lens, walkers: [Figure]) -> g.Texture {
+  frame.render_to_texture(frame.width, frame.height, transparent, (edit pass) => {
+    pass.camera = lens.camera
+    pass.draw_quads(
+      gpu.Buffer.of(walkers),
+      :sum,
+      walker => weave.parting_quad(walker),
+      (pixel, walker) => weave.parting_at(pixel, walker),
+    )
+  })
 }
