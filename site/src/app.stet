@@ -2,8 +2,10 @@
 import browser
 import gpu
 import graphics
-import ./picture/stage { Stage }
-import ./town/presets { Preset }
+import widgets/toasts
+import ./controls
+import ./picture/stage { Framing, Stage }
+import ./pointer
 import ./world { World }
 
 // A hidden tab gets no frames, and the town sleeps through a gap that's longer than this.
@@ -28,26 +30,42 @@ task find_gpu {
 task play {
   run while @has_gpu == true and @screen is some(canvas)
 
-  var world = World(Preset.five_ways.layout(), 60)
+  var world = World(controls.layout, controls.wait_limit)
   var stage = Stage(world)
   var last_frame = await Window.next_frame()
   loop {
     now = await Window.next_frame()
-    world.run_for(F32(min((now - last_frame) / 1000.0, longest_frame_seconds)))
+    seconds = F32(min((now - last_frame) / 1000.0, longest_frame_seconds))
     last_frame = now
+    world.arrange(controls.layout, controls.wait_limit, pointer.is_holding_road)
+    world.run_for(seconds)
+
+    pointer.move_camera(seconds)
     graphics.resize_to_display(canvas)
     stage.catch_up(world)
-    stage.draw(world, canvas, world.traffic.junction.radius + 20)
+    stage.draw(world, canvas, Framing {
+      reach: pointer.reach,
+      highlighted: pointer.hovered else controls.chosen,
+    })
   }
 }
 
 view Page() {
-  <main>
+  <main class="dark">
     <canvas
       role="img"
       aria-label="A junction at night, seen from above, where driverless cars thread through each other's streams."
       on.mount={@screen = element}
+      class.over-road={pointer.hovered is not none}
+      class.holding={pointer.is_holding_road}
+      on.pointerdown={pointer.press(event)}
+      on.pointermove={pointer.move(event)}
+      on.pointerup={pointer.lift(event)}
+      on.pointercancel={pointer.cancel(event)}
+      on.pointerleave={pointer.leave()}
+      on.wheel={pointer.turn_wheel(event)}
     ></canvas>
     if @has_gpu == false { <p>"This page needs WebGPU."</p> }
+    <toasts.ToastList/>
   </main>
 }

@@ -3,9 +3,11 @@
 import shading { Vec2, vec2 }
 import test_tabs { BrowserTab, TestColor, css, open_blank_tab, open_tab, wait }
 import ./exposure { Stitch }
-import ./picture/figures { Figure }
+import ./picture/figures { Figure, figures_in }
 import ./picture/lens { Lens }
-import ./town/junction { place_on }
+import ./town/junction { Junction, place_on }
+import ./town/layout { Road }
+import ./town/presets { Preset }
 
 const width = 960
 const height = 600
@@ -23,7 +25,8 @@ fn first_world() -> World { World(Preset.five_ways.layout(), 60) }
 
 // Where a place on the ground is in the window.
 fn on_screen(world: World, at: Vec2) -> Vec2 {
-  Lens(world.traffic.junction.radius + 20, width, height).uv(at) * vec2(F32(width), F32(height))
+  Lens(pointer.resting_reach(world.traffic.junction), width, height).uv(at)
+    * vec2(F32(width), F32(height))
 }
 
 fn color_on(tab: BrowserTab, world: World, at: Vec2) -> TestColor {
@@ -34,9 +37,7 @@ fn color_on(tab: BrowserTab, world: World, at: Vec2) -> TestColor {
 fn brightness(color: TestColor) -> Int { color.r + color.g + color.b }
 
 fn figures_in_view(world: World) -> List<Figure> {
-  world.traffic.travelers
-    .map(traveler => Figure.of(traveler, world.share))
-    .filter(figure => figure.center.x.abs() < 65 and figure.center.y.abs() < 38)
+  figures_in(world).filter(figure => figure.center.x.abs() < 65 and figure.center.y.abs() < 38)
 }
 
 test "the picture has the roads, and the cars and buses on them" with test_tabs {
@@ -118,4 +119,46 @@ test "walkers shine, and so do the steps that they've booked" with test_tabs {
     .map(step => step.to)
   expect average(tab, world, steps, color => color.r) > 170
   expect average(tab, world, steps.map(at => at + vec2(0.3, 0.3)), color => color.r) < 130
+}
+
+fn point_at(tab: BrowserTab, world: World, at: Vec2) {
+  spot = on_screen(world, at)
+  tab.point_at(css("canvas"), F64(spot.x), F64(spot.y))
+}
+
+// Lets time pass without drawing, which is slow in a test, and then draws again.
+fn skip(tab: BrowserTab, time: Duration) {
+  tab.set_gpu_drawing(false)
+  wait(time)
+  tab.set_gpu_drawing(true)
+  wait(40ms)
+}
+
+// The color of a road's stop line, once the camera has settled on this junction.
+fn stop_line_color(tab: BrowserTab, junction: Junction, road: Road) -> TestColor {
+  at = place_on(road, junction.radius + 2.55, -3.6)
+  spot = Lens(pointer.resting_reach(junction), width, height).uv(at)
+  tab.color_at(css("canvas"), F64(spot.x) * width, F64(spot.y) * height)
+}
+
+test "a road follows the pointer that drags it, and a drag on open ground lays a new one"
+    with test_tabs {
+  set_time_limit(3m)
+  (tab, world) = (open_town(), first_world())
+  var layout = Preset.five_ways.layout()
+  (lime, violet) = (Road { name: :lime, bearing: 210 }, Road { name: :violet, bearing: 160 })
+  point_at(tab, world, place_on(world.traffic.junction.road(:lime), 36, 0))
+  tab.pointer_down()
+  point_at(tab, world, place_on(lime, 36, 0))
+  tab.pointer_up()
+  layout.put(lime)
+
+  point_at(tab, world, place_on(violet, 20, 0))
+  tab.pointer_down()
+  point_at(tab, world, place_on(violet, 36, 0))
+  layout.put(violet)
+  skip(tab, 2s)
+  (green, purple) =
+    (stop_line_color(tab, Junction(layout), lime), stop_line_color(tab, Junction(layout), violet))
+  expect green.g > green.b + 30 and purple.b > purple.g + 30
 }

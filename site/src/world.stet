@@ -1,8 +1,10 @@
 // The town as it runs in real time. It knows nothing about the page or the GPU.
-import ./exposure { Exposure }
+import ./exposure { Exposure, unraveling_ticks }
+import ./rules/ledger { Tick }
 import ./rules/motion { ticks_per_second }
 import ./town/layout { Layout }
 import ./town/traffic { Traffic }
+import ./town/traveler { Traveler }
 
 // The town has been awake for this long when the viewer arrives.
 const head_start_seconds = 40
@@ -10,11 +12,15 @@ const head_start_seconds = 40
 // With this seed, the first thing that they see has a bus in it, and a walker in mid-stream.
 const seed = 41
 
+// A traveler who was lifted out of a junction that changed shape, and is fading from the picture.
+pub data Ghost { traveler: Traveler, lifted_at: Tick }
+
 // The rules move in whole ticks, so the picture is always part of the way through the last one.
 // `share` says how far.
 pub type World {
   pub readonly traffic: Traffic,
   pub readonly exposure: Exposure = Exposure(),
+  pub readonly ghosts: List<Ghost> = [],
   pub readonly share: F32 = 0,
 }
 
@@ -22,6 +28,16 @@ pub fn World.new(layout: Layout, wait_limit: Size) -> World {
   var world = World { traffic: Traffic(layout, wait_limit, seed) }
   for _ in 0..head_start_seconds * ticks_per_second { world.tick() }
   world
+}
+
+pub fn World.arrange(edit self, layout: Layout, wait_limit: Size, is_closed: Bool) {
+  @traffic.set_wait_limit(wait_limit)
+  @traffic.is_closed = is_closed
+  if layout == @traffic.junction.layout { return }
+
+  now = @traffic.desk.now
+  if not layout.has_shape_of(@traffic.junction.layout) { @exposure.unravel(now) }
+  for traveler in take @traffic.rebuild(layout) { @ghosts.push(Ghost { traveler, lifted_at: now }) }
 }
 
 pub fn World.run_for(edit self, seconds: F32) {
@@ -37,4 +53,5 @@ pub fn World.now(self) -> F32 { F32(@traffic.desk.now - 1) + @share }
 
 fn World.tick(edit self) {
   for grant in @traffic.tick() { @exposure.add(grant) }
+  @ghosts.retain(ghost => @traffic.desk.now <= ghost.lifted_at + unraveling_ticks)
 }

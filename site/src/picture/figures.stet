@@ -3,8 +3,10 @@ import graphics as g
 import shading {
   Quad, Rgb, Rgba, Vec2, exp, gray, random, rgb, saturate, sin, smoothstep, srgb, vec2,
 }
+import ../exposure { unraveling_ticks }
 import ../town/course { Kind, meters }
 import ../town/traveler { Traveler }
+import ../world { World }
 import ./lens { Lens, relative_to, rounded_box }
 
 const headlight = rgb(1, 0.92, 0.78)
@@ -31,7 +33,18 @@ pub data Figure {
   seed: F32,
 }
 
-pub fn Figure.of(traveler: Traveler, share: F32) -> Figure {
+// Everyone in the picture. A ghost coasts on as it fades.
+pub fn figures_in(world: World) -> List<Figure> {
+  ghosts = world.ghosts.map(ghost => {
+    ticks = world.now() - F32(ghost.lifted_at)
+    figure = Figure.of(ghost.traveler, 1 + ticks)
+    Figure { ..figure, opacity: figure.opacity * saturate(1 - ticks / unraveling_ticks).powi(2) }
+  })
+
+  ghosts + world.traffic.travelers.map(traveler => Figure.of(traveler, world.share))
+}
+
+fn Figure.of(traveler: Traveler, share: F32) -> Figure {
   (kind, along) = (traveler.kind(), traveler.along(share))
   body = traveler.course.body_at(along)
   to_either_end =

@@ -4,10 +4,12 @@ import gpu
 import graphics as g
 import shading { rgb, transparent }
 import ../exposure { Exposure, Stitch }
+import ../town/layout { Layout, RoadName }
 import ../world { World }
-import ./figures { Figure }
+import ./figures { Figure, figures_in }
 import ./film
 import ./ground { Ground }
+import ./highlight { Highlight }
 import ./lens { Lens }
 import ./weave
 
@@ -21,31 +23,36 @@ fn Threads.new(exposure: Exposure) -> Threads {
 }
 
 // The parts of the world that change too seldom to be worth sending to the GPU for every frame.
-pub type Stage { ground: Ground, threads: Threads }
+pub type Stage { layout: Layout, ground: Ground, threads: Threads }
 
 pub fn Stage.new(world: World) -> Stage {
-  Stage { ground: Ground(world.traffic.junction), threads: Threads(world.exposure) }
+  junction = world.traffic.junction
+  Stage { layout: junction.layout, ground: Ground(junction), threads: Threads(world.exposure) }
 }
 
 pub fn Stage.catch_up(edit self, world: World) {
+  if not @layout.has_shape_of(world.traffic.junction.layout) { self = Stage(world) }
   if @threads.edition != world.exposure.edition { @threads = Threads(world.exposure) }
 }
 
 // `reach` is how many meters the window shows around the middle.
-pub fn Stage.draw(self, world: World, canvas: HTMLCanvasElement, reach: F32) {
+pub data Framing { reach: F32, highlighted: RoadName? }
+
+pub fn Stage.draw(self, world: World, canvas: HTMLCanvasElement, framing: Framing) {
   var frame = g.Frame.new(canvas)
-  (lens, now) = (Lens(reach, frame.width, frame.height), world.now())
-  everyone = world.traffic.travelers.map(traveler => Figure.of(traveler, world.share))
+  (lens, now) = (Lens(framing.reach, frame.width, frame.height), world.now())
+  everyone = figures_in(world)
   figures = gpu.Buffer.of(everyone)
   light = @draw_light(edit frame, lens, figures)
   threads = @draw_threads(edit frame, lens, now)
   parting = draw_parting(edit frame, lens, everyone.filter(figure => figure.kind == :walker))
+  highlight = Highlight.of(world.traffic.junction, framing.highlighted)
 
   scene = frame.render_to_texture(frame.width, frame.height, transparent, (edit pass) => {
     pass.camera = lens.camera
     pass.fill(pixel => {
       lit_ground = @ground.color_at(pixel, lens) * pixel.sample(light, pixel.uv).rgb()
-      lit_ground + weave.parted(pixel, threads, parting, lens)
+      lit_ground + highlight.light_at(pixel.position_2d(), lens) + weave.parted(pixel, threads, parting, lens)
     })
 
     pass.draw_quads(

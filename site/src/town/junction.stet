@@ -1,6 +1,6 @@
 // The shape on the ground that a layout makes. Traffic keeps to the right.
 import shading { Vec2, direction, saturate }
-import ./layout { Layout, Road, RoadName, angle_between }
+import ./layout { Bearing, Layout, Road, RoadName, angle_between }
 import ./path { Path, Pose, round_handle }
 
 pub const lane_width: F32 = 3.6
@@ -48,6 +48,10 @@ pub fn half_width(road: Road) -> F32 { F32(road.lanes) * lane_width }
 // The direction along a road, away from the junction.
 pub fn outward(road: Road) -> Vec2 { direction(F32(road.bearing - 90).to_radians()) }
 
+pub fn bearing_of(at: Vec2) -> Bearing {
+  at.x.atan2(-at.y).to_degrees().round().to_int_clamped(-180, 180).floor_mod(360)
+}
+
 // The place that's `along` a road from the middle, and `across` it toward its outbound side.
 pub fn place_on(road: Road, along: F32, across: F32) -> Vec2 {
   outward(road) * along + outward(road).perpendicular() * across
@@ -55,6 +59,14 @@ pub fn place_on(road: Road, along: F32, across: F32) -> Vec2 {
 
 pub fn Junction.road(self, name: RoadName) -> Road {
   @layout.road(name) else panic("{name.title} doesn't reach this junction")
+}
+
+// The road that a place is on, counting its sidewalks. The junction itself belongs to none.
+pub fn Junction.road_at(self, at: Vec2) -> Road? {
+  @layout.roads.first_where(road => {
+    outward(road).dot(at) > @radius
+      and outward(road).cross(at).abs() < half_width(road) + sidewalk_width
+  })
 }
 
 pub fn Junction.has(self, way: Way) -> Bool {

@@ -37,3 +37,10 @@ test "a path runs straight, round its bend, and straight again" {
   expect is_near(bend.point_at(bend.length() / 2), vec2(7.07, 2.93))
   expect is_near(bend.point_at(bend.length() + 5), vec2(10, 15))
 }
+
+test "a place tells its bearing, and the road that it's on" {
+  expect [vec2(0, -9), vec2(9, 0), vec2(-9, 9)].map(at => Int(bearing_of(at))) == [0, 90, 225]
+  expect crossroads().road_at(vec2(40, 14))?.name == RoadName.rose
+  expect crossroads().road_at(vec2(40, 16)) is none
+  expect crossroads().road_at(vec2(10, 0)) is none
+}

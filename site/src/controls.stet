@@ -1,0 +1,33 @@
+// What the viewer has chosen. The running world follows these on each frame.
+import widgets/toasts
+import ./rules/motion { ticks_per_second }
+import ./town/layout { Bearing, Layout, Road, RoadName }
+import ./town/presets { Preset }
+
+pub var layout: Layout = Preset.five_ways.layout()
+pub var chosen: RoadName? = none
+pub var wait_limit_seconds: Size = 6
+
+pub live wait_limit: Size = @wait_limit_seconds * ticks_per_second
+
+pub fn choose(name: RoadName?) { @chosen = name }
+
+pub fn change(road: Road) { @layout.put(road) }
+
+pub fn swing(name: RoadName, bearing: Bearing) {
+  if @layout.road(name) is some(road) and road.bearing != bearing { change(Road { ..road, bearing }) }
+}
+
+// Returns the new road, if there was room for one.
+pub fn add_road(bearing: Bearing) -> ignorable RoadName? {
+  added = @layout.add(bearing)
+  if added is some(_) {
+    @chosen = added
+  } else if @layout.roads.size == RoadName.all.size {
+    toasts.show("Seven roads are as many as the junction can take.")
+  } else {
+    toasts.show("There's no gap wide enough for another road. Swing two roads apart first.")
+  }
+
+  added
+}

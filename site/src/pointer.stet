@@ -1,0 +1,93 @@
+// What dragging, tapping and pinching the picture do.
+import extra/gestures
+import shading { Vec2, vec2 }
+import ./controls
+import ./picture/lens { camera_for }
+import ./town/junction { Junction, bearing_of }
+import ./town/layout { RoadName }
+
+// The window shows this many meters of each road, until the viewer zooms.
+const road_in_view: F32 = 20
+
+// Any nearer to the middle than this, a small move of the pointer would spin a road right around.
+const dead_zone: F32 = 6
+
+// A road is held `offset` degrees from its center line.
+type Grip = nothing | open_ground | road(name: RoadName, offset: Int)
+
+var pointers = gestures.Pointers.new()
+var grip = Grip.nothing
+var zoom: F32 = 1
+
+// How many meters the window shows around the middle.
+pub var reach: F32 = 0
+pub var hovered: RoadName? = none
+pub var is_holding_road = false
+
+live junction = Junction(controls.layout)
+
+pub fn resting_reach(shown: Junction) -> F32 { shown.radius + road_in_view }
+
+// The camera glides as the junction grows and shrinks.
+pub fn move_camera(seconds: F32) {
+  goal = resting_reach(@junction) / @zoom
+  @reach = if @reach == 0 { goal } else { goal + (@reach - goal) * (-6 * seconds).exp() }
+}
+
+fn place_of(event: PointerEvent) -> Vec2 {
+  size = vec2(F32(max(event.width, 1.0)), F32(max(event.height, 1.0)))
+  camera = camera_for(@reach, size.x, size.y)
+  camera.top_left + camera.size * vec2(F32(event.x), F32(event.y)) / size
+}
+
+pub fn press(event: PointerEvent) {
+  if event.button != 0 { return }
+  @pointers.press(event)
+  at = place_of(event)
+  @grip = match @junction.road_at(at) {
+    _ if @pointers.count() > 1 => :nothing
+    some(road) => :road(road.name, bearing_of(at) - road.bearing)
+    none => :open_ground
+  }
+}
+
+pub fn move(event: PointerEvent) {
+  at = place_of(event)
+  if @pointers.count() == 0 { @hovered = @junction.road_at(at)?.name }
+  motion = @pointers.move(event) else return
+  if motion.pointer_count > 1 { zoom_by(motion.scale) } else if at.length() > dead_zone { drag(at) }
+}
+
+// A drag across open ground lays a new road, which then follows the pointer like any other.
+fn drag(at: Vec2) {
+  if @grip == :open_ground {
+    @grip = if controls.add_road(bearing_of(at)) is some(name) { :road(name, 0) } else { :nothing }
+  }
+
+  :road(name, offset) = @grip else return
+  @is_holding_road = true
+  controls.swing(name, (bearing_of(at) - offset).floor_mod(360))
+}
+
+pub fn lift(event: PointerEvent) {
+  if @pointers.lift(event) { tap(place_of(event)) }
+  let_go()
+}
+
+pub fn cancel(event: PointerEvent) {
+  @pointers.cancel(event)
+  let_go()
+}
+
+pub fn leave() { @hovered = none }
+
+fn let_go() { (@grip, @is_holding_road) = (Grip.nothing, false) }
+
+fn tap(at: Vec2) { controls.choose(@junction.road_at(at)?.name) }
+
+pub fn turn_wheel(event: PointerEvent) {
+  event.prevent_default()
+  zoom_by(gestures.wheel(event, always_zooms: true).scale)
+}
+
+fn zoom_by(scale: F64) { @zoom = (@zoom * F32(scale)).clamp(0.75, 3) }
