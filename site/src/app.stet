@@ -38,6 +38,12 @@ task play {
     seconds = F32(min((now - last_frame) / 1000.0, longest_frame_seconds))
     last_frame = now
     world.arrange(controls.layout, controls.wait_limit, pointer.is_holding_road)
+    for errand in controls.take_errands() {
+      if not world.send(errand) {
+        toasts.show("There's no room for anyone else to set out just now.")
+      }
+    }
+
     world.run_for(seconds)
 
     pointer.move_camera(seconds)

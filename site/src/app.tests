@@ -162,3 +162,20 @@ test "a road follows the pointer that drags it, and a drag on open ground lays a
     (stop_line_color(tab, Junction(layout), lime), stop_line_color(tab, Junction(layout), violet))
   expect green.g > green.b + 30 and purple.b > purple.g + 30
 }
+
+test "a tap on the junction sends a walker across it" with test_tabs {
+  set_time_limit(3m)
+  var world = first_world()
+  (tab, place) = (open_town(), vec2(8, -14))
+  point_at(tab, world, place)
+  tab.pointer_down()
+  tab.pointer_up()
+  expect world.send(:walker_through(place))
+  id = world.traffic.travelers[world.traffic.travelers.size - 1].id()
+  skip(tab, 1s)
+  world.run_for(1.06)
+
+  walker = world.traffic.travelers.first_where(each => each.id() == id) else panic("it's walking")
+  glow = color_on(tab, world, walker.course.body_at(walker.along(world.share)).center + vec2(1, 0))
+  expect glow.r > 110 and glow.r > glow.b + 20
+}

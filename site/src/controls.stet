@@ -1,12 +1,14 @@
 // What the viewer has chosen. The running world follows these on each frame.
 import widgets/toasts
 import ./rules/motion { ticks_per_second }
+import ./town/errands { Errand }
 import ./town/layout { Bearing, Layout, Road, RoadName }
 import ./town/presets { Preset }
 
 pub var layout: Layout = Preset.five_ways.layout()
 pub var chosen: RoadName? = none
 pub var wait_limit_seconds: Size = 6
+var orders: List<Errand> = []
 
 pub live wait_limit: Size = @wait_limit_seconds * ticks_per_second
 
@@ -15,13 +17,15 @@ pub fn choose(name: RoadName?) { @chosen = name }
 pub fn change(road: Road) { @layout.put(road) }
 
 pub fn swing(name: RoadName, bearing: Bearing) {
-  if @layout.road(name) is some(road) and road.bearing != bearing { change(Road { ..road, bearing }) }
+  if @layout.road(name) is some(road) and road.bearing != bearing {
+    change(Road { ..road, bearing })
+  }
 }
 
 // Returns the new road, if there was room for one.
 pub fn add_road(bearing: Bearing) -> ignorable RoadName? {
   added = @layout.add(bearing)
-  if added is some(_) {
+  if added is not none {
     @chosen = added
   } else if @layout.roads.size == RoadName.all.size {
     toasts.show("Seven roads are as many as the junction can take.")
@@ -31,3 +35,7 @@ pub fn add_road(bearing: Bearing) -> ignorable RoadName? {
 
   added
 }
+
+pub fn send(errand: Errand) { @orders.push(errand) }
+
+pub fn take_errands() -> List<Errand> { replace(edit @orders, []) }

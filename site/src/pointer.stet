@@ -1,9 +1,9 @@
 // What dragging, tapping and pinching the picture do.
-import extra/gestures
 import shading { Vec2, vec2 }
+import extra/gestures
 import ./controls
 import ./picture/lens { camera_for }
-import ./town/junction { Junction, bearing_of }
+import ./town/junction { Junction, bearing_of, plaza_width }
 import ./town/layout { RoadName }
 
 // The window shows this many meters of each road, until the viewer zooms.
@@ -83,7 +83,14 @@ pub fn leave() { @hovered = none }
 
 fn let_go() { (@grip, @is_holding_road) = (Grip.nothing, false) }
 
-fn tap(at: Vec2) { controls.choose(@junction.road_at(at)?.name) }
+fn tap(at: Vec2) {
+  road = @junction.road_at(at)
+  if road is none and at.length() < @junction.radius + plaza_width {
+    controls.send(:walker_through(at))
+  } else {
+    controls.choose(road?.name)
+  }
+}
 
 pub fn turn_wheel(event: PointerEvent) {
   event.prevent_default()

@@ -2,6 +2,7 @@
 import ./exposure { Exposure, unraveling_ticks }
 import ./rules/ledger { Tick }
 import ./rules/motion { ticks_per_second }
+import ./town/errands { Errand }
 import ./town/layout { Layout }
 import ./town/traffic { Traffic }
 import ./town/traveler { Traveler }
@@ -39,6 +40,8 @@ pub fn World.arrange(edit self, layout: Layout, wait_limit: Size, is_closed: Boo
   if not layout.has_shape_of(@traffic.junction.layout) { @exposure.unravel(now) }
   for traveler in take @traffic.rebuild(layout) { @ghosts.push(Ghost { traveler, lifted_at: now }) }
 }
+
+pub fn World.send(edit self, errand: Errand) -> Bool { errands.run(edit @traffic, errand) }
 
 pub fn World.run_for(edit self, seconds: F32) {
   @share += seconds * ticks_per_second

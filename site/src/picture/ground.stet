@@ -5,7 +5,7 @@ import shading {
   Camera2d, Rgb, Vec2, fract, gray, noise, rgb, smoothstep, srgb, step, transparent, vec2,
 }
 import ../town/junction {
-  Junction, distance_past, half_width, lane_width, line_setback, outward, sidewalk_width,
+  Junction, distance_past, half_width, lane_width, line_setback, outward, plaza_width, sidewalk_width,
 }
 import ../town/squares { square_size }
 import ./lens { Lens, relative_to }
@@ -62,8 +62,7 @@ pub fn Ground.color_at(self, pixel: g.Fragment, lens: Lens) -> Rgb {
     map_margin
   }
 
-  // Walkers cut the corners, so the paving spreads out into a round plaza.
-  past_paving = min(past_curb - sidewalk_width, at.length() - @radius - 7)
+  past_paving = min(past_curb - sidewalk_width, at.length() - @radius - plaza_width)
   land = lawn(at).mix(pavement(at, past_curb, lens), lens.inside(past_paving))
   roadway =
     marked(roadbed(at, on_street.x - @radius, lens), street, on_street - vec2(@radius, 0), lens)

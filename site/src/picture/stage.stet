@@ -52,7 +52,9 @@ pub fn Stage.draw(self, world: World, canvas: HTMLCanvasElement, framing: Framin
     pass.camera = lens.camera
     pass.fill(pixel => {
       lit_ground = @ground.color_at(pixel, lens) * pixel.sample(light, pixel.uv).rgb()
-      lit_ground + highlight.light_at(pixel.position_2d(), lens) + weave.parted(pixel, threads, parting, lens)
+      lit_ground
+        + highlight.light_at(pixel.position_2d(), lens)
+        + weave.parted(pixel, threads, parting, lens)
     })
 
     pass.draw_quads(

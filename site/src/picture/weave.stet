@@ -69,7 +69,8 @@ pub fn parting_quad(walker: Figure) -> Quad { Quad.square(walker.center, parting
 // picture has been pushed here, and blue how much of it is cleared away.
 pub fn parting_at(pixel: g.Fragment, walker: Figure) -> Rgba {
   offset = pixel.position_2d() - walker.center
-  (distance, radius) = (offset.length(), opening_radius * mix(0.45, 1, walker.crossing) * walker.opacity)
+  (distance, radius) =
+    (offset.length(), opening_radius * mix(0.45, 1, walker.crossing) * walker.opacity)
   source = sqrt(max(distance * distance - radius * radius, 0))
   push = offset.normalize_or_zero() * ((distance - source) * smoothstep(parting_reach, 3, distance))
   rgba(push.x, push.y, smoothstep(radius + 0.15, radius - 0.05, distance), 0)

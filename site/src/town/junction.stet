@@ -6,6 +6,9 @@ import ./path { Path, Pose, round_handle }
 pub const lane_width: F32 = 3.6
 pub const sidewalk_width: F32 = 4.2
 
+// Walkers cut the corners, so the paving spreads into a round plaza, this far beyond the mouths.
+pub const plaza_width: F32 = 7
+
 // A stop line is this far back from the mouth, which leaves room for a turning bus to cut in.
 pub const line_setback: F32 = 3
 

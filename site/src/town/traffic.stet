@@ -6,7 +6,7 @@ import ../rules/motion { ticks_per_second }
 import ../rules/plan { Plan }
 import ./course { Course, Kind, Trip }
 import ./junction { Junction, Way }
-import ./layout { Layout }
+import ./layout { Layout, Road }
 import ./traveler { Traveler }
 import ./trips { per_minute, random_trip }
 
@@ -71,7 +71,7 @@ pub fn Traffic.rebuild(edit self, layout: Layout) -> ignorable List<Traveler> {
 pub fn Traffic.admit(edit self, trip: Trip, at: Int) -> ignorable Bool {
   last = @travelers.find_last_where(other => other.course.trip.from == trip.from)
   course = Course(@junction, trip)
-  for lengths_back in 0..8 {
+  for lengths_back in 0..12 {
     start = at - lengths_back * trip.kind.length
     traveler = Traveler.enter(@next_id, course, start, @traveler_at(last)) else continue
     @travelers.push(traveler)
@@ -80,6 +80,12 @@ pub fn Traffic.admit(edit self, trip: Trip, at: Int) -> ignorable Bool {
   }
 
   false
+}
+
+// Starts a random trip from one of these roads.
+pub fn Traffic.admit_from(edit self, roads: [Road], kind: Kind, at: Int) -> ignorable Bool {
+  road = @rng.choice(roads) else return false
+  @admit(random_trip(edit @rng, @junction.layout, road, kind), at)
 }
 
 // Anyone who finds the road backed up to its end goes some other way.

@@ -1,7 +1,9 @@
 // These tests watch whole runs of traffic from outside, as a bystander with a tape measure would.
+import shading { vec2 }
 import ../rules/motion { acceleration, braking }
 import ./course { meters }
-import ./layout { Bearing, Demand, Lanes, Road }
+import ./errands
+import ./layout { Bearing, Demand, Lanes }
 import ./presets { Preset }
 import ./samples { awkward_layouts, layout_of, outline }
 import ./squares { Body, square_at }
@@ -139,7 +141,17 @@ test "while a road is held, everyone stops at the lines, and afterward they all 
   expect held.all(id => granted.has(id))
 }
 
-type Edit = swing(Bearing) | widen(Lanes) | add(Bearing) | remove | toggle_closed | limit(u8)
+type Edit =
+  | swing(Bearing)
+  | widen(Lanes)
+  | add(Bearing)
+  | remove
+  | toggle_closed
+  | limit(u8)
+  | bus
+  | crowd
+  | tap(i8, i8)
+
 type Edits = List<(Edit, u8)> where it.size <= 6
 
 test "the rules hold however the viewer meddles" (edits: Edits) {
@@ -156,6 +168,9 @@ test "the rules hold however the viewer meddles" (edits: Edits) {
       :remove => layout.remove(road.name)
       :toggle_closed => traffic.is_closed = not traffic.is_closed
       :limit(ticks) => traffic.set_wait_limit(ticks)
+      :bus => _ = errands.run(edit traffic, :bus(road.name))
+      :crowd => _ = errands.run(edit traffic, :crowd)
+      :tap(x, y) => _ = errands.run(edit traffic, :walker_through(vec2(F32(x), F32(y))))
     }
 
     traffic.rebuild(layout)

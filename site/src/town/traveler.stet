@@ -25,11 +25,13 @@ const headway = 3
 // Once a leader's tail is this far past the line, its squares protect it from its follower.
 const following_ends = 600
 
-// `patches` is empty until the traveler first asks. `was_at` is where it was a tick ago.
+// `patches` is empty until the traveler first asks. `was_at` is where it was a tick ago, and
+// `age` is how many ticks it has been on its way.
 pub type Traveler {
   pub readonly journey: Journey,
   pub readonly course: Course,
   pub readonly was_at: Int,
+  pub readonly age: Int = 0,
   pub readonly is_braking: Bool = false,
   patches: List<Patch> = [],
 }
@@ -57,7 +59,7 @@ pub fn Traveler.enter(
 pub fn Traveler.moved_to(self, junction: Junction) -> Traveler? {
   journey = try Journey.start(@id(), @journey.motion)
   if not junction.has(@course.trip.from) or not junction.has(@course.trip.to) { return none }
-  Traveler { journey, course: Course(junction, @course.trip), was_at: @was_at }
+  Traveler { journey, course: Course(junction, @course.trip), was_at: @was_at, age: @age }
 }
 
 pub fn Traveler.id(self) -> TravelerId { @journey.traveler }
@@ -143,6 +145,7 @@ pub fn Traveler.advance(edit self, wish: Speed) {
   before = @journey.motion
   @journey.advance(wish)
   @was_at = before.at
+  @age += 1
   @is_braking = @journey.motion.speed < max(before.speed, 1)
 }
 
