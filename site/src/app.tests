@@ -1,10 +1,12 @@
 // These tests open the page with a GPU and look at its picture. The town always starts the same
 // way, so a second copy of it says where to look.
-import shading { Vec2, vec2 }
+import shading { Vec2, direction, vec2 }
 import test_tabs { BrowserTab, TestColor, css, open_blank_tab, open_tab, wait }
 import ./exposure { Stitch }
 import ./picture/figures { Figure, figures_in }
 import ./picture/lens { Lens }
+import ./picture/rings { Ring, rings_in }
+import ./picture/tiles { tiles_in }
 import ./town/junction { Junction, place_on }
 import ./town/layout { Road }
 import ./town/presets { Preset }
@@ -129,7 +131,10 @@ fn point_at(tab: BrowserTab, world: World, at: Vec2) {
 // Lets time pass without drawing, which is slow in a test, and then draws again.
 fn skip(tab: BrowserTab, time: Duration) {
   tab.set_gpu_drawing(false)
-  wait(time)
+  tab.set_frame_rate(10)
+  wait(time - 200ms)
+  tab.set_frame_rate(60)
+  wait(200ms)
   tab.set_gpu_drawing(true)
   wait(40ms)
 }
@@ -178,4 +183,48 @@ test "a tap on the junction sends a walker across it" with test_tabs {
   walker = world.traffic.travelers.first_where(each => each.id() == id) else panic("it's walking")
   glow = color_on(tab, world, walker.course.body_at(walker.along(world.share)).center + vec2(1, 0))
   expect glow.r > 110 and glow.r > glow.b + 20
+}
+
+test "the squares that are booked light up, with dark lines between them" with test_tabs {
+  set_time_limit(3m)
+  (tab, world) = (open_town(), first_world())
+  figures = figures_in_view(world)
+  tiles = tiles_in(world.traffic)
+    .filter(tile => tile.from <= world.now() + 1 < tile.until and tile.center.length() < 38)
+    .map(tile => tile.center)
+    .filter(at => distance_to_nearest(figures, at) > 3)
+  between = tiles.map(at => at + vec2(0.25, 0.25))
+  expect average(tab, world, tiles, brightness) > average(tab, world, between, brightness) + 40
+}
+
+// The places around a ring, from one share of a clockwise turn to another.
+fn arc(ring: Ring, from: F32, to: F32) -> List<Vec2> {
+  List.filled_by(8, k => {
+    ring.center + direction((from + (to - from) * F32(k) / 7 - 0.25) * 6.283) * ring.radius
+  })
+}
+
+// Runs the tab and its copy until a ring like this is in view.
+fn wait_for_ring(tab: BrowserTab, edit world: World, is_wanted: fn(Ring) -> Bool) -> Ring {
+  for tenths in 1..3000 {
+    world.run_for(0.1)
+    ring = rings_in(world).first_where(each => each.center.length() < 42 and is_wanted(each))
+      else continue
+    skip(tab, 100ms * tenths - 40ms)
+    return ring
+  }
+
+  panic("nobody waited like that in five minutes")
+}
+
+test "a ring fills around whoever waits, and turns red at the limit" with test_tabs {
+  set_time_limit(3m)
+  var world = first_world()
+  tab = open_town()
+  half_full = wait_for_ring(tab, edit world, ring => 0.5 < ring.waited < 0.55)
+  filled = average(tab, world, arc(half_full, 0.05, 0.45), brightness)
+  expect filled > average(tab, world, arc(half_full, 0.6, 0.95), brightness) + 100
+
+  overdue = wait_for_ring(tab, edit world, ring => ring.waited > 1.05)
+  expect average(tab, world, arc(overdue, 0, 0.9), color => color.r - color.b) > 80
 }

@@ -5,7 +5,8 @@ import shading {
   Camera2d, Rgb, Vec2, fract, gray, noise, rgb, smoothstep, srgb, step, transparent, vec2,
 }
 import ../town/junction {
-  Junction, distance_past, half_width, lane_width, line_setback, outward, plaza_width, sidewalk_width,
+  Junction, distance_past, half_width, lane_width, line_setback, outward, plaza_width,
+  sidewalk_width,
 }
 import ../town/squares { square_size }
 import ./lens { Lens, relative_to }

@@ -4,6 +4,7 @@ import gpu
 import graphics as g
 import shading { rgb, transparent }
 import ../exposure { Exposure, Stitch }
+import ../rules/ledger { Tick }
 import ../town/layout { Layout, RoadName }
 import ../world { World }
 import ./figures { Figure, figures_in }
@@ -11,6 +12,8 @@ import ./film
 import ./ground { Ground }
 import ./highlight { Highlight }
 import ./lens { Lens }
+import ./rings { rings_in }
+import ./tiles { Tile, tiles_in }
 import ./weave
 
 const moonlight = rgb(0.05, 0.07, 0.14)
@@ -23,20 +26,35 @@ fn Threads.new(exposure: Exposure) -> Threads {
 }
 
 // The parts of the world that change too seldom to be worth sending to the GPU for every frame.
-pub type Stage { layout: Layout, ground: Ground, threads: Threads }
+pub type Stage {
+  layout: Layout,
+  ground: Ground,
+  threads: Threads,
+  tiles: gpu.Buffer<Tile>,
+  tiles_tick: Tick,
+}
 
 pub fn Stage.new(world: World) -> Stage {
   junction = world.traffic.junction
-  Stage { layout: junction.layout, ground: Ground(junction), threads: Threads(world.exposure) }
+  Stage {
+    layout: junction.layout,
+    ground: Ground(junction),
+    threads: Threads(world.exposure),
+    tiles: gpu.Buffer.of(tiles_in(world.traffic)),
+    tiles_tick: world.traffic.desk.now,
+  }
 }
 
 pub fn Stage.catch_up(edit self, world: World) {
   if not @layout.has_shape_of(world.traffic.junction.layout) { self = Stage(world) }
   if @threads.edition != world.exposure.edition { @threads = Threads(world.exposure) }
+  if @tiles_tick != world.traffic.desk.now {
+    (@tiles, @tiles_tick) = (gpu.Buffer.of(tiles_in(world.traffic)), world.traffic.desk.now)
+  }
 }
 
 // `reach` is how many meters the window shows around the middle.
-pub data Framing { reach: F32, highlighted: RoadName? }
+pub data Framing { reach: F32, highlighted: RoadName?, shows_squares: Bool = true }
 
 pub fn Stage.draw(self, world: World, canvas: HTMLCanvasElement, framing: Framing) {
   var frame = g.Frame.new(canvas)
@@ -57,6 +75,15 @@ pub fn Stage.draw(self, world: World, canvas: HTMLCanvasElement, framing: Framin
         + weave.parted(pixel, threads, parting, lens)
     })
 
+    if framing.shows_squares {
+      pass.draw_quads(
+        @tiles,
+        :add,
+        tile => tile.quad(),
+        (pixel, tile) => tile.color_at(pixel, now, lens),
+      )
+    }
+
     pass.draw_quads(
       @threads.footsteps,
       :add,
@@ -68,6 +95,12 @@ pub fn Stage.draw(self, world: World, canvas: HTMLCanvasElement, framing: Framin
       :premultiplied,
       each => each.quad(),
       (pixel, each) => each.color_at(pixel, lens.read(pixel, light), lens),
+    )
+    pass.draw_quads(
+      gpu.Buffer.of(rings_in(world)),
+      :add,
+      ring => ring.quad(),
+      (pixel, ring) => ring.color_at(pixel, now, lens),
     )
   })
 
