@@ -3,7 +3,10 @@ import browser
 import gpu
 import graphics
 import widgets/toasts
+import widgets/tooltips
 import ./controls
+import ./panels/road_card { RoadCard }
+import ./panels/toolbar
 import ./picture/stage { Framing, Stage }
 import ./pointer
 import ./world { World }
@@ -37,27 +40,34 @@ task play {
     now = await Window.next_frame()
     seconds = F32(min((now - last_frame) / 1000.0, longest_frame_seconds))
     last_frame = now
-    world.arrange(controls.layout, controls.wait_limit, pointer.is_holding_road)
-    for errand in controls.take_errands() {
-      if not world.send(errand) {
-        toasts.show("There's no room for anyone else to set out just now.")
-      }
-    }
-
-    world.run_for(seconds)
+    follow_controls(edit world, seconds)
 
     pointer.move_camera(seconds)
     graphics.resize_to_display(canvas)
     stage.catch_up(world)
-    stage.draw(world, canvas, Framing {
-      reach: pointer.reach,
-      highlighted: pointer.hovered else controls.chosen,
-    })
+    stage.draw(world, canvas, framing())
   }
 }
 
+fn follow_controls(edit world: World, seconds: F32) {
+  world.arrange(controls.layout, controls.wait_limit, pointer.is_holding_road)
+  for errand in controls.take_errands() {
+    if not world.send(errand) {
+      toasts.show("There's no room for anyone else to set out just now.")
+    }
+  }
+
+  // Even a paused town lets an old junction's picture fade, or it would lie across the new one.
+  world.run_for(if world.is_settling() { seconds } else { seconds * controls.pace })
+}
+
+fn framing() -> Framing {
+  highlighted = pointer.hovered else controls.chosen
+  Framing { reach: pointer.reach, highlighted, shows_squares: controls.shows_squares }
+}
+
 view Page() {
-  <main class="dark">
+  <main class="dark" on.keydown={toolbar.hear_key(event)}>
     <canvas
       role="img"
       aria-label="A junction at night, seen from above, where driverless cars thread through each other's streams."
@@ -71,7 +81,17 @@ view Page() {
       on.pointerleave={pointer.leave()}
       on.wheel={pointer.turn_wheel(event)}
     ></canvas>
-    if @has_gpu == false { <p>"This page needs WebGPU."</p> }
+    if @has_gpu == false {
+      <p class="notice glass">"This page needs WebGPU."</p>
+    } else {
+      <footer>
+        if controls.chosen is some(name) and controls.layout.road(name) is some(road) {
+          <RoadCard road={road}/>
+        }
+        <toolbar.Toolbar/>
+      </footer>
+    }
+    <tooltips.Tooltips/>
     <toasts.ToastList/>
   </main>
 }

@@ -152,15 +152,15 @@ test "a road follows the pointer that drags it, and a drag on open ground lays a
   (tab, world) = (open_town(), first_world())
   var layout = Preset.five_ways.layout()
   (lime, violet) = (Road { name: :lime, bearing: 210 }, Road { name: :violet, bearing: 160 })
-  point_at(tab, world, place_on(world.traffic.junction.road(:lime), 36, 0))
+  point_at(tab, world, place_on(world.traffic.junction.road(:lime), 30, 0))
   tab.pointer_down()
-  point_at(tab, world, place_on(lime, 36, 0))
+  point_at(tab, world, place_on(lime, 30, 0))
   tab.pointer_up()
   layout.put(lime)
 
   point_at(tab, world, place_on(violet, 20, 0))
   tab.pointer_down()
-  point_at(tab, world, place_on(violet, 36, 0))
+  point_at(tab, world, place_on(violet, 30, 0))
   layout.put(violet)
   skip(tab, 2s)
   (green, purple) =
@@ -227,4 +227,64 @@ test "a ring fills around whoever waits, and turns red at the limit" with test_t
 
   overdue = wait_for_ring(tab, edit world, ring => ring.waited > 1.05)
   expect average(tab, world, arc(overdue, 0, 0.9), color => color.r - color.b) > 80
+}
+
+// The panels work without drawing, so their tests leave that off.
+fn open_panels() -> BrowserTab {
+  tab = open_blank_tab()
+  tab.add_gpu()
+  tab.resize(width, height)
+  tab.set_gpu_drawing(false)
+  tab.set_frame_rate(5)
+  tab.visit("/")
+  tab
+}
+
+test "a road's card shows its settings and changes them" with test_tabs {
+  set_time_limit(3m)
+  tab = open_panels()
+  expect tab.value("Junction") == "five_ways"
+  tab.click("Rose Road")
+  expect tab.texts(css(".road-card h2")) == ["Rose Road"]
+  expect tab.texts(css(".road-card b")) == ["24", "1", "2", "2", "50°"]
+
+  for (label, amount) in [("Cars", "50"), ("Buses", "7"), ("Walkers", "9")] {
+    tab.type("{label} a minute", amount)
+  }
+
+  tab.type("Lanes each way", "3")
+  tab.type("Bearing", "90")
+  expect tab.texts(css(".road-card b")) == ["50", "7", "9", "3", "68°"]
+  expect tab.value("Junction") == ""
+}
+
+test "roads can be added up to seven, and removed down to three" with test_tabs {
+  set_time_limit(3m)
+  tab = open_panels()
+  tab.press("r")
+  tab.click("Road")
+  expect tab.count(css(".swatch")) == 7
+  tab.click("Road")
+  expect tab.is_visible("Seven roads are as many as the junction can take.")
+
+  tab.type("Junction", "Crossroads")
+  tab.click("Teal Street")
+  tab.click("Remove this road")
+  tab.click("Rose Road")
+  expect tab.count(css(".swatch")) == 3 and tab.is_disabled("Remove this road")
+}
+
+test "the town holds still while it's paused, and the squares can be put out" with test_tabs {
+  set_time_limit(3m)
+  (tab, world) = (open_town(), first_world())
+  tab.click("Pause")
+  skip(tab, 2s)
+  cars = figures_in_view(world).filter(figure => figure.kind == :car).map(figure => figure.center)
+  expect average(tab, world, cars, brightness) > 550
+
+  tiles = tiles_in(world.traffic).filter(tile => tile.from < world.now()).map(tile => tile.center)
+  lit = average(tab, world, tiles.filter(at => at.length() < 30), brightness)
+  tab.press("s")
+  wait(40ms)
+  expect average(tab, world, tiles.filter(at => at.length() < 30), brightness) < lit - 20
 }

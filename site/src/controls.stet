@@ -8,9 +8,23 @@ import ./town/presets { Preset }
 pub var layout: Layout = Preset.five_ways.layout()
 pub var chosen: RoadName? = none
 pub var wait_limit_seconds: Size = 6
+pub var is_paused = Window.matches_media("(prefers-reduced-motion: reduce)")
+pub var is_slow = false
+pub var shows_squares = true
 var orders: List<Errand> = []
 
 pub live wait_limit: Size = @wait_limit_seconds * ticks_per_second
+
+// How many of the town's seconds pass in one of the viewer's.
+pub live pace: F32 = if @is_paused { 0 } else if @is_slow { 0.2 } else { 1 }
+
+pub fn toggle_pause() { @is_paused = not @is_paused }
+
+pub fn toggle_slow_motion() { @is_slow = not @is_slow }
+
+pub fn toggle_squares() { @shows_squares = not @shows_squares }
+
+pub fn start_from(preset: Preset) { (@layout, @chosen) = (preset.layout(), none) }
 
 pub fn choose(name: RoadName?) { @chosen = name }
 
@@ -34,6 +48,11 @@ pub fn add_road(bearing: Bearing) -> ignorable RoadName? {
   }
 
   added
+}
+
+pub fn remove_road(name: RoadName) {
+  @layout.remove(name)
+  @chosen = none
 }
 
 pub fn send(errand: Errand) { @orders.push(errand) }

@@ -23,6 +23,7 @@ pub type World {
   pub readonly exposure: Exposure = Exposure(),
   pub readonly ghosts: List<Ghost> = [],
   pub readonly share: F32 = 0,
+  settles_at: Tick = -1,
 }
 
 pub fn World.new(layout: Layout, wait_limit: Size) -> World {
@@ -37,9 +38,16 @@ pub fn World.arrange(edit self, layout: Layout, wait_limit: Size, is_closed: Boo
   if layout == @traffic.junction.layout { return }
 
   now = @traffic.desk.now
-  if not layout.has_shape_of(@traffic.junction.layout) { @exposure.unravel(now) }
+  if not layout.has_shape_of(@traffic.junction.layout) {
+    @exposure.unravel(now)
+    @settles_at = now + unraveling_ticks
+  }
+
   for traveler in take @traffic.rebuild(layout) { @ghosts.push(Ghost { traveler, lifted_at: now }) }
 }
+
+// Whether the last junction's picture is still fading away.
+pub fn World.is_settling(self) -> Bool { @traffic.desk.now <= @settles_at }
 
 pub fn World.send(edit self, errand: Errand) -> Bool { errands.run(edit @traffic, errand) }
 

@@ -11,8 +11,8 @@ test "the town keeps time, whatever the frame rate" {
 test "those who are lifted out of a changed junction fade, and are then forgotten" {
   var world = World(Preset.five_ways.layout(), 60)
   world.arrange(Preset.star.layout(), 60, false)
-  expect not world.ghosts.is_empty()
+  expect world.is_settling() and not world.ghosts.is_empty()
   expect world.exposure.tracks.all(stitch => stitch.voided <= world.now() + 1)
   world.run_for(1)
-  expect world.ghosts.is_empty()
+  expect world.ghosts.is_empty() and not world.is_settling()
 }

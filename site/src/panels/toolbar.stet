@@ -1,0 +1,88 @@
+// The buttons along the bottom of the window, and the keys that do the same.
+import icons { Drawing, Icon }
+import widgets/shortcuts
+import ../controls
+import ../town/presets { Preset }
+
+table Action | label: Str | keys: Str {
+  pause       | "Pause"       | "p"
+  slow_motion | "Slow motion" | "m"
+  squares     | "Squares"     | "s"
+  bus         | "Bus"         | "b"
+  crowd       | "Crowd"       | "c"
+  road        | "Road"        | "r"
+}
+
+var listener = shortcuts.Listener()
+
+live commands = Action.all.map(each => shortcuts.Command { id: each, label: each.label, keys: each.keys })
+
+pub fn hear_key(event: KeyEvent) {
+  if @listener.press(event, @commands) is some(pressed) { perform(pressed) }
+}
+
+fn perform(chosen: Action) {
+  match chosen {
+    :pause => controls.toggle_pause()
+    :slow_motion => controls.toggle_slow_motion()
+    :squares => controls.toggle_squares()
+    :bus => controls.send(:bus(controls.chosen))
+    :crowd => controls.send(:crowd)
+    :road => controls.add_road(controls.layout.roomiest_bearing())
+  }
+}
+
+pub view Toolbar() {
+  <div class="toolbar glass">
+    <div role="group" aria-label="View">
+      <Tool does={:pause} icon={icons.pause} tip="Stop the clock" is_on={controls.is_paused}/>
+      <Tool does={:slow_motion} icon={icons.snail} tip="Watch the near misses" is_on={controls.is_slow}/>
+      <Tool does={:squares} icon={icons.grid_3x3} tip="Show the booked squares" is_on={controls.shows_squares}/>
+    </div>
+    <div role="group" aria-label="Add">
+      <Tool does={:bus} icon={icons.bus} tip="Send a bus"/>
+      <Tool does={:crowd} icon={icons.footprints} tip="Send walkers from every road"/>
+      <Tool does={:road} icon={icons.plus} tip="Lay a road in the widest gap"/>
+    </div>
+    <div role="group" aria-label="Roads">
+      for road in controls.layout.roads {
+        <button
+          class="plain swatch"
+          style.color={road.name.css}
+          aria-label={road.name.title}
+          aria-pressed={controls.chosen == road.name}
+          data-tip={road.name.title}
+          on.click={controls.choose(if controls.chosen == road.name { none } else { road.name })}
+        ></button>
+      }
+      <PresetPicker/>
+    </div>
+  </div>
+}
+
+view Tool(does: Action, icon: Drawing, tip: Str, is_on: Bool? = none) {
+  <button
+    class="ghost"
+    aria-label={does.label}
+    aria-pressed={is_on}
+    data-tip={tip}
+    data-tip-keys={does.keys}
+    on.click={perform(does)}
+  >
+    <Icon name={icon}/>
+    <span class="caption">{does.label}</span>
+  </button>
+}
+
+view PresetPicker() {
+  live current = Preset.all.first_where(preset => preset.layout() == controls.layout)
+
+  <select
+    aria-label="Junction"
+    value={@current?.name else ""}
+    on.change={if Preset.from_name(value) is some(preset) { controls.start_from(preset) }}
+  >
+    if @current is none { <option value="">"Your own"</option> }
+    for preset in Preset.all { <option value={preset.name}>{preset.title}</option> }
+  </select>
+}
