@@ -31,6 +31,16 @@ main > footer {
   pointer-events: none;
 }
 
+.title-card { position: fixed; top: 16px; left: 16px; width: 272px; display: grid; gap: 10px; padding: 12px 14px; }
+.title-card h1 { font: 500 19px/1.2 Georgia, "Times New Roman", serif; letter-spacing: 0.01em; }
+.title-card :is(h1, p, dl, dd) { margin: 0; }
+.title-card dl { display: flex; justify-content: space-between; gap: 8px; }
+.title-card dd { font-size: 18px; font-weight: 600; font-variant-numeric: tabular-nums; }
+.title-card dt { font-size: 10.5px; font-weight: 400; color: var(--muted-foreground); }
+
+.hint, .mood { font-size: 12px; line-height: 1.45; color: var(--muted-foreground); }
+.mood.is-holding { color: #ff8a75; }
+
 .toolbar { display: flex; flex-wrap: wrap; justify-content: center; gap: 4px 18px; padding: 6px; }
 .toolbar [role="group"] { display: flex; align-items: center; gap: 2px; }
 .toolbar .ghost[aria-pressed="true"] { color: var(--primary-text); background: rgb(255 255 255 / 0.08); }
@@ -46,7 +56,7 @@ main > footer {
 
 .slider { display: grid; grid-template-columns: 1fr auto; color: var(--muted-foreground); }
 .slider b { color: var(--foreground); font-variant-numeric: tabular-nums; }
-.slider input { grid-column: 1 / -1; width: 100%; accent-color: inherit; }
+.slider input { grid-column: 1 / -1; width: 100%; }
 
 .toasts { --toasts-inset: auto 16px 84px auto; }
 
@@ -58,4 +68,5 @@ main > footer {
   main > footer { inset: auto 8px 8px; }
   .road-card { position: static; box-sizing: border-box; width: 100%; grid-template-columns: 1fr 1fr 1fr; gap: 4px 12px; font-size: 12px; }
   .road-card header { grid-column: 1 / -1; }
+  .title-card { inset: 8px 8px auto; width: auto; gap: 6px; }
 }

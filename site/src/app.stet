@@ -6,9 +6,11 @@ import widgets/toasts
 import widgets/tooltips
 import ./controls
 import ./panels/road_card { RoadCard }
+import ./panels/title_card { TitleCard }
 import ./panels/toolbar
 import ./picture/stage { Framing, Stage }
 import ./pointer
+import ./tally { Report }
 import ./world { World }
 
 // A hidden tab gets no frames, and the town sleeps through a gap that's longer than this.
@@ -16,6 +18,7 @@ const longest_frame_seconds = 0.25
 
 var screen: HTMLCanvasElement? = none
 var has_gpu: Bool? = none
+var report: Report? = none
 
 // A browser may take its GPU away, as after a long sleep, and then have none for a while.
 task find_gpu {
@@ -41,6 +44,7 @@ task play {
     seconds = F32(min((now - last_frame) / 1000.0, longest_frame_seconds))
     last_frame = now
     follow_controls(edit world, seconds)
+    @report = world.report()
 
     pointer.move_camera(seconds)
     graphics.resize_to_display(canvas)
@@ -84,6 +88,7 @@ view Page() {
     if @has_gpu == false {
       <p class="notice glass">"This page needs WebGPU."</p>
     } else {
+      <TitleCard report={@report}/>
       <footer>
         if controls.chosen is some(name) and controls.layout.road(name) is some(road) {
           <RoadCard road={road}/>

@@ -1,7 +1,7 @@
 // These tests open the page with a GPU and look at its picture. The town always starts the same
 // way, so a second copy of it says where to look.
 import shading { Vec2, direction, vec2 }
-import test_tabs { BrowserTab, TestColor, css, open_blank_tab, open_tab, wait }
+import test_tabs { BrowserTab, TestColor, becomes_true, css, open_blank_tab, open_tab, wait }
 import ./exposure { Stitch }
 import ./picture/figures { Figure, figures_in }
 import ./picture/lens { Lens }
@@ -287,4 +287,39 @@ test "the town holds still while it's paused, and the squares can be put out" wi
   tab.press("s")
   wait(40ms)
   expect average(tab, world, tiles.filter(at => at.length() < 30), brightness) < lit - 20
+}
+
+test "the title card gives the junction's figures" with test_tabs {
+  set_time_limit(3m)
+  tab = open_panels()
+  tab.click("Pause")
+  wait(1s)
+  figures = first_world().report()
+  expect figures.bookings_a_minute > 100
+  expect tab.texts(css(".title-card dd")) == [
+    "{figures.bookings_a_minute}",
+    "{figures.average_wait.to_fixed(1)} s",
+    "{figures.longest_wait.to_fixed(1)} s",
+  ]
+}
+
+test "the title card says when the desk is holding for someone, and when it's closed"
+    with test_tabs {
+  set_time_limit(3m)
+  tab = open_panels()
+  wait(400ms)
+  expect tab.texts(css(".mood")) == ["Taking requests from everyone."]
+  tab.type("Waiting limit", "0")
+  tab.click("Crowd")
+  expect becomes_true(3s, () => tab.has_text(css(".mood"), "Holding for a "))
+  expect tab.texts(css(".title-card b")) == ["0 s"]
+
+  tab.point_at(css("canvas"), 800.0, 400.0)
+  tab.pointer_down()
+  tab.point_at(css("canvas"), 800.0, 440.0)
+  wait(400ms)
+  expect tab.texts(css(".mood")) == ["Closed until you let go of the road."]
+  tab.pointer_up()
+  wait(400ms)
+  expect not tab.has_text(css(".mood"), "Closed")
 }

@@ -18,6 +18,8 @@ pub live wait_limit: Size = @wait_limit_seconds * ticks_per_second
 // How many of the town's seconds pass in one of the viewer's.
 pub live pace: F32 = if @is_paused { 0 } else if @is_slow { 0.2 } else { 1 }
 
+pub fn set_wait_limit(seconds: Size) { @wait_limit_seconds = seconds }
+
 pub fn toggle_pause() { @is_paused = not @is_paused }
 
 pub fn toggle_slow_motion() { @is_slow = not @is_slow }

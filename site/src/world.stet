@@ -2,6 +2,7 @@
 import ./exposure { Exposure, unraveling_ticks }
 import ./rules/ledger { Tick }
 import ./rules/motion { ticks_per_second }
+import ./tally { Report, Tally }
 import ./town/errands { Errand }
 import ./town/layout { Layout }
 import ./town/traffic { Traffic }
@@ -24,6 +25,7 @@ pub type World {
   pub readonly ghosts: List<Ghost> = [],
   pub readonly share: F32 = 0,
   settles_at: Tick = -1,
+  tally: Tally = Tally(),
 }
 
 pub fn World.new(layout: Layout, wait_limit: Size) -> World {
@@ -62,7 +64,11 @@ pub fn World.run_for(edit self, seconds: F32) {
 // The moment that the picture shows, in ticks.
 pub fn World.now(self) -> F32 { F32(@traffic.desk.now - 1) + @share }
 
+pub fn World.report(self) -> Report { @tally.report(@traffic) }
+
 fn World.tick(edit self) {
-  for grant in @traffic.tick() { @exposure.add(grant) }
+  grants = @traffic.tick()
+  for grant in grants { @exposure.add(grant) }
+  @tally.record(@traffic.desk.now, grants)
   @ghosts.retain(ghost => @traffic.desk.now <= ghost.lifted_at + unraveling_ticks)
 }

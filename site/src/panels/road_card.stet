@@ -7,7 +7,7 @@ import ./slider { Slider }
 pub view RoadCard(road: Road) {
   fn set_demand(demand: Demand) { controls.change(Road { ..road, demand }) }
 
-  <section class="road-card glass" aria-label="Road settings" style.accent-color={road.name.css}>
+  <section class="road-card glass" aria-label="Road settings" style.--primary={road.name.css}>
     <header>
       <h2 style.color={road.name.css}>{road.name.title}</h2>
       <button

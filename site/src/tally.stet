@@ -1,0 +1,48 @@
+// How the junction is doing, in figures for the page.
+import ./rules/ledger { Tick }
+import ./rules/motion { ticks_per_second }
+import ./town/course { Kind }
+import ./town/layout { RoadName }
+import ./town/traffic { Grant, Traffic }
+import ./town/traveler { Traveler }
+
+// The figures cover this much of the past.
+const window_seconds = 30
+
+data Served { at: Tick, waited: Int }
+
+pub type Tally { recent: List<Served> = [] }
+
+pub type Mood = flowing | closed | holding_for(kind: Kind, road: RoadName)
+
+// Waits are in seconds. The average is of recent bookings, and the longest is one that's going on.
+pub data Report { bookings_a_minute: Int, average_wait: F64, longest_wait: F64, mood: Mood }
+
+pub fn Tally.new() -> Tally { Tally {} }
+
+// Call this after each tick, with that tick's grants.
+pub fn Tally.record(edit self, now: Tick, grants: [Grant]) {
+  for grant in grants { @recent.push(Served { at: now, waited: grant.waited }) }
+  @recent.retain(served => now - served.at < window_seconds * ticks_per_second)
+}
+
+pub fn Tally.report(self, traffic: Traffic) -> Report {
+  longest: read Traveler? = traffic.travelers.max_by(traveler => traffic.desk.waited(traveler.id()))
+  waited = longest.map(traveler => traffic.desk.waited(traveler.id())) else 0
+  mood: Mood = if traffic.is_closed {
+    :closed
+  } else if longest is some(traveler) and waited > traffic.desk.wait_limit {
+    :holding_for(traveler.kind(), traveler.course.trip.from.road)
+  } else {
+    :flowing
+  }
+
+  Report {
+    bookings_a_minute: @recent.size * 60 / window_seconds,
+    average_wait: seconds(@recent.sum(served => served.waited)) / F64(max(@recent.size, 1)),
+    longest_wait: seconds(waited),
+    mood,
+  }
+}
+
+fn seconds(ticks: Int) -> F64 { F64(ticks) / ticks_per_second }

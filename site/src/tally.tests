@@ -1,0 +1,27 @@
+import ./town/presets { Preset }
+
+test "an empty junction reports nothing but zeros" {
+  report = Tally().report(Traffic(Preset.fork.layout(), 60, 1))
+  expect report == Report { bookings_a_minute: 0, average_wait: 0, longest_wait: 0, mood: :flowing }
+}
+
+test "the figures cover the last half minute" {
+  var traffic = Traffic(Preset.fork.layout(), 60, 1), grants = List<Grant>(), tally = Tally()
+  while grants.is_empty() { grants = traffic.tick() }
+  for (now, waited) in [(100, 90), (101, 10), (400, 40)] {
+    tally.record(now, [Grant { ..grants[0], waited }])
+  }
+
+  report = tally.report(traffic)
+  expect report.bookings_a_minute == 4 and report.average_wait == 2.5
+}
+
+test "the report names whoever the desk is holding everyone for" {
+  var traffic = Traffic(Preset.five_ways.layout(), 10, 1)
+  while traffic.desk.is_turn_of(-1) { traffic.tick() }
+  first = traffic.travelers.first_where(each => traffic.desk.waited(each.id()) == 11)
+    else panic("somebody has just passed the limit")
+  report = Tally().report(traffic)
+  expect report.longest_wait == 1.1
+  expect report.mood == :holding_for(first.kind(), first.course.trip.from.road)
+}
