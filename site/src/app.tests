@@ -10,12 +10,15 @@ import ./picture/tiles { tiles_in }
 import ./town/junction { Junction, place_on }
 import ./town/layout { Road }
 import ./town/presets { Preset }
+import ./town/scenery { scenery_of }
 
 const width = 960
 const height = 600
 
-fn open_town() -> BrowserTab {
+// The page starts paused for someone who has asked for less motion.
+fn open_town(is_paused: Bool = false) -> BrowserTab {
   tab = open_blank_tab()
+  tab.set_reduced_motion(is_paused)
   tab.add_gpu()
   tab.resize(width, height)
   tab.visit("/")
@@ -185,16 +188,40 @@ test "a tap on the junction sends a walker across it" with test_tabs {
   expect glow.r > 110 and glow.r > glow.b + 20
 }
 
-test "the squares that are booked light up, with dark lines between them" with test_tabs {
+test "the town has tiled roofs, trees and streetlamps" with test_tabs {
   set_time_limit(3m)
   (tab, world) = (open_town(), first_world())
+  props = scenery_of(world.traffic.junction)
+    .filter(prop => prop.body.center.x.abs() < 65 and prop.body.center.y.abs() < 40)
+  roofs =
+    props.filter(prop => prop.kind == :building and prop.seed < 0.2).map(prop => prop.body.center)
+  lamps = props.filter(prop => prop.kind == :lamp).map(prop => prop.body.center)
+  expect average(tab, world, roofs, color => color.r - color.g) > 8
+  expect average(tab, world, lamps, brightness) > 450
+
+  // The moon lights one side of a tree.
+  trees = props.filter(prop => prop.kind == :tree).map(prop => prop.body.center)
+  lit = average(tab, world, trees.map(at => at - vec2(0.8, 1)), color => color.g)
+  expect lit > average(tab, world, trees.map(at => at + vec2(0.8, 1)), color => color.g) + 8
+}
+
+test "the squares that are booked light up, and no others" with test_tabs {
+  set_time_limit(3m)
+  (tab, world) = (open_town(is_paused: true), first_world())
   figures = figures_in_view(world)
   tiles = tiles_in(world.traffic)
-    .filter(tile => tile.from <= world.now() + 1 < tile.until and tile.center.length() < 38)
+  booked = tiles
+    .filter(tile => tile.from <= world.now() < tile.until and tile.center.length() < 38)
     .map(tile => tile.center)
     .filter(at => distance_to_nearest(figures, at) > 3)
-  between = tiles.map(at => at + vec2(0.25, 0.25))
-  expect average(tab, world, tiles, brightness) > average(tab, world, between, brightness) + 40
+  free = List
+    .filled_by(60, k => direction(F32(k) * 2.4) * (F32(k) / 3))
+    .filter(at => tiles.all(tile => (tile.center - at).length() > 3))
+  lit = [booked, free].map(places => average(tab, world, places, brightness))
+  tab.press("s")
+  wait(40ms)
+  unlit = [booked, free].map(places => average(tab, world, places, brightness))
+  expect lit[0] > unlit[0] + 40 and (lit[1] - unlit[1]).abs() < 5
 }
 
 // The places around a ring, from one share of a clockwise turn to another.
@@ -274,19 +301,13 @@ test "roads can be added up to seven, and removed down to three" with test_tabs 
   expect tab.count(css(".swatch")) == 3 and tab.is_disabled("Remove this road")
 }
 
-test "the town holds still while it's paused, and the squares can be put out" with test_tabs {
+test "the town holds still while it's paused" with test_tabs {
   set_time_limit(3m)
   (tab, world) = (open_town(), first_world())
   tab.click("Pause")
   skip(tab, 2s)
   cars = figures_in_view(world).filter(figure => figure.kind == :car).map(figure => figure.center)
   expect average(tab, world, cars, brightness) > 550
-
-  tiles = tiles_in(world.traffic).filter(tile => tile.from < world.now()).map(tile => tile.center)
-  lit = average(tab, world, tiles.filter(at => at.length() < 30), brightness)
-  tab.press("s")
-  wait(40ms)
-  expect average(tab, world, tiles.filter(at => at.length() < 30), brightness) < lit - 20
 }
 
 test "the title card gives the junction's figures" with test_tabs {

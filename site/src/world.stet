@@ -12,7 +12,7 @@ import ./town/traveler { Traveler }
 const head_start_seconds = 40
 
 // With this seed, the first thing that they see has a bus in it, and a walker in mid-stream.
-const seed = 41
+const seed = 107
 
 // A traveler who was lifted out of a junction that changed shape, and is fading from the picture.
 pub data Ghost { traveler: Traveler, lifted_at: Tick }

@@ -23,10 +23,37 @@ pub view RoadCard(road: Road) {
         <Icon name={icons.x}/>
       </button>
     </header>
-    <Slider label="Cars a minute" amount={road.demand.cars} most={60} on.slide={set_demand(Demand { ..road.demand, cars: value })}/>
-    <Slider label="Buses a minute" amount={road.demand.buses} most={12} on.slide={set_demand(Demand { ..road.demand, buses: value })}/>
-    <Slider label="Walkers a minute" amount={road.demand.walkers} most={15} on.slide={set_demand(Demand { ..road.demand, walkers: value })}/>
-    <Slider label="Lanes each way" amount={road.lanes} least={1} most={3} on.slide={controls.change(Road { ..road, lanes: value.clamp(1, 3) })}/>
-    <Slider label="Bearing" amount={road.bearing} unit="°" most={359} on.slide={controls.swing(road.name, value % 360)}/>
+    <Slider
+      label="Cars a minute"
+      amount={road.demand.cars}
+      most={60}
+      on.slide={set_demand(Demand { ..road.demand, cars: value })}
+    />
+    <Slider
+      label="Buses a minute"
+      amount={road.demand.buses}
+      most={12}
+      on.slide={set_demand(Demand { ..road.demand, buses: value })}
+    />
+    <Slider
+      label="Walkers a minute"
+      amount={road.demand.walkers}
+      most={15}
+      on.slide={set_demand(Demand { ..road.demand, walkers: value })}
+    />
+    <Slider
+      label="Lanes each way"
+      amount={road.lanes}
+      least={1}
+      most={3}
+      on.slide={controls.change(Road { ..road, lanes: value.clamp(1, 3) })}
+    />
+    <Slider
+      label="Bearing"
+      amount={road.bearing}
+      unit="°"
+      most={359}
+      on.slide={controls.swing(road.name, value % 360)}
+    />
   </section>
 }

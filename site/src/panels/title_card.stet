@@ -16,8 +16,16 @@ pub view TitleCard(report: Report?) {
         <div><dd>"{latest.average_wait.to_fixed(1)} s"</dd><dt>"average wait"</dt></div>
         <div><dd>"{latest.longest_wait.to_fixed(1)} s"</dd><dt>"longest wait now"</dt></div>
       </dl>
-      <Slider label="Waiting limit" amount={controls.wait_limit_seconds} unit=" s" most={20} on.slide={controls.set_wait_limit(value)}/>
-      <p class="mood" class.is-holding={latest.mood is :holding_for(_, _)}>{describe(latest.mood)}</p>
+      <Slider
+        label="Waiting limit"
+        amount={controls.wait_limit_seconds}
+        unit=" s"
+        most={20}
+        on.slide={controls.set_wait_limit(value)}
+      />
+      <p class="mood" class.is-holding={latest.mood is :holding_for(_, _)}>
+        {describe(latest.mood)}
+      </p>
     }
   </header>
 }

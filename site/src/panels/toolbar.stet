@@ -4,7 +4,7 @@ import widgets/shortcuts
 import ../controls
 import ../town/presets { Preset }
 
-table Action | label: Str | keys: Str {
+table Action  | label: Str    | keys: Str {
   pause       | "Pause"       | "p"
   slow_motion | "Slow motion" | "m"
   squares     | "Squares"     | "s"
@@ -15,7 +15,8 @@ table Action | label: Str | keys: Str {
 
 var listener = shortcuts.Listener()
 
-live commands = Action.all.map(each => shortcuts.Command { id: each, label: each.label, keys: each.keys })
+live commands =
+  Action.all.map(each => shortcuts.Command { id: each, label: each.label, keys: each.keys })
 
 pub fn hear_key(event: KeyEvent) {
   if @listener.press(event, @commands) is some(pressed) { perform(pressed) }
@@ -36,8 +37,18 @@ pub view Toolbar() {
   <div class="toolbar glass">
     <div role="group" aria-label="View">
       <Tool does={:pause} icon={icons.pause} tip="Stop the clock" is_on={controls.is_paused}/>
-      <Tool does={:slow_motion} icon={icons.snail} tip="Watch the near misses" is_on={controls.is_slow}/>
-      <Tool does={:squares} icon={icons.grid_3x3} tip="Show the booked squares" is_on={controls.shows_squares}/>
+      <Tool
+        does={:slow_motion}
+        icon={icons.snail}
+        tip="Watch the near misses"
+        is_on={controls.is_slow}
+      />
+      <Tool
+        does={:squares}
+        icon={icons.grid_3x3}
+        tip="Show the booked squares"
+        is_on={controls.shows_squares}
+      />
     </div>
     <div role="group" aria-label="Add">
       <Tool does={:bus} icon={icons.bus} tip="Send a bus"/>

@@ -5,6 +5,7 @@ import shading {
 }
 import ../exposure { unraveling_ticks }
 import ../town/course { Kind, meters }
+import ../town/squares { Body }
 import ../town/traveler { Traveler }
 import ../world { World }
 import ./lens { Lens, relative_to, rounded_box }
@@ -67,16 +68,11 @@ fn Figure.local(self, pixel: g.Fragment) -> Vec2 {
   relative_to(@heading, pixel.position_2d() - @center)
 }
 
-// The rectangle that reaches this far beyond the body, along it and across it.
-fn Figure.padded(self, along: F32, across: F32) -> Quad {
-  Quad {
-    center: @center,
-    across: @heading * (@half_size.x + along),
-    down: @heading.perpendicular() * (@half_size.y + across),
-  }
+fn Figure.body(self) -> Body {
+  Body { center: @center, heading: @heading, half_size: @half_size }
 }
 
-pub fn Figure.quad(self) -> Quad { @padded(0.8, 0.8) }
+pub fn Figure.quad(self) -> Quad { @body().quad(0.8, 0.8) }
 
 // The color is premultiplied, and includes a soft shadow. `light` is what falls on this place.
 pub fn Figure.color_at(self, pixel: g.Fragment, light: Rgb, lens: Lens) -> Rgba {
@@ -134,8 +130,11 @@ fn Figure.walker(self, at: Vec2, lens: Lens) -> (Rgb, F32) {
 }
 
 pub fn Figure.beam_quad(self) -> Quad {
-  if @kind == :walker { return @padded(4, 4) }
-  Quad { ..@padded(beam_length / 2 + 2, 3.5), center: @center + @heading * (beam_length / 2 - 2) }
+  if @kind == :walker { return @body().quad(4, 4) }
+  Quad {
+    ..@body().quad(beam_length / 2 + 2, 3.5),
+    center: @center + @heading * (beam_length / 2 - 2),
+  }
 }
 
 // The light that it throws on the ground.

@@ -5,7 +5,7 @@ import shading { Quad, Rgba, Vec2, fract, gray, rgb, saturate, step }
 import ../world { World }
 import ./lens { Lens }
 
-const alarm = rgb(2.6, 0.16, 0.1)
+const alarm = rgb(1.5, 0.05, 0.03)
 
 // In meters.
 const ripple_reach: F32 = 4
@@ -40,7 +40,7 @@ pub fn Ring.color_at(self, pixel: g.Fragment, now: F32, lens: Lens) -> Rgba {
   if @waited > 1 {
     spread = fract(now / 9)
     ripple = lens.line(past_ring - spread * (ripple_reach - 0.3), 0.2) * (1 - spread).powi(2)
-    return alarm.with_alpha(lens.line(past_ring, 0.3) + ripple)
+    return alarm.with_alpha(max(lens.line(past_ring, 0.3), ripple))
   }
 
   filled = step(fract(offset.x.atan2(-offset.y) / tau), @waited)

@@ -52,9 +52,8 @@ fn centimeters(length: F32) -> Int { (length * 100).round().to_int_clamped() }
 pub fn Course.new(junction: Junction, trip: Trip) -> Course {
   (from, to) = (junction.entrance(trip.from), junction.exit(trip.to))
   is_on_foot = trip.kind == :walker
-
-  // People cut straight across, where vehicles take a smooth curve.
-  path = Path.between(from, to, (if is_on_foot { 3 } else { round_handle(from, to) }) * trip.swing)
+  handle = if is_on_foot { walking_handle(trip) } else { round_handle(from, to) * trip.swing }
+  path = Path.between(from, to, handle)
   curve_end = centimeters(line_setback + path.length())
   grip_speed = centimeters(sqrt(cornering_grip * path.tightest_radius())) / ticks_per_second
   Course {
@@ -64,6 +63,12 @@ pub fn Course.new(junction: Junction, trip: Trip) -> Course {
     path,
     turn_speed: grip_speed.clamp(Kind.walker.cruise, trip.kind.cruise),
   }
+}
+
+// People cut straight across. Those from one side of a road step farther out before they turn, so
+// that they don't meet those from the other side head on.
+fn walking_handle(trip: Trip) -> F32 {
+  if trip.from.track == :sidewalk(:left) { 2 } else { 6 }
 }
 
 // The fastest that it's comfortable to go here.

@@ -1,7 +1,7 @@
-import ./junction { distance_past }
+import ./junction { Side, distance_past }
 import ./layout { Bearing, Lanes, Layout }
 import ./presets { Preset }
-import ./samples { awkward_layouts, layout_of, outline }
+import ./samples { awkward_layouts, layout_of }
 import ./squares { center_of, square_at }
 
 fn from_the_top(kind: Kind, to: Way) -> Course {
@@ -35,7 +35,7 @@ test "wherever a body is, the sweep has the squares under it" (
   course = Course(junction, Trip { kind: if is_bus { :bus } else { :car }, from, to })
   patches = Map.of(course.sweep(), patch => (patch.square, patch))
   for at in 1..=course.booked_end by 13 {
-    for point in outline(course.body_at(meters(at))) {
+    for point in course.body_at(meters(at)).outline() {
       expect patches.get(square_at(point)) is some(patch) and patch.enter <= at <= patch.leave
     }
   }
@@ -51,7 +51,7 @@ fn worst_stray(layout: Layout) -> F32 {
       for swing in [1.0, widest_swing] {
         course = Course(junction, Trip { kind: :car, from, to, swing })
         for at in 0..course.curve_end by 300 {
-          for point in outline(course.body_at(meters(at))) {
+          for point in course.body_at(meters(at)).outline() {
             worst = max(worst, distance_past(curbs, point))
           }
         }
@@ -70,4 +70,15 @@ test "cars keep to the asphalt in the presets and the most awkward junctions" {
 
 test "cars keep to the asphalt in any junction" (shapes: List<(Bearing, Lanes)>) {
   expect worst_stray(layout_of(shapes)) < 0
+}
+
+test "walkers who cross a road in opposite directions pass each other" {
+  junction = Junction(Preset.crossroads.layout())
+  sidewalks = Side.all.map(side => Way { road: :teal, track: :sidewalk(side) })
+  middles = [0, 1].map(i => {
+    course = Course(junction, Trip { kind: :walker, from: sidewalks[i], to: sidewalks[1 - i] })
+    course.point_at(meters(course.curve_end + 300) / 2)
+  })
+
+  expect (middles[0].y - middles[1].y).abs() > 2.5
 }

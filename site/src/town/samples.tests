@@ -1,5 +1,4 @@
 // Things that the town's tests share.
-import shading { Vec2 }
 import ./layout { Bearing, Lanes, Layout, Road }
 import ./presets { Preset }
 import ./squares { Body }
@@ -28,11 +27,13 @@ pub fn awkward_layouts() -> List<Layout> {
   ]
 }
 
-// The corners of a body, the middles of its sides, and its center.
-pub fn outline(body: Body) -> List<Vec2> {
-  List.filled_by(9, k => {
-    body.center
-      + body.heading * (body.half_size.x * F32(k % 3 - 1))
-      + body.heading.perpendicular() * (body.half_size.y * F32(k / 3 - 1))
+// Two rectangles overlap unless one of their four axes separates them.
+pub fn overlap(a: Body, b: Body) -> Bool {
+  if (a.center - b.center).length() > a.half_size.length() + b.half_size.length() { return false }
+  [a.heading, a.heading.perpendicular(), b.heading, b.heading.perpendicular()].all(axis => {
+    (a.center - b.center).dot(axis).abs() < [a, b].sum(body => {
+      body.half_size.x * body.heading.dot(axis).abs()
+        + body.half_size.y * body.heading.cross(axis).abs()
+    })
   })
 }

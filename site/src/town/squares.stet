@@ -1,5 +1,5 @@
 // The small squares that the ground is divided into, and which of them a body covers.
-import shading { Vec2, vec2 }
+import shading { Quad, Vec2, vec2 }
 import ../rules/ledger { Square }
 
 // In meters.
@@ -42,4 +42,27 @@ pub fn Body.squares(self) -> List<Square> {
   }
 
   squares
+}
+
+// The corners, the middles of the sides, and the center.
+pub fn Body.outline(self) -> List<Vec2> {
+  List.filled_by(9, k => {
+    @center + (@half_size * vec2(F32(k % 3 - 1), F32(k / 3 - 1))).rotate(@heading)
+  })
+}
+
+// Whether a place is inside the body, once that's been grown by a margin on every side.
+pub fn Body.is_within(self, margin: F32, at: Vec2) -> Bool {
+  (x, y) = (at.x - @center.x, at.y - @center.y)
+  (x * @heading.x + y * @heading.y).abs() < @half_size.x + margin
+    and (y * @heading.x - x * @heading.y).abs() < @half_size.y + margin
+}
+
+// The rectangle that reaches this far beyond the body, along it and across it.
+pub fn Body.quad(self, along: F32, across: F32) -> Quad {
+  Quad {
+    center: @center,
+    across: @heading * (@half_size.x + along),
+    down: @heading.perpendicular() * (@half_size.y + across),
+  }
 }

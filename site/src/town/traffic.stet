@@ -113,7 +113,7 @@ fn Traffic.leaders(self) -> List<Int?> {
 fn Traffic.hear_requests(edit self, leaders: [Int?]) -> List<Grant> {
   var asking = List<Int>(), grants = List<Grant>()
   for i, traveler in @travelers {
-    if traveler.is_asking(@traveler_at(leaders[i])) { asking.push(i) }
+    if traveler.is_asking() { asking.push(i) }
   }
 
   for i in asking.sorted_by(i => -@desk.waited(@travelers[i].id())) {

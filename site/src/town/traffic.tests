@@ -5,25 +5,14 @@ import ./course { meters }
 import ./errands
 import ./layout { Bearing, Demand, Lanes }
 import ./presets { Preset }
-import ./samples { awkward_layouts, layout_of, outline }
-import ./squares { Body, square_at }
+import ./samples { awkward_layouts, layout_of, overlap }
+import ./squares { square_at }
 
 const rush_hour = Demand { cars: 60, buses: 6, walkers: 8 }
 
 fn with_demand(take layout: Layout, demand: Demand) -> Layout {
   for road in copy layout.roads { layout.put(Road { ..road, demand }) }
   layout
-}
-
-// Two rectangles overlap unless one of their four axes separates them.
-fn overlap(a: Body, b: Body) -> Bool {
-  if (a.center - b.center).length() > 12 { return false }
-  [a.heading, a.heading.perpendicular(), b.heading, b.heading.perpendicular()].all(axis => {
-    (a.center - b.center).dot(axis).abs() < [a, b].sum(body => {
-      body.half_size.x * body.heading.dot(axis).abs()
-        + body.half_size.y * body.heading.cross(axis).abs()
-    })
-  })
 }
 
 fn expect_no_collision(traffic: Traffic, share: F32) {
@@ -40,7 +29,7 @@ fn expect_bookings_kept(traffic: Traffic) {
     if not traveler.is_booked() {
       expect at + List.filled_by(30, k => max(speed - braking * (k + 1), 0)).sum() <= 0
     } else if 0 < at <= traveler.course.booked_end {
-      for point in outline(traveler.course.body_at(meters(at))) {
+      for point in traveler.course.body_at(meters(at)).outline() {
         expect traffic.desk.ledger.is_booked(square_at(point), traffic.desk.now, traveler.id())
       }
     }
@@ -101,6 +90,31 @@ test "at rush hour the limit is reached, and still nobody waits for long" {
   longest = watch(edit traffic, 120).map(grant => grant.waited).max() else 0
   expect 30 < longest < 600
   expect traffic.desk.waiting.all((id, _) => traffic.desk.waited(id) < 600)
+}
+
+// This keeps its own record of when each traveler came near, so it also covers those who are stuck
+// in a queue, whom the desk might otherwise never hear of.
+test "at rush hour, no newcomer is booked before someone who has queued past the limit" {
+  set_time_limit(2m)
+  var traffic = Traffic(with_demand(Preset.five_ways.layout(), rush_hour), 30, 5)
+  var came_near = Map<TravelerId, Int>(), overdue_seen = 0
+  for now in 0..600 {
+    for traveler in traffic.travelers {
+      if traveler.at() >= -traveler.kind().asks_from {
+        _ = came_near.get_or_insert(traveler.id(), now)
+      }
+    }
+
+    grants = traffic.tick()
+    for traveler in traffic.travelers {
+      since = came_near.get(traveler.id()) else continue
+      if traveler.is_booked() or now - since <= 30 { continue }
+      overdue_seen += 1
+      expect grants.all(grant => came_near[grant.id] <= since)
+    }
+  }
+
+  expect overdue_seen > 100
 }
 
 test "roads with no demand stay empty" {

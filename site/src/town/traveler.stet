@@ -14,7 +14,8 @@ const easing = 4
 const crawl = 32
 
 // A plan may hang back for this many ticks before it goes. One that needs longer isn't proposed,
-// so bookings are only ever a few moments ahead.
+// so bookings are only a few moments ahead. One who's past the limit holds up everyone, and may
+// look twice as far.
 const longest_hesitation = 56
 const hesitation_step = 2
 
@@ -74,11 +75,9 @@ pub fn Traveler.is_booked(self) -> Bool { @journey.booking is not none }
 
 pub fn Traveler.is_gone(self) -> Bool { @at() > @course.curve_end + @kind().departure }
 
-// A traveler asks once it's near the junction, and the one ahead of it has a booking. Any sooner,
-// it couldn't say when it would arrive.
-pub fn Traveler.is_asking(self, leader: read Traveler?) -> Bool {
-  not @is_booked() and @at() >= -@kind().asks_from and leader?.is_booked() != false
-}
+// Its wait counts from when it comes near the junction, even if it's then stuck in a queue. A
+// leader gets there first, so nobody is ever held up for the sake of their own follower.
+pub fn Traveler.is_asking(self) -> Bool { not @is_booked() and @at() >= -@kind().asks_from }
 
 // Where it will be in this many ticks. For one without a booking, that's only known of tick 0.
 fn Traveler.motion_in(self, ticks: Int) -> Motion {
@@ -115,9 +114,12 @@ fn Traveler.plan(self, now: Tick, hesitation: Int, leader: read Traveler?) -> Pl
   plan
 }
 
-// The earliest plan whose squares are all free.
+// The earliest plan whose squares are all free. There's none until the leader has a booking, since
+// the traveler can't yet say when it would arrive.
 pub fn Traveler.search(self, desk: Desk, leader: read Traveler?) -> Plan? {
-  for hesitation in 0..=longest_hesitation by hesitation_step {
+  if leader?.is_booked() == false { return none }
+  longest = longest_hesitation * (if desk.waited(@id()) > desk.wait_limit { 2 } else { 1 })
+  for hesitation in 0..=longest by hesitation_step {
     plan = @plan(desk.now, hesitation, leader)
     if @patches.all(patch => desk.ledger.is_free(plan.hold_on(patch), @id())) { return plan }
   }

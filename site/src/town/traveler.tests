@@ -39,7 +39,7 @@ test "a car that can get no booking eases off, and stops at the line" {
   expect blocked.journey.motion == Motion { at: stop_line, speed: 0 }
 }
 
-test "a follower pulls up behind its leader, and doesn't ask before the leader is booked" {
+test "a follower pulls up behind its leader, and has no plan before the leader is booked" {
   var leader = car(1, :teal, :azure, -4000), follower = car(2, :teal, :azure, -6000)
   for _ in 0..200 {
     leader.advance(leader.wish(none))
@@ -47,7 +47,8 @@ test "a follower pulls up behind its leader, and doesn't ask before the leader i
   }
 
   expect follower.at() == -440 - standing_gap
-  expect leader.is_asking(none) and not follower.is_asking(leader)
+  expect leader.is_asking() and follower.is_asking()
+  expect follower.search(Desk(200, 50), leader) is none
 }
 
 test "nobody enters on top of the one ahead" {
