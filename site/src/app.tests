@@ -142,11 +142,14 @@ fn skip(tab: BrowserTab, time: Duration) {
   wait(40ms)
 }
 
-// The color of a road's stop line, once the camera has settled on this junction.
-fn stop_line_color(tab: BrowserTab, junction: Junction, road: Road) -> TestColor {
-  at = place_on(road, junction.radius + 2.55, -3.6)
+// The color at a place, once the camera has settled on this junction.
+fn settled_color(tab: BrowserTab, junction: Junction, at: Vec2) -> TestColor {
   spot = Lens(pointer.resting_reach(junction), width, height).uv(at)
   tab.color_at(css("canvas"), F64(spot.x) * width, F64(spot.y) * height)
+}
+
+fn stop_line_color(tab: BrowserTab, junction: Junction, road: Road) -> TestColor {
+  settled_color(tab, junction, place_on(road, junction.radius + 2.55, -3.6))
 }
 
 test "a road follows the pointer that drags it, and a drag on open ground lays a new one"
@@ -169,6 +172,18 @@ test "a road follows the pointer that drags it, and a drag on open ground lays a
   (green, purple) =
     (stop_line_color(tab, Junction(layout), lime), stop_line_color(tab, Junction(layout), violet))
   expect green.g > green.b + 30 and purple.b > purple.g + 30
+
+  // The junction is closed and bare, so the curbs of its new corners are plain to see.
+  junction = Junction(layout)
+  corners = junction.curbs().filter(curb => curb.to.length() < junction.radius - 2)
+  sides = [F32(-0.5), 0.9].map(offset => {
+    corners.chunks(9).list().sum(chunk => {
+      inland = (chunk[0].to - chunk[0].from).normalize_or_zero().perpendicular()
+      brightness(settled_color(tab, junction, chunk[0].to + inland * offset))
+    }) / corners.size.ceil_div(9)
+  })
+
+  expect sides[1] > sides[0] + 35
 }
 
 test "a tap on the junction sends a walker across it" with test_tabs {

@@ -2,11 +2,11 @@
 import gpu
 import graphics as g
 import shading {
-  Camera2d, Rgb, Vec2, fract, gray, noise, rgb, smoothstep, srgb, step, transparent, vec2,
+  Rgb, Vec2, fract, gray, noise, rgb, smoothstep, srgb, step,  vec2,
 }
 import ../town/junction {
-  Junction, distance_past, half_width, lane_width, line_setback, outward, plaza_width,
-  sidewalk_width,
+  Junction, distance_past, half_width, lane_width, line_setback, outward, past_plaza,
+    sidewalk_width,
 }
 import ../town/squares { square_size }
 import ./lens { Lens, relative_to }
@@ -18,26 +18,21 @@ const paint = gray(0.75)
 
 // The map of the curbs reaches this many meters beyond the mouths. Out there, roads are straight.
 const map_margin: F32 = 20
-const map_texels = 256
+const map_cells = 256
 
 data Street { outward: Vec2, half_width: F32, color: Rgb }
 
 // `curb_map` has each place's distance past the nearest curb, which is too slow to work out for
 // every pixel.
-pub type Ground { streets: gpu.Buffer<Street>, radius: F32, curb_map: g.Texture }
+pub type Ground { streets: gpu.Buffer<Street>, radius: F32, curb_map: g.Grid<F32> }
 
 pub fn Ground.new(junction: Junction) -> Ground {
   (curbs, reach) = (junction.curbs(), junction.radius + map_margin)
-  curb_map = g.create_texture_by_drawing(
-    map_texels,
-    map_texels,
-    transparent,
-    (edit pass) => {
-      pass.camera = Camera2d { top_left: vec2(-reach, -reach), size: vec2(reach, reach) * 2 }
-      pass.fill(pixel => gray(distance_past(curbs, pixel.position_2d())))
-    },
-    sampler: g.Sampler { repeats: false, mipmaps: false },
-  )
+  var curb_map = g.Grid.filled(map_cells, map_cells, F32(0))
+  curb_map.update((x, y, edit distance) => {
+    uv = vec2(F32(x) + 0.5, F32(y) + 0.5) / map_cells
+    distance = distance_past(curbs, (uv * 2 - vec2(1, 1)) * reach)
+  })
 
   streets = junction.layout.roads.map(road => Street {
     outward: outward(road),
@@ -49,25 +44,21 @@ pub fn Ground.new(junction: Junction) -> Ground {
 }
 
 // The color of the ground under white light.
-pub fn Ground.color_at(self, pixel: g.Fragment, lens: Lens) -> Rgb {
-  at = pixel.position_2d()
+pub fn Ground.color_at(self, at: Vec2, lens: Lens) -> Rgb {
   street = @nearest_street(at)
   on_street = relative_to(street.outward, at)
-  reach = @radius + map_margin
-  mapped = pixel.sample(@curb_map, at / (2 * reach) + vec2(0.5, 0.5)).r
-  past_curb = if on_street.x > @radius {
-    on_street.y.abs() - street.half_width
-  } else if at.length() < reach {
-    mapped
-  } else {
-    map_margin
-  }
-
-  past_paving = min(past_curb - sidewalk_width, at.length() - @radius - plaza_width)
+  past_curb = if on_street.x > @radius { on_street.y.abs() - street.half_width } else { @past_curb(at) }
+  past_paving = min(past_curb - sidewalk_width, past_plaza(at, @radius, past_curb))
   land = lawn(at).mix(pavement(at, past_curb, lens), lens.inside(past_paving))
   roadway =
     marked(roadbed(at, on_street.x - @radius, lens), street, on_street - vec2(@radius, 0), lens)
   land.mix(roadway * (0.7 + 0.3 * smoothstep(0, -0.9, past_curb)), lens.inside(past_curb))
+}
+
+fn Ground.past_curb(self, at: Vec2) -> F32 {
+  reach = @radius + map_margin
+  if at.length() > reach { return map_margin }
+  @curb_map.sample(at / (2 * reach) + vec2(0.5, 0.5), (a, b, t) => a + (b - a) * t)
 }
 
 fn Ground.nearest_street(self, at: Vec2) -> Street {

@@ -136,7 +136,7 @@ fn Stage.draw_backdrop(
   highlight: Highlight,
 ) {
   pass.fill(pixel => {
-    @backdrop.ground.color_at(pixel, lens) * lens.read(pixel, light)
+    @backdrop.ground.color_at(pixel.position_2d(), lens) * lens.read(pixel, light)
       + highlight.light_at(pixel.position_2d(), lens)
   })
 

@@ -12,7 +12,7 @@ const reveal_speed: F32 = 14
 const thread_width: F32 = 0.075
 const halo_width: F32 = 0.55
 const opening_radius: F32 = 2.6
-const parting_reach: F32 = 9
+const parting_reach: F32 = 7
 
 // Stitches meet end to end, so that no place gets its light twice.
 pub fn track_quad(stitch: Stitch, now: F32, lens: Lens) -> Quad {
@@ -72,7 +72,7 @@ pub fn parting_at(pixel: g.Fragment, walker: Figure) -> Rgba {
   (distance, radius) =
     (offset.length(), opening_radius * mix(0.45, 1, walker.crossing) * walker.opacity)
   source = sqrt(max(distance * distance - radius * radius, 0))
-  push = offset.normalize_or_zero() * ((distance - source) * smoothstep(parting_reach, 3, distance))
+  push = offset.normalize_or_zero() * ((distance - source) * smoothstep(parting_reach, opening_radius, distance))
   rgba(push.x, push.y, smoothstep(radius + 0.15, radius - 0.05, distance), 0)
 }
 

@@ -7,7 +7,9 @@ pub const lane_width: F32 = 3.6
 pub const sidewalk_width: F32 = 4.2
 
 // Walkers cut the corners, so the paving spreads into a round plaza, this far beyond the mouths.
+// Where all the roads leave on one side, it stops at this depth from the curb on the other.
 pub const plaza_width: F32 = 7
+const plaza_depth: F32 = 13
 
 // A stop line is this far back from the mouth, which leaves room for a turning bus to cut in.
 pub const line_setback: F32 = 3
@@ -140,4 +142,9 @@ pub fn distance_past(curbs: [Curb], at: Vec2) -> F32 {
   }
 
   if side < 0 { -nearest } else { nearest }
+}
+
+// How far a place is outside the plaza of a junction with this radius.
+pub fn past_plaza(at: Vec2, radius: F32, past_curb: F32) -> F32 {
+  max(at.length() - radius - plaza_width, past_curb - plaza_depth)
 }

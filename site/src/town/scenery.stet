@@ -2,7 +2,8 @@
 // with it, and trees grow wherever there's room left.
 import shading { Vec2, direction, random, vec2 }
 import ./junction {
-  Junction, half_width, outward, place_on, plaza_width, road_length, sidewalk_width,
+  Curb, Junction, distance_past, half_width, outward, place_on, past_plaza, plaza_width,
+  road_length, sidewalk_width,
 }
 import ./layout { Road }
 import ./squares { Body }
@@ -21,15 +22,18 @@ pub type PropKind = building | tree | lamp
 pub data Prop { kind: PropKind, body: Body, seed: F32 }
 
 pub fn scenery_of(junction: Junction) -> List<Prop> {
-  buildings = junction.layout.roads.flat_map(road => buildings_along(junction, road))
+  curbs = junction.curbs()
+  buildings = junction.layout.roads.flat_map(road => buildings_along(junction, curbs, road))
   buildings
-    + trees_among(junction, buildings)
+    + trees_among(junction, curbs, buildings)
     + junction.layout.roads.flat_map(road => lamps_along(junction, road))
 }
 
 // How far a place is from the nearest paving.
-fn clearance(junction: Junction, at: Vec2) -> F32 {
-  var nearest = at.length() - junction.radius - plaza_width
+fn clearance(junction: Junction, curbs: [Curb], at: Vec2) -> F32 {
+  // The curbs are slow to search, and only matter near the plaza.
+  is_near = at.length() < junction.radius + plaza_width + 4
+  var nearest = past_plaza(at, junction.radius, if is_near { distance_past(curbs, at) } else { 0 })
   for road in junction.layout.roads {
     axis = outward(road)
     if axis.dot(at) > 0 {
@@ -40,7 +44,7 @@ fn clearance(junction: Junction, at: Vec2) -> F32 {
   nearest
 }
 
-fn buildings_along(junction: Junction, road: Road) -> List<Prop> {
+fn buildings_along(junction: Junction, curbs: [Curb], road: Road) -> List<Prop> {
   var buildings = List<Prop>()
   for strip in 0..2 * rows_of_lots {
     var along: F32 = -30, dice = (Int(road.name) * 10 + strip) * 1000
@@ -51,7 +55,8 @@ fn buildings_along(junction: Junction, road: Road) -> List<Prop> {
       center = place_on(road, along + size.x / 2, if strip % 2 == 0 { offset } else { -offset })
       body = Body { center, heading: outward(road), half_size: size / 2 - vec2(0.45, 0) }
       along += size.x
-      if body.outline().all(at => is_lot_of(junction, road, at)) {
+      if body.outline()
+          .all(at => is_lot_of(junction, road, at) and clearance(junction, curbs, at) > 0.5) {
         buildings.push(Prop { kind: :building, body, seed: random(dice + 2) })
       }
     }
@@ -62,21 +67,19 @@ fn buildings_along(junction: Junction, road: Road) -> List<Prop> {
 
 // The land between two roads is shared out along the line that's halfway between them.
 fn is_lot_of(junction: Junction, road: Road, at: Vec2) -> Bool {
-  clearance(junction, at) > 0.5
-    and outward(road).dot(at) > 0
-    and junction.layout.roads.all(other => {
-      other.name == road.name or (outward(road) - outward(other)).normalize_or_zero().dot(at) > 0.5
-    })
+  outward(road).dot(at) > 0 and junction.layout.roads.all(other => {
+    other.name == road.name or (outward(road) - outward(other)).normalize_or_zero().dot(at) > 0.5
+  })
 }
 
-fn trees_among(junction: Junction, buildings: [Prop]) -> List<Prop> {
+fn trees_among(junction: Junction, curbs: [Curb], buildings: [Prop]) -> List<Prop> {
   var trees = List<Prop>()
   for row in -trees_each_way..trees_each_way {
     for column in -trees_each_way..trees_each_way {
       dice = (row * 100 + column) * 4
       center =
         vec2(F32(column) + random(dice) * 0.8, F32(row) + random(dice + 1) * 0.8) * tree_spacing
-      radius = min(2 + random(dice + 2) * 1.8, clearance(junction, center) + 0.8)
+      radius = min(2 + random(dice + 2) * 1.8, clearance(junction, curbs, center) + 0.8)
       if radius < 1.5 or buildings.any(each => each.body.is_within(radius * 0.6, center)) {
         continue
       }

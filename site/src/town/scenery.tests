@@ -1,4 +1,3 @@
-import ./junction { distance_past }
 import ./layout { Bearing, Lanes }
 import ./presets { Preset }
 import ./samples { layout_of, overlap }
