@@ -14,7 +14,7 @@ const tree_spacing: F32 = 6.5
 const lamp_spacing: F32 = 21
 
 const rows_of_lots = 3
-const trees_each_way = 21
+const trees_each_way = 24
 
 pub type PropKind = building | tree | lamp
 

@@ -7,7 +7,7 @@ import ../rules/plan { Plan }
 import ./course { Course, Kind, Trip }
 import ./junction { Junction, Way }
 import ./layout { Layout, Road }
-import ./traveler { Traveler }
+import ./traveler { Traveler, is_predictable }
 import ./trips { per_minute, random_trip }
 
 const ticks_per_minute = 60 * ticks_per_second
@@ -118,8 +118,10 @@ fn Traffic.hear_requests(edit self, leaders: [Int?]) -> List<Grant> {
 
   for i in asking.sorted_by(i => -@desk.waited(@travelers[i].id())) {
     id = @travelers[i].id()
-    @travelers[i].enroll(edit @desk)
-    if not @desk.is_turn_of(id) { continue }
+    @desk.enroll(id)
+    if not @desk.is_turn_of(id) or not is_predictable(@traveler_at(leaders[i])) { continue }
+
+    @travelers[i].survey()
     plan = @travelers[i].search(@desk, @traveler_at(leaders[i])) else continue
     grant = Grant { id, course: @travelers[i].course, plan, waited: @desk.waited(id) }
     if @travelers[i].ask(edit @desk, plan) { grants.push(grant) }

@@ -26,7 +26,7 @@ const headway = 3
 // Once a leader's tail is this far past the line, its squares protect it from its follower.
 const following_ends = 600
 
-// `patches` is empty until the traveler first asks. `was_at` is where it was a tick ago, and
+// `patches` is empty until `survey` is called. `was_at` is where it was a tick ago, and
 // `age` is how many ticks it has been on its way.
 pub type Traveler {
   pub readonly journey: Journey,
@@ -114,10 +114,13 @@ fn Traveler.plan(self, now: Tick, hesitation: Int, leader: read Traveler?) -> Pl
   plan
 }
 
-// The earliest plan whose squares are all free. There's none until the leader has a booking, since
-// the traveler can't yet say when it would arrive.
+// A traveler can't say when it would arrive until its leader has a booking.
+pub fn is_predictable(leader: read Traveler?) -> Bool { leader?.is_booked() != false }
+
+// The earliest plan whose squares are all free.
 pub fn Traveler.search(self, desk: Desk, leader: read Traveler?) -> Plan? {
-  if leader?.is_booked() == false { return none }
+  require not @patches.is_empty() and is_predictable(leader)
+
   longest = longest_hesitation * (if desk.waited(@id()) > desk.wait_limit { 2 } else { 1 })
   for hesitation in 0..=longest by hesitation_step {
     plan = @plan(desk.now, hesitation, leader)
@@ -127,9 +130,8 @@ pub fn Traveler.search(self, desk: Desk, leader: read Traveler?) -> Plan? {
   none
 }
 
-// Joins the wait at the desk, and works out which squares to ask for.
-pub fn Traveler.enroll(edit self, edit desk: Desk) {
-  desk.enroll(@id())
+// Works out which squares to ask for. That's slow, so it's put off until they're needed.
+pub fn Traveler.survey(edit self) {
   if @patches.is_empty() { @patches = @course.sweep() }
 }
 

@@ -14,7 +14,7 @@ fn car(id: TravelerId, from: RoadName, to: RoadName, at: Int) -> Traveler {
 }
 
 fn book(edit traveler: Traveler, edit desk: Desk) -> Plan? {
-  traveler.enroll(edit desk)
+  traveler.survey()
   plan = try traveler.search(desk, none)
   if traveler.ask(edit desk, plan) { plan } else { none }
 }
@@ -48,7 +48,7 @@ test "a follower pulls up behind its leader, and has no plan before the leader i
 
   expect follower.at() == -440 - standing_gap
   expect leader.is_asking() and follower.is_asking()
-  expect follower.search(Desk(200, 50), leader) is none
+  expect is_predictable(none) and not is_predictable(leader)
 }
 
 test "nobody enters on top of the one ahead" {
