@@ -1,12 +1,10 @@
 // The asphalt, its markings, the sidewalks and the grass between the roads.
 import gpu
 import graphics as g
-import shading {
-  Rgb, Vec2, fract, gray, noise, rgb, smoothstep, srgb, step,  vec2,
-}
+import shading { Rgb, Vec2, fract, gray, noise, rgb, smoothstep, srgb, step, vec2 }
 import ../town/junction {
   Junction, distance_past, half_width, lane_width, line_setback, outward, past_plaza,
-    sidewalk_width,
+  sidewalk_width,
 }
 import ../town/squares { square_size }
 import ./lens { Lens, relative_to }
@@ -47,7 +45,12 @@ pub fn Ground.new(junction: Junction) -> Ground {
 pub fn Ground.color_at(self, at: Vec2, lens: Lens) -> Rgb {
   street = @nearest_street(at)
   on_street = relative_to(street.outward, at)
-  past_curb = if on_street.x > @radius { on_street.y.abs() - street.half_width } else { @past_curb(at) }
+  past_curb = if on_street.x > @radius {
+    on_street.y.abs() - street.half_width
+  } else {
+    @past_curb(at)
+  }
+
   past_paving = min(past_curb - sidewalk_width, past_plaza(at, @radius, past_curb))
   land = lawn(at).mix(pavement(at, past_curb, lens), lens.inside(past_paving))
   roadway =

@@ -72,7 +72,8 @@ pub fn parting_at(pixel: g.Fragment, walker: Figure) -> Rgba {
   (distance, radius) =
     (offset.length(), opening_radius * mix(0.45, 1, walker.crossing) * walker.opacity)
   source = sqrt(max(distance * distance - radius * radius, 0))
-  push = offset.normalize_or_zero() * ((distance - source) * smoothstep(parting_reach, opening_radius, distance))
+  push = offset.normalize_or_zero()
+    * ((distance - source) * smoothstep(parting_reach, opening_radius, distance))
   rgba(push.x, push.y, smoothstep(radius + 0.15, radius - 0.05, distance), 0)
 }
 

@@ -35,9 +35,14 @@ pub fn Journey.start(traveler: TravelerId, motion: Motion) -> Journey? {
 // Asks the desk for every square that the plan would take the traveler over.
 pub fn Journey.ask(edit self, edit desk: Desk, take plan: Plan, patches: [Patch]) -> Bool {
   require @booking is none and plan.start == desk.now and plan.motions[0] == @motion
+  spec are_free = every patch in patches {
+    (old desk.ledger).is_free((old plan).hold_on(patch), old @traveler)
+  }
+
+  claim result == (are_free and not must_give_way(old desk, @traveler))
   claim result == (@booking is not none)
+  claim if @booking is some(booking) { identical(booking.plan, old plan) and booking.step == 0 }
   claim @motion == old @motion
-  claim if result { not must_give_way(old desk, @traveler) }
   claim keeps_bookings(old desk.ledger, desk.ledger, desk.now)
   claim if @booking is some(booking) {
     every patch in patches {
