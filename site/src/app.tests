@@ -1,6 +1,6 @@
 // These tests open the page with a GPU and look at its picture. The town always starts the same
 // way, so a second copy of it says where to look.
-import shading { Vec2, direction, vec2 }
+import shading { Vec2, direction, srgb, vec2 }
 import test_tabs { BrowserTab, TestColor, becomes_true, css, open_blank_tab, open_tab, wait }
 import ./exposure { Stitch }
 import ./picture/figures { Figure, figures_in }
@@ -8,7 +8,7 @@ import ./picture/lens { Lens }
 import ./picture/rings { Ring, rings_in }
 import ./picture/tiles { tiles_in }
 import ./town/junction { Junction, place_on }
-import ./town/layout { Road }
+import ./town/layout { Road, RoadName }
 import ./town/presets { Preset }
 import ./town/scenery { scenery_of }
 
@@ -358,4 +358,78 @@ test "the title card says when the desk is holding for someone, and when it's cl
   tab.pointer_up()
   wait(400ms)
   expect not tab.has_text(css(".mood"), "Closed")
+}
+
+test "slow motion runs the town at a fifth of its speed" with test_tabs {
+  set_time_limit(3m)
+  var world = first_world()
+  tab = open_town(is_paused: true)
+  tab.click("Slow motion")
+  tab.click("Pause")
+  skip(tab, 5s)
+  world.run_for(1)
+  cars = figures_in_view(world).filter(figure => figure.kind == :car).map(figure => figure.center)
+  expect average(tab, world, cars, brightness) > 550
+}
+
+test "tapping a road opens its card and lights its curbs" with test_tabs {
+  set_time_limit(3m)
+  (tab, world) = (open_town(is_paused: true), first_world())
+  azure = world.traffic.junction.road(:azure)
+  curb = List.filled_by(8, k => place_on(azure, 36 + F32(k) * 3, 7.2))
+  before = average(tab, world, curb, color => color.b)
+  point_at(tab, world, place_on(azure, 45, 0))
+  tab.pointer_down()
+  tab.pointer_up()
+  wait(40ms)
+  expect tab.texts(css(".road-card h2")) == ["Azure Way"]
+  expect average(tab, world, curb, color => color.b) > before + 50
+}
+
+test "a bus that's sent comes down the chosen road" with test_tabs {
+  set_time_limit(3m)
+  var world = first_world()
+  tab = open_town(is_paused: true)
+  tab.click("Azure Way")
+  tab.click("Bus")
+  tab.click("Pause")
+  skip(tab, 4s)
+  expect world.send(:bus(RoadName.azure))
+  world.run_for(4)
+
+  bus = figures_in(world).last_where(each => each.kind == :bus and each.color == srgb(0x3d9bff))
+    else panic("one was sent")
+  roof = List.filled_by(9, k => bus.center + bus.heading * (F32(k) - 4))
+  expect average(tab, world, roof, brightness) > 430
+}
+
+test "the picture comes back after the GPU is lost" with test_tabs {
+  set_time_limit(3m)
+  (tab, world) = (open_town(is_paused: true), first_world())
+  tab.lose_gpu(missing_for: 1s)
+  skip(tab, 5s)
+  beacons = figures_in_view(world)
+    .filter(figure => figure.kind == :car)
+    .map(figure => figure.center - figure.heading * 0.3)
+  expect average(tab, world, beacons, brightness) > 550
+}
+
+test "the panels fit a phone, and leave the junction in view" with test_tabs {
+  set_time_limit(3m)
+  tab = open_panels()
+  tab.resize(390, 800)
+  tab.type("Junction", "Star")
+  tab.click("Coral Row")
+  wait(400ms)
+  for box in tab.bounding_boxes(css(".glass")) {
+    expect box.x >= 0 and box.x + box.width <= 390 and box.y + box.height <= 800
+    expect box.y + box.height < 260 or box.y > 540
+  }
+}
+
+test "nothing that a viewer presses breaks the page" with test_tabs {
+  set_time_limit(5m)
+  tab = open_panels()
+  tab.run_random_steps(40)
+  expect tab.is_visible("The Crossing Without Lights")
 }
