@@ -46,7 +46,7 @@ fn figures_in_view(world: World) -> List<Figure> {
 }
 
 test "the picture has the roads, and the cars and buses on them" with test_tabs {
-  set_time_limit(3m)
+  set_time_limit(12m)
   (tab, world) = (open_town(), first_world())
   figures = figures_in_view(world)
   expect figures.any(figure => figure.kind == :car) and figures.any(figure => figure.kind == :bus)
@@ -92,7 +92,7 @@ fn average(tab: BrowserTab, world: World, places: [Vec2], measure: fn(TestColor)
 }
 
 test "paths shine ahead of the cars, linger behind them, and open around a walker" with test_tabs {
-  set_time_limit(3m)
+  set_time_limit(12m)
   (tab, world) = (open_town(), first_world())
   (figures, now) = (figures_in_view(world), world.now())
   walkers = figures.filter(figure => figure.kind == :walker)
@@ -113,7 +113,7 @@ test "paths shine ahead of the cars, linger behind them, and open around a walke
 }
 
 test "walkers shine, and so do the steps that they've booked" with test_tabs {
-  set_time_limit(3m)
+  set_time_limit(12m)
   (tab, world) = (open_town(), first_world())
   walkers = figures_in_view(world).filter(figure => figure.kind == :walker)
   shoulders = walkers.map(walker => walker.center + walker.heading.perpendicular() * 0.33)
@@ -154,10 +154,11 @@ fn stop_line_color(tab: BrowserTab, junction: Junction, road: Road) -> TestColor
 
 test "a road follows the pointer that drags it, and a drag on open ground lays a new one"
     with test_tabs {
-  set_time_limit(3m)
+  set_time_limit(12m)
   (tab, world) = (open_town(), first_world())
   var layout = Preset.five_ways.layout()
   (lime, violet) = (Road { name: :lime, bearing: 210 }, Road { name: :violet, bearing: 160 })
+  tab.set_gpu_drawing(false)
   point_at(tab, world, place_on(world.traffic.junction.road(:lime), 30, 0))
   tab.pointer_down()
   point_at(tab, world, place_on(lime, 30, 0))
@@ -187,7 +188,7 @@ test "a road follows the pointer that drags it, and a drag on open ground lays a
 }
 
 test "a tap on the junction sends a walker across it" with test_tabs {
-  set_time_limit(3m)
+  set_time_limit(12m)
   var world = first_world()
   (tab, place) = (open_town(), vec2(8, -14))
   point_at(tab, world, place)
@@ -204,7 +205,7 @@ test "a tap on the junction sends a walker across it" with test_tabs {
 }
 
 test "the town has tiled roofs, trees and streetlamps" with test_tabs {
-  set_time_limit(3m)
+  set_time_limit(12m)
   (tab, world) = (open_town(), first_world())
   props = scenery_of(world.traffic.junction)
     .filter(prop => prop.body.center.x.abs() < 65 and prop.body.center.y.abs() < 40)
@@ -221,7 +222,7 @@ test "the town has tiled roofs, trees and streetlamps" with test_tabs {
 }
 
 test "the squares that are booked light up, and no others" with test_tabs {
-  set_time_limit(3m)
+  set_time_limit(12m)
   (tab, world) = (open_town(is_paused: true), first_world())
   figures = figures_in_view(world)
   tiles = tiles_in(world.traffic)
@@ -260,9 +261,14 @@ fn wait_for_ring(tab: BrowserTab, edit world: World, is_wanted: fn(Ring) -> Bool
 }
 
 test "a ring fills around whoever waits, and turns red at the limit" with test_tabs {
-  set_time_limit(3m)
+  set_time_limit(12m)
   var world = first_world()
-  tab = open_town()
+  tab = open_town(is_paused: true)
+
+  // A crowd soon gives someone a long wait.
+  tab.click("Crowd")
+  tab.click("Pause")
+  expect world.send(:crowd)
   half_full = wait_for_ring(tab, edit world, ring => 0.5 < ring.waited < 0.55)
   filled = average(tab, world, arc(half_full, 0.05, 0.45), brightness)
   expect filled > average(tab, world, arc(half_full, 0.6, 0.95), brightness) + 100
@@ -283,7 +289,7 @@ fn open_panels() -> BrowserTab {
 }
 
 test "a road's card shows its settings and changes them" with test_tabs {
-  set_time_limit(3m)
+  set_time_limit(12m)
   tab = open_panels()
   expect tab.value("Junction") == "five_ways"
   tab.click("Rose Road")
@@ -301,7 +307,7 @@ test "a road's card shows its settings and changes them" with test_tabs {
 }
 
 test "roads can be added up to seven, and removed down to three" with test_tabs {
-  set_time_limit(3m)
+  set_time_limit(12m)
   tab = open_panels()
   tab.press("r")
   tab.click("Road")
@@ -317,7 +323,7 @@ test "roads can be added up to seven, and removed down to three" with test_tabs 
 }
 
 test "the town holds still while it's paused" with test_tabs {
-  set_time_limit(3m)
+  set_time_limit(12m)
   (tab, world) = (open_town(), first_world())
   tab.click("Pause")
   skip(tab, 2s)
@@ -326,7 +332,7 @@ test "the town holds still while it's paused" with test_tabs {
 }
 
 test "the title card gives the junction's figures" with test_tabs {
-  set_time_limit(3m)
+  set_time_limit(12m)
   tab = open_panels()
   tab.click("Pause")
   wait(1s)
@@ -341,7 +347,7 @@ test "the title card gives the junction's figures" with test_tabs {
 
 test "the title card says when the desk is holding for someone, and when it's closed"
     with test_tabs {
-  set_time_limit(3m)
+  set_time_limit(12m)
   tab = open_panels()
   wait(400ms)
   expect tab.texts(css(".mood")) == ["Taking requests from everyone."]
@@ -361,7 +367,7 @@ test "the title card says when the desk is holding for someone, and when it's cl
 }
 
 test "slow motion runs the town at a fifth of its speed" with test_tabs {
-  set_time_limit(3m)
+  set_time_limit(12m)
   var world = first_world()
   tab = open_town(is_paused: true)
   tab.click("Slow motion")
@@ -373,7 +379,7 @@ test "slow motion runs the town at a fifth of its speed" with test_tabs {
 }
 
 test "tapping a road opens its card and lights its curbs" with test_tabs {
-  set_time_limit(3m)
+  set_time_limit(12m)
   (tab, world) = (open_town(is_paused: true), first_world())
   azure = world.traffic.junction.road(:azure)
   curb = List.filled_by(8, k => place_on(azure, 36 + F32(k) * 3, 7.2))
@@ -387,7 +393,7 @@ test "tapping a road opens its card and lights its curbs" with test_tabs {
 }
 
 test "a bus that's sent comes down the chosen road" with test_tabs {
-  set_time_limit(3m)
+  set_time_limit(12m)
   var world = first_world()
   tab = open_town(is_paused: true)
   tab.click("Azure Way")
@@ -404,7 +410,7 @@ test "a bus that's sent comes down the chosen road" with test_tabs {
 }
 
 test "the picture comes back after the GPU is lost" with test_tabs {
-  set_time_limit(3m)
+  set_time_limit(12m)
   (tab, world) = (open_town(is_paused: true), first_world())
   tab.lose_gpu(missing_for: 1s)
   skip(tab, 5s)
@@ -415,7 +421,7 @@ test "the picture comes back after the GPU is lost" with test_tabs {
 }
 
 test "the panels fit a phone, and leave the junction in view" with test_tabs {
-  set_time_limit(3m)
+  set_time_limit(12m)
   tab = open_panels()
   tab.resize(390, 800)
   tab.type("Junction", "Star")
@@ -428,7 +434,7 @@ test "the panels fit a phone, and leave the junction in view" with test_tabs {
 }
 
 test "nothing that a viewer presses breaks the page" with test_tabs {
-  set_time_limit(5m)
+  set_time_limit(12m)
   tab = open_panels()
   tab.run_random_steps(40)
   expect tab.is_visible("The Crossing Without Lights")

@@ -16,7 +16,7 @@ const paint = gray(0.75)
 
 // The map of the curbs reaches this many meters beyond the mouths. Out there, roads are straight.
 const map_margin: F32 = 20
-const map_cells = 256
+const map_cells = 112
 
 data Street { outward: Vec2, half_width: F32, color: Rgb }
 

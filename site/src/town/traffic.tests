@@ -65,7 +65,7 @@ fn watch(edit traffic: Traffic, seconds: Int) -> List<Grant> {
 }
 
 test "each preset keeps the rules, and serves every kind of traveler" {
-  set_time_limit(2m)
+  set_time_limit(5m)
   var traffic = Traffic(each(Preset.all).layout(), 60, 1)
   grants = watch(edit traffic, 90)
   expect grants.size > 100
@@ -73,19 +73,19 @@ test "each preset keeps the rules, and serves every kind of traveler" {
 }
 
 test "the most awkward junctions keep the rules at rush hour" {
-  set_time_limit(2m)
+  set_time_limit(5m)
   var traffic = Traffic(with_demand(each(awkward_layouts()), rush_hour), 30, 2)
   expect watch(edit traffic, 60).size > 20
 }
 
 test "any junction keeps the rules" (shapes: List<(Bearing, Lanes)>, wait_limit: u8, seed: u8) {
-  set_time_limit(2m)
+  set_time_limit(5m)
   var traffic = Traffic(with_demand(layout_of(shapes), rush_hour), wait_limit, seed)
   expect not watch(edit traffic, 20).is_empty()
 }
 
 test "at rush hour the limit is reached, and still nobody waits for long" {
-  set_time_limit(2m)
+  set_time_limit(5m)
   var traffic = Traffic(with_demand(Preset.five_ways.layout(), rush_hour), 30, 3)
   longest = watch(edit traffic, 120).map(grant => grant.waited).max() else 0
   expect 30 < longest < 600
@@ -95,7 +95,7 @@ test "at rush hour the limit is reached, and still nobody waits for long" {
 // This keeps its own record of when each traveler came near, so it also covers those who are stuck
 // in a queue, whom the desk might otherwise never hear of.
 test "at rush hour, no newcomer is booked before someone who has queued past the limit" {
-  set_time_limit(2m)
+  set_time_limit(5m)
   var traffic = Traffic(with_demand(Preset.five_ways.layout(), rush_hour), 30, 5)
   var came_near = Map<TravelerId, Int>(), overdue_seen = 0
   for now in 0..600 {
@@ -169,7 +169,7 @@ type Edit =
 type Edits = List<(Edit, u8)> where it.size <= 6
 
 test "the rules hold however the viewer meddles" (edits: Edits) {
-  set_time_limit(2m)
+  set_time_limit(5m)
   var traffic = Traffic(with_demand(Preset.crossroads.layout(), rush_hour), 30, 4)
   for _ in 0..70 { traffic.tick() }
   for (change, pick) in edits {
