@@ -6,11 +6,11 @@ import ./exposure { Stitch }
 import ./picture/figures { Figure, figures_in }
 import ./picture/lens { Lens }
 import ./picture/rings { Ring, rings_in }
-import ./picture/tiles { tiles_in }
 import ./town/junction { Junction, place_on }
 import ./town/layout { Road, RoadName }
 import ./town/presets { Preset }
 import ./town/scenery { scenery_of }
+import ./town/squares { center_of }
 
 const width = 960
 const height = 600
@@ -225,14 +225,16 @@ test "the squares that are booked light up, and no others" with test_tabs {
   set_time_limit(12m)
   (tab, world) = (open_town(is_paused: true), first_world())
   figures = figures_in_view(world)
-  tiles = tiles_in(world.traffic)
-  booked = tiles
-    .filter(tile => tile.from <= world.now() < tile.until and tile.center.length() < 38)
-    .map(tile => tile.center)
-    .filter(at => distance_to_nearest(figures, at) > 3)
+  holds = world.traffic.travelers.flat_map(traveler => traveler.journey.booking?.holds else [])
+  now = world.traffic.desk.now - 1
+  booked = holds
+    .filter(hold => hold.from <= now < hold.until)
+    .map(hold => center_of(hold.square))
+    .filter(at => at.length() < 38 and distance_to_nearest(figures, at) > 3)
+  soon = holds.filter(hold => hold.from < now + 10).map(hold => center_of(hold.square))
   free = List
-    .filled_by(60, k => direction(F32(k) * 2.4) * (F32(k) / 3))
-    .filter(at => tiles.all(tile => (tile.center - at).length() > 3))
+    .filled_by(200, k => direction(F32(k) * 2.4) * (F32(k) / 6))
+    .filter(at => soon.all(held => (held - at).length() > 3))
   lit = [booked, free].map(places => average(tab, world, places, brightness))
   tab.press("s")
   wait(40ms)
