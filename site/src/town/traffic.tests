@@ -1,6 +1,7 @@
 // These tests watch whole runs of traffic from outside, as a bystander with a tape measure would.
 import shading { vec2 }
 import ../rules/motion { acceleration, braking }
+import ./bystander { Bystander }
 import ./course { meters }
 import ./errands
 import ./layout { Bearing, Demand, Lanes }
@@ -115,6 +116,24 @@ test "at rush hour, no newcomer is booked before someone who has queued past the
   }
 
   expect overdue_seen > 100
+}
+
+type Pause = Int where 0 <= it <= 10
+type Pauses = List<Pause> where it.size <= 3
+
+test "in any junction, everyone keeps their turn when crowds are sent" (
+  shapes: List<(Bearing, Lanes)>,
+  pauses: Pauses,
+  wait_limit: u8,
+  seed: u8,
+) {
+  set_time_limit(5m)
+  var traffic = Traffic(layout_of(shapes), wait_limit, seed), bystander = Bystander()
+  for seconds in pauses + [10] {
+    _ = errands.run(edit traffic, :crowd)
+    bystander.look(traffic)
+    bystander.watch(edit traffic, seconds)
+  }
 }
 
 test "roads with no demand stay empty" {

@@ -1,0 +1,73 @@
+// The desk's proofs only cover the waits that it has been told about. A bystander keeps a record of
+// its own, from what it can see of the travelers, and holds the desk to that.
+import ../rules/ledger { Tick, TravelerId }
+import ../rules/motion { ticks_per_second }
+import ./traffic { Traffic }
+import ./traveler { Traveler }
+
+// `began` has the tick in which each wait began, and `booked` is who had a booking when last seen.
+pub type Bystander {
+  pub readonly began: Map<TravelerId, Tick> = Map(),
+  booked: Set<TravelerId> = Set(),
+}
+
+// It has to be there from the traffic's first tick.
+pub fn Bystander.new() -> Bystander { Bystander {} }
+
+pub fn Bystander.watch(edit self, edit traffic: Traffic, seconds: Int) {
+  for _ in 0..seconds * ticks_per_second {
+    traffic.tick()
+    @look(traffic)
+  }
+}
+
+// Call this after each tick, and after anything that the viewer does.
+pub fn Bystander.look(edit self, traffic: Traffic) {
+  for traveler in traffic.travelers {
+    if has_to_wait(traveler) { _ = @began.get_or_insert(traveler.id(), traffic.desk.now) }
+  }
+
+  @expect_nobody_passed(traffic)
+  @expect_every_wait_counted(traffic)
+  expect_no_queue_blocks_itself(traffic)
+  @booked = Set.of(traffic.travelers.filter(each => each.is_booked()).map(each => each.id()))
+}
+
+// The distances are README.md's.
+fn has_to_wait(traveler: Traveler) -> Bool {
+  if traveler.kind() != :walker { return traveler.at() >= -5400 }
+  traveler.at() >= -200 or traveler.at() == traveler.was_at
+}
+
+// The latest bookings were made a tick ago.
+fn Bystander.expect_nobody_passed(self, traffic: Traffic) {
+  granted = traffic.travelers.filter(each => each.is_booked() and not @booked.has(each.id()))
+  for traveler in traffic.travelers {
+    since = @began.get(traveler.id()) else continue
+    if traveler.is_booked() or traffic.desk.now - 1 - since <= traffic.desk.wait_limit { continue }
+    expect granted.all(each => @began[each.id()] <= since)
+  }
+}
+
+fn Bystander.expect_every_wait_counted(self, traffic: Traffic) {
+  waiting = traffic.travelers.filter(each => not each.is_booked() and @began.has(each.id()))
+  for each in waiting {
+    expect traffic.desk.waited(each.id()) == traffic.desk.now - @began[each.id()]
+  }
+
+  expect traffic.desk.waiting.all((id, _) => waiting.any(each => each.id() == id))
+}
+
+// Nobody can be booked before those who are ahead of them, so none of those may be held up for
+// them.
+fn expect_no_queue_blocks_itself(traffic: Traffic) {
+  for follower in traffic.travelers {
+    since = traffic.desk.waiting.get(follower.id()) else continue
+    for other in traffic.travelers {
+      is_ahead = other.course.trip.from == follower.course.trip.from and other.at() > follower.at()
+      if is_ahead and not other.is_booked() {
+        expect traffic.desk.waiting.get(other.id()) is some(earlier) and earlier <= since
+      }
+    }
+  }
+}
