@@ -20,7 +20,9 @@ The rules are kept in whole numbers, in site/src/rules. No other code can write 
 
 **A vehicle without a booking can always stop before the junction.** That's proved of every traveler, walkers included. So is that nobody without a booking passes the stop line, and that nobody ever brakes or accelerates harder than the limits. That the stop line is painted in that place is only tested.
 
-**Once someone has waited past the limit, later requests can't be granted ahead of theirs.** It's proved that the desk grants a request exactly when the ledger finds its squares free and nobody who asked earlier is past the limit, and that neither a refusal nor the passing of time costs anyone their place. That a traveler's wait starts when it comes near the junction, even if it's stuck in a queue, is only tested.
+**Once someone has waited past the limit, later requests can't be granted ahead of theirs.** It's proved that the desk grants a request exactly when the ledger finds its squares free and nobody who asked earlier is past the limit, and that neither a refusal nor the passing of time costs anyone their place. When a wait starts is only tested.
+- A car's or a bus's wait starts 54 m from the line, even if it's stuck in a queue there.
+- A walker's starts 2 m from the line, or when it first stands still in a queue, however far back. Shuffling forward doesn't restart it.
 
 It's also proved that a layout has at least three roads, with different names and at least 40° apart.
 

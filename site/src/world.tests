@@ -1,4 +1,7 @@
 import ./picture/rings { Ring, rings_in }
+import ./rules/ledger { TravelerId }
+import ./town/bystander { Bystander }
+import ./town/layout { Demand, Road }
 import ./town/presets { Preset }
 
 test "the town keeps time, whatever the frame rate" {
@@ -52,4 +55,68 @@ test "a walker who stands in a queue has a ring, and isn't passed once it's past
   }
 
   expect overdue_seen > 0
+}
+
+// The town as the page opens it, with a bystander who has been there all along.
+data Scene { world: World, bystander: Bystander = Bystander() }
+
+fn Scene.new(layout: Layout) -> Scene {
+  var scene = Scene { world: World { traffic: Traffic(layout, 60, seed) } }
+  scene.run_for(head_start_seconds)
+  scene
+}
+
+fn Scene.run_for(edit self, seconds: Int) {
+  for _ in 0..seconds * ticks_per_second { @tick() }
+}
+
+fn Scene.tick(edit self) {
+  @world.tick()
+  @bystander.look(@world.traffic)
+  for walker in @world.traffic.travelers {
+    if walker.kind() != :walker or not is_standing_unbooked(walker) { continue }
+    expect ring_of(@world, walker) is not none
+    if @world.traffic.desk.now - @bystander.began[walker.id()] > 60 {
+      expect @world.report().mood != :flowing
+    }
+  }
+}
+
+// Returns those who set out.
+fn Scene.send_crowd(edit self) -> ignorable List<TravelerId> {
+  before = @world.traffic.travelers.size
+  expect @world.send(:crowd)
+  @bystander.look(@world.traffic)
+  @world.traffic.travelers[before..].map(each => each.id())
+}
+
+fn Scene.is_unbooked(self, id: TravelerId) -> Bool {
+  @world.traffic.travelers.any(each => each.id() == id and not each.is_booked())
+}
+
+test "three crowds keep their turns, and are all booked within three minutes" {
+  set_time_limit(5m)
+  var scene = Scene(each(Preset.all).layout()), crowds = List<TravelerId>()
+  deadline = scene.world.traffic.desk.now + 180 * ticks_per_second
+  for _ in 0..3 {
+    crowds.append(scene.send_crowd())
+    scene.run_for(2)
+  }
+
+  while crowds.any(id => scene.is_unbooked(id)) {
+    expect scene.world.traffic.desk.now < deadline
+    scene.tick()
+  }
+}
+
+test "a lone walker who's strolling up to the junction isn't waiting" {
+  var layout = Preset.five_ways.layout()
+  for road in copy layout.roads {
+    demand = Demand { cars: 0, buses: 0, walkers: if road.name == :amber { 1 } else { 0 } }
+    layout.put(Road { ..road, demand })
+  }
+
+  var scene = Scene(layout)
+  while not (scene.world.traffic.travelers is [walker] and walker.at() == -1000) { scene.tick() }
+  expect rings_in(scene.world).is_empty() and scene.world.report().longest_wait == 0
 }

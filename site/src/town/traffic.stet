@@ -41,6 +41,7 @@ pub fn Traffic.tick(edit self) -> ignorable List<Grant> {
   }
 
   @desk.tick()
+  @start_waits()
   grants
 }
 
@@ -76,6 +77,7 @@ pub fn Traffic.admit(edit self, trip: Trip, at: Int) -> ignorable Bool {
     traveler = Traveler.enter(@next_id, course, start, @traveler_at(last)) else continue
     @travelers.push(traveler)
     @next_id += 1
+    @start_waits()
     return true
   }
 
@@ -109,16 +111,22 @@ fn Traffic.leaders(self) -> List<Int?> {
   leaders
 }
 
+// Call this whenever anyone has moved or set out.
+fn Traffic.start_waits(edit self) {
+  for traveler in @travelers {
+    if traveler.has_to_wait() { @desk.enroll(traveler.id()) }
+  }
+}
+
 // Whoever has waited longest gets the first chance at the squares.
 fn Traffic.hear_requests(edit self, leaders: [Int?]) -> List<Grant> {
   var asking = List<Int>(), grants = List<Grant>()
   for i, traveler in @travelers {
-    if traveler.is_asking() { asking.push(i) }
+    if @desk.waiting.has(traveler.id()) { asking.push(i) }
   }
 
   for i in asking.sorted_by(i => -@desk.waited(@travelers[i].id())) {
     id = @travelers[i].id()
-    @desk.enroll(id)
     if not @desk.is_turn_of(id) or not is_predictable(@traveler_at(leaders[i])) { continue }
 
     @travelers[i].survey()

@@ -93,25 +93,26 @@ test "at rush hour the limit is reached, and still nobody waits for long" {
   expect traffic.desk.waiting.all((id, _) => traffic.desk.waited(id) < 600)
 }
 
-// This keeps its own record of when each traveler came near, so it also covers those who are stuck
-// in a queue, whom the desk might otherwise never hear of.
+// This keeps its own record of when each wait began, so it also covers those who are stuck in a
+// queue, whom the desk might otherwise never hear of.
 test "at rush hour, no newcomer is booked before someone who has queued past the limit" {
   set_time_limit(5m)
   var traffic = Traffic(with_demand(Preset.five_ways.layout(), rush_hour), 30, 5)
-  var came_near = Map<TravelerId, Int>(), overdue_seen = 0
+  var began = Map<TravelerId, Int>(), overdue_seen = 0
   for now in 0..600 {
     for traveler in traffic.travelers {
-      if traveler.at() >= -traveler.kind().asks_from {
-        _ = came_near.get_or_insert(traveler.id(), now)
+      is_queuing = traveler.kind() == :walker and traveler.at() == traveler.was_at
+      if traveler.at() >= -traveler.kind().asks_from or is_queuing {
+        _ = began.get_or_insert(traveler.id(), now)
       }
     }
 
     grants = traffic.tick()
     for traveler in traffic.travelers {
-      since = came_near.get(traveler.id()) else continue
+      since = began.get(traveler.id()) else continue
       if traveler.is_booked() or now - since <= 30 { continue }
       overdue_seen += 1
-      expect grants.all(grant => came_near[grant.id] <= since)
+      expect grants.all(grant => began[grant.id] <= since)
     }
   }
 

@@ -75,9 +75,12 @@ pub fn Traveler.is_booked(self) -> Bool { @journey.booking is not none }
 
 pub fn Traveler.is_gone(self) -> Bool { @at() > @course.curve_end + @kind().departure }
 
-// Its wait counts from when it comes near the junction, even if it's then stuck in a queue. A
-// leader gets there first, so nobody is ever held up for the sake of their own follower.
-pub fn Traveler.is_asking(self) -> Bool { not @is_booked() and @at() >= -@kind().asks_from }
+// Its wait starts the first time that this is true, and lasts until it's booked. That's when it
+// comes near the junction, or for a walker, when it stands still in a queue, however far back.
+pub fn Traveler.has_to_wait(self) -> Bool {
+  is_queuing = @kind() == :walker and @journey.motion.speed == 0
+  not @is_booked() and (@at() >= -@kind().asks_from or is_queuing)
+}
 
 // Where it will be in this many ticks. For one without a booking, that's only known of tick 0.
 fn Traveler.motion_in(self, ticks: Int) -> Motion {

@@ -47,7 +47,7 @@ test "a follower pulls up behind its leader, and has no plan before the leader i
   }
 
   expect follower.at() == -440 - standing_gap
-  expect leader.is_asking() and follower.is_asking()
+  expect leader.has_to_wait() and follower.has_to_wait()
   expect is_predictable(none) and not is_predictable(leader)
 }
 
