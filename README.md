@@ -22,7 +22,7 @@ The rules are kept in whole numbers, in site/src/rules. No other code can write 
 
 **Once someone has waited past the limit, later requests can't be granted ahead of theirs.** It's proved that the desk grants a request exactly when the ledger finds its squares free and nobody who asked earlier is past the limit, and that neither a refusal nor the passing of time costs anyone their place. When a wait starts is only tested.
 - A car's or a bus's wait starts 54 m from the line, even if it's stuck in a queue there.
-- A walker's starts 2 m from the line, or when it first stands still in a queue, however far back. Shuffling forward doesn't restart it.
+- A walker's starts 2 m from the line, or when it first stands still in a queue, however far back. Shuffling forward doesn't restart it. Should anyone ahead of it in that queue not be waiting yet, their waits start then too, so that nobody is held up for someone who's stuck behind them.
 
 It's also proved that a layout has at least three roads, with different names and at least 40° apart.
 

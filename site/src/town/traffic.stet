@@ -111,10 +111,14 @@ fn Traffic.leaders(self) -> List<Int?> {
   leaders
 }
 
-// Call this whenever anyone has moved or set out.
+// Call this whenever anyone has moved or set out. Nobody can be booked before those ahead of them,
+// so their waits have to start no later, or each would be held up for the other for good.
 fn Traffic.start_waits(edit self) {
-  for traveler in @travelers {
-    if traveler.has_to_wait() { @desk.enroll(traveler.id()) }
+  var queues = Set<Way>()
+  for traveler in reverse @travelers {
+    way = traveler.course.trip.from
+    if traveler.has_to_wait() { queues.add(way) }
+    if queues.has(way) and not traveler.is_booked() { @desk.enroll(traveler.id()) }
   }
 }
 

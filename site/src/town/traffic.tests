@@ -137,8 +137,23 @@ test "in any junction, everyone keeps their turn when crowds are sent" (
   }
 }
 
+const none_at_all = Demand { cars: 0, buses: 0, walkers: 0 }
+
+// No run has been found in which a walker stops before the one ahead does, so this one is made to.
+test "a walker who stops behind one who's still moving doesn't lock the junction" {
+  var traffic = Traffic(with_demand(Preset.fork.layout(), none_at_all), 0, 1)
+  (left, right) =
+    (Way { road: :amber, track: :sidewalk(:left) }, Way { road: :amber, track: :sidewalk(:right) })
+  for at in [-1000, -1400] {
+    expect traffic.admit(Trip { kind: :walker, from: left, to: right }, at)
+  }
+
+  for _ in 0..4 { traffic.travelers[1].advance(0) }
+  traffic.start_waits()
+  expect watch(edit traffic, 10).map(grant => grant.id) == [0, 1]
+}
+
 test "roads with no demand stay empty" {
-  none_at_all = Demand { cars: 0, buses: 0, walkers: 0 }
   var traffic = Traffic(with_demand(Preset.fork.layout(), none_at_all), 60, 1)
   for _ in 0..600 { traffic.tick() }
   expect traffic.travelers.is_empty()

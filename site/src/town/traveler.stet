@@ -75,8 +75,8 @@ pub fn Traveler.is_booked(self) -> Bool { @journey.booking is not none }
 
 pub fn Traveler.is_gone(self) -> Bool { @at() > @course.curve_end + @kind().departure }
 
-// Its wait starts the first time that this is true, and lasts until it's booked. That's when it
-// comes near the junction, or for a walker, when it stands still in a queue, however far back.
+// Its wait starts once this is true, and lasts until it's booked. That's when it comes near the
+// junction, or for a walker, when it stands still in a queue, however far back.
 pub fn Traveler.has_to_wait(self) -> Bool {
   is_queuing = @kind() == :walker and @journey.motion.speed == 0
   not @is_booked() and (@at() >= -@kind().asks_from or is_queuing)
