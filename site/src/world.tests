@@ -120,3 +120,33 @@ test "a lone walker who's strolling up to the junction isn't waiting" {
   while not (scene.world.traffic.travelers is [walker] and walker.at() == -1000) { scene.tick() }
   expect rings_in(scene.world).is_empty() and scene.world.report().longest_wait == 0
 }
+
+fn swung_by_a_degree(take layout: Layout) -> Layout {
+  amber = layout.road(:amber) else panic("every preset has it")
+  layout.put(Road { ..amber, bearing: amber.bearing + 1 })
+  layout
+}
+
+// The ticks that each traveler who's past the limit has waited.
+fn overdue_in(world: World) -> Map<TravelerId, Int> {
+  desk = world.traffic.desk
+  overdue = world.traffic.travelers.filter(each => desk.waited(each.id()) > 60)
+  Map.of(overdue, each => (each.id(), desk.waited(each.id())))
+}
+
+test "swinging a road by a degree costs nobody their turn" {
+  var world = World(Preset.five_ways.layout(), 60)
+  expect world.send(:crowd)
+  world.run_for(2)
+  expect world.send(:crowd)
+  world.run_for(20)
+  before = overdue_in(world)
+  red_rings = rings_in(world).count(ring => ring.waited > 1)
+  expect red_rings > 0
+
+  world.arrange(swung_by_a_degree(world.traffic.junction.layout), 60, false)
+  after = overdue_in(world)
+  for id, waited in before { expect after.get(id) == waited }
+  expect rings_in(world).count(ring => ring.waited > 1) >= red_rings
+  expect world.report().mood is :holding_for(_, _)
+}
