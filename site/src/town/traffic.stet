@@ -51,6 +51,13 @@ pub fn Traffic.set_wait_limit(edit self, ticks: Size) { @desk.wait_limit = ticks
 // changed, everyone starts again at a new desk. Those who are too far along to stop, or whose way
 // is gone, are lifted out and returned.
 pub fn Traffic.rebuild(edit self, layout: Layout) -> ignorable List<Traveler> {
+  // Nobody who stays loses their place.
+  claim every traveler in @travelers {
+    if (old @desk).waiting.get(traveler.id()) is some(since) {
+      @desk.waiting.get(traveler.id()) == since
+    }
+  }
+
   is_same_shape = layout.has_shape_of(@junction.layout)
   @junction = Junction(layout)
   if is_same_shape { return [] }

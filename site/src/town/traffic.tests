@@ -45,24 +45,25 @@ fn expect_fairness(traffic: Traffic, grants: [Grant]) {
   }
 }
 
-// Runs the traffic, checks every rule at every tick, and returns all the grants.
-fn watch(edit traffic: Traffic, seconds: Int) -> List<Grant> {
-  var all_grants = List<Grant>()
-  for _ in 0..seconds * ticks_per_second {
-    speeds = Map.of(traffic.travelers, each => (each.id(), Int(each.journey.motion.speed)))
-    grants = traffic.tick()
-    for traveler in traffic.travelers {
-      before = speeds.get(traveler.id()) else continue
-      expect -braking <= traveler.at() - traveler.was_at - before <= acceleration
-    }
-
-    for share in [F32(0.5), 1] { expect_no_collision(traffic, share) }
-    expect_bookings_kept(traffic)
-    expect_fairness(traffic, grants)
-    all_grants.append(grants)
+fn checked_tick(edit traffic: Traffic) -> List<Grant> {
+  speeds = Map.of(traffic.travelers, each => (each.id(), Int(each.journey.motion.speed)))
+  grants = traffic.tick()
+  for traveler in traffic.travelers {
+    before = speeds.get(traveler.id()) else continue
+    expect -braking <= traveler.at() - traveler.was_at - before <= acceleration
   }
 
-  all_grants
+  for share in [F32(0.5), 1] { expect_no_collision(traffic, share) }
+  expect_bookings_kept(traffic)
+  expect_fairness(traffic, grants)
+  grants
+}
+
+// Runs the traffic, checks every rule at every tick, and returns all the grants.
+fn watch(edit traffic: Traffic, seconds: Int) -> List<Grant> {
+  var grants = List<Grant>()
+  for _ in 0..seconds * ticks_per_second { grants.append(checked_tick(edit traffic)) }
+  grants
 }
 
 test "each preset keeps the rules, and serves every kind of traveler" {
@@ -195,6 +196,7 @@ type Edit =
   | widen(Lanes)
   | add(Bearing)
   | remove
+  | choose(Preset)
   | toggle_closed
   | limit(u8)
   | bus
@@ -206,7 +208,8 @@ type Edits = List<(Edit, u8)> where it.size <= 6
 test "the rules hold however the viewer meddles" (edits: Edits) {
   set_time_limit(5m)
   var traffic = Traffic(with_demand(Preset.crossroads.layout(), rush_hour), 30, 4)
-  for _ in 0..70 { traffic.tick() }
+  var bystander = Bystander()
+  bystander.watch(edit traffic, 7)
   for (change, pick) in edits {
     var layout = copy traffic.junction.layout
     road = copy layout.roads[Int(pick) % layout.roads.size]
@@ -215,6 +218,7 @@ test "the rules hold however the viewer meddles" (edits: Edits) {
       :widen(lanes) => layout.put(Road { ..road, lanes })
       :add(bearing) => _ = layout.add(bearing)
       :remove => layout.remove(road.name)
+      :choose(preset) => layout = with_demand(preset.layout(), rush_hour)
       :toggle_closed => traffic.is_closed = not traffic.is_closed
       :limit(ticks) => traffic.set_wait_limit(ticks)
       :bus => _ = errands.run(edit traffic, :bus(road.name))
@@ -223,6 +227,11 @@ test "the rules hold however the viewer meddles" (edits: Edits) {
     }
 
     traffic.rebuild(layout)
-    _ = watch(edit traffic, 3)
+    bystander.look(traffic)
+    for _ in 0..3 * ticks_per_second {
+      grants = checked_tick(edit traffic)
+      expect grants.is_empty() or not traffic.is_closed
+      bystander.look(traffic)
+    }
   }
 }
