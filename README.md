@@ -34,7 +34,7 @@ It's also proved that a layout has at least three roads, with different names an
 
 ### Where the brief was silent
 - Someone who's past the limit holds up every later request, even one for other squares. Once they have their booking, a later one may still cross before them, in a gap that doesn't delay them. Those who first ask in the same tick count as equals.
-- Bookings mean nothing in a junction of another shape. So when the shape changes, anyone who's too far along to stop, or whose lane is gone, fades away. The rest lose their bookings and start their waits again at a new desk.
+- Bookings mean nothing in a junction of another shape. So when the shape changes, anyone who's too far along to stop, or whose lane is gone, fades away. The rest lose their bookings, but keep their places.
 - The paths are drawn bent around walkers. The vehicles themselves keep to their true paths, and miss the walkers by their timing.
 - The page starts paused if your device asks for less motion.
 

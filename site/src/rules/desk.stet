@@ -4,10 +4,12 @@ import ./ledger { Hold, Ledger, Tick, TravelerId, is_kept, keeps_bookings }
 
 const ticks_between_tidying = 20
 
-// `waiting` has the tick of each unanswered traveler's first request.
+// `waiting` has the tick of each unanswered traveler's first request. `served` keeps that tick once
+// they're booked, in case the booking is voided.
 pub type Desk {
   pub readonly ledger: Ledger = Ledger(),
   pub readonly waiting: Map<TravelerId, Tick> = Map(),
+  pub readonly served: Map<TravelerId, Tick> = Map(),
   pub readonly now: Tick,
   pub wait_limit: Size,
 }
@@ -16,6 +18,11 @@ pub fn Desk.new(now: Tick, wait_limit: Size) -> Desk { Desk { now, wait_limit } 
 
 // How many ticks ago this traveler first asked. It's 0 for one who isn't waiting.
 pub fn Desk.waited(self, traveler: TravelerId) -> Int { @now - (@waiting.get(traveler) else @now) }
+
+// When this traveler's wait began, even if it has a booking by now.
+pub fn Desk.place_of(self, traveler: TravelerId) -> Tick? {
+  @waiting.get(traveler) else @served.get(traveler)
+}
 
 // Whether somebody who asked before this traveler has waited past the limit.
 pub spec fn must_give_way(desk: Desk, traveler: TravelerId) -> Bool {
@@ -42,7 +49,10 @@ pub fn Desk.enroll(edit self, traveler: TravelerId) {
 
 spec fn others_keep_their_places(before: Desk, after: Desk, traveler: TravelerId) -> Bool {
   every other: TravelerId {
-    other == traveler or after.waiting.get(other) == before.waiting.get(other)
+    if other != traveler {
+      after.waiting.get(other) == before.waiting.get(other)
+        and after.place_of(other) == before.place_of(other)
+    }
   }
 }
 
@@ -70,8 +80,11 @@ pub fn Desk.request(edit self, traveler: TravelerId, holds: [Hold]) -> Bool {
   claim @waiting.get(traveler)
     == if result { none } else { some((old @waiting).get(traveler) else @now) }
 
+  // Nor does a booking.
+  claim @place_of(traveler) == some((old @waiting).get(traveler) else @now)
+
   if @is_turn_of(traveler) and @ledger.book(traveler, holds) {
-    @waiting.swap_remove(traveler)
+    @served[traveler] = @waiting.swap_remove(traveler) else @now
     return true
   }
 
@@ -79,9 +92,32 @@ pub fn Desk.request(edit self, traveler: TravelerId, holds: [Hold]) -> Bool {
   false
 }
 
+// The desk for a junction of another shape. It has no bookings, and those who stay are waiting
+// from when they first began to. The rest hold up nobody.
+pub fn Desk.without_bookings(self, staying: [TravelerId]) -> Desk {
+  claim every traveler: TravelerId {
+    result.waiting.get(traveler) == if staying.has(traveler) { @place_of(traveler) } else { none }
+  }
+
+  claim identical(result, Desk { ..Desk(@now, @wait_limit), waiting: result.waiting })
+
+  var waiting = Map<TravelerId, Tick>()
+  for traveler in staying { waiting[traveler] = @place_of(traveler) else continue }
+
+  Desk { waiting, now: @now, wait_limit: @wait_limit }
+}
+
+// Call this when a traveler has used its booking and gone.
+pub fn Desk.forget(edit self, traveler: TravelerId) {
+  claim others_keep_their_places(old self, self, traveler)
+  claim identical(self, Desk { ..old self, served: @served })
+
+  @served.swap_remove(traveler)
+}
+
 pub fn Desk.tick(edit self) {
   claim @now == old @now + 1
-  claim identical(@waiting, old @waiting)
+  claim identical(@waiting, old @waiting) and identical(@served, old @served)
   claim keeps_bookings(old @ledger, @ledger, @now)
 
   @now += 1

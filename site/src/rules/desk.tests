@@ -43,3 +43,17 @@ test "two who asked in the same tick don't hold each other up" {
   for _ in 0..40 { desk.tick() }
   expect desk.is_turn_of(2) and desk.is_turn_of(3)
 }
+
+test "when bookings are voided, those who stay wait from when they first asked" {
+  var desk = desk_after_a_wait(5)
+  desk.enroll(3)
+  expect desk.request(3, square_for_a_minute(3))
+  for _ in 0..40 { desk.tick() }
+
+  // Traveler 2 was past the limit, but has faded out. Traveler 4 has yet to ask.
+  desk = desk.without_bookings([1, 3, 4])
+  expect [1, 2, 3, 4].map(traveler => desk.waited(traveler)) == [45, 0, 40, 0]
+  expect not desk.request(3, square_for_a_minute(1))
+  expect desk.request(1, square_for_a_minute(3))
+  expect desk.request(3, square_for_a_minute(1))
+}

@@ -56,6 +56,7 @@ fn Bystander.expect_every_wait_counted(self, traffic: Traffic) {
   }
 
   expect traffic.desk.waiting.all((id, _) => waiting.any(each => each.id() == id))
+  expect traffic.desk.served.size == traffic.travelers.count(each => each.is_booked())
 }
 
 // Nobody can be booked before those who are ahead of them, so none of those may be held up for

@@ -16,7 +16,7 @@ const ticks_per_minute = 60 * ticks_per_second
 pub data Grant { id: TravelerId, course: Course, plan: Plan, waited: Int }
 
 // `travelers` are in order of arrival, so a leader always comes before its followers. While the
-// junction is closed, no requests are heard, so everyone without a booking stops at the line.
+// junction is closed, no requests are heard, so everyone without a booking waits at the line.
 pub type Traffic {
   pub readonly junction: Junction,
   pub readonly desk: Desk,
@@ -31,6 +31,10 @@ pub fn Traffic.new(layout: Layout, wait_limit: Size, seed: Int) -> Traffic {
 }
 
 pub fn Traffic.tick(edit self) -> ignorable List<Grant> {
+  for traveler in @travelers {
+    if traveler.is_gone() { @desk.forget(traveler.id()) }
+  }
+
   @travelers.retain(traveler => not traveler.is_gone())
   @admit_arrivals()
   leaders = @leaders()
@@ -48,8 +52,8 @@ pub fn Traffic.tick(edit self) -> ignorable List<Grant> {
 pub fn Traffic.set_wait_limit(edit self, ticks: Size) { @desk.wait_limit = ticks }
 
 // Takes up a new layout. Bookings mean nothing in a junction of another shape, so if the shape has
-// changed, everyone starts again at a new desk. Those who are too far along to stop, or whose way
-// is gone, are lifted out and returned.
+// changed, they're void. Those who are too far along to stop, or whose way is gone, are lifted out
+// and returned.
 pub fn Traffic.rebuild(edit self, layout: Layout) -> ignorable List<Traveler> {
   // Nobody who stays loses their place.
   claim every traveler in @travelers {
@@ -58,11 +62,18 @@ pub fn Traffic.rebuild(edit self, layout: Layout) -> ignorable List<Traveler> {
     }
   }
 
+  // After a change of shape, that includes those who had a booking, and nobody else is waiting.
+  claim if not layout.has_shape_of(old @junction.layout) {
+    every id: TravelerId {
+      @desk.waiting.get(id)
+        == if @travelers.any(each => each.id() == id) { (old @desk).place_of(id) } else { none }
+    }
+  }
+
   is_same_shape = layout.has_shape_of(@junction.layout)
   @junction = Junction(layout)
   if is_same_shape { return [] }
 
-  @desk = Desk(@desk.now, @desk.wait_limit)
   var lifted = List<Traveler>()
   for traveler in take replace(edit @travelers, []) {
     match traveler.moved_to(@junction) {
@@ -71,6 +82,7 @@ pub fn Traffic.rebuild(edit self, layout: Layout) -> ignorable List<Traveler> {
     }
   }
 
+  @desk = @desk.without_bookings(@travelers.map(traveler => traveler.id()))
   lifted
 }
 
