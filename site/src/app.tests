@@ -368,6 +368,33 @@ test "the title card says when the desk is holding for someone, and when it's cl
   expect not tab.has_text(css(".mood"), "Closed")
 }
 
+fn longest_wait(tab: BrowserTab) -> F64 {
+  tab.texts(css(".title-card dd"))[2].strip_suffix(" s")?.to_float() else panic("it's in seconds")
+}
+
+test "the title card's waits last when a road is swung, and run while it's held" with test_tabs {
+  set_time_limit(12m)
+  tab = open_panels()
+  tab.click("Crowd")
+  wait(2s)
+  tab.click("Crowd")
+  expect becomes_true(30s, () => longest_wait(tab) > 6)
+  tab.click("Pause")
+  wait(400ms)
+  before = longest_wait(tab)
+  expect before > 6
+
+  tab.point_at(css("canvas"), 800.0, 400.0)
+  tab.pointer_down()
+  tab.point_at(css("canvas"), 800.0, 440.0)
+  wait(400ms)
+  expect longest_wait(tab) >= before
+  tab.press("p")
+  wait(10s)
+  expect longest_wait(tab) >= before + 10
+  expect tab.texts(css(".mood")) == ["Closed until you let go of the road."]
+}
+
 test "slow motion runs the town at a fifth of its speed" with test_tabs {
   set_time_limit(12m)
   var world = first_world()

@@ -150,3 +150,118 @@ test "swinging a road by a degree costs nobody their turn" {
   expect rings_in(world).count(ring => ring.waited > 1) >= red_rings
   expect world.report().mood is :holding_for(_, _)
 }
+
+fn Scene.arrange(edit self, layout: Layout, is_closed: Bool = false) {
+  @world.arrange(layout, 60, is_closed)
+  @bystander.look(@world.traffic)
+}
+
+// Sends three crowds two seconds apart, and stops as soon as there's a traveler like this.
+fn Scene.crowd_until(edit self, is_wanted: fn(Traffic, Traveler) -> Bool) -> Traveler {
+  for ticks in 0..1200 {
+    if ticks % 20 == 0 and ticks < 60 { @send_crowd() }
+    @tick()
+    traffic = @world.traffic
+    if traffic.travelers.first_where(each => is_wanted(traffic, each)) is some(found) {
+      return found
+    }
+  }
+
+  panic("there was nobody like that in two minutes")
+}
+
+// Returns the tick in which it was booked.
+fn Scene.run_until_booked(edit self, id: TravelerId) -> Tick {
+  for _ in 0..600 {
+    if not @is_unbooked(id) { break }
+    @tick()
+  }
+
+  traveler = @world.traffic.travelers.first_where(each => each.id() == id)
+  traveler?.journey.booking?.plan.start else panic("it wasn't booked within a minute")
+}
+
+fn is_overdue_car(traffic: Traffic, traveler: Traveler) -> Bool {
+  traveler.kind() == :car and traffic.desk.waited(traveler.id()) > 61
+}
+
+fn is_red(ring: Ring?) -> Bool { ring is some(found) and found.waited > 1 }
+
+test "a car that's past the limit keeps its turn in a junction of any other shape" {
+  var scene = Scene(Preset.five_ways.layout())
+  car = scene.crowd_until(is_overdue_car)
+  waited = scene.world.traffic.desk.waited(car.id())
+  scene.arrange(each(swung_by_a_degree(Preset.five_ways.layout()), Preset.star.layout()))
+  moved = scene.world.traffic.travelers.first_where(each => each.id() == car.id())
+    else panic("its ways are still there")
+  expect scene.world.traffic.desk.waited(car.id()) == waited
+  expect is_red(ring_of(scene.world, moved))
+  _ = scene.run_until_booked(car.id())
+}
+
+// The one ahead of this traveler, if it has a booking and could still stop.
+fn stoppable_leader(traffic: Traffic, follower: Traveler) -> Traveler? {
+  leader = try traffic.travelers.last_where(each => {
+    each.id() < follower.id() and each.course.trip.from == follower.course.trip.from
+  })
+
+  if leader.is_booked() and leader.journey.motion.stop_point() <= 0 { leader } else { none }
+}
+
+test "a car whose booking is voided is booked again before the overdue car behind it" {
+  var scene = Scene(Preset.five_ways.layout())
+  second = scene.crowd_until((traffic, each) => {
+    is_overdue_car(traffic, each) and stoppable_leader(traffic, each)?.kind() == :car
+  })
+
+  first = stoppable_leader(scene.world.traffic, second) else panic("it was found by that")
+  scene.arrange(swung_by_a_degree(Preset.five_ways.layout()))
+  expect scene.is_unbooked(first.id()) and scene.is_unbooked(second.id())
+  expect scene.run_until_booked(first.id()) <= scene.run_until_booked(second.id())
+}
+
+test "a car whose road is removed fades out, and holds up nobody" {
+  var scene = Scene(Preset.five_ways.layout()), layout = Preset.five_ways.layout()
+  car = scene.crowd_until((traffic, each) => {
+    is_overdue_car(traffic, each)
+      and traffic.desk.waiting.all(
+        (id, _) => id == each.id() or traffic.desk.waited(id) < traffic.desk.waited(each.id())
+      )
+  })
+
+  road = car.course.trip.from.road
+  expect scene.world.report().mood == :holding_for(:car, road)
+  layout.remove(road)
+  scene.arrange(layout)
+  expect scene.world.ghosts.any(ghost => ghost.traveler.id() == car.id())
+  expect scene.world.report().mood != :holding_for(:car, road)
+  others = scene.world.traffic.desk.waiting.keys()
+  expect not others.is_empty()
+  for id in others { _ = scene.run_until_booked(id) }
+}
+
+test "waits run while a road is held, and are then served in the order that they began" {
+  var scene = Scene(Preset.five_ways.layout())
+  car = scene.crowd_until(
+    (_, each) => each.kind() == :car and each.at() == 0 and is_standing_unbooked(each)
+  )
+  scene.arrange(swung_by_a_degree(Preset.five_ways.layout()), is_closed: true)
+  scene.run_for(10)
+  expect not scene.world.traffic.travelers.any(each => each.is_booked())
+  held = scene.world.traffic.travelers.first_where(each => each.id() == car.id())
+    else panic("it's at the line")
+  expect held.at() == 0 and is_red(ring_of(scene.world, held))
+  expect scene.world.report().longest_wait >= 10 and scene.world.report().mood == :closed
+
+  // Several can be booked in one tick, so this goes by the order of the grants.
+  overdue = overdue_in(scene.world)
+  var traffic = copy scene.world.traffic, served = List<Tick>()
+  traffic.is_closed = false
+  for _ in 0..600 {
+    for grant in traffic.tick() {
+      if overdue.has(grant.id) { served.push(scene.bystander.began[grant.id]) }
+    }
+  }
+
+  expect Set.of(served).size > 5 and served.size == overdue.size and served == served.sorted()
+}
