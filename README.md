@@ -29,7 +29,7 @@ It's also proved that a layout has at least three roads, with different names an
 ### What's only tested
 - **Bodies never touch,** in the junction or on the roads. Tests measure every pair at each tick and half tick, in the presets, in awkward and random junctions at rush hour, and while roads are being changed. They also check that whoever is in the junction has booked the ground under them.
 - **Everyone keeps their turn.** A bystander keeps its own record of when each wait began, while crowds are sent and roads are changed or held. At every tick, it checks the desk's waits and grants against that, and that nobody's wait is older than that of someone ahead of them in the queue.
-- **Everyone gets through.** The rules would allow a wait that never ends. In a test of two minutes at rush hour, none reaches a minute, and three crowds in a row are all booked within three minutes. Waits do get longer if more keep coming than can cross, and walkers most of all, since each takes its turn and is slow to cross. With every slider at its top, they were measured at about four minutes.
+- **Everyone gets through.** The rules would allow a wait that never ends. In a test of two minutes at rush hour, none reaches a minute, and three crowds in a row are all booked within three minutes. Waits get longer if more keep coming than can cross, above all if many are walkers, who each take their turn and are slow to cross. With every road's sliders at their top, the longest that was measured was about four minutes.
 - Cars keep to the asphalt, and buildings keep off it. A bus may overhang the curb of a tight corner, on squares that it has booked.
 - **The picture.** Page tests look for the roads, vehicles, walkers, paths, squares, rings and scenery, and read the panels. They use a software GPU, so the frame rate on a real one hasn't been measured.
 
