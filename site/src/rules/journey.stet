@@ -1,16 +1,22 @@
 // One traveler's progress along its way. It can only pass the stop line on a booking, and it can
 // only get one of those from the desk.
+import ./crossing { Crossing }
 import ./desk { Desk, must_give_way }
 import ./ledger { Hold, TravelerId, keeps_bookings }
 import ./motion { Motion, Speed, can_stop_by, is_possible, stop_line }
-import ./plan { Patch, Plan, is_over }
+import ./plan { Plan, is_hold_for, is_over }
 
 // `step` is how far through the plan the traveler has got.
 pub type Booking {
   pub readonly plan: Plan,
+  pub readonly crossing: Crossing,
   pub readonly holds: List<Hold>,
   pub readonly step: Size,
 }
+  // The plan goes all the way across, and there's a hold for each patch on the way.
+  claim @plan.last().at > @crossing.end
+  claim @holds.size == @crossing.patches.size
+  claim every i, patch in @crossing.patches { is_hold_for(@plan, patch, @holds[i]) }
 
 pub type Journey {
   pub readonly traveler: TravelerId,
@@ -23,6 +29,10 @@ pub type Journey {
   claim if @booking is some(booking) and booking.step < booking.plan.motions.size {
     @motion == booking.plan.motions[booking.step]
   }
+  // By the time that it's over, the traveler is clear of the junction.
+  claim if @booking is some(booking) and booking.step >= booking.plan.motions.size - 1 {
+    @motion.at > booking.crossing.end
+  }
 
 // Returns none if the traveler would already be too near the line to stop.
 pub fn Journey.start(traveler: TravelerId, motion: Motion) -> Journey? {
@@ -33,19 +43,25 @@ pub fn Journey.start(traveler: TravelerId, motion: Motion) -> Journey? {
 }
 
 // Asks the desk for every square that the plan would take the traveler over.
-pub fn Journey.ask(edit self, edit desk: Desk, take plan: Plan, patches: [Patch]) -> Bool {
+pub fn Journey.ask(edit self, edit desk: Desk, take plan: Plan, crossing: Crossing) -> Bool {
   require @booking is none and plan.start == desk.now and plan.motions[0] == @motion
-  spec are_free = every patch in patches {
+  proved require plan.last().at > crossing.end
+  spec are_free = every patch in crossing.patches {
     (old desk.ledger).is_free((old plan).hold_on(patch), old @traveler)
   }
 
   claim result == (are_free and not must_give_way(old desk, @traveler))
   claim result == (@booking is not none)
-  claim if @booking is some(booking) { identical(booking.plan, old plan) and booking.step == 0 }
+  claim if @booking is some(booking) {
+    identical(booking.plan, old plan)
+      and identical(booking.crossing, crossing)
+      and booking.step == 0
+  }
+
   claim @motion == old @motion
   claim keeps_bookings(old desk.ledger, desk.ledger, desk.now)
   claim if @booking is some(booking) {
-    every patch in patches {
+    every patch in crossing.patches {
       every step in 0..booking.plan.motions.size - 1 {
         if is_over(booking.plan, step, patch) {
           desk.ledger.is_booked(patch.square, desk.now + step, @traveler)
@@ -54,9 +70,9 @@ pub fn Journey.ask(edit self, edit desk: Desk, take plan: Plan, patches: [Patch]
     }
   }
 
-  holds = patches.map(patch => plan.hold_on(patch))
+  holds = crossing.patches.map(patch => plan.hold_on(patch))
   if not desk.request(@traveler, holds) { return false }
-  @booking = Booking { plan, holds, step: 0 }
+  @booking = Booking { plan, crossing, holds, step: 0 }
   true
 }
 
@@ -66,7 +82,7 @@ pub fn Journey.advance(edit self, wish: Speed) {
   claim (@booking is none) == (old @booking is none)
   claim if @booking is none { @motion.at <= stop_line }
   claim if @booking is some(booking) and old @booking is some(before) {
-    booking.step == before.step + 1 and identical(booking.plan, before.plan)
+    identical(booking, Booking { ..before, step: before.step + 1 })
   }
 
   if edit @booking is some(booking) {

@@ -1,4 +1,10 @@
-const the_middle = [Patch { square: 1, enter: 500, leave: 1000 }]
+import ./plan { Patch }
+
+// Each traveler has a square of its own at first, and they all want the one in the middle.
+fn crossing_of(journey: Journey) -> Crossing {
+  own = Patch { square: 10 + journey.traveler, enter: 1, leave: 499 }
+  Crossing.of([own, Patch { square: 1, enter: 500, leave: 1000 }], 1000) else panic("it has no gap")
+}
 
 fn approaching(traveler: TravelerId) -> Journey {
   Journey.start(traveler, Motion { at: -2000, speed: 140 }) else panic("it has room to stop")
@@ -17,8 +23,8 @@ test "a journey can't start too near the line to stop" {
 
 test "of two cars that want the same square at once, one crosses and the other stops" {
   var desk = Desk(0, 50), first = approaching(1), second = approaching(2)
-  expect first.ask(edit desk, straight_on(first, desk), the_middle)
-  expect not second.ask(edit desk, straight_on(second, desk), the_middle)
+  expect first.ask(edit desk, straight_on(first, desk), crossing_of(first))
+  expect not second.ask(edit desk, straight_on(second, desk), crossing_of(second))
   for _ in 0..40 {
     first.advance(140)
     second.advance(140)
@@ -30,7 +36,7 @@ test "of two cars that want the same square at once, one crosses and the other s
 
 test "a car with a booking keeps to its plan, whatever it wishes" {
   var desk = Desk(0, 50), car = approaching(1)
-  expect car.ask(edit desk, straight_on(car, desk), the_middle)
+  expect car.ask(edit desk, straight_on(car, desk), crossing_of(car))
   for _ in 0..10 { car.advance(0) }
   expect car.motion == Motion { at: -600, speed: 140 }
 }

@@ -25,12 +25,16 @@ pub spec fn is_over(plan: Plan, step: Int, patch: Patch) -> Bool {
   plan.motions[step].at <= patch.leave and plan.motions[step + 1].at >= patch.enter
 }
 
-// The hold that this plan needs on a patch. It has exactly the ticks in which the body is over it.
-pub fn Plan.hold_on(self, patch: Patch) -> Hold {
-  claim result.square == patch.square
-  claim every step in 0..@motions.size - 1 {
-    is_over(self, step, patch) == (result.from <= @start + step < result.until)
+// Whether the hold has the patch's square in exactly the ticks in which the body is over it.
+pub spec fn is_hold_for(plan: Plan, patch: Patch, hold: Hold) -> Bool {
+  hold.square == patch.square and every step in 0..plan.motions.size - 1 {
+    is_over(plan, step, patch) == (hold.from <= plan.start + step < hold.until)
   }
+}
+
+// The hold that this plan needs on a patch.
+pub fn Plan.hold_on(self, patch: Patch) -> Hold {
+  claim is_hold_for(self, patch, result)
 
   arrived = @motions.partition_point(motion => motion.at < patch.enter)
   gone = @motions.partition_point(motion => motion.at <= patch.leave)

@@ -1,6 +1,7 @@
 // The course that one traveler takes through the junction, and the squares that it sweeps.
 // A place on a course is in centimeters from its stop line, as it is in the rules.
 import shading { Vec2, sqrt, vec2 }
+import ../rules/crossing { Crossing }
 import ../rules/ledger { Square }
 import ../rules/motion { Speed, stop_line, ticks_per_second, top_speed }
 import ../rules/plan { Patch }
@@ -91,7 +92,9 @@ pub fn Course.body_at(self, along: F32) -> Body {
 }
 
 // Every square that the body touches, from when its nose passes the line to the booking's end.
-pub fn Course.sweep(self) -> List<Patch> {
+pub fn Course.sweep(self) -> Crossing {
+  claim result.end == @booked_end
+
   var patches = Map<Square, Patch>()
   for at in stop_line..=@booked_end + sweep_step / 2 by sweep_step {
     body = @body_at(meters(at))
@@ -101,5 +104,5 @@ pub fn Course.sweep(self) -> List<Patch> {
     }
   }
 
-  patches.values()
+  Crossing.of(patches.values(), @booked_end) else panic("a body is always over some square")
 }

@@ -17,7 +17,7 @@ test "a straight course sweeps a strip that's little wider than the car" {
   course = from_the_top(:car, Way { road: :azure, track: :lane(2) })
   expect course.curve_end == 3700
   expect course.speed_limit(1000) == top_speed
-  across = Set.of(course.sweep().map(patch => centimeters(center_of(patch.square).x)))
+  across = Set.of(course.sweep().patches.map(patch => centimeters(center_of(patch.square).x)))
   expect across == Set.of([-1025, -975, -925, -875, -825, -775])
 }
 
@@ -33,7 +33,7 @@ test "wherever a body is, the sweep has the squares under it" (
   junction = Junction(layout_of(shapes))
   (from, to) = (Way { road: :amber, track: :lane(0) }, Way { road: :teal, track: :lane(0) })
   course = Course(junction, Trip { kind: if is_bus { :bus } else { :car }, from, to })
-  patches = Map.of(course.sweep(), patch => (patch.square, patch))
+  patches = Map.of(course.sweep().patches, patch => (patch.square, patch))
   for at in 1..=course.booked_end by 13 {
     for point in course.body_at(meters(at)).outline() {
       expect patches.get(square_at(point)) is some(patch) and patch.enter <= at <= patch.leave

@@ -1,10 +1,11 @@
 // How a car, a bus or a walker chooses its speed, and searches for a crossing that it can book.
 // Nothing here has to be trusted, since the rules check whatever it proposes.
+import ../rules/crossing { Crossing }
 import ../rules/desk { Desk }
 import ../rules/journey { Journey }
 import ../rules/ledger { Tick, TravelerId }
 import ../rules/motion { Motion, Speed, stop_line }
-import ../rules/plan { Patch, Plan }
+import ../rules/plan { Plan }
 import ./course { Course, Kind, meters }
 import ./junction { Junction }
 
@@ -26,7 +27,7 @@ const headway = 3
 // Once a leader's tail is this far past the line, its squares protect it from its follower.
 const following_ends = 600
 
-// `patches` is empty until `survey` is called. `was_at` is where it was a tick ago, and
+// `crossing` is none until `survey` is called. `was_at` is where it was a tick ago, and
 // `age` is how many ticks it has been on its way.
 pub type Traveler {
   pub readonly journey: Journey,
@@ -34,8 +35,10 @@ pub type Traveler {
   pub readonly was_at: Int,
   pub readonly age: Int = 0,
   pub readonly is_braking: Bool = false,
-  patches: List<Patch> = [],
+  crossing: Crossing? = none,
 }
+  claim if @crossing is some(crossing) { crossing.end == @course.booked_end }
+  claim if @journey.booking is some(booking) { booking.crossing.end == @course.booked_end }
 
 // A traveler who's cruising at this place. Returns none if it couldn't stop for the line from
 // there, or for the one ahead.
@@ -107,6 +110,8 @@ fn Traveler.hanging_back(self, motion: Motion) -> Speed {
 
 // The plan that hangs back for a while, and then goes as fast as it comfortably can.
 fn Traveler.plan(self, now: Tick, hesitation: Int, leader: read Traveler?) -> Plan {
+  claim result.last().at > @course.booked_end
+
   var plan = Plan(now, @journey.motion)
   while plan.last().at <= @course.booked_end {
     (ticks, motion) = (plan.motions.size - 1, plan.last())
@@ -122,12 +127,14 @@ pub fn is_predictable(leader: read Traveler?) -> Bool { leader?.is_booked() != f
 
 // The earliest plan whose squares are all free.
 pub fn Traveler.search(self, desk: Desk, leader: read Traveler?) -> Plan? {
-  require not @patches.is_empty() and is_predictable(leader)
+  require is_predictable(leader)
+  claim if result is some(plan) { plan.last().at > @course.booked_end }
 
+  patches = @surveyed().patches
   longest = longest_hesitation * (if desk.waited(@id()) > desk.wait_limit { 2 } else { 1 })
   for hesitation in 0..=longest by hesitation_step {
     plan = @plan(desk.now, hesitation, leader)
-    if @patches.all(patch => desk.ledger.is_free(plan.hold_on(patch), @id())) { return plan }
+    if patches.all(patch => desk.ledger.is_free(plan.hold_on(patch), @id())) { return plan }
   }
 
   none
@@ -135,11 +142,15 @@ pub fn Traveler.search(self, desk: Desk, leader: read Traveler?) -> Plan? {
 
 // Works out which squares to ask for. That's slow, so it's put off until they're needed.
 pub fn Traveler.survey(edit self) {
-  if @patches.is_empty() { @patches = @course.sweep() }
+  if @crossing is none { @crossing = @course.sweep() }
 }
 
+fn Traveler.surveyed(self) -> read Crossing { @crossing else panic("it hasn't been surveyed") }
+
 pub fn Traveler.ask(edit self, edit desk: Desk, take plan: Plan) -> Bool {
-  @journey.ask(edit desk, plan, @patches)
+  proved require plan.last().at > @course.booked_end
+
+  @journey.ask(edit desk, plan, @surveyed())
 }
 
 // The speed that it would like next, if it has no plan to follow.

@@ -29,7 +29,7 @@ test "two cars that would meet in the middle both get through without stopping" 
 
 test "a car that can get no booking eases off, and stops at the line" {
   var desk = Desk(0, 50), blocked = car(1, :teal, :azure, -4000)
-  square = blocked.course.sweep()[200].square
+  square = blocked.course.sweep().patches[200].square
   expect desk.request(2, [Hold { square, from: 0, until: 1000 }])
   expect book(edit blocked, edit desk) is none
 
