@@ -2,7 +2,7 @@
 // only get one of those from the desk.
 import ./crossing { Crossing }
 import ./desk { Desk, must_give_way }
-import ./ledger { Hold, TravelerId, keeps_bookings }
+import ./ledger { Hold, Ledger, Tick, TravelerId, keeps_bookings }
 import ./motion { Motion, Speed, can_stop_by, is_possible, stop_line }
 import ./plan { Plan, is_hold_for, is_over }
 
@@ -34,6 +34,17 @@ pub type Journey {
     @motion.at > booking.crossing.end
   }
 
+// Whether the journey has made one move for each tick since it was booked, and this ledger has all
+// that's left of its holds.
+pub spec fn is_honored(journey: Journey, ledger: Ledger, now: Tick) -> Bool {
+  booking = journey.booking else return true
+  booking.plan.start + booking.step == now and every hold in booking.holds {
+    every tick in hold.from..hold.until {
+      if tick >= now { ledger.is_booked(hold.square, tick, journey.traveler) }
+    }
+  }
+}
+
 // Returns none if the traveler would already be too near the line to stop.
 pub fn Journey.start(traveler: TravelerId, motion: Motion) -> Journey? {
   claim (result is none) == not can_stop_by(motion, stop_line)
@@ -59,6 +70,7 @@ pub fn Journey.ask(edit self, edit desk: Desk, take plan: Plan, crossing: Crossi
   }
 
   claim @motion == old @motion
+  claim is_honored(self, desk.ledger, desk.now)
   claim keeps_bookings(old desk.ledger, desk.ledger, desk.now)
   claim if @booking is some(booking) {
     every patch in crossing.patches {

@@ -1,8 +1,9 @@
 // Everyone who's on their way through the junction, moved on a tick at a time.
 import random { Rng }
 import ../rules/desk { Desk }
+import ../rules/journey { is_honored }
 import ../rules/ledger { TravelerId }
-import ../rules/motion { ticks_per_second }
+import ../rules/motion { is_possible, ticks_per_second }
 import ../rules/plan { Plan }
 import ./course { Course, Kind, Trip }
 import ./junction { Junction, Way }
@@ -25,28 +26,64 @@ pub type Traffic {
   rng: Rng,
   next_id: TravelerId = 0,
 }
+  // No two have the same id, so the ledger can tell them apart.
+  claim every j in 0..@travelers.size {
+    @travelers[j].id() < @next_id and every i in 0..j { @travelers[i].id() < @travelers[j].id() }
+  }
+  // Every booking is in this desk's ledger, and keeps this desk's time.
+  claim every traveler in @travelers { is_honored(traveler.journey, @desk.ledger, @desk.now) }
 
 pub fn Traffic.new(layout: Layout, wait_limit: Size, seed: Int) -> Traffic {
   Traffic { junction: Junction(layout), desk: Desk(0, wait_limit), rng: random.new(seed) }
 }
 
 pub fn Traffic.tick(edit self) -> ignorable List<Grant> {
+  claim @desk.now == old @desk.now + 1
+
+  // Nobody vanishes before their way ends, and each makes one move that a real vehicle could.
+  spec staying = (old @travelers).filter(traveler => not traveler.is_gone())
+  claim staying.size <= @travelers.size and every i, before in staying {
+    is_same_trip(before, @travelers[i])
+      and is_possible(before.journey.motion, @travelers[i].journey.motion)
+  }
+
+  @see_off_the_gone()
+  @admit_arrivals()
+  leaders = @leaders()
+  grants: List<Grant> = if @is_closed { [] } else { @hear_requests(leaders) }
+  @move_everyone(leaders)
+  grants
+}
+
+spec fn is_same_trip(before: Traveler, after: Traveler) -> Bool {
+  after.id() == before.id() and identical(after.course, before.course)
+}
+
+fn Traffic.see_off_the_gone(edit self) {
+  claim identical(@travelers, (old @travelers).filter(traveler => not traveler.is_gone()))
+  claim @desk.now == old @desk.now
+
   for traveler in @travelers {
     if traveler.is_gone() { @desk.forget(traveler.id()) }
   }
 
   @travelers.retain(traveler => not traveler.is_gone())
-  @admit_arrivals()
-  leaders = @leaders()
-  grants: List<Grant> = if @is_closed { [] } else { @hear_requests(leaders) }
+}
+
+fn Traffic.move_everyone(edit self, leaders: [Int?]) {
+  claim @desk.now == old @desk.now + 1
+  claim @travelers.size == old @travelers.size and every i, before in old @travelers {
+    is_same_trip(before, @travelers[i])
+      and is_possible(before.journey.motion, @travelers[i].journey.motion)
+  }
+
   for i in 0..@travelers.size {
-    wish = @travelers[i].wish(@traveler_at(leaders[i]))
+    wish = @travelers[i].wish(traveler_at(@travelers, leaders[i]))
     @travelers[i].advance(wish)
   }
 
   @desk.tick()
   @start_waits()
-  grants
 }
 
 pub fn Traffic.set_wait_limit(edit self, ticks: Size) { @desk.wait_limit = ticks }
@@ -75,7 +112,13 @@ pub fn Traffic.rebuild(edit self, layout: Layout) -> ignorable List<Traveler> {
   if is_same_shape { return [] }
 
   var lifted = List<Traveler>()
-  for traveler in take replace(edit @travelers, []) {
+  for at, traveler in take replace(edit @travelers, []) {
+    invariant every moved in @travelers {
+      moved.id() < @next_id
+        and not moved.is_booked()
+        and every later in (old @travelers)[at..] { moved.id() < later.id() }
+    }
+
     match traveler.moved_to(@junction) {
       some(moved) => @travelers.push(moved)
       none => lifted.push(traveler)
@@ -93,7 +136,7 @@ pub fn Traffic.admit(edit self, trip: Trip, at: Int) -> ignorable Bool {
   course = Course(@junction, trip)
   for lengths_back in 0..12 {
     start = at - lengths_back * trip.kind.length
-    traveler = Traveler.enter(@next_id, course, start, @traveler_at(last)) else continue
+    traveler = Traveler.enter(@next_id, course, start, traveler_at(@travelers, last)) else continue
     @travelers.push(traveler)
     @next_id += 1
     @start_waits()
@@ -121,7 +164,7 @@ fn Traffic.admit_arrivals(edit self) {
   }
 }
 
-fn Traffic.traveler_at(self, index: Int?) -> read Traveler? { @travelers[try index] }
+fn traveler_at(travelers: [Traveler], index: Int?) -> read Traveler? { travelers[try index] }
 
 // For each traveler, the index of the one who came down the same way just before it.
 fn Traffic.leaders(self) -> List<Int?> {
@@ -150,10 +193,12 @@ fn Traffic.hear_requests(edit self, leaders: [Int?]) -> List<Grant> {
 
   for i in asking.sorted_by(i => -@desk.waited(@travelers[i].id())) {
     id = @travelers[i].id()
-    if not @desk.is_turn_of(id) or not is_predictable(@traveler_at(leaders[i])) { continue }
+    if not @desk.is_turn_of(id) or not is_predictable(traveler_at(@travelers, leaders[i])) {
+      continue
+    }
 
     @travelers[i].survey()
-    plan = @travelers[i].search(@desk, @traveler_at(leaders[i])) else continue
+    plan = @travelers[i].search(@desk, traveler_at(@travelers, leaders[i])) else continue
     grant = Grant { id, course: @travelers[i].course, plan, waited: @desk.waited(id) }
     if @travelers[i].ask(edit @desk, plan) { grants.push(grant) }
   }
