@@ -74,7 +74,15 @@ pub fn Junction.road_at(self, at: Vec2) -> Road? {
   })
 }
 
+pub spec fn has_way(layout: Layout, way: Way) -> Bool {
+  any road in layout.roads {
+    road.name == way.road and if way.track is :lane(lane) { lane < road.lanes }
+  }
+}
+
 pub fn Junction.has(self, way: Way) -> Bool {
+  claim result == has_way(@layout, way)
+
   road = @layout.road(way.road) else return false
   if way.track is :lane(lane) { lane < road.lanes } else { true }
 }

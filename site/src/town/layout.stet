@@ -52,7 +52,16 @@ pub fn Layout.of(roads: [Road]) -> Layout? {
 pub fn Layout.road(self, name: RoadName) -> Road? { @roads.first_where(road => road.name == name) }
 
 // Whether the two layouts differ in nothing but their demand.
-pub fn Layout.has_shape_of(self, other: Layout) -> Bool { @shape() == other.shape() }
+pub fn Layout.has_shape_of(self, other: Layout) -> Bool {
+  claim result
+    == (@roads.size == other.roads.size and every i, road in @roads {
+      road.name == other.roads[i].name
+        and road.bearing == other.roads[i].bearing
+        and road.lanes == other.roads[i].lanes
+    })
+
+  @shape() == other.shape()
+}
 
 fn Layout.shape(self) -> List<Road> { @roads.map(road => Road { ..road, demand: Demand {} }) }
 

@@ -8,7 +8,7 @@ import ../rules/plan { Plan }
 import ./course { Course, Kind, Trip }
 import ./junction { Junction, Way }
 import ./layout { Layout, Road }
-import ./traveler { Traveler, is_predictable }
+import ./traveler { Traveler, can_stay, is_predictable, is_unbooked_twin }
 import ./trips { per_minute, random_trip }
 
 const ticks_per_minute = 60 * ticks_per_second
@@ -92,6 +92,29 @@ pub fn Traffic.set_wait_limit(edit self, ticks: Size) { @desk.wait_limit = ticks
 // changed, they're void. Those who are too far along to stop, or whose way is gone, are lifted out
 // and returned.
 pub fn Traffic.rebuild(edit self, layout: Layout) -> ignorable List<Traveler> {
+  spec is_new_shape = not layout.has_shape_of(old @junction.layout)
+  claim identical(@junction.layout, layout)
+  claim if not is_new_shape {
+    result.is_empty() and identical(self, Traffic { ..old self, junction: @junction })
+  }
+
+  // Everyone who can stay does, as far along as they were, on a new course and with no booking.
+  spec staying = (old @travelers).filter(traveler => can_stay(traveler, layout))
+  claim if is_new_shape {
+    identical(result, (old @travelers).filter(traveler => not can_stay(traveler, layout)))
+  }
+
+  claim if is_new_shape {
+    @travelers.size == staying.size
+      and every i, before in staying { is_unbooked_twin(before, @travelers[i]) }
+  }
+
+  claim if is_new_shape {
+    every traveler in @travelers {
+      identical(traveler.course, Course(@junction, traveler.course.trip))
+    }
+  }
+
   // Nobody who stays loses their place.
   claim every traveler in @travelers {
     if (old @desk).waiting.get(traveler.id()) is some(since) {
@@ -100,7 +123,7 @@ pub fn Traffic.rebuild(edit self, layout: Layout) -> ignorable List<Traveler> {
   }
 
   // After a change of shape, that includes those who had a booking, and nobody else is waiting.
-  claim if not layout.has_shape_of(old @junction.layout) {
+  claim if is_new_shape {
     every id: TravelerId {
       @desk.waiting.get(id)
         == if @travelers.any(each => each.id() == id) { (old @desk).place_of(id) } else { none }
@@ -113,6 +136,11 @@ pub fn Traffic.rebuild(edit self, layout: Layout) -> ignorable List<Traveler> {
 
   var lifted = List<Traveler>()
   for at, traveler in take replace(edit @travelers, []) {
+    spec stayed = (old @travelers)[..at].filter(each => can_stay(each, layout))
+
+    invariant @travelers.size == stayed.size
+      and every i, before in stayed { is_unbooked_twin(before, @travelers[i]) }
+    invariant identical(lifted, (old @travelers)[..at].filter(each => not can_stay(each, layout)))
     invariant every moved in @travelers {
       moved.id() < @next_id
         and not moved.is_booked()

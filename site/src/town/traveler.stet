@@ -4,10 +4,11 @@ import ../rules/crossing { Crossing }
 import ../rules/desk { Desk }
 import ../rules/journey { Journey }
 import ../rules/ledger { Tick, TravelerId }
-import ../rules/motion { Motion, Speed, stop_line }
+import ../rules/motion { Motion, Speed, can_stop_by, stop_line }
 import ../rules/plan { Plan }
 import ./course { Course, Kind, meters }
-import ./junction { Junction }
+import ./junction { Junction, has_way }
+import ./layout { Layout }
 
 // Until it has a booking, a traveler loses this much speed in each tick, down to a crawl. It's
 // better to roll up slowly than to stop and start again.
@@ -58,9 +59,25 @@ pub fn Traveler.enter(
   Traveler { journey: try Journey.start(id, motion), course, was_at: at - motion.speed }
 }
 
-// The same traveler in a junction of another shape, with no booking. Returns none if it couldn't
-// stop for the line, or if one of its ways is gone.
+// Whether it could still stop for the line, and both of its ways are in this layout.
+pub spec fn can_stay(traveler: Traveler, layout: Layout) -> Bool {
+  can_stop_by(traveler.journey.motion, stop_line)
+    and has_way(layout, traveler.course.trip.from)
+    and has_way(layout, traveler.course.trip.to)
+}
+
+pub spec fn is_unbooked_twin(before: Traveler, after: Traveler) -> Bool {
+  after.id() == before.id()
+    and after.journey.motion == before.journey.motion
+    and identical(after.course.trip, before.course.trip)
+    and not after.is_booked()
+}
+
+// The same traveler in a junction of another shape, with no booking.
 pub fn Traveler.moved_to(self, junction: Junction) -> Traveler? {
+  claim (result is none) == not can_stay(self, junction.layout)
+  claim if result is some(moved) { is_unbooked_twin(self, moved) }
+
   journey = try Journey.start(@id(), @journey.motion)
   if not junction.has(@course.trip.from) or not junction.has(@course.trip.to) { return none }
   Traveler { journey, course: Course(junction, @course.trip), was_at: @was_at, age: @age }
