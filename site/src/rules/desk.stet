@@ -13,6 +13,8 @@ pub type Desk {
   pub readonly now: Tick,
   pub wait_limit: Size,
 }
+  claim every _, since in @waiting { since <= @now }
+  claim every _, since in @served { since <= @now }
 
 pub fn Desk.new(now: Tick, wait_limit: Size) -> Desk { Desk { now, wait_limit } }
 
@@ -42,15 +44,20 @@ pub fn Desk.is_turn_of(self, traveler: TravelerId) -> Bool {
 pub fn Desk.enroll(edit self, traveler: TravelerId) {
   claim @waiting.get(traveler) == some((old @waiting).get(traveler) else @now)
   claim others_keep_their_places(old self, self, traveler)
-  claim identical(self, Desk { ..old self, waiting: @waiting })
+  claim differs_only_in_waits(old self, self)
 
   if not @waiting.has(traveler) { @waiting[traveler] = @now }
+}
+
+pub spec fn differs_only_in_waits(before: Desk, after: Desk) -> Bool {
+  identical(after, Desk { ..before, waiting: after.waiting })
 }
 
 spec fn others_keep_their_places(before: Desk, after: Desk, traveler: TravelerId) -> Bool {
   every other: TravelerId {
     if other != traveler {
       after.waiting.get(other) == before.waiting.get(other)
+        and after.served.get(other) == before.served.get(other)
         and after.place_of(other) == before.place_of(other)
     }
   }
@@ -110,7 +117,7 @@ pub fn Desk.without_bookings(self, staying: [TravelerId]) -> Desk {
 // Call this when a traveler has used its booking and gone.
 pub fn Desk.forget(edit self, traveler: TravelerId) {
   claim others_keep_their_places(old self, self, traveler)
-  claim identical(self, Desk { ..old self, served: @served })
+  claim identical(self, Desk { ..old self, served: @served }) and not @served.has(traveler)
 
   @served.swap_remove(traveler)
 }

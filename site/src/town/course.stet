@@ -40,11 +40,12 @@ const sweep_margin = vec2(0.3, 0.2)
 // The curve ends at `curve_end`, and the booking at `booked_end`.
 pub type Course {
   pub readonly trip: Trip,
-  pub readonly curve_end: Int,
+  pub readonly curve_end: Size,
   pub readonly booked_end: Int,
   path: Path,
   turn_speed: Speed,
 }
+  claim stop_line <= @booked_end <= @curve_end + @trip.kind.departure
 
 pub fn meters(centimeters: Int) -> F32 { F32(centimeters) / 100 }
 

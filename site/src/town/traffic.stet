@@ -6,8 +6,12 @@ import ../rules/ledger { TravelerId }
 import ../rules/motion { is_possible, ticks_per_second }
 import ../rules/plan { Plan }
 import ./course { Course, Kind, Trip }
-import ./junction { Junction, Way }
+import ./junction { Junction }
 import ./layout { Layout, Road }
+import ./queues {
+  are_in_turn, are_leaders, counts_waits, have_rising_ids, is_leader, is_on_record, leaders_of,
+  start_waits,
+}
 import ./traveler { Traveler, can_stay, is_predictable, is_unbooked_twin }
 import ./trips { per_minute, random_trip }
 
@@ -26,12 +30,15 @@ pub type Traffic {
   rng: Rng,
   next_id: TravelerId = 0,
 }
-  // No two have the same id, so the ledger can tell them apart.
-  claim every j in 0..@travelers.size {
-    @travelers[j].id() < @next_id and every i in 0..j { @travelers[i].id() < @travelers[j].id() }
-  }
+  claim have_rising_ids(@travelers) and every traveler in @travelers { traveler.id() < @next_id }
   // Every booking is in this desk's ledger, and keeps this desk's time.
   claim every traveler in @travelers { is_honored(traveler.journey, @desk.ledger, @desk.now) }
+  // The desk knows of every wait, and no queue can hold itself up.
+  claim every traveler in @travelers {
+    if traveler.has_to_wait() { @desk.waiting.has(traveler.id()) }
+  }
+  claim is_on_record(@desk, @travelers)
+  claim are_in_turn(@desk, @travelers)
 
 pub fn Traffic.new(layout: Layout, wait_limit: Size, seed: Int) -> Traffic {
   Traffic { junction: Junction(layout), desk: Desk(0, wait_limit), rng: random.new(seed) }
@@ -49,7 +56,7 @@ pub fn Traffic.tick(edit self) -> ignorable List<Grant> {
 
   @see_off_the_gone()
   @admit_arrivals()
-  leaders = @leaders()
+  leaders = leaders_of(@travelers)
   grants: List<Grant> = if @is_closed { [] } else { @hear_requests(leaders) }
   @move_everyone(leaders)
   grants
@@ -63,7 +70,14 @@ fn Traffic.see_off_the_gone(edit self) {
   claim identical(@travelers, (old @travelers).filter(traveler => not traveler.is_gone()))
   claim @desk.now == old @desk.now
 
-  for traveler in @travelers {
+  for at, traveler in @travelers {
+    invariant identical(@desk.waiting, old @desk.waiting)
+    invariant every id, _ in @desk.served { (old @desk).served.has(id) }
+    invariant every i, each in @travelers {
+      @desk.served.get(each.id())
+        == if i < at and each.is_gone() { none } else { (old @desk).served.get(each.id()) }
+    }
+
     if traveler.is_gone() { @desk.forget(traveler.id()) }
   }
 
@@ -83,7 +97,7 @@ fn Traffic.move_everyone(edit self, leaders: [Int?]) {
   }
 
   @desk.tick()
-  @start_waits()
+  start_waits(edit @desk, @travelers)
 }
 
 pub fn Traffic.set_wait_limit(edit self, ticks: Size) { @desk.wait_limit = ticks }
@@ -167,7 +181,7 @@ pub fn Traffic.admit(edit self, trip: Trip, at: Int) -> ignorable Bool {
     traveler = Traveler.enter(@next_id, course, start, traveler_at(@travelers, last)) else continue
     @travelers.push(traveler)
     @next_id += 1
-    @start_waits()
+    start_waits(edit @desk, @travelers)
     return true
   }
 
@@ -194,42 +208,37 @@ fn Traffic.admit_arrivals(edit self) {
 
 fn traveler_at(travelers: [Traveler], index: Int?) -> read Traveler? { travelers[try index] }
 
-// For each traveler, the index of the one who came down the same way just before it.
-fn Traffic.leaders(self) -> List<Int?> {
-  var latest = Map<Way, Int>(), leaders = List<Int?>()
-  for i, traveler in @travelers { leaders.push(latest.put(traveler.course.trip.from, i)) }
-  leaders
-}
-
-// Call this whenever anyone has moved or set out. Nobody can be booked before those ahead of them,
-// so their waits have to start no later, or each would be held up for the other for good.
-fn Traffic.start_waits(edit self) {
-  var queues = Set<Way>()
-  for traveler in reverse @travelers {
-    way = traveler.course.trip.from
-    if traveler.has_to_wait() { queues.add(way) }
-    if queues.has(way) and not traveler.is_booked() { @desk.enroll(traveler.id()) }
-  }
-}
-
 // Whoever has waited longest gets the first chance at the squares.
 fn Traffic.hear_requests(edit self, leaders: [Int?]) -> List<Grant> {
+  proved require are_leaders(@travelers, leaders)
+
   var asking = List<Int>(), grants = List<Grant>()
   for i, traveler in @travelers {
     if @desk.waiting.has(traveler.id()) { asking.push(i) }
   }
 
   for i in asking.sorted_by(i => -@desk.waited(@travelers[i].id())) {
-    id = @travelers[i].id()
-    if not @desk.is_turn_of(id) or not is_predictable(traveler_at(@travelers, leaders[i])) {
-      continue
-    }
-
-    @travelers[i].survey()
-    plan = @travelers[i].search(@desk, traveler_at(@travelers, leaders[i])) else continue
-    grant = Grant { id, course: @travelers[i].course, plan, waited: @desk.waited(id) }
-    if @travelers[i].ask(edit @desk, plan) { grants.push(grant) }
+    if @hear(i, leaders[i]) is some(grant) { grants.push(grant) }
   }
 
   grants
+}
+
+fn Traffic.hear(edit self, i: Int, leader: Int?) -> Grant? {
+  proved require 0 <= i < @travelers.size and is_leader(@travelers, leader, i)
+  proved require @desk.place_of(@travelers[i].id()) is not none
+  claim @travelers.size == old @travelers.size and every k, before in old @travelers {
+    is_same_trip(before, @travelers[k]) and @travelers[k].journey.motion == before.journey.motion
+  }
+
+  claim every id: TravelerId { @desk.place_of(id) == (old @desk).place_of(id) }
+  claim @desk.now == old @desk.now
+
+  id = @travelers[i].id()
+  if not @desk.is_turn_of(id) or not is_predictable(traveler_at(@travelers, leader)) { return none }
+
+  @travelers[i].survey()
+  plan = try @travelers[i].search(@desk, traveler_at(@travelers, leader))
+  grant = Grant { id, course: @travelers[i].course, plan, waited: @desk.waited(id) }
+  if @travelers[i].ask(edit @desk, plan) { grant } else { none }
 }

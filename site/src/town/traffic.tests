@@ -4,6 +4,7 @@ import ../rules/motion { acceleration, braking }
 import ./bystander { Bystander }
 import ./course { meters }
 import ./errands
+import ./junction { Way }
 import ./layout { Bearing, Demand, Lanes }
 import ./presets { Preset }
 import ./samples { awkward_layouts, layout_of, overlap }
@@ -150,7 +151,7 @@ test "a walker who stops behind one who's still moving doesn't lock the junction
   }
 
   for _ in 0..4 { traffic.travelers[1].advance(0) }
-  traffic.start_waits()
+  start_waits(edit traffic.desk, traffic.travelers)
   expect watch(edit traffic, 10).map(grant => grant.id) == [0, 1]
 }
 

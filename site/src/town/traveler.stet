@@ -93,11 +93,24 @@ pub fn Traveler.tail(self) -> Int { @at() - @kind().length }
 
 pub fn Traveler.is_booked(self) -> Bool { @journey.booking is not none }
 
-pub fn Traveler.is_gone(self) -> Bool { @at() > @course.curve_end + @kind().departure }
+pub fn Traveler.is_gone(self) -> Bool {
+  claim if result { @is_booked() and @at() > @course.booked_end }
+
+  @at() > @course.curve_end + @kind().departure
+}
 
 // Its wait starts once this is true, and lasts until it's booked. That's when it comes near the
 // junction, or for a walker, when it stands still in a queue, however far back.
 pub fn Traveler.has_to_wait(self) -> Bool {
+  // The distances are README.md's.
+  claim result
+    == (not @is_booked()
+      and if @kind() == :walker {
+        @at() >= -200 or @journey.motion.speed == 0
+      } else {
+        @at() >= -5400
+      })
+
   is_queuing = @kind() == :walker and @journey.motion.speed == 0
   not @is_booked() and (@at() >= -@kind().asks_from or is_queuing)
 }
