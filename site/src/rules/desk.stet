@@ -33,6 +33,18 @@ pub spec fn must_give_way(desk: Desk, traveler: TravelerId) -> Bool {
   }
 }
 
+// Whether all who were booked in between had asked no later than anyone who's been left waiting
+// past the limit.
+pub spec fn passes_nobody(before: Desk, after: Desk) -> Bool {
+  every traveler, asked in after.served {
+    every _, since in after.waiting {
+      if not before.served.has(traveler) and before.now - since > before.wait_limit {
+        asked <= since
+      }
+    }
+  }
+}
+
 pub fn Desk.is_turn_of(self, traveler: TravelerId) -> Bool {
   claim result == not must_give_way(self, traveler)
 

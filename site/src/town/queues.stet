@@ -68,6 +68,9 @@ pub fn start_waits(edit desk: Desk, travelers: [Traveler]) {
   claim is_on_record(desk, travelers) and are_in_turn(desk, travelers)
   claim counts_waits(old desk, desk, travelers)
   claim differs_only_in_waits(old desk, desk)
+  claim if travelers.all(each => not each.has_to_wait() or (old desk).waiting.has(each.id())) {
+    identical(desk, old desk)
+  }
 
   var queues = Set<Way>()
   for at, traveler in reverse travelers {

@@ -1,6 +1,6 @@
 // Everyone who's on their way through the junction, moved on a tick at a time.
 import random { Rng }
-import ../rules/desk { Desk }
+import ../rules/desk { Desk, passes_nobody }
 import ../rules/journey { is_honored }
 import ../rules/ledger { TravelerId }
 import ../rules/motion { is_possible, ticks_per_second }
@@ -39,6 +39,15 @@ pub type Traffic {
   }
   claim is_on_record(@desk, @travelers)
   claim are_in_turn(@desk, @travelers)
+  // Whatever is done to the traffic, nobody who's still in it loses their place or is passed over.
+  claim every method {
+    every traveler in @travelers {
+      if (old @desk).place_of(traveler.id()) is some(since) {
+        @desk.place_of(traveler.id()) == since
+      }
+    }
+  }
+  claim every method { passes_nobody(old @desk, @desk) }
 
 pub fn Traffic.new(layout: Layout, wait_limit: Size, seed: Int) -> Traffic {
   Traffic { junction: Junction(layout), desk: Desk(0, wait_limit), rng: random.new(seed) }
@@ -54,6 +63,9 @@ pub fn Traffic.tick(edit self) -> ignorable List<Grant> {
       and is_possible(before.journey.motion, @travelers[i].journey.motion)
   }
 
+  // Each wait begins in the very tick that it's due.
+  claim counts_waits(old @desk, @desk, @travelers)
+
   @see_off_the_gone()
   @admit_arrivals()
   leaders = leaders_of(@travelers)
@@ -68,7 +80,11 @@ spec fn is_same_trip(before: Traveler, after: Traveler) -> Bool {
 
 fn Traffic.see_off_the_gone(edit self) {
   claim identical(@travelers, (old @travelers).filter(traveler => not traveler.is_gone()))
-  claim @desk.now == old @desk.now
+  claim @desk.now == old @desk.now and @desk.wait_limit == old @desk.wait_limit
+  claim identical(@desk.waiting, old @desk.waiting) and @next_id == old @next_id
+  claim every each in @travelers {
+    @desk.served.get(each.id()) == (old @desk).served.get(each.id())
+  }
 
   for at, traveler in @travelers {
     invariant identical(@desk.waiting, old @desk.waiting)
@@ -85,7 +101,8 @@ fn Traffic.see_off_the_gone(edit self) {
 }
 
 fn Traffic.move_everyone(edit self, leaders: [Int?]) {
-  claim @desk.now == old @desk.now + 1
+  claim @desk.now == old @desk.now + 1 and identical(@desk.served, old @desk.served)
+  claim counts_waits(old @desk, @desk, @travelers)
   claim @travelers.size == old @travelers.size and every i, before in old @travelers {
     is_same_trip(before, @travelers[i])
       and is_possible(before.journey.motion, @travelers[i].journey.motion)
@@ -171,9 +188,27 @@ pub fn Traffic.rebuild(edit self, layout: Layout) -> ignorable List<Traveler> {
   lifted
 }
 
+// Whether the travelers are as they were, apart from any newcomers at the end.
+spec fn has_only_gained(before: Traffic, after: Traffic) -> Bool {
+  before.travelers.size <= after.travelers.size
+    and after.next_id >= before.next_id
+    and after.is_closed == before.is_closed
+    and every i, traveler in after.travelers {
+      if i < before.travelers.size {
+        identical(traveler, before.travelers[i])
+      } else {
+        traveler.id() >= before.next_id
+      }
+    }
+}
+
 // Starts a trip at this place on its course, or a few lengths back if someone's in the way.
 // Returns false if there's no room even there.
 pub fn Traffic.admit(edit self, trip: Trip, at: Int) -> ignorable Bool {
+  claim counts_waits(old @desk, @desk, @travelers)
+  claim if at <= -trip.kind.approach { identical(@desk, old @desk) }
+  claim has_only_gained(old self, self)
+
   last = @travelers.find_last_where(other => other.course.trip.from == trip.from)
   course = Course(@junction, trip)
   for lengths_back in 0..12 {
@@ -196,6 +231,8 @@ pub fn Traffic.admit_from(edit self, roads: [Road], kind: Kind, at: Int) -> igno
 
 // Anyone who finds the road backed up to its end goes some other way.
 fn Traffic.admit_arrivals(edit self) {
+  claim identical(@desk, old @desk) and has_only_gained(old self, self)
+
   layout = @junction.layout
   for road in layout.roads {
     for kind in Kind.all {
@@ -208,9 +245,23 @@ fn Traffic.admit_arrivals(edit self) {
 
 fn traveler_at(travelers: [Traveler], index: Int?) -> read Traveler? { travelers[try index] }
 
+// Whether nobody has moved, and no wait has begun.
+spec fn has_only_booked(before: Traffic, after: Traffic) -> Bool {
+  after.desk.now == before.desk.now
+    and after.desk.wait_limit == before.desk.wait_limit
+    and (every id: TravelerId { after.desk.place_of(id) == before.desk.place_of(id) })
+    and (every id, since in after.desk.waiting { before.desk.waiting.get(id) == since })
+    and after.travelers.size == before.travelers.size
+    and every i, traveler in before.travelers {
+      is_same_trip(traveler, after.travelers[i])
+        and after.travelers[i].journey.motion == traveler.journey.motion
+    }
+}
+
 // Whoever has waited longest gets the first chance at the squares.
 fn Traffic.hear_requests(edit self, leaders: [Int?]) -> List<Grant> {
   proved require are_leaders(@travelers, leaders)
+  claim has_only_booked(old self, self)
 
   var asking = List<Int>(), grants = List<Grant>()
   for i, traveler in @travelers {
@@ -218,6 +269,8 @@ fn Traffic.hear_requests(edit self, leaders: [Int?]) -> List<Grant> {
   }
 
   for i in asking.sorted_by(i => -@desk.waited(@travelers[i].id())) {
+    invariant has_only_booked(old self, self) and passes_nobody(old @desk, @desk)
+
     if @hear(i, leaders[i]) is some(grant) { grants.push(grant) }
   }
 
@@ -227,12 +280,7 @@ fn Traffic.hear_requests(edit self, leaders: [Int?]) -> List<Grant> {
 fn Traffic.hear(edit self, i: Int, leader: Int?) -> Grant? {
   proved require 0 <= i < @travelers.size and is_leader(@travelers, leader, i)
   proved require @desk.place_of(@travelers[i].id()) is not none
-  claim @travelers.size == old @travelers.size and every k, before in old @travelers {
-    is_same_trip(before, @travelers[k]) and @travelers[k].journey.motion == before.journey.motion
-  }
-
-  claim every id: TravelerId { @desk.place_of(id) == (old @desk).place_of(id) }
-  claim @desk.now == old @desk.now
+  claim has_only_booked(old self, self)
 
   id = @travelers[i].id()
   if not @desk.is_turn_of(id) or not is_predictable(traveler_at(@travelers, leader)) { return none }
