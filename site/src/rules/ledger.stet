@@ -66,6 +66,13 @@ pub spec fn keeps_bookings(before: Ledger, after: Ledger, first: Tick) -> Bool {
   }
 }
 
+// Whether every booking in the ledger was over before this tick.
+pub spec fn has_run_out(ledger: Ledger, now: Tick) -> Bool {
+  every _, page in ledger.pages {
+    every entry in page { entry.until < now }
+  }
+}
+
 // Books all of the holds, or none of them.
 pub fn Ledger.book(edit self, traveler: TravelerId, holds: [Hold]) -> Bool {
   claim result == every hold in holds { (old self).is_free(hold, traveler) }

@@ -34,7 +34,7 @@ pub spec fn is_hold_for(plan: Plan, patch: Patch, hold: Hold) -> Bool {
 
 // The hold that this plan needs on a patch.
 pub fn Plan.hold_on(self, patch: Patch) -> Hold {
-  claim is_hold_for(self, patch, result)
+  claim is_hold_for(self, patch, result) and result.from >= @start - 1
 
   arrived = @motions.partition_point(motion => motion.at < patch.enter)
   gone = @motions.partition_point(motion => motion.at <= patch.leave)

@@ -1,6 +1,6 @@
 // The queue that forms in each way, and the desk's record of it. Travelers are always listed in
 // order of arrival, so a leader comes before its followers.
-import ../rules/desk { Desk, differs_only_in_waits }
+import ../rules/desk { Desk, differs_only_in_waits, must_give_way }
 import ./junction { Way }
 import ./traveler { Traveler }
 
@@ -124,4 +124,44 @@ pub fn leaders_of(travelers: [Traveler]) -> List<Int?> {
   }
 
   leaders
+}
+
+// Whether this traveler is waiting, and held up by nobody: neither at the desk nor in its queue.
+pub spec fn is_up_next(desk: Desk, travelers: [Traveler], i: Int) -> Bool {
+  0 <= i < travelers.size
+    and desk.waiting.has(travelers[i].id())
+    and not must_give_way(desk, travelers[i].id())
+    and every ahead in travelers[..i] {
+      if share_a_way(ahead, travelers[i]) { ahead.is_booked() }
+    }
+}
+
+// Of the first `count` travelers, the one who has waited longest. A tie goes to the first to
+// arrive.
+spec fn longest_waiting(desk: Desk, travelers: [Traveler], count: Int) -> Int? {
+  require 0 <= count <= travelers.size
+  claim if result is some(i) { 0 <= i < count and desk.waiting.has(travelers[i].id()) }
+  claim every k in 0..count {
+    if desk.waiting.get(travelers[k].id()) is some(since) {
+      result is some(i)
+        and desk.waiting[travelers[i].id()] <= since
+        and if k < i { desk.waiting[travelers[i].id()] < since }
+    }
+  }
+
+  if count == 0 { return none }
+  earlier = longest_waiting(desk, travelers, count - 1)
+  since = desk.waiting.get(travelers[count - 1].id()) else return earlier
+  if earlier is some(i) and desk.waiting[travelers[i].id()] <= since { earlier } else { count - 1 }
+}
+
+// Those who are waiting can't all be held up for each other.
+pub proof fn someone_is_up_next(desk: Desk, travelers: [Traveler]) {
+  require is_on_record(desk, travelers) and are_in_turn(desk, travelers)
+
+  claim desk.waiting.is_empty() or any i in 0..travelers.size { is_up_next(desk, travelers, i) }
+
+  if longest_waiting(desk, travelers, travelers.size) is some(i) {
+    prove is_up_next(desk, travelers, i)
+  }
 }

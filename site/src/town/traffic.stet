@@ -2,15 +2,15 @@
 import random { Rng }
 import ../rules/desk { Desk, passes_nobody }
 import ../rules/journey { is_honored }
-import ../rules/ledger { TravelerId }
+import ../rules/ledger { TravelerId, has_run_out }
 import ../rules/motion { is_possible, ticks_per_second }
 import ../rules/plan { Plan }
 import ./course { Course, Kind, Trip }
 import ./junction { Junction }
 import ./layout { Layout, Road }
 import ./queues {
-  are_in_turn, are_leaders, counts_waits, have_rising_ids, is_leader, is_on_record, leaders_of,
-  start_waits,
+  are_in_turn, are_leaders, counts_waits, have_rising_ids, is_leader, is_on_record, is_up_next,
+  leaders_of, someone_is_up_next, start_waits,
 }
 import ./traveler { Traveler, can_stay, is_predictable, is_unbooked_twin }
 import ./trips { per_minute, random_trip }
@@ -66,12 +66,21 @@ pub fn Traffic.tick(edit self) -> ignorable List<Grant> {
   // Each wait begins in the very tick that it's due.
   claim counts_waits(old @desk, @desk, @travelers)
 
+  // An open junction never locks up. Once its bookings have run out, someone who's waiting gets
+  // one.
+  claim if not old @is_closed and is_idle(old @desk) { not result.is_empty() }
+  claim every grant in result { @desk.served.has(grant.id) }
+
   @see_off_the_gone()
   @admit_arrivals()
   leaders = leaders_of(@travelers)
   grants: List<Grant> = if @is_closed { [] } else { @hear_requests(leaders) }
   @move_everyone(leaders)
   grants
+}
+
+spec fn is_idle(desk: Desk) -> Bool {
+  has_run_out(desk.ledger, desk.now) and not desk.waiting.is_empty()
 }
 
 spec fn is_same_trip(before: Traveler, after: Traveler) -> Bool {
@@ -81,7 +90,8 @@ spec fn is_same_trip(before: Traveler, after: Traveler) -> Bool {
 fn Traffic.see_off_the_gone(edit self) {
   claim identical(@travelers, (old @travelers).filter(traveler => not traveler.is_gone()))
   claim @desk.now == old @desk.now and @desk.wait_limit == old @desk.wait_limit
-  claim identical(@desk.waiting, old @desk.waiting) and @next_id == old @next_id
+  claim identical(@desk.waiting, old @desk.waiting) and identical(@desk.ledger, old @desk.ledger)
+  claim @next_id == old @next_id and @is_closed == old @is_closed
   claim every each in @travelers {
     @desk.served.get(each.id()) == (old @desk).served.get(each.id())
   }
@@ -262,14 +272,31 @@ spec fn has_only_booked(before: Traffic, after: Traffic) -> Bool {
 fn Traffic.hear_requests(edit self, leaders: [Int?]) -> List<Grant> {
   proved require are_leaders(@travelers, leaders)
   claim has_only_booked(old self, self)
+  claim if is_idle(old @desk) { not result.is_empty() }
+  claim every grant in result { @desk.served.has(grant.id) }
 
+  proof someone_is_up_next(@desk, @travelers)
   var asking = List<Int>(), grants = List<Grant>()
   for i, traveler in @travelers {
+    invariant every k in 0..i {
+      if @desk.waiting.has(@travelers[k].id()) { asking.has(k) }
+    }
+
     if @desk.waiting.has(traveler.id()) { asking.push(i) }
   }
 
-  for i in asking.sorted_by(i => -@desk.waited(@travelers[i].id())) {
+  order = asking.sorted_by(i => -@desk.waited(@travelers[i].id()))
+  prove every k in 0..@travelers.size {
+    if is_up_next(@desk, @travelers, k) { order.has(k) }
+  }
+
+  for heard, i in order {
     invariant has_only_booked(old self, self) and passes_nobody(old @desk, @desk)
+    invariant every grant in grants { @desk.served.has(grant.id) }
+    invariant if grants.is_empty() and is_idle(old @desk) {
+      identical(@desk, old @desk)
+        and every k in order[..heard] { not is_up_next(old @desk, old @travelers, k) }
+    }
 
     if @hear(i, leaders[i]) is some(grant) { grants.push(grant) }
   }
@@ -281,6 +308,13 @@ fn Traffic.hear(edit self, i: Int, leader: Int?) -> Grant? {
   proved require 0 <= i < @travelers.size and is_leader(@travelers, leader, i)
   proved require @desk.place_of(@travelers[i].id()) is not none
   claim has_only_booked(old self, self)
+  claim every id: TravelerId {
+    @desk.served.has(id) == ((old @desk).served.has(id) or result?.id == id)
+  }
+
+  claim if result is none and is_idle(old @desk) {
+    identical(@desk, old @desk) and not is_up_next(old @desk, old @travelers, i)
+  }
 
   id = @travelers[i].id()
   if not @desk.is_turn_of(id) or not is_predictable(traveler_at(@travelers, leader)) { return none }

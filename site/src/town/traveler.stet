@@ -3,7 +3,7 @@
 import ../rules/crossing { Crossing }
 import ../rules/desk { Desk }
 import ../rules/journey { Journey }
-import ../rules/ledger { Tick, TravelerId }
+import ../rules/ledger { Tick, TravelerId, has_run_out }
 import ../rules/motion { Motion, Speed, can_stop_by, stop_line }
 import ../rules/plan { Plan }
 import ./course { Course, Kind, meters }
@@ -140,7 +140,7 @@ fn Traveler.hanging_back(self, motion: Motion) -> Speed {
 
 // The plan that hangs back for a while, and then goes as fast as it comfortably can.
 fn Traveler.plan(self, now: Tick, hesitation: Int, leader: read Traveler?) -> Plan {
-  claim result.last().at > @course.booked_end
+  claim result.start == now and result.last().at > @course.booked_end
 
   var plan = Plan(now, @journey.motion)
   while plan.last().at <= @course.booked_end {
@@ -158,7 +158,11 @@ pub fn is_predictable(leader: read Traveler?) -> Bool { leader?.is_booked() != f
 // The earliest plan whose squares are all free.
 pub fn Traveler.search(self, desk: Desk, leader: read Traveler?) -> Plan? {
   require is_predictable(leader)
-  claim if result is some(plan) { plan.last().at > @course.booked_end }
+  claim if result is some(plan) {
+    plan.start == desk.now and plan.last().at > @course.booked_end
+  }
+
+  claim if has_run_out(desk.ledger, desk.now) { result is not none }
 
   patches = @surveyed().patches
   longest = longest_hesitation * (if desk.waited(@id()) > desk.wait_limit { 2 } else { 1 })
