@@ -9,7 +9,7 @@ import ./plan { Plan, is_hold_for, is_over }
 // `step` is how far through the plan the traveler has got.
 pub type Booking {
   pub readonly plan: Plan,
-  pub readonly crossing: Crossing,
+  pub readonly crossing: Frozen<Crossing>,
   pub readonly holds: List<Hold>,
   pub readonly step: Size,
 }
@@ -54,7 +54,12 @@ pub fn Journey.start(traveler: TravelerId, motion: Motion) -> Journey? {
 }
 
 // Asks the desk for every square that the plan would take the traveler over.
-pub fn Journey.ask(edit self, edit desk: Desk, take plan: Plan, crossing: Crossing) -> Bool {
+pub fn Journey.ask(
+  edit self,
+  edit desk: Desk,
+  take plan: Plan,
+  crossing: Frozen<Crossing>,
+) -> Bool {
   require @booking is none and plan.start == desk.now and plan.motions[0] == @motion
   proved require plan.last().at > crossing.end
   spec are_free = every patch in crossing.patches {

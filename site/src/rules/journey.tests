@@ -1,9 +1,10 @@
 import ./plan { Patch }
 
 // Each traveler has a square of its own at first, and they all want the one in the middle.
-fn crossing_of(journey: Journey) -> Crossing {
+fn crossing_of(journey: Journey) -> Frozen<Crossing> {
   own = Patch { square: 10 + journey.traveler, enter: 1, leave: 499 }
-  Crossing.of([own, Patch { square: 1, enter: 500, leave: 1000 }], 1000) else panic("it has no gap")
+  patches = [own, Patch { square: 1, enter: 500, leave: 1000 }]
+  Frozen.of(Crossing.of(patches, 1000) else panic("it has no gap"))
 }
 
 fn approaching(traveler: TravelerId) -> Journey {

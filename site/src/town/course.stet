@@ -92,18 +92,67 @@ pub fn Course.body_at(self, along: F32) -> Body {
   Body { center: nose.mix(tail, 0.5), heading, half_size: size / 2 }
 }
 
+pub fn nearest_step(nose: Int) -> Int { (nose + sweep_step / 2) / sweep_step }
+
+// The squares that the body may touch while its nose is nearest to this step of the sweep.
+pub fn Course.footprint(self, step: Int) -> List<Square> {
+  body = @body_at(meters(step * sweep_step))
+  Body { ..body, half_size: body.half_size + sweep_margin }.squares()
+}
+
+// Whether the crossing has the whole footprint, wherever the nose is in the junction.
+pub spec fn covers(crossing: Crossing, course: Course) -> Bool {
+  crossing.end == course.booked_end and every nose in stop_line + 1..=course.booked_end {
+    if course.footprint(nearest_step(nose)) returns squares {
+      every square in squares {
+        any patch in crossing.patches {
+          patch.square == square and patch.enter <= nose <= patch.leave
+        }
+      }
+    }
+  }
+}
+
 // Every square that the body touches, from when its nose passes the line to the booking's end.
 pub fn Course.sweep(self) -> Crossing {
-  claim result.end == @booked_end
+  claim covers(result, self)
 
   var patches = Map<Square, Patch>()
-  for at in stop_line..=@booked_end + sweep_step / 2 by sweep_step {
-    body = @body_at(meters(at))
-    (enter, leave) = (max(at - sweep_step / 2, stop_line + 1), at + sweep_step / 2)
-    for square in Body { ..body, half_size: body.half_size + sweep_margin }.squares() {
-      patches.get_or_insert(square, Patch { square, enter, leave }).leave = leave
+  for step in 0..nearest_step(@booked_end) + 1 {
+    spec reached = step * sweep_step - sweep_step / 2
+
+    invariant every square, patch in patches {
+      patch.square == square and patch.enter <= max(reached, stop_line + 1)
     }
+
+    invariant every nose in stop_line + 1..reached {
+      if @footprint(nearest_step(nose)) returns squares {
+        every square in squares {
+          patches.get(square) is some(patch) and patch.enter <= nose <= patch.leave
+        }
+      }
+    }
+
+    at = step * sweep_step
+    (enter, leave) = (max(at - sweep_step / 2, stop_line + 1), at + sweep_step / 2)
+    stretch(edit patches, @footprint(step), enter, leave)
   }
 
   Crossing.of(patches.values(), @booked_end) else panic("a body is always over some square")
+}
+
+// Makes each of these squares' patches last until `leave`. One that's new begins at `enter`.
+fn stretch(edit patches: Map<Square, Patch>, squares: [Square], enter: Int, leave: Int) {
+  claim every square: Square {
+    patches.get(square)
+      == if squares.has(square) {
+        some(Patch { ..((old patches).get(square) else Patch { square, enter, leave }), leave })
+      } else {
+        (old patches).get(square)
+      }
+  }
+
+  for square in squares {
+    patches.get_or_insert(square, Patch { square, enter, leave }).leave = leave
+  }
 }

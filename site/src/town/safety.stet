@@ -1,37 +1,58 @@
 // What the rules are for, proved of any Traffic that there can be. None of this runs.
-import ../rules/journey { Journey, is_honored }
-import ../rules/ledger { Ledger, Square, Tick, no_square_is_shared }
+import ../rules/ledger { no_square_is_shared }
+import ../rules/motion { stop_line }
 import ../rules/plan { is_over }
+import ./course { nearest_step }
 import ./traffic { Traffic }
+import ./traveler { Traveler }
 
-// Whether the body is over the square at any time in the coming tick.
-spec fn passes_over(journey: Journey, square: Square) -> Bool {
-  booking = journey.booking else return false
-  booking.step < booking.plan.motions.size - 1 and any patch in booking.crossing.patches {
-    patch.square == square and is_over(booking.plan, booking.step, patch)
+// Whether this place is in the junction, and the traveler's nose is there now or at some time in
+// the coming tick.
+spec fn will_pass(traveler: Traveler, nose: Int) -> Bool {
+  booking = traveler.journey.booking
+  next = booking?.plan.motions.get((booking?.step else 0) + 1)?.at else traveler.at()
+  stop_line < nose <= traveler.course.booked_end and traveler.at() <= nose <= next
+}
+
+// Whoever is in the junction has booked their whole footprint.
+pub proof fn the_ground_is_booked(traffic: Traffic, index: Int, nose: Int) {
+  require 0 <= index < traffic.travelers.size and will_pass(traffic.travelers[index], nose)
+
+  spec traveler = traffic.travelers[index]
+
+  claim if traveler.course.footprint(nearest_step(nose)) returns squares {
+    every square in squares {
+      traffic.desk.ledger.is_booked(square, traffic.desk.now, traveler.id())
+    }
+  }
+
+  if traveler.journey.booking is some(booking) {
+    prove booking.step < booking.plan.motions.size - 1
+    prove every patch in booking.crossing.patches {
+      if patch.enter <= nose <= patch.leave {
+        is_over(booking.plan, booking.step, patch)
+          and traffic.desk.ledger.is_booked(patch.square, traffic.desk.now, traveler.id())
+      }
+    }
   }
 }
 
-proof fn has_booked_it(journey: Journey, ledger: Ledger, now: Tick, square: Square) {
-  require is_honored(journey, ledger, now) and passes_over(journey, square)
-
-  claim ledger.is_booked(square, now, journey.traveler)
-}
-
-// No two travelers are ever over the same square in the same tick.
-pub proof fn no_two_meet(traffic: Traffic, one: Int, other: Int, square: Square) {
+// No two footprints in the junction share a square, at any moment of a tick.
+pub proof fn no_two_meet(traffic: Traffic, one: Int, its_nose: Int, other: Int, other_nose: Int) {
   require 0 <= one < other < traffic.travelers.size
+  require will_pass(traffic.travelers[one], its_nose)
+    and will_pass(traffic.travelers[other], other_nose)
 
-  spec first = traffic.travelers[one].journey
-  spec second = traffic.travelers[other].journey
+  spec first = traffic.travelers[one]
+  spec second = traffic.travelers[other]
 
-  claim not (passes_over(first, square) and passes_over(second, square))
-
-  if passes_over(first, square) and passes_over(second, square) {
-    has_booked_it(first, traffic.desk.ledger, traffic.desk.now, square)
-    has_booked_it(second, traffic.desk.ledger, traffic.desk.now, square)
-    no_square_is_shared(
-      traffic.desk.ledger, square, traffic.desk.now, first.traveler, second.traveler,
-    )
+  claim if first.course.footprint(nearest_step(its_nose)) returns firsts {
+    if second.course.footprint(nearest_step(other_nose)) returns seconds {
+      every square in firsts { not seconds.has(square) }
+    }
   }
+
+  the_ground_is_booked(traffic, one, its_nose)
+  the_ground_is_booked(traffic, other, other_nose)
+  prove first.id() != second.id()
 }

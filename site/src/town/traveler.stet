@@ -6,7 +6,7 @@ import ../rules/journey { Journey }
 import ../rules/ledger { Tick, TravelerId, has_run_out }
 import ../rules/motion { Motion, Speed, can_stop_by, stop_line }
 import ../rules/plan { Plan }
-import ./course { Course, Kind, meters }
+import ./course { Course, Kind, covers, meters }
 import ./junction { Junction, has_way }
 import ./layout { Layout }
 
@@ -36,10 +36,11 @@ pub type Traveler {
   pub readonly was_at: Int,
   pub readonly age: Int = 0,
   pub readonly is_braking: Bool = false,
-  crossing: Crossing? = none,
+  crossing: Frozen<Crossing>? = none,
 }
-  claim if @crossing is some(crossing) { crossing.end == @course.booked_end }
-  claim if @journey.booking is some(booking) { booking.crossing.end == @course.booked_end }
+  // What it asks for, and what it has booked, are the squares of its own course.
+  claim if @crossing is some(crossing) { covers(crossing, @course) }
+  claim if @journey.booking is some(booking) { covers(booking.crossing, @course) }
 
 // A traveler who's cruising at this place. Returns none if it couldn't stop for the line from
 // there, or for the one ahead.
@@ -176,10 +177,10 @@ pub fn Traveler.search(self, desk: Desk, leader: read Traveler?) -> Plan? {
 
 // Works out which squares to ask for. That's slow, so it's put off until they're needed.
 pub fn Traveler.survey(edit self) {
-  if @crossing is none { @crossing = @course.sweep() }
+  if @crossing is none { @crossing = Frozen.of(@course.sweep()) }
 }
 
-fn Traveler.surveyed(self) -> read Crossing { @crossing else panic("it hasn't been surveyed") }
+fn Traveler.surveyed(self) -> Frozen<Crossing> { @crossing else panic("it hasn't been surveyed") }
 
 pub fn Traveler.ask(edit self, edit desk: Desk, take plan: Plan) -> Bool {
   proved require plan.last().at > @course.booked_end
