@@ -1,8 +1,8 @@
-import ./junction { Side, distance_past }
+import ./junction { Side, Track, distance_past }
 import ./layout { Bearing, Lanes, Layout }
 import ./presets { Preset }
-import ./samples { awkward_layouts, layout_of }
-import ./squares { center_of, square_at }
+import ./samples { awkward_layouts, layout_of, overlap }
+import ./squares { center_of, square_at, square_size }
 
 fn from_the_top(kind: Kind, to: Way) -> Course {
   trip = Trip { kind, from: Way { road: :teal, track: :lane(2) }, to }
@@ -39,6 +39,114 @@ test "wherever a body is, the sweep has the squares under it" (
       expect patches.get(square_at(point)) is some(patch) and patch.enter <= at <= patch.leave
     }
   }
+}
+
+fn ways_of(layout: Layout, kind: Kind) -> List<Way> {
+  layout.roads.flat_map(road => {
+    tracks = if kind == :walker {
+      Side.all.map(side => Track.sidewalk(side))
+    } else {
+      List.filled_by(road.lanes, lane => Track.lane(lane))
+    }
+
+    tracks.map(track => Way { road: road.name, track })
+  })
+}
+
+// Every trip that anyone could make, with the least swing and the most.
+fn all_trips(layout: Layout) -> List<Trip> {
+  var trips = List<Trip>()
+  for kind in Kind.all {
+    swings: List<F32> = if kind == :walker { [1] } else { [1, widest_swing] }
+    for from in ways_of(layout, kind) {
+      for to in ways_of(layout, kind) {
+        if to == from or (kind != :walker and to.road == from.road) { continue }
+        for swing in swings { trips.push(Trip { kind, from, to, swing }) }
+      }
+    }
+  }
+
+  trips
+}
+
+// The plain way to find the squares that a body overlaps, which is to try all that are near it.
+fn squares_overlapping(body: Body) -> List<Square> {
+  reach = (body.half_size.length() / square_size).to_int_clamped(0, 100) + 2
+  var squares = List<Square>()
+  for row in -reach..=reach {
+    for column in -reach..=reach {
+      square = square_at(body.center + vec2(F32(column), F32(row)) * square_size)
+      half_size = vec2(square_size, square_size) / 2
+      if overlap(body, Body { center: center_of(square), heading: vec2(1, 0), half_size }) {
+        squares.push(square)
+      }
+    }
+  }
+
+  squares
+}
+
+// The proofs stop at the footprint. It's most likely to miss a square halfway to the next step.
+fn expect_footprints_to_cover(course: Course) {
+  for step in 0..=nearest_step(min(course.curve_end + course.trip.kind.length, course.booked_end)) {
+    footprint = Set.of(course.footprint(step))
+    for nose in [step * sweep_step - sweep_step / 2, step * sweep_step + sweep_step / 2 - 1] {
+      under = squares_overlapping(course.body_at(meters(nose)))
+      expect not under.is_empty() and under.all(square => footprint.has(square))
+    }
+  }
+}
+
+test "a footprint has every square that the body overlaps, on any trip" (
+  shapes: List<(Bearing, Lanes)>,
+  kind: Kind,
+  pick: u16,
+) {
+  set_time_limit(5m)
+  layout = layout_of(shapes)
+  trips = all_trips(layout).filter(trip => trip.kind == kind)
+  expect_footprints_to_cover(Course(Junction(layout), trips[Int(pick) % trips.size]))
+}
+
+test "a footprint has every square that the body overlaps, on the tightest turns" {
+  set_time_limit(5m)
+  (layout, kind) = (each(awkward_layouts()), each(Kind.all))
+  courses =
+    all_trips(layout).filter(trip => trip.kind == kind).map(trip => Course(Junction(layout), trip))
+  for course in courses.sorted_by(each => centimeters(each.path.tightest_radius()))[..3] {
+    expect_footprints_to_cover(course)
+  }
+}
+
+// Those who wait have no squares to protect them, so the shape of the junction has to.
+fn expect_queues_to_be_missed(layout: Layout) {
+  junction = Junction(layout)
+  queues = [Kind.bus, :walker].flat_map(widest => {
+    ways_of(layout, widest).map(way => {
+      mouth = junction.entrance(way)
+      half_size = vec2(20, meters(widest.width) / 2)
+      center = mouth.at - mouth.heading * (line_setback + half_size.x)
+      (way, Body { center, heading: mouth.heading, half_size })
+    })
+  })
+
+  for trip in all_trips(layout) {
+    course = Course(junction, trip)
+    for nose in 0..course.curve_end + trip.kind.length by trip.kind.length / 4 {
+      body = course.body_at(meters(nose))
+      expect queues.all(((way, queue)) => way == trip.from or not overlap(body, queue))
+    }
+  }
+}
+
+test "no trip touches another way's queue, in the presets and the most awkward junctions" {
+  set_time_limit(5m)
+  expect_queues_to_be_missed(each(awkward_layouts() + Preset.all.map(preset => preset.layout())))
+}
+
+test "no trip touches another way's queue, in any junction" (shapes: List<(Bearing, Lanes)>) {
+  set_time_limit(5m)
+  expect_queues_to_be_missed(layout_of(shapes))
 }
 
 // How far over a curb the car that strays the most gets, between any two outer lanes.
