@@ -206,28 +206,32 @@ type Edit =
 
 type Edits = List<(Edit, u8)> where it.size <= 6
 
+fn meddle(edit traffic: Traffic, change: Edit, pick: u8) {
+  var layout = copy traffic.junction.layout
+  road = copy layout.roads[Int(pick) % layout.roads.size]
+  match change {
+    :swing(bearing) => layout.put(Road { ..road, bearing })
+    :widen(lanes) => layout.put(Road { ..road, lanes })
+    :add(bearing) => _ = layout.add(bearing)
+    :remove => layout.remove(road.name)
+    :choose(preset) => layout = with_demand(preset.layout(), rush_hour)
+    :toggle_closed => traffic.is_closed = not traffic.is_closed
+    :limit(ticks) => traffic.set_wait_limit(ticks)
+    :bus => _ = errands.run(edit traffic, :bus(road.name))
+    :crowd => _ = errands.run(edit traffic, :crowd)
+    :tap(x, y) => _ = errands.run(edit traffic, :walker_through(vec2(F32(x), F32(y))))
+  }
+
+  traffic.rebuild(layout)
+}
+
 test "the rules hold however the viewer meddles" (edits: Edits) {
   set_time_limit(5m)
   var traffic = Traffic(with_demand(Preset.crossroads.layout(), rush_hour), 30, 4)
   var bystander = Bystander()
   bystander.watch(edit traffic, 7)
   for (change, pick) in edits {
-    var layout = copy traffic.junction.layout
-    road = copy layout.roads[Int(pick) % layout.roads.size]
-    match change {
-      :swing(bearing) => layout.put(Road { ..road, bearing })
-      :widen(lanes) => layout.put(Road { ..road, lanes })
-      :add(bearing) => _ = layout.add(bearing)
-      :remove => layout.remove(road.name)
-      :choose(preset) => layout = with_demand(preset.layout(), rush_hour)
-      :toggle_closed => traffic.is_closed = not traffic.is_closed
-      :limit(ticks) => traffic.set_wait_limit(ticks)
-      :bus => _ = errands.run(edit traffic, :bus(road.name))
-      :crowd => _ = errands.run(edit traffic, :crowd)
-      :tap(x, y) => _ = errands.run(edit traffic, :walker_through(vec2(F32(x), F32(y))))
-    }
-
-    traffic.rebuild(layout)
+    meddle(edit traffic, change, pick)
     bystander.look(traffic)
     for _ in 0..3 * ticks_per_second {
       grants = checked_tick(edit traffic)
@@ -235,4 +239,47 @@ test "the rules hold however the viewer meddles" (edits: Edits) {
       bystander.look(traffic)
     }
   }
+}
+
+// Runs the traffic until all who are in it now have had a grant.
+fn expect_everyone_booked(edit traffic: Traffic, within_seconds: Int) {
+  var unbooked =
+    Set.of(traffic.travelers.filter(each => not each.is_booked()).map(each => each.id()))
+  deadline = traffic.desk.now + within_seconds * ticks_per_second
+  while not unbooked.is_empty() {
+    expect traffic.desk.now < deadline
+    for grant in traffic.tick() { unbooked.swap_remove(grant.id) }
+  }
+}
+
+test "in any junction, everyone is booked within two minutes while the rush hour goes on" (
+  shapes: List<(Bearing, Lanes)>,
+  wait_limit: u8,
+  seed: u8,
+) {
+  set_time_limit(12m)
+  var traffic = Traffic(with_demand(layout_of(shapes), rush_hour), wait_limit, seed)
+  for _ in 0..10 * ticks_per_second { traffic.tick() }
+  expect not traffic.travelers.is_empty()
+  expect_everyone_booked(edit traffic, 120)
+}
+
+test "however the viewer meddles, the junction empties once nobody else comes" (
+  shapes: List<(Bearing, Lanes)>,
+  edits: Edits,
+  seed: u8,
+) {
+  set_time_limit(12m)
+  var traffic = Traffic(with_demand(layout_of(shapes), rush_hour), 30, seed)
+  for _ in 0..7 * ticks_per_second { traffic.tick() }
+  for (change, pick) in edits {
+    meddle(edit traffic, change, pick)
+    for _ in 0..2 * ticks_per_second { traffic.tick() }
+  }
+
+  traffic.is_closed = false
+  expect traffic.rebuild(with_demand(traffic.junction.layout, none_at_all)).is_empty()
+  expect_everyone_booked(edit traffic, 240)
+  for _ in 0..90 * ticks_per_second { traffic.tick() }
+  expect traffic.travelers.is_empty() and traffic.desk.waiting.is_empty()
 }
