@@ -462,6 +462,86 @@ test "the panels fit a phone, and leave the junction in view" with test_tabs {
   }
 }
 
+// Lets the camera settle, and checks where Azure Way begins for a pointer that hovers over it.
+fn expect_zoom(tab: BrowserTab, zoom: F32) {
+  wait(2s)
+  junction = Junction(Preset.five_ways.layout())
+  lens = Lens(pointer.resting_reach(junction), width, height)
+  for share in [F32(0.98), 1.02] {
+    spot = lens.uv(place_on(junction.road(:azure), junction.radius * share * zoom, 0))
+    tab.point_at(css("canvas"), F64(spot.x) * width, F64(spot.y) * height)
+    expect tab.is_visible(css("canvas.over-road")) == (share > 1)
+  }
+}
+
+fn turn_wheel(tab: BrowserTab, pixels_down: F64) {
+  for _ in 0..20 { tab.scroll_by(css("canvas"), 0.0, pixels_down) }
+}
+
+test "the wheel zooms out a little, and in up to three times" with test_tabs {
+  set_time_limit(12m)
+  tab = open_panels()
+  expect_zoom(tab, 1)
+  turn_wheel(tab, 100.0)
+  expect_zoom(tab, 0.85)
+  turn_wheel(tab, -100.0)
+  expect_zoom(tab, 3)
+}
+
+test "the picture is drawn larger once it's zoomed" with test_tabs {
+  set_time_limit(12m)
+  (tab, world) = (open_town(is_paused: true), first_world())
+  tab.set_gpu_drawing(false)
+  turn_wheel(tab, -100.0)
+  skip(tab, 2s)
+  beacons = figures_in(world)
+    .filter(figure => figure.kind == :car)
+    .map(figure => (figure.center - figure.heading * 0.3) * 3)
+    .filter(at => at.x.abs() < 65 and at.y.abs() < 40)
+  expect beacons.size >= 4
+  for at in beacons { expect brightness(color_on(tab, world, at)) > 550 }
+}
+
+// The first finger starts on Azure Way or on open ground, where by itself it would move a road.
+test "a pinch zooms as far as the fingers spread, and leaves the roads alone" with test_tabs {
+  set_time_limit(12m)
+  (tab, canvas, x, y) = (open_panels(), css("canvas"), 760.0, each(390.0, 270.0))
+  wait(400ms)
+  tab.finger_down(canvas, x, y)
+  tab.finger_down(canvas, x, y + 60, finger: 2)
+  tab.finger_move(canvas, x, y - 30)
+  tab.finger_move(canvas, x, y + 90, finger: 2)
+  wait(400ms)
+  expect tab.texts(css(".mood")) == ["Taking requests from everyone."]
+
+  // The finger that's left doesn't turn into a drag, or a tap.
+  tab.finger_up(finger: 2)
+  tab.finger_move(canvas, x, y + 40)
+  tab.finger_up()
+  expect_zoom(tab, 2)
+  expect tab.value("Junction") == "five_ways" and not tab.is_visible(css(".road-card"))
+
+  tab.finger_down(canvas, x, y)
+  tab.finger_down(canvas, x, y + 120, finger: 2)
+  tab.finger_move(canvas, x, y + 90, finger: 2)
+  tab.finger_up(finger: 2)
+  tab.finger_up()
+  expect_zoom(tab, 1.5)
+}
+
+test "the junction opens again if the touch that holds a road is interrupted" with test_tabs {
+  set_time_limit(12m)
+  tab = open_panels()
+  wait(400ms)
+  tab.finger_down(css("canvas"), 800.0, 400.0)
+  tab.finger_move(css("canvas"), 800.0, 440.0)
+  wait(400ms)
+  expect tab.texts(css(".mood")) == ["Closed until you let go of the road."]
+  tab.cancel_touch()
+  wait(400ms)
+  expect not tab.has_text(css(".mood"), "Closed")
+}
+
 test "nothing that a viewer presses breaks the page" with test_tabs {
   set_time_limit(12m)
   tab = open_panels()
