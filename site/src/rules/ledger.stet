@@ -84,10 +84,8 @@ pub fn Ledger.book(edit self, traveler: TravelerId, holds: [Hold]) -> Bool {
   claim every first: Tick { keeps_bookings(old self, self, first) }
 
   if not holds.all(hold => @is_free(hold, traveler)) { return false }
-  for at, hold in holds {
+  for hold in holds {
     invariant every each in holds { @is_free(each, traveler) }
-    invariant every each in holds[..at] { is_kept(self, each, traveler) }
-    invariant every first: Tick { keeps_bookings(old self, self, first) }
 
     @enter(hold, traveler)
   }

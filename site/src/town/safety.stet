@@ -1,7 +1,5 @@
 // What the rules are for, proved of any Traffic that there can be. None of this runs.
-import ../rules/ledger { no_square_is_shared }
 import ../rules/motion { stop_line }
-import ../rules/plan { is_over }
 import ./course { nearest_step }
 import ./traffic { Traffic }
 import ./traveler { Traveler }
@@ -14,7 +12,8 @@ spec fn will_pass(traveler: Traveler, nose: Int) -> Bool {
   stop_line < nose <= traveler.course.booked_end and traveler.at() <= nose <= next
 }
 
-// Whoever is in the junction has booked their whole footprint.
+// Whoever is in the junction has booked their whole footprint. It's in their crossing, which their
+// booking has holds for, and those are in the traffic's ledger.
 pub proof fn the_ground_is_booked(traffic: Traffic, index: Int, nose: Int) {
   require 0 <= index < traffic.travelers.size and will_pass(traffic.travelers[index], nose)
 
@@ -23,16 +22,6 @@ pub proof fn the_ground_is_booked(traffic: Traffic, index: Int, nose: Int) {
   claim if traveler.course.footprint(nearest_step(nose)) returns squares {
     every square in squares {
       traffic.desk.ledger.is_booked(square, traffic.desk.now, traveler.id())
-    }
-  }
-
-  if traveler.journey.booking is some(booking) {
-    prove booking.step < booking.plan.motions.size - 1
-    prove every patch in booking.crossing.patches {
-      if patch.enter <= nose <= patch.leave {
-        is_over(booking.plan, booking.step, patch)
-          and traffic.desk.ledger.is_booked(patch.square, traffic.desk.now, traveler.id())
-      }
     }
   }
 }

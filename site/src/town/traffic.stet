@@ -75,10 +75,14 @@ pub fn Traffic.tick(edit self) -> ignorable List<Grant> {
   @admit_arrivals()
   leaders = leaders_of(@travelers)
   grants: List<Grant> = if @is_closed { [] } else { @hear_requests(leaders) }
+
+  // Nobody is booked after this, and a wait that's yet to begin can't be past the limit.
+  prove passes_nobody(old @desk, @desk)
   @move_everyone(leaders)
   grants
 }
 
+// Whether someone is waiting at a junction that nobody has booked.
 spec fn is_idle(desk: Desk) -> Bool {
   has_run_out(desk.ledger, desk.now) and not desk.waiting.is_empty()
 }
@@ -97,7 +101,6 @@ fn Traffic.see_off_the_gone(edit self) {
   }
 
   for at, traveler in @travelers {
-    invariant identical(@desk.waiting, old @desk.waiting)
     invariant every id, _ in @desk.served { (old @desk).served.has(id) }
     invariant every i, each in @travelers {
       @desk.served.get(each.id())
@@ -112,6 +115,10 @@ fn Traffic.see_off_the_gone(edit self) {
 
 fn Traffic.move_everyone(edit self, leaders: [Int?]) {
   claim @desk.now == old @desk.now + 1 and identical(@desk.served, old @desk.served)
+  claim every id, since in @desk.waiting {
+    since == (old @desk).waiting.get(id) or since == @desk.now
+  }
+
   claim counts_waits(old @desk, @desk, @travelers)
   claim @travelers.size == old @travelers.size and every i, before in old @travelers {
     is_same_trip(before, @travelers[i])
@@ -181,7 +188,6 @@ pub fn Traffic.rebuild(edit self, layout: Layout) -> ignorable List<Traveler> {
 
     invariant @travelers.size == stayed.size
       and every i, before in stayed { is_unbooked_twin(before, @travelers[i]) }
-    invariant identical(lifted, (old @travelers)[..at].filter(each => not can_stay(each, layout)))
     invariant every moved in @travelers {
       moved.id() < @next_id
         and not moved.is_booked()
@@ -216,8 +222,10 @@ spec fn has_only_gained(before: Traffic, after: Traffic) -> Bool {
 // Returns false if there's no room even there.
 pub fn Traffic.admit(edit self, trip: Trip, at: Int) -> ignorable Bool {
   claim counts_waits(old @desk, @desk, @travelers)
-  claim if at <= -trip.kind.approach { identical(@desk, old @desk) }
   claim has_only_gained(old self, self)
+
+  // Setting out from the far end of a road starts nobody's wait.
+  claim if at <= -trip.kind.approach { identical(@desk, old @desk) }
 
   last = @travelers.find_last_where(other => other.course.trip.from == trip.from)
   course = Course(@junction, trip)
@@ -292,7 +300,6 @@ fn Traffic.hear_requests(edit self, leaders: [Int?]) -> List<Grant> {
 
   for heard, i in order {
     invariant has_only_booked(old self, self) and passes_nobody(old @desk, @desk)
-    invariant every grant in grants { @desk.served.has(grant.id) }
     invariant if grants.is_empty() and is_idle(old @desk) {
       identical(@desk, old @desk)
         and every k in order[..heard] { not is_up_next(old @desk, old @travelers, k) }
@@ -304,6 +311,7 @@ fn Traffic.hear_requests(edit self, leaders: [Int?]) -> List<Grant> {
   grants
 }
 
+// Books this traveler, if it's their turn and they can find a free crossing.
 fn Traffic.hear(edit self, i: Int, leader: Int?) -> Grant? {
   proved require 0 <= i < @travelers.size and is_leader(@travelers, leader, i)
   proved require @desk.place_of(@travelers[i].id()) is not none
