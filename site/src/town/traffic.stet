@@ -69,7 +69,9 @@ pub fn Traffic.tick(edit self) -> ignorable List<Grant> {
   // An open junction never locks up. Once its bookings have run out, someone who's waiting gets
   // one.
   claim if not old @is_closed and is_idle(old @desk) { not result.is_empty() }
-  claim every grant in result { @desk.served.has(grant.id) }
+  claim every grant in result {
+    (old @desk).waiting.has(grant.id) and @desk.served.has(grant.id)
+  }
 
   @see_off_the_gone()
   @admit_arrivals()
@@ -281,7 +283,9 @@ fn Traffic.hear_requests(edit self, leaders: [Int?]) -> List<Grant> {
   proved require are_leaders(@travelers, leaders)
   claim has_only_booked(old self, self)
   claim if is_idle(old @desk) { not result.is_empty() }
-  claim every grant in result { @desk.served.has(grant.id) }
+  claim every grant in result {
+    (old @desk).waiting.has(grant.id) and @desk.served.has(grant.id)
+  }
 
   proof someone_is_up_next(@desk, @travelers)
   var asking = List<Int>(), grants = List<Grant>()
@@ -320,6 +324,7 @@ fn Traffic.hear(edit self, i: Int, leader: Int?) -> Grant? {
     @desk.served.has(id) == ((old @desk).served.has(id) or result?.id == id)
   }
 
+  claim if result is some(grant) { (old @desk).waiting.has(grant.id) }
   claim if result is none and is_idle(old @desk) {
     identical(@desk, old @desk) and not is_up_next(old @desk, old @travelers, i)
   }
