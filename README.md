@@ -14,24 +14,44 @@ A junction at night, with no traffic lights. Each driverless car, bus and walker
 - **Look closer.** Scroll or pinch to zoom, pause (P), slow down (M), or hide the squares (S).
 
 ## The rules
-The rules are kept in whole numbers, in site/src/rules. No other code can write a ledger, a plan or a booking.
+The rules are kept in whole numbers, in site/src/rules. No other code can write a ledger, a plan or a booking. They're proved of the whole traffic, whatever the viewer does to it. A proof says nothing about a call that panics or never ends.
 
-**No square is booked for two travelers at the same instant.** That's proved of every ledger. It's also proved that a booking holds each square that the traveler asked for in every tick that its plan is over it, that no later request or tidying takes away a hold that's still to come, and that a booked traveler moves exactly as its plan says until the plan ends. Working out which squares a body sweeps is only tested.
+**No square is booked for two travelers at the same instant.** That's proved of every ledger. It's also proved that:
+- No two travelers have the same id, and all that's left of each one's booking is in the traffic's own ledger.
+- Each traveler makes one move in each tick. A booked one moves exactly as its plan says, and its plan goes all the way across.
+- Whoever is in the junction has booked every square of their *footprint*, all through each tick. So no two footprints there ever share a square.
 
-**A vehicle without a booking can always stop before the junction.** That's proved of every traveler, walkers included. So is that nobody without a booking passes the stop line, and that nobody ever brakes or accelerates harder than the limits. That the stop line is painted in that place is only tested.
+The proofs stop at the footprint, which is worked out in floats. That it has every square that the body overlaps is only tested. "In the junction" runs from the stop line to 26 m past the curve, or 3 m for a walker.
 
-**Once someone has waited past the limit, later requests can't be granted ahead of theirs.** It's proved that the desk grants a request exactly when the ledger finds its squares free and nobody who asked earlier is past the limit, and that neither a refusal, a booking nor the passing of time costs anyone their place. It's also proved that after a change of shape, those who stay are waiting from the time that the desk had for them, even if they had a booking, and that nobody else is. That the desk remembers a booked traveler until it has gone is only tested, and so is when a wait starts:
+**A vehicle without a booking can always stop before the junction.** That's proved of every traveler, walkers included. So is that nobody without a booking passes the stop line, and that nobody ever brakes or accelerates harder than the limits. That the stop line is painted in that place, and that nobody who's crossing touches those who wait behind it, are only tested.
+
+**Once someone has waited past the limit, later requests can't be granted ahead of theirs.** It's proved that the desk grants a request exactly when the ledger finds its squares free and nobody who asked earlier is past the limit, and that no tick books anyone ahead of such a traveler. It's also proved that nobody loses their place until they've gone, that only unbooked travelers who are still there can hold anyone up, and that each wait starts just when it should:
 - A car's or a bus's wait starts 54 m from the line, even if it's stuck in a queue there.
-- A walker's starts 2 m from the line, or when it first stands still in a queue, however far back. Shuffling forward doesn't restart it. Should anyone ahead of it in that queue not be waiting yet, their waits start then too, so that nobody is held up for someone who's stuck behind them.
+- A walker's starts 2 m from the line, or when it first stands still in a queue, however far back. Shuffling forward doesn't restart it.
+- Should anyone ahead in the same queue not be waiting yet, their waits start then too. So nobody's wait is older than that of someone ahead of them, and nobody is booked before them.
+
+To the proofs, those ahead are those who set out earlier in the same lane or on the same sidewalk. That nobody overtakes there is only tested, by bodies never touching.
+
+**An open junction never locks up.** It's proved that if anyone is waiting and the ledger's bookings have all run out, one of them is booked in the next tick. That the search for a plan comes to an end, and how long anyone waits, are only tested.
+
+**A change of shape** is proved to fade out exactly those who can't stop for the line, or whose lane or road is gone. The rest keep their distance from the line and their speed, get a course through the new junction, and have no booking. They wait from when they first began to, and nobody else is left waiting. A change of demand alone disturbs nobody.
 
 It's also proved that a layout has at least three roads, with different names and at least 40° apart.
 
+### What's checked as it runs
+If one of these failed, the town would stop with a panic.
+- A course's squares leave no gap between the stop line and the far side, so nobody can book an empty crossing.
+- A plan that's asked for starts now, from where its traveler is, and that traveler has no booking yet.
+
 ### What's only tested
-- **Bodies never touch,** in the junction or on the roads. Tests measure every pair at each tick and half tick, in the presets, in awkward and random junctions at rush hour, and while roads are being changed. They also check that whoever is in the junction has booked the ground under them.
-- **Everyone keeps their turn.** A bystander keeps its own record of when each wait began, while crowds are sent and roads are changed or held. At every tick, it checks the desk's waits and grants against that, and that nobody's wait is older than that of someone ahead of them in the queue.
-- **Everyone gets through.** The rules would allow a wait that never ends. In a test of two minutes at rush hour, none reaches a minute, and three crowds in a row are all booked within three minutes. Waits get longer if more keep coming than can cross, above all if many are walkers, who each take their turn and are slow to cross. With every road's sliders at their top, the longest that was measured was about four minutes.
+- **Footprints.** They're compared with a plain search of the squares nearby, for cars, buses and walkers, on the tightest turns and on random trips through random junctions.
+- **Bodies never touch,** in the junction or on the roads. Tests measure every pair at each tick and half tick, in the presets, in awkward and random junctions at rush hour, and while roads are being changed. They also run every trip through those junctions, and check that it misses every other queue.
+- **Everyone gets through.** No proof limits a wait. In two minutes of rush hour on Five ways, none reaches a minute, and three crowds in a row are all booked within three minutes on every preset. In a random junction, all who are there ten seconds into a rush hour are booked within two more minutes, and after random meddling it empties once nobody else comes. Waits get longer if more keep coming than can cross, above all if many are walkers, who each take their turn and are slow to cross. With every road's sliders at their top, the longest that was measured was about four minutes.
 - Cars keep to the asphalt, and buildings keep off it. A bus may overhang the curb of a tight corner, on squares that it has booked.
+- **The controls.** Page tests drag, tap, scroll and pinch, and press the buttons. No proof covers how those reach the traffic.
 - **The picture.** Page tests look for the roads, vehicles, walkers, paths, squares, rings and scenery, and read the panels. They use a software GPU, so the frame rate on a real one hasn't been measured.
+
+Beside the proofs, a bystander in the tests keeps its own record of when each wait began, from what it can see. It checks the desk against that at every tick, while crowds are sent and roads are changed or held.
 
 ### Where the brief was silent
 - Someone who's past the limit holds up every later request, even one for other squares. Once they have their booking, a later one may still cross before them, in a gap that doesn't delay them. Those who first ask in the same tick count as equals.
@@ -44,8 +64,8 @@ It's all in site/src.
 
 | | |
 |-|-|
-| rules/ | Motion, the ledger, the desk, plans and journeys, with their claims |
-| town/ | The junction's shape, each traveler's course and its search for a plan, the traffic, and the scenery |
+| rules/ | Motion, the ledger, the desk, plans, crossings and journeys, with their claims |
+| town/ | The junction's shape, each traveler's course and its search for a plan, the queues, the traffic, and the scenery. safety.stet proves that no two footprints meet |
 | world, exposure, tally | The town in real time, its threads of light, and its figures |
 | picture/ | The shaders. Start with stage.stet, which draws them in order |
 | app, controls, pointer, panels/ | The page |
