@@ -333,6 +333,29 @@ test "the town holds still while it's paused" with test_tabs {
   expect average(tab, world, cars, brightness) > 550
 }
 
+fn figures_on_card(tab: BrowserTab) -> List<Text> { tab.texts(css(".title-card dd")) }
+
+// Opens the page, and pauses it some way into a crowd, when it's no longer as it began.
+fn open_paused_crowd() -> BrowserTab {
+  tab = open_panels()
+  tab.click("Crowd")
+  wait(10s)
+  tab.click("Pause")
+  wait(400ms)
+  expect longest_wait(tab) > 0
+  tab
+}
+
+test "swinging a road doesn't run a paused town" with test_tabs {
+  set_time_limit(12m)
+  tab = open_paused_crowd()
+  before = figures_on_card(tab)
+  tab.click("Rose Road")
+  tab.type("Bearing", "51")
+  wait(2s)
+  expect figures_on_card(tab)[..2] == before[..2]
+}
+
 test "the title card gives the junction's figures" with test_tabs {
   set_time_limit(12m)
   tab = open_panels()
@@ -340,7 +363,7 @@ test "the title card gives the junction's figures" with test_tabs {
   wait(1s)
   figures = first_world().report()
   expect figures.bookings_a_minute > 100
-  expect tab.texts(css(".title-card dd")) == [
+  expect figures_on_card(tab) == [
     "{figures.bookings_a_minute}",
     "{figures.average_wait.to_fixed(1)} s",
     "{figures.longest_wait.to_fixed(1)} s",
@@ -369,7 +392,7 @@ test "the title card says when the desk is holding for someone, and when it's cl
 }
 
 fn longest_wait(tab: BrowserTab) -> F64 {
-  tab.texts(css(".title-card dd"))[2].strip_suffix(" s")?.to_float() else panic("it's in seconds")
+  figures_on_card(tab)[2].strip_suffix(" s")?.to_float() else panic("it's in seconds")
 }
 
 test "the title card's waits last when a road is swung, and run while it's held" with test_tabs {
