@@ -356,6 +356,67 @@ test "swinging a road doesn't run a paused town" with test_tabs {
   expect figures_on_card(tab)[..2] == before[..2]
 }
 
+// Things that can happen to the page, none of which is meant to affect the town's clock.
+type Event = press(Key) | slide(Setting) | choose_junction | remove_road | drag | tap | zoom
+type Key = b | c | r | s
+type Setting = cars | lanes | bearing | limit
+
+fn every_event() -> List<Event> {
+  Key.all.map(key => Event.press(key))
+    + Setting.all.map(setting => Event.slide(setting))
+    + [:drag, :tap, :zoom, :remove_road, :choose_junction]
+}
+
+fn undergo(tab: BrowserTab, happening: Event) {
+  if not tab.is_visible(css(".road-card h2", text: "Rose Road")) { tab.click("Rose Road") }
+  match happening {
+    :press(key) => tab.press(key.name)
+    :slide(:cars) => tab.type("Cars a minute", "60")
+    :slide(:lanes) => tab.type("Lanes each way", "3")
+    :slide(:bearing) => tab.type("Bearing", "55")
+    :slide(:limit) => tab.type("Waiting limit", "1")
+    :choose_junction => tab.type("Junction", "Star")
+    :remove_road => tab.click("Remove this road")
+    :zoom => turn_wheel(tab, -100.0)
+    :drag | :tap => {
+      tab.point_at(css("canvas"), 480.0, if happening == :tap { 300.0 } else { 500.0 })
+      tab.pointer_down()
+      if happening == :drag { tab.point_at(css("canvas"), 440.0, 500.0) }
+      tab.pointer_up()
+    }
+  }
+}
+
+// The first two figures are of recent bookings, so they change whenever the town runs.
+test "nothing moves a paused town's clock" with test_tabs {
+  set_time_limit(12m)
+  tab = open_paused_crowd()
+  before = figures_on_card(tab)
+  for happening in every_event() {
+    undergo(tab, happening)
+    wait(4s)
+    expect figures_on_card(tab)[..2] == before[..2]
+  }
+}
+
+test "slow motion stays slow while a road is being dragged" with test_tabs {
+  set_time_limit(12m)
+  tab = open_paused_crowd()
+  tab.point_at(css("canvas"), 800.0, 400.0)
+  tab.pointer_down()
+  tab.point_at(css("canvas"), 800.0, 420.0)
+  wait(400ms)
+  before = longest_wait(tab)
+  tab.press("m")
+  tab.press("p")
+  for k in 0..10 {
+    tab.point_at(css("canvas"), 800.0, 400.0 + F64(k % 2) * 20)
+    wait(1s)
+  }
+
+  expect (longest_wait(tab) - before).is_near(2, 0.15)
+}
+
 test "the title card gives the junction's figures" with test_tabs {
   set_time_limit(12m)
   tab = open_panels()
