@@ -61,8 +61,9 @@ fn follow_controls(edit world: World, seconds: F32) {
     }
   }
 
-  // Even a paused town lets an old junction's picture fade, or it would lie across the new one.
-  world.run_for(if world.is_settling() { seconds } else { seconds * controls.pace })
+  // Nothing fades in a paused town, so an old junction's picture would lie across the new one.
+  if controls.is_paused { world.finish_fading() }
+  world.run_for(seconds * controls.pace)
 }
 
 fn framing() -> Framing {

@@ -242,6 +242,25 @@ test "the squares that are booked light up, and no others" with test_tabs {
   expect lit[0] > unlit[0] + 40 and (lit[1] - unlit[1]).abs() < 5
 }
 
+test "a paused town shows no paths or squares from before its shape changed" with test_tabs {
+  set_time_limit(12m)
+  (tab, world) = (open_town(is_paused: true), first_world())
+  now = world.traffic.desk.now - 1
+  booked = world.traffic.travelers
+    .flat_map(traveler => traveler.journey.booking?.holds else [])
+    .filter(hold => hold.from <= now < hold.until)
+    .map(hold => center_of(hold.square))
+    .filter(at => at.length() < 15)
+  expect average(tab, world, booked, brightness) > 330
+
+  // This leaves the junction's radius, and so the camera, as they are.
+  tab.set_gpu_drawing(false)
+  tab.click("Lime Lane")
+  tab.type("Bearing", "195")
+  skip(tab, 400ms)
+  expect booked.chunks(10).list().all(chunk => brightness(color_on(tab, world, chunk[0])) < 150)
+}
+
 // The places around a ring, from one share of a clockwise turn to another.
 fn arc(ring: Ring, from: F32, to: F32) -> List<Vec2> {
   List.filled_by(8, k => {
@@ -364,7 +383,7 @@ type Setting = cars | lanes | bearing | limit
 fn every_event() -> List<Event> {
   Key.all.map(key => Event.press(key))
     + Setting.all.map(setting => Event.slide(setting))
-    + [:drag, :tap, :zoom, :remove_road, :choose_junction]
+    + [:drag, :tap, :zoom, :choose_junction, :remove_road]
 }
 
 fn undergo(tab: BrowserTab, happening: Event) {

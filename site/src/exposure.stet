@@ -63,6 +63,13 @@ pub fn Exposure.unravel(edit self, now: Tick) {
   @edition += 1
 }
 
+pub fn Exposure.drop_voided(edit self) {
+  if not @tracks.any(is_voided) and not @footsteps.any(is_voided) { return }
+  @tracks.retain(stitch => not is_voided(stitch))
+  @footsteps.retain(stitch => not is_voided(stitch))
+  @edition += 1
+}
+
 fn is_voided(stitch: Stitch) -> Bool { stitch.voided < 1e9 }
 
 // The thread that runs `offset` meters to the right of a granted path.

@@ -24,7 +24,6 @@ pub type World {
   pub readonly exposure: Exposure = Exposure(),
   pub readonly ghosts: List<Ghost> = [],
   pub readonly share: F32 = 0,
-  settles_at: Tick = -1,
   tally: Tally = Tally(),
 }
 
@@ -40,16 +39,15 @@ pub fn World.arrange(edit self, layout: Layout, wait_limit: Size, is_closed: Boo
   if layout == @traffic.junction.layout { return }
 
   now = @traffic.desk.now
-  if not layout.has_shape_of(@traffic.junction.layout) {
-    @exposure.unravel(now)
-    @settles_at = now + unraveling_ticks
-  }
-
+  if not layout.has_shape_of(@traffic.junction.layout) { @exposure.unravel(now) }
   for traveler in take @traffic.rebuild(layout) { @ghosts.push(Ghost { traveler, lifted_at: now }) }
 }
 
-// Whether the last junction's picture is still fading away.
-pub fn World.is_settling(self) -> Bool { @traffic.desk.now <= @settles_at }
+// Removes at once whatever is left of an earlier junction's picture.
+pub fn World.finish_fading(edit self) {
+  @ghosts.clear()
+  @exposure.drop_voided()
+}
 
 pub fn World.send(edit self, errand: Errand) -> Bool { errands.run(edit @traffic, errand) }
 

@@ -15,10 +15,22 @@ test "the town keeps time, whatever the frame rate" {
 test "those who are lifted out of a changed junction fade, and are then forgotten" {
   var world = World(Preset.five_ways.layout(), 60)
   world.arrange(Preset.star.layout(), 60, false)
-  expect world.is_settling() and not world.ghosts.is_empty()
+  expect not world.ghosts.is_empty()
   expect world.exposure.tracks.all(stitch => stitch.voided <= world.now() + 1)
   world.run_for(1)
-  expect world.ghosts.is_empty() and not world.is_settling()
+  expect world.ghosts.is_empty()
+}
+
+test "finishing a fade removes the old picture, and leaves the new one and the clock alone" {
+  var world = World(Preset.five_ways.layout(), 60)
+  world.arrange(Preset.star.layout(), 60, false)
+  world.run_for(0.25)
+  now = world.now()
+  fresh = world.exposure.tracks.filter(stitch => stitch.voided > now)
+  expect not world.ghosts.is_empty() and 0 < fresh.size < world.exposure.tracks.size
+  world.finish_fading()
+  expect world.ghosts.is_empty() and world.exposure.tracks == fresh and world.now() == now
+  expect world.exposure.footsteps.all(stitch => stitch.voided > now)
 }
 
 // The ring around a car or a walker.

@@ -54,9 +54,12 @@ pub fn Stage.new(world: World) -> Stage {
 
 pub fn Stage.catch_up(edit self, world: World) {
   junction = world.traffic.junction
-  if not @backdrop.layout.has_shape_of(junction.layout) { @backdrop = Backdrop(junction) }
+  is_new_shape = not @backdrop.layout.has_shape_of(junction.layout)
+  if is_new_shape { @backdrop = Backdrop(junction) }
   if @threads.edition != world.exposure.edition { @threads = Threads(world.exposure) }
-  if @floor.tick != world.traffic.desk.now { @floor = Floor(world.traffic) }
+
+  // A change of shape voids the bookings without waiting for a tick.
+  if is_new_shape or @floor.tick != world.traffic.desk.now { @floor = Floor(world.traffic) }
 }
 
 // `reach` is how many meters the window shows around the middle.
