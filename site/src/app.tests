@@ -552,6 +552,15 @@ test "the picture comes back after the GPU is lost" with test_tabs {
   expect average(tab, world, beacons, brightness) > 550
 }
 
+test "the town is as it was left after the GPU is lost" with test_tabs {
+  set_time_limit(12m)
+  tab = open_paused_crowd()
+  before = figures_on_card(tab)
+  tab.lose_gpu(missing_for: 1s)
+  wait(6s)
+  expect figures_on_card(tab) == before
+}
+
 test "the panels fit a phone, and leave the junction in view" with test_tabs {
   set_time_limit(12m)
   tab = open_panels()
