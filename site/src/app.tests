@@ -418,6 +418,32 @@ test "nothing moves a paused town's clock" with test_tabs {
   }
 }
 
+// Things that a browser may do to a page.
+type Mishap = hide | resize | lose_gpu | lose_gpu_while_hidden
+
+fn suffer(tab: BrowserTab, mishap: Mishap) {
+  if mishap is :hide | :lose_gpu_while_hidden { tab.hide() }
+  if mishap is :lose_gpu | :lose_gpu_while_hidden { tab.lose_gpu(missing_for: 1s) }
+  if mishap == :resize { tab.resize(1, 1) }
+  wait(6s)
+  tab.resize(width, height)
+  tab.show()
+  wait(400ms)
+}
+
+test "whatever the browser does, the town goes on from where it was" with test_tabs {
+  set_time_limit(12m)
+  tab = open_paused_crowd()
+  before = figures_on_card(tab)
+  suffer(tab, each(Mishap.all))
+  expect figures_on_card(tab) == before
+
+  waited = longest_wait(tab)
+  tab.click("Pause")
+  wait(400ms)
+  expect (longest_wait(tab) - waited).is_near(0.4, 0.15)
+}
+
 test "slow motion stays slow while a road is being dragged" with test_tabs {
   set_time_limit(12m)
   tab = open_paused_crowd()
