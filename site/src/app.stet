@@ -18,6 +18,7 @@ const longest_frame_seconds = 0.25
 
 var screen: HTMLCanvasElement? = none
 var has_gpu: Bool? = none
+var gpus_found = 0
 var report: Report? = none
 
 // A browser may take its GPU away, as after a long sleep, and then have none for a while.
@@ -25,6 +26,7 @@ task find_gpu {
   loop {
     @has_gpu = await gpu.start()
     if @has_gpu == true {
+      @gpus_found += 1
       await gpu.lost()
       @has_gpu = none
     }
@@ -33,14 +35,26 @@ task find_gpu {
   }
 }
 
+// The town outlasts any one GPU, and sleeps while there's none.
 task play {
-  run while @has_gpu == true and @screen is some(canvas)
+  run while @gpus_found > 0 and @screen is some(canvas)
 
   var world = World(controls.layout, controls.wait_limit)
+  loop {
+    while @has_gpu != true { _ = await Window.next_frame() }
+    await play_until_gpu_is_lost(edit world, canvas)
+  }
+}
+
+fn play_until_gpu_is_lost(edit world: World, canvas: HTMLCanvasElement) {
+  gpu_number = @gpus_found
   var stage = Stage(world)
   var last_frame = await Window.next_frame()
   loop {
     now = await Window.next_frame()
+
+    // A hidden tab may lose one GPU and find another between two frames.
+    if @has_gpu != true or @gpus_found != gpu_number { return }
     seconds = F32(min((now - last_frame) / 1000.0, longest_frame_seconds))
     last_frame = now
     follow_controls(edit world, seconds)

@@ -570,8 +570,15 @@ test "a bus that's sent comes down the chosen road" with test_tabs {
 test "the picture comes back after the GPU is lost" with test_tabs {
   set_time_limit(12m)
   (tab, world) = (open_town(is_paused: true), first_world())
+  is_hidden = each(false, true)
+  if is_hidden { tab.hide() }
   tab.lose_gpu(missing_for: 1s)
   skip(tab, 5s)
+  if is_hidden {
+    tab.show()
+    wait(80ms)
+  }
+
   beacons = figures_in_view(world)
     .filter(figure => figure.kind == :car)
     .map(figure => figure.center - figure.heading * 0.3)
