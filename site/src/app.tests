@@ -343,6 +343,14 @@ test "roads can be added up to seven, and removed down to three" with test_tabs 
   expect tab.count(css(".swatch")) == 3 and tab.is_disabled("Remove this road")
 }
 
+test "the key for a bus doesn't choose Boulevard from the list of junctions" with test_tabs {
+  set_time_limit(12m)
+  tab = open_panels()
+  tab.type("Junction", "Fork")
+  tab.press_in("Junction", "b")
+  expect tab.value("Junction") == "fork"
+}
+
 test "the town holds still while it's paused" with test_tabs {
   set_time_limit(12m)
   (tab, world) = (open_town(), first_world())
