@@ -351,6 +351,23 @@ test "the key for a bus doesn't choose Boulevard from the list of junctions" wit
   expect tab.value("Junction") == "fork"
 }
 
+test "the keys work wherever the focus is, and leave the junction alone" with test_tabs {
+  set_time_limit(12m)
+  tab = open_panels()
+  tab.click("Rose Road")
+  wait(400ms)
+  for control in ["Waiting limit", "Close", "Cars a minute", "Crowd", "Rose Road", "Junction"] {
+    for (key, button) in [("p", "Pause"), ("m", "Slow motion"), ("s", "Squares")] {
+      before = tab.attribute(button, "aria-pressed")
+      tab.press_in(control, key)
+      expect tab.attribute(button, "aria-pressed") != before
+    }
+
+    for key in ["b", "c"] { tab.press_in(control, key) }
+    expect tab.value("Junction") == "five_ways"
+  }
+}
+
 test "the town holds still while it's paused" with test_tabs {
   set_time_limit(12m)
   (tab, world) = (open_town(), first_world())
