@@ -18,8 +18,11 @@ var listener = shortcuts.Listener()
 live commands =
   Action.all.map(each => shortcuts.Command { id: each, label: each.label, keys: each.keys })
 
+// Nothing on the page takes typing. The list of junctions counts as a text field, and left to
+// itself, it would take B for Boulevard.
 pub fn hear_key(event: KeyEvent) {
-  if @listener.press(event, @commands) is some(pressed) { perform(pressed) }
+  key = KeyEvent { ..event, in_text_field: false }
+  if @listener.press(key, @commands) is some(pressed) { perform(pressed) }
 }
 
 fn perform(chosen: Action) {
