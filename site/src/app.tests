@@ -343,6 +343,16 @@ test "roads can be added up to seven, and removed down to three" with test_tabs 
   expect tab.count(css(".swatch")) == 3 and tab.is_disabled("Remove this road")
 }
 
+test "a look at another junction doesn't cost the viewer their own" with test_tabs {
+  set_time_limit(12m)
+  tab = open_panels()
+  tab.click("Road")
+  tab.press_in("Junction", "down")
+  expect tab.value("Junction") == "five_ways"
+  tab.type("Junction", "Your own")
+  expect tab.count(css(".swatch")) == 6
+}
+
 test "the key for a bus doesn't choose Boulevard from the list of junctions" with test_tabs {
   set_time_limit(12m)
   tab = open_panels()
