@@ -453,6 +453,33 @@ test "nothing moves a paused town's clock" with test_tabs {
   }
 }
 
+// Every road's name and settings.
+fn roads_on_cards(tab: BrowserTab) -> List<Text> {
+  if tab.is_visible(css(".road-card")) { tab.click("Close") }
+  RoadName.all.filter(name => tab.is_visible(name.title)).flat_map(name => {
+    tab.click(name.title)
+    tab.texts(css(".road-card :is(h2, b)"))
+  })
+}
+
+test "however the viewer made their junction, it's still in the list after all the others"
+    with test_tabs {
+  set_time_limit(12m)
+  tab = open_paused_crowd()
+  changes: List<Event> = [
+    :slide(:cars), :slide(:lanes), :slide(:bearing), :press(:r), :drag, :remove_road,
+  ]
+  for change in changes {
+    tab.type("Junction", "Five ways")
+    undergo(tab, change)
+    made = roads_on_cards(tab)
+    for preset in Preset.all.reversed() { tab.type("Junction", preset.title) }
+    expect roads_on_cards(tab) != made
+    tab.type("Junction", "Your own")
+    expect roads_on_cards(tab) == made and tab.value("Junction") == ""
+  }
+}
+
 // Things that a browser may do to a page.
 type Mishap = hide | resize | lose_gpu | lose_gpu_while_hidden
 
