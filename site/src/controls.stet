@@ -13,6 +13,11 @@ pub var is_slow = false
 pub var shows_squares = true
 var orders: List<Errand> = []
 
+// The viewer's own layout, as it was when they last left it for a preset.
+var set_aside: Layout? = none
+
+pub live preset = Preset.all.first_where(each => each.layout() == @layout)
+pub live has_own_layout = @preset is none or @set_aside is not none
 pub live wait_limit: Size = @wait_limit_seconds * ticks_per_second
 
 // How many of the town's seconds pass in one of the viewer's.
@@ -26,7 +31,14 @@ pub fn toggle_slow_motion() { @is_slow = not @is_slow }
 
 pub fn toggle_squares() { @shows_squares = not @shows_squares }
 
-pub fn start_from(preset: Preset) { (@layout, @chosen) = (preset.layout(), none) }
+pub fn start_from(next: Preset) {
+  if @preset is none { @set_aside = @layout }
+  (@layout, @chosen) = (next.layout(), none)
+}
+
+pub fn return_to_own_layout() {
+  if @set_aside is some(own) { (@layout, @chosen) = (own, none) }
+}
 
 pub fn choose(name: RoadName?) { @chosen = name }
 

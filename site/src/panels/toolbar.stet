@@ -89,14 +89,15 @@ view Tool(does: Action, icon: Drawing, tip: Str, is_on: Bool? = none) {
 }
 
 view PresetPicker() {
-  live current = Preset.all.first_where(preset => preset.layout() == controls.layout)
+  fn choose(name: Str) {
+    match Preset.from_name(name) {
+      some(preset) => controls.start_from(preset)
+      none => controls.return_to_own_layout()
+    }
+  }
 
-  <select
-    aria-label="Junction"
-    value={@current?.name else ""}
-    on.change={if Preset.from_name(value) is some(preset) { controls.start_from(preset) }}
-  >
-    if @current is none { <option value="">"Your own"</option> }
+  <select aria-label="Junction" value={controls.preset?.name else ""} on.change={choose(value)}>
+    if controls.has_own_layout { <option value="">"Your own"</option> }
     for preset in Preset.all { <option value={preset.name}>{preset.title}</option> }
   </select>
 }
