@@ -327,6 +327,15 @@ test "a road's card shows its settings and changes them" with test_tabs {
   expect tab.value("Junction") == ""
 }
 
+test "an arrow key swings a road past its neighbor, as a drag does" with test_tabs {
+  set_time_limit(12m)
+  tab = open_panels()
+  tab.click("Rose Road")
+  tab.type("Bearing", "68")
+  tab.press_in("Bearing", "right")
+  expect tab.value("Bearing") == "148"
+}
+
 test "roads can be added up to seven, and removed down to three" with test_tabs {
   set_time_limit(12m)
   tab = open_panels()
