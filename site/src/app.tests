@@ -336,6 +336,22 @@ test "an arrow key swings a road past its neighbor, as a drag does" with test_ta
   expect tab.value("Bearing") == "148"
 }
 
+test "each arrow key takes a road through every bearing where it fits" with test_tabs {
+  set_time_limit(12m)
+  (key, step) = each(("right", 1), ("up", 1), ("left", -1), ("down", -1))
+  tab = open_panels()
+  tab.click("Rose Road")
+
+  // It starts at 50°, and has to keep 40° from the roads at 108°, 194°, 262° and 322°.
+  bearings = List
+    .filled_by(360, k => (50 + (k + 1) * step).floor_mod(360))
+    .filter(bearing => bearing is 2..=68 | 148..=154)
+  for bearing in bearings {
+    tab.press_in("Bearing", key)
+    expect tab.texts(css(".road-card b"))[4] == "{bearing}°"
+  }
+}
+
 test "roads can be added up to seven, and removed down to three" with test_tabs {
   set_time_limit(12m)
   tab = open_panels()
