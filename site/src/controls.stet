@@ -50,6 +50,8 @@ pub fn swing(name: RoadName, bearing: Bearing) {
   }
 }
 
+pub fn nudge(name: RoadName, is_clockwise: Bool) { @layout.nudge(name, is_clockwise) }
+
 // Returns the new road, if there was room for one.
 pub fn add_road(bearing: Bearing) -> ignorable RoadName? {
   added = @layout.add(bearing)

@@ -1,11 +1,23 @@
 // The settings of the road that the viewer has chosen.
 import icons { Icon }
+import widgets/shortcuts
 import ../controls
 import ../town/layout { Demand, Road, fewest_roads }
 import ./slider { Slider }
 
 pub view RoadCard(road: Road) {
   fn set_demand(demand: Demand) { controls.change(Road { ..road, demand }) }
+
+  // Left to the slider, an arrow key would never get a road past its neighbor.
+  fn nudge(event: KeyEvent) {
+    match shortcuts.keys_of(event) else "" {
+      "right" | "up" => controls.nudge(road.name, true)
+      "left" | "down" => controls.nudge(road.name, false)
+      else => return
+    }
+
+    event.prevent_default()
+  }
 
   <section class="road-card glass" aria-label="Road settings" style.--primary={road.name.css}>
     <header>
@@ -54,6 +66,7 @@ pub view RoadCard(road: Road) {
       unit="°"
       most={359}
       on.slide={controls.swing(road.name, value % 360)}
+      on.keydown={nudge(event)}
     />
   </section>
 }

@@ -7,6 +7,7 @@ pub view Slider(
   least: Size = 0,
   unit: Str = "",
   on.slide: Size,
+  ...input,
 ) {
   <div class="slider">
     <span aria-hidden="true">{label}</span>
@@ -18,6 +19,7 @@ pub view Slider(
       max={most}
       value={amount}
       on.input={on.slide(value)}
+      ...
     />
   </div>
 }

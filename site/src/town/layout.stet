@@ -68,17 +68,28 @@ fn Layout.shape(self) -> List<Road> { @roads.map(road => Road { ..road, demand: 
 // Adds a road or replaces the one of that name. If its bearing is too close to another road's, it
 // takes the nearest that isn't. Returns false if there's none.
 pub fn Layout.put(edit self, road: Road) -> ignorable Bool {
-  place = @roads.find_where(other => other.name == road.name) else @roads.size
   for turn in 0..=180 {
-    for bearing in [road.bearing + turn, road.bearing - turn] {
-      turned = Road { ..road, bearing: bearing.floor_mod(360) }
-      self =
-        Layout.of(@roads[..place] + [turned] + @roads[min(place + 1, @roads.size)..]) else continue
-      return true
-    }
+    if @put_turned(road, turn) or @put_turned(road, -turn) { return true }
   }
 
   false
+}
+
+// Swings a road to the next bearing where it fits, which may be on the far side of a neighbor.
+pub fn Layout.nudge(edit self, name: RoadName, is_clockwise: Bool) {
+  road = @road(name) else return
+  for turn in 1..360 {
+    if @put_turned(road, if is_clockwise { turn } else { -turn }) { return }
+  }
+}
+
+// Returns false if the road doesn't fit once it's been turned clockwise by this many degrees.
+fn Layout.put_turned(edit self, road: Road, degrees: Int) -> Bool {
+  place = @roads.find_where(other => other.name == road.name) else @roads.size
+  turned = Road { ..road, bearing: (road.bearing + degrees).floor_mod(360) }
+  roads = @roads[..place] + [turned] + @roads[min(place + 1, @roads.size)..]
+  self = Layout.of(roads) else return false
+  true
 }
 
 // Lays a new road as near to this bearing as it fits. Returns none if the junction is full.
