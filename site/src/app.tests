@@ -204,6 +204,30 @@ test "a tap on the junction sends a walker across it" with test_tabs {
   expect glow.r > 110 and glow.r > glow.b + 20
 }
 
+test "a key sends a walker across the chosen road, or else through the middle" with test_tabs {
+  set_time_limit(12m)
+  var world = first_world()
+  (tab, junction) = (open_town(is_paused: true), copy world.traffic.junction)
+  tab.set_gpu_drawing(false)
+  tab.press("w")
+  tab.click("Rose Road")
+  tab.press("w")
+  tab.press("p")
+  ids = [vec2(0, 0), place_on(junction.road(:rose), junction.radius, 0)].map(place => {
+    expect world.send(:walker_through(place))
+    world.traffic.travelers[world.traffic.travelers.size - 1].id()
+  })
+
+  skip(tab, 1s)
+  world.run_for(1.04)
+  for id in ids {
+    walker = world.traffic.travelers.first_where(each => each.id() == id) else panic("it's walking")
+    center = walker.course.body_at(walker.along(world.share)).center
+    glow = color_on(tab, world, center + vec2(1, 0))
+    expect glow.r > 110 and glow.r > glow.b + 20
+  }
+}
+
 test "the town has tiled roofs, trees and streetlamps" with test_tabs {
   set_time_limit(12m)
   (tab, world) = (open_town(), first_world())
@@ -718,6 +742,15 @@ test "the wheel zooms out a little, and in up to three times" with test_tabs {
   expect_zoom(tab, 0.85)
   turn_wheel(tab, -100.0)
   expect_zoom(tab, 3)
+}
+
+test "the keys zoom as far as the wheel does" with test_tabs {
+  set_time_limit(12m)
+  tab = open_panels()
+  for (key, presses, zoom) in [("+", 1, F32(1.25)), ("-", 5, 0.85), ("=", 10, 3)] {
+    for _ in 0..presses { tab.press(key) }
+    expect_zoom(tab, zoom)
+  }
 }
 
 test "the picture is drawn larger once it's zoomed" with test_tabs {
