@@ -8,10 +8,10 @@ A junction at night, with no traffic lights. Each driverless car, bus and walker
 
 ## What you can do
 - **Drag a road** to swing it, or **drag on open ground** to lay another. A junction has three to seven roads, at least 40° apart. It's closed while you hold a road, so everyone stops at the lines. Their waits start and run as usual.
-- **Tap a road** to set its cars, buses, walkers and lanes, or to remove it.
-- **Tap the junction** to send a walker across near that spot. The toolbar sends a bus (B) or a crowd (C), lays a road (R), and has five junctions to start from. The last one that you changed stays in the list as "Your own", until the page is reloaded.
+- **Tap a road** to set its cars, buses, walkers and lanes, or to remove it. Its dot in the toolbar does the same, and the arrow keys on its bearing swing it.
+- **Tap the junction** to send a walker across near that spot. The toolbar sends a bus (B), a walker (W) or a crowd (C), lays a road (R), and has five junctions to start from. The last one that you changed stays in the list as "Your own", until the page is reloaded.
 - **Set the waiting limit.** A ring fills around whoever is waiting, and turns red at the limit.
-- **Look closer.** Scroll or pinch to zoom, pause (P), slow down (M), or hide the squares (S).
+- **Look closer.** Scroll, pinch or press + and − to zoom, pause (P), slow down (M), or hide the squares (S).
 
 ## The rules
 The rules are kept in whole numbers, in site/src/rules. No other code can write a ledger, a plan or a booking. They're proved of the whole traffic, whatever the viewer does to it. A proof says nothing about a call that panics or never ends.

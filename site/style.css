@@ -60,7 +60,7 @@ main > footer {
 
 .toasts { --toasts-inset: auto 16px 84px auto; }
 
-@media (max-width: 900px) {
+@media (max-width: 1040px) {
   .caption { display: none; }
 }
 

@@ -461,7 +461,7 @@ test "swinging a road doesn't run a paused town" with test_tabs {
 
 // Things that can happen to the page, none of which is meant to affect the town's clock.
 type Event = press(Key) | slide(Setting) | choose_junction | remove_road | drag | tap | zoom
-type Key = b | c | r | s
+type Key = b | c | r | s | w
 type Setting = cars | lanes | bearing | limit
 
 fn every_event() -> List<Event> {
@@ -747,7 +747,13 @@ test "the wheel zooms out a little, and in up to three times" with test_tabs {
 test "the keys zoom as far as the wheel does" with test_tabs {
   set_time_limit(12m)
   tab = open_panels()
-  for (key, presses, zoom) in [("+", 1, F32(1.25)), ("-", 5, 0.85), ("=", 10, 3)] {
+  tab.key_down("+")
+  tab.key_up("+")
+  expect_zoom(tab, 1.25)
+  for key in ["shift", "+"] { tab.key_down(key) }
+  for key in ["+", "shift"] { tab.key_up(key) }
+  expect_zoom(tab, 1.25 * 1.25)
+  for (key, presses, zoom) in [("-", 5, F32(0.85)), ("=", 10, 3)] {
     for _ in 0..presses { tab.press(key) }
     expect_zoom(tab, zoom)
   }

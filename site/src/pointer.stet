@@ -97,4 +97,4 @@ pub fn turn_wheel(event: PointerEvent) {
   zoom_by(gestures.wheel(event, always_zooms: true).scale)
 }
 
-fn zoom_by(scale: F64) { @zoom = (@zoom * F32(scale)).clamp(0.85, 3) }
+pub fn zoom_by(scale: F64) { @zoom = (@zoom * F32(scale)).clamp(0.85, 3) }

@@ -8,7 +8,7 @@ pub view TitleCard(report: Report?) {
     <h1>"The Crossing Without Lights"</h1>
     <p class="hint">
       "Drag a road to swing it, or open ground to lay another. "
-      "Tap a road to set its traffic, or the junction to send a walker."
+      "Tap a road to set its traffic, or the junction to send a walker. Scroll, pinch, + or − to zoom."
     </p>
     if report is some(latest) {
       <dl>

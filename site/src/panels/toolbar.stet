@@ -2,21 +2,31 @@
 import icons { Drawing, Icon }
 import widgets/shortcuts
 import ../controls
+import ../pointer
 import ../town/presets { Preset }
+
+const zoom_step = 1.25
 
 table Action  | label: Str    | keys: Str {
   pause       | "Pause"       | "p"
   slow_motion | "Slow motion" | "m"
   squares     | "Squares"     | "s"
   bus         | "Bus"         | "b"
+  walker      | "Walker"      | "w"
   crowd       | "Crowd"       | "c"
   road        | "Road"        | "r"
+  zoom_in     | "Zoom in"     | "plus"
+  zoom_out    | "Zoom out"    | "-"
 }
 
 var listener = shortcuts.Listener()
 
-live commands =
-  Action.all.map(each => shortcuts.Command { id: each, label: each.label, keys: each.keys })
+// On many keyboards, + takes Shift, and is = without it.
+live commands = Action.all.map(each => command(each, each.keys)) + ["shift+plus", "="].map(keys => command(:zoom_in, keys))
+
+fn command(does: Action, keys: Str) -> shortcuts.Command<Action> {
+  shortcuts.Command { id: does, label: does.label, keys }
+}
 
 // Nothing on the page takes typing. The list of junctions counts as a text field, and left to
 // itself, it would take B for Boulevard.
@@ -31,8 +41,11 @@ fn perform(chosen: Action) {
     :slow_motion => controls.toggle_slow_motion()
     :squares => controls.toggle_squares()
     :bus => controls.send(:bus(controls.chosen))
+    :walker => controls.send_walker()
     :crowd => controls.send(:crowd)
     :road => controls.add_road(controls.layout.roomiest_bearing())
+    :zoom_in => pointer.zoom_by(zoom_step)
+    :zoom_out => pointer.zoom_by(1 / zoom_step)
   }
 }
 
@@ -55,6 +68,11 @@ pub view Toolbar() {
     </div>
     <div role="group" aria-label="Add">
       <Tool does={:bus} icon={icons.bus} tip="Send a bus"/>
+      <Tool
+        does={:walker}
+        icon={icons.person_standing}
+        tip="Send a walker across the chosen road, or the middle"
+      />
       <Tool does={:crowd} icon={icons.footprints} tip="Send walkers from every road"/>
       <Tool does={:road} icon={icons.plus} tip="Lay a road in the widest gap"/>
     </div>
