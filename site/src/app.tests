@@ -718,6 +718,14 @@ test "the panels fit a phone, and leave the junction in view" with test_tabs {
   }
 }
 
+test "on a phone that's held sideways, the toolbar doesn't cover a road's bearing" with test_tabs {
+  set_time_limit(12m)
+  tab = open_panels()
+  tab.resize(800, 360)
+  tab.click("Rose Road")
+  expect not tab.bounding_box("Bearing").overlaps(tab.bounding_box(css(".toolbar")))
+}
+
 // Lets the camera settle, and checks where Azure Way begins for a pointer that hovers over it.
 fn expect_zoom(tab: BrowserTab, zoom: F32) {
   wait(2s)
