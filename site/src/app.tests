@@ -726,6 +726,25 @@ test "on a phone that's held sideways, the toolbar doesn't cover a road's bearin
   expect not tab.bounding_box("Bearing").overlaps(tab.bounding_box(css(".toolbar")))
 }
 
+test "at any common size, the panels are inside the window and clear of each other" with test_tabs {
+  set_time_limit(12m)
+  tab = open_panels()
+  tab.type("Junction", "Star")
+  tab.click("Coral Row")
+  phones = [(360, 640), (390, 800), (568, 320), (640, 360), (667, 330), (800, 360), (932, 400)]
+  for (across, down) in phones[..] + [(601, 460), (768, 1024), (1041, 461), (1920, 1080)] {
+    tab.resize(across, down)
+    wait(400ms)
+    boxes = tab.bounding_boxes(css(".glass"))
+    expect boxes.size == 3
+    for i, box in boxes {
+      expect box.x >= 0 and box.x + box.width <= F64(across)
+      expect box.y >= 0 and box.y + box.height <= F64(down)
+      expect not boxes[..i].any(other => other.overlaps(box))
+    }
+  }
+}
+
 // Lets the camera settle, and checks where Azure Way begins for a pointer that hovers over it.
 fn expect_zoom(tab: BrowserTab, zoom: F32) {
   wait(2s)
