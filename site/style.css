@@ -54,6 +54,9 @@ main > footer {
 .road-card header { display: flex; align-items: center; }
 .road-card h2 { flex: 1; margin: 0; font-size: 16px; }
 
+/* The cards scroll in a short window, to leave room for the toolbar. */
+.title-card, .road-card { max-height: calc(100% - 86px); overflow-y: auto; }
+
 .slider { display: grid; grid-template-columns: 1fr auto; color: var(--muted-foreground); }
 .slider b { color: var(--foreground); font-variant-numeric: tabular-nums; }
 .slider input { grid-column: 1 / -1; width: 100%; }
@@ -64,9 +67,14 @@ main > footer {
   .caption { display: none; }
 }
 
-@media (max-width: 600px) {
+/* Here the toolbar may take two rows. */
+@media (max-width: 720px) {
+  .title-card, .road-card { max-height: calc(100% - 122px); }
+}
+
+@media (max-width: 560px), (max-width: 600px) and (orientation: portrait) {
   main > footer { inset: auto 8px 8px; }
-  .road-card { position: static; box-sizing: border-box; width: 100%; grid-template-columns: 1fr 1fr 1fr; gap: 4px 12px; font-size: 12px; }
+  .road-card { position: static; max-height: none; box-sizing: border-box; width: 100%; grid-template-columns: 1fr 1fr 1fr; gap: 4px 12px; font-size: 12px; }
   .road-card header { grid-column: 1 / -1; }
   .title-card { inset: 8px 8px auto; width: auto; gap: 6px; }
 }

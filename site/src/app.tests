@@ -723,6 +723,7 @@ test "on a phone that's held sideways, the toolbar doesn't cover a road's bearin
   tab = open_panels()
   tab.resize(800, 360)
   tab.click("Rose Road")
+  tab.focus("Bearing")
   expect not tab.bounding_box("Bearing").overlaps(tab.bounding_box(css(".toolbar")))
 }
 
@@ -732,7 +733,8 @@ test "at any common size, the panels are inside the window and clear of each oth
   tab.type("Junction", "Star")
   tab.click("Coral Row")
   phones = [(360, 640), (390, 800), (568, 320), (640, 360), (667, 330), (800, 360), (932, 400)]
-  for (across, down) in phones[..] + [(601, 460), (768, 1024), (1041, 461), (1920, 1080)] {
+  for (across, down) in phones[..]
+      + [(601, 460), (721, 340), (768, 1024), (1041, 461), (1920, 1080)] {
     tab.resize(across, down)
     wait(400ms)
     boxes = tab.bounding_boxes(css(".glass"))
