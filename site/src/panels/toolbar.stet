@@ -22,7 +22,8 @@ table Action  | label: Str    | keys: Str {
 var listener = shortcuts.Listener()
 
 // On many keyboards, + takes Shift, and is = without it.
-live commands = Action.all.map(each => command(each, each.keys)) + ["shift+plus", "="].map(keys => command(:zoom_in, keys))
+live commands = Action.all.map(each => command(each, each.keys))
+  + ["shift+plus", "="].map(keys => command(:zoom_in, keys))
 
 fn command(does: Action, keys: Str) -> shortcuts.Command<Action> {
   shortcuts.Command { id: does, label: does.label, keys }

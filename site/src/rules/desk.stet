@@ -135,7 +135,7 @@ pub fn Desk.forget(edit self, traveler: TravelerId) {
 }
 
 pub fn Desk.tick(edit self) {
-  claim @now == old @now + 1
+  claim @now == old @now + 1 and @wait_limit == old @wait_limit
   claim identical(@waiting, old @waiting) and identical(@served, old @served)
   claim keeps_bookings(old @ledger, @ledger, @now)
 

@@ -54,7 +54,12 @@ pub fn Traffic.new(layout: Layout, wait_limit: Size, seed: Int) -> Traffic {
 }
 
 pub fn Traffic.tick(edit self) -> ignorable List<Grant> {
-  claim @desk.now == old @desk.now + 1
+  claim @desk.now == old @desk.now + 1 and @desk.wait_limit == old @desk.wait_limit
+
+  // Nobody is booked while the junction is closed.
+  claim if old @is_closed {
+    result.is_empty() and every id, _ in @desk.served { (old @desk).served.has(id) }
+  }
 
   // Nobody vanishes before their way ends, and each makes one move that a real vehicle could.
   spec staying = (old @travelers).filter(traveler => not traveler.is_gone())
@@ -95,7 +100,7 @@ spec fn is_same_trip(before: Traveler, after: Traveler) -> Bool {
 
 fn Traffic.see_off_the_gone(edit self) {
   claim identical(@travelers, (old @travelers).filter(traveler => not traveler.is_gone()))
-  claim @desk.now == old @desk.now and @desk.wait_limit == old @desk.wait_limit
+  claim keeps_clock_and_limit(old @desk, @desk)
   claim identical(@desk.waiting, old @desk.waiting) and identical(@desk.ledger, old @desk.ledger)
   claim @next_id == old @next_id and @is_closed == old @is_closed
   claim every each in @travelers {
@@ -116,7 +121,8 @@ fn Traffic.see_off_the_gone(edit self) {
 }
 
 fn Traffic.move_everyone(edit self, leaders: [Int?]) {
-  claim @desk.now == old @desk.now + 1 and identical(@desk.served, old @desk.served)
+  claim @desk.now == old @desk.now + 1 and @desk.wait_limit == old @desk.wait_limit
+  claim identical(@desk.served, old @desk.served)
   claim every id, since in @desk.waiting {
     since == (old @desk).waiting.get(id) or since == @desk.now
   }
@@ -136,14 +142,23 @@ fn Traffic.move_everyone(edit self, leaders: [Int?]) {
   start_waits(edit @desk, @travelers)
 }
 
-pub fn Traffic.set_wait_limit(edit self, ticks: Size) { @desk.wait_limit = ticks }
+pub fn Traffic.set_wait_limit(edit self, ticks: Size) {
+  claim @desk.wait_limit == ticks and @desk.now == old @desk.now
+
+  @desk.wait_limit = ticks
+}
+
+// How long anyone has waited, and whether that's too long, depend on these as well as their place.
+spec fn keeps_clock_and_limit(before: Desk, after: Desk) -> Bool {
+  after.now == before.now and after.wait_limit == before.wait_limit
+}
 
 // Takes up a new layout. Bookings mean nothing in a junction of another shape, so if the shape has
 // changed, they're void. Those who are too far along to stop, or whose way is gone, are lifted out
 // and returned.
 pub fn Traffic.rebuild(edit self, layout: Layout) -> ignorable List<Traveler> {
   spec is_new_shape = not layout.has_shape_of(old @junction.layout)
-  claim identical(@junction.layout, layout)
+  claim identical(@junction.layout, layout) and keeps_clock_and_limit(old @desk, @desk)
   claim if not is_new_shape {
     result.is_empty() and identical(self, Traffic { ..old self, junction: @junction })
   }
@@ -223,7 +238,7 @@ spec fn has_only_gained(before: Traffic, after: Traffic) -> Bool {
 // Starts a trip at this place on its course, or a few lengths back if someone's in the way.
 // Returns false if there's no room even there.
 pub fn Traffic.admit(edit self, trip: Trip, at: Int) -> ignorable Bool {
-  claim counts_waits(old @desk, @desk, @travelers)
+  claim counts_waits(old @desk, @desk, @travelers) and keeps_clock_and_limit(old @desk, @desk)
   claim has_only_gained(old self, self)
 
   // Setting out from the far end of a road starts nobody's wait.
@@ -245,6 +260,8 @@ pub fn Traffic.admit(edit self, trip: Trip, at: Int) -> ignorable Bool {
 
 // Starts a random trip from one of these roads.
 pub fn Traffic.admit_from(edit self, roads: [Road], kind: Kind, at: Int) -> ignorable Bool {
+  claim keeps_clock_and_limit(old @desk, @desk)
+
   road = @rng.choice(roads) else return false
   @admit(random_trip(edit @rng, @junction.layout, road, kind), at)
 }
@@ -267,8 +284,7 @@ fn traveler_at(travelers: [Traveler], index: Int?) -> read Traveler? { travelers
 
 // Whether nobody has moved, and no wait has begun.
 spec fn has_only_booked(before: Traffic, after: Traffic) -> Bool {
-  after.desk.now == before.desk.now
-    and after.desk.wait_limit == before.desk.wait_limit
+  keeps_clock_and_limit(before.desk, after.desk)
     and (every id: TravelerId { after.desk.place_of(id) == before.desk.place_of(id) })
     and (every id, since in after.desk.waiting { before.desk.waiting.get(id) == since })
     and after.travelers.size == before.travelers.size
