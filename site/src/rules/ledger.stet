@@ -73,6 +73,21 @@ pub spec fn has_run_out(ledger: Ledger, now: Tick) -> Bool {
   }
 }
 
+// Whether all that's been booked in between is for this traveler, and within these holds.
+spec fn adds_only(before: Ledger, after: Ledger, owner: TravelerId, holds: [Hold]) -> Bool {
+  every square: Square {
+    every tick: Tick {
+      every traveler: TravelerId {
+        if after.is_booked(square, tick, traveler)
+            and not before.is_booked(square, tick, traveler) {
+          traveler == owner
+            and any hold in holds { hold.square == square and hold.from <= tick < hold.until }
+        }
+      }
+    }
+  }
+}
+
 // Books all of the holds, or none of them.
 pub fn Ledger.book(edit self, traveler: TravelerId, holds: [Hold]) -> Bool {
   claim result == every hold in holds { (old self).is_free(hold, traveler) }
@@ -80,12 +95,14 @@ pub fn Ledger.book(edit self, traveler: TravelerId, holds: [Hold]) -> Bool {
     every hold in holds { is_kept(self, hold, traveler) }
   }
 
+  claim adds_only(old self, self, traveler, holds)
   claim if not result { identical(self, old self) }
   claim every first: Tick { keeps_bookings(old self, self, first) }
 
   if not holds.all(hold => @is_free(hold, traveler)) { return false }
   for hold in holds {
     invariant every each in holds { @is_free(each, traveler) }
+    invariant adds_only(old self, self, traveler, holds)
 
     @enter(hold, traveler)
   }
@@ -95,7 +112,7 @@ pub fn Ledger.book(edit self, traveler: TravelerId, holds: [Hold]) -> Bool {
 
 fn Ledger.enter(edit self, hold: Hold, traveler: TravelerId) {
   proved require @is_free(hold, traveler)
-  claim is_kept(self, hold, traveler)
+  claim is_kept(self, hold, traveler) and adds_only(old self, self, traveler, [hold])
   claim every first: Tick { keeps_bookings(old self, self, first) }
   claim every other: Hold {
     @is_free(other, traveler) == (old self).is_free(other, traveler)
