@@ -33,6 +33,9 @@ const braking_for_a_turn = 4
 // there, where nobody can gain on anyone else.
 const run_out = 2600
 
+// By this far after the junction, a walker is out of everyone else's way.
+const walk_out = 300
+
 // The body is placed this often along the course. The margin, in meters, covers the gaps.
 const sweep_step = 40
 const sweep_margin = vec2(0.3, 0.2)
@@ -61,7 +64,7 @@ pub fn Course.new(junction: Junction, trip: Trip) -> Course {
   Course {
     trip,
     curve_end,
-    booked_end: curve_end + (if is_on_foot { 300 } else { run_out }),
+    booked_end: curve_end + (if is_on_foot { walk_out } else { run_out }),
     path,
     turn_speed: grip_speed.clamp(Kind.walker.cruise, trip.kind.cruise),
   }

@@ -118,7 +118,8 @@ test "a footprint has every square that the body overlaps, on the tightest turns
   }
 }
 
-// Those who wait have no squares to protect them, so the shape of the junction has to.
+// Those who wait have no squares to protect them, so the shape of the junction has to. Nor have
+// walkers who are leaving, once their booking has ended.
 fn expect_queues_to_be_missed(layout: Layout) {
   junction = Junction(layout)
   queues = [Kind.bus, :walker].flat_map(widest => {
@@ -130,11 +131,20 @@ fn expect_queues_to_be_missed(layout: Layout) {
     })
   })
 
+  leavers = ways_of(layout, :walker).map(way => {
+    mouth = junction.exit(way)
+    half_size = vec2(20, meters(Kind.walker.width) / 2)
+    tail = meters(walk_out - Kind.walker.length)
+    center = mouth.at + mouth.heading * (tail + half_size.x)
+    (way, Body { center, heading: mouth.heading, half_size })
+  })
+
   for trip in all_trips(layout) {
     course = Course(junction, trip)
     for nose in 0..course.curve_end + trip.kind.length by trip.kind.length / 4 {
       body = course.body_at(meters(nose))
       expect queues.all(((way, queue)) => way == trip.from or not overlap(body, queue))
+      expect leavers.all(((way, line)) => way == trip.to or not overlap(body, line))
     }
   }
 }

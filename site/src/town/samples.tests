@@ -1,10 +1,17 @@
 // Things that the town's tests share.
-import ./layout { Bearing, Lanes, Layout, Road }
+import ./layout { Bearing, Lanes, Layout, Road, RoadName }
 import ./presets { Preset }
 import ./squares { Body }
 
-// A junction of any shape that the viewer could make, by moving, adding and removing roads.
+// A junction of just this shape, if there can be one. Otherwise it's what the viewer would get by
+// moving and adding roads to match.
 pub fn layout_of(shapes: [(Bearing, Lanes)]) -> Layout {
+  roads = List.filled_by(min(shapes.size, RoadName.all.size), i => {
+    Road { name: RoadName.all[i], bearing: shapes[i].0, lanes: shapes[i].1 }
+  })
+
+  if Layout.of(roads) is some(exact) { return exact }
+
   var layout = Preset.fork.layout()
   for i, (bearing, lanes) in shapes {
     name = layout.roads.get(i)?.name else (layout.add(bearing) else break)
@@ -21,7 +28,9 @@ pub fn awkward_layouts() -> List<Layout> {
     layout_of([(0, 3), (40, 1), (80, 3)]),
     layout_of([(0, 1), (40, 3), (80, 1)]),
     layout_of([(0, 1), (180, 3), (90, 1)]),
+    layout_of([(0, 1), (85, 3), (240, 1)]),
     layout_of([(0, 1), (120, 3), (240, 1)]),
+    layout_of([(0, 1), (85, 1), (180, 1), (270, 1)]),
     layout_of([(0, 1), (90, 1), (180, 1), (270, 1)]),
     layout_of([(0, 3), (40, 1), (80, 3), (120, 1), (160, 3), (200, 1), (240, 2)]),
   ]
