@@ -27,7 +27,12 @@ pub data Demand { cars: Size = 24, buses: Size = 1, walkers: Size = 2 }
 
 pub data Road { key name: RoadName, bearing: Bearing, lanes: Lanes = 2, demand: Demand = Demand {} }
 
-pub fn angle_between(a: Bearing, b: Bearing) -> Int { min((a - b).abs(), 360 - (a - b).abs()) }
+pub fn angle_between(a: Bearing, b: Bearing) -> Int {
+  // It's the shorter turn that takes one bearing to the other.
+  claim 0 <= result <= 180 and ((a + result) % 360 == b or (b + result) % 360 == a)
+
+  min((a - b).abs(), 360 - (a - b).abs())
+}
 
 pub type Layout { pub readonly roads: List<Road> }
   claim @roads.size >= fewest_roads
