@@ -6,17 +6,23 @@ A junction at night, with no traffic lights. Each driverless car, bus and walker
     stet prove   # proves the rules
     stet test    # runs the tests
 
+## Questions for the owner
+- **Should a reload keep the viewer's junction?** Nothing is saved, so the page always opens on Five ways, and their roads and settings are lost. Saving them would mean that it no longer opens the same way each time.
+- **Should anything limit a wait under overload?** Nothing does. With every slider at its top, Star's longest wait settles at three to four minutes. The alternatives are lower sliders, or letting walkers who queue together cross together, which would bend the third rule.
+- **Should a car that stands in a queue more than 54 m back count as waiting?** It doesn't, as you asked, though a walker does. So it has no ring, and someone who comes later down another road can be booked first.
+- **Should the figures count a traveler again when a change of shape makes them book again?** They do, so ten steps of a bearing in ten seconds can triple "bookings a minute".
+
 ## What you can do
 - **Drag a road** to swing it, or **drag on open ground** to lay another. A junction has three to seven roads, at least 40° apart. It's closed while you hold a road, so everyone stops at the lines. Their waits start and run as usual.
 - **Tap a road** to set its cars, buses, walkers and lanes, or to remove it. Its dot in the toolbar does the same, and the arrow keys on its bearing swing it.
 - **Tap the junction** to send a walker across near that spot. The toolbar sends a bus (B), a walker (W) or a crowd (C), lays a road (R), and has five junctions to start from. The last one that you changed stays in the list as "Your own", until the page is reloaded.
 - **Set the waiting limit.** A ring fills around whoever is waiting, and turns red at the limit.
-- **Look closer.** Scroll, pinch or press + and − to zoom, pause (P), slow down (M), or hide the squares (S).
+- **Look closer.** Scroll, pinch or press + and − to zoom, pause (P), slow down (M), or hide the squares (S). A paused town stays still while you change it.
 
 ## The rules
 The rules are kept in whole numbers, in site/src/rules. No other code can write a ledger, a plan or a booking. They're proved of the whole traffic, whatever the viewer does to it. A proof says nothing about a call that panics or never ends.
 
-**No square is booked for two travelers at the same instant.** That's proved of every ledger. It's also proved that:
+**No square is booked for two travelers at the same instant.** That's proved of every ledger, and so is that a ledger books only what it's asked for. It's also proved that:
 - No two travelers have the same id, and all that's left of each one's booking is in the traffic's own ledger.
 - Each traveler makes one move in each tick. A booked one moves exactly as its plan says, and its plan goes all the way across.
 - Whoever is in the junction has booked every square of their *footprint*, all through each tick. So no two footprints there ever share a square.
@@ -25,14 +31,14 @@ The proofs stop at the footprint, which is worked out in floats. That it has eve
 
 **A vehicle without a booking can always stop before the junction.** That's proved of every traveler, walkers included. So is that nobody without a booking passes the stop line, and that nobody ever brakes or accelerates harder than the limits. That the stop line is painted in that place, and that nobody who's crossing touches those who wait behind it, are only tested.
 
-**Once someone has waited past the limit, later requests can't be granted ahead of theirs.** It's proved that the desk grants a request exactly when the ledger finds its squares free and nobody who asked earlier is past the limit, and that no tick books anyone ahead of such a traveler. It's also proved that nobody loses their place until they've gone, that only unbooked travelers who are still there can hold anyone up, and that each wait starts just when it should:
+**Once someone has waited past the limit, later requests can't be granted ahead of theirs.** It's proved that the desk grants a request exactly when the ledger finds its squares free and nobody who asked earlier is past the limit, and that no tick books anyone ahead of such a traveler. It's also proved that nobody loses their place until they've gone, that only a tick moves the clock, that the limit stays as it was set, that only unbooked travelers who are still there can hold anyone up, and that each wait starts just when it should:
 - A car's or a bus's wait starts 54 m from the line, even if it's stuck in a queue there.
 - A walker's starts 2 m from the line, or when it first stands still in a queue, however far back. Shuffling forward doesn't restart it.
 - Should anyone ahead in the same queue not be waiting yet, their waits start then too. So nobody's wait is older than that of someone ahead of them, and nobody is booked before them.
 
 To the proofs, those ahead are those who set out earlier in the same lane or on the same sidewalk. That nobody overtakes there is only tested, by bodies never touching.
 
-**An open junction never locks up.** It's proved that if anyone is waiting and the ledger's bookings have all run out, one of them is booked in the next tick. That the search for a plan comes to an end, and how long anyone waits, are only tested.
+**An open junction never locks up.** It's proved that if anyone is waiting and the ledger's bookings have all run out, one of them is booked in the next tick. That bookings do run out, that the search for a plan comes to an end, and how long anyone waits, are only tested. A closed junction is proved to book nobody.
 
 **A change of shape** is proved to fade out exactly those who can't stop for the line, or whose lane or road is gone. The rest keep their distance from the line and their speed, get a course through the new junction, and have no booking. They wait from when they first began to, and nobody else is left waiting. A change of demand alone disturbs nobody.
 
@@ -45,10 +51,10 @@ If one of these failed, the town would stop with a panic.
 
 ### What's only tested
 - **Footprints.** They're compared with a plain search of the squares nearby, for cars, buses and walkers, on the tightest turns and on random trips through random junctions.
-- **Bodies never touch,** in the junction or on the roads. Tests measure every pair at each tick and half tick, in the presets, in awkward and random junctions at rush hour, and while roads are being changed. They also run every trip through those junctions, and check that it misses every other queue.
+- **Bodies never touch,** in the junction or on the roads. Tests measure every pair at each tick and half tick, in the presets, in awkward and random junctions at rush hour, and while roads are being changed. They also run every trip through those junctions, and check that it misses every other queue, and the walkers who are leaving by other sidewalks.
 - **Everyone gets through.** No proof limits a wait. In two minutes of rush hour on Five ways, none reaches a minute, and three crowds in a row are all booked within three minutes on every preset. In a random junction, all who are there ten seconds into a rush hour are booked within two more minutes, and after random meddling it empties once nobody else comes. Waits get longer if more keep coming than can cross, above all if many are walkers, who each take their turn and are slow to cross. With every road's sliders at their top, the longest that was measured was about four minutes.
 - Cars keep to the asphalt, and buildings keep off it. A bus may overhang the curb of a tight corner, on squares that it has booked.
-- **The controls.** Page tests drag, tap, scroll and pinch, and press the buttons. No proof covers how those reach the traffic.
+- **The controls.** Page tests drag, tap, scroll and pinch, and press the buttons and keys. No proof covers how those reach the traffic, that Pause stops it, or that the page keeps the same town when the GPU is lost.
 - **The picture.** Page tests look for the roads, vehicles, walkers, paths, squares, rings and scenery, and read the panels. They use a software GPU, so the frame rate on a real one hasn't been measured.
 
 Beside the proofs, a bystander in the tests keeps its own record of when each wait began, from what it can see. It checks the desk against that at every tick, while crowds are sent and roads are changed or held.
@@ -57,6 +63,7 @@ Beside the proofs, a bystander in the tests keeps its own record of when each wa
 - Someone who's past the limit holds up every later request, even one for other squares. Once they have their booking, a later one may still cross before them, in a gap that doesn't delay them. Those who first ask in the same tick count as equals.
 - Bookings mean nothing in a junction of another shape. So when the shape changes, anyone who's too far along to stop, or whose lane is gone, fades away. The rest lose their bookings, but their waits count from when they first began, including any time that they spent booked. Choosing another junction is a change of shape too.
 - The paths are drawn bent around walkers. The vehicles themselves keep to their true paths, and miss the walkers by their timing.
+- The town sleeps while its tab is hidden or the browser has no GPU for it, and then goes on from where it was.
 - The page starts paused if your device asks for less motion.
 
 ## The code
