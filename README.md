@@ -22,7 +22,7 @@ A junction at night, with no traffic lights. Each driverless car, bus and walker
 ## The rules
 The rules are kept in whole numbers, in site/src/rules. No other code can write a ledger, a plan or a booking. They're proved of the whole traffic, whatever the viewer does to it. A proof says nothing about a call that panics or never ends.
 
-**No square is booked for two travelers at the same instant.** That's proved of every ledger, and so is that a ledger books only what it's asked for. It's also proved that:
+**No square is booked for two travelers at the same instant.** That's proved of every ledger, and so is that making a booking adds only what was asked for. It's also proved that:
 - No two travelers have the same id, and all that's left of each one's booking is in the traffic's own ledger.
 - Each traveler makes one move in each tick. A booked one moves exactly as its plan says, and its plan goes all the way across.
 - Whoever is in the junction has booked every square of their *footprint*, all through each tick. So no two footprints there ever share a square.
