@@ -323,8 +323,9 @@ test "a ring fills around whoever waits, and turns red at the limit" with test_t
 }
 
 // The panels work without drawing, so their tests leave that off.
-fn open_panels() -> BrowserTab {
+fn open_panels(is_paused: Bool = false) -> BrowserTab {
   tab = open_blank_tab()
+  tab.set_reduced_motion(is_paused)
   tab.add_gpu()
   tab.resize(width, height)
   tab.set_gpu_drawing(false)
@@ -585,6 +586,56 @@ test "the title card gives the junction's figures" with test_tabs {
     "{figures.average_wait.to_fixed(1)} s",
     "{figures.longest_wait.to_fixed(1)} s",
   ]
+}
+
+fn open_paused_panels() -> BrowserTab {
+  tab = open_panels(is_paused: true)
+  wait(400ms)
+  tab
+}
+
+// Runs a paused town, and pauses it again.
+fn run_town(tab: BrowserTab, time: Duration) {
+  tab.press("p")
+  wait(time)
+  tab.press("p")
+  wait(400ms)
+}
+
+fn swing_amber(tab: BrowserTab, bearing: Int) {
+  if not tab.is_visible(css(".road-card")) { tab.click("Amber Avenue") }
+  tab.type("Bearing", "{bearing}")
+  wait(400ms)
+}
+
+test "the figures follow a town that's left alone" with test_tabs {
+  set_time_limit(12m)
+  tab = open_paused_panels()
+  expect figures_on_card(tab)[..2] == ["134", "0.3 s"]
+  run_town(tab, 10s)
+  expect figures_on_card(tab)[..2] == ["126", "0.4 s"]
+}
+
+test "those who book again after a road is swung count once in the figures" with test_tabs {
+  set_time_limit(12m)
+  tab = open_paused_panels()
+  swing_amber(tab, 263)
+  expect figures_on_card(tab)[..2] == ["134", "0.3 s"]
+  run_town(tab, 1s)
+  expect figures_on_card(tab)[..2] == ["132", "0.9 s"]
+}
+
+test "swinging a road again and again doesn't inflate the figures" with test_tabs {
+  set_time_limit(12m)
+  tab = open_paused_panels()
+  for bearing in 263..=272 {
+    swing_amber(tab, bearing)
+    run_town(tab, 1s)
+  }
+
+  expect figures_on_card(tab)[..2] == ["126", "2.0 s"]
+  run_town(tab, 30s)
+  expect figures_on_card(tab)[..2] == ["120", "0.2 s"]
 }
 
 test "the title card says when the desk is holding for someone, and when it's closed"
