@@ -1,7 +1,7 @@
 import ./picture/rings { Ring, rings_in }
 import ./rules/ledger { TravelerId }
 import ./town/bystander { Bystander }
-import ./town/layout { Demand, Road }
+import ./town/layout { Bearing, Demand, Lanes, Road }
 import ./town/presets { Preset }
 
 test "the town keeps time, whatever the frame rate" {
@@ -276,4 +276,64 @@ test "waits run while a road is held, and are then served in the order that they
   }
 
   expect Set.of(served).size > 5 and served.size == overdue.size and served == served.sorted()
+}
+
+// Works out the first two figures from what the bystander has seen, as README.md defines them.
+fn Scene.expect_true_figures(self) {
+  recent = @bystander.sightings.filter(each => @world.traffic.desk.now - each.at < 300)
+  latest =
+    recent.filter(each => not recent.any(other => other.id == each.id and other.at > each.at))
+  waits = latest.map(each => F64(each.at - 1 - @bystander.began[each.id]) / 10)
+  report = @world.report()
+  expect report.bookings_a_minute == 2 * Set.of(recent.map(each => each.id)).size
+  expect report.average_wait.is_near(
+    if waits.is_empty() { 0 } else { waits.sum() / F64(waits.size) },
+    1e-9,
+  )
+}
+
+type Roadwork = swing(Bearing) | widen(Lanes) | add(Bearing) | remove | choose(Preset) | hold
+
+// `pick` chooses the road, and the town then runs for `ticks`.
+data Step { work: Roadwork, pick: u8, ticks: u8 } where ticks <= 40
+type Steps = List<Step> where it.size <= 5
+
+fn Scene.undergo(edit self, step: Step) {
+  var layout = copy @world.traffic.junction.layout
+  road = copy layout.roads[Int(step.pick) % layout.roads.size]
+  match step.work {
+    :swing(bearing) => layout.put(Road { ..road, bearing })
+    :widen(lanes) => layout.put(Road { ..road, lanes })
+    :add(bearing) => _ = layout.add(bearing)
+    :remove => layout.remove(road.name)
+    :choose(preset) => layout = preset.layout()
+    :hold => {}
+  }
+
+  @arrange(layout, is_closed: step.work == :hold)
+}
+
+fn Scene.check_figures_for(edit self, ticks: Int) {
+  @expect_true_figures()
+  for _ in 0..ticks {
+    @tick()
+    @expect_true_figures()
+  }
+}
+
+test "whatever is done to the roads, each traveler counts once, by their latest booking" (
+  steps: Steps,
+) {
+  set_time_limit(12m)
+  var scene = Scene { world: World { traffic: Traffic(Preset.five_ways.layout(), 60, seed) } }
+  scene.check_figures_for(100)
+  for step in steps {
+    scene.undergo(step)
+    scene.check_figures_for(step.ticks)
+  }
+
+  // With the junction closed, every booking grows too old to count.
+  scene.arrange(copy scene.world.traffic.junction.layout, is_closed: true)
+  scene.check_figures_for(300)
+  expect scene.world.report().bookings_a_minute == 0
 }

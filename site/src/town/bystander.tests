@@ -5,9 +5,14 @@ import ../rules/motion { ticks_per_second }
 import ./traffic { Traffic }
 import ./traveler { Traveler }
 
-// `began` has the tick in which each wait began, and `booked` is who had a booking when last seen.
+// A traveler who was seen with a new booking in this tick. It had been made a tick earlier.
+pub data Sighting { id: TravelerId, at: Tick }
+
+// `began` has the tick in which each wait began, `sightings` has every booking so far, voided or
+// not, and `booked` is who had a booking when last seen.
 pub type Bystander {
   pub readonly began: Map<TravelerId, Tick> = Map(),
+  pub readonly sightings: List<Sighting> = [],
   booked: Set<TravelerId> = Set(),
 }
 
@@ -25,6 +30,9 @@ pub fn Bystander.watch(edit self, edit traffic: Traffic, seconds: Int) {
 pub fn Bystander.look(edit self, traffic: Traffic) {
   for traveler in traffic.travelers {
     if has_to_wait(traveler) { _ = @began.get_or_insert(traveler.id(), traffic.desk.now) }
+    if traveler.is_booked() and not @booked.has(traveler.id()) {
+      @sightings.push(Sighting { id: traveler.id(), at: traffic.desk.now })
+    }
   }
 
   @expect_nobody_passed(traffic)
