@@ -10,13 +10,13 @@ A junction at night, with no traffic lights. Each driverless car, bus and walker
 - **Should a reload keep the viewer's junction?** Nothing is saved, so the page always opens on Five ways, and their roads and settings are lost. Saving them would mean that it no longer opens the same way each time.
 - **Should anything limit a wait under overload?** Nothing does. With every slider at its top, Star's longest wait settles at three to four minutes. The alternatives are lower sliders, or letting walkers who queue together cross together, which would bend the third rule.
 - **Should a car that stands in a queue more than 54 m back count as waiting?** It doesn't, as you asked, though a walker does. So it has no ring, and someone who comes later down another road can be booked first.
-- **Should the figures count a traveler again when a change of shape makes them book again?** They do, so ten steps of a bearing in ten seconds can triple "bookings a minute".
 
 ## What you can do
 - **Drag a road** to swing it, or **drag on open ground** to lay another. A junction has three to seven roads, at least 40° apart. It's closed while you hold a road, so everyone stops at the lines. Their waits start and run as usual.
 - **Tap a road** to set its cars, buses, walkers and lanes, or to remove it. Its dot in the toolbar does the same, and the arrow keys on its bearing swing it.
 - **Tap the junction** to send a walker across near that spot. The toolbar sends a bus (B), a walker (W) or a crowd (C), lays a road (R), and has five junctions to start from. The last one that you changed stays in the list as "Your own", until the page is reloaded.
 - **Set the waiting limit.** A ring fills around whoever is waiting, and turns red at the limit.
+- **Read the figures.** The first two cover the last 30 seconds, and each traveler counts once in them, by their latest booking. "Bookings a minute" is twice the number of different travelers who were booked in that time. "Average wait" is the mean of what each had waited at that booking, from when their wait first began. A booking that was voided still counts until it's replaced or is 30 seconds old, even if its traveler has faded away.
 - **Look closer.** Scroll, pinch or press + and − to zoom, pause (P), slow down (M), or hide the squares (S). A paused town stays still while you change it.
 
 ## The rules

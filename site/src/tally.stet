@@ -1,5 +1,5 @@
 // How the junction is doing, in figures for the page.
-import ./rules/ledger { Tick }
+import ./rules/ledger { Tick, TravelerId }
 import ./rules/motion { ticks_per_second }
 import ./town/course { Kind }
 import ./town/layout { RoadName }
@@ -11,7 +11,8 @@ const window_seconds = 30
 
 data Served { at: Tick, waited: Int }
 
-pub type Tally { recent: List<Served> = [] }
+// A change of shape makes travelers book again, so `recent` has only each one's latest booking.
+pub type Tally { recent: Map<TravelerId, Served> = Map() }
 
 pub type Mood = flowing | closed | holding_for(kind: Kind, road: RoadName)
 
@@ -22,8 +23,8 @@ pub fn Tally.new() -> Tally { Tally {} }
 
 // Call this after each tick, with that tick's grants.
 pub fn Tally.record(edit self, now: Tick, grants: [Grant]) {
-  for grant in grants { @recent.push(Served { at: now, waited: grant.waited }) }
-  @recent.retain(served => now - served.at < window_seconds * ticks_per_second)
+  for grant in grants { @recent[grant.id] = Served { at: now, waited: grant.waited } }
+  @recent.retain((_, served) => now - served.at < window_seconds * ticks_per_second)
 }
 
 pub fn Tally.report(self, traffic: Traffic) -> Report {
@@ -39,7 +40,8 @@ pub fn Tally.report(self, traffic: Traffic) -> Report {
 
   Report {
     bookings_a_minute: @recent.size * 60 / window_seconds,
-    average_wait: seconds(@recent.sum(served => served.waited)) / F64(max(@recent.size, 1)),
+    average_wait: seconds(@recent.values().sum(served => served.waited))
+      / F64(max(@recent.size, 1)),
     longest_wait: seconds(waited),
     mood,
   }

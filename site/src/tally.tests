@@ -5,15 +5,22 @@ test "an empty junction reports nothing but zeros" {
   expect report == Report { bookings_a_minute: 0, average_wait: 0, longest_wait: 0, mood: :flowing }
 }
 
-test "the figures cover the last half minute" {
+// Each booking is a tick, a traveler, and the ticks that they had waited.
+fn report_after(bookings: [(Tick, TravelerId, Int)]) -> Report {
   var traffic = Traffic(Preset.fork.layout(), 60, 1), grants = List<Grant>(), tally = Tally()
   while grants.is_empty() { grants = traffic.tick() }
-  for (now, waited) in [(100, 90), (101, 10), (400, 40)] {
-    tally.record(now, [Grant { ..grants[0], waited }])
-  }
+  for (now, id, waited) in bookings { tally.record(now, [Grant { ..grants[0], id, waited }]) }
+  tally.report(traffic)
+}
 
-  report = tally.report(traffic)
+test "the figures cover the last half minute" {
+  report = report_after([(100, 1, 90), (101, 2, 10), (400, 3, 40)])
   expect report.bookings_a_minute == 4 and report.average_wait == 2.5
+}
+
+test "a traveler's latest booking replaces the others, and counts for a half minute of its own" {
+  report = report_after([(100, 1, 10), (120, 1, 30), (150, 1, 60), (420, 2, 20), (449, 2, 49)])
+  expect report.bookings_a_minute == 4 and report.average_wait == 5.45
 }
 
 test "the report names whoever the desk is holding everyone for" {
