@@ -6,6 +6,7 @@ import ./exposure { Stitch }
 import ./picture/figures { Figure, figures_in }
 import ./picture/lens { Lens }
 import ./picture/rings { Ring, rings_in }
+import ./town/errands { Errand }
 import ./town/junction { Junction, place_on }
 import ./town/layout { Road, RoadName }
 import ./town/presets { Preset }
@@ -574,18 +575,26 @@ test "slow motion stays slow while a road is being dragged" with test_tabs {
   expect (longest_wait(tab) - before).is_near(2, 0.15)
 }
 
+// What the card should say if these are sent as the page opens, and the town then runs.
+fn figures_after(sent: [Errand], seconds: F32) -> List<Text> {
+  var world = first_world()
+  for errand in sent { expect world.send(errand) }
+  world.run_for(seconds)
+  figures = world.report()
+  [
+    "{figures.bookings_a_minute}",
+    "{figures.average_wait.to_fixed(1)} s",
+    "{figures.longest_wait.to_fixed(1)} s",
+  ]
+}
+
 test "the title card gives the junction's figures" with test_tabs {
   set_time_limit(12m)
   tab = open_panels()
   tab.click("Pause")
   wait(1s)
-  figures = first_world().report()
-  expect figures.bookings_a_minute > 100
-  expect figures_on_card(tab) == [
-    "{figures.bookings_a_minute}",
-    "{figures.average_wait.to_fixed(1)} s",
-    "{figures.longest_wait.to_fixed(1)} s",
-  ]
+  expect first_world().report().bookings_a_minute > 100
+  expect figures_on_card(tab) == figures_after([], 0)
 }
 
 fn open_paused_panels() -> BrowserTab {
@@ -837,6 +846,120 @@ test "the keys zoom as far as the wheel does" with test_tabs {
     for _ in 0..presses { tab.press(key) }
     expect_zoom(tab, zoom)
   }
+}
+
+fn hold_key(tab: BrowserTab, key: Str, repeats: Int = 15) {
+  tab.key_down(key)
+  for _ in 0..repeats { tab.key_repeat(key) }
+  tab.key_up(key)
+}
+
+fn is_on(tab: BrowserTab, button: Str) -> Bool { tab.attribute(button, "aria-pressed") == "true" }
+
+test "a held P, M or S switches once, as the key goes down" with test_tabs {
+  set_time_limit(12m)
+  tab = open_paused_panels()
+  for (key, button) in [("p", "Pause"), ("m", "Slow motion"), ("s", "Squares")] {
+    for _ in 0..2 {
+      was_on = is_on(tab, button)
+      tab.key_down(key)
+      for _ in 0..15 {
+        expect is_on(tab, button) != was_on
+        tab.key_repeat(key)
+      }
+
+      tab.key_up(key)
+      expect is_on(tab, button) != was_on
+    }
+  }
+}
+
+test "a held R lays one road" with test_tabs {
+  set_time_limit(12m)
+  tab = open_paused_panels()
+  notice = "Seven roads are as many as the junction can take."
+  for roads in [6, 7] {
+    hold_key(tab, "r")
+    expect tab.count(css(".swatch")) == roads and not tab.is_visible(notice)
+  }
+
+  hold_key(tab, "r")
+  expect tab.count(notice) == 1
+}
+
+fn errand_keys() -> List<(Text, Errand)> {
+  [("b", :bus(none)), ("w", :walker_through(vec2(0, 0))), ("c", :crowd)]
+}
+
+test "a held B, W or C sends one bus, walker or crowd" with test_tabs {
+  set_time_limit(12m)
+  (key, errand) = each(errand_keys())
+  tab = open_paused_panels()
+  tab.press("p")
+  tab.key_down(key)
+  for _ in 0..5 {
+    wait(200ms)
+    for _ in 0..3 { tab.key_repeat(key) }
+  }
+
+  tab.key_up(key)
+  wait(19s)
+  expect figures_on_card(tab) == figures_after([errand], 20)
+  expect figures_on_card(tab) != figures_after([], 20)
+}
+
+test "separate presses all count, even within one frame" with test_tabs {
+  set_time_limit(12m)
+  (key, errand) = each(errand_keys())
+  tab = open_paused_panels()
+  for _ in 0..2 { tab.press(key) }
+  run_town(tab, 20s)
+  expect figures_on_card(tab) == figures_after([errand, errand], 20)
+  expect figures_on_card(tab) != figures_after([errand], 20)
+}
+
+test "B, C and S act once when they're held in the list of junctions" with test_tabs {
+  set_time_limit(12m)
+  tab = open_paused_panels()
+  tab.focus("Junction")
+  for key in ["b", "c", "s"] { hold_key(tab, key) }
+  expect not is_on(tab, "Squares") and tab.value("Junction") == "five_ways"
+  run_town(tab, 20s)
+  expect figures_on_card(tab) == figures_after([:bus(none), :crowd], 20)
+}
+
+test "F chooses one junction when it's held in the list, and doesn't go round" with test_tabs {
+  set_time_limit(12m)
+  tab = open_paused_panels()
+  tab.focus("Junction")
+  hold_key(tab, "f")
+  expect tab.value("Junction") == "fork"
+}
+
+test "a held B doesn't choose Boulevard when Shift goes down too" with test_tabs {
+  set_time_limit(12m)
+  tab = open_paused_panels()
+  tab.focus("Junction")
+  for key in ["b", "shift"] { tab.key_down(key) }
+  tab.key_repeat("b")
+  expect tab.value("Junction") == "five_ways"
+}
+
+test "the zoom keys, and the arrow keys on a slider, repeat while they're held" with test_tabs {
+  set_time_limit(12m)
+  tab = open_paused_panels()
+  for (key, zoom) in [("+", F32(3)), ("-", 0.85), ("=", 3)] {
+    hold_key(tab, key)
+    expect_zoom(tab, zoom)
+  }
+
+  tab.click("Amber Avenue")
+  for slider in ["Bearing", "Cars a minute"] {
+    tab.focus(slider)
+    hold_key(tab, "right", repeats: 4)
+  }
+
+  expect tab.texts(css(".road-card b")) == ["29", "1", "2", "2", "267°"]
 }
 
 test "the picture is drawn larger once it's zoomed" with test_tabs {
