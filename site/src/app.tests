@@ -945,6 +945,35 @@ test "a held B doesn't choose Boulevard when Shift goes down too" with test_tabs
   expect tab.value("Junction") == "five_ways"
 }
 
+// What the page shows after each letter, and once the town has run with all who were sent.
+fn screens_after_letters(control: Str, repeats: Int) -> List<Text> {
+  tab = open_paused_panels()
+  tab.click("Rose Road")
+  var screens = List<Text>()
+  for is_shifted in [false, true] {
+    if is_shifted { tab.key_down("shift") }
+    for letter in "abcdefghijklmnopqrstuvwxyz".chars {
+      // Until it loses the focus, the list would take the letters for one word.
+      tab.focus("Waiting limit")
+      tab.focus(control)
+      hold_key(tab, "{letter}", repeats)
+      screens.push(tab.screen())
+    }
+  }
+
+  wait(10s)
+  screens.push(tab.screen())
+  tab.close()
+  screens
+}
+
+test "holding any letter does just what one press does, wherever the focus is" with test_tabs {
+  set_time_limit(12m)
+  control = each("Junction", "Bearing", "Crowd")
+  pressed = screens_after_letters(control, 0)
+  for i, held in screens_after_letters(control, 1) { expect held == pressed[i] }
+}
+
 test "the zoom keys, and the arrow keys on a slider, repeat while they're held" with test_tabs {
   set_time_limit(12m)
   tab = open_paused_panels()
