@@ -18,6 +18,7 @@ A junction at night, with no traffic lights. Each driverless car, bus and walker
 - **Set the waiting limit.** A ring fills around whoever is waiting, and turns red at the limit.
 - **Read the figures.** The first two cover the last 30 seconds, and each traveler counts once in them, by their latest booking. "Bookings a minute" is twice the number of different travelers who were booked in that time. "Average wait" is the mean of what each had waited at that booking, from when their wait first began. A booking that was voided still counts until it's replaced or is 30 seconds old, even if its traveler has faded away.
 - **Look closer.** Scroll, pinch or press + and − to zoom, pause (P), slow down (M), or hide the squares (S). A paused town stays still while you change it.
+- **Hold a key.** A letter acts once, as it goes down, and does nothing more until it's pressed again, wherever the focus is. Separate presses all count, however quick. The zoom keys, and the arrow keys on a slider, repeat while they're held.
 
 ## The rules
 The rules are kept in whole numbers, in site/src/rules. No other code can write a ledger, a plan or a booking. They're proved of the whole traffic, whatever the viewer does to it. A proof says nothing about a call that panics or never ends.

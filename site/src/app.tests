@@ -884,7 +884,7 @@ test "a held R lays one road" with test_tabs {
   }
 
   hold_key(tab, "r")
-  expect tab.count(notice) == 1
+  expect tab.is_visible(notice) and tab.count(css("[data-kind]")) == 1
 }
 
 fn errand_keys() -> List<(Text, Errand)> {
@@ -948,7 +948,7 @@ test "a held B doesn't choose Boulevard when Shift goes down too" with test_tabs
 // What the page shows after each letter, and once the town has run with all who were sent.
 fn screens_after_letters(control: Str, repeats: Int) -> List<Text> {
   tab = open_paused_panels()
-  tab.click("Rose Road")
+  tab.press_in("Rose Road", "enter")
   var screens = List<Text>()
   for is_shifted in [false, true] {
     if is_shifted { tab.key_down("shift") }

@@ -32,8 +32,19 @@ fn command(does: Action, keys: Str) -> shortcuts.Command<Action> {
 // Nothing on the page takes typing. The list of junctions counts as a text field, and left to
 // itself, it would take B for Boulevard.
 pub fn hear_key(event: KeyEvent) {
+  // A held letter acts once. Its repeats are kept from the browser too, or the list would use them.
+  if event.repeat and is_letter(event) {
+    event.prevent_default()
+    return
+  }
+
   key = KeyEvent { ..event, in_text_field: false }
   if @listener.press(key, @commands) is some(pressed) { perform(pressed) }
+}
+
+// With Ctrl, Alt or ⌘, a letter is one of the browser's own shortcuts.
+fn is_letter(key: KeyEvent) -> Bool {
+  key.key.lower_ascii().bytes is ['a'..='z'] and not (key.ctrl or key.alt or key.meta)
 }
 
 fn perform(chosen: Action) {
