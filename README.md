@@ -43,6 +43,8 @@ To the proofs, those ahead are those who set out earlier in the same lane or on 
 
 **A change of shape** is proved to fade out exactly those who can't stop for the line, or whose lane or road is gone. The rest keep their distance from the line and their speed, get a course through the new junction, and have no booking. They wait from when they first began to, and nobody else is left waiting. A change of demand alone disturbs nobody.
 
+**No traveler counts twice in the figures.** The tally keeps one booking for each traveler. It's proved that a new one replaces the old, that any other stays until it's 30 seconds old, and that "bookings a minute" is twice their number. That the tally hears of every booking with its true wait, and the average that it works out, are only tested, against a bystander's record while the roads are changed at random.
+
 It's also proved that a layout has at least three roads, with different names and at least 40° apart.
 
 ### What's checked as it runs
@@ -55,7 +57,7 @@ If one of these failed, the town would stop with a panic.
 - **Bodies never touch,** in the junction or on the roads. Tests measure every pair at each tick and half tick, in the presets, in awkward and random junctions at rush hour, and while roads are being changed. They also run every trip through those junctions, and check that it misses every other queue, and the walkers who are leaving by other sidewalks.
 - **Everyone gets through.** No proof limits a wait. In two minutes of rush hour on Five ways, none reaches a minute, and three crowds in a row are all booked within three minutes on every preset. In a random junction, all who are there ten seconds into a rush hour are booked within two more minutes, and after random meddling it empties once nobody else comes. Waits get longer if more keep coming than can cross, above all if many are walkers, who each take their turn and are slow to cross. With every road's sliders at their top, the longest that was measured was about four minutes.
 - Cars keep to the asphalt, and buildings keep off it. A bus may overhang the curb of a tight corner, on squares that it has booked.
-- **The controls.** Page tests drag, tap, scroll and pinch, and press the buttons and keys. No proof covers how those reach the traffic, that Pause stops it, or that the page keeps the same town when the GPU is lost.
+- **The controls.** Page tests drag, tap, scroll and pinch, and press the buttons and keys. They compare holding each letter with one press of it, with the focus on a button, a slider and the list of junctions. No proof covers how those reach the traffic, that Pause stops it, or that the page keeps the same town when the GPU is lost.
 - **The picture.** Page tests look for the roads, vehicles, walkers, paths, squares, rings and scenery, and read the panels. They use a software GPU, so the frame rate on a real one hasn't been measured.
 
 Beside the proofs, a bystander in the tests keeps its own record of when each wait began, from what it can see. It checks the desk against that at every tick, while crowds are sent and roads are changed or held.

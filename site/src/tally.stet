@@ -23,11 +23,37 @@ pub fn Tally.new() -> Tally { Tally {} }
 
 // Call this after each tick, with that tick's grants.
 pub fn Tally.record(edit self, now: Tick, grants: [Grant]) {
-  for grant in grants { @recent[grant.id] = Served { at: now, waited: grant.waited } }
+  // Whoever has just been booked counts by that booking alone.
+  claim every grant in grants {
+    any latest in grants {
+      latest.id == grant.id and @recent.get(grant.id) == Served { at: now, waited: latest.waited }
+    }
+  }
+
+  // Anyone else counts just as they did, until their booking is 30 seconds old.
+  claim every id: TravelerId {
+    if not grants.any(grant => grant.id == id) {
+      @recent.get(id) == match (old @recent).get(id) {
+        some(served) if now - served.at < 300 => some(served)
+        else => none
+      }
+    }
+  }
+
+  for done, grant in grants {
+    invariant every id: TravelerId {
+      grants[..done].any(each => each.id == id) or @recent.get(id) == (old @recent).get(id)
+    }
+
+    @recent[grant.id] = Served { at: now, waited: grant.waited }
+  }
+
   @recent.retain((_, served) => now - served.at < window_seconds * ticks_per_second)
 }
 
 pub fn Tally.report(self, traffic: Traffic) -> Report {
+  claim result.bookings_a_minute == 2 * @recent.size
+
   longest: read Traveler? = traffic.travelers.max_by(traveler => traffic.desk.waited(traveler.id()))
   waited = longest.map(traveler => traffic.desk.waited(traveler.id())) else 0
   mood: Mood = if traffic.is_closed {
