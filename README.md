@@ -6,11 +6,6 @@ A junction at night, with no traffic lights. Each driverless car, bus and walker
     stet prove   # proves the rules
     stet test    # runs the tests
 
-## Questions for the owner
-- **Should a reload keep the viewer's junction?** Nothing is saved, so the page always opens on Five ways, and their roads and settings are lost. Saving them would mean that it no longer opens the same way each time.
-- **Should anything limit a wait under overload?** Nothing does. With every slider at its top, Star's longest wait settles at three to four minutes. The alternatives are lower sliders, or letting walkers who queue together cross together, which would bend the third rule.
-- **Should a car that stands in a queue more than 54 m back count as waiting?** It doesn't, as you asked, though a walker does. So it has no ring, and someone who comes later down another road can be booked first.
-
 ## What you can do
 - **Drag a road** to swing it, or **drag on open ground** to lay another. A junction has three to seven roads, at least 40° apart. It's closed while you hold a road, so everyone stops at the lines. Their waits start and run as usual.
 - **Tap a road** to set its cars, buses, walkers and lanes, or to remove it. Its dot in the toolbar does the same, and the arrow keys on its bearing swing it.
@@ -18,7 +13,12 @@ A junction at night, with no traffic lights. Each driverless car, bus and walker
 - **Set the waiting limit.** A ring fills around whoever is waiting, and turns red at the limit.
 - **Read the figures.** The first two cover the last 30 seconds, and each traveler counts once in them, by their latest booking. "Bookings a minute" is twice the number of different travelers who were booked in that time. "Average wait" is the mean of what each had waited at that booking, from when their wait first began. A booking that was voided still counts until it's replaced or is 30 seconds old, even if its traveler has faded away.
 - **Look closer.** Scroll, pinch or press + and − to zoom, pause (P), slow down (M), or hide the squares (S). A paused town stays still while you change it.
-- **Hold a key.** A letter acts once, as it goes down, and does nothing more until it's pressed again, wherever the focus is. Separate presses all count, however quick. The zoom keys, and the arrow keys on a slider, repeat while they're held.
+- **Hold a key.** A letter acts once, as it goes down, and does nothing more until it's pressed again, wherever the focus is. Separate presses all count, however quick. The zoom keys, and the arrow keys on a slider, repeat while they're held. A repeat still hides a tooltip, as any key does.
+
+## Limits
+- **Nothing is saved.** The page always opens the same way, on Five ways.
+- **Nothing limits a wait under overload.** The sliders keep their range, and the third rule isn't bent: whoever is past the limit holds up every later request.
+- **A car or a bus that stands more than 54 m back isn't waiting yet.** So it has no ring, and someone who comes later down another road can be booked first.
 
 ## The rules
 The rules are kept in whole numbers, in site/src/rules. No other code can write a ledger, a plan or a booking. They're proved of the whole traffic, whatever the viewer does to it. A proof says nothing about a call that panics or never ends.
