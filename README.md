@@ -10,8 +10,12 @@ A junction at night, with no traffic lights. Each driverless car, bus and walker
 - **Drag a road** to swing it, or **drag on open ground** to lay another. A junction has three to seven roads, at least 40° apart. It's closed while you hold a road, so everyone stops at the lines. Their waits start and run as usual.
 - **Tap a road** to set its cars, buses, walkers and lanes, or to remove it. Its dot in the toolbar does the same, and the arrow keys on its bearing swing it.
 - **Tap the junction** to send a walker across near that spot. The toolbar sends a bus (B), a walker (W) or a crowd (C), lays a road (R), and has five junctions to start from. The last one that you changed stays in the list as "Your own", until the page is reloaded.
-- **Set the waiting limit.** A ring fills around whoever is waiting, and turns red at the limit.
+- **Switch on Crosswalks (X).** Every road gets one, and walkers go around the junction on paving and crosswalks alone. Each goes the way that has fewer crosswalks, or clockwise if they tie, on one booking. A crosswalk gives nobody priority. The switch starts off, stays as it's set when you choose another junction, and doesn't make one "Your own". Switching it either way is a change of shape.
+- **Send a walker over a crosswalk.** While they're on, a tap on the junction sends one over the crosswalk whose middle is nearest, from its nearer end. W sends one clockwise over the chosen road's, or else the first road's in the toolbar. If there's no room at that end, the walker starts from the other.
+- **Set the waiting limit.** A thick ring fills around whoever is waiting, and turns red at the limit. They then take the earliest free crossing that needs up to 30 s of hanging back. Within the limit, it's 5.6 s.
+- **See who's booked but standing.** Behind their line, they wear a thin ring in their own color. It drains steadily, from full at their booking to empty as they pass the line.
 - **Read the figures.** The first two cover the last 30 seconds, and each traveler counts once in them, by their latest booking. "Bookings a minute" is twice the number of different travelers who were booked in that time. "Average wait" is the mean of what each had waited at that booking, from when their wait first began. A booking that was voided still counts until it's replaced or is 30 seconds old, even if its traveler has faded away.
+- **Compare crossing times.** "A vehicle crosses in" and "a walker crosses in" are means over those who left the junction in the last 30 seconds, of the time from when their wait first began until they left it. Buses are vehicles. Anyone who fades before leaving never counts, and with nobody to count there's a dash.
 - **Look closer.** Scroll, pinch or press + and − to zoom, pause (P), slow down (M), or hide the squares (S). A paused town stays still while you change it.
 - **Hold a key.** A letter acts once, as it goes down, and does nothing more until it's pressed again, wherever the focus is. Separate presses all count, however quick. The zoom keys, and the arrow keys on a slider, repeat while they're held. A repeat still hides a tooltip, as any key does.
 
