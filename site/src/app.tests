@@ -586,6 +586,9 @@ fn figures_after(sent: [Errand], seconds: F32) -> List<Text> {
     "{figures.average_wait.to_fixed(1)} s",
     "{figures.longest_wait.to_fixed(1)} s",
   ]
+    + [figures.vehicle_crosses_in, figures.walker_crosses_in].map(time => {
+      time.map(mean => "{mean.to_fixed(1)} s") else "–"
+    })
 }
 
 test "the title card gives the junction's figures" with test_tabs {
@@ -620,9 +623,27 @@ fn swing_amber(tab: BrowserTab, bearing: Int) {
 test "the figures follow a town that's left alone" with test_tabs {
   set_time_limit(12m)
   tab = open_paused_panels()
-  expect figures_on_card(tab)[..2] == ["134", "0.3 s"]
+  expect tab.texts(css(".title-card dt"))[3..] == ["a vehicle crosses in", "a walker crosses in"]
+  expect figures_on_card(tab) == ["134", "0.3 s", "0.0 s", "11.0 s", "15.3 s"]
   run_town(tab, 10s)
   expect figures_on_card(tab)[..2] == ["126", "0.4 s"]
+  expect figures_on_card(tab)[3..] == ["11.8 s", "21.0 s"]
+}
+
+test "the times to cross follow a swung road, and are dashes once nobody has left" with test_tabs {
+  set_time_limit(12m)
+  tab = open_paused_panels()
+  swing_amber(tab, 263)
+  run_town(tab, 30s)
+  expect figures_on_card(tab)[3..] == ["12.2 s", "18.9 s"]
+
+  world = first_world()
+  point_at(tab, world, place_on(Road { name: :amber, bearing: 263 }, 35, 0))
+  tab.pointer_down()
+  point_at(tab, world, place_on(Road { name: :amber, bearing: 250 }, 35, 0))
+  run_town(tab, 31s)
+  expect tab.texts(css(".mood")) == ["Closed until you let go of the road."]
+  expect figures_on_card(tab)[3..] == ["–", "–"]
 }
 
 test "those who book again after a road is swung count once in the figures" with test_tabs {

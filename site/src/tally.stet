@@ -3,21 +3,30 @@ import ./rules/ledger { Tick, TravelerId }
 import ./rules/motion { ticks_per_second }
 import ./town/course { Kind }
 import ./town/layout { RoadName }
-import ./town/traffic { Grant, Traffic }
+import ./town/traffic { Departure, Grant, Traffic }
 import ./town/traveler { Traveler }
 
 // The figures cover this much of the past.
 const window_seconds = 30
 
 data Served { at: Tick, waited: Int }
+data Crossed { at: Tick, departure: Departure }
 
 // A change of shape makes travelers book again, so `recent` has only each one's latest booking.
-pub type Tally { recent: Map<TravelerId, Served> = Map() }
+pub type Tally { recent: Map<TravelerId, Served> = Map(), crossed: List<Crossed> = [] }
 
 pub type Mood = flowing | closed | holding_for(kind: Kind, road: RoadName)
 
 // Waits are in seconds. The average is of recent bookings, and the longest is one that's going on.
-pub data Report { bookings_a_minute: Int, average_wait: F64, longest_wait: F64, mood: Mood }
+// So are the times to cross, which are none if nobody of that kind has left the junction lately.
+pub data Report {
+  bookings_a_minute: Int,
+  average_wait: F64,
+  longest_wait: F64,
+  vehicle_crosses_in: F64?,
+  walker_crosses_in: F64?,
+  mood: Mood,
+}
 
 pub fn Tally.new() -> Tally { Tally {} }
 
@@ -51,6 +60,26 @@ pub fn Tally.record(edit self, now: Tick, grants: [Grant]) {
   @recent.retain((_, served) => now - served.at < window_seconds * ticks_per_second)
 }
 
+// Call this after each tick too, with those who left the junction in it.
+pub fn Tally.see_off(edit self, now: Tick, departures: [Departure]) {
+  // Each of them counts once, until it's 30 seconds since they left.
+  claim @crossed
+    == (old @crossed).filter(each => now - each.at < 300)
+      + departures.map(departure => Crossed { at: now, departure })
+  claim identical(@recent, old @recent)
+
+  @crossed.retain(each => now - each.at < window_seconds * ticks_per_second)
+  @crossed.append(departures.map(departure => Crossed { at: now, departure }))
+}
+
+fn Tally.time_to_cross(self, is_on_foot: Bool) -> F64? {
+  claim (result is none) == @crossed.all(each => (each.departure.kind == :walker) != is_on_foot)
+
+  counted = @crossed.filter(each => (each.departure.kind == :walker) == is_on_foot)
+  if counted.is_empty() { return none }
+  seconds(counted.sum(each => each.departure.took)) / F64(counted.size)
+}
+
 pub fn Tally.report(self, traffic: Traffic) -> Report {
   claim result.bookings_a_minute == 2 * @recent.size
 
@@ -69,6 +98,8 @@ pub fn Tally.report(self, traffic: Traffic) -> Report {
     average_wait: seconds(@recent.values().sum(served => served.waited))
       / F64(max(@recent.size, 1)),
     longest_wait: seconds(waited),
+    vehicle_crosses_in: @time_to_cross(false),
+    walker_crosses_in: @time_to_cross(true),
     mood,
   }
 }

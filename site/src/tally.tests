@@ -1,8 +1,15 @@
 import ./town/presets { Preset }
 
-test "an empty junction reports nothing but zeros" {
+test "an empty junction reports nothing but zeros, and no times to cross" {
   report = Tally().report(Traffic(Preset.fork.layout(), 60, 1))
-  expect report == Report { bookings_a_minute: 0, average_wait: 0, longest_wait: 0, mood: :flowing }
+  expect report == Report {
+    bookings_a_minute: 0,
+    average_wait: 0,
+    longest_wait: 0,
+    vehicle_crosses_in: none,
+    walker_crosses_in: none,
+    mood: :flowing,
+  }
 }
 
 // Each booking is a tick, a traveler, and the ticks that they had waited.
@@ -21,6 +28,19 @@ test "the figures cover the last half minute" {
 test "a traveler's latest booking replaces the others, and counts for a half minute of its own" {
   report = report_after([(100, 1, 10), (120, 1, 30), (150, 1, 60), (420, 2, 20), (449, 2, 49)])
   expect report.bookings_a_minute == 4 and report.average_wait == 5.45
+}
+
+test "buses count as vehicles, and walkers apart, for a half minute after they've left" {
+  var tally = Tally()
+  traffic = Traffic(Preset.fork.layout(), 60, 1)
+  tally.see_off(100, [Departure { kind: :car, took: 90 }, Departure { kind: :walker, took: 200 }])
+  tally.see_off(101, [Departure { kind: :bus, took: 140 }])
+  times = [399, 400, 401].map(now => {
+    tally.see_off(now, [])
+    (tally.report(traffic).vehicle_crosses_in, tally.report(traffic).walker_crosses_in)
+  })
+
+  expect times == [(some(11.5), some(20.0)), (some(14.0), none), (none, none)]
 }
 
 test "the report names whoever the desk is holding everyone for" {

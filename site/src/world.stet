@@ -68,5 +68,6 @@ fn World.tick(edit self) {
   grants = @traffic.tick()
   for grant in grants { @exposure.add(grant) }
   @tally.record(@traffic.desk.now, grants)
+  @tally.see_off(@traffic.desk.now, @traffic.departures())
   @ghosts.retain(ghost => @traffic.desk.now <= ghost.lifted_at + unraveling_ticks)
 }

@@ -278,7 +278,8 @@ test "waits run while a road is held, and are then served in the order that they
   expect Set.of(served).size > 5 and served.size == overdue.size and served == served.sorted()
 }
 
-// Works out the first two figures from what the bystander has seen, as README.md defines them.
+// Works out the figures of the last 30 seconds from what the bystander has seen, as README.md
+// defines them.
 fn Scene.expect_true_figures(self) {
   recent = @bystander.sightings.filter(each => @world.traffic.desk.now - each.at < 300)
   latest =
@@ -290,6 +291,29 @@ fn Scene.expect_true_figures(self) {
     if waits.is_empty() { 0 } else { waits.sum() / F64(waits.size) },
     1e-9,
   )
+
+  for (is_on_foot, shown) in [
+    (false, report.vehicle_crosses_in),
+    (true, report.walker_crosses_in),
+  ] {
+    times = @times_to_cross(is_on_foot, after: @world.traffic.desk.now - 300)
+    expect match shown {
+      some(mean) => mean.is_near(times.sum() / F64(times.size), 1e-9)
+      none => times.is_empty()
+    }
+  }
+}
+
+// In seconds, for each walker or each vehicle that has left the junction since this tick.
+fn Scene.times_to_cross(self, is_on_foot: Bool, after: Tick = 0) -> List<F64> {
+  var times = List<F64>()
+  for id, leaver in @bystander.leavers {
+    if leaver.at > after and (leaver.kind == :walker) == is_on_foot {
+      times.push(F64(leaver.at - @bystander.began[id]) / 10)
+    }
+  }
+
+  times
 }
 
 type Roadwork = swing(Bearing) | widen(Lanes) | add(Bearing) | remove | choose(Preset) | hold
@@ -326,7 +350,7 @@ test "whatever is done to the roads, each traveler counts once, by their latest 
 ) {
   set_time_limit(12m)
   var scene = Scene { world: World { traffic: Traffic(Preset.five_ways.layout(), 60, seed) } }
-  scene.check_figures_for(100)
+  scene.check_figures_for(200)
   for step in steps {
     scene.undergo(step)
     scene.check_figures_for(step.ticks)

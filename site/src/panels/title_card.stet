@@ -16,6 +16,10 @@ pub view TitleCard(report: Report?) {
         <div><dd>"{latest.average_wait.to_fixed(1)} s"</dd><dt>"average wait"</dt></div>
         <div><dd>"{latest.longest_wait.to_fixed(1)} s"</dd><dt>"longest wait now"</dt></div>
       </dl>
+      <dl class="crossing-times">
+        <div><dt>"a vehicle crosses in"</dt><dd>{time_or_dash(latest.vehicle_crosses_in)}</dd></div>
+        <div><dt>"a walker crosses in"</dt><dd>{time_or_dash(latest.walker_crosses_in)}</dd></div>
+      </dl>
       <Slider
         label="Waiting limit"
         amount={controls.wait_limit_seconds}
@@ -29,6 +33,8 @@ pub view TitleCard(report: Report?) {
     }
   </header>
 }
+
+fn time_or_dash(seconds: F64?) -> Text { seconds.map(time => "{time.to_fixed(1)} s") else "–" }
 
 fn describe(mood: Mood) -> Text {
   match mood {

@@ -2,17 +2,22 @@
 // its own, from what it can see of the travelers, and holds the desk to that.
 import ../rules/ledger { Tick, TravelerId }
 import ../rules/motion { ticks_per_second }
+import ./course { Kind }
 import ./traffic { Traffic }
 import ./traveler { Traveler }
 
 // A traveler who was seen with a new booking in this tick. It had been made a tick earlier.
 pub data Sighting { id: TravelerId, at: Tick }
 
+// A traveler who was first seen beyond the junction in this tick.
+pub data Leaver { kind: Kind, at: Tick }
+
 // `began` has the tick in which each wait began, `sightings` has every booking so far, voided or
-// not, and `booked` is who had a booking when last seen.
+// not, `leavers` has all who've got across, and `booked` is who had a booking when last seen.
 pub type Bystander {
   pub readonly began: Map<TravelerId, Tick> = Map(),
   pub readonly sightings: List<Sighting> = [],
+  pub readonly leavers: Map<TravelerId, Leaver> = Map(),
   booked: Set<TravelerId> = Set(),
 }
 
@@ -33,6 +38,11 @@ pub fn Bystander.look(edit self, traffic: Traffic) {
     if traveler.is_booked() and not @booked.has(traveler.id()) {
       @sightings.push(Sighting { id: traveler.id(), at: traffic.desk.now })
     }
+
+    if is_beyond_the_junction(traveler) {
+      leaver = Leaver { kind: traveler.kind(), at: traffic.desk.now }
+      _ = @leavers.get_or_insert(traveler.id(), leaver)
+    }
   }
 
   @expect_nobody_passed(traffic)
@@ -45,6 +55,10 @@ pub fn Bystander.look(edit self, traffic: Traffic) {
 fn has_to_wait(traveler: Traveler) -> Bool {
   if traveler.kind() != :walker { return traveler.at() >= -5400 }
   traveler.at() >= -200 or traveler.at() == traveler.was_at
+}
+
+fn is_beyond_the_junction(traveler: Traveler) -> Bool {
+  traveler.at() > traveler.course.curve_end + (if traveler.kind() == :walker { 300 } else { 2600 })
 }
 
 // The latest bookings were made a tick ago.

@@ -20,6 +20,9 @@ const ticks_per_minute = 60 * ticks_per_second
 // A booking that has just been made, for a traveler who had waited this many ticks for it.
 pub data Grant { id: TravelerId, course: Course, plan: Plan, waited: Int }
 
+// A traveler who has just left the junction, this many ticks after their wait first began.
+pub data Departure { kind: Kind, took: Int }
+
 // `travelers` are in order of arrival, so a leader always comes before its followers. While the
 // junction is closed, no requests are heard, so everyone without a booking waits at the line.
 pub type Traffic {
@@ -140,6 +143,14 @@ fn Traffic.move_everyone(edit self, leaders: [Int?]) {
 
   @desk.tick()
   start_waits(edit @desk, @travelers)
+}
+
+// Those who left the junction in the last tick.
+pub fn Traffic.departures(self) -> List<Departure> {
+  @travelers.filter(traveler => traveler.has_just_left()).map(traveler => {
+    began = @desk.place_of(traveler.id()) else panic("nobody crosses without having asked")
+    Departure { kind: traveler.kind(), took: @desk.now - began }
+  })
 }
 
 pub fn Traffic.set_wait_limit(edit self, ticks: Size) {

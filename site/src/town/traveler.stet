@@ -94,6 +94,9 @@ pub fn Traveler.tail(self) -> Int { @at() - @kind().length }
 
 pub fn Traveler.is_booked(self) -> Bool { @journey.booking is not none }
 
+// Whether its last move took it out of the junction.
+pub fn Traveler.has_just_left(self) -> Bool { @was_at <= @course.booked_end < @at() }
+
 pub fn Traveler.is_gone(self) -> Bool {
   claim if result { @is_booked() and @at() > @course.booked_end }
 
