@@ -297,13 +297,22 @@ fn arc(ring: Ring, from: F32, to: F32) -> List<Vec2> {
 fn wait_for_ring(tab: BrowserTab, edit world: World, is_wanted: fn(Ring) -> Bool) -> Ring {
   for tenths in 1..3000 {
     world.run_for(0.1)
-    ring = rings_in(world).first_where(each => each.center.length() < 42 and is_wanted(each))
+    ring = rings_in(world).first_where(each => each.center.length() < 38 and is_wanted(each))
       else continue
     skip(tab, 100ms * tenths - 40ms)
     return ring
   }
 
   panic("nobody waited like that in five minutes")
+}
+
+// Drags Azure Way along itself, which leaves it where it is.
+fn hold_azure(tab: BrowserTab, edit world: World) {
+  azure = world.traffic.junction.road(:azure)
+  point_at(tab, world, place_on(azure, 45, 0))
+  tab.pointer_down()
+  point_at(tab, world, place_on(azure, 55, 0))
+  world.arrange(copy world.traffic.junction.layout, 60, true)
 }
 
 test "a ring fills around whoever waits, and turns red at the limit" with test_tabs {
@@ -319,6 +328,8 @@ test "a ring fills around whoever waits, and turns red at the limit" with test_t
   filled = average(tab, world, arc(half_full, 0.05, 0.45), brightness)
   expect filled > average(tab, world, arc(half_full, 0.6, 0.95), brightness) + 100
 
+  // Most are booked as soon as they pass the limit, so this closes the junction.
+  hold_azure(tab, edit world)
   overdue = wait_for_ring(tab, edit world, ring => ring.waited > 1.05)
   expect average(tab, world, arc(overdue, 0, 0.9), color => color.r - color.b) > 80
 }
@@ -696,10 +707,12 @@ fn longest_wait(tab: BrowserTab) -> F64 {
 test "the title card's waits last when a road is swung, and run while it's held" with test_tabs {
   set_time_limit(12m)
   tab = open_panels()
-  tab.click("Crowd")
-  wait(2s)
-  tab.click("Crowd")
-  expect becomes_true(30s, () => longest_wait(tab) > 6)
+  for _ in 0..5 {
+    tab.click("Crowd")
+    wait(2s)
+  }
+
+  expect becomes_true(30s, () => longest_wait(tab) > 7)
   tab.click("Pause")
   wait(400ms)
   before = longest_wait(tab)

@@ -45,9 +45,9 @@ fn is_standing_unbooked(traveler: Traveler) -> Bool {
 
 test "a walker who stands in a queue has a ring, and isn't passed once it's past the limit" {
   var world = World(Preset.five_ways.layout(), 60), stopped_at = Map<Int, Tick>()
-  expect world.send(:crowd)
   var overdue_seen = 0
-  for _ in 0..300 {
+  for ticks in 0..300 {
+    if ticks % 20 == 0 and ticks < 100 { expect world.send(:crowd) }
     asked_at = copy world.traffic.desk.waiting
     now = world.traffic.desk.now
     world.tick()
@@ -121,6 +121,51 @@ test "three crowds keep their turns, and are all booked within three minutes" {
   }
 }
 
+// The mean time to cross, of all the vehicles that leave any preset once three crowds have begun.
+fn time_to_cross_after_crowds() -> F64 {
+  times = Preset.all.flat_map(preset => {
+    var scene = Scene(Preset.five_ways.layout())
+    scene.arrange(preset.layout())
+    scene.run_for(20)
+    first_press = scene.world.traffic.desk.now
+    for seconds in [2, 2, 180] {
+      scene.send_crowd()
+      scene.run_for(seconds)
+    }
+
+    scene.times_to_cross(false, after: first_press)
+  })
+
+  times.sum() / F64(times.size)
+}
+
+// It was 29.8 s when those past the limit would hang back for only 11 s.
+test "after three crowds, vehicles cross in at most 22 s on average" {
+  set_time_limit(12m)
+  expect time_to_cross_after_crowds() <= 22
+}
+
+// A number that stands for who is booked when, and for every move in their plans.
+fn fingerprint(preset: Preset, seconds: Int) -> Int {
+  var traffic = Traffic(preset.layout(), 60, seed), sum = 0
+  for _ in 0..seconds * ticks_per_second {
+    for grant in traffic.tick() {
+      for number in [grant.id, grant.plan.start] + grant.plan.motions.map(motion => motion.at) {
+        sum = (sum * 31 + number).floor_mod(1_000_000_007)
+      }
+    }
+  }
+
+  sum
+}
+
+// These were recorded before there were crosswalks, or gaps of more than 11 s.
+test "until someone takes a far gap, everyone is booked and moves as they always did" {
+  set_time_limit(5m)
+  expect Preset.all.map(preset => fingerprint(preset, 60))
+    == [792_944_607, 731_558_325, 29_335_204, 466_471_940, 962_848_067]
+}
+
 test "a lone walker who's strolling up to the junction isn't waiting" {
   var layout = Preset.five_ways.layout()
   for road in copy layout.roads {
@@ -148,10 +193,11 @@ fn overdue_in(world: World) -> Map<TravelerId, Int> {
 
 test "swinging a road by a degree costs nobody their turn" {
   var world = World(Preset.five_ways.layout(), 60)
-  expect world.send(:crowd)
-  world.run_for(2)
-  expect world.send(:crowd)
-  world.run_for(20)
+  for seconds in [F32(2), 2, 2, 2, 14] {
+    expect world.send(:crowd)
+    world.run_for(seconds)
+  }
+
   before = overdue_in(world)
   red_rings = rings_in(world).count(ring => ring.waited > 1)
   expect red_rings > 0
@@ -168,10 +214,10 @@ fn Scene.arrange(edit self, layout: Layout, is_closed: Bool = false) {
   @bystander.look(@world.traffic)
 }
 
-// Sends three crowds two seconds apart, and stops as soon as there's a traveler like this.
+// Sends five crowds two seconds apart, and stops as soon as there's a traveler like this.
 fn Scene.crowd_until(edit self, is_wanted: fn(Traffic, Traveler) -> Bool) -> Traveler {
   for ticks in 0..1200 {
-    if ticks % 20 == 0 and ticks < 60 { @send_crowd() }
+    if ticks % 20 == 0 and ticks < 100 { @send_crowd() }
     @tick()
     traffic = @world.traffic
     if traffic.travelers.first_where(each => is_wanted(traffic, each)) is some(found) {

@@ -1,11 +1,12 @@
 // These tests watch whole runs of traffic from outside, as a bystander with a tape measure would.
 import shading { vec2 }
+import ../rules/ledger { Hold }
 import ../rules/motion { acceleration, braking }
 import ./bystander { Bystander }
 import ./course { meters }
 import ./errands
 import ./junction { Way }
-import ./layout { Bearing, Demand, Lanes }
+import ./layout { Bearing, Demand, Lanes, RoadName }
 import ./presets { Preset }
 import ./samples { awkward_layouts, layout_of, overlap }
 import ./squares { square_at }
@@ -153,6 +154,52 @@ test "a walker who stops behind one who's still moving doesn't lock the junction
   for _ in 0..4 { traffic.travelers[1].advance(0) }
   start_waits(edit traffic.desk, traffic.travelers)
   expect watch(edit traffic, 10).map(grant => grant.id) == [0, 1]
+}
+
+fn drive(from: RoadName, to: RoadName) -> Trip {
+  Trip {
+    kind: :car,
+    from: Way { road: from, track: :lane(0) },
+    to: Way { road: to, track: :lane(0) },
+  }
+}
+
+// An empty crossroads, where a car has waited 7 s and stands at Teal's line. The square in front of
+// it is taken for this many ticks more.
+pub fn car_before_a_gap(ticks_off: Int, wait_limit: Size = 60) -> Traffic {
+  var traffic = Traffic(with_demand(Preset.crossroads.layout(), none_at_all), wait_limit, 1)
+  square = square_at(Course(traffic.junction, drive(:teal, :azure)).point_at(0.1))
+  expect traffic.desk.request(-1, [Hold { square, from: 0, until: 70 + ticks_off }])
+  traffic.desk.forget(-1)
+
+  expect traffic.admit(drive(:teal, :azure), -2000)
+  traffic.is_closed = true
+  for _ in 0..70 { traffic.tick() }
+  traffic.is_closed = false
+  expect traffic.travelers[0].at() == 0 and traffic.travelers[0].was_at == 0
+  traffic
+}
+
+// How many ticks a plan spends behind the line.
+fn ticks_to_the_line(plan: Plan) -> Int { plan.motions.count(motion => motion.at <= 0) - 1 }
+
+test "a car that's past the limit takes the earliest gap at once, up to 30 s ahead" {
+  ticks_off = each(112, 114, 200, 300)
+  var traffic = car_before_a_gap(ticks_off)
+  expect traffic.tick().map(grant => ticks_to_the_line(grant.plan)) == [ticks_off]
+}
+
+test "with a gap 31 s ahead, it holds up every later request until that's 30 s off" {
+  var traffic = car_before_a_gap(310)
+  expect traffic.admit(drive(:azure, :teal), -5000)
+  expect watch(edit traffic, 1).is_empty()
+  expect traffic.tick().map(grant => (grant.id, grant.waited)) == [(0, 80), (1, 10)]
+}
+
+test "a car that's within the limit looks only 5.6 s ahead" {
+  (ticks_off, bookings) = each((56, 1), (57, 0), (200, 0))
+  var traffic = car_before_a_gap(ticks_off, wait_limit: 70)
+  expect traffic.tick().size == bookings
 }
 
 test "roads with no demand stay empty" {

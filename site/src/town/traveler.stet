@@ -4,7 +4,7 @@ import ../rules/crossing { Crossing }
 import ../rules/desk { Desk }
 import ../rules/journey { Journey }
 import ../rules/ledger { Tick, TravelerId, has_run_out }
-import ../rules/motion { Motion, Speed, can_stop_by, stop_line }
+import ../rules/motion { Motion, Speed, can_stop_by, stop_line, ticks_per_second }
 import ../rules/plan { Plan }
 import ./course { Course, Kind, covers, meters }
 import ./junction { Junction, has_way }
@@ -16,9 +16,10 @@ const easing = 4
 const crawl = 32
 
 // A plan may hang back for this many ticks before it goes. One that needs longer isn't proposed,
-// so bookings are only a few moments ahead. One who's past the limit holds up everyone, and may
-// look twice as far.
+// so bookings are only a few moments ahead. One who's past the limit holds up everyone until it's
+// booked, so it may hang back for much longer.
 const longest_hesitation = 56
+const longest_overdue_hesitation = 30 * ticks_per_second
 const hesitation_step = 2
 
 // A follower leaves this much room in centimeters, and as far again as it goes in `headway` ticks.
@@ -169,7 +170,8 @@ pub fn Traveler.search(self, desk: Desk, leader: read Traveler?) -> Plan? {
   claim if has_run_out(desk.ledger, desk.now) { result is not none }
 
   patches = @surveyed().patches
-  longest = longest_hesitation * (if desk.waited(@id()) > desk.wait_limit { 2 } else { 1 })
+  is_overdue = desk.waited(@id()) > desk.wait_limit
+  longest = if is_overdue { longest_overdue_hesitation } else { longest_hesitation }
   for hesitation in 0..=longest by hesitation_step {
     plan = @plan(desk.now, hesitation, leader)
     if patches.all(patch => desk.ledger.is_free(plan.hold_on(patch), @id())) { return plan }
