@@ -5,7 +5,7 @@ import test_tabs { BrowserTab, TestColor, becomes_true, css, open_blank_tab, ope
 import ./exposure { Stitch }
 import ./picture/figures { Figure, figures_in }
 import ./picture/lens { Lens }
-import ./picture/rings { Ring, rings_in }
+import ./picture/rings { Ring, countdowns_in, rings_in }
 import ./town/errands { Errand }
 import ./town/junction { Junction, place_on }
 import ./town/layout { Road, RoadName }
@@ -332,6 +332,33 @@ test "a ring fills around whoever waits, and turns red at the limit" with test_t
   hold_azure(tab, edit world)
   overdue = wait_for_ring(tab, edit world, ring => ring.waited > 1.05)
   expect average(tab, world, arc(overdue, 0, 0.9), color => color.r - color.b) > 80
+}
+
+test "a car that stands with a booking wears a draining ring in its road's color" with test_tabs {
+  set_time_limit(12m)
+  var world = first_world()
+  tab = open_town(is_paused: true)
+  for _ in 0..3 {
+    tab.click("Crowd")
+    expect world.send(:crowd)
+  }
+
+  tab.click("Pause")
+  for tenths in 1..600 {
+    world.run_for(0.1)
+    found = countdowns_in(world).first_where(each => {
+      each.color.r < 0.1 and each.center.length() < 38 and 0.45 < each.left < 0.5
+    })
+
+    half_empty = found else continue
+    skip(tab, 100ms * tenths - 40ms)
+    ring = Ring { center: half_empty.center, radius: half_empty.radius, waited: 0, opacity: 1 }
+    left = average(tab, world, arc(ring, 0.03, 0.42), coolness)
+    expect left > average(tab, world, arc(ring, 0.55, 0.94), coolness) + 30
+    return
+  }
+
+  panic("no blue or teal car stood for long")
 }
 
 // The panels work without drawing, so their tests leave that off.

@@ -1,8 +1,11 @@
-import ./picture/rings { Ring, rings_in }
+import shading { srgb }
+import ./picture/figures { lantern }
+import ./picture/rings { Ring, countdowns_in, rings_in }
 import ./rules/ledger { TravelerId }
 import ./town/bystander { Bystander }
 import ./town/layout { Bearing, Demand, Lanes, Road }
 import ./town/presets { Preset }
+import ./town/traffic { car_before_a_gap }
 
 test "the town keeps time, whatever the frame rate" {
   var world = World(Preset.fork.layout(), 60)
@@ -67,6 +70,42 @@ test "a walker who stands in a queue has a ring, and isn't passed once it's past
   }
 
   expect overdue_seen > 0
+}
+
+test "a car that books a gap 20 s ahead trades its red ring for one that drains" {
+  var world = World { traffic: car_before_a_gap(200) }
+  expect is_red(rings_in(world).first()) and countdowns_in(world).is_empty()
+  expect world.report().mood == :holding_for(:car, :teal)
+
+  world.tick()
+  expect rings_in(world).is_empty() and world.report().mood == :flowing
+  for ticks in 0..200 {
+    [ring] = countdowns_in(world) else panic("it's standing with a booking")
+    expect ring.color == srgb(0x1fe0c4) and ring.left.is_near(1 - F32(ticks) / 200, 1e-4)
+    world.tick()
+  }
+
+  expect world.traffic.travelers[0].at() > 0 and countdowns_in(world).is_empty()
+}
+
+test "just those who stand with a booking wear a draining ring, in their own color" {
+  var world = World(Preset.five_ways.layout(), 60), kinds = Set<Text>()
+  for ticks in 0..600 {
+    if ticks % 20 == 0 and ticks < 60 { expect world.send(:crowd) }
+    world.tick()
+    standing = world.traffic.travelers.filter(each => each.is_booked() and each.at() == each.was_at)
+    rings = countdowns_in(world)
+    expect rings.size == standing.size
+    for i, each in standing {
+      kinds.add(each.kind().name)
+      road_color = srgb(each.course.trip.from.road.hex)
+      expect rings[i].color == if each.kind() == :walker { lantern } else { road_color }
+      expect 0 < rings[i].left <= 1
+      expect (rings[i].center - each.course.point_at(each.along(0))).length() < rings[i].radius
+    }
+  }
+
+  expect kinds.has("car") and kinds.has("walker")
 }
 
 // The town as the page opens it, with a bystander who has been there all along.

@@ -45,6 +45,11 @@ pub fn figures_in(world: World) -> List<Figure> {
   ghosts + world.traffic.travelers.map(traveler => Figure.of(traveler, world.share))
 }
 
+// The color of a traveler's booking.
+pub fn own_color(traveler: Traveler) -> Rgb {
+  if traveler.kind() == :walker { lantern } else { srgb(traveler.course.trip.from.road.hex) }
+}
+
 fn Figure.of(traveler: Traveler, share: F32) -> Figure {
   (kind, along) = (traveler.kind(), traveler.along(share))
   body = traveler.course.body_at(along)

@@ -16,7 +16,7 @@ import ./film
 import ./ground { Ground }
 import ./highlight { Highlight }
 import ./lens { Lens }
-import ./rings { Ring, rings_in }
+import ./rings { Countdown, Ring, countdowns_in, rings_in }
 import ./tiles { Tile, tiles_in }
 import ./weave
 
@@ -81,6 +81,7 @@ pub fn Stage.draw(self, world: World, canvas: HTMLCanvasElement, framing: Framin
     pass.fill_with_alpha(:add, pixel => weave.parted(pixel, threads, parting, lens).opaque())
     @draw_bookings(edit pass, lens, now, framing.shows_squares)
     draw_travelers(edit pass, lens, light, figures)
+    draw_countdowns(edit pass, lens, countdowns_in(world))
     draw_rings(edit pass, lens, now, rings_in(world))
   })
 
@@ -189,5 +190,14 @@ fn draw_rings(edit pass: g.RenderPass, lens: Lens, now: F32, rings: [Ring]) {
     :alpha,
     ring => ring.quad(),
     (pixel, ring) => ring.color_at(pixel, now, lens),
+  )
+}
+
+fn draw_countdowns(edit pass: g.RenderPass, lens: Lens, countdowns: [Countdown]) {
+  pass.draw_quads(
+    gpu.Buffer.of(countdowns),
+    :alpha,
+    countdown => countdown.quad(),
+    (pixel, countdown) => countdown.color_at(pixel, lens),
   )
 }

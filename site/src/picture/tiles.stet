@@ -1,9 +1,9 @@
 // The squares that are booked for this instant and the next few, lit up on the asphalt.
 import graphics as g
-import shading { Quad, Rgb, Rgba, Vec2, saturate, smoothstep, srgb, vec2 }
+import shading { Quad, Rgb, Rgba, Vec2, saturate, smoothstep, vec2 }
 import ../town/squares { center_of, square_size }
 import ../town/traffic { Traffic }
-import ./figures { lantern }
+import ./figures { own_color }
 import ./lens { Lens, rounded_box }
 
 // A square begins to glow this many ticks before its booking does.
@@ -17,12 +17,7 @@ pub fn tiles_in(traffic: Traffic) -> List<Tile> {
   var tiles = List<Tile>()
   for traveler in traffic.travelers {
     booking = traveler.journey.booking else continue
-    color = if traveler.kind() == :walker {
-      lantern
-    } else {
-      srgb(traveler.course.trip.from.road.hex)
-    }
-
+    color = own_color(traveler)
     for hold in booking.holds {
       if hold.from > now + warning_ticks or hold.until < now - 1 { continue }
       center = center_of(hold.square)
