@@ -1,4 +1,5 @@
 // Things that the town's tests share.
+import ./junction { Side, Way }
 import ./layout { Bearing, Lanes, Layout, Road, RoadName }
 import ./presets { Preset }
 import ./squares { Body }
@@ -34,6 +35,13 @@ pub fn awkward_layouts() -> List<Layout> {
     layout_of([(0, 1), (90, 1), (180, 1), (270, 1)]),
     layout_of([(0, 3), (40, 1), (80, 3), (120, 1), (160, 3), (200, 1), (240, 2)]),
   ]
+}
+
+pub fn sidewalks_of(layout: Layout) -> List<Way> {
+  layout.roads.flat_map(road => Side.all.map(side => Way {
+    road: road.name,
+    track: :sidewalk(side),
+  }))
 }
 
 // Two rectangles overlap unless one of their four axes separates them.

@@ -1,0 +1,77 @@
+import ./layout { Bearing, Lanes, RoadName }
+import ./presets { Preset }
+import ./samples { layout_of, sidewalks_of }
+
+fn roads_crossed(route: Route) -> List<RoadName> {
+  List
+    .filled_by(
+      route.sidewalks.size - 1,
+      i => (route.sidewalks[i].road, route.sidewalks[i + 1].road),
+    )
+    .filter(((one, next)) => one == next)
+    .map(((road, _)) => road)
+}
+
+// A corner is given by the roads on either side of it, in clockwise order. This tries both of each
+// corner's sidewalks.
+fn expect_route(
+  layout: Layout,
+  from: (RoadName, RoadName),
+  to: (RoadName, RoadName),
+  over: [RoadName],
+) {
+  for start in sidewalks_on(from) {
+    for goal in sidewalks_on(to) { expect roads_crossed(Route(layout, start, goal)) == over }
+  }
+}
+
+fn sidewalks_on(corner: (RoadName, RoadName)) -> List<Way> {
+  [
+    Way { road: corner.0, track: :sidewalk(:left) },
+    Way { road: corner.1, track: :sidewalk(:right) },
+  ]
+}
+
+test "a walker goes the way that has fewer crosswalks" {
+  expect_route(Preset.five_ways.layout(), (:amber, :teal), (:azure, :lime), [:amber, :lime])
+  expect_route(layout_of([(0, 1), (40, 1), (80, 1)]), (:rose, :amber), (:teal, :rose), [:rose])
+}
+
+test "a walker goes clockwise if the two ways tie" {
+  expect_route(Preset.crossroads.layout(), (:amber, :teal), (:rose, :azure), [:teal, :rose])
+  expect_route(Preset.crossroads.layout(), (:rose, :azure), (:amber, :teal), [:azure, :amber])
+}
+
+// Which sidewalk lies in which direction from the middle, in half degrees.
+fn bearing_to(layout: Layout, way: Way) -> Int {
+  road = layout.road(way.road) else panic("it's one of the layout's")
+  2 * road.bearing + (if way.track == :sidewalk(:left) { 1 } else { -1 })
+}
+
+// The roads that are swept over in turning from one sidewalk to another, by 1 or -1 at a time.
+fn roads_swept(layout: Layout, from: Way, to: Way, turn: Int) -> List<RoadName> {
+  var bearing = bearing_to(layout, from), names = List<RoadName>()
+  while (bearing - bearing_to(layout, to)).floor_mod(720) != 0 {
+    bearing += turn
+    road =
+      layout.roads.first_where(each => 2 * each.bearing == bearing.floor_mod(720)) else continue
+    names.push(road.name)
+  }
+
+  names
+}
+
+test "in any junction, a route is the better of the two ways round" (
+  shapes: List<(Bearing, Lanes)>,
+) {
+  layout = layout_of(shapes)
+  for from in sidewalks_of(layout) {
+    for to in sidewalks_of(layout).filter(way => way != from) {
+      (clockwise, other) = (roads_swept(layout, from, to, 1), roads_swept(layout, from, to, -1))
+      route = Route(layout, from, to)
+      expect route.sidewalks.first() == from and route.sidewalks.last() == to
+      expect route.is_clockwise == (clockwise.size <= other.size)
+      expect roads_crossed(route) == if route.is_clockwise { clockwise } else { other }
+    }
+  }
+}
