@@ -75,7 +75,7 @@ fn is_voided(stitch: Stitch) -> Bool { stitch.voided < 1e9 }
 // The thread that runs `offset` meters to the right of a granted path.
 fn thread(grant: Grant, offset: F32) -> List<Stitch> {
   (course, knots) = (grant.course, knots_of(grant))
-  points = knots.map(((_, at)) => beside(course, meters(at), offset))
+  points = knots.map(((_, at)) => course.beside(meters(at), offset))
   List.filled_by(knots.size - 1, i => Stitch {
     from: points[i],
     to: points[i + 1],
@@ -102,11 +102,6 @@ fn knots_of(grant: Grant) -> List<(Tick, Int)> {
   }
 
   knots
-}
-
-fn beside(course: Course, along: F32, offset: F32) -> Vec2 {
-  heading = (course.point_at(along + 0.7) - course.point_at(along - 0.7)).normalize_or_zero()
-  course.point_at(along) + heading.perpendicular() * offset
 }
 
 // The picture is strongest in the junction. On the roads, so many threads share each lane that

@@ -161,10 +161,11 @@ test "three crowds keep their turns, and are all booked within three minutes" {
 }
 
 // The mean time to cross, of all the vehicles that leave any preset once three crowds have begun.
-fn time_to_cross_after_crowds() -> F64 {
+fn time_to_cross_after_crowds(has_crosswalks: Bool) -> F64 {
   times = Preset.all.flat_map(preset => {
     var scene = Scene(Preset.five_ways.layout())
-    scene.arrange(preset.layout())
+    scene.arrange(Preset.five_ways.layout().with_crosswalks(has_crosswalks))
+    scene.arrange(preset.layout().with_crosswalks(has_crosswalks))
     scene.run_for(20)
     first_press = scene.world.traffic.desk.now
     for seconds in [2, 2, 180] {
@@ -181,7 +182,7 @@ fn time_to_cross_after_crowds() -> F64 {
 // It was 29.8 s when those past the limit would hang back for only 11 s.
 test "after three crowds, vehicles cross in at most 22 s on average" {
   set_time_limit(12m)
-  expect time_to_cross_after_crowds() <= 22
+  expect time_to_cross_after_crowds(each(false, true)) <= 22
 }
 
 // A number that stands for who is booked when, and for every move in their plans.

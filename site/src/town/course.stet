@@ -5,6 +5,7 @@ import ../rules/crossing { Crossing }
 import ../rules/ledger { Square }
 import ../rules/motion { Speed, stop_line, ticks_per_second, top_speed }
 import ../rules/plan { Patch }
+import ./crosswalks { path_around }
 import ./junction { Junction, Way, line_setback }
 import ./path { Path, round_handle }
 import ./squares { Body }
@@ -58,7 +59,12 @@ pub fn Course.new(junction: Junction, trip: Trip) -> Course {
   (from, to) = (junction.entrance(trip.from), junction.exit(trip.to))
   is_on_foot = trip.kind == :walker
   handle = if is_on_foot { walking_handle(trip) } else { round_handle(from, to) * trip.swing }
-  path = Path.between(from, to, handle)
+  path = if is_on_foot and junction.layout.has_crosswalks {
+    path_around(junction, trip.from, trip.to)
+  } else {
+    Path.between(from, to, handle)
+  }
+
   curve_end = centimeters(line_setback + path.length())
   grip_speed = centimeters(sqrt(cornering_grip * path.tightest_radius())) / ticks_per_second
   Course {
@@ -70,8 +76,8 @@ pub fn Course.new(junction: Junction, trip: Trip) -> Course {
   }
 }
 
-// People cut straight across. Those from one side of a road step farther out before they turn, so
-// that they don't meet those from the other side head on.
+// Without crosswalks, people cut straight across. Those from one side of a road step farther out
+// before they turn, so that they don't meet those from the other side head on.
 fn walking_handle(trip: Trip) -> F32 {
   if trip.from.track == :sidewalk(:left) { 2 } else { 6 }
 }
@@ -86,6 +92,10 @@ pub fn Course.speed_limit(self, at: Int) -> Speed {
 
 // `along` is in meters from the stop line.
 pub fn Course.point_at(self, along: F32) -> Vec2 { @path.point_at(along - line_setback) }
+
+pub fn Course.beside(self, along: F32, offset: F32) -> Vec2 {
+  @path.beside(along - line_setback, offset)
+}
 
 // The nose and the tail both keep to the path, so a long body cuts the inside of a bend.
 pub fn Course.body_at(self, along: F32) -> Body {

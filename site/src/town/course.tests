@@ -1,7 +1,7 @@
 import ./junction { Side, Track, distance_past }
 import ./layout { Bearing, Lanes, Layout }
 import ./presets { Preset }
-import ./samples { awkward_layouts, layout_of, overlap }
+import ./samples { awkward_layouts, both_ways, layout_of, overlap }
 import ./squares { center_of, square_at, square_size }
 
 fn from_the_top(kind: Kind, to: Way) -> Course {
@@ -108,9 +108,19 @@ test "a footprint has every square that the body overlaps, on any trip" (
   expect_footprints_to_cover(Course(Junction(layout), trips[Int(pick) % trips.size]))
 }
 
+test "a footprint has every square that the body overlaps, on any walk over crosswalks" (
+  shapes: List<(Bearing, Lanes)>,
+  pick: u16,
+) {
+  set_time_limit(5m)
+  layout = layout_of(shapes).with_crosswalks(true)
+  trips = all_trips(layout).filter(trip => trip.kind == :walker)
+  expect_footprints_to_cover(Course(Junction(layout), trips[Int(pick) % trips.size]))
+}
+
 test "a footprint has every square that the body overlaps, on the tightest turns" {
   set_time_limit(5m)
-  (layout, kind) = (each(awkward_layouts()), each(Kind.all))
+  (layout, kind) = (each(both_ways(awkward_layouts())), each(Kind.all))
   courses =
     all_trips(layout).filter(trip => trip.kind == kind).map(trip => Course(Junction(layout), trip))
   for course in courses.sorted_by(each => centimeters(each.path.tightest_radius()))[..3] {
@@ -151,12 +161,14 @@ fn expect_queues_to_be_missed(layout: Layout) {
 
 test "no trip touches another way's queue, in the presets and the most awkward junctions" {
   set_time_limit(5m)
-  expect_queues_to_be_missed(each(awkward_layouts() + Preset.all.map(preset => preset.layout())))
+  expect_queues_to_be_missed(
+    each(both_ways(awkward_layouts() + Preset.all.map(preset => preset.layout())))
+  )
 }
 
 test "no trip touches another way's queue, in any junction" (shapes: List<(Bearing, Lanes)>) {
   set_time_limit(5m)
-  expect_queues_to_be_missed(layout_of(shapes))
+  for layout in both_ways([layout_of(shapes)]) { expect_queues_to_be_missed(layout) }
 }
 
 // How far over a curb the car that strays the most gets, between any two outer lanes.

@@ -14,6 +14,9 @@ const plaza_depth: F32 = 13
 // A stop line is this far back from the mouth, which leaves room for a turning bus to cut in.
 pub const line_setback: F32 = 3
 
+// A crosswalk reaches this far into the junction from its road's mouth.
+pub const crosswalk_width: F32 = 4.5
+
 // Roads run this far beyond their mouths, which is out of sight.
 pub const road_length: F32 = 130
 
@@ -133,7 +136,7 @@ pub fn Junction.curbs(self) -> List<Curb> {
 
 // The curb between a road and the next one to its right. It leaves more room than a true arc
 // would, so that vehicles can take different lines through the turn.
-fn Junction.corner(self, road: Road, next: Road) -> Path {
+pub fn Junction.corner(self, road: Road, next: Road) -> Path {
   from = Pose { at: place_on(road, @radius, -half_width(road)), heading: -outward(road) }
   to = Pose { at: place_on(next, @radius, half_width(next)), heading: outward(next) }
   is_outer_bend = (road.bearing - next.bearing).floor_mod(360) > 180

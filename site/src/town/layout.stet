@@ -34,7 +34,7 @@ pub fn angle_between(a: Bearing, b: Bearing) -> Int {
   min((a - b).abs(), 360 - (a - b).abs())
 }
 
-pub type Layout { pub readonly roads: List<Road> }
+pub type Layout { pub readonly roads: List<Road>, pub readonly has_crosswalks: Bool = false }
   claim @roads.size >= fewest_roads
   claim every j in 0..@roads.size {
     every i in 0..j { can_meet(@roads[i], @roads[j]) }
@@ -54,18 +54,24 @@ pub fn Layout.of(roads: [Road]) -> Layout? {
   Layout { roads }
 }
 
+pub fn Layout.with_crosswalks(self, has_crosswalks: Bool) -> Layout {
+  Layout { ..self, has_crosswalks }
+}
+
 pub fn Layout.road(self, name: RoadName) -> Road? { @roads.first_where(road => road.name == name) }
 
 // Whether the two layouts differ in nothing but their demand.
 pub fn Layout.has_shape_of(self, other: Layout) -> Bool {
   claim result
-    == (@roads.size == other.roads.size and every i, road in @roads {
-      road.name == other.roads[i].name
-        and road.bearing == other.roads[i].bearing
-        and road.lanes == other.roads[i].lanes
-    })
+    == (@has_crosswalks == other.has_crosswalks
+      and @roads.size == other.roads.size
+      and every i, road in @roads {
+        road.name == other.roads[i].name
+          and road.bearing == other.roads[i].bearing
+          and road.lanes == other.roads[i].lanes
+      })
 
-  @shape() == other.shape()
+  @has_crosswalks == other.has_crosswalks and @shape() == other.shape()
 }
 
 fn Layout.shape(self) -> List<Road> { @roads.map(road => Road { ..road, demand: Demand {} }) }
@@ -93,7 +99,7 @@ fn Layout.put_turned(edit self, road: Road, degrees: Int) -> Bool {
   place = @roads.find_where(other => other.name == road.name) else @roads.size
   turned = Road { ..road, bearing: (road.bearing + degrees).floor_mod(360) }
   roads = @roads[..place] + [turned] + @roads[min(place + 1, @roads.size)..]
-  self = Layout.of(roads) else return false
+  self = Layout.of(roads)?.with_crosswalks(@has_crosswalks) else return false
   true
 }
 
@@ -105,7 +111,8 @@ pub fn Layout.add(edit self, bearing: Bearing) -> RoadName? {
 
 // Does nothing if it would leave too few roads.
 pub fn Layout.remove(edit self, name: RoadName) {
-  self = Layout.of(@roads.filter(road => road.name != name)) else return
+  roads = @roads.filter(road => road.name != name)
+  self = Layout.of(roads)?.with_crosswalks(@has_crosswalks) else return
 }
 
 // The bearing that's farthest from every road.

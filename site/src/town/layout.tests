@@ -43,3 +43,11 @@ test "the last three roads can't be removed" {
   layout.remove(:rose)
   expect bearings(layout) == [270, 90, 180]
 }
+
+test "crosswalks are part of a layout's shape, and last while its roads are changed" {
+  var layout = Preset.five_ways.layout().with_crosswalks(true)
+  expect not layout.has_shape_of(Preset.five_ways.layout())
+  layout.nudge(:amber, true)
+  layout.remove(:rose)
+  expect layout.add(20) is not none and layout.has_crosswalks
+}

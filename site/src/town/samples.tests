@@ -37,6 +37,11 @@ pub fn awkward_layouts() -> List<Layout> {
   ]
 }
 
+// Each of these layouts as it is, and with crosswalks.
+pub fn both_ways(layouts: [Layout]) -> List<Layout> {
+  layouts + layouts.map(layout => layout.with_crosswalks(true))
+}
+
 pub fn sidewalks_of(layout: Layout) -> List<Way> {
   layout.roads.flat_map(road => Side.all.map(side => Way {
     road: road.name,
