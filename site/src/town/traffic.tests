@@ -4,11 +4,12 @@ import ../rules/ledger { Hold }
 import ../rules/motion { acceleration, braking }
 import ./bystander { Bystander }
 import ./course { meters }
+import ./crosswalks { surface_at }
 import ./errands
 import ./junction { Way }
 import ./layout { Bearing, Demand, Lanes, RoadName }
 import ./presets { Preset }
-import ./samples { awkward_layouts, layout_of, overlap }
+import ./samples { awkward_layouts, both_ways, layout_of, overlap }
 import ./squares { square_at }
 
 const rush_hour = Demand { cars: 60, buses: 6, walkers: 8 }
@@ -70,7 +71,7 @@ fn watch(edit traffic: Traffic, seconds: Int) -> List<Grant> {
 
 test "each preset keeps the rules, and serves every kind of traveler" {
   set_time_limit(5m)
-  var traffic = Traffic(each(Preset.all).layout(), 60, 1)
+  var traffic = Traffic(each(both_ways(Preset.all.map(preset => preset.layout()))), 60, 1)
   grants = watch(edit traffic, 90)
   expect grants.size > 100
   expect Kind.all.all(kind => grants.any(grant => grant.course.trip.kind == kind))
@@ -78,13 +79,19 @@ test "each preset keeps the rules, and serves every kind of traveler" {
 
 test "the most awkward junctions keep the rules at rush hour" {
   set_time_limit(5m)
-  var traffic = Traffic(with_demand(each(awkward_layouts()), rush_hour), 30, 2)
+  var traffic = Traffic(with_demand(each(both_ways(awkward_layouts())), rush_hour), 30, 2)
   expect watch(edit traffic, 60).size > 20
 }
 
-test "any junction keeps the rules" (shapes: List<(Bearing, Lanes)>, wait_limit: u8, seed: u8) {
+test "any junction keeps the rules" (
+  shapes: List<(Bearing, Lanes)>,
+  has_crosswalks: Bool,
+  wait_limit: u8,
+  seed: u8,
+) {
   set_time_limit(5m)
-  var traffic = Traffic(with_demand(layout_of(shapes), rush_hour), wait_limit, seed)
+  layout = layout_of(shapes).with_crosswalks(has_crosswalks)
+  var traffic = Traffic(with_demand(layout, rush_hour), wait_limit, seed)
   expect not watch(edit traffic, 20).is_empty()
 }
 
@@ -102,7 +109,7 @@ test "at rush hour, no newcomer is booked before someone who has queued past the
   set_time_limit(5m)
   var traffic = Traffic(with_demand(Preset.five_ways.layout(), rush_hour), 30, 5)
   var began = Map<TravelerId, Int>(), overdue_seen = 0
-  for now in 0..600 {
+  for now in 0..900 {
     for traveler in traffic.travelers {
       is_queuing = traveler.kind() == :walker and traveler.at() == traveler.was_at
       if traveler.at() >= -traveler.kind().asks_from or is_queuing {
@@ -127,12 +134,14 @@ type Pauses = List<Pause> where it.size <= 3
 
 test "in any junction, everyone keeps their turn when crowds are sent" (
   shapes: List<(Bearing, Lanes)>,
+  has_crosswalks: Bool,
   pauses: Pauses,
   wait_limit: u8,
   seed: u8,
 ) {
   set_time_limit(5m)
-  var traffic = Traffic(layout_of(shapes), wait_limit, seed), bystander = Bystander()
+  layout = layout_of(shapes).with_crosswalks(has_crosswalks)
+  var traffic = Traffic(layout, wait_limit, seed), bystander = Bystander()
   for seconds in pauses + [10] {
     _ = errands.run(edit traffic, :crowd)
     bystander.look(traffic)
@@ -246,6 +255,7 @@ type Edit =
   | remove
   | choose(Preset)
   | toggle_closed
+  | toggle_crosswalks
   | limit(u8)
   | bus
   | crowd
@@ -261,7 +271,9 @@ fn meddle(edit traffic: Traffic, change: Edit, pick: u8) {
     :widen(lanes) => layout.put(Road { ..road, lanes })
     :add(bearing) => _ = layout.add(bearing)
     :remove => layout.remove(road.name)
-    :choose(preset) => layout = with_demand(preset.layout(), rush_hour)
+    :choose(preset) =>
+      layout = with_demand(preset.layout(), rush_hour).with_crosswalks(layout.has_crosswalks)
+    :toggle_crosswalks => layout = layout.with_crosswalks(not layout.has_crosswalks)
     :toggle_closed => traffic.is_closed = not traffic.is_closed
     :limit(ticks) => traffic.set_wait_limit(ticks)
     :bus => _ = errands.run(edit traffic, :bus(road.name))
@@ -272,9 +284,10 @@ fn meddle(edit traffic: Traffic, change: Edit, pick: u8) {
   traffic.rebuild(layout)
 }
 
-test "the rules hold however the viewer meddles" (edits: Edits) {
+test "the rules hold however the viewer meddles" (has_crosswalks: Bool, edits: Edits) {
   set_time_limit(5m)
-  var traffic = Traffic(with_demand(Preset.crossroads.layout(), rush_hour), 30, 4)
+  layout = Preset.crossroads.layout().with_crosswalks(has_crosswalks)
+  var traffic = Traffic(with_demand(layout, rush_hour), 30, 4)
   var bystander = Bystander()
   bystander.watch(edit traffic, 7)
   for (change, pick) in edits {
@@ -286,6 +299,36 @@ test "the rules hold however the viewer meddles" (edits: Edits) {
       bystander.look(traffic)
     }
   }
+}
+
+fn expect_walkers_off_the_asphalt(traffic: Traffic) {
+  curbs = traffic.junction.curbs()
+  for walker in traffic.travelers.filter(each => each.kind() == :walker) {
+    for at in walker.course.body_at(walker.along(1)).outline() {
+      expect surface_at(traffic.junction, curbs, at) is :paving | :crosswalk(_)
+    }
+  }
+}
+
+test "crosswalks can be switched at any moment of a crowd" {
+  set_time_limit(5m)
+  var traffic = Traffic(each(Preset.all).layout(), 60, 6), bystander = Bystander()
+  for ticks in [70, 1, 25, 3, 110, 150, 9, 240] {
+    _ = errands.run(edit traffic, :crowd)
+    bystander.look(traffic)
+    layout = traffic.junction.layout.with_crosswalks(not traffic.junction.layout.has_crosswalks)
+    too_far_along = traffic.travelers.count(each => each.journey.motion.stop_point() > 0)
+    expect traffic.rebuild(layout).size == too_far_along
+    expect not traffic.travelers.any(each => each.is_booked())
+    bystander.look(traffic)
+    for tick in 0..ticks {
+      _ = checked_tick(edit traffic)
+      bystander.look(traffic)
+      if layout.has_crosswalks and tick % 10 == 0 { expect_walkers_off_the_asphalt(traffic) }
+    }
+  }
+
+  expect_everyone_booked(edit traffic, 120)
 }
 
 // Runs the traffic until all who are in it now have had a grant.
@@ -301,11 +344,13 @@ fn expect_everyone_booked(edit traffic: Traffic, within_seconds: Int) {
 
 test "in any junction, everyone is booked within two minutes while the rush hour goes on" (
   shapes: List<(Bearing, Lanes)>,
+  has_crosswalks: Bool,
   wait_limit: u8,
   seed: u8,
 ) {
   set_time_limit(12m)
-  var traffic = Traffic(with_demand(layout_of(shapes), rush_hour), wait_limit, seed)
+  layout = layout_of(shapes).with_crosswalks(has_crosswalks)
+  var traffic = Traffic(with_demand(layout, rush_hour), wait_limit, seed)
   for _ in 0..10 * ticks_per_second { traffic.tick() }
   expect not traffic.travelers.is_empty()
   expect_everyone_booked(edit traffic, 120)
@@ -313,11 +358,13 @@ test "in any junction, everyone is booked within two minutes while the rush hour
 
 test "however the viewer meddles, the junction empties once nobody else comes" (
   shapes: List<(Bearing, Lanes)>,
+  has_crosswalks: Bool,
   edits: Edits,
   seed: u8,
 ) {
   set_time_limit(12m)
-  var traffic = Traffic(with_demand(layout_of(shapes), rush_hour), 30, seed)
+  layout = layout_of(shapes).with_crosswalks(has_crosswalks)
+  var traffic = Traffic(with_demand(layout, rush_hour), 30, seed)
   for _ in 0..7 * ticks_per_second { traffic.tick() }
   for (change, pick) in edits {
     meddle(edit traffic, change, pick)
