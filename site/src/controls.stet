@@ -1,9 +1,7 @@
 // What the viewer has chosen. The running world follows these on each frame.
-import shading { vec2 }
 import widgets/toasts
 import ./rules/motion { ticks_per_second }
 import ./town/errands { Errand }
-import ./town/junction { Junction, place_on }
 import ./town/layout { Bearing, Layout, Road, RoadName }
 import ./town/presets { Preset }
 
@@ -74,16 +72,5 @@ pub fn remove_road(name: RoadName) {
 }
 
 pub fn send(errand: Errand) { @orders.push(errand) }
-
-// The walker crosses the mouth of the chosen road, or else the middle of the junction.
-pub fn send_walker() {
-  place = if @chosen is some(name) and @layout.road(name) is some(road) {
-    place_on(road, Junction(@layout).radius, 0)
-  } else {
-    vec2(0, 0)
-  }
-
-  send(:walker_through(place))
-}
 
 pub fn take_errands() -> List<Errand> { replace(edit @orders, []) }

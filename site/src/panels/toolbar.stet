@@ -53,7 +53,7 @@ fn perform(chosen: Action) {
     :slow_motion => controls.toggle_slow_motion()
     :squares => controls.toggle_squares()
     :bus => controls.send(:bus(controls.chosen))
-    :walker => controls.send_walker()
+    :walker => controls.send(:walker(controls.chosen))
     :crowd => controls.send(:crowd)
     :road => controls.add_road(controls.layout.roomiest_bearing())
     :zoom_in => pointer.zoom_by(zoom_step)

@@ -1,12 +1,13 @@
 // Travelers whom the viewer sends, on top of the usual traffic.
-import shading { Vec2, saturate }
+import shading { Vec2, saturate, vec2 }
 import ./course { Trip }
-import ./junction { Junction, Side, Way }
-import ./layout { RoadName }
+import ./junction { Junction, Side, Way, outward, place_on }
+import ./layout { Road, RoadName }
 import ./traffic { Traffic }
 
-// A bus comes down the road that's named, or else down any of them.
-pub type Errand = bus(RoadName?) | crowd | walker_through(Vec2)
+// A bus comes down the road that's named, or else down any of them. A walker crosses the one that's
+// named.
+pub type Errand = bus(RoadName?) | crowd | walker(RoadName?) | walker_through(Vec2)
 
 // They start nearer than others do, in centimeters from the line, so that they're seen soon.
 const bus_start = -6000
@@ -17,7 +18,8 @@ pub fn run(edit traffic: Traffic, errand: Errand) -> Bool {
   match errand {
     :bus(name) => send_bus(edit traffic, name)
     :crowd => send_crowd(edit traffic)
-    :walker_through(place) => send_walker(edit traffic, place)
+    :walker(name) => send_walker(edit traffic, walks_across(traffic.junction, name))
+    :walker_through(place) => send_walker(edit traffic, walks_near(traffic.junction, place))
   }
 }
 
@@ -41,13 +43,38 @@ fn send_crowd(edit traffic: Traffic) -> Bool {
   is_anyone_out
 }
 
-fn send_walker(edit traffic: Traffic, place: Vec2) -> Bool {
-  junction = copy traffic.junction
-  for trip in walks(junction).sorted_by(walk => detour(junction, walk, place)) {
+// The walker makes the first of these trips that has room for it.
+fn send_walker(edit traffic: Traffic, trips: [Trip]) -> Bool {
+  for trip in trips {
     if traffic.admit(trip, walker_start) { return true }
   }
 
   false
+}
+
+// With no road to cross, it takes the first road's crosswalk, or else cuts through the middle.
+fn walks_across(junction: Junction, name: RoadName?) -> List<Trip> {
+  road = junction.layout.roads.first_where(each => each.name == name)
+  if junction.layout.has_crosswalks { return walks_over(road else junction.layout.roads[0]) }
+  walks_near(junction, road.map(each => place_on(each, junction.radius, 0)) else vec2(0, 0))
+}
+
+fn walks_near(junction: Junction, place: Vec2) -> List<Trip> {
+  if not junction.layout.has_crosswalks {
+    return walks(junction).sorted_by(walk => detour(junction, walk, place))
+  }
+
+  // The crosswalks' middles are all equally far out, so the nearest is the one most nearly in line.
+  road = junction.layout.roads.max_by(each => outward(each).dot(place)) else panic("it has roads")
+  is_on_the_left = outward(road).cross(place) > 0
+  if is_on_the_left { walks_over(road).reversed() } else { walks_over(road) }
+}
+
+// The two ways over a road's crosswalk. The first is clockwise, from its right sidewalk.
+fn walks_over(road: Road) -> List<Trip> {
+  left = Way { road: road.name, track: :sidewalk(:left) }
+  right = Way { road: road.name, track: :sidewalk(:right) }
+  [Trip { kind: :walker, from: right, to: left }, Trip { kind: :walker, from: left, to: right }]
 }
 
 fn walks(junction: Junction) -> List<Trip> {

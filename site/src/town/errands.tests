@@ -1,5 +1,6 @@
 import shading { vec2 }
 import ./course { meters }
+import ./junction { crosswalk_width }
 import ./presets { Preset }
 
 fn empty_five_ways() -> Traffic { Traffic(Preset.five_ways.layout(), 60, 1) }
@@ -32,4 +33,54 @@ test "a walker passes close to the place that was tapped" {
   expect List
     .filled_by(course.curve_end / 10, k => course.point_at(meters(k * 10)))
     .any(at => (at - place).length() < 2.5)
+}
+
+fn crossroads_with_crosswalks() -> Traffic {
+  Traffic(Preset.crossroads.layout().with_crosswalks(true), 60, 1)
+}
+
+fn over(road: RoadName, from: Side, to: Side) -> Trip {
+  Trip {
+    kind: :walker,
+    from: Way { road, track: :sidewalk(from) },
+    to: Way { road, track: :sidewalk(to) },
+  }
+}
+
+// Teal goes up the picture and Rose to the right, so Teal's left sidewalk and Rose's right one are
+// on the corner between them. Amber's right one is on the corner between Azure and Amber.
+test "a tap or the button sends a walker over the right crosswalk, from the right end" {
+  var traffic = crossroads_with_crosswalks()
+  for errand in [Errand.walker_through(vec2(3, -10)), :walker(RoadName.rose), :walker(none)] {
+    expect run(edit traffic, errand)
+  }
+
+  expect traffic.travelers.map(walker => walker.course.trip)
+    == [over(:teal, :left, :right), over(:rose, :right, :left), over(:amber, :right, :left)]
+  starts = traffic.travelers.map(walker => walker.course.point_at(0).map(part => part.sign()))
+  expect starts == [vec2(1, -1), vec2(1, -1), vec2(-1, 1)]
+}
+
+test "a tap takes the crosswalk whose middle is nearest, from its nearer end" (x: i8, y: i8) {
+  var traffic = Traffic(Preset.boulevard.layout().with_crosswalks(true), 60, 1)
+  (junction, place) = (copy traffic.junction, vec2(F32(x), F32(y)) / 4)
+  expect run(edit traffic, :walker_through(place))
+
+  trip = traffic.travelers[0].course.trip
+  middle = junction.radius - crosswalk_width / 2
+  distance = (place_on(junction.road(trip.from.road), middle, 0) - place).length()
+  expect junction.layout.roads.all(
+    road => (place_on(road, middle, 0) - place).length() > distance - 0.001
+  )
+  expect trip.to.road == trip.from.road and trip.to != trip.from
+  expect (junction.entrance(trip.from).at - place).length()
+    < (junction.entrance(trip.to).at - place).length() + 0.001
+}
+
+test "a walker starts from the other end once its own is full, and then not at all" {
+  var traffic = crossroads_with_crosswalks()
+  errand = each(Errand.walker(RoadName.teal), :walker_through(vec2(-3, -10)))
+  while run(edit traffic, errand) {}
+  expect traffic.travelers.map(walker => walker.course.trip)
+    == List.filled(3, over(:teal, :right, :left)) + List.filled(3, over(:teal, :left, :right))
 }
