@@ -37,6 +37,7 @@ main > footer {
 .title-card dl { display: flex; justify-content: space-between; gap: 8px; }
 .title-card dd { font-size: 18px; font-weight: 600; font-variant-numeric: tabular-nums; }
 .title-card dt { font-size: 10.5px; font-weight: 400; color: var(--muted-foreground); }
+.crossing-times div { flex: 1; }
 
 .hint, .mood { font-size: 12px; line-height: 1.45; color: var(--muted-foreground); }
 .mood.is-holding { color: #ff8a75; }

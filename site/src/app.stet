@@ -39,7 +39,7 @@ task find_gpu {
 task play {
   run while @gpus_found > 0 and @screen is some(canvas)
 
-  var world = World(controls.layout, controls.wait_limit)
+  var world = World(controls.built_layout, controls.wait_limit)
   loop {
     while @has_gpu != true { _ = await Window.next_frame() }
     await play_until_gpu_is_lost(edit world, canvas)
@@ -68,7 +68,7 @@ fn play_until_gpu_is_lost(edit world: World, canvas: HTMLCanvasElement) {
 }
 
 fn follow_controls(edit world: World, seconds: F32) {
-  world.arrange(controls.layout, controls.wait_limit, pointer.is_holding_road)
+  world.arrange(controls.built_layout, controls.wait_limit, pointer.is_holding_road)
   for errand in controls.take_errands() {
     if not world.send(errand) {
       toasts.show("There's no room for anyone else to set out just now.")

@@ -6,8 +6,9 @@ import ./exposure { Stitch }
 import ./picture/figures { Figure, figures_in }
 import ./picture/lens { Lens }
 import ./picture/rings { Ring, countdowns_in, rings_in }
+import ./town/crosswalks { surface_at }
 import ./town/errands { Errand }
-import ./town/junction { Junction, place_on }
+import ./town/junction { Junction, crosswalk_width, half_width, place_on }
 import ./town/layout { Road, RoadName }
 import ./town/presets { Preset }
 import ./town/scenery { scenery_of }
@@ -456,7 +457,9 @@ test "the keys work wherever the focus is, and leave the junction alone" with te
   tab.click("Rose Road")
   wait(400ms)
   for control in ["Waiting limit", "Close", "Cars a minute", "Crowd", "Rose Road", "Junction"] {
-    for (key, button) in [("p", "Pause"), ("m", "Slow motion"), ("s", "Squares")] {
+    for (key, button) in [
+      ("p", "Pause"), ("m", "Slow motion"), ("s", "Squares"), ("x", "Crosswalks"),
+    ] {
       before = tab.attribute(button, "aria-pressed")
       tab.press_in(control, key)
       expect tab.attribute(button, "aria-pressed") != before
@@ -501,7 +504,7 @@ test "swinging a road doesn't run a paused town" with test_tabs {
 
 // Things that can happen to the page, none of which is meant to affect the town's clock.
 type Event = press(Key) | slide(Setting) | choose_junction | remove_road | drag | tap | zoom
-type Key = b | c | r | s | w
+type Key = b | c | r | s | w | x
 type Setting = cars | lanes | bearing | limit
 
 fn every_event() -> List<Event> {
@@ -932,6 +935,78 @@ test "a held P, M or S switches once, as the key goes down" with test_tabs {
       tab.key_up(key)
       expect is_on(tab, button) != was_on
     }
+  }
+}
+
+// How many of the roads have stripes from curb to curb.
+fn crosswalks_painted(tab: BrowserTab, preset: Preset) -> Int {
+  junction = Junction(preset.layout())
+  skip(tab, 2s)
+  tab.set_gpu_drawing(false)
+  junction.layout.roads.count(road => {
+    [0, 3.6, -3.6, half_width(road) - 1.2, 1.2 - half_width(road)].all(middle => {
+      [stripe, between] = [middle, middle + 0.6].map(across => {
+        at = place_on(road, junction.radius - crosswalk_width / 2, across)
+        brightness(settled_color(tab, junction, at))
+      }) else panic("there are two")
+
+      stripe > between + 20
+    })
+  })
+}
+
+test "X paints a crosswalk on every road, in whichever junction is chosen" with test_tabs {
+  set_time_limit(12m)
+  tab = open_paused_panels()
+  expect not is_on(tab, "Crosswalks") and crosswalks_painted(tab, :five_ways) == 0
+  hold_key(tab, "x")
+  expect is_on(tab, "Crosswalks") and crosswalks_painted(tab, :five_ways) == 5
+  expect figures_on_card(tab) == ["134", "0.3 s", "8.7 s", "11.0 s", "15.3 s"]
+  expect tab.value("Junction") == "five_ways" and tab.count(css("option")) == 5
+
+  tab.type("Junction", "Star")
+  expect is_on(tab, "Crosswalks") and crosswalks_painted(tab, :star) == 7
+  tab.press("x")
+  expect crosswalks_painted(tab, :star) == 0 and tab.value("Junction") == "star"
+}
+
+test "with crosswalks on, a tap and W send walkers over them" with test_tabs {
+  set_time_limit(12m)
+  var world = first_world()
+  tab = open_paused_panels()
+  tab.click("Crosswalks")
+  wait(400ms)
+  tab.type("Junction", "Crossroads")
+  wait(2s)
+  for preset in [Preset.five_ways, :crossroads] {
+    world.arrange(preset.layout().with_crosswalks(true), 60, false)
+  }
+
+  point_at(tab, world, vec2(3, -10))
+  tab.pointer_down()
+  tab.pointer_up()
+  for button in ["Rose Road", "Close"] {
+    tab.click(button)
+    tab.press("w")
+  }
+
+  ids = [Errand.walker_through(vec2(3, -10)), :walker(RoadName.rose), :walker(none)].map(errand => {
+    expect world.send(errand)
+    world.traffic.travelers[world.traffic.travelers.size - 1].id()
+  })
+
+  // By now, each is out on its crosswalk.
+  run_town(tab, 12s)
+  world.run_for(12)
+  skip(tab, 400ms)
+  for i, road in [RoadName.teal, :rose, :amber] {
+    walker =
+      world.traffic.travelers.first_where(each => each.id() == ids[i]) else panic("it's walking")
+    body = walker.course.body_at(walker.along(world.share))
+    expect surface_at(world.traffic.junction, world.traffic.junction.curbs(), body.center)
+      == :crosswalk(road)
+    shoulder = color_on(tab, world, body.center + body.heading.perpendicular() * 0.33)
+    expect brightness(shoulder) > 540 and shoulder.r > shoulder.b + 20
   }
 }
 

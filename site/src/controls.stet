@@ -8,6 +8,7 @@ import ./town/presets { Preset }
 pub var layout: Layout = Preset.five_ways.layout()
 pub var chosen: RoadName? = none
 pub var wait_limit_seconds: Size = 6
+pub var has_crosswalks = false
 pub var is_paused = Window.matches_media("(prefers-reduced-motion: reduce)")
 pub var is_slow = false
 pub var shows_squares = true
@@ -18,6 +19,10 @@ var set_aside: Layout? = none
 
 pub live preset = Preset.all.first_where(each => each.layout() == @layout)
 pub live has_own_layout = @preset is none or @set_aside is not none
+
+// Crosswalks are kept out of `layout`, so they last from one junction to the next, and make none
+// the viewer's own.
+pub live built_layout = @layout.with_crosswalks(@has_crosswalks)
 pub live wait_limit: Size = @wait_limit_seconds * ticks_per_second
 
 // How many of the town's seconds pass in one of the viewer's.
@@ -30,6 +35,8 @@ pub fn toggle_pause() { @is_paused = not @is_paused }
 pub fn toggle_slow_motion() { @is_slow = not @is_slow }
 
 pub fn toggle_squares() { @shows_squares = not @shows_squares }
+
+pub fn toggle_crosswalks() { @has_crosswalks = not @has_crosswalks }
 
 pub fn start_from(next: Preset) {
   if @preset is none { @set_aside = @layout }

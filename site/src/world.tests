@@ -3,6 +3,9 @@ import ./picture/figures { lantern }
 import ./picture/rings { Ring, countdowns_in, rings_in }
 import ./rules/ledger { TravelerId }
 import ./town/bystander { Bystander }
+import ./town/course { Trip }
+import ./town/crosswalks { Surface, surface_at }
+import ./town/junction { Way }
 import ./town/layout { Bearing, Demand, Lanes, Road }
 import ./town/presets { Preset }
 import ./town/traffic { car_before_a_gap }
@@ -22,6 +25,34 @@ test "those who are lifted out of a changed junction fade, and are then forgotte
   expect world.exposure.tracks.all(stitch => stitch.voided <= world.now() + 1)
   world.run_for(1)
   expect world.ghosts.is_empty()
+}
+
+test "switching crosswalks either way is a change of shape" {
+  was_on = each(false, true)
+  var world = World(Preset.five_ways.layout().with_crosswalks(was_on), 60)
+  too_far_along = world.traffic.travelers.filter(each => each.journey.motion.stop_point() > 0)
+  world.arrange(Preset.five_ways.layout().with_crosswalks(not was_on), 60, false)
+  expect not too_far_along.is_empty()
+  expect world.ghosts.map(ghost => ghost.traveler.id()) == too_far_along.map(each => each.id())
+  expect not world.traffic.travelers.any(each => each.is_booked())
+  expect world.exposure.footsteps.all(stitch => stitch.voided <= world.now() + 1)
+}
+
+test "a walker's stepping stones show its whole way around, from its one booking" {
+  var layout = Preset.crossroads.layout().with_crosswalks(true)
+  for road in copy layout.roads {
+    layout.put(Road { ..road, demand: Demand { cars: 0, buses: 0, walkers: 0 } })
+  }
+
+  var traffic = Traffic(layout, 60, 1)
+  (from, to) =
+    (Way { road: :amber, track: :sidewalk(:left) }, Way { road: :azure, track: :sidewalk(:right) })
+  expect traffic.admit(Trip { kind: :walker, from, to }, -100)
+  var world = World { traffic }
+  world.tick()
+  junction = world.traffic.junction
+  surfaces = world.exposure.footsteps.map(step => surface_at(junction, junction.curbs(), step.to))
+  expect Set.of(surfaces) == Set.of([Surface.paving, :crosswalk(:teal), :crosswalk(:rose)])
 }
 
 test "finishing a fade removes the old picture, and leaves the new one and the clock alone" {
@@ -402,7 +433,14 @@ fn Scene.times_to_cross(self, is_on_foot: Bool, after: Tick = 0) -> List<F64> {
   times
 }
 
-type Roadwork = swing(Bearing) | widen(Lanes) | add(Bearing) | remove | choose(Preset) | hold
+type Roadwork =
+  | swing(Bearing)
+  | widen(Lanes)
+  | add(Bearing)
+  | remove
+  | choose(Preset)
+  | switch
+  | hold
 
 // `pick` chooses the road, and the town then runs for `ticks`.
 data Step { work: Roadwork, pick: u8, ticks: u8 } where ticks <= 40
@@ -417,6 +455,7 @@ fn Scene.undergo(edit self, step: Step) {
     :add(bearing) => _ = layout.add(bearing)
     :remove => layout.remove(road.name)
     :choose(preset) => layout = preset.layout()
+    :switch => layout = layout.with_crosswalks(not layout.has_crosswalks)
     :hold => {}
   }
 

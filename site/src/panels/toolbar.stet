@@ -11,6 +11,7 @@ table Action  | label: Str    | keys: Str {
   pause       | "Pause"       | "p"
   slow_motion | "Slow motion" | "m"
   squares     | "Squares"     | "s"
+  crosswalks  | "Crosswalks"  | "x"
   bus         | "Bus"         | "b"
   walker      | "Walker"      | "w"
   crowd       | "Crowd"       | "c"
@@ -52,6 +53,7 @@ fn perform(chosen: Action) {
     :pause => controls.toggle_pause()
     :slow_motion => controls.toggle_slow_motion()
     :squares => controls.toggle_squares()
+    :crosswalks => controls.toggle_crosswalks()
     :bus => controls.send(:bus(controls.chosen))
     :walker => controls.send(:walker(controls.chosen))
     :crowd => controls.send(:crowd)
@@ -77,13 +79,25 @@ pub view Toolbar() {
         tip="Show the booked squares"
         is_on={controls.shows_squares}
       />
+      <Tool
+        does={:crosswalks}
+        icon={icons.tally_4}
+        tip="Keep walkers to crosswalks"
+        is_on={controls.has_crosswalks}
+      />
     </div>
     <div role="group" aria-label="Add">
       <Tool does={:bus} icon={icons.bus} tip="Send a bus"/>
       <Tool
         does={:walker}
         icon={icons.person_standing}
-        tip="Send a walker across the chosen road, or the middle"
+        tip={
+          if controls.has_crosswalks {
+            "Send a walker over the chosen road's crosswalk, or the first road's"
+          } else {
+            "Send a walker across the chosen road, or the middle"
+          }
+        }
       />
       <Tool does={:crowd} icon={icons.footprints} tip="Send walkers from every road"/>
       <Tool does={:road} icon={icons.plus} tip="Lay a road in the widest gap"/>

@@ -3,8 +3,8 @@ import gpu
 import graphics as g
 import shading { Rgb, Vec2, fract, gray, noise, rgb, smoothstep, srgb, step, vec2 }
 import ../town/junction {
-  Junction, distance_past, half_width, lane_width, line_setback, outward, past_plaza,
-  sidewalk_width,
+  Junction, crosswalk_width, distance_past, half_width, lane_width, line_setback, outward,
+  past_plaza, sidewalk_width,
 }
 import ../town/squares { square_size }
 import ./lens { Lens, relative_to }
@@ -14,6 +14,9 @@ const paving = rgb(0.3, 0.29, 0.3)
 const grass = rgb(0.07, 0.17, 0.11)
 const paint = gray(0.75)
 
+// Any paler, and a walker would be lost in the glare of its own lantern.
+const stripe_paint = gray(0.5)
+
 // The map of the curbs reaches this many meters beyond the mouths. Out there, roads are straight.
 const map_margin: F32 = 20
 const map_cells = 112
@@ -22,7 +25,12 @@ data Street { outward: Vec2, half_width: F32, color: Rgb }
 
 // `curb_map` has each place's distance past the nearest curb, which is too slow to work out for
 // every pixel.
-pub type Ground { streets: gpu.Buffer<Street>, radius: F32, curb_map: g.Grid<F32> }
+pub type Ground {
+  streets: gpu.Buffer<Street>,
+  radius: F32,
+  has_crosswalks: Bool,
+  curb_map: g.Grid<F32>,
+}
 
 pub fn Ground.new(junction: Junction) -> Ground {
   (curbs, reach) = (junction.curbs(), junction.radius + map_margin)
@@ -38,7 +46,12 @@ pub fn Ground.new(junction: Junction) -> Ground {
     color: srgb(road.name.hex),
   })
 
-  Ground { streets: gpu.Buffer.of(streets), radius: junction.radius, curb_map }
+  Ground {
+    streets: gpu.Buffer.of(streets),
+    radius: junction.radius,
+    has_crosswalks: junction.layout.has_crosswalks,
+    curb_map,
+  }
 }
 
 // The color of the ground under white light.
@@ -53,8 +66,10 @@ pub fn Ground.color_at(self, at: Vec2, lens: Lens) -> Rgb {
 
   past_paving = min(past_curb - sidewalk_width, past_plaza(at, @radius, past_curb))
   land = lawn(at).mix(pavement(at, past_curb, lens), lens.inside(past_paving))
+  from_mouth = on_street - vec2(@radius, 0)
+  stripes = if @has_crosswalks { crosswalk(from_mouth, lens) } else { 0 }
   roadway =
-    marked(roadbed(at, on_street.x - @radius, lens), street, on_street - vec2(@radius, 0), lens)
+    marked(roadbed(at, from_mouth.x, lens), street, from_mouth, lens).mix(stripe_paint, stripes)
   land.mix(roadway * (0.7 + 0.3 * smoothstep(0, -0.9, past_curb)), lens.inside(past_curb))
 }
 
@@ -100,4 +115,9 @@ fn marked(surface: Rgb, street: Street, at: Vec2, lens: Lens) -> Rgb {
   center_line = lens.line(at.y.abs() - 0.16, 0.13)
   stop_line = lens.line(at.x - line_setback + 0.45, 0.4) * lens.inside(at.y)
   surface.mix(paint, dashes * 0.7).mix(street.color * 1.6, max(center_line, stop_line))
+}
+
+// How much of a pixel a crosswalk's stripes cover. They go on for as far as the asphalt does.
+fn crosswalk(at: Vec2, lens: Lens) -> F32 {
+  lens.line(at.x + crosswalk_width / 2, crosswalk_width) * lens.lines(at.y, lane_width / 3, 0.6)
 }
