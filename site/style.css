@@ -64,8 +64,13 @@ main > footer {
 
 .toasts { --toasts-inset: auto 16px 84px auto; }
 
-@media (max-width: 1040px) {
+@media (max-width: 1180px) {
   .caption { display: none; }
+}
+
+@media (max-width: 800px) {
+  .toolbar { column-gap: 10px; }
+  .toolbar .ghost { padding-inline: 8px; }
 }
 
 /* Here the toolbar may take two rows. */
@@ -77,5 +82,14 @@ main > footer {
   main > footer { inset: auto 8px 8px; }
   .road-card { position: static; max-height: none; box-sizing: border-box; width: 100%; grid-template-columns: 1fr 1fr 1fr; gap: 4px 12px; font-size: 12px; }
   .road-card header { grid-column: 1 / -1; }
-  .title-card { inset: 8px 8px auto; width: auto; gap: 6px; }
+
+  /* The card is over the junction here, so it has to be short. */
+  .title-card { inset: 8px 8px auto; width: auto; gap: 3px; padding: 8px 12px; }
+  .title-card h1 { font-size: 17px; }
+  .title-card :is(dd, dt) { line-height: 1.25; }
+  .title-card dd { font-size: 15px; }
+  .title-card .hint { font-size: 11px; line-height: 1.3; }
+  .title-card .slider { grid-template-columns: auto 2.2em 1fr; align-items: center; gap: 8px; font-size: 12px; }
+  .title-card .slider input { grid-column: auto; }
+  .crossing-times div { display: flex; flex: none; align-items: baseline; gap: 5px; }
 }

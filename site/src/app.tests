@@ -8,7 +8,7 @@ import ./picture/lens { Lens }
 import ./picture/rings { Ring, countdowns_in, rings_in }
 import ./town/crosswalks { surface_at }
 import ./town/errands { Errand }
-import ./town/junction { Junction, crosswalk_width, half_width, place_on }
+import ./town/junction { Junction, crosswalk_width, half_width, line_setback, place_on }
 import ./town/layout { Road, RoadName }
 import ./town/presets { Preset }
 import ./town/scenery { scenery_of }
@@ -842,6 +842,25 @@ test "the panels fit a phone, and leave the junction in view" with test_tabs {
   }
 }
 
+test "on a small phone, either way up, no panel covers the junction" with test_tabs {
+  set_time_limit(12m)
+  tab = open_panels()
+  tab.type("Junction", "Star")
+  tab.click("Crosswalks")
+  junction = Junction(Preset.star.layout())
+  for (across, down) in [(360, 640), (375, 667), (390, 664), (412, 915), (844, 390), (932, 400)] {
+    tab.resize(across, down)
+    wait(400ms)
+    lens = Lens(pointer.resting_reach(junction), across, down)
+    middle = vec2(F32(across), F32(down)) / 2
+    for box in tab.bounding_boxes(css(".glass")) {
+      corner = vec2(F32(box.x), F32(box.y))
+      nearest = middle.max(corner).min(corner + vec2(F32(box.width), F32(box.height)))
+      expect (nearest - middle).length() * lens.pixel > junction.radius + line_setback
+    }
+  }
+}
+
 test "on a phone that's held sideways, the toolbar doesn't cover a road's bearing" with test_tabs {
   set_time_limit(12m)
   tab = open_panels()
@@ -858,7 +877,7 @@ test "at any common size, the panels are inside the window and clear of each oth
   tab.click("Coral Row")
   phones = [(360, 640), (390, 800), (568, 320), (640, 360), (667, 330), (800, 360), (932, 400)]
   for (across, down) in phones[..]
-      + [(601, 460), (721, 340), (768, 1024), (1041, 461), (1920, 1080)] {
+      + [(601, 460), (721, 340), (768, 1024), (801, 360), (1041, 461), (1181, 461), (1920, 1080)] {
     tab.resize(across, down)
     wait(400ms)
     boxes = tab.bounding_boxes(css(".glass"))
