@@ -143,24 +143,25 @@ fn Traveler.hanging_back(self, motion: Motion) -> Speed {
   motion.short_of(stop_line, min(eased, @course.speed_limit(motion.at))).speed
 }
 
-// The plan that hangs back for a while, and then goes as fast as it comfortably can.
-fn Traveler.plan(self, now: Tick, hesitation: Int, leader: read Traveler?) -> Plan {
-  claim result.start == now and result.last().at > @course.booked_end
+// Adds a tick to a plan, in which it hangs back or else goes as fast as it comfortably can.
+fn Traveler.extend(self, edit plan: Plan, is_hanging_back: Bool, leader: read Traveler?) {
+  claim plan.start == old plan.start
 
-  var plan = Plan(now, @journey.motion)
-  while plan.last().at <= @course.booked_end {
-    (ticks, motion) = (plan.motions.size - 1, plan.last())
-    wish = if ticks < hesitation { @hanging_back(motion) } else { @course.speed_limit(motion.at) }
-    plan.extend(behind(leader, ticks, motion, wish))
-  }
+  (ticks, motion) = (plan.motions.size - 1, plan.last())
+  wish = if is_hanging_back { @hanging_back(motion) } else { @course.speed_limit(motion.at) }
+  plan.extend(behind(leader, ticks, motion, wish))
+}
 
-  plan
+fn Traveler.go_past(self, edit plan: Plan, place: Int, leader: read Traveler?) {
+  claim plan.start == old plan.start and plan.last().at > place
+
+  while plan.last().at <= place { @extend(edit plan, false, leader) }
 }
 
 // A traveler can't say when it would arrive until its leader has a booking.
 pub fn is_predictable(leader: read Traveler?) -> Bool { leader?.is_booked() != false }
 
-// The earliest plan whose squares are all free.
+// The earliest plan whose squares are all free. Each hangs back for a while, and then goes.
 pub fn Traveler.search(self, desk: Desk, leader: read Traveler?) -> Plan? {
   require is_predictable(leader)
   claim if result is some(plan) {
@@ -172,9 +173,18 @@ pub fn Traveler.search(self, desk: Desk, leader: read Traveler?) -> Plan? {
   patches = @surveyed().patches
   is_overdue = desk.waited(@id()) > desk.wait_limit
   longest = if is_overdue { longest_overdue_hesitation } else { longest_hesitation }
-  for hesitation in 0..=longest by hesitation_step {
-    plan = @plan(desk.now, hesitation, leader)
-    if patches.all(patch => desk.ledger.is_free(plan.hold_on(patch), @id())) { return plan }
+  var hesitation = Plan(desk.now, @journey.motion), obstacle = patches[0]
+  for _ in 0..=longest by hesitation_step {
+    // What was in the last plan's way is likely to be in this one's, so it goes that far first.
+    var plan = copy hesitation
+    @go_past(edit plan, min(obstacle.leave, @course.booked_end), leader)
+    if desk.ledger.is_free(plan.hold_on(obstacle), @id()) {
+      @go_past(edit plan, @course.booked_end, leader)
+      obstacle = patches.first_where(patch => not desk.ledger.is_free(plan.hold_on(patch), @id()))
+        else return plan
+    }
+
+    for _ in 0..hesitation_step { @extend(edit hesitation, true, leader) }
   }
 
   none

@@ -1,8 +1,11 @@
 import ../rules/ledger { Hold }
 import ./course { Trip }
+import ./errands
 import ./junction { Way }
 import ./layout { RoadName }
 import ./presets { Preset }
+import ./queues { leaders_of }
+import ./traffic { Traffic }
 
 fn course_between(from: RoadName, to: RoadName) -> Course {
   (entrance, exit) = (Way { road: from, track: :lane(0) }, Way { road: to, track: :lane(0) })
@@ -55,4 +58,45 @@ test "nobody enters on top of the one ahead" {
   leader = car(1, :teal, :azure, -11_800)
   expect Traveler.enter(2, course_between(:teal, :azure), -12_000, leader) is none
   expect Traveler.enter(2, course_between(:teal, :azure), -13_000, leader) is not none
+}
+
+// Works out each plan from the start, and tries all of its squares.
+fn plain_search(traveler: Traveler, desk: Desk, leader: read Traveler?) -> Plan? {
+  longest = if desk.waited(traveler.id()) > desk.wait_limit { 300 } else { 56 }
+  for hesitation in 0..=longest by 2 {
+    var plan = Plan(desk.now, traveler.journey.motion)
+    while plan.last().at <= traveler.course.booked_end {
+      traveler.extend(edit plan, plan.motions.size <= hesitation, leader)
+    }
+
+    holds = traveler.surveyed().patches.map(patch => plan.hold_on(patch))
+    if holds.all(hold => desk.ledger.is_free(hold, traveler.id())) { return plan }
+  }
+
+  none
+}
+
+test "in a crowd, the search finds the plan that a plain one does" {
+  set_time_limit(5m)
+  var traffic = Traffic(Preset.star.layout().with_crosswalks(each(false, true)), 20, 1)
+  var far_gaps = 0, refusals = 0
+  for now in 0..400 {
+    if now % 20 == 0 { _ = errands.run(edit traffic, :crowd) }
+    traffic.tick()
+    if now % 7 != 0 { continue }
+    for i, ahead in leaders_of(traffic.travelers) {
+      var traveler = copy traffic.travelers[i]
+      leader = ahead.map(k => traffic.travelers[k])
+      if not traveler.has_to_wait() or not is_predictable(leader) { continue }
+      traveler.survey()
+      plan = traveler.search(traffic.desk, leader)
+      expect plan == plain_search(traveler, traffic.desk, leader)
+      match plan {
+        some(found) => if found.motions.count(motion => motion.at <= 0) > 150 { far_gaps += 1 }
+        none => refusals += 1
+      }
+    }
+  }
+
+  expect far_gaps > 10 and refusals > 10
 }
