@@ -13,7 +13,7 @@ A junction at night, with no traffic lights. Each driverless car, bus and walker
 - **Switch on Crosswalks (X).** Every road gets one, and walkers go around the junction on paving and crosswalks alone. Each goes the way that has fewer crosswalks, or clockwise if they tie, on one booking. A crosswalk gives nobody priority. The switch starts off, stays as it's set when you choose another junction, and doesn't make one "Your own". Switching it either way is a change of shape.
 - **Send a walker over a crosswalk.** While they're on, a tap on the junction sends one over the crosswalk whose middle is nearest, from its nearer end. W sends one clockwise over the chosen road's, or else the first road's in the toolbar. If there's no room at that end, the walker starts from the other.
 - **Set the waiting limit.** A thick ring fills around whoever is waiting, and turns red at the limit. They then take the earliest free crossing that needs up to 30 s of hanging back. Within the limit, it's 5.6 s.
-- **See who's booked but standing.** Behind their line, they wear a thin ring in their own color. It drains steadily, from full at their booking to empty as they pass the line.
+- **See who's booked but standing.** Behind their line, they wear a thin, dashed ring in their own color: their road's for a vehicle, and its lantern's for a walker. It shows only while they stand, and drains steadily, from full at their booking to empty as they pass the line.
 - **Read the figures.** The first two cover the last 30 seconds, and each traveler counts once in them, by their latest booking. "Bookings a minute" is twice the number of different travelers who were booked in that time. "Average wait" is the mean of what each had waited at that booking, from when their wait first began. A booking that was voided still counts until it's replaced or is 30 seconds old, even if its traveler has faded away.
 - **Compare crossing times.** "A vehicle crosses in" and "a walker crosses in" are means over those who left the junction in the last 30 seconds, of the time from when their wait first began until they left it. Buses are vehicles. Anyone who fades before leaving never counts, and with nobody to count there's a dash.
 - **Look closer.** Scroll, pinch or press + and − to zoom, pause (P), slow down (M), or hide the squares (S). A paused town stays still while you change it.
@@ -32,7 +32,7 @@ The rules are kept in whole numbers, in site/src/rules. No other code can write 
 - Each traveler makes one move in each tick. A booked one moves exactly as its plan says, and its plan goes all the way across.
 - Whoever is in the junction has booked every square of their *footprint*, all through each tick. So no two footprints there ever share a square.
 
-The proofs stop at the footprint, which is worked out in floats. That it has every square that the body overlaps is only tested. "In the junction" runs from the stop line to 26 m past the curve, or 3 m for a walker.
+The proofs stop at the footprint, which is worked out in floats. That it has every square that the body overlaps is only tested. "In the junction" runs from the stop line to 26 m past the curve, or 3 m for a walker. With crosswalks on, a walker's curve is its whole way around.
 
 **A vehicle without a booking can always stop before the junction.** That's proved of every traveler, walkers included. So is that nobody without a booking passes the stop line, and that nobody ever brakes or accelerates harder than the limits. That the stop line is painted in that place, and that nobody who's crossing touches those who wait behind it, are only tested.
 
@@ -45,9 +45,13 @@ To the proofs, those ahead are those who set out earlier in the same lane or on 
 
 **An open junction never locks up.** It's proved that if anyone is waiting and the ledger's bookings have all run out, one of them is booked in the next tick. That bookings do run out, that the search for a plan comes to an end, and how long anyone waits, are only tested. A closed junction is proved to book nobody.
 
-**A change of shape** is proved to fade out exactly those who can't stop for the line, or whose lane or road is gone. The rest keep their distance from the line and their speed, get a course through the new junction, and have no booking. They wait from when they first began to, and nobody else is left waiting. A change of demand alone disturbs nobody.
+**A change of shape** is proved to fade out exactly those who can't stop for the line, or whose lane or road is gone. The rest keep their distance from the line and their speed, get a course through the new junction, and have no booking. They wait from when they first began to, and nobody else is left waiting. A change of demand alone disturbs nobody. That holds for switching crosswalks too, which is proved to count as a change of shape.
 
 **No traveler counts twice in the figures.** The tally keeps one booking for each traveler. It's proved that a new one replaces the old, that any other stays until it's 30 seconds old, and that "bookings a minute" is twice their number. That the tally hears of every booking with its true wait, and the average that it works out, are only tested, against a bystander's record while the roads are changed at random.
+
+**A time to cross counts for 30 seconds.** It's proved that the tally keeps each one that it's told of for just that long, and has no figure exactly when it has none of that kind. That it's told of everyone who leaves, with their true time, and the means that it works out, are only tested, against the same bystander's record.
+
+**A walker goes the way that has fewer crosswalks, and clockwise if they tie.** That's proved of the choice, once the sidewalks are numbered around the junction. Numbering them, and that the walker's path follows the choice, are only tested.
 
 It's also proved that a layout has at least three roads, with different names and at least 40° apart.
 
@@ -58,17 +62,22 @@ If one of these failed, the town would stop with a panic.
 
 ### What's only tested
 - **Footprints.** They're compared with a plain search of the squares nearby, for cars, buses and walkers, on the tightest turns and on random trips through random junctions.
-- **Bodies never touch,** in the junction or on the roads. Tests measure every pair at each tick and half tick, in the presets, in awkward and random junctions at rush hour, and while roads are being changed. They also run every trip through those junctions, and check that it misses every other queue, and the walkers who are leaving by other sidewalks.
-- **Everyone gets through.** No proof limits a wait. In two minutes of rush hour on Five ways, none reaches a minute, and three crowds in a row are all booked within three minutes on every preset. In a random junction, all who are there ten seconds into a rush hour are booked within two more minutes, and after random meddling it empties once nobody else comes. Waits get longer if more keep coming than can cross, above all if many are walkers, who each take their turn and are slow to cross. With every road's sliders at their top, the longest that was measured was about four minutes.
+- **Bodies never touch,** in the junction or on the roads. Tests measure every pair at each tick and half tick, in the presets, in awkward and random junctions at rush hour, and while roads are being changed, with crosswalks on, off and being switched. They also run every trip through those junctions, and check that it misses every other queue, and the walkers who are leaving by other sidewalks.
+- **With crosswalks on, no part of a walker is on the asphalt outside one,** or on the grass. Tests follow its corners, sides and middle every 20 cm, on every walk in the presets and in awkward junctions, on walks in random ones, and at each angle of a tight corner.
+- **The search** finds the earliest free crossing within its reach. It's compared with a plain search, in crowds. On each preset, the first minute's bookings and plans are checked to be just what they were before there were crosswalks or a 30 s search.
+- **Recovery.** In the three minutes after three crowds, vehicles take at most 22 s to cross, on average over the five presets. It's about 19 s without crosswalks and 16 s with them.
+- **Everyone gets through.** No proof limits a wait. In two minutes of rush hour on Five ways, none reaches a minute, and three crowds in a row are all booked within three minutes on every preset, with crosswalks or without. In a random junction, all who are there ten seconds into a rush hour are booked within two more minutes, and after random meddling it empties once nobody else comes. Waits get longer if more keep coming than can cross, above all if many are walkers, who each take their turn and are slow to cross. With every road's sliders at their top, the longest that was measured was about three minutes, or two with crosswalks.
 - Cars keep to the asphalt, and buildings keep off it. A bus may overhang the curb of a tight corner, on squares that it has booked.
 - **The controls.** Page tests drag, tap, scroll and pinch, and press the buttons and keys. They compare holding each letter with one press of it, with the focus on a button, a slider and the list of junctions. No proof covers how those reach the traffic, that Pause stops it, or that the page keeps the same town when the GPU is lost.
-- **The picture.** Page tests look for the roads, vehicles, walkers, paths, squares, rings and scenery, and read the panels. They use a software GPU, so the frame rate on a real one hasn't been measured.
+- **The picture.** Page tests look for the roads, crosswalks, vehicles, walkers, paths, squares, both kinds of ring and scenery, and read the panels. They use a software GPU, so the frame rate on a real one hasn't been measured.
 
 Beside the proofs, a bystander in the tests keeps its own record of when each wait began, from what it can see. It checks the desk against that at every tick, while crowds are sent and roads are changed or held.
 
 ### Where the brief was silent
 - Someone who's past the limit holds up every later request, even one for other squares. Once they have their booking, a later one may still cross before them, in a gap that doesn't delay them. Those who first ask in the same tick count as equals.
 - Bookings mean nothing in a junction of another shape. So when the shape changes, anyone who's too far along to stop, or whose lane is gone, fades away. The rest lose their bookings, but their waits count from when they first began, including any time that they spent booked. Choosing another junction is a change of shape too.
+- A crosswalk is 4.5 m wide, and ends 3 m short of its stop line. The junction doesn't grow for it, so neighbors join at a tight corner. Walkers who go opposite ways keep to their right, in two files, so they needn't take turns.
+- Hanging back is tried in steps of 0.2 s, and is counted from the request. Someone who follows a booked leader may take longer to reach the line than they'd hang back by themselves.
 - The paths are drawn bent around walkers. The vehicles themselves keep to their true paths, and miss the walkers by their timing.
 - The town sleeps while its tab is hidden or the browser has no GPU for it, and then goes on from where it was.
 - The page starts paused if your device asks for less motion.
@@ -79,7 +88,7 @@ It's all in site/src.
 | | |
 |-|-|
 | rules/ | Motion, the ledger, the desk, plans, crossings and journeys, with their claims |
-| town/ | The junction's shape, each traveler's course and its search for a plan, the queues, the traffic, and the scenery. safety.stet proves that no two footprints meet |
+| town/ | The junction's shape, each traveler's course, a walker's route and path over the crosswalks, the search for a plan, the queues, the traffic, and the scenery. safety.stet proves that no two footprints meet |
 | world, exposure, tally | The town in real time, its threads of light, and its figures |
 | picture/ | The shaders. Start with stage.stet, which draws them in order |
 | app, controls, pointer, panels/ | The page |

@@ -1,5 +1,5 @@
 import shading { srgb }
-import ./picture/figures { lantern }
+import ./picture/figures { figures_in, lantern }
 import ./picture/rings { Ring, countdowns_in, rings_in }
 import ./rules/ledger { TravelerId }
 import ./town/bystander { Bystander }
@@ -50,9 +50,15 @@ test "a walker's stepping stones show its whole way around, from its one booking
   expect traffic.admit(Trip { kind: :walker, from, to }, -100)
   var world = World { traffic }
   world.tick()
-  junction = world.traffic.junction
+  junction = copy world.traffic.junction
   surfaces = world.exposure.footsteps.map(step => surface_at(junction, junction.curbs(), step.to))
   expect Set.of(surfaces) == Set.of([Surface.paving, :crosswalk(:teal), :crosswalk(:rose)])
+
+  // The exposure opens fully around one who's crossing, as it still is on the second crosswalk.
+  world.run_for(22)
+  [walker] = figures_in(world) else panic("it's alone")
+  expect surface_at(junction, junction.curbs(), walker.center) == :crosswalk(:rose)
+  expect walker.crossing == 1
 }
 
 test "finishing a fade removes the old picture, and leaves the new one and the clock alone" {
@@ -178,7 +184,8 @@ fn Scene.is_unbooked(self, id: TravelerId) -> Bool {
 
 test "three crowds keep their turns, and are all booked within three minutes" {
   set_time_limit(5m)
-  var scene = Scene(each(Preset.all).layout()), crowds = List<TravelerId>()
+  layout = each(Preset.all).layout().with_crosswalks(each(false, true))
+  var scene = Scene(layout), crowds = List<TravelerId>()
   deadline = scene.world.traffic.desk.now + 180 * ticks_per_second
   for _ in 0..3 {
     crowds.append(scene.send_crowd())
