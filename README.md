@@ -10,8 +10,9 @@ A junction at night, with no traffic lights. Each driverless car, bus and walker
 - **Drag a road** to swing it, or **drag on open ground** to lay another. A junction has three to seven roads, at least 40° apart. It's closed while you hold a road, so everyone stops at the lines. Their waits start and run as usual.
 - **Tap a road** to set its cars, buses, walkers and lanes, or to remove it. Its dot in the toolbar does the same, and the arrow keys on its bearing swing it.
 - **Tap the junction** to send a walker across near that spot. The toolbar sends a bus (B), a walker (W) or a crowd (C), lays a road (R), and has five junctions to start from. The last one that you changed stays in the list as "Your own", until the page is reloaded.
-- **Switch on Crosswalks (X).** Every road gets one, and walkers go around the junction on paving and crosswalks alone. Each goes the way that has fewer crosswalks, or clockwise if they tie, on one booking. A crosswalk gives nobody priority. The switch starts off, stays as it's set when you choose another junction, and doesn't make one "Your own". Switching it either way is a change of shape.
-- **Send a walker over a crosswalk.** While they're on, a tap on the junction sends one over the crosswalk whose middle is nearest, from its nearer end. W sends one clockwise over the chosen road's, or else the first road's in the toolbar. If there's no room at that end, the walker starts from the other.
+- **Switch on Crosswalks (X).** Every road gets one unless you've closed it, and walkers go around the junction on paving and crosswalks alone. Each goes the way that has fewer crosswalks, or clockwise if they tie, on one booking. A crosswalk gives nobody priority. The switch starts off, stays as it's set when you choose another junction, and doesn't make one "Your own". Switching it either way is a change of shape.
+- **Close a road's crosswalk.** While Crosswalks is on, a road's card has a switch, "Crosswalk here", which starts on. Switching it off leaves plain asphalt, and a walker whose usual way would take that crosswalk goes the other way around, however long, on one booking. Closing or reopening one is a change of shape, and makes the junction "Your own". The setting stays with its road and its junction. While Crosswalks is off, it's hidden and remembered, and makes no difference to the traffic.
+- **Send a walker over a crosswalk.** While they're on, a tap on the junction sends one over the open crosswalk whose middle is nearest, from its nearer end. W sends one clockwise over the chosen road's, or else the first road's in the toolbar. If that's closed, it takes the next open one clockwise. If there's no room at that end, the walker starts from the other.
 - **Set the waiting limit.** A thick ring fills around whoever is waiting, and turns red at the limit. They then take the earliest free crossing that needs up to 30 s of hanging back. Within the limit, it's 5.6 s.
 - **See who's booked but standing.** Behind their line, they wear a thin, dashed ring in their own color: their road's for a vehicle, and its lantern's for a walker. It shows only while they stand, and drains steadily, from full at their booking to empty as they pass the line.
 - **Read the figures.** The first two cover the last 30 seconds, and each traveler counts once in them, by their latest booking. "Bookings a minute" is twice the number of different travelers who were booked in that time. "Average wait" is the mean of what each had waited at that booking, from when their wait first began. A booking that was voided still counts until it's replaced or is 30 seconds old, even if its traveler has faded away.
@@ -77,6 +78,7 @@ Beside the proofs, a bystander in the tests keeps its own record of when each wa
 - Someone who's past the limit holds up every later request, even one for other squares. Once they have their booking, a later one may still cross before them, in a gap that doesn't delay them. Those who first ask in the same tick count as equals.
 - Bookings mean nothing in a junction of another shape. So when the shape changes, anyone who's too far along to stop, or whose lane is gone, fades away. The rest lose their bookings, but their waits count from when they first began, including any time that they spent booked. Choosing another junction is a change of shape too.
 - A crosswalk is 4.5 m wide, and ends 3 m short of its stop line. The junction doesn't grow for it, so neighbors join at a tight corner. Walkers who go opposite ways keep to their right, in two files, so they needn't take turns.
+- Any number of crosswalks can be closed. With two or more, some walkers have a closed one on both ways around, and they never take to the asphalt. Such a walker doesn't set out, and one who's already there fades at the change of shape. So fewer walkers come than the sliders say, and the figures leave out those who stayed away. The page says so as you close one. With all of them closed, a tap, W and C send nobody, and say why.
 - Hanging back is tried in steps of 0.2 s, and is counted from the request. Someone who follows a booked leader may take longer to reach the line than they'd hang back by themselves.
 - The paths are drawn bent around walkers. The vehicles themselves keep to their true paths, and miss the walkers by their timing.
 - The town sleeps while its tab is hidden or the browser has no GPU for it, and then goes on from where it was.
