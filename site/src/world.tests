@@ -224,8 +224,8 @@ test "after three crowds, vehicles cross in at most 22 s on average" {
 }
 
 // A number that stands for who is booked when, and for every move in their plans.
-fn fingerprint(preset: Preset, seconds: Int) -> Int {
-  var traffic = Traffic(preset.layout(), 60, seed), sum = 0
+fn fingerprint(layout: Layout, seconds: Int) -> Int {
+  var traffic = Traffic(layout, 60, seed), sum = 0
   for _ in 0..seconds * ticks_per_second {
     for grant in traffic.tick() {
       for number in [grant.id, grant.plan.start] + grant.plan.motions.map(motion => motion.at) {
@@ -240,8 +240,15 @@ fn fingerprint(preset: Preset, seconds: Int) -> Int {
 // These were recorded before there were crosswalks, or gaps of more than 11 s.
 test "until someone takes a far gap, everyone is booked and moves as they always did" {
   set_time_limit(5m)
-  expect Preset.all.map(preset => fingerprint(preset, 60))
+  expect Preset.all.map(preset => fingerprint(preset.layout(), 60))
     == [792_944_607, 731_558_325, 29_335_204, 466_471_940, 962_848_067]
+}
+
+// These were recorded before a crosswalk could be closed.
+test "until a crosswalk is closed, everyone is booked and moves as they did with them all" {
+  set_time_limit(5m)
+  expect Preset.all.map(preset => fingerprint(preset.layout().with_crosswalks(true), 60))
+    == [76_438_149, 528_117_227, 935_804_610, 718_420_665, 438_517_415]
 }
 
 test "a lone walker who's strolling up to the junction isn't waiting" {
