@@ -8,6 +8,7 @@ import ./town/crosswalks { Surface, surface_at }
 import ./town/junction { Way }
 import ./town/layout { Bearing, Demand, Lanes, Road }
 import ./town/presets { Preset }
+import ./town/samples { closing }
 import ./town/traffic { car_before_a_gap }
 
 test "the town keeps time, whatever the frame rate" {
@@ -36,6 +37,36 @@ test "switching crosswalks either way is a change of shape" {
   expect world.ghosts.map(ghost => ghost.traveler.id()) == too_far_along.map(each => each.id())
   expect not world.traffic.travelers.any(each => each.is_booked())
   expect world.exposure.footsteps.all(stitch => stitch.voided <= world.now() + 1)
+}
+
+test "closing or reopening a crosswalk is a change of shape, and everyone keeps their wait" {
+  open = Preset.five_ways.layout().with_crosswalks(true)
+  (before, after) = each((open, closing(open, [:amber])), (closing(open, [:amber]), open))
+  var scene = Scene(Preset.five_ways.layout())
+  scene.arrange(before)
+  scene.run_for(20)
+  travelers = copy scene.world.traffic.travelers
+  too_far_along = travelers.filter(each => each.journey.motion.stop_point() > 0)
+  expect 0 < too_far_along.size < travelers.count(each => each.is_booked())
+
+  // The bystander checks that each wait still counts from when it saw it begin.
+  scene.arrange(after)
+  expect scene.world.ghosts.map(ghost => ghost.traveler.id())
+    == too_far_along.map(each => each.id())
+  expect scene.world.traffic.travelers.size == travelers.size - too_far_along.size
+  expect not scene.world.traffic.travelers.any(each => each.is_booked())
+  expect scene.world.report().longest_wait > 0
+}
+
+test "while crosswalks are off, changing which are closed disturbs nobody" {
+  remembering = closing(Preset.five_ways.layout(), [:amber, :rose]).with_crosswalks(false)
+  expect fingerprint(remembering, 60) == fingerprint(Preset.five_ways.layout(), 60)
+
+  var world = World(remembering, 60)
+  before = world.traffic.travelers.map(each => each.journey)
+  world.arrange(Preset.five_ways.layout(), 60, false)
+  expect world.ghosts.is_empty() and world.traffic.travelers.map(each => each.journey) == before
+  expect world.exposure.tracks.all(stitch => stitch.voided > world.now() + 1)
 }
 
 test "a walker's stepping stones show its whole way around, from its one booking" {

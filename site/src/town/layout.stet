@@ -25,7 +25,14 @@ pub type Lanes = Int where 1 <= it <= 3
 // How many of each come down a road in a minute.
 pub data Demand { cars: Size = 24, buses: Size = 1, walkers: Size = 2 }
 
-pub data Road { key name: RoadName, bearing: Bearing, lanes: Lanes = 2, demand: Demand = Demand {} }
+// `has_crosswalk` only counts while its layout has crosswalks, and is remembered until then.
+pub data Road {
+  key name: RoadName,
+  bearing: Bearing,
+  lanes: Lanes = 2,
+  demand: Demand = Demand {},
+  has_crosswalk: Bool = true,
+}
 
 pub fn angle_between(a: Bearing, b: Bearing) -> Int {
   // It's the shorter turn that takes one bearing to the other.
@@ -60,7 +67,10 @@ pub fn Layout.with_crosswalks(self, has_crosswalks: Bool) -> Layout {
 
 pub fn Layout.road(self, name: RoadName) -> Road? { @roads.first_where(road => road.name == name) }
 
-// Whether the two layouts differ in nothing but their demand.
+pub fn Layout.has_crosswalk_on(self, road: Road) -> Bool { @has_crosswalks and road.has_crosswalk }
+
+// Whether the two layouts differ in nothing but their demand, and the settings of crosswalks that
+// are switched off.
 pub fn Layout.has_shape_of(self, other: Layout) -> Bool {
   claim result
     == (@has_crosswalks == other.has_crosswalks
@@ -69,12 +79,15 @@ pub fn Layout.has_shape_of(self, other: Layout) -> Bool {
         road.name == other.roads[i].name
           and road.bearing == other.roads[i].bearing
           and road.lanes == other.roads[i].lanes
+          and if @has_crosswalks { road.has_crosswalk == other.roads[i].has_crosswalk }
       })
 
   @has_crosswalks == other.has_crosswalks and @shape() == other.shape()
 }
 
-fn Layout.shape(self) -> List<Road> { @roads.map(road => Road { ..road, demand: Demand {} }) }
+fn Layout.shape(self) -> List<Road> {
+  @roads.map(road => Road { ..road, demand: Demand {}, has_crosswalk: @has_crosswalk_on(road) })
+}
 
 // Adds a road or replaces the one of that name. If its bearing is too close to another road's, it
 // takes the nearest that isn't. Returns false if there's none.

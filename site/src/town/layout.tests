@@ -1,4 +1,5 @@
 import ./presets { Preset }
+import ./samples { closing }
 
 fn bearings(layout: Layout) -> List<Int> { layout.roads.map(road => Int(road.bearing)) }
 
@@ -50,4 +51,23 @@ test "crosswalks are part of a layout's shape, and last while its roads are chan
   layout.nudge(:amber, true)
   layout.remove(:rose)
   expect layout.add(20) is not none and layout.has_crosswalks
+}
+
+test "a closed crosswalk is part of a layout's shape only while crosswalks are on" {
+  (open, closed) = (Preset.five_ways.layout(), closing(Preset.five_ways.layout(), [:amber]))
+  expect not closed.has_shape_of(open.with_crosswalks(true))
+  expect closed.with_crosswalks(false).has_shape_of(open)
+}
+
+fn closed_in(layout: Layout) -> List<RoadName> {
+  layout.roads.filter(road => not road.has_crosswalk).map(road => road.name)
+}
+
+test "a closed crosswalk follows its road, and a new road's is open" {
+  expect Preset.all.all(preset => closed_in(preset.layout()).is_empty())
+  var layout = closing(Preset.five_ways.layout(), [:amber])
+  layout.nudge(:amber, false)
+  expect layout.add(10) == :violet and closed_in(layout) == [:amber]
+  layout.remove(:amber)
+  expect layout.add(262) == :amber and closed_in(layout).is_empty()
 }

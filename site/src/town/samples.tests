@@ -42,6 +42,15 @@ pub fn both_ways(layouts: [Layout]) -> List<Layout> {
   layouts + layouts.map(layout => layout.with_crosswalks(true))
 }
 
+// The layout with crosswalks on, and those of these roads closed.
+pub fn closing(take layout: Layout, names: [RoadName]) -> Layout {
+  for road in copy layout.roads {
+    layout.put(Road { ..road, has_crosswalk: not names.has(road.name) })
+  }
+
+  layout.with_crosswalks(true)
+}
+
 pub fn sidewalks_of(layout: Layout) -> List<Way> {
   layout.roads.flat_map(road => Side.all.map(side => Way {
     road: road.name,
