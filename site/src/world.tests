@@ -69,18 +69,23 @@ test "while crosswalks are off, changing which are closed disturbs nobody" {
   expect world.exposure.tracks.all(stitch => stitch.voided > world.now() + 1)
 }
 
-test "a walker's stepping stones show its whole way around, from its one booking" {
-  var layout = Preset.crossroads.layout().with_crosswalks(true)
+// A town that's empty but for one walker, who has just been booked.
+fn lone_walk(take layout: Layout, from: Way, to: Way) -> World {
   for road in copy layout.roads {
     layout.put(Road { ..road, demand: Demand { cars: 0, buses: 0, walkers: 0 } })
   }
 
   var traffic = Traffic(layout, 60, 1)
-  (from, to) =
-    (Way { road: :amber, track: :sidewalk(:left) }, Way { road: :azure, track: :sidewalk(:right) })
   expect traffic.admit(Trip { kind: :walker, from, to }, -100)
   var world = World { traffic }
   world.tick()
+  world
+}
+
+test "a walker's stepping stones show its whole way around, from its one booking" {
+  (from, to) =
+    (Way { road: :amber, track: :sidewalk(:left) }, Way { road: :azure, track: :sidewalk(:right) })
+  var world = lone_walk(Preset.crossroads.layout().with_crosswalks(true), from, to)
   junction = copy world.traffic.junction
   surfaces = world.exposure.footsteps.map(step => surface_at(junction, junction.curbs(), step.to))
   expect Set.of(surfaces) == Set.of([Surface.paving, :crosswalk(:teal), :crosswalk(:rose)])
@@ -90,6 +95,20 @@ test "a walker's stepping stones show its whole way around, from its one booking
   [walker] = figures_in(world) else panic("it's alone")
   expect surface_at(junction, junction.curbs(), walker.center) == :crosswalk(:rose)
   expect walker.crossing == 1
+}
+
+test "the long way around a closed crosswalk takes one booking, and its stones show all of it" {
+  (from, to) =
+    (Way { road: :rose, track: :sidewalk(:right) }, Way { road: :amber, track: :sidewalk(:left) })
+  var world = lone_walk(closing(Preset.five_ways.layout(), [:teal]), from, to)
+  (junction, steps) = (copy world.traffic.junction, copy world.exposure.footsteps)
+  surfaces = steps.map(step => surface_at(junction, junction.curbs(), step.to))
+  expect Set.of(surfaces).keys()
+    == [:paving, :crosswalk(:rose), :crosswalk(:azure), :crosswalk(:lime), :crosswalk(:amber)]
+  expect steps.all(step => (step.to - step.from).length() < 1)
+  expect steps.any(step => (step.to - junction.exit(to).at).length() < 1)
+
+  while not world.traffic.travelers.is_empty() { expect world.traffic.tick().is_empty() }
 }
 
 test "finishing a fade removes the old picture, and leaves the new one and the clock alone" {

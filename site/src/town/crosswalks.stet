@@ -17,7 +17,7 @@ const curb_step: F32 = 0.3
 const stride: F32 = 1.2
 
 pub fn path_around(junction: Junction, from: Way, to: Way) -> Path {
-  route = Route(junction.layout, from, to)
+  route = Route.of(junction.layout, from, to) else panic("nobody sets out without a way around")
   file = if route.is_clockwise { clockwise_file } else { counterclockwise_file }
   (entrance, exit) = (junction.entrance(from), junction.exit(to))
   var marks: List<Vec2> = [entrance.at, entrance.at + entrance.heading * file.depth]

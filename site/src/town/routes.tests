@@ -1,6 +1,6 @@
 import ./layout { Bearing, Lanes, RoadName }
 import ./presets { Preset }
-import ./samples { layout_of, sidewalks_of }
+import ./samples { closing, closing_some, layout_of, sidewalks_of }
 
 fn roads_crossed(route: Route) -> List<RoadName> {
   List
@@ -21,7 +21,9 @@ fn expect_route(
   over: [RoadName],
 ) {
   for start in sidewalks_on(from) {
-    for goal in sidewalks_on(to) { expect roads_crossed(Route(layout, start, goal)) == over }
+    for goal in sidewalks_on(to) {
+      expect Route.of(layout, start, goal) is some(route) and roads_crossed(route) == over
+    }
   }
 }
 
@@ -40,6 +42,16 @@ test "a walker goes the way that has fewer crosswalks" {
 test "a walker goes clockwise if the two ways tie" {
   expect_route(Preset.crossroads.layout(), (:amber, :teal), (:rose, :azure), [:teal, :rose])
   expect_route(Preset.crossroads.layout(), (:rose, :azure), (:amber, :teal), [:azure, :amber])
+}
+
+test "a walker whose usual way is closed goes the other way, and the rest go as usual" {
+  layout = closing(Preset.crossroads.layout(), [:amber])
+  expect_route(layout, (:azure, :amber), (:amber, :teal), [:azure, :rose, :teal])
+  expect_route(layout, (:rose, :azure), (:amber, :teal), [:rose, :teal])
+  expect_route(layout, (:amber, :teal), (:rose, :azure), [:teal, :rose])
+
+  five_ways = closing(Preset.five_ways.layout(), [:teal])
+  expect_route(five_ways, (:teal, :rose), (:amber, :teal), [:rose, :azure, :lime, :amber])
 }
 
 // Which sidewalk lies in which direction from the middle, in half degrees.
@@ -68,10 +80,26 @@ test "in any junction, a route is the better of the two ways round" (
   for from in sidewalks_of(layout) {
     for to in sidewalks_of(layout).filter(way => way != from) {
       (clockwise, other) = (roads_swept(layout, from, to, 1), roads_swept(layout, from, to, -1))
-      route = Route(layout, from, to)
+      route = Route.of(layout, from, to) else panic("every crosswalk is open")
       expect route.sidewalks.first() == from and route.sidewalks.last() == to
       expect route.is_clockwise == (clockwise.size <= other.size)
       expect roads_crossed(route) == if route.is_clockwise { clockwise } else { other }
+    }
+  }
+}
+
+test "whichever crosswalks are closed, a route is the better of the ways that are open" (
+  shapes: List<(Bearing, Lanes)>,
+  closed: u8,
+) {
+  layout = closing_some(layout_of(shapes), closed)
+  for from in sidewalks_of(layout) {
+    for to in sidewalks_of(layout).filter(way => way != from) {
+      open_ways = [1, -1]
+        .map(turn => roads_swept(layout, from, to, turn))
+        .filter(names => names.all(name => layout.road(name)?.has_crosswalk == true))
+      expect Route.of(layout, from, to).map(route => roads_crossed(route))
+        == open_ways.sorted_by(names => names.size).first()
     }
   }
 }

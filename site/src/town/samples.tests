@@ -51,6 +51,11 @@ pub fn closing(take layout: Layout, names: [RoadName]) -> Layout {
   layout.with_crosswalks(true)
 }
 
+// The same, where each road has a bit that closes it.
+pub fn closing_some(layout: Layout, bits: u8) -> Layout {
+  closing(layout, RoadName.all.filter(name => ((bits >> Int(name)) & 1) == 1))
+}
+
 pub fn sidewalks_of(layout: Layout) -> List<Way> {
   layout.roads.flat_map(road => Side.all.map(side => Way {
     road: road.name,
