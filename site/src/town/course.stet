@@ -7,7 +7,9 @@ import ../rules/motion { Speed, stop_line, ticks_per_second, top_speed }
 import ../rules/plan { Patch }
 import ./crosswalks { path_around }
 import ./junction { Junction, Way, line_setback }
+import ./layout { Layout }
 import ./path { Path, round_handle }
+import ./routes { Route }
 import ./squares { Body }
 
 // Sizes are in centimeters, and a walker's include some elbow room. A traveler appears `approach`
@@ -21,6 +23,14 @@ pub table Kind | length: Int | width: Int | cruise: Speed | approach: Int | asks
 
 // `swing` stretches the curve. It's a little different for everyone, which spreads their paths out.
 pub data Trip { kind: Kind, from: Way, to: Way, swing: F32 = 1 }
+
+// Whether it's a walk that would take a closed crosswalk either way around.
+pub fn Trip.is_cut_off(self, layout: Layout) -> Bool {
+  // Closing crosswalks stops no vehicle, and nobody at all while they're switched off.
+  claim if result { @kind == :walker and layout.has_crosswalks }
+
+  @kind == :walker and layout.has_crosswalks and Route.of(layout, @from, @to) is none
+}
 
 pub const widest_swing: F32 = 1.3
 

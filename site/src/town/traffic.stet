@@ -247,7 +247,7 @@ spec fn has_only_gained(before: Traffic, after: Traffic) -> Bool {
 }
 
 // Starts a trip at this place on its course, or a few lengths back if someone's in the way.
-// Returns false if there's no room even there.
+// Returns false if there's no room even there, or if closed crosswalks have cut the trip off.
 pub fn Traffic.admit(edit self, trip: Trip, at: Int) -> ignorable Bool {
   claim counts_waits(old @desk, @desk, @travelers) and keeps_clock_and_limit(old @desk, @desk)
   claim has_only_gained(old self, self)
@@ -255,6 +255,10 @@ pub fn Traffic.admit(edit self, trip: Trip, at: Int) -> ignorable Bool {
   // Setting out from the far end of a road starts nobody's wait.
   claim if at <= -trip.kind.approach { identical(@desk, old @desk) }
 
+  // A walker with no way around stays away.
+  claim if trip.is_cut_off(old @junction.layout) { not result and identical(self, old self) }
+
+  if trip.is_cut_off(@junction.layout) { return false }
   last = @travelers.find_last_where(other => other.course.trip.from == trip.from)
   course = Course(@junction, trip)
   for lengths_back in 0..12 {
@@ -277,7 +281,7 @@ pub fn Traffic.admit_from(edit self, roads: [Road], kind: Kind, at: Int) -> igno
   @admit(random_trip(edit @rng, @junction.layout, road, kind), at)
 }
 
-// Anyone who finds the road backed up to its end goes some other way.
+// Anyone who finds the road backed up to its end, or no open way around, goes some other way.
 fn Traffic.admit_arrivals(edit self) {
   claim identical(@desk, old @desk) and has_only_gained(old self, self)
 

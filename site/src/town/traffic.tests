@@ -6,10 +6,10 @@ import ./bystander { Bystander }
 import ./course { meters }
 import ./crosswalks { surface_at }
 import ./errands
-import ./junction { Way }
+import ./junction { Side, Way }
 import ./layout { Bearing, Demand, Lanes, RoadName }
 import ./presets { Preset }
-import ./samples { awkward_layouts, both_ways, layout_of, overlap }
+import ./samples { awkward_layouts, both_ways, closing, layout_of, overlap }
 import ./squares { square_at }
 
 const rush_hour = Demand { cars: 60, buses: 6, walkers: 8 }
@@ -246,6 +246,43 @@ test "while a road is held, everyone stops at the lines, and afterward they all 
   traffic.is_closed = false
   granted = watch(edit traffic, 40).map(grant => grant.id)
   expect held.all(id => granted.has(id))
+}
+
+fn walk_over(road: RoadName, from: Side, to: Side) -> Trip {
+  Trip {
+    kind: :walker,
+    from: Way { road, track: :sidewalk(from) },
+    to: Way { road, track: :sidewalk(to) },
+  }
+}
+
+test "a walker who's cut off by a second closed crosswalk fades, and no more set out" {
+  layout = with_demand(Preset.crossroads.layout(), none_at_all)
+  var traffic = Traffic(closing(layout, [:amber]), 0, 1)
+  (long_way, short_way) = (walk_over(:amber, :right, :left), walk_over(:teal, :right, :left))
+  for trip in [long_way, short_way] { expect traffic.admit(trip, -100) }
+
+  expect traffic.rebuild(closing(layout, [:amber, :rose])).map(each => each.course.trip)
+    == [long_way]
+  expect not traffic.admit(long_way, -1000)
+  expect watch(edit traffic, 5).map(grant => grant.course.trip) == [short_way]
+
+  traffic.rebuild(traffic.junction.layout.with_crosswalks(false))
+  expect traffic.admit(long_way, -1000)
+}
+
+test "the same vehicles come whichever crosswalks are closed, and with all closed, no walkers" {
+  [open, closed] = [RoadName.all[..0], RoadName.all[..]].map(names => {
+    var traffic = Traffic(closing(Preset.five_ways.layout(), names), 60, 1), trips = List<Trip>()
+    for _ in 0..300 {
+      traffic.tick()
+      trips.append(traffic.travelers.filter(each => each.age == 1).map(each => each.course.trip))
+    }
+
+    trips
+  }) else panic("there are two")
+
+  expect 0 < closed.size < open.size and closed == open.filter(trip => trip.kind != :walker)
 }
 
 type Edit =

@@ -61,11 +61,12 @@ pub fn Traveler.enter(
   Traveler { journey: try Journey.start(id, motion), course, was_at: at - motion.speed }
 }
 
-// Whether it could still stop for the line, and both of its ways are in this layout.
+// Whether it could still stop for the line, and this layout has both of its ways, and a way between.
 pub spec fn can_stay(traveler: Traveler, layout: Layout) -> Bool {
   can_stop_by(traveler.journey.motion, stop_line)
     and has_way(layout, traveler.course.trip.from)
     and has_way(layout, traveler.course.trip.to)
+    and not traveler.course.trip.is_cut_off(layout)
 }
 
 pub spec fn is_unbooked_twin(before: Traveler, after: Traveler) -> Bool {
@@ -82,6 +83,7 @@ pub fn Traveler.moved_to(self, junction: Junction) -> Traveler? {
 
   journey = try Journey.start(@id(), @journey.motion)
   if not junction.has(@course.trip.from) or not junction.has(@course.trip.to) { return none }
+  if @course.trip.is_cut_off(junction.layout) { return none }
   Traveler { journey, course: Course(junction, @course.trip), was_at: @was_at, age: @age }
 }
 
