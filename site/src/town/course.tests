@@ -1,7 +1,7 @@
 import ./junction { Side, Track, distance_past }
-import ./layout { Bearing, Lanes, Layout }
+import ./layout { Bearing, Lanes, Layout, RoadName }
 import ./presets { Preset }
-import ./samples { awkward_layouts, both_ways, layout_of, overlap }
+import ./samples { awkward_layouts, both_ways, closing, closing_some, layout_of, overlap }
 import ./squares { center_of, square_at, square_size }
 
 fn from_the_top(kind: Kind, to: Way) -> Course {
@@ -66,7 +66,7 @@ fn all_trips(layout: Layout) -> List<Trip> {
     }
   }
 
-  trips
+  trips.filter(trip => not trip.is_cut_off(layout))
 }
 
 // The plain way to find the squares that a body overlaps, which is to try all that are near it.
@@ -114,6 +114,17 @@ test "a footprint has every square that the body overlaps, on any walk over cros
 ) {
   set_time_limit(5m)
   layout = layout_of(shapes).with_crosswalks(true)
+  trips = all_trips(layout).filter(trip => trip.kind == :walker)
+  expect_footprints_to_cover(Course(Junction(layout), trips[Int(pick) % trips.size]))
+}
+
+test "a footprint has every square that the body overlaps, on any walk around closed crosswalks" (
+  shapes: List<(Bearing, Lanes)>,
+  closed: u8,
+  pick: u16,
+) {
+  set_time_limit(5m)
+  layout = closing_some(layout_of(shapes), closed)
   trips = all_trips(layout).filter(trip => trip.kind == :walker)
   expect_footprints_to_cover(Course(Junction(layout), trips[Int(pick) % trips.size]))
 }
@@ -169,6 +180,12 @@ test "no trip touches another way's queue, in the presets and the most awkward j
 test "no trip touches another way's queue, in any junction" (shapes: List<(Bearing, Lanes)>) {
   set_time_limit(5m)
   for layout in both_ways([layout_of(shapes)]) { expect_queues_to_be_missed(layout) }
+}
+
+test "no trip touches another way's queue, with a closed crosswalk in those junctions" {
+  set_time_limit(5m)
+  layout = each(awkward_layouts() + Preset.all.map(preset => preset.layout()))
+  expect_queues_to_be_missed(closing(layout, [each(RoadName.amber, :teal)]))
 }
 
 // How far over a curb the car that strays the most gets, between any two outer lanes.

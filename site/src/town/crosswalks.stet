@@ -1,6 +1,7 @@
 // Where a walker treads while there are crosswalks. They lie just inside the roads' mouths.
 import shading { Vec2 }
 import ./junction { Junction, Way, crosswalk_width, half_width, outward, place_on }
+import ./layout { Road }
 import ./path { Path }
 import ./routes { Route }
 
@@ -12,6 +13,12 @@ data File { depth: F32, inland: F32 }
 const clockwise_file = File { depth: crosswalk_width - 1.3, inland: 1.3 }
 const counterclockwise_file = File { depth: 0.9, inland: 3.6 }
 
+// A walk may start or end beside a closed crosswalk. At a tight corner the deeper file is off the
+// paving there, so both keep to the shallower one's depth.
+fn File.depth_on(self, road: Road) -> F32 {
+  if road.has_crosswalk { @depth } else { counterclockwise_file.depth }
+}
+
 // In meters. The curb is looked at this often, and the walk bends no more often than `stride`.
 const curb_step: F32 = 0.3
 const stride: F32 = 1.2
@@ -20,15 +27,12 @@ pub fn path_around(junction: Junction, from: Way, to: Way) -> Path {
   route = Route.of(junction.layout, from, to) else panic("nobody sets out without a way around")
   file = if route.is_clockwise { clockwise_file } else { counterclockwise_file }
   (entrance, exit) = (junction.entrance(from), junction.exit(to))
-  var marks: List<Vec2> = [entrance.at, entrance.at + entrance.heading * file.depth]
+  first_turn = entrance.at + entrance.heading * file.depth_on(junction.road(from.road))
+  last_turn = exit.at - exit.heading * file.depth_on(junction.road(to.road))
+  var marks: List<Vec2> = [entrance.at, first_turn]
   for i in 1..route.sidewalks.size {
     (here, next) = (route.sidewalks[i - 1], route.sidewalks[i])
-    goal = if next == to {
-      exit.at - exit.heading * file.depth
-    } else {
-      file.place_by(junction, next)
-    }
-
+    goal = if next == to { last_turn } else { file.place_by(junction, next) }
     if here.road != next.road {
       corner = file.along_corner(junction, here, next)
       marks.append(between(marks[marks.size - 1], corner, goal))
@@ -66,7 +70,8 @@ fn File.along_corner(self, junction: Junction, from: Way, to: Way) -> List<Vec2>
   places = List.filled_by(pieces + 1, i => {
     var place = curb.beside(curb.length() * F32(i) / F32(pieces), @inland)
     for road in roads {
-      place -= outward(road) * max(outward(road).dot(place) - (junction.radius - @depth), 0)
+      line = junction.radius - @depth_on(road)
+      place -= outward(road) * max(outward(road).dot(place) - line, 0)
     }
 
     place

@@ -3,7 +3,7 @@ import ./course { Course, Trip, meters }
 import ./junction { Curb, Side, distance_past, past_plaza, sidewalk_width }
 import ./layout { Bearing, Lanes, Layout, RoadName }
 import ./presets { Preset }
-import ./samples { awkward_layouts, layout_of, sidewalks_of }
+import ./samples { awkward_layouts, closing, closing_some, layout_of, sidewalks_of }
 import ./squares { center_of }
 
 // What the picture has at a place. Where two crosswalks join, it counts as the nearer road's.
@@ -19,7 +19,8 @@ pub fn surface_at(junction: Junction, curbs: [Curb], at: Vec2) -> Surface {
   road = junction.layout.roads.max_by(each => centimeters(outward(each).dot(at)))
     else panic("it has roads")
   inside_mouth = junction.radius - outward(road).dot(at)
-  if 0 <= inside_mouth <= crosswalk_width { :crosswalk(road.name) } else { :asphalt }
+  is_striped = road.has_crosswalk and 0 <= inside_mouth <= crosswalk_width
+  if is_striped { :crosswalk(road.name) } else { :asphalt }
 }
 
 fn centimeters(length: F32) -> Int { (length * 100).to_int_clamped() }
@@ -114,6 +115,56 @@ test "walkers keep to paving and crosswalks, at every angle of a tight corner" {
     for side in Side.all {
       expect_safe_walk(junction, junction.curbs(), sidewalk(:amber, side), sidewalk(:teal, :right))
       expect_safe_walk(junction, junction.curbs(), sidewalk(:teal, side), sidewalk(:amber, :left))
+    }
+  }
+}
+
+test "a walker who only wants to get across a closed road goes over all the others" {
+  layout = closing(Preset.crossroads.layout(), [:amber])
+  (left, right) = (sidewalk(:amber, :left), sidewalk(:amber, :right))
+  expect roads_walked_over(layout, right, left) == [:azure, :rose, :teal]
+  expect roads_walked_over(layout, left, right) == [:teal, :rose, :azure]
+}
+
+// Tries each walk to or from this sidewalk that isn't cut off.
+fn expect_open_walks_safe(layout: Layout, end: Way) {
+  junction = Junction(layout)
+  curbs = junction.curbs()
+  for other in sidewalks_of(layout).filter(way => way != end) {
+    if Trip { kind: :walker, from: end, to: other }.is_cut_off(layout) { continue }
+    expect_safe_walk(junction, curbs, end, other)
+    expect_safe_walk(junction, curbs, other, end)
+  }
+}
+
+test "walkers keep off a closed crosswalk, in the presets and the most awkward junctions" {
+  set_time_limit(5m)
+  layout = each(awkward_layouts() + Preset.all.map(preset => preset.layout()))
+  for end in sidewalks_of(layout) { expect_open_walks_safe(closing(layout, [end.road]), end) }
+}
+
+test "walkers keep off whichever crosswalks are closed, in any junction" (
+  shapes: List<(Bearing, Lanes)>,
+  closed: u8,
+  pick: u8,
+) {
+  set_time_limit(5m)
+  layout = closing_some(layout_of(shapes), closed)
+  sidewalks = sidewalks_of(layout)
+  expect_open_walks_safe(layout, sidewalks[Int(pick) % sidewalks.size])
+}
+
+// There the usual walk cuts over the end of the crosswalk of the road that it leaves by.
+test "walkers keep off a closed crosswalk, at every angle of a tight corner" {
+  set_time_limit(5m)
+  (one, other) = (each(1, 2, 3), each(1, 2, 3))
+  (from, to) = (sidewalk(:amber, :left), sidewalk(:teal, :right))
+  for angle in 40..=110 {
+    for name in [RoadName.amber, :teal] {
+      junction = Junction(closing(layout_of([(0, one), (angle, other), (230, 1)]), [name]))
+      curbs = junction.curbs()
+      expect_safe_walk(junction, curbs, from, to)
+      expect_safe_walk(junction, curbs, to, from)
     }
   }
 }
