@@ -234,7 +234,8 @@ fn Scene.is_unbooked(self, id: TravelerId) -> Bool {
 
 test "three crowds keep their turns, and are all booked within three minutes" {
   set_time_limit(5m)
-  layout = each(Preset.all).layout().with_crosswalks(each(false, true))
+  preset = each(Preset.all).layout()
+  layout = each(preset, preset.with_crosswalks(true), closing(preset, [:amber]))
   var scene = Scene(layout), crowds = List<TravelerId>()
   deadline = scene.world.traffic.desk.now + 180 * ticks_per_second
   for _ in 0..3 {
@@ -504,6 +505,7 @@ type Roadwork =
   | remove
   | choose(Preset)
   | switch
+  | switch_here
   | hold
 
 // `pick` chooses the road, and the town then runs for `ticks`.
@@ -520,6 +522,7 @@ fn Scene.undergo(edit self, step: Step) {
     :remove => layout.remove(road.name)
     :choose(preset) => layout = preset.layout()
     :switch => layout = layout.with_crosswalks(not layout.has_crosswalks)
+    :switch_here => layout = closing(layout, if road.has_crosswalk { [road.name] } else { [] })
     :hold => {}
   }
 

@@ -9,7 +9,7 @@ import ./errands
 import ./junction { Side, Way }
 import ./layout { Bearing, Demand, Lanes, RoadName }
 import ./presets { Preset }
-import ./samples { awkward_layouts, both_ways, closing, layout_of, overlap }
+import ./samples { awkward_layouts, both_ways, closing, closing_some, layout_of, overlap }
 import ./squares { square_at }
 
 const rush_hour = Demand { cars: 60, buses: 6, walkers: 8 }
@@ -293,6 +293,7 @@ type Edit =
   | choose(Preset)
   | toggle_closed
   | toggle_crosswalks
+  | toggle_crosswalk_here
   | limit(u8)
   | bus
   | crowd
@@ -311,6 +312,7 @@ fn meddle(edit traffic: Traffic, change: Edit, pick: u8) {
     :choose(preset) =>
       layout = with_demand(preset.layout(), rush_hour).with_crosswalks(layout.has_crosswalks)
     :toggle_crosswalks => layout = layout.with_crosswalks(not layout.has_crosswalks)
+    :toggle_crosswalk_here => layout.put(Road { ..road, has_crosswalk: not road.has_crosswalk })
     :toggle_closed => traffic.is_closed = not traffic.is_closed
     :limit(ticks) => traffic.set_wait_limit(ticks)
     :bus => _ = errands.run(edit traffic, :bus(road.name))
@@ -368,6 +370,35 @@ test "crosswalks can be switched at any moment of a crowd" {
   expect_everyone_booked(edit traffic, 120)
 }
 
+test "crosswalks can be closed and reopened at any moment of a crowd" {
+  set_time_limit(5m)
+  layout = each(Preset.all).layout()
+  var traffic = Traffic(layout.with_crosswalks(true), 60, 6), bystander = Bystander()
+  for (bits, ticks) in [(u8(1), 70), (5, 1), (4, 25), (127, 3), (0, 110), (6, 90), (2, 240)] {
+    _ = errands.run(edit traffic, :crowd)
+    bystander.look(traffic)
+    traffic.rebuild(closing_some(layout, bits))
+    expect not traffic.travelers.any(each => each.is_booked())
+    bystander.look(traffic)
+    for tick in 0..ticks {
+      _ = checked_tick(edit traffic)
+      bystander.look(traffic)
+      if tick % 10 == 0 { expect_walkers_off_the_asphalt(traffic) }
+    }
+  }
+
+  expect_everyone_booked(edit traffic, 120)
+}
+
+test "with a crosswalk closed, the most awkward junctions keep the rules and book everyone" {
+  set_time_limit(5m)
+  var traffic = Traffic(closing(with_demand(each(awkward_layouts()), rush_hour), [:teal]), 30, 2)
+  expect not watch(edit traffic, 10).is_empty()
+  var left_alone = copy traffic
+  expect_everyone_booked(edit left_alone, 120)
+  expect watch(edit traffic, 50).size > 20
+}
+
 // Runs the traffic until all who are in it now have had a grant.
 fn expect_everyone_booked(edit traffic: Traffic, within_seconds: Int) {
   var unbooked =
@@ -411,6 +442,18 @@ test "however the viewer meddles, the junction empties once nobody else comes" (
   traffic.is_closed = false
   expect traffic.rebuild(with_demand(traffic.junction.layout, none_at_all)).is_empty()
   expect_everyone_booked(edit traffic, 240)
-  for _ in 0..90 * ticks_per_second { traffic.tick() }
+  for _ in 0..90 * ticks_per_second + longest_detour(traffic) { traffic.tick() }
   expect traffic.travelers.is_empty() and traffic.desk.waiting.is_empty()
+}
+
+// The most ticks that anyone's course takes beyond what it would if no crosswalk were closed.
+fn longest_detour(traffic: Traffic) -> Int {
+  layout = traffic.junction.layout
+  all_open = Junction(closing(layout, []).with_crosswalks(layout.has_crosswalks))
+  traffic.travelers
+      .map(each => {
+        (each.course.curve_end - Course(all_open, each.course.trip).curve_end) / each.kind().cruise
+      })
+      .max()
+    else 0
 }
