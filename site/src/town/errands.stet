@@ -2,7 +2,7 @@
 import shading { Vec2, saturate, vec2 }
 import ./course { Trip }
 import ./junction { Junction, Side, Way, outward, place_on }
-import ./layout { Road, RoadName }
+import ./layout { Layout, Road, RoadName }
 import ./traffic { Traffic }
 
 // A bus comes down the road that's named, or else down any of them. A walker crosses the one that's
@@ -13,7 +13,7 @@ pub type Errand = bus(RoadName?) | crowd | walker(RoadName?) | walker_through(Ve
 const bus_start = -6000
 const walker_start = -100
 
-// Returns false if there was no room for anyone to set out.
+// Returns false if nobody set out, for want of room or of an open crosswalk.
 pub fn run(edit traffic: Traffic, errand: Errand) -> Bool {
   match errand {
     :bus(name) => send_bus(edit traffic, name)
@@ -55,8 +55,26 @@ fn send_walker(edit traffic: Traffic, trips: [Trip]) -> Bool {
 // With no road to cross, it takes the first road's crosswalk, or else cuts through the middle.
 fn walks_across(junction: Junction, name: RoadName?) -> List<Trip> {
   road = junction.layout.roads.first_where(each => each.name == name)
-  if junction.layout.has_crosswalks { return walks_over(road else junction.layout.roads[0]) }
+  if junction.layout.has_crosswalks {
+    open = next_open_crosswalk(junction.layout, road else junction.layout.roads[0]) else return []
+    return walks_over(open)
+  }
+
   walks_near(junction, road.map(each => place_on(each, junction.radius, 0)) else vec2(0, 0))
+}
+
+// This road if its crosswalk is open, and otherwise the next one clockwise that is.
+fn next_open_crosswalk(layout: Layout, from: Road) -> Road? {
+  claim (result is none) == every road in layout.roads { not layout.has_crosswalk_on(road) }
+  claim if result is some(found) {
+    layout.has_crosswalk_on(found) and every road in layout.roads {
+      if layout.has_crosswalk_on(road) {
+        (found.bearing + 360 - from.bearing) % 360 <= (road.bearing + 360 - from.bearing) % 360
+      }
+    }
+  }
+
+  layout.open_crosswalks().min_by(road => (road.bearing - from.bearing).floor_mod(360))
 }
 
 fn walks_near(junction: Junction, place: Vec2) -> List<Trip> {
@@ -65,7 +83,7 @@ fn walks_near(junction: Junction, place: Vec2) -> List<Trip> {
   }
 
   // The crosswalks' middles are all equally far out, so the nearest is the one most nearly in line.
-  road = junction.layout.roads.max_by(each => outward(each).dot(place)) else panic("it has roads")
+  road = junction.layout.open_crosswalks().max_by(each => outward(each).dot(place)) else return []
   is_on_the_left = outward(road).cross(place) > 0
   if is_on_the_left { walks_over(road).reversed() } else { walks_over(road) }
 }

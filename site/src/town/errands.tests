@@ -2,6 +2,7 @@ import shading { vec2 }
 import ./course { meters }
 import ./junction { crosswalk_width }
 import ./presets { Preset }
+import ./samples { closing, closing_some, layout_of }
 
 fn empty_five_ways() -> Traffic { Traffic(Preset.five_ways.layout(), 60, 1) }
 
@@ -83,4 +84,50 @@ test "a walker starts from the other end once its own is full, and then not at a
   while run(edit traffic, errand) {}
   expect traffic.travelers.map(walker => walker.course.trip)
     == List.filled(3, over(:teal, :right, :left)) + List.filled(3, over(:teal, :left, :right))
+}
+
+fn trip_sent(layout: Layout, errand: Errand) -> Trip? {
+  var traffic = Traffic(layout, 60, 1)
+  expect run(edit traffic, errand) == not traffic.travelers.is_empty()
+  traffic.travelers.first()?.course.trip
+}
+
+test "a tap or the button passes over a closed crosswalk" {
+  no_teal = closing(Preset.crossroads.layout(), [:teal])
+  expect trip_sent(no_teal, :walker_through(vec2(3, -10))) == over(:rose, :right, :left)
+
+  no_amber = closing(Preset.crossroads.layout(), [:amber])
+  expect trip_sent(no_amber, :walker(RoadName.amber)) == over(:teal, :right, :left)
+  expect trip_sent(no_amber, :walker(none)) == over(:teal, :right, :left)
+  expect trip_sent(no_amber, :walker(RoadName.azure)) == over(:azure, :right, :left)
+}
+
+test "the button goes clockwise to an open crosswalk, whatever the toolbar's order" {
+  layout = layout_of([(300, 1), (200, 1), (100, 1), (0, 1)])
+  expect trip_sent(closing(layout, [:amber]), :walker(none)) == over(:azure, :right, :left)
+  expect trip_sent(closing(layout, [:amber, :azure]), :walker(none)) == over(:rose, :right, :left)
+}
+
+test "a tap takes the nearest open crosswalk, from its nearer end" (x: i8, y: i8, closed: u8) {
+  junction = Junction(closing_some(Preset.boulevard.layout(), closed))
+  (place, middle) = (vec2(F32(x), F32(y)) / 4, junction.radius - crosswalk_width / 2)
+  open = junction.layout.roads.filter(road => road.has_crosswalk)
+  sent = trip_sent(junction.layout, :walker_through(place))
+  expect (sent is none) == open.is_empty()
+
+  trip = sent else return
+  road = junction.road(trip.from.road)
+  distance = (place_on(road, middle, 0) - place).length()
+  expect open.all(each => (place_on(each, middle, 0) - place).length() > distance - 0.001)
+  expect road.has_crosswalk and trip.to.road == road.name and trip.to != trip.from
+  expect (junction.entrance(trip.from).at - place).length()
+    < (junction.entrance(trip.to).at - place).length() + 0.001
+}
+
+test "with every crosswalk closed, no walker can be sent until they're switched off" {
+  errand = each(Errand.crowd, :walker(none), :walker(RoadName.rose), :walker_through(vec2(3, -10)))
+  layout = closing(Preset.five_ways.layout(), RoadName.all)
+  expect trip_sent(layout, errand) is none and trip_sent(layout, :bus(none)) is not none
+  expect trip_sent(layout.with_crosswalks(false), errand)
+    == trip_sent(Preset.five_ways.layout(), errand)
 }

@@ -69,6 +69,9 @@ pub fn Layout.road(self, name: RoadName) -> Road? { @roads.first_where(road => r
 
 pub fn Layout.has_crosswalk_on(self, road: Road) -> Bool { @has_crosswalks and road.has_crosswalk }
 
+// The roads whose crosswalks are painted and in use.
+pub fn Layout.open_crosswalks(self) -> List<Road> { @roads.filter(road => @has_crosswalk_on(road)) }
+
 // Whether the two layouts differ in nothing but their demand, and the settings of crosswalks that
 // are switched off.
 pub fn Layout.has_shape_of(self, other: Layout) -> Bool {
