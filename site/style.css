@@ -62,6 +62,9 @@ main > footer {
 .slider b { color: var(--foreground); font-variant-numeric: tabular-nums; }
 .slider input { grid-column: 1 / -1; width: 100%; }
 
+.crosswalk-here { display: flex; align-items: center; justify-content: space-between; font: inherit; color: var(--muted-foreground); }
+.crosswalk-here input { margin: 0; }
+
 .toasts { --toasts-inset: auto 16px 84px auto; }
 
 @media (max-width: 1180px) {
@@ -78,10 +81,21 @@ main > footer {
   .title-card, .road-card { max-height: calc(100% - 122px); }
 }
 
+/* On a phone that's held sideways, the sliders close up to make room for the switch. */
+@media (max-height: 500px) {
+  .road-card:has(.crosswalk-here) { row-gap: 3px; }
+}
+
+/* In its usual place on a phone, the notice that the switch gives would cover it. */
+@media (max-width: 600px), (max-height: 500px) {
+  main:has(.crosswalk-here) .toasts { --toasts-inset: 8px auto auto 8px; }
+}
+
 @media (max-width: 560px), (max-width: 600px) and (orientation: portrait) {
   main > footer { inset: auto 8px 8px; }
   .road-card { position: static; max-height: none; box-sizing: border-box; width: 100%; grid-template-columns: 1fr 1fr 1fr; gap: 4px 12px; font-size: 12px; }
   .road-card header { grid-column: 1 / -1; }
+  .crosswalk-here { flex-direction: column; align-items: start; gap: 2px; }
 
   /* The card is over the junction here, so it has to be short. */
   .title-card { inset: 8px 8px auto; width: auto; gap: 3px; padding: 8px 12px; }

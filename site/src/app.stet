@@ -11,6 +11,8 @@ import ./panels/toolbar
 import ./picture/stage { Framing, Stage }
 import ./pointer
 import ./tally { Report }
+import ./town/errands { Errand }
+import ./town/layout { Layout }
 import ./world { World }
 
 // A hidden tab gets no frames, and the town sleeps through a gap that's longer than this.
@@ -71,13 +73,23 @@ fn follow_controls(edit world: World, seconds: F32) {
   world.arrange(controls.built_layout, controls.wait_limit, pointer.is_holding_road)
   for errand in controls.take_errands() {
     if not world.send(errand) {
-      toasts.show("There's no room for anyone else to set out just now.")
+      toasts.show(why_nobody_set_out(errand, controls.built_layout))
     }
   }
 
   // Nothing fades in a paused town, so an old junction's picture would lie across the new one.
   if controls.is_paused { world.finish_fading() }
   world.run_for(seconds * controls.pace)
+}
+
+fn why_nobody_set_out(errand: Errand, layout: Layout) -> Str {
+  if errand is not :bus(_) and layout.has_crosswalks and layout.open_crosswalks().is_empty() {
+    "Every crosswalk is closed, so no walker can get across."
+  } else if errand == :crowd and layout.cuts_walkers_off() {
+    "Nobody in that crowd had both room to set out and an open way around."
+  } else {
+    "There's no room for anyone else to set out just now."
+  }
 }
 
 fn framing() -> Framing {

@@ -1,7 +1,7 @@
 // These tests open the page with a GPU and look at its picture. The town always starts the same
 // way, so a second copy of it says where to look.
 import shading { Vec2, direction, srgb, vec2 }
-import test_tabs { BrowserTab, TestColor, becomes_true, css, open_blank_tab, open_tab, wait }
+import test_tabs { BrowserTab, TestColor, becomes_true, css, open_blank_tab, open_tab, role, wait }
 import ./exposure { Stitch }
 import ./picture/figures { Figure, figures_in }
 import ./picture/lens { Lens }
@@ -9,7 +9,7 @@ import ./picture/rings { Ring, countdowns_in, rings_in }
 import ./town/crosswalks { surface_at }
 import ./town/errands { Errand }
 import ./town/junction { Junction, crosswalk_width, half_width, line_setback, place_on }
-import ./town/layout { Road, RoadName }
+import ./town/layout { Layout, Road, RoadName }
 import ./town/presets { Preset }
 import ./town/scenery { scenery_of }
 import ./town/squares { center_of }
@@ -957,12 +957,16 @@ test "a held P, M or S switches once, as the key goes down" with test_tabs {
   }
 }
 
-// How many of the roads have stripes from curb to curb.
 fn crosswalks_painted(tab: BrowserTab, preset: Preset) -> Int {
-  junction = Junction(preset.layout())
+  striped_roads(tab, preset.layout()).size
+}
+
+// The roads that have stripes from curb to curb.
+fn striped_roads(tab: BrowserTab, layout: Layout) -> List<RoadName> {
+  junction = Junction(layout)
   skip(tab, 2s)
   tab.set_gpu_drawing(false)
-  junction.layout.roads.count(road => {
+  striped = layout.roads.filter(road => {
     [0, 3.6, -3.6, half_width(road) - 1.2, 1.2 - half_width(road)].all(middle => {
       [stripe, between] = [middle, middle + 0.6].map(across => {
         at = place_on(road, junction.radius - crosswalk_width / 2, across)
@@ -972,6 +976,8 @@ fn crosswalks_painted(tab: BrowserTab, preset: Preset) -> Int {
       stripe > between + 20
     })
   })
+
+  striped.map(road => road.name)
 }
 
 test "X paints a crosswalk on every road, in whichever junction is chosen" with test_tabs {
@@ -1027,6 +1033,128 @@ test "with crosswalks on, a tap and W send walkers over them" with test_tabs {
     shoulder = color_on(tab, world, body.center + body.heading.perpendicular() * 0.33)
     expect brightness(shoulder) > 540 and shoulder.r > shoulder.b + 20
   }
+}
+
+// The town takes up each change on its next frame.
+fn press_x(tab: BrowserTab) {
+  tab.press("x")
+  wait(400ms)
+}
+
+fn switch_crosswalk(tab: BrowserTab, name: RoadName) {
+  if not tab.is_visible(css(".road-card h2", text: name.title)) { tab.click(name.title) }
+  tab.click("Crosswalk here")
+  wait(400ms)
+}
+
+test "a road's card closes its crosswalk and reopens it, while crosswalks are on" with test_tabs {
+  set_time_limit(12m)
+  tab = open_paused_panels()
+  tab.click("Amber Avenue")
+  expect not tab.is_visible("Crosswalk here")
+  press_x(tab)
+  expect tab.is_visible("Crosswalk here") and tab.is_checked("Crosswalk here")
+
+  switch_crosswalk(tab, :amber)
+  expect striped_roads(tab, Preset.five_ways.layout()) == [:teal, :rose, :azure, :lime]
+  expect not tab.is_checked("Crosswalk here") and tab.value("Junction") == ""
+  tab.click("Teal Street")
+  expect tab.is_checked("Crosswalk here")
+
+  switch_crosswalk(tab, :amber)
+  expect crosswalks_painted(tab, :five_ways) == 5 and tab.value("Junction") == "five_ways"
+}
+
+test "a closed crosswalk stays with its road and its junction" with test_tabs {
+  set_time_limit(12m)
+  tab = open_paused_panels()
+  press_x(tab)
+  switch_crosswalk(tab, :amber)
+  tab.type("Bearing", "250")
+  tab.type("Lanes each way", "3")
+  expect not tab.is_checked("Crosswalk here")
+
+  var layout = Preset.five_ways.layout()
+  layout.put(Road { name: :amber, bearing: 250, lanes: 3 })
+  expect layout.add(layout.roomiest_bearing()) == :violet
+  open: List<RoadName> = [:teal, :rose, :azure, :lime, :violet]
+  tab.press("r")
+  expect tab.is_checked("Crosswalk here") and striped_roads(tab, layout) == open
+  for _ in 0..2 { press_x(tab) }
+  expect striped_roads(tab, layout) == open
+
+  tab.type("Junction", "Star")
+  expect crosswalks_painted(tab, :star) == 7
+  tab.type("Junction", "Your own")
+  expect striped_roads(tab, layout) == open
+}
+
+test "a closed crosswalk makes no difference to the figures while they're off" with test_tabs {
+  set_time_limit(12m)
+  tab = open_paused_panels()
+  press_x(tab)
+  if each(false, true) { switch_crosswalk(tab, :amber) }
+  press_x(tab)
+  run_town(tab, 30s)
+  expect figures_on_card(tab)[..2] == ["158", "1.3 s"]
+  expect figures_on_card(tab)[3..] == ["12.3 s", "18.8 s"]
+}
+
+test "the page says when walkers are cut off, and why none can be sent" with test_tabs {
+  set_time_limit(12m)
+  tab = open_paused_panels()
+  cut_off = "Some walkers now have no way around. They stay away, and aren't in the figures."
+  press_x(tab)
+  tab.type("Junction", "Fork")
+  switch_crosswalk(tab, :amber)
+  expect not tab.is_visible(cut_off)
+  switch_crosswalk(tab, :teal)
+  expect tab.is_visible(cut_off)
+
+  // The sidewalks of a paused town soon fill up.
+  for _ in 0..20 { tab.press("c") }
+  wait(400ms)
+  expect tab.is_visible("Nobody in that crowd had both room to set out and an open way around.")
+
+  switch_crosswalk(tab, :rose)
+  tab.press("w")
+  wait(400ms)
+  expect tab.is_visible("Every crosswalk is closed, so no walker can get across.")
+}
+
+// With crosswalks off, the card is as it was before it had the switch.
+test "on a phone, either way up, the switch makes a road's card no larger" with test_tabs {
+  set_time_limit(12m)
+  tab = open_blank_tab()
+  if each(false, true) { tab.add_touch_screen() }
+  tab.add_gpu()
+  tab.set_gpu_drawing(false)
+  tab.set_frame_rate(5)
+  tab.visit("/")
+  tab.click("Amber Avenue")
+  upright = [(320, 568), (360, 640), (375, 667), (390, 780), (412, 915), (440, 956)]
+  for (across, down) in upright + upright.map(((short, long)) => (long, short)) {
+    tab.resize(across, down)
+    wait(400ms)
+    before = tab.bounding_box(css(".road-card"))
+    press_x(tab)
+    tab.focus("Crosswalk here")
+    (card, switch) = (tab.bounding_box(css(".road-card")), tab.bounding_box(role(:switch)))
+    expect card.x == before.x and card.width == before.width
+    expect card.y >= before.y and card.y + card.height <= before.y + before.height
+    expect card.y < switch.y and switch.y + switch.height <= card.y + card.height
+    press_x(tab)
+  }
+}
+
+test "on a phone, the notice about walkers doesn't cover the switch" with test_tabs {
+  set_time_limit(12m)
+  tab = open_paused_panels()
+  (across, down) = each((390, 780), (844, 390))
+  tab.resize(across, down)
+  press_x(tab)
+  for name in [RoadName.amber, :rose] { switch_crosswalk(tab, name) }
+  expect not tab.bounding_box(css("[data-kind]")).overlaps(tab.bounding_box(css(".road-card")))
 }
 
 test "a held R lays one road" with test_tabs {

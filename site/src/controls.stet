@@ -20,8 +20,8 @@ var set_aside: Layout? = none
 pub live preset = Preset.all.first_where(each => each.layout() == @layout)
 pub live has_own_layout = @preset is none or @set_aside is not none
 
-// Crosswalks are kept out of `layout`, so they last from one junction to the next, and make none
-// the viewer's own.
+// The Crosswalks switch is kept out of `layout`, so it lasts from one junction to the next, and
+// makes none the viewer's own.
 pub live built_layout = @layout.with_crosswalks(@has_crosswalks)
 pub live wait_limit: Size = @wait_limit_seconds * ticks_per_second
 
@@ -50,6 +50,14 @@ pub fn return_to_own_layout() {
 pub fn choose(name: RoadName?) { @chosen = name }
 
 pub fn change(road: Road) { @layout.put(road) }
+
+// The figures only count the walkers who come, so the viewer is told when some no longer can.
+pub fn set_crosswalk(road: Road, has_crosswalk: Bool) {
+  change(Road { ..road, has_crosswalk })
+  if not has_crosswalk and @built_layout.cuts_walkers_off() {
+    toasts.show("Some walkers now have no way around. They stay away, and aren't in the figures.")
+  }
+}
 
 pub fn swing(name: RoadName, bearing: Bearing) {
   if @layout.road(name) is some(road) and road.bearing != bearing {

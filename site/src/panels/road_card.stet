@@ -68,5 +68,16 @@ pub view RoadCard(road: Road) {
       on.slide={controls.swing(road.name, value % 360)}
       on.keydown={nudge(event)}
     />
+    if controls.has_crosswalks {
+      <label class="crosswalk-here">
+        "Crosswalk here"
+        <input
+          type="checkbox"
+          role="switch"
+          checked={road.has_crosswalk}
+          on.change={controls.set_crosswalk(road, checked)}
+        />
+      </label>
+    }
   </section>
 }

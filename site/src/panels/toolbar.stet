@@ -93,7 +93,7 @@ pub view Toolbar() {
         icon={icons.person_standing}
         tip={
           if controls.has_crosswalks {
-            "Send a walker over the chosen road's crosswalk, or the first road's"
+            "Send a walker over the chosen or first road's crosswalk, or the next open one"
           } else {
             "Send a walker across the chosen road, or the middle"
           }

@@ -21,16 +21,11 @@ const stripe_paint = gray(0.5)
 const map_margin: F32 = 20
 const map_cells = 112
 
-data Street { outward: Vec2, half_width: F32, color: Rgb }
+data Street { outward: Vec2, half_width: F32, color: Rgb, has_crosswalk: Bool }
 
 // `curb_map` has each place's distance past the nearest curb, which is too slow to work out for
 // every pixel.
-pub type Ground {
-  streets: gpu.Buffer<Street>,
-  radius: F32,
-  has_crosswalks: Bool,
-  curb_map: g.Grid<F32>,
-}
+pub type Ground { streets: gpu.Buffer<Street>, radius: F32, curb_map: g.Grid<F32> }
 
 pub fn Ground.new(junction: Junction) -> Ground {
   (curbs, reach) = (junction.curbs(), junction.radius + map_margin)
@@ -44,14 +39,10 @@ pub fn Ground.new(junction: Junction) -> Ground {
     outward: outward(road),
     half_width: half_width(road),
     color: srgb(road.name.hex),
+    has_crosswalk: junction.layout.has_crosswalk_on(road),
   })
 
-  Ground {
-    streets: gpu.Buffer.of(streets),
-    radius: junction.radius,
-    has_crosswalks: junction.layout.has_crosswalks,
-    curb_map,
-  }
+  Ground { streets: gpu.Buffer.of(streets), radius: junction.radius, curb_map }
 }
 
 // The color of the ground under white light.
@@ -67,7 +58,7 @@ pub fn Ground.color_at(self, at: Vec2, lens: Lens) -> Rgb {
   past_paving = min(past_curb - sidewalk_width, past_plaza(at, @radius, past_curb))
   land = lawn(at).mix(pavement(at, past_curb, lens), lens.inside(past_paving))
   from_mouth = on_street - vec2(@radius, 0)
-  stripes = if @has_crosswalks { crosswalk(from_mouth, lens) } else { 0 }
+  stripes = if street.has_crosswalk { crosswalk(from_mouth, lens) } else { 0 }
   roadway =
     marked(roadbed(at, from_mouth.x, lens), street, from_mouth, lens).mix(stripe_paint, stripes)
   land.mix(roadway * (0.7 + 0.3 * smoothstep(0, -0.9, past_curb)), lens.inside(past_curb))
@@ -80,7 +71,8 @@ fn Ground.past_curb(self, at: Vec2) -> F32 {
 }
 
 fn Ground.nearest_street(self, at: Vec2) -> Street {
-  var nearest = Street { outward: vec2(0, 0), half_width: 0, color: paint }, best: F32 = -1000
+  var nearest = Street { outward: vec2(0, 0), half_width: 0, color: paint, has_crosswalk: false }
+  var best: F32 = -1000
   for street in @streets.items() {
     if street.outward.dot(at) > best { (nearest, best) = (street, street.outward.dot(at)) }
   }

@@ -72,6 +72,11 @@ pub fn Layout.has_crosswalk_on(self, road: Road) -> Bool { @has_crosswalks and r
 // The roads whose crosswalks are painted and in use.
 pub fn Layout.open_crosswalks(self) -> List<Road> { @roads.filter(road => @has_crosswalk_on(road)) }
 
+// One closed crosswalk can be walked around, but two split the sidewalks into separate parts.
+pub fn Layout.cuts_walkers_off(self) -> Bool {
+  @has_crosswalks and @roads.count(road => not road.has_crosswalk) >= 2
+}
+
 // Whether the two layouts differ in nothing but their demand, and the settings of crosswalks that
 // are switched off.
 pub fn Layout.has_shape_of(self, other: Layout) -> Bool {

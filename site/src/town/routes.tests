@@ -93,6 +93,7 @@ test "whichever crosswalks are closed, a route is the better of the ways that ar
   closed: u8,
 ) {
   layout = closing_some(layout_of(shapes), closed)
+  var is_anyone_cut_off = false
   for from in sidewalks_of(layout) {
     for to in sidewalks_of(layout).filter(way => way != from) {
       open_ways = [1, -1]
@@ -100,6 +101,9 @@ test "whichever crosswalks are closed, a route is the better of the ways that ar
         .filter(names => names.all(name => layout.road(name)?.has_crosswalk == true))
       expect Route.of(layout, from, to).map(route => roads_crossed(route))
         == open_ways.sorted_by(names => names.size).first()
+      if open_ways.is_empty() { is_anyone_cut_off = true }
     }
   }
+
+  expect layout.cuts_walkers_off() == is_anyone_cut_off
 }

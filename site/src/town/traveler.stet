@@ -61,7 +61,8 @@ pub fn Traveler.enter(
   Traveler { journey: try Journey.start(id, motion), course, was_at: at - motion.speed }
 }
 
-// Whether it could still stop for the line, and this layout has both of its ways, and a way between.
+// Whether it could still stop for the line, and this layout has both of its ways, and a way
+// between.
 pub spec fn can_stay(traveler: Traveler, layout: Layout) -> Bool {
   can_stop_by(traveler.journey.motion, stop_line)
     and has_way(layout, traveler.course.trip.from)
