@@ -6,9 +6,10 @@ import ./exposure { Stitch }
 import ./picture/figures { Figure, figures_in }
 import ./picture/lens { Lens }
 import ./picture/rings { Ring, countdowns_in, rings_in }
+import ./picture/tiles { tiles_in }
 import ./town/crosswalks { surface_at }
 import ./town/errands { Errand }
-import ./town/junction { Junction, crosswalk_width, half_width, line_setback, place_on }
+import ./town/junction { Junction, crosswalk_width, half_width, line_setback, outward, place_on }
 import ./town/layout { Layout, Road, RoadName }
 import ./town/presets { Preset }
 import ./town/scenery { scenery_of }
@@ -1087,6 +1088,52 @@ test "a closed crosswalk stays with its road and its junction" with test_tabs {
   expect crosswalks_painted(tab, :star) == 7
   tab.type("Junction", "Your own")
   expect striped_roads(tab, layout) == open
+}
+
+fn color_through(tab: BrowserTab, lens: Lens, at: Vec2) -> TestColor {
+  spot = (at - lens.camera.top_left) / lens.pixel
+  tab.color_at(css("canvas"), F64(spot.x), F64(spot.y))
+}
+
+test "every crosswalk is plain to see under the paths, and so is a walker on one" with test_tabs {
+  set_time_limit(12m)
+  (tab, (across, down)) = (open_paused_panels(), each((1280, 800), (390, 780)))
+  tab.resize(across, down)
+  press_x(tab)
+  run_town(tab, 30s)
+  expect figures_on_card(tab)[0] == "152" and figures_on_card(tab)[4] == "20.6 s"
+  skip(tab, 400ms)
+  tab.set_gpu_drawing(false)
+
+  var world = first_world()
+  world.arrange(Preset.five_ways.layout().with_crosswalks(true), 60, false)
+  world.run_for(30)
+  junction = world.traffic.junction
+  lens = Lens(pointer.resting_reach(junction), across, down)
+  for road in junction.layout.roads {
+    // Travelers and their booked squares are drawn on top of the stripes.
+    uncovered = List
+      .filled_by(12, k => place_on(road, junction.radius - crosswalk_width / 2, F32(k - 6) * 1.2))
+      .filter(at => distance_to_nearest(figures_in(world), at) > 3.2)
+      .filter(at => tiles_in(world.traffic).all(tile => (tile.center - at).length() > 1))
+    expect uncovered.size >= 3
+    for at in uncovered {
+      gap = at + outward(road).perpendicular() * 0.6
+      expect brightness(color_through(tab, lens, at))
+        > brightness(color_through(tab, lens, gap)) + 120
+    }
+  }
+
+  walker = figures_in(world).first_where(each => {
+    each.kind == :walker
+      and surface_at(junction, junction.curbs(), each.center) == :crosswalk(:lime)
+  }) else panic("the ticket has one there")
+
+  // Its lantern is warm and bright, and the stripes beside it are cool and dimmer.
+  glow = color_through(tab, lens, walker.center + walker.heading)
+  lime = junction.road(:lime)
+  stripe = color_through(tab, lens, place_on(lime, junction.radius - crosswalk_width / 2, 7.2))
+  expect glow.r > glow.b + 30 and stripe.b > stripe.r + 15 and glow.r > stripe.r + 40
 }
 
 test "a closed crosswalk makes no difference to the figures while they're off" with test_tabs {

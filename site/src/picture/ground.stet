@@ -1,7 +1,9 @@
 // The asphalt, its markings, the sidewalks and the grass between the roads.
 import gpu
 import graphics as g
-import shading { Rgb, Vec2, fract, gray, noise, rgb, smoothstep, srgb, step, vec2 }
+import shading {
+  Rgb, Rgba, Vec2, fract, gray, noise, rgb, smoothstep, srgb, step, transparent, vec2,
+}
 import ../town/junction {
   Junction, crosswalk_width, distance_past, half_width, lane_width, line_setback, outward,
   past_plaza, sidewalk_width,
@@ -14,8 +16,13 @@ const paving = rgb(0.3, 0.29, 0.3)
 const grass = rgb(0.07, 0.17, 0.11)
 const paint = gray(0.75)
 
-// Any paler, and a walker would be lost in the glare of its own lantern.
-const stripe_paint = gray(0.5)
+// The stripes give their own cool light, so that no lantern or headlight can make them glare. The
+// paths are far brighter than any paint, so a crosswalk takes away this share of their light.
+const stripe_light = rgb(0.2, 0.24, 0.34)
+const crosswalk_shade: F32 = 0.78
+
+// Around a walker, this much of the stripes gives way to a plain pool of light, as on the paving.
+const pool_share: F32 = 0.8
 
 // The map of the curbs reaches this many meters beyond the mouths. Out there, roads are straight.
 const map_margin: F32 = 20
@@ -58,10 +65,21 @@ pub fn Ground.color_at(self, at: Vec2, lens: Lens) -> Rgb {
   past_paving = min(past_curb - sidewalk_width, past_plaza(at, @radius, past_curb))
   land = lawn(at).mix(pavement(at, past_curb, lens), lens.inside(past_paving))
   from_mouth = on_street - vec2(@radius, 0)
-  stripes = if street.has_crosswalk { crosswalk(from_mouth, lens) } else { 0 }
-  roadway =
-    marked(roadbed(at, from_mouth.x, lens), street, from_mouth, lens).mix(stripe_paint, stripes)
+  roadway = marked(roadbed(at, from_mouth.x, lens), street, from_mouth, lens)
   land.mix(roadway * (0.7 + 0.3 * smoothstep(0, -0.9, past_curb)), lens.inside(past_curb))
+}
+
+// What a crosswalk lays over the ground and the paths, premultiplied. It goes on for as far as the
+// asphalt does. `near_walker` runs from 0 to 1.
+pub fn Ground.crosswalk_at(self, at: Vec2, light: Rgb, near_walker: F32, lens: Lens) -> Rgba {
+  street = @nearest_street(at)
+  on_street = relative_to(street.outward, at)
+  band = lens.line(on_street.x - @radius + crosswalk_width / 2, crosswalk_width)
+  if not street.has_crosswalk or band == 0 { return transparent }
+
+  cover = band * lens.inside(@past_curb(at))
+  stripes = stripe_light * lens.lines(on_street.y, lane_width / 3, 0.6)
+  stripes.mix(paving * light, near_walker * pool_share).with_alpha(crosswalk_shade) * cover
 }
 
 fn Ground.past_curb(self, at: Vec2) -> F32 {
@@ -107,9 +125,4 @@ fn marked(surface: Rgb, street: Street, at: Vec2, lens: Lens) -> Rgb {
   center_line = lens.line(at.y.abs() - 0.16, 0.13)
   stop_line = lens.line(at.x - line_setback + 0.45, 0.4) * lens.inside(at.y)
   surface.mix(paint, dashes * 0.7).mix(street.color * 1.6, max(center_line, stop_line))
-}
-
-// How much of a pixel a crosswalk's stripes cover. They go on for as far as the asphalt does.
-fn crosswalk(at: Vec2, lens: Lens) -> F32 {
-  lens.line(at.x + crosswalk_width / 2, crosswalk_width) * lens.lines(at.y, lane_width / 3, 0.6)
 }

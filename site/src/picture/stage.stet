@@ -79,6 +79,7 @@ pub fn Stage.draw(self, world: World, canvas: HTMLCanvasElement, framing: Framin
     pass.camera = lens.camera
     @draw_backdrop(edit pass, lens, light, highlight)
     pass.fill_with_alpha(:add, pixel => weave.parted(pixel, threads, parting, lens).opaque())
+    if @backdrop.layout.has_crosswalks { @draw_crosswalks(edit pass, lens, light, parting) }
     @draw_bookings(edit pass, lens, now, framing.shows_squares)
     draw_travelers(edit pass, lens, light, figures)
     draw_countdowns(edit pass, lens, countdowns_in(world))
@@ -150,6 +151,19 @@ fn Stage.draw_backdrop(
     prop => city.quad(prop),
     (pixel, prop) => city.color_at(pixel, prop, moonlight, lens.read(pixel, light), lens),
   )
+}
+
+fn Stage.draw_crosswalks(
+  self,
+  edit pass: g.RenderPass,
+  lens: Lens,
+  light: g.Texture,
+  parting: g.Texture,
+) {
+  pass.fill_with_alpha(:premultiplied, pixel => {
+    near_walker = weave.cleared(pixel, parting)
+    @backdrop.ground.crosswalk_at(pixel.position_2d(), lens.read(pixel, light), near_walker, lens)
+  })
 }
 
 fn Stage.draw_bookings(self, edit pass: g.RenderPass, lens: Lens, now: F32, shows_squares: Bool) {

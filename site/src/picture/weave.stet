@@ -77,6 +77,11 @@ pub fn parting_at(pixel: g.Fragment, walker: Figure) -> Rgba {
   rgba(push.x, push.y, smoothstep(radius + 0.15, radius - 0.05, distance), 0)
 }
 
+// How much of this pixel is in the opening around a walker.
+pub fn cleared(pixel: g.Fragment, parting: g.Texture) -> F32 {
+  saturate(pixel.sample(parting, pixel.uv).b)
+}
+
 // The woven picture at this pixel, once the walkers have pushed it aside.
 pub fn parted(pixel: g.Fragment, threads: g.Texture, parting: g.Texture, lens: Lens) -> Rgb {
   pushed = pixel.sample(parting, pixel.uv)
