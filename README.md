@@ -23,6 +23,7 @@ A junction at night, with no traffic lights. Each driverless car, bus and walker
 ## Limits
 - **Nothing is saved.** The page always opens the same way, on Five ways.
 - **Nothing limits a wait under overload.** The sliders keep their range, and the third rule isn't bent: whoever is past the limit holds up every later request.
+- **A walker's time counts only once it has left.** The long way around a closed crosswalk can take more than a minute, so "a walker crosses in" takes that long to show who pays.
 - **A car or a bus that stands more than 54 m back isn't waiting yet.** So it has no ring, and someone who comes later down another road can be booked first.
 
 ## The rules
@@ -46,13 +47,15 @@ To the proofs, those ahead are those who set out earlier in the same lane or on 
 
 **An open junction never locks up.** It's proved that if anyone is waiting and the ledger's bookings have all run out, one of them is booked in the next tick. That bookings do run out, that the search for a plan comes to an end, and how long anyone waits, are only tested. A closed junction is proved to book nobody.
 
-**A change of shape** is proved to fade out exactly those who can't stop for the line, or whose lane or road is gone. The rest keep their distance from the line and their speed, get a course through the new junction, and have no booking. They wait from when they first began to, and nobody else is left waiting. A change of demand alone disturbs nobody. That holds for switching crosswalks too, which is proved to count as a change of shape.
+**A change of shape** is proved to fade out exactly those who can't stop for the line, whose lane or road is gone, or for whom no way around the closed crosswalks is found. The rest keep their distance from the line and their speed, get a course through the new junction, and have no booking. They wait from when they first began to, and nobody else is left waiting. A change of demand alone disturbs nobody. Switching crosswalks is proved to count as a change of shape, and so is closing or reopening one while they're on. While they're off, a change to which are closed is proved to disturb nobody. That the traffic then runs on just the same is only tested.
 
 **No traveler counts twice in the figures.** The tally keeps one booking for each traveler. It's proved that a new one replaces the old, that any other stays until it's 30 seconds old, and that "bookings a minute" is twice their number. That the tally hears of every booking with its true wait, and the average that it works out, are only tested, against a bystander's record while the roads are changed at random.
 
 **A time to cross counts for 30 seconds.** It's proved that the tally keeps each one that it's told of for just that long, and has no figure exactly when it has none of that kind. That it's told of everyone who leaves, with their true time, and the means that it works out, are only tested, against the same bystander's record.
 
-**A walker goes the way that has fewer crosswalks, and clockwise if they tie.** That's proved of the choice, once the sidewalks are numbered around the junction. Numbering them, and that the walker's path follows the choice, are only tested.
+**A walker goes the way that has fewer crosswalks, and clockwise if they tie.** If that way takes a closed one, it goes the other way. It has no way only if both do, which takes two closed crosswalks. That's proved of the choice, once the sidewalks and crosswalks are numbered around the junction, and so is that a walker with no way doesn't set out. Numbering them, and that the walker's path follows the choice, are only tested.
+
+**The next open crosswalk clockwise** is proved to be the one that's found for W, and there's none only if all are closed. That the walker is then sent over it, and which one a tap takes, are only tested.
 
 It's also proved that a layout has at least three roads, with different names and at least 40° apart.
 
@@ -63,23 +66,24 @@ If one of these failed, the town would stop with a panic.
 
 ### What's only tested
 - **Footprints.** They're compared with a plain search of the squares nearby, for cars, buses and walkers, on the tightest turns and on random trips through random junctions.
-- **Bodies never touch,** in the junction or on the roads. Tests measure every pair at each tick and half tick, in the presets, in awkward and random junctions at rush hour, and while roads are being changed, with crosswalks on, off and being switched. They also run every trip through those junctions, and check that it misses every other queue, and the walkers who are leaving by other sidewalks.
-- **With crosswalks on, no part of a walker is on the asphalt outside one,** or on the grass. Tests follow its corners, sides and middle every 20 cm, on every walk in the presets and in awkward junctions, on walks in random ones, and at each angle of a tight corner.
-- **The search** finds the earliest free crossing within its reach. It's compared with a plain search, in crowds. On each preset, the first minute's bookings and plans are checked to be just what they were before there were crosswalks or a 30 s search.
+- **Bodies never touch,** in the junction or on the roads. Tests measure every pair at each tick and half tick, in the presets, in awkward and random junctions at rush hour, and while roads are being changed, with crosswalks on, off, closed and being switched. They also run every trip through those junctions, and check that it misses every other queue, and the walkers who are leaving by other sidewalks.
+- **With crosswalks on, no part of a walker is on the asphalt outside an open one,** or on the grass. Tests follow its corners, sides and middle every 20 cm, on every walk in the presets and in awkward junctions, on walks in random ones, and at each angle of a tight corner. They do so again for walks that start or end beside a closed crosswalk, and with random ones closed.
+- **The search** finds the earliest free crossing within its reach. It's compared with a plain search, in crowds. On each preset, the first minute's bookings and plans are checked to be just what they were before there were crosswalks or a 30 s search. With every crosswalk open, they're checked to be what they were before one could be closed.
 - **Recovery.** In the three minutes after three crowds, vehicles take at most 22 s to cross, on average over the five presets. It's about 19 s without crosswalks and 16 s with them.
-- **Everyone gets through.** No proof limits a wait. In two minutes of rush hour on Five ways, none reaches a minute, and three crowds in a row are all booked within three minutes on every preset, with crosswalks or without. In a random junction, all who are there ten seconds into a rush hour are booked within two more minutes, and after random meddling it empties once nobody else comes. Waits get longer if more keep coming than can cross, above all if many are walkers, who each take their turn and are slow to cross. With every road's sliders at their top, the longest that was measured was about three minutes, or two with crosswalks.
+- **Everyone gets through.** No proof limits a wait. In two minutes of rush hour on Five ways, none reaches a minute, and three crowds in a row are all booked within three minutes on every preset, with crosswalks, without, or with Amber's closed. In a random junction, or an awkward one with a crosswalk closed, all who are there ten seconds into a rush hour are booked within two more minutes, and after random meddling a junction empties once nobody else comes. Waits get longer if more keep coming than can cross, above all if many are walkers, who each take their turn and are slow to cross. With every road's sliders at their top, the longest that was measured was about three minutes, or two with crosswalks. Closing one makes the longest waits there nearly twice as long.
 - Cars keep to the asphalt, and buildings keep off it. A bus may overhang the curb of a tight corner, on squares that it has booked.
 - **The controls.** Page tests drag, tap, scroll and pinch, and press the buttons and keys. They compare holding each letter with one press of it, with the focus on a button, a slider and the list of junctions. No proof covers how those reach the traffic, that Pause stops it, or that the page keeps the same town when the GPU is lost.
-- **The picture.** Page tests look for the roads, crosswalks, vehicles, walkers, paths, squares, both kinds of ring and scenery, and read the panels. They use a software GPU, so the frame rate on a real one hasn't been measured.
+- **The picture.** Page tests look for the roads, crosswalks, vehicles, walkers, paths, squares, both kinds of ring and scenery, and read the panels. They check that every crosswalk's stripes show under the paths, in a wide window and on a phone, and that the switch makes a road's card no larger on a phone. They use a software GPU, so the frame rate on a real one hasn't been measured.
 
 Beside the proofs, a bystander in the tests keeps its own record of when each wait began, from what it can see. It checks the desk against that at every tick, while crowds are sent and roads are changed or held.
 
 ### Where the brief was silent
 - Someone who's past the limit holds up every later request, even one for other squares. Once they have their booking, a later one may still cross before them, in a gap that doesn't delay them. Those who first ask in the same tick count as equals.
-- Bookings mean nothing in a junction of another shape. So when the shape changes, anyone who's too far along to stop, or whose lane is gone, fades away. The rest lose their bookings, but their waits count from when they first began, including any time that they spent booked. Choosing another junction is a change of shape too.
+- Bookings mean nothing in a junction of another shape. So when the shape changes, anyone who's too far along to stop, or whose lane or way around is gone, fades away. The rest lose their bookings, but their waits count from when they first began, including any time that they spent booked. Choosing another junction is a change of shape too.
 - A crosswalk is 4.5 m wide, and ends 3 m short of its stop line. The junction doesn't grow for it, so neighbors join at a tight corner. Walkers who go opposite ways keep to their right, in two files, so they needn't take turns.
 - Any number of crosswalks can be closed. With two or more, some walkers have a closed one on both ways around, and they never take to the asphalt. Such a walker doesn't set out, and one who's already there fades at the change of shape. So fewer walkers come than the sliders say, and the figures leave out those who stayed away. The page says so as you close one. With all of them closed, a tap, W and C send nobody, and say why.
 - Hanging back is tried in steps of 0.2 s, and is counted from the request. Someone who follows a booked leader may take longer to reach the line than they'd hang back by themselves.
+- A crosswalk's stripes give their own cool light, and the paths are dimmed where they pass over it. Around a walker, the stripes give way to its lantern's pool. Travelers, squares and stepping stones are drawn on top at full strength.
 - The paths are drawn bent around walkers. The vehicles themselves keep to their true paths, and miss the walkers by their timing.
 - The town sleeps while its tab is hidden or the browser has no GPU for it, and then goes on from where it was.
 - The page starts paused if your device asks for less motion.
