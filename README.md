@@ -27,37 +27,52 @@ A junction at night, with no traffic lights. Each driverless car, bus and walker
 - **A car or a bus that stands more than 54 m back isn't waiting yet.** So it has no ring, and someone who comes later down another road can be booked first.
 
 ## The rules
-The rules are kept in whole numbers, in site/src/rules. No other code can write a ledger, a plan or a booking. They're proved of the whole traffic, whatever the viewer does to it. A proof says nothing about a call that panics or never ends.
+Each rule below says which part of it is proved, and which is only tested. The proofs hold for the whole traffic, whatever the viewer does to it. They share three gaps:
+- **They don't cover the page.** That the controls reach the traffic, and that the picture and the cards show it truly, are only tested.
+- **They don't say that anyone sets out.** That travelers come down the roads, or that one who's sent finds room, is only tested.
+- **They say nothing about code that panics or never ends.**
 
-**No square is booked for two travelers at the same instant.** That's proved of every ledger, and so is that making a booking adds only what was asked for. It's also proved that:
-- No two travelers have the same id, and all that's left of each one's booking is in the traffic's own ledger.
-- Each traveler makes one move in each tick. A booked one moves exactly as its plan says, and its plan goes all the way across.
-- Whoever is in the junction has booked every square of their *footprint*, all through each tick. So no two footprints there ever share a square.
+**No square is booked for two travelers at the same instant.**
+- Proved: the rule itself, and that a booking takes only the squares and times that were asked for.
+- Proved: a booked traveler moves exactly as it planned, all the way across, and keeps its squares until it has used them.
+- Proved: whoever is in the junction has booked every square of their *footprint*, the squares that are worked out to be under them. So no two footprints there ever share a square.
+- Only tested: that the footprint covers the whole body, and that "in the junction" reaches as far as it should. That's from the stop line to 26 m past the end of a vehicle's curve, or 3 m past a walker's. With crosswalks on, a walker's curve is its whole way around.
 
-The proofs stop at the footprint, which is worked out in floats. That it has every square that the body overlaps is only tested. "In the junction" runs from the stop line to 26 m past the curve, or 3 m for a walker. With crosswalks on, a walker's curve is its whole way around.
+**A vehicle without a booking can always stop before the junction.**
+- Proved: the rule itself, for walkers too. Nobody passes the stop line without a booking, or brakes or accelerates harder than the limits.
+- Only tested: that the line is painted in that place, and that nobody who's crossing touches those who wait behind it.
 
-**A vehicle without a booking can always stop before the junction.** That's proved of every traveler, walkers included. So is that nobody without a booking passes the stop line, and that nobody ever brakes or accelerates harder than the limits. That the stop line is painted in that place, and that nobody who's crossing touches those who wait behind it, are only tested.
+**Once someone has waited past the limit, later requests can't be granted ahead of theirs.**
+- Proved: the rule itself. A request is granted exactly when its squares are free and nobody who asked earlier is past the limit.
+- Proved: nobody loses their place until they've gone, and only those who are still there without a booking can hold anyone up. Changing the roads or sending a traveler alters neither the clock nor the limit.
+- Proved: a car's or a bus's wait starts 54 m from the line, even if it's stuck in a queue there. A walker's starts 2 m from the line, or when it first stands still in a queue, however far back. Shuffling forward doesn't restart it.
+- Proved: when a wait starts, so does that of anyone who set out earlier in the same lane or on the same sidewalk and isn't waiting yet. Nobody is booked before those travelers.
+- Only tested: that those who set out earlier stay ahead.
 
-**Once someone has waited past the limit, later requests can't be granted ahead of theirs.** It's proved that the desk grants a request exactly when the ledger finds its squares free and nobody who asked earlier is past the limit, and that no tick books anyone ahead of such a traveler. It's also proved that nobody loses their place until they've gone, that only a tick moves the clock, that the limit stays as it was set, that only unbooked travelers who are still there can hold anyone up, and that each wait starts just when it should:
-- A car's or a bus's wait starts 54 m from the line, even if it's stuck in a queue there.
-- A walker's starts 2 m from the line, or when it first stands still in a queue, however far back. Shuffling forward doesn't restart it.
-- Should anyone ahead in the same queue not be waiting yet, their waits start then too. So nobody's wait is older than that of someone ahead of them, and nobody is booked before them.
+**An open junction never locks up.**
+- Proved: if anyone is waiting and all the bookings have run out, one of them is booked in the next tenth of a second. While the junction is closed, nobody is.
+- Only tested: that bookings do run out, that the search for a crossing comes to an end, and how long anyone waits.
 
-To the proofs, those ahead are those who set out earlier in the same lane or on the same sidewalk. That nobody overtakes there is only tested, by bodies never touching.
+**A change of shape costs nobody who stays their turn.**
+- Proved: it fades out exactly those who can't stop for the line, whose lane or road is gone, or for whom no way around the closed crosswalks is found.
+- Proved: the rest keep their speed and their distance from the line, lose their bookings, and get a course through the new junction. Their waits count from when they first began.
+- Proved: switching Crosswalks is a change of shape, and so is closing or reopening one while they're on. A change of demand disturbs nobody, and nor does a change to which crosswalks are closed while they're off.
+- Only tested: that those remembered closures make no difference to the traffic afterward.
 
-**An open junction never locks up.** It's proved that if anyone is waiting and the ledger's bookings have all run out, one of them is booked in the next tick. That bookings do run out, that the search for a plan comes to an end, and how long anyone waits, are only tested. A closed junction is proved to book nobody.
+**The figures count each traveler once, for 30 seconds.**
+- Proved: of the bookings that the tally is told of, it keeps each traveler's latest until that's 30 seconds old. "Bookings a minute" is twice their number.
+- Proved: it keeps each time to cross for 30 seconds too, and has no figure exactly when it has none of that kind.
+- Only tested: that it's told of every booking and everyone who leaves, with their true times, and the averages that it works out. They're compared with a bystander's record while the roads are changed at random. "Longest wait now" is only tested too.
 
-**A change of shape** is proved to fade out exactly those who can't stop for the line, whose lane or road is gone, or for whom no way around the closed crosswalks is found. The rest keep their distance from the line and their speed, get a course through the new junction, and have no booking. They wait from when they first began to, and nobody else is left waiting. A change of demand alone disturbs nobody. Switching crosswalks is proved to count as a change of shape, and so is closing or reopening one while they're on. While they're off, a change to which are closed is proved to disturb nobody. That the traffic then runs on just the same is only tested.
+**A walker goes the way that has fewer crosswalks, and clockwise if they tie.** If that way takes a closed one, it goes the other way. If both do, it doesn't set out.
+- Proved: the choice between the two ways, given the crosswalks in order around the junction. It takes two closed ones to leave a walker with no way.
+- Only tested: putting them in that order, and that the walker then walks the way that was chosen, or stays away if there's none.
 
-**No traveler counts twice in the figures.** The tally keeps one booking for each traveler. It's proved that a new one replaces the old, that any other stays until it's 30 seconds old, and that "bookings a minute" is twice their number. That the tally hears of every booking with its true wait, and the average that it works out, are only tested, against a bystander's record while the roads are changed at random.
+**If W's crosswalk is closed, it takes the next open one clockwise.**
+- Proved: it finds one unless all are closed, and skips no open one.
+- Only tested: that the one it finds is really open, that the walker is sent over it, and which one a tap takes.
 
-**A time to cross counts for 30 seconds.** It's proved that the tally keeps each one that it's told of for just that long, and has no figure exactly when it has none of that kind. That it's told of everyone who leaves, with their true time, and the means that it works out, are only tested, against the same bystander's record.
-
-**A walker goes the way that has fewer crosswalks, and clockwise if they tie.** If that way takes a closed one, it goes the other way. It has no way only if both do, which takes two closed crosswalks. That's proved of the choice, once the sidewalks and crosswalks are numbered around the junction, and so is that a walker with no way doesn't set out. Numbering them, and that the walker's path follows the choice, are only tested.
-
-**The next open crosswalk clockwise** is proved to be the one that's found for W, and there's none only if all are closed. That the walker is then sent over it, and which one a tap takes, are only tested.
-
-It's also proved that a layout has at least three roads, with different names and at least 40° apart.
+**A junction has at least three roads, with different names and at least 40° apart.** That's all proved.
 
 ### What's checked as it runs
 If one of these failed, the town would stop with a panic.
@@ -72,7 +87,7 @@ If one of these failed, the town would stop with a panic.
 - **Recovery.** In the three minutes after three crowds, vehicles take at most 22 s to cross, on average over the five presets. It's about 19 s without crosswalks and 16 s with them.
 - **Everyone gets through.** No proof limits a wait. In two minutes of rush hour on Five ways, none reaches a minute, and three crowds in a row are all booked within three minutes on every preset, with crosswalks, without, or with Amber's closed. In a random junction, or an awkward one with a crosswalk closed, all who are there ten seconds into a rush hour are booked within two more minutes, and after random meddling a junction empties once nobody else comes. Waits get longer if more keep coming than can cross, above all if many are walkers, who each take their turn and are slow to cross. With every road's sliders at their top, the longest that was measured was about three minutes, or two with crosswalks. Closing one makes the longest waits there nearly twice as long.
 - Cars keep to the asphalt, and buildings keep off it. A bus may overhang the curb of a tight corner, on squares that it has booked.
-- **The controls.** Page tests drag, tap, scroll and pinch, and press the buttons and keys. They compare holding each letter with one press of it, with the focus on a button, a slider and the list of junctions. No proof covers how those reach the traffic, that Pause stops it, or that the page keeps the same town when the GPU is lost.
+- **The controls.** Page tests drag, tap, scroll and pinch, and press the buttons and keys. They compare holding each letter with one press of it, with the focus on a button, a slider and the list of junctions. They also check that Pause stops the town, and that the page keeps the same town when the GPU is lost.
 - **The picture.** Page tests look for the roads, crosswalks, vehicles, walkers, paths, squares, both kinds of ring and scenery, and read the panels. They check that every crosswalk's stripes show under the paths, in a wide window and on a phone, and that the switch makes a road's card no larger on a phone. They use a software GPU, so the frame rate on a real one hasn't been measured.
 
 Beside the proofs, a bystander in the tests keeps its own record of when each wait began, from what it can see. It checks the desk against that at every tick, while crowds are sent and roads are changed or held.
@@ -93,7 +108,7 @@ It's all in site/src.
 
 | | |
 |-|-|
-| rules/ | Motion, the ledger, the desk, plans, crossings and journeys, with their claims |
+| rules/ | Motion, the ledger, the desk, plans, crossings and journeys, in whole numbers and with their claims. No other code can write a ledger, a plan or a booking |
 | town/ | The junction's shape, each traveler's course, a walker's route and path over the crosswalks, the search for a plan, the queues, the traffic, and the scenery. safety.stet proves that no two footprints meet |
 | world, exposure, tally | The town in real time, its threads of light, and its figures |
 | picture/ | The shaders. Start with stage.stet, which draws them in order |
