@@ -27,3 +27,36 @@ Over ten minutes of Five ways at its own demand, about one W in 22 would have go
 3. **One change to a preset replaces "Your own", with no warning and no way back.** Press R twice, choose Fork, and move one of a road's sliders. The seven-road junction is gone. README.md says that only the last one is kept. Is that enough, now that junctions are there to be compared?
 
 The other limits in README.md are ones that you've already accepted, and they held as written. The longest wait that I saw was 176 s.
+
+## 2027-01-09, second review, at c723ced
+One new bug, on touch screens, and it can lose a junction. The bug above is still open, and it reaches further than was known.
+
+### What I tried
+- **Fingers,** in Chromium with an emulated touch screen, at ten phone and tablet sizes. I tapped roads, held a finger still, let a tap slip, pinched, and sent 25 crowds in a row. I had no real phone, and no Safari.
+- **The mouse and keys.** I pressed a second button during a drag, dragged Bearing into a neighbor, used Home, End and the Page keys on it, and pressed a key after removing the focused card. Windows from 1 pixel high to 5120 wide gave no error.
+- **Sending travelers with Crosswalks off,** in throwaway tests: W, B, C and taps, every 2 s through nine minutes of each preset. B was never refused. In 400 junctions, no walk goes through a building or a tree trunk.
+- **The page's own work in a frame,** apart from the GPU's. The worst was about 0.15 s, on letting go of a road in Star with every road's traffic and lanes at their top and a crosswalk closed.
+
+### Bug: a finger that taps a road also presses the card that it opens
+Each case starts from the page as it opens, paused, on a touch screen. Places are in pixels from the window's top left, and the window is 390 by 780 unless it says otherwise.
+
+**Right, in every case:** the road's card opens, and nothing else changes. README.md says "Tap a road to set its cars, buses, walkers and lanes, or to remove it", and the viewer has touched nothing but the road. A mouse click at the third case's place does just that.
+
+**Seen:** whichever control appears under the finger is pressed, without warning.
+1. **The viewer's junction is lost.** Tap the Road button twice, and choose Crossroads. Tap Azure Way at (195, 585). Its buses go from 1 to 6, and the list says "Your own". Choose Star, and then "Your own". It's that Crossroads, and the seven-road junction is gone.
+2. **A road is removed.** Choose Star, and tap Rose Road at (315, 530). Rose is gone, and no card stays open to say why.
+3. **A road swings across the junction.** Tap Lime Lane at (150, 620). Its bearing goes from 194° to 2°, and every booking is void. At 768 by 1024, a tap at (660, 305) swings Rose from 50° to 154°.
+4. **A crosswalk is closed.** At 375 by 667, switch on Crosswalks, choose Star, and tap Rose Road at (335, 505). "Crosswalk here" is off.
+
+Of 50 taps at random places on Lime Lane's asphalt, 7 changed the junction. So did 10 of 50 on Azure Way at 844 by 390. It happens while the town runs too.
+
+A page test shows it, with `add_touch_screen()` before the visit. After `finger_down(css("canvas"), 150.0, 620.0)` and `finger_up()`, `value("Bearing")` is "2".
+
+### More of the bug above: C, and W with Crosswalks off
+I saw these in throwaway tests of the town that the page opens with.
+- **A crowd leaves out a road.** Run for 6.0 s, and press C. Its tooltip says "Send walkers from every road", but twelve set out and none is on Rose. The only walker coming down Rose is 13 m short of the line. About one C in 17 leaves out a road on Five ways, and the page says nothing.
+- **W's walker starts on another road.** Choose Lime Lane, run for 134.1 s, and press W. The walker should cross Lime, where the only ones coming are 9 m and 16 m short of the line. It sets out on Amber, and walks to Lime's sidewalk. That's rare: 13 of 6,720 presses, over the five presets.
+
+### For the owner to decide
+1. **A tap on the junction that slips lays a road.** A mouse that moves 8 pixels, or a finger that moves 12, lays Violet Drive instead of sending a walker. That voids every booking and replaces "Your own". README.md says that a drag on open ground lays one. Should the junction itself count as open ground?
+2. **On a touch screen the toolbar is taller than the layout allows for.** At 844 by 390 it overlaps both cards by 4 pixels, and "Crosswalk here" is partly cut off. At 800 by 360 that switch is out of sight until the card is scrolled. Is scrolling for it acceptable?
