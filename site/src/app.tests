@@ -364,11 +364,16 @@ test "a car that stands with a booking wears a draining ring in its road's color
 }
 
 // The panels work without drawing, so their tests leave that off.
-fn open_panels(is_paused: Bool = false) -> BrowserTab {
+fn open_panels(
+  is_paused: Bool = false,
+  size: (Int, Int) = (width, height),
+  has_touch_screen: Bool = false,
+) -> BrowserTab {
   tab = open_blank_tab()
   tab.set_reduced_motion(is_paused)
+  if has_touch_screen { tab.add_touch_screen() }
   tab.add_gpu()
-  tab.resize(width, height)
+  tab.resize(size.0, size.1)
   tab.set_gpu_drawing(false)
   tab.set_frame_rate(5)
   tab.visit("/")
@@ -1373,6 +1378,63 @@ test "the junction opens again if the touch that holds a road is interrupted" wi
   tab.cancel_touch()
   wait(400ms)
   expect not tab.has_text(css(".mood"), "Closed")
+}
+
+fn open_phone(size: (Int, Int), has_touch_screen: Bool = true) -> BrowserTab {
+  tab = open_panels(is_paused: true, size: size, has_touch_screen: has_touch_screen)
+  wait(400ms)
+  tab
+}
+
+// Chooses a junction from the list, and lets the camera settle on it.
+fn choose_junction(tab: BrowserTab, title: Str) {
+  tab.type("Junction", title)
+  wait(2s)
+}
+
+fn touch(tab: BrowserTab, spot: Vec2) {
+  tab.finger_down(css("canvas"), F64(spot.x), F64(spot.y))
+  tab.finger_up()
+}
+
+fn open_card(tab: BrowserTab) -> List<Text> { tab.texts(css(".road-card h2")) }
+
+test "a finger that taps a road doesn't swing or remove it, and the next touch works"
+    with test_tabs {
+  set_time_limit(12m)
+  tab = open_phone((390, 780))
+  touch(tab, vec2(150, 620))
+  expect open_card(tab) == ["Lime Lane"] and tab.value("Bearing") == "194"
+  expect tab.value("Junction") == "five_ways"
+
+  choose_junction(tab, "Star")
+  touch(tab, vec2(315, 530))
+  expect open_card(tab) == ["Rose Road"] and tab.count(css(".swatch")) == 7
+  tab.tap("Remove this road")
+  expect tab.count(css(".swatch")) == 6
+}
+
+test "a finger that taps a preset's road doesn't cost the viewer their own junction"
+    with test_tabs {
+  set_time_limit(12m)
+  tab = open_phone((390, 780))
+  for _ in 0..2 { tab.tap("Road") }
+  choose_junction(tab, "Crossroads")
+  touch(tab, vec2(195, 585))
+  expect open_card(tab) == ["Azure Way"] and tab.value("Buses a minute") == "1"
+  expect tab.value("Junction") == "crossroads"
+
+  for title in ["Star", "Your own"] { choose_junction(tab, title) }
+  expect tab.count(css(".swatch")) == 7 and tab.value("Junction") == ""
+}
+
+test "a finger that taps a road doesn't close its crosswalk" with test_tabs {
+  set_time_limit(12m)
+  tab = open_phone((375, 667))
+  tab.tap("Crosswalks")
+  choose_junction(tab, "Star")
+  touch(tab, vec2(335, 505))
+  expect open_card(tab) == ["Rose Road"] and tab.is_checked("Crosswalk here")
 }
 
 test "nothing that a viewer presses breaks the page" with test_tabs {
