@@ -1,7 +1,9 @@
 // These tests open the page with a GPU and look at its picture. The town always starts the same
 // way, so a second copy of it says where to look.
 import shading { Vec2, direction, srgb, vec2 }
-import test_tabs { BrowserTab, TestColor, becomes_true, css, open_blank_tab, open_tab, role, wait }
+import test_tabs {
+  BoundingBox, BrowserTab, TestColor, becomes_true, css, open_blank_tab, open_tab, role, wait,
+}
 import ./exposure { Stitch }
 import ./picture/figures { Figure, figures_in }
 import ./picture/lens { Lens }
@@ -1435,6 +1437,47 @@ test "a finger that taps a road doesn't close its crosswalk" with test_tabs {
   choose_junction(tab, "Star")
   touch(tab, vec2(335, 505))
   expect open_card(tab) == ["Rose Road"] and tab.is_checked("Crosswalk here")
+}
+
+// The place on the ground that's drawn at this spot, once the camera has settled.
+fn ground_at(junction: Junction, size: (Int, Int), spot: Vec2) -> Vec2 {
+  lens = Lens(pointer.resting_reach(junction), size.0, size.1)
+  lens.camera.top_left + spot * lens.pixel
+}
+
+// Spots all over a box, `spacing` pixels apart.
+fn spots_in(box: BoundingBox, spacing: Int) -> List<Vec2> {
+  var spots = List<Vec2>()
+  for y in spacing / 2..box.height.to_int_clamped() by spacing {
+    for x in spacing / 2..box.width.to_int_clamped() by spacing {
+      spots.push(vec2(F32(box.x) + F32(x), F32(box.y) + F32(y)))
+    }
+  }
+
+  spots
+}
+
+test "wherever a finger taps a road, the page is just as if its dot had been pressed"
+    with test_tabs {
+  set_time_limit(12m)
+  size = each((390, 780), (844, 390), (768, 1024))
+  (tab, junction) = (open_phone(size), Junction(Preset.star.layout()))
+  tab.tap("Crosswalks")
+  choose_junction(tab, "Star")
+  var taps = 0
+  for road in junction.layout.roads {
+    tab.tap(road.name.title)
+    (wanted, card) = (tab.screen(), tab.bounding_box(css(".road-card")))
+    for spot in spots_in(card, 36) {
+      if junction.road_at(ground_at(junction, size, spot)) != road { continue }
+      tab.tap("Close")
+      touch(tab, spot)
+      expect tab.screen() == wanted
+      taps += 1
+    }
+  }
+
+  expect taps > 10
 }
 
 test "nothing that a viewer presses breaks the page" with test_tabs {
