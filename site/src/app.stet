@@ -110,6 +110,8 @@ view Page() {
       on.pointerup={pointer.lift(event)}
       on.pointercancel={pointer.cancel(event)}
       on.pointerleave={pointer.leave()}
+      // Or else the browser follows a finger's tap with a click, on the card that it has opened.
+      on.touchend={event.prevent_default()}
       on.wheel={pointer.turn_wheel(event)}
     ></canvas>
     if @has_gpu == false {

@@ -1471,6 +1471,9 @@ test "wherever a finger taps a road, the page is just as if its dot had been pre
     for spot in spots_in(card, 36) {
       if junction.road_at(ground_at(junction, size, spot)) != road { continue }
       tab.tap("Close")
+
+      // Any sooner, the next tap on Close would be dropped as the second half of a double tap.
+      wait(600ms)
       touch(tab, spot)
       expect tab.screen() == wanted
       taps += 1
