@@ -629,6 +629,10 @@ fn figures_after(sent: [Errand], seconds: F32) -> List<Text> {
   var world = first_world()
   for errand in sent { expect world.send(errand) }
   world.run_for(seconds)
+  figures_of(world)
+}
+
+fn figures_of(world: World) -> List<Text> {
   figures = world.report()
   [
     "{figures.bookings_a_minute}",
@@ -1382,7 +1386,7 @@ test "the junction opens again if the touch that holds a road is interrupted" wi
   expect not tab.has_text(css(".mood"), "Closed")
 }
 
-fn open_phone(size: (Int, Int), has_touch_screen: Bool = true) -> BrowserTab {
+fn open_device(size: (Int, Int), has_touch_screen: Bool = true) -> BrowserTab {
   tab = open_panels(is_paused: true, size: size, has_touch_screen: has_touch_screen)
   wait(400ms)
   tab
@@ -1404,7 +1408,7 @@ fn open_card(tab: BrowserTab) -> List<Text> { tab.texts(css(".road-card h2")) }
 test "a finger that taps a road doesn't swing or remove it, and the next touch works"
     with test_tabs {
   set_time_limit(12m)
-  tab = open_phone((390, 780))
+  tab = open_device((390, 780))
   touch(tab, vec2(150, 620))
   expect open_card(tab) == ["Lime Lane"] and tab.value("Bearing") == "194"
   expect tab.value("Junction") == "five_ways"
@@ -1419,7 +1423,7 @@ test "a finger that taps a road doesn't swing or remove it, and the next touch w
 test "a finger that taps a preset's road doesn't cost the viewer their own junction"
     with test_tabs {
   set_time_limit(12m)
-  tab = open_phone((390, 780))
+  tab = open_device((390, 780))
   for _ in 0..2 { tab.tap("Road") }
   choose_junction(tab, "Crossroads")
   touch(tab, vec2(195, 585))
@@ -1432,7 +1436,7 @@ test "a finger that taps a preset's road doesn't cost the viewer their own junct
 
 test "a finger that taps a road doesn't close its crosswalk" with test_tabs {
   set_time_limit(12m)
-  tab = open_phone((375, 667))
+  tab = open_device((375, 667))
   tab.tap("Crosswalks")
   choose_junction(tab, "Star")
   touch(tab, vec2(335, 505))
@@ -1461,7 +1465,7 @@ test "wherever a finger taps a road, the page is just as if its dot had been pre
     with test_tabs {
   set_time_limit(12m)
   size = each((390, 780), (844, 390), (768, 1024))
-  (tab, junction) = (open_phone(size), Junction(Preset.star.layout()))
+  (tab, junction) = (open_device(size), Junction(Preset.star.layout()))
   tab.tap("Crosswalks")
   choose_junction(tab, "Star")
   var taps = 0
@@ -1481,6 +1485,58 @@ test "wherever a finger taps a road, the page is just as if its dot had been pre
   }
 
   expect taps > 10
+}
+
+// Presses at the first of these spots, moves through the rest, and lets go.
+fn stroke(tab: BrowserTab, spots: [Vec2], is_finger: Bool) {
+  for i, spot in spots {
+    (canvas, x, y) = (css("canvas"), F64(spot.x), F64(spot.y))
+    if not is_finger {
+      tab.point_at(canvas, x, y)
+      if i == 0 { tab.pointer_down() }
+    } else if i == 0 {
+      tab.finger_down(canvas, x, y)
+    } else {
+      tab.finger_move(canvas, x, y)
+    }
+  }
+
+  if is_finger { tab.finger_up() } else { tab.pointer_up() }
+}
+
+test "a tap on the junction that slips sends its walker, and lays no road" with test_tabs {
+  set_time_limit(12m)
+  (size, from, to, is_finger) = each(
+    ((1280, 800), vec2(740, 460), vec2(750, 460), false),
+    ((390, 780), vec2(240, 420), vec2(253, 420), true),
+  )
+  tab = open_device(size, has_touch_screen: is_finger)
+  stroke(tab, [from, to], is_finger)
+  expect tab.value("Junction") == "five_ways"
+
+  run_town(tab, 20s)
+  place = ground_at(Junction(Preset.five_ways.layout()), size, from)
+  expect figures_on_card(tab) == figures_after([:walker_through(place)], 20)
+  expect figures_on_card(tab) != figures_after([], 20)
+}
+
+test "a drag out of the junction, or on open ground, lays a road and sends nobody" with test_tabs {
+  set_time_limit(12m)
+  spots = each(
+    [vec2(740, 460), vec2(860, 680)][..],
+    [vec2(860, 680), vec2(860, 660)][..],
+    [vec2(740, 460), vec2(860, 680), vec2(740, 460)][..],
+  )
+  tab = open_device((1280, 800), has_touch_screen: false)
+  stroke(tab, spots, false)
+  expect open_card(tab) == ["Violet Drive"] and tab.value("Bearing") == "148"
+
+  var world = first_world(), layout = Preset.five_ways.layout()
+  expect layout.add(148) == :violet
+  world.arrange(layout, 60, false)
+  world.run_for(20)
+  run_town(tab, 20s)
+  expect figures_on_card(tab) == figures_of(world)
 }
 
 test "nothing that a viewer presses breaks the page" with test_tabs {
