@@ -11,7 +11,9 @@ import ./picture/rings { Ring, countdowns_in, rings_in }
 import ./picture/tiles { tiles_in }
 import ./town/crosswalks { surface_at }
 import ./town/errands { Errand }
-import ./town/junction { Junction, crosswalk_width, half_width, line_setback, outward, place_on }
+import ./town/junction {
+  Junction, crosswalk_width, half_width, line_setback, outward, place_on, plaza_width,
+}
 import ./town/layout { Layout, Road, RoadName }
 import ./town/presets { Preset }
 import ./town/scenery { scenery_of }
@@ -1537,6 +1539,64 @@ test "a drag out of the junction, or on open ground, lays a road and sends nobod
   world.run_for(20)
   run_town(tab, 20s)
   expect figures_on_card(tab) == figures_of(world)
+}
+
+// Where these places on the ground are in the window.
+fn spots_of(world: World, places: [Vec2]) -> List<Vec2> { places.map(at => on_screen(world, at)) }
+
+test "a press that stays in the junction is a tap where it began, wherever it wanders"
+    with test_tabs {
+  set_time_limit(12m)
+  var world = first_world()
+  (tab, is_finger) = (open_paused_panels(), each(false, true))
+  junction = copy world.traffic.junction
+  places = List
+    .filled_by(20, k => direction(F32(k) * 2.4) * ((junction.radius + plaza_width) * F32(k) / 19.2))
+    .filter(at => junction.road_at(at) is none)
+  for i, place in places {
+    stroke(tab, spots_of(world, [place, places[(i + 5) % places.size], places[i / 2]]), is_finger)
+    run_town(tab, 3s)
+    expect world.send(:walker_through(place))
+    world.run_for(3)
+    expect tab.value("Junction") == "five_ways" and figures_on_card(tab) == figures_of(world)
+  }
+}
+
+test "a tap that slips over the junction's edge, either way, counts where it began" with test_tabs {
+  set_time_limit(12m)
+  var world = first_world()
+  (tab, is_finger) = (open_paused_panels(), each(false, true))
+  junction = copy world.traffic.junction
+  (azure, grass) = (outward(junction.road(:azure)), outward(Road { name: :violet, bearing: 151 }))
+  edges: List<(Vec2, List<Text>)> = [
+    (azure * junction.radius, ["Azure Way"]),
+    (grass * (junction.radius + plaza_width), []),
+  ]
+  for (edge, card) in edges {
+    (inside, outside) = (edge * 0.99, edge * 1.01)
+    stroke(tab, spots_of(world, [outside, inside]), is_finger)
+    expect open_card(tab) == card
+    stroke(tab, spots_of(world, [inside, outside]), is_finger)
+    expect open_card(tab) == card and world.send(:walker_through(inside))
+  }
+
+  run_town(tab, 30s)
+  world.run_for(30)
+  expect tab.value("Junction") == "five_ways" and figures_on_card(tab) == figures_of(world)
+}
+
+test "a pinch on the junction only zooms, even if its first finger has slipped" with test_tabs {
+  set_time_limit(12m)
+  (tab, canvas) = (open_paused_panels(), css("canvas"))
+  tab.finger_down(canvas, 540.0, 240.0)
+  tab.finger_move(canvas, 540.0, 270.0)
+  tab.finger_down(canvas, 540.0, 330.0, finger: 2)
+  tab.finger_move(canvas, 540.0, 390.0, finger: 2)
+  for finger in each([1, 2], [2, 1]) { tab.finger_up(finger: finger) }
+  expect tab.value("Junction") == "five_ways"
+  expect_zoom(tab, 2)
+  run_town(tab, 20s)
+  expect figures_on_card(tab) == figures_after([], 20)
 }
 
 test "nothing that a viewer presses breaks the page" with test_tabs {
