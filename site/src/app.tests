@@ -1573,7 +1573,9 @@ test "a tap that slips over the junction's edge, either way, counts where it beg
     (grass * (junction.radius + plaza_width), []),
   ]
   for (edge, card) in edges {
-    (inside, outside) = (edge * 0.99, edge * 1.01)
+    // These are 3 pixels apart, which is too little for a drag.
+    [inside, outside] = [F32(-0.2), 0.2].map(offset => edge + edge.normalize_or_zero() * offset)
+      else panic("there are two")
     stroke(tab, spots_of(world, [outside, inside]), is_finger)
     expect open_card(tab) == card
     stroke(tab, spots_of(world, [inside, outside]), is_finger)

@@ -12,11 +12,13 @@ const road_in_view: F32 = 20
 // Any nearer to the middle than this, a small move of the pointer would spin a road right around.
 const dead_zone: F32 = 6
 
-// A road is held `offset` degrees from its center line.
-type Grip = nothing | open_ground | road(name: RoadName, offset: Int)
+// A press grips the junction for as long as it stays where a tap sends a walker. A road is held
+// `offset` degrees from its center line.
+type Grip = nothing | junction | open_ground | road(name: RoadName, offset: Int)
 
 var pointers = gestures.Pointers.new()
 var grip = Grip.nothing
+var pressed_at = vec2(0, 0)
 var zoom: F32 = 1
 
 // How many meters the window shows around the middle.
@@ -40,13 +42,19 @@ fn place_of(event: PointerEvent) -> Vec2 {
   camera.top_left + camera.size * vec2(F32(event.x), F32(event.y)) / size
 }
 
+// A tap here sends a walker.
+fn is_in_junction(at: Vec2) -> Bool {
+  @junction.road_at(at) is none and at.length() < @junction.radius + plaza_width
+}
+
 pub fn press(event: PointerEvent) {
   if event.button != 0 { return }
   @pointers.press(event)
-  at = place_of(event)
-  @grip = match @junction.road_at(at) {
+  @pressed_at = place_of(event)
+  @grip = match @junction.road_at(@pressed_at) {
     _ if @pointers.count() > 1 => :nothing
-    some(road) => :road(road.name, bearing_of(at) - road.bearing)
+    some(road) => :road(road.name, bearing_of(@pressed_at) - road.bearing)
+    none if is_in_junction(@pressed_at) => :junction
     none => :open_ground
   }
 }
@@ -58,9 +66,10 @@ pub fn move(event: PointerEvent) {
   if motion.pointer_count > 1 { zoom_by(motion.scale) } else if at.length() > dead_zone { drag(at) }
 }
 
-// A drag across open ground lays a new road, which then follows the pointer like any other.
+// A drag across open ground, or out of the junction, lays a new road. That then follows the pointer
+// like any other.
 fn drag(at: Vec2) {
-  if @grip == :open_ground {
+  if @grip == :open_ground or (@grip == :junction and not is_in_junction(at)) {
     @grip = if controls.add_road(bearing_of(at)) is some(name) { :road(name, 0) } else { :nothing }
   }
 
@@ -70,7 +79,7 @@ fn drag(at: Vec2) {
 }
 
 pub fn lift(event: PointerEvent) {
-  if @pointers.lift(event) { tap(place_of(event)) }
+  if @pointers.lift(event) or @grip == :junction { tap(@pressed_at) }
   let_go()
 }
 
@@ -84,11 +93,10 @@ pub fn leave() { @hovered = none }
 fn let_go() { (@grip, @is_holding_road) = (Grip.nothing, false) }
 
 fn tap(at: Vec2) {
-  road = @junction.road_at(at)
-  if road is none and at.length() < @junction.radius + plaza_width {
+  if is_in_junction(at) {
     controls.send(:walker_through(at))
   } else {
-    controls.choose(road?.name)
+    controls.choose(@junction.road_at(at)?.name)
   }
 }
 
