@@ -5,8 +5,8 @@ import ./rules/ledger { TravelerId }
 import ./town/bystander { Bystander }
 import ./town/course { Trip }
 import ./town/crosswalks { Surface, surface_at }
-import ./town/junction { Way }
-import ./town/layout { Bearing, Demand, Lanes, Road }
+import ./town/junction { Side, Way }
+import ./town/layout { Bearing, Demand, Lanes, Road, RoadName }
 import ./town/presets { Preset }
 import ./town/samples { closing }
 import ./town/traffic { car_before_a_gap }
@@ -193,6 +193,37 @@ test "just those who stand with a booking wear a draining ring, in their own col
   }
 
   expect kinds.has("car") and kinds.has("walker")
+}
+
+// The town as the page opens it, after it has run for this many ticks.
+fn opened_for(ticks: Int, has_crosswalks: Bool) -> World {
+  var world = World(Preset.five_ways.layout(), 60)
+  world.arrange(Preset.five_ways.layout().with_crosswalks(has_crosswalks), 60, false)
+  for _ in 0..ticks { world.tick() }
+  world
+}
+
+fn trips_sent(take world: World, errand: Errand) -> List<Trip> {
+  before = world.traffic.travelers.size
+  expect world.send(errand)
+  world.traffic.travelers[before..].map(each => each.course.trip)
+}
+
+fn sidewalk(road: RoadName, side: Side) -> Way { Way { road, track: :sidewalk(side) } }
+
+test "W's walker crosses clockwise, though someone is strolling far up its sidewalk" {
+  (road, ticks) = each((RoadName.azure, 0), (RoadName.teal, 236))
+  expect trips_sent(opened_for(ticks, true), :walker(road))
+    == [Trip { kind: :walker, from: sidewalk(road, :right), to: sidewalk(road, :left) }]
+}
+
+test "without crosswalks, strollers don't push W's walker onto another road" {
+  [trip] = trips_sent(opened_for(1341, false), :walker(RoadName.lime)) else panic("W sends one")
+  expect trip.from.road == :lime and trip.to.road == :lime and trip.from != trip.to
+}
+
+test "a stroller doesn't keep a crowd off its road" {
+  expect Set.of(trips_sent(opened_for(60, false), :crowd).map(trip => trip.from.road)).size == 5
 }
 
 // The town as the page opens it, with a bystander who has been there all along.
