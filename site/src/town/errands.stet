@@ -43,8 +43,26 @@ fn send_crowd(edit traffic: Traffic) -> Bool {
   is_anyone_out
 }
 
+// Whether this walk has a way around, and README.md promises it room.
+spec fn is_sure_of_room(traffic: Traffic, walk: Trip) -> Bool {
+  walk.kind == :walker
+    and not walk.is_cut_off(traffic.junction.layout)
+    and traffic.travelers.count(each => each.course.trip.from == walk.from and each.at() <= 0) < 3
+}
+
 // The walker makes the first of these trips that has room for it.
 fn send_walker(edit traffic: Traffic, trips: [Trip]) -> Bool {
+  claim traffic.travelers.size == old traffic.travelers.size + (if result { 1 } else { 0 })
+
+  // It never passes over one that's sure of room.
+  claim every i, trip in trips {
+    if is_sure_of_room(old traffic, trip) {
+      result and traffic.travelers.last() is some(walker) and any k in 0..=i {
+        identical(walker.course.trip, trips[k])
+      }
+    }
+  }
+
   for trip in trips {
     if traffic.admit(trip, walker_start) { return true }
   }

@@ -5,11 +5,13 @@ import ../rules/motion { acceleration, braking }
 import ./bystander { Bystander }
 import ./course { meters }
 import ./crosswalks { surface_at }
-import ./errands
+import ./errands { Errand }
 import ./junction { Side, Way }
 import ./layout { Bearing, Demand, Lanes, RoadName }
 import ./presets { Preset }
-import ./samples { awkward_layouts, both_ways, closing, closing_some, layout_of, overlap }
+import ./samples {
+  awkward_layouts, both_ways, closing, closing_some, layout_of, overlap, sidewalks_of,
+}
 import ./squares { square_at }
 
 const rush_hour = Demand { cars: 60, buses: 6, walkers: 8 }
@@ -283,6 +285,66 @@ test "the same vehicles come whichever crosswalks are closed, and with all close
   }) else panic("there are two")
 
   expect 0 < closed.size < open.size and closed == open.filter(trip => trip.kind != :walker)
+}
+
+// README.md's rule.
+fn has_room(traffic: Traffic, way: Way) -> Bool {
+  traffic.travelers.count(each => each.course.trip.from == way and each.at() <= 0) < 3
+}
+
+fn trips_sent(edit traffic: Traffic, errand: Errand) -> List<Trip> {
+  before = traffic.travelers.size
+  expect errands.run(edit traffic, errand) == (traffic.travelers.size > before)
+  traffic.travelers[before..].map(each => each.course.trip)
+}
+
+fn expect_room_for_a_walker(edit traffic: Traffic, road: RoadName) {
+  with_room = [walk_over(road, :right, :left), walk_over(road, :left, :right)].filter(
+    walk => has_room(traffic, walk.from)
+  )
+  sent = trips_sent(edit traffic, :walker(road))
+  first = with_room.first() else return
+  [walk] = sent else panic("there was room, and W didn't send one")
+  expect walk.from.road == road and walk.to.road == road
+  if traffic.junction.layout.has_crosswalks and first.from.track == :sidewalk(:right) {
+    expect walk == first
+  }
+}
+
+fn expect_room_for_a_crowd(edit traffic: Traffic) {
+  with_room = sidewalks_of(traffic.junction.layout).filter(way => has_room(traffic, way))
+  sent = trips_sent(edit traffic, :crowd)
+  for way in with_room { expect sent.any(walk => walk.from.road == way.road) }
+}
+
+// The viewer presses C, or W for the road that `pick` chooses, and the town then runs for `ticks`.
+data Press { is_crowd: Bool, pick: u8, ticks: u8 } where ticks <= 30
+type Presses = List<Press> where it.size <= 8
+
+test "whoever is sent has room behind fewer than three, touches nobody and takes no turn" (
+  shapes: List<(Bearing, Lanes)>,
+  has_crosswalks: Bool,
+  presses: Presses,
+  seed: u8,
+) {
+  set_time_limit(5m)
+  layout = with_demand(layout_of(shapes), Demand { cars: 6, buses: 0, walkers: 15 })
+  var traffic = Traffic(layout.with_crosswalks(has_crosswalks), 30, seed), bystander = Bystander()
+  bystander.watch(edit traffic, 6)
+  for press in presses + [Press { is_crowd: true, pick: 0, ticks: 30 }] {
+    if press.is_crowd {
+      expect_room_for_a_crowd(edit traffic)
+    } else {
+      expect_room_for_a_walker(edit traffic, layout.roads[Int(press.pick) % layout.roads.size].name)
+    }
+
+    expect_no_collision(traffic, 1)
+    bystander.look(traffic)
+    for _ in 0..press.ticks {
+      _ = checked_tick(edit traffic)
+      bystander.look(traffic)
+    }
+  }
 }
 
 type Edit =
