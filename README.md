@@ -13,6 +13,7 @@ A junction at night, with no traffic lights. Each driverless car, bus and walker
 - **Switch on Crosswalks (X).** Every road gets one unless you've closed it, and walkers go around the junction on paving and crosswalks alone. Each goes the way that has fewer crosswalks, or clockwise if they tie, on one booking. A crosswalk gives nobody priority. The switch starts off, stays as it's set when you choose another junction, and doesn't make one "Your own". Switching it either way is a change of shape.
 - **Close a road's crosswalk.** While Crosswalks is on, a road's card has a switch, "Crosswalk here", which starts on. Switching it off leaves plain asphalt, and a walker whose usual way would take that crosswalk goes the other way around, however long, on one booking. Closing or reopening one is a change of shape, and makes the junction "Your own". The setting stays with its road and its junction. While Crosswalks is off, it's hidden and remembered, and makes no difference to the traffic.
 - **Send a walker over a crosswalk.** While they're on, a tap on the junction sends one over the open crosswalk whose middle is nearest, from its nearer end. W sends one clockwise over the chosen road's, or else the first road's in the toolbar. If that's closed, it takes the next open one clockwise. If there's no room at that end, the walker starts from the other.
+- **Find room on a sidewalk.** A sidewalk always has room while fewer than three walkers who are coming down it have yet to pass its line, with Crosswalks on or off. The newcomer starts 1 m short of the line, or else falls in behind them, however far back that is. Behind three or more, there's room only if it can start within 12 m of the line. C draws three walkers for each road. If those who have a way around all find their sidewalk full, one crosses that road from whichever side has room.
 - **Set the waiting limit.** A thick ring fills around whoever is waiting, and turns red at the limit. They then take the earliest free crossing that needs up to 30 s of hanging back. Within the limit, it's 5.6 s.
 - **See who's booked but standing.** Behind their line, they wear a thin, dashed ring in their own color: their road's for a vehicle, and its lantern's for a walker. It shows only while they stand, and drains steadily, from full at their booking to empty as they pass the line.
 - **Read the figures.** The first two cover the last 30 seconds, and each traveler counts once in them, by their latest booking. "Bookings a minute" is twice the number of different travelers who were booked in that time. "Average wait" is the mean of what each had waited at that booking, from when their wait first began. A booking that was voided still counts until it's replaced or is 30 seconds old, even if its traveler has faded away.

@@ -1,5 +1,6 @@
 // Travelers whom the viewer sends, on top of the usual traffic.
 import shading { Vec2, saturate, vec2 }
+import ../rules/motion { stop_line }
 import ./course { Trip }
 import ./junction { Junction, Side, Way, outward, place_on }
 import ./layout { Layout, Road, RoadName }
@@ -12,6 +13,9 @@ pub type Errand = bus(RoadName?) | crowd | walker(RoadName?) | walker_through(Ve
 // They start nearer than others do, in centimeters from the line, so that they're seen soon.
 const bus_start = -6000
 const walker_start = -100
+
+// A sidewalk always has room until this many walkers on it have yet to pass its line.
+const full_file = 3
 
 // Returns false if nobody set out, for want of room or of an open crosswalk.
 pub fn run(edit traffic: Traffic, errand: Errand) -> Bool {
@@ -26,21 +30,29 @@ pub fn run(edit traffic: Traffic, errand: Errand) -> Bool {
 fn send_bus(edit traffic: Traffic, name: RoadName?) -> Bool {
   roads = traffic.junction.layout.roads.filter(road => name is none or road.name == name)
   for _ in 0..10 {
-    if traffic.admit_from(roads, :bus, bus_start) { return true }
+    trip = traffic.draw_trip(roads, :bus) else return false
+    if traffic.admit(trip, bus_start) { return true }
   }
 
   false
 }
 
 fn send_crowd(edit traffic: Traffic) -> Bool {
-  var is_anyone_out = false
-  for road in copy traffic.junction.layout.roads {
-    for _ in 0..3 {
-      if traffic.admit_from([road], :walker, walker_start) { is_anyone_out = true }
-    }
+  before = traffic.travelers.size
+  for road in copy traffic.junction.layout.roads { send_three(edit traffic, road) }
+  traffic.travelers.size > before
+}
+
+fn send_three(edit traffic: Traffic, road: Road) {
+  var is_anyone_out = false, was_one_full = false
+  for _ in 0..3 {
+    walk = traffic.draw_trip([road], :walker) else panic("there's a road to draw from")
+    if walk.is_cut_off(traffic.junction.layout) { continue }
+    if admit_walker(edit traffic, walk) { is_anyone_out = true } else { was_one_full = true }
   }
 
-  is_anyone_out
+  // They may all have drawn the same sidewalk, and the other may have room.
+  if was_one_full and not is_anyone_out { _ = send_walker(edit traffic, walks_over(road)) }
 }
 
 // Whether this walk has a way around, and README.md promises it room.
@@ -57,17 +69,28 @@ fn send_walker(edit traffic: Traffic, trips: [Trip]) -> Bool {
   // It never passes over one that's sure of room.
   claim every i, trip in trips {
     if is_sure_of_room(old traffic, trip) {
-      result and traffic.travelers.last() is some(walker) and any k in 0..=i {
-        identical(walker.course.trip, trips[k])
-      }
+      result
+        and traffic.travelers.last() is some(walker)
+        and any k in 0..=i { identical(walker.course.trip, trips[k]) }
     }
   }
 
   for trip in trips {
-    if traffic.admit(trip, walker_start) { return true }
+    if admit_walker(edit traffic, trip) { return true }
   }
 
   false
+}
+
+// It starts near the line if it can. Otherwise it falls in behind a short file, however far back.
+fn admit_walker(edit traffic: Traffic, walk: Trip) -> Bool {
+  claim if is_sure_of_room(old traffic, walk) { result }
+
+  if traffic.admit(walk, walker_start) { return true }
+  coming =
+    traffic.travelers.count(each => each.course.trip.from == walk.from and each.at() <= stop_line)
+  last = traffic.last_on(walk.from) else return false
+  coming < full_file and traffic.admit(walk, traffic.travelers[last].tail())
 }
 
 // With no road to cross, it takes the first road's crosswalk, or else cuts through the middle.

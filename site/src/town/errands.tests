@@ -86,6 +86,28 @@ test "a walker starts from the other end once its own is full, and then not at a
     == List.filled(3, over(:teal, :right, :left)) + List.filled(3, over(:teal, :left, :right))
 }
 
+test "a walker falls in behind one or two, however far back, and not behind three" {
+  var traffic = crossroads_with_crosswalks()
+  expect traffic.admit(over(:teal, :right, :left), -2700)
+  for _ in 0..3 { expect run(edit traffic, :walker(RoadName.teal)) }
+  expect traffic.travelers.map(walker => (walker.course.trip.from.track, walker.at())) == [
+    (:sidewalk(:right), -2700),
+    (:sidewalk(:right), -3100),
+    (:sidewalk(:right), -3500),
+    (:sidewalk(:left), -100),
+  ]
+}
+
+test "a crowd sets out from a road that has one sidewalk full" (seed: u8) {
+  var traffic = Traffic(Preset.crossroads.layout(), 60, seed)
+  for _ in 0..3 {
+    expect traffic.admit(over(:teal, :right, :left), walker_start)
+  }
+
+  expect run(edit traffic, :crowd)
+  expect traffic.travelers[3..].any(walker => walker.course.trip.from.road == :teal)
+}
+
 fn trip_sent(layout: Layout, errand: Errand) -> Trip? {
   var traffic = Traffic(layout, 60, 1)
   expect run(edit traffic, errand) == not traffic.travelers.is_empty()

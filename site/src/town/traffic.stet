@@ -6,7 +6,7 @@ import ../rules/ledger { TravelerId, has_run_out }
 import ../rules/motion { is_possible, ticks_per_second }
 import ../rules/plan { Plan }
 import ./course { Course, Kind, Trip }
-import ./junction { Junction }
+import ./junction { Junction, Way }
 import ./layout { Layout, Road }
 import ./queues {
   are_in_turn, are_leaders, counts_waits, have_rising_ids, is_leader, is_on_record, is_up_next,
@@ -258,8 +258,21 @@ pub fn Traffic.admit(edit self, trip: Trip, at: Int) -> ignorable Bool {
   // A walker with no way around stays away.
   claim if trip.is_cut_off(old @junction.layout) { not result and identical(self, old self) }
 
+  // Either one traveler sets out, on this trip, or nothing changes.
+  claim if result {
+    @travelers.size == old @travelers.size + 1
+      and identical(@travelers.last()?.course.trip, some(trip))
+  } else {
+    identical(self, old self)
+  }
+
+  // Any other walker finds room, if it asks for a place behind everyone on its sidewalk.
+  claim if trip.kind == :walker and not trip.is_cut_off(old @junction.layout) and at <= 0 {
+    result or (old self).last_on(trip.from) is some(last) and at > (old @travelers)[last].tail()
+  }
+
   if trip.is_cut_off(@junction.layout) { return false }
-  last = @travelers.find_last_where(other => other.course.trip.from == trip.from)
+  last = @last_on(trip.from)
   course = Course(@junction, trip)
   for lengths_back in 0..12 {
     start = at - lengths_back * trip.kind.length
@@ -273,12 +286,17 @@ pub fn Traffic.admit(edit self, trip: Trip, at: Int) -> ignorable Bool {
   false
 }
 
-// Starts a random trip from one of these roads.
-pub fn Traffic.admit_from(edit self, roads: [Road], kind: Kind, at: Int) -> ignorable Bool {
+// The index of the latest traveler to set out down this way.
+pub fn Traffic.last_on(self, way: Way) -> Int? {
+  @travelers.find_last_where(each => each.course.trip.from == way)
+}
+
+// A random trip from one of these roads.
+pub fn Traffic.draw_trip(edit self, roads: [Road], kind: Kind) -> Trip? {
   claim keeps_clock_and_limit(old @desk, @desk)
 
-  road = @rng.choice(roads) else return false
-  @admit(random_trip(edit @rng, @junction.layout, road, kind), at)
+  road = try @rng.choice(roads)
+  random_trip(edit @rng, @junction.layout, road, kind)
 }
 
 // Anyone who finds the road backed up to its end, or no open way around, goes some other way.
