@@ -12,12 +12,13 @@ import ./picture/tiles { tiles_in }
 import ./town/crosswalks { surface_at }
 import ./town/errands { Errand }
 import ./town/junction {
-  Junction, crosswalk_width, half_width, line_setback, outward, place_on, plaza_width,
+  Junction, Way, crosswalk_width, half_width, line_setback, outward, place_on, plaza_width,
 }
 import ./town/layout { Layout, Road, RoadName }
 import ./town/presets { Preset }
 import ./town/scenery { scenery_of }
 import ./town/squares { center_of }
+import ./town/traveler { Traveler }
 
 const width = 960
 const height = 600
@@ -1047,6 +1048,46 @@ test "with crosswalks on, a tap and W send walkers over them" with test_tabs {
     shoulder = color_on(tab, world, body.center + body.heading.perpendicular() * 0.33)
     expect brightness(shoulder) > 540 and shoulder.r > shoulder.b + 20
   }
+}
+
+// Whether the picture has a walker's bright, warm coat here.
+fn shows_walker(tab: BrowserTab, world: World, walker: Traveler) -> Bool {
+  body = walker.course.body_at(walker.along(world.share))
+  shoulder = color_on(tab, world, body.center + body.heading.perpendicular() * 0.33)
+  brightness(shoulder) > 540 and shoulder.r > shoulder.b + 20
+}
+
+test "walkers who are sent into a paused town show at once, and stay as it runs" with test_tabs {
+  set_time_limit(12m)
+  var world = first_world()
+  tab = open_paused_panels()
+  press_x(tab)
+  world.arrange(Preset.five_ways.layout().with_crosswalks(true), 60, false)
+  first = world.traffic.travelers.size
+  expect world.send(:walker(none))
+  walker = copy world.traffic.travelers[first]
+  expect walker.course.trip.from == Way { road: :amber, track: :sidewalk(:right) }
+  expect walker.at() == -100
+
+  skip(tab, 400ms)
+  expect not shows_walker(tab, world, walker)
+  tab.press("w")
+  wait(40ms)
+  expect shows_walker(tab, world, walker)
+
+  tab.press("c")
+  expect world.send(:crowd)
+  skip(tab, 1s)
+  in_view = world.traffic.travelers[first..].filter(each => {
+    each.course.point_at(each.along(0)).y.abs() < 40
+  })
+
+  expect in_view.size > 10 and in_view.all(each => shows_walker(tab, world, each))
+
+  // They move 4 cm in this time.
+  tab.press("p")
+  wait(20ms)
+  expect in_view.all(each => shows_walker(tab, world, each))
 }
 
 // The town takes up each change on its next frame.
