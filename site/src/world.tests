@@ -1,4 +1,4 @@
-import shading { srgb }
+import shading { srgb, vec2 }
 import ./picture/figures { figures_in, lantern }
 import ./picture/rings { Ring, countdowns_in, rings_in }
 import ./rules/ledger { TravelerId }
@@ -224,6 +224,46 @@ test "without crosswalks, strollers don't push W's walker onto another road" {
 
 test "a stroller doesn't keep a crowd off its road" {
   expect Set.of(trips_sent(opened_for(60, false), :crowd).map(trip => trip.from.road)).size == 5
+}
+
+// How plainly each of the travelers who are still there is drawn, from 0 to 1.
+fn opacities(world: World) -> Map<TravelerId, F32> {
+  figures = figures_in(world)[world.ghosts.size..]
+  var found = Map<TravelerId, F32>()
+  for i, traveler in world.traffic.travelers { found[traveler.id()] = figures[i].opacity }
+  found
+}
+
+test "whoever is sent is drawn in full from that moment on, through a change of shape too" (
+  has_crosswalks: Bool,
+  hundredths: u8,
+) {
+  set_time_limit(5m)
+  errand = each(Errand.bus(none), :crowd, :walker(none), :walker_through(vec2(8, -14)))
+  layout = Preset.fork.layout().with_crosswalks(has_crosswalks)
+  var world = World { traffic: Traffic(layout, 60, seed) }
+  world.run_for(F32(hundredths) / 100)
+  before = world.traffic.travelers.size
+  expect world.send(errand)
+  sent = world.traffic.travelers[before..].map(each => each.id())
+  for frame in 0..20 {
+    expect sent.all(id => opacities(world)[id] == 1)
+    if frame == 0 {
+      world.arrange(swung_by_a_degree(layout), 60, false)
+    } else {
+      world.run_for(0.03)
+    }
+  }
+}
+
+test "those who come by themselves fade in, over half a second" {
+  var world = World { traffic: Traffic(Preset.fork.layout(), 60, seed) }
+  while world.traffic.travelers.is_empty() { world.tick() }
+  world.arrange(swung_by_a_degree(Preset.fork.layout()), 60, false)
+  for opacity in [F32(0.2), 0.4, 0.6, 0.8, 1, 1] {
+    expect opacities(world)[0].is_near(opacity, 1e-6)
+    world.tick()
+  }
 }
 
 // The town as the page opens it, with a bystander who has been there all along.
