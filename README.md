@@ -18,7 +18,7 @@ A junction at night, with no traffic lights. Each driverless car, bus and walker
 - **See who's booked but standing.** Behind their line, they wear a thin, dashed ring in their own color: their road's for a vehicle, and its lantern's for a walker. It shows only while they stand, and drains steadily, from full at their booking to empty as they pass the line.
 - **Read the figures.** The first two cover the last 30 seconds, and each traveler counts once in them, by their latest booking. "Bookings a minute" is twice the number of different travelers who were booked in that time. "Average wait" is the mean of what each had waited at that booking, from when their wait first began. A booking that was voided still counts until it's replaced or is 30 seconds old, even if its traveler has faded away.
 - **Compare crossing times.** "A vehicle crosses in" and "a walker crosses in" are means over those who left the junction in the last 30 seconds, of the time from when their wait first began until they left it. Buses are vehicles. Anyone who fades before leaving never counts, and with nobody to count there's a dash.
-- **Look closer.** Scroll, pinch or press + and − to zoom, pause (P), slow down (M), or hide the squares (S). A paused town stays still while you change it.
+- **Look closer.** Scroll, pinch or press + and − to zoom, pause (P), slow down (M), or hide the squares (S). A paused town stays still while you change it. Whoever you send shows at once where they start, paused or not, though a bus starts 60 m back, which is outside most windows.
 - **Hold a key.** A letter acts once, as it goes down, and does nothing more until it's pressed again, wherever the focus is. Separate presses all count, however quick. The zoom keys, and the arrow keys on a slider, repeat while they're held. A repeat still hides a tooltip, as any key does.
 
 ## Limits

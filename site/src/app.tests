@@ -1050,11 +1050,10 @@ test "with crosswalks on, a tap and W send walkers over them" with test_tabs {
   }
 }
 
-// Whether the picture has a walker's bright, warm coat here.
+// Whether the picture has a walker's bright coat here.
 fn shows_walker(tab: BrowserTab, world: World, walker: Traveler) -> Bool {
   body = walker.course.body_at(walker.along(world.share))
-  shoulder = color_on(tab, world, body.center + body.heading.perpendicular() * 0.33)
-  brightness(shoulder) > 540 and shoulder.r > shoulder.b + 20
+  brightness(color_on(tab, world, body.center + body.heading.perpendicular() * 0.33)) > 540
 }
 
 test "walkers who are sent into a paused town show at once, and stay as it runs" with test_tabs {

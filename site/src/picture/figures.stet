@@ -54,6 +54,7 @@ fn Figure.of(traveler: Traveler, share: F32) -> Figure {
   (kind, along) = (traveler.kind(), traveler.along(share))
   body = traveler.course.body_at(along)
   to_the_end = meters(traveler.course.curve_end + kind.departure) - along
+  faded_in = if traveler.fades_in { (F32(traveler.age) + share) / 5 } else { 1 }
   Figure {
     kind,
     center: body.center,
@@ -64,7 +65,7 @@ fn Figure.of(traveler: Traveler, share: F32) -> Figure {
     crossing: smoothstep(-1, 2, min(along, meters(traveler.course.curve_end) + 1 - along)),
     booked: if traveler.is_booked() { 1 } else { 0 },
     braking: if traveler.is_braking { 1 } else { 0 },
-    opacity: saturate(min((F32(traveler.age) + share) / 5, to_the_end / 2)),
+    opacity: saturate(min(faded_in, to_the_end / 2)),
     seed: random(traveler.id()),
   }
 }

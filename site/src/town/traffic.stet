@@ -248,7 +248,7 @@ spec fn has_only_gained(before: Traffic, after: Traffic) -> Bool {
 
 // Starts a trip at this place on its course, or a few lengths back if someone's in the way.
 // Returns false if there's no room even there, or if closed crosswalks have cut the trip off.
-pub fn Traffic.admit(edit self, trip: Trip, at: Int) -> ignorable Bool {
+pub fn Traffic.admit(edit self, trip: Trip, at: Int, fades_in: Bool = false) -> ignorable Bool {
   claim counts_waits(old @desk, @desk, @travelers) and keeps_clock_and_limit(old @desk, @desk)
   claim has_only_gained(old self, self)
 
@@ -276,7 +276,7 @@ pub fn Traffic.admit(edit self, trip: Trip, at: Int) -> ignorable Bool {
   course = Course(@junction, trip)
   for lengths_back in 0..12 {
     start = at - lengths_back * trip.kind.length
-    traveler = Traveler.enter(@next_id, course, start, traveler_at(@travelers, last)) else continue
+    traveler = Traveler.enter(@next_id, course, start, traveler_at(@travelers, last), fades_in) else continue
     @travelers.push(traveler)
     @next_id += 1
     start_waits(edit @desk, @travelers)
@@ -307,7 +307,7 @@ fn Traffic.admit_arrivals(edit self) {
   for road in layout.roads {
     for kind in Kind.all {
       if @rng.below(ticks_per_minute) < per_minute(road.demand, kind) {
-        @admit(random_trip(edit @rng, layout, road, kind), -kind.approach)
+        @admit(random_trip(edit @rng, layout, road, kind), -kind.approach, fades_in: true)
       }
     }
   }

@@ -30,12 +30,14 @@ const headway = 3
 const following_ends = 600
 
 // `crossing` is none until `survey` is called. `was_at` is where it was a tick ago, and
-// `age` is how many ticks it has been on its way.
+// `age` is how many ticks it has been on its way. Only one who comes by itself `fades_in`, since one
+// who's sent has to be seen even while the town is paused.
 pub type Traveler {
   pub readonly journey: Journey,
   pub readonly course: Course,
   pub readonly was_at: Int,
   pub readonly age: Int = 0,
+  pub readonly fades_in: Bool,
   pub readonly is_braking: Bool = false,
   crossing: Frozen<Crossing>? = none,
 }
@@ -50,6 +52,7 @@ pub fn Traveler.enter(
   course: Course,
   at: Int,
   leader: read Traveler?,
+  fades_in: Bool = false,
 ) -> Traveler? {
   motion = Motion { at, speed: course.trip.kind.cruise }
   if leader is some(ahead) {
@@ -58,7 +61,7 @@ pub fn Traveler.enter(
     }
   }
 
-  Traveler { journey: try Journey.start(id, motion), course, was_at: at - motion.speed }
+  Traveler { journey: try Journey.start(id, motion), course, was_at: at - motion.speed, fades_in }
 }
 
 // Whether it could still stop for the line, and this layout has both of its ways, and a way
@@ -85,7 +88,7 @@ pub fn Traveler.moved_to(self, junction: Junction) -> Traveler? {
   journey = try Journey.start(@id(), @journey.motion)
   if not junction.has(@course.trip.from) or not junction.has(@course.trip.to) { return none }
   if @course.trip.is_cut_off(junction.layout) { return none }
-  Traveler { journey, course: Course(junction, @course.trip), was_at: @was_at, age: @age }
+  Traveler { journey, course: Course(junction, @course.trip), was_at: @was_at, age: @age, fades_in: @fades_in }
 }
 
 pub fn Traveler.id(self) -> TravelerId { @journey.traveler }
