@@ -905,6 +905,70 @@ test "at any common size, the panels are inside the window and clear of each oth
   }
 }
 
+fn is_inside(inner: BoundingBox, outer: BoundingBox) -> Bool {
+  outer.x <= inner.x
+    and inner.x + inner.width <= outer.x + outer.width
+    and outer.y <= inner.y
+    and inner.y + inner.height <= outer.y + outer.height
+}
+
+// Whether all of these show in their panel, without scrolling it.
+fn are_in_sight(tab: BrowserTab, panel: Str, parts: Str) -> Bool {
+  frame = tab.bounding_box(css(panel))
+  tab.bounding_boxes(css("{panel} :is({parts})")).all(part => is_inside(part, frame))
+}
+
+fn expect_panels_apart(tab: BrowserTab) {
+  (window, boxes) = (tab.bounding_box(css("canvas")), tab.bounding_boxes(css(".glass")))
+  expect boxes.size == 3
+  for i, box in boxes {
+    expect is_inside(box, window) and not boxes[..i].any(other => other.overlaps(box))
+  }
+
+  expect are_in_sight(tab, ".toolbar", "button, select")
+}
+
+// The crosswalks' outer corners are the farthest that they or the asphalt between them reach.
+fn expect_five_ways_clear(tab: BrowserTab, size: (Int, Int)) {
+  junction = Junction(Preset.five_ways.layout())
+  for box in tab.bounding_boxes(css(".glass")) {
+    [top_left, bottom_right] = [(box.x, box.y), (box.x + box.width, box.y + box.height)].map(
+      ((x, y)) => ground_at(junction, size, vec2(F32(x), F32(y)))
+    ) else panic("there are two")
+
+    nearest = vec2(0, 0).max(top_left).min(bottom_right).length()
+    expect junction.layout.roads.all(road => {
+      nearest > place_on(road, junction.radius, half_width(road)).length()
+    })
+  }
+}
+
+fn resize(tab: BrowserTab, size: (Int, Int)) {
+  tab.resize(size.0, size.1)
+  wait(400ms)
+}
+
+test "a phone that's held sideways shows the junction, the figures and a road's card"
+    with test_tabs {
+  set_time_limit(12m)
+  sideways = [(568, 320), (667, 375), (800, 360), (844, 390)]
+  tab = open_device(sideways[0])
+  for button in ["Crosswalks", "Amber Avenue"] { tab.tap(button) }
+  for i, size in sideways {
+    resize(tab, size)
+    expect_five_ways_clear(tab, size)
+    expect figures_on_card(tab).size == 5 and are_in_sight(tab, ".title-card", "dt, dd, .slider")
+    expect i == 0 or are_in_sight(tab, ".road-card", "h2, button, .slider, label, input")
+  }
+
+  choose_junction(tab, "Star")
+  tab.tap("Amber Avenue")
+  for size in sideways[..] + [(320, 568)] {
+    resize(tab, size)
+    expect_panels_apart(tab)
+  }
+}
+
 // Lets the camera settle, and checks where Azure Way begins for a pointer that hovers over it.
 fn expect_zoom(tab: BrowserTab, zoom: F32) {
   wait(2s)
