@@ -969,6 +969,42 @@ test "a phone that's held sideways shows the junction, the figures and a road's 
   }
 }
 
+// A browser's own bars take some of a phone's height, so these go well below any screen's.
+fn phone_sizes(is_sideways: Bool) -> List<(Int, Int)> {
+  if not is_sideways {
+    return [280, 320, 360, 390, 440].flat_map(
+      across => [450, 568, 667, 956].map(down => (across, down))
+    )
+  }
+
+  [(480, 320), (533, 320), (568, 270), (568, 320), (640, 360), (653, 280), (667, 375)][..]
+    + [720, 740, 800, 844, 956].flat_map(across => [290, 330, 360, 440].map(down => (across, down)))
+}
+
+test "on any phone the panels stay apart, and sideways they leave the junction clear"
+    with test_tabs {
+  set_time_limit(12m)
+  (has_touch_screen, is_sideways) = (each(true, false), each(true, false))
+  tab = open_device((width, height), has_touch_screen: has_touch_screen)
+  for button in ["Crosswalks", "Amber Avenue"] { tab.click(button) }
+  for has_seven_roads in [false, true] {
+    if has_seven_roads {
+      tab.click("Road")
+      tab.click("Road")
+    }
+
+    for size in phone_sizes(is_sideways) {
+      resize(tab, size)
+      expect_panels_apart(tab)
+      expect are_in_sight(tab, ".title-card", "dt, dd, .slider")
+      if is_sideways { expect_five_ways_clear(tab, size) }
+      if is_sideways and size.1 >= 360 {
+        expect are_in_sight(tab, ".road-card", "h2, button, .slider, label, input")
+      }
+    }
+  }
+}
+
 // Lets the camera settle, and checks where Azure Way begins for a pointer that hovers over it.
 fn expect_zoom(tab: BrowserTab, zoom: F32) {
   wait(2s)
