@@ -19,6 +19,7 @@ A junction at night, with no traffic lights. Each driverless car, bus and walker
 - **Read the figures.** The first two cover the last 30 seconds, and each traveler counts once in them, by their latest booking. "Bookings a minute" is twice the number of different travelers who were booked in that time. "Average wait" is the mean of what each had waited at that booking, from when their wait first began. A booking that was voided still counts until it's replaced or is 30 seconds old, even if its traveler has faded away.
 - **Compare crossing times.** "A vehicle crosses in" and "a walker crosses in" are means over those who left the junction in the last 30 seconds, of the time from when their wait first began until they left it. Buses are vehicles. Anyone who fades before leaving never counts, and with nobody to count there's a dash.
 - **Look closer.** Scroll, pinch or press + and − to zoom, pause (P), slow down (M), or hide the squares (S). A paused town stays still while you change it. Whoever you send shows at once where they start, paused or not, though a bus starts 60 m back, which is outside most windows.
+- **Use a phone, either way up.** No panel overlaps another or leaves the window. Held sideways, the cards keep to either side of Five ways' crosswalks until you zoom, and the toolbar keeps to one row. The figures and the waiting limit show without scrolling. In a window under 360 pixels high, the hint is shortened or left out, and a road's card may have to be scrolled.
 - **Hold a key.** A letter acts once, as it goes down, and does nothing more until it's pressed again, wherever the focus is. Separate presses all count, however quick. The zoom keys, and the arrow keys on a slider, repeat while they're held. A repeat still hides a tooltip, as any key does.
 
 ## Limits
@@ -90,6 +91,8 @@ If one of these failed, the town would stop with a panic.
 - Cars keep to the asphalt, and buildings keep off it. A bus may overhang the curb of a tight corner, on squares that it has booked.
 - **The controls.** Page tests drag, tap, scroll and pinch, and press the buttons and keys. A finger taps each road all over the place where its card opens, and a finger and a mouse wander over the junction and slip across its edge. The touch screen is Chromium's emulated one. They compare holding each letter with one press of it, with the focus on a button, a slider and the list of junctions. They also check that Pause stops the town, and that the page keeps the same town when the GPU is lost.
 - **The picture.** Page tests look for the roads, crosswalks, vehicles, walkers, paths, squares, both kinds of ring and scenery, and read the panels. They check that every crosswalk's stripes show under the paths, in a wide window and on a phone, and that the switch makes a road's card no larger on a phone. They use a software GPU, so the frame rate on a real one hasn't been measured.
+- **The panels** are measured at 47 phone sizes, from 280 pixels wide and 270 high, with and without a touch screen. That's in Chromium alone, with no real phone.
+- **Whoever is sent** is drawn in full from that moment on. Walkers and crowds are sent among strollers in random junctions, where they find room as promised, touch nobody and take nobody's turn.
 
 Beside the proofs, a bystander in the tests keeps its own record of when each wait began, from what it can see. It checks the desk against that at every tick, while crowds are sent and roads are changed or held.
 

@@ -118,12 +118,10 @@ view Page() {
       <p class="notice glass">"This page needs WebGPU."</p>
     } else {
       <TitleCard report={@report}/>
-      <footer>
-        if controls.chosen is some(name) and controls.layout.road(name) is some(road) {
-          <RoadCard road={road}/>
-        }
-        <toolbar.Toolbar/>
-      </footer>
+      if controls.chosen is some(name) and controls.layout.road(name) is some(road) {
+        <RoadCard road={road}/>
+      }
+      <toolbar.Toolbar/>
     }
     <tooltips.Tooltips/>
     <toasts.ToastList/>

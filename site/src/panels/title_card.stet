@@ -6,9 +6,12 @@ import ./slider { Slider }
 pub view TitleCard(report: Report?) {
   <header class="title-card glass">
     <h1>"The Crossing Without Lights"</h1>
+    // A short window leaves out the spans.
     <p class="hint">
-      "Drag a road to swing it, or open ground to lay another. "
-      "Tap a road to set its traffic, or the junction to send a walker. Scroll, pinch, + or − to zoom."
+      "Drag a road to swing it"
+      <span>", or open ground to lay another"</span>
+      ". Tap a road to set its traffic, or the junction to send a walker."
+      <span>" Scroll, pinch, + or − to zoom."</span>
     </p>
     if report is some(latest) {
       <dl>
