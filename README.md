@@ -13,7 +13,7 @@ A junction at night, with no traffic lights. Each driverless car, bus and walker
 - **Switch on Crosswalks (X).** Every road gets one unless you've closed it, and walkers go around the junction on paving and crosswalks alone. Each goes the way that has fewer crosswalks, or clockwise if they tie, on one booking. A crosswalk gives nobody priority. The switch starts off, stays as it's set when you choose another junction, and doesn't make one "Your own". Switching it either way is a change of shape.
 - **Close a road's crosswalk.** While Crosswalks is on, a road's card has a switch, "Crosswalk here", which starts on. Switching it off leaves plain asphalt, and a walker whose usual way would take that crosswalk goes the other way around, however long, on one booking. Closing or reopening one is a change of shape, and makes the junction "Your own". The setting stays with its road and its junction. While Crosswalks is off, it's hidden and remembered, and makes no difference to the traffic.
 - **Send a walker over a crosswalk.** While they're on, a tap on the junction sends one over the open crosswalk whose middle is nearest, from its nearer end. W sends one clockwise over the chosen road's, or else the first road's in the toolbar. If that's closed, it takes the next open one clockwise. If there's no room at that end, the walker starts from the other.
-- **Find room on a sidewalk.** A sidewalk always has room while fewer than three walkers who are coming down it have yet to pass its line, with Crosswalks on or off. The newcomer starts 1 m short of the line, or else falls in behind them, however far back that is. Behind three or more, there's room only if it can start within 12 m of the line. C draws three walkers for each road. If those who have a way around all find their sidewalk full, one crosses that road from whichever side has room.
+- **Find room on a sidewalk.** A sidewalk always has room while fewer than three walkers who are coming down it have yet to pass its line, with Crosswalks on or off. The newcomer starts 1 m short of the line, or else falls in behind them, however far back that is. Behind three or more, there's room only if it can start within 12 m of the line. With Crosswalks off, W or a tap that finds no room for its walk takes the next nearest, which may start on another road. C draws three walkers for each road. If those who have a way around all find their sidewalk full, one crosses that road from whichever side has room.
 - **Set the waiting limit.** A thick ring fills around whoever is waiting, and turns red at the limit. They then take the earliest free crossing that needs up to 30 s of hanging back. Within the limit, it's 5.6 s.
 - **See who's booked but standing.** Behind their line, they wear a thin, dashed ring in their own color: their road's for a vehicle, and its lantern's for a walker. It shows only while they stand, and drains steadily, from full at their booking to empty as they pass the line.
 - **Read the figures.** The first two cover the last 30 seconds, and each traveler counts once in them, by their latest booking. "Bookings a minute" is twice the number of different travelers who were booked in that time. "Average wait" is the mean of what each had waited at that booking, from when their wait first began. A booking that was voided still counts until it's replaced or is 30 seconds old, even if its traveler has faded away.
@@ -31,7 +31,7 @@ A junction at night, with no traffic lights. Each driverless car, bus and walker
 ## The rules
 Each rule below says which part of it is proved, and which is only tested. The proofs hold for the whole traffic, whatever the viewer does to it. They share three gaps:
 - **They don't cover the page.** That the controls reach the traffic, and that the picture and the cards show it truly, are only tested.
-- **They don't say that anyone sets out.** That travelers come down the roads, or that one who's sent finds room, is only tested.
+- **They don't say that anyone sets out, but for a walker who's sent.** That travelers come down the roads, or that a bus that's sent finds room, is only tested.
 - **They say nothing about code that panics or never ends.**
 
 **No square is booked for two travelers at the same instant.**
@@ -73,6 +73,10 @@ Each rule below says which part of it is proved, and which is only tested. The p
 **If W's crosswalk is closed, it takes the next open one clockwise.**
 - Proved: it finds one unless all are closed, and skips no open one.
 - Only tested: that the one it finds is really open, that the walker is sent over it, and which one a tap takes.
+
+**A sidewalk has room while fewer than three walkers on it have yet to pass its line.**
+- Proved: a walker who's sent down such a sidewalk sets out, unless it's found to have no way around. Given W's or a tap's walks in order of preference, at most one walker sets out, and it never passes over a walk that has such room.
+- Only tested: that those are the right walks in the right order, where the walker starts, and that a crowd leaves out no road that has room, with Crosswalks off or all of them open.
 
 **A junction has at least three roads, with different names and at least 40° apart.** That's all proved.
 

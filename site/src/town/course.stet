@@ -59,7 +59,8 @@ pub type Course {
   path: Path,
   turn_speed: Speed,
 }
-  claim stop_line <= @booked_end <= @curve_end + @trip.kind.departure
+  // A booking lasts until the tail is over the line, and ends before the traveler is gone.
+  claim stop_line + @trip.kind.length <= @booked_end <= @curve_end + @trip.kind.departure
 
 pub fn meters(centimeters: Int) -> F32 { F32(centimeters) / 100 }
 

@@ -258,6 +258,11 @@ pub fn Traffic.admit(edit self, trip: Trip, at: Int, fades_in: Bool = false) -> 
   // A walker with no way around stays away.
   claim if trip.is_cut_off(old @junction.layout) { not result and identical(self, old self) }
 
+  // Any other walker finds room, if it asks for a place behind everyone on its sidewalk.
+  claim if trip.kind == :walker and not trip.is_cut_off(old @junction.layout) and at <= 0 {
+    result or (old self).last_on(trip.from) is some(last) and at > (old @travelers)[last].tail()
+  }
+
   // Either one traveler sets out, on this trip, or nothing changes.
   claim if result {
     @travelers.size == old @travelers.size + 1
@@ -266,17 +271,17 @@ pub fn Traffic.admit(edit self, trip: Trip, at: Int, fades_in: Bool = false) -> 
     identical(self, old self)
   }
 
-  // Any other walker finds room, if it asks for a place behind everyone on its sidewalk.
-  claim if trip.kind == :walker and not trip.is_cut_off(old @junction.layout) and at <= 0 {
-    result or (old self).last_on(trip.from) is some(last) and at > (old @travelers)[last].tail()
-  }
-
   if trip.is_cut_off(@junction.layout) { return false }
   last = @last_on(trip.from)
   course = Course(@junction, trip)
   for lengths_back in 0..12 {
+    invariant if trip.kind == :walker and at <= 0 and lengths_back > 3 {
+      last is some(i) and at > @travelers[i].tail()
+    }
+
     start = at - lengths_back * trip.kind.length
-    traveler = Traveler.enter(@next_id, course, start, traveler_at(@travelers, last), fades_in) else continue
+    traveler =
+      Traveler.enter(@next_id, course, start, traveler_at(@travelers, last), fades_in) else continue
     @travelers.push(traveler)
     @next_id += 1
     start_waits(edit @desk, @travelers)

@@ -30,8 +30,8 @@ const headway = 3
 const following_ends = 600
 
 // `crossing` is none until `survey` is called. `was_at` is where it was a tick ago, and
-// `age` is how many ticks it has been on its way. Only one who comes by itself `fades_in`, since one
-// who's sent has to be seen even while the town is paused.
+// `age` is how many ticks it has been on its way. Only one who comes by itself `fades_in`, since
+// one who's sent has to be seen even while the town is paused.
 pub type Traveler {
   pub readonly journey: Journey,
   pub readonly course: Course,
@@ -54,6 +54,11 @@ pub fn Traveler.enter(
   leader: read Traveler?,
   fades_in: Bool = false,
 ) -> Traveler? {
+  // A walker can always start 3 m short of both the line and the one ahead.
+  claim if course.trip.kind == :walker and at <= -300 {
+    result is not none or leader is some(ahead) and at > ahead.tail() - 300
+  }
+
   motion = Motion { at, speed: course.trip.kind.cruise }
   if leader is some(ahead) {
     if at > ahead.tail() - standing_gap or behind(leader, 0, motion, motion.speed) < motion.speed {
@@ -88,7 +93,13 @@ pub fn Traveler.moved_to(self, junction: Junction) -> Traveler? {
   journey = try Journey.start(@id(), @journey.motion)
   if not junction.has(@course.trip.from) or not junction.has(@course.trip.to) { return none }
   if @course.trip.is_cut_off(junction.layout) { return none }
-  Traveler { journey, course: Course(junction, @course.trip), was_at: @was_at, age: @age, fades_in: @fades_in }
+  Traveler {
+    journey,
+    course: Course(junction, @course.trip),
+    was_at: @was_at,
+    age: @age,
+    fades_in: @fades_in,
+  }
 }
 
 pub fn Traveler.id(self) -> TravelerId { @journey.traveler }
