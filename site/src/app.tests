@@ -1254,7 +1254,8 @@ test "every crosswalk is plain to see under the paths, and so is a walker on one
   tab.resize(across, down)
   press_x(tab)
   run_town(tab, 30s)
-  expect figures_on_card(tab)[0] == "152" and figures_on_card(tab)[4] == "20.6 s"
+  expect figures_on_card(tab)[..2] == ["152", "1.0 s"]
+  expect figures_on_card(tab)[3..] == ["11.8 s", "20.6 s"]
   skip(tab, 400ms)
   tab.set_gpu_drawing(false)
 
