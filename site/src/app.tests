@@ -175,7 +175,7 @@ test "a road follows the pointer that drags it, and a drag on open ground lays a
 
   point_at(tab, world, place_on(violet, 20, 0))
   tab.pointer_down()
-  point_at(tab, world, place_on(violet, 30, 0))
+  point_at(tab, world, place_on(violet, 36, 0))
   layout.put(violet)
   skip(tab, 2s)
   (green, purple) =
@@ -353,15 +353,32 @@ test "a car that stands with a booking wears a draining ring in its road's color
   tab.click("Pause")
   for tenths in 1..600 {
     world.run_for(0.1)
+
+    // A bus is longer than its ring, so its roof would be taken for part of it.
+    cars = figures_in(world).filter(figure => figure.kind == :car)
     found = countdowns_in(world).first_where(each => {
-      each.color.r < 0.1 and each.center.length() < 38 and 0.45 < each.left < 0.5
+      each.color.r < 0.1
+        and each.center.length() < 38
+        and 0.45 < each.left < 0.5
+        and distance_to_nearest(cars, each.center) < 1
     })
 
     half_empty = found else continue
     skip(tab, 100ms * tenths - 40ms)
     ring = Ring { center: half_empty.center, radius: half_empty.radius, waited: 0, opacity: 1 }
-    left = average(tab, world, arc(ring, 0.03, 0.42), coolness)
-    expect left > average(tab, world, arc(ring, 0.55, 0.94), coolness) + 30
+    car = cars.min_by(each => (each.center - ring.center).length()) else panic("it wears the ring")
+
+    // Its own path shines in that color too, so this looks only to either side of it.
+    [left, drained] = [arc(ring, 0.03, 0.42), arc(ring, 0.55, 0.94)].map(places => {
+      average(
+        tab,
+        world,
+        places.filter(at => car.heading.cross(at - car.center).abs() > 2),
+        coolness,
+      )
+    }) else panic("there are two")
+
+    expect left > drained + 30
     return
   }
 
