@@ -9,7 +9,7 @@ A junction at night, with no traffic lights. Each driverless car, bus and walker
 ## What you can do
 - **Drag a road** to swing it, or **drag on open ground** to lay another. A junction has three to seven roads, at least 40° apart. It's closed while you hold a road, so everyone stops at the lines. Their waits start and run as usual.
 - **Tap a road** to set its cars, buses, walkers and lanes, or to remove it. The tap opens its card and does nothing else. Its dot in the toolbar does the same, and the arrow keys on its bearing swing it.
-- **Tap the junction** to send a walker across near that spot. That's anywhere within 7 m beyond the roads' mouths that isn't on a road or its sidewalks. A press that begins there counts as a tap where it began, however far it slips, and lays a road only once it's dragged out of that area. The toolbar sends a bus (B), a walker (W) or a crowd (C), lays a road (R), and has five junctions to start from. The last one that you changed stays in the list as "Your own", until the page is reloaded.
+- **Tap the junction** to send a walker across near that spot. That's anywhere from the middle out to 7 m past the roads' mouths, except on a road or its sidewalks. A press that begins there counts as a tap where it began, however far it slips, and lays a road only once it's dragged out of that area. The toolbar sends a bus (B), a walker (W) or a crowd (C), lays a road (R), and has five junctions to start from. The last one that you changed stays in the list as "Your own", until the page is reloaded.
 - **Switch on Crosswalks (X).** Every road gets one unless you've closed it, and walkers go around the junction on paving and crosswalks alone. Each goes the way that has fewer crosswalks, or clockwise if they tie, on one booking. A crosswalk gives nobody priority. The switch starts off, stays as it's set when you choose another junction, and doesn't make one "Your own". Switching it either way is a change of shape.
 - **Close a road's crosswalk.** While Crosswalks is on, a road's card has a switch, "Crosswalk here", which starts on. Switching it off leaves plain asphalt, and a walker whose usual way would take that crosswalk goes the other way around, however long, on one booking. Closing or reopening one is a change of shape, and makes the junction "Your own". The setting stays with its road and its junction. While Crosswalks is off, it's hidden and remembered, and makes no difference to the traffic.
 - **Send a walker over a crosswalk.** While they're on, a tap on the junction sends one over the open crosswalk whose middle is nearest, from its nearer end. W sends one clockwise over the chosen road's, or else the first road's in the toolbar. If that's closed, it takes the next open one clockwise. If there's no room at that end, the walker starts from the other.
@@ -18,8 +18,8 @@ A junction at night, with no traffic lights. Each driverless car, bus and walker
 - **See who's booked but standing.** Behind their line, they wear a thin, dashed ring in their own color: their road's for a vehicle, and its lantern's for a walker. It shows only while they stand, and drains steadily, from full at their booking to empty as they pass the line.
 - **Read the figures.** The first two cover the last 30 seconds, and each traveler counts once in them, by their latest booking. "Bookings a minute" is twice the number of different travelers who were booked in that time. "Average wait" is the mean of what each had waited at that booking, from when their wait first began. A booking that was voided still counts until it's replaced or is 30 seconds old, even if its traveler has faded away.
 - **Compare crossing times.** "A vehicle crosses in" and "a walker crosses in" are means over those who left the junction in the last 30 seconds, of the time from when their wait first began until they left it. Buses are vehicles. Anyone who fades before leaving never counts, and with nobody to count there's a dash.
-- **Look closer.** Scroll, pinch or press + and − to zoom, pause (P), slow down (M), or hide the squares (S). A paused town stays still while you change it. Whoever you send shows at once where they start, paused or not, though a bus starts 60 m back, which is outside most windows.
-- **Use a phone, either way up.** No panel overlaps another or leaves the window. Held sideways, the cards keep to either side of Five ways' crosswalks until you zoom, and the toolbar keeps to one row. The figures and the waiting limit show without scrolling. In a window under 360 pixels high, the hint is shortened or left out, and a road's card may have to be scrolled.
+- **Look closer.** Scroll, pinch or press + and − to zoom, pause (P), slow down (M), or hide the squares (S). A paused town stays still while you change it. Whoever you send shows at once where they start, paused or not, though a bus starts at least 60 m back, which is outside most windows.
+- **Use a phone, either way up.** No panel overlaps another or leaves the window. Held sideways, the cards keep to either side of Five ways' crosswalks unless you zoom in, and the toolbar keeps to one row. The figures and the waiting limit show without scrolling. In a window under 360 pixels high, the hint is shortened or left out, and a road's card may have to be scrolled. A notice can cover a panel for its five seconds.
 - **Hold a key.** A letter acts once, as it goes down, and does nothing more until it's pressed again, wherever the focus is. Separate presses all count, however quick. The zoom keys, and the arrow keys on a slider, repeat while they're held. A repeat still hides a tooltip, as any key does.
 
 ## Limits
@@ -93,7 +93,7 @@ If one of these failed, the town would stop with a panic.
 - **Recovery.** In the three minutes after three crowds, vehicles take at most 22 s to cross, on average over the five presets. It's about 19 s without crosswalks and 16 s with them.
 - **Everyone gets through.** No proof limits a wait. In two minutes of rush hour on Five ways, none reaches a minute, and three crowds in a row are all booked within three minutes on every preset, with crosswalks, without, or with Amber's closed. In a random junction, or an awkward one with a crosswalk closed, all who are there ten seconds into a rush hour are booked within two more minutes, and after random meddling a junction empties once nobody else comes. Waits get longer if more keep coming than can cross, above all if many are walkers, who each take their turn and are slow to cross. With every road's sliders at their top, the longest that was measured was about three minutes, or two with crosswalks. Closing one makes the longest waits there nearly twice as long.
 - Cars keep to the asphalt, and buildings keep off it. A bus may overhang the curb of a tight corner, on squares that it has booked.
-- **The controls.** Page tests drag, tap, scroll and pinch, and press the buttons and keys. A finger taps each road all over the place where its card opens, and a finger and a mouse wander over the junction and slip across its edge. The touch screen is Chromium's emulated one. They compare holding each letter with one press of it, with the focus on a button, a slider and the list of junctions. They also check that Pause stops the town, and that the page keeps the same town when the GPU is lost.
+- **The controls.** Page tests drag, tap, scroll and pinch, and press the buttons and keys. A finger taps each road all over the place where its card opens, and a finger and a mouse wander over the junction and slip across its edge. The touch screen is Chromium's emulated one. The tests compare holding each letter with one press of it, with the focus on a button, a slider and the list of junctions. They also check that Pause stops the town, and that the page keeps the same town when the GPU is lost.
 - **The picture.** Page tests look for the roads, crosswalks, vehicles, walkers, paths, squares, both kinds of ring and scenery, and read the panels. They check that every crosswalk's stripes show under the paths, in a wide window and on a phone, and that the switch makes a road's card no larger on a phone. They use a software GPU, so the frame rate on a real one hasn't been measured.
 - **The panels** are measured at 47 phone sizes, from 280 pixels wide and 270 high, with and without a touch screen. That's in Chromium alone, with no real phone.
 - **Whoever is sent** is drawn in full from that moment on. Walkers and crowds are sent among strollers in random junctions, where they find room as promised, touch nobody and take nobody's turn.
