@@ -12,10 +12,11 @@ import ./picture/tiles { tiles_in }
 import ./town/crosswalks { surface_at }
 import ./town/errands { Errand }
 import ./town/junction {
-  Junction, Way, crosswalk_width, half_width, line_setback, outward, place_on, plaza_width,
+  Junction, Side, Way, crosswalk_width, half_width, line_setback, outward, place_on, plaza_width,
 }
 import ./town/layout { Layout, Road, RoadName }
 import ./town/presets { Preset }
+import ./town/samples { closing }
 import ./town/scenery { scenery_of }
 import ./town/squares { center_of }
 import ./town/traveler { Traveler }
@@ -1764,4 +1765,184 @@ test "nothing that a viewer presses breaks the page" with test_tabs {
   tab = open_panels()
   tab.run_random_steps(40)
   expect tab.is_visible("The Crossing Without Lights")
+}
+
+fn open_desktop() -> BrowserTab { open_device((1280, 800), has_touch_screen: false) }
+
+// Presses each key, and lets the town take it up before the next.
+fn press_keys(tab: BrowserTab, keys: [Str]) {
+  for key in keys {
+    tab.press(key)
+    wait(400ms)
+  }
+}
+
+// The way that each of those who set out comes down, and its place in centimeters from the line.
+fn starts_of(edit world: World, errand: Errand) -> List<(Way, Int)> {
+  before = world.traffic.travelers.size
+  expect world.send(errand) == (world.traffic.travelers.size > before)
+  world.traffic.travelers[before..].map(each => (each.course.trip.from, each.at()))
+}
+
+test "a crowd, a bus and a walker each start where there's room, and show in the figures"
+    with test_tabs {
+  set_time_limit(12m)
+  var world = first_world()
+  expect starts_of(edit world, :crowd).size == 15
+  expect starts_of(edit world, :bus(none)) is [(Way { road: :lime, track: :lane(_) }, -9300)]
+  expect starts_of(edit world, :walker(none)) is [(Way { road: :lime, track: :sidewalk(_) }, -900)]
+
+  tab = open_desktop()
+  press_keys(tab, ["c", "b", "w"])
+  run_town(tab, 30s)
+  expect figures_on_card(tab) == ["156", "1.7 s", "5.7 s", "14.1 s", "20.2 s"]
+}
+
+test "a crowd goes around one closed crosswalk, and two keep some of it away" with test_tabs {
+  set_time_limit(12m)
+  tab = open_desktop()
+  press_x(tab)
+  switch_crosswalk(tab, :amber)
+  press_keys(tab, ["c"])
+  run_town(tab, 60s)
+  expect figures_on_card(tab) == ["142", "2.6 s", "1.5 s", "18.0 s", "29.6 s"]
+  switch_crosswalk(tab, :rose)
+  press_keys(tab, ["c"])
+  run_town(tab, 30s)
+  expect figures_on_card(tab) == ["200", "5.2 s", "5.2 s", "20.6 s", "23.6 s"]
+
+  var world = first_world()
+  for closed in [RoadName.all[..0], [:amber]] {
+    world.arrange(closing(Preset.five_ways.layout(), closed), 60, false)
+  }
+
+  expect world.send(:crowd)
+  world.run_for(60)
+  world.arrange(closing(Preset.five_ways.layout(), [:amber, :rose]), 60, false)
+  expect starts_of(edit world, :crowd).size == 7
+  world.run_for(30)
+  expect figures_on_card(tab) == figures_of(world)
+}
+
+test "the waiting limit changes how a crowd is served" with test_tabs {
+  set_time_limit(12m)
+  cases: List<(Text, List<Text>)> = [
+    ("0", ["172", "0.1 s", "0.0 s", "13.9 s", "20.5 s"]),
+    ("20", ["148", "2.6 s", "16.7 s", "14.1 s", "19.8 s"]),
+  ]
+  (limit, figures) = each(cases)
+  tab = open_desktop()
+  tab.type("Waiting limit", limit)
+  wait(400ms)
+  press_keys(tab, ["c"])
+  run_town(tab, 30s)
+  expect figures_on_card(tab) == figures
+}
+
+// Presses a key this many times with no notice, and once more to be told that there's no room.
+fn expect_room_for(tab: BrowserTab, key: Str, presses: Int) {
+  for _ in 0..presses { press_keys(tab, [key]) }
+  expect tab.count(css("[data-kind]")) == 0
+  press_keys(tab, [key])
+  expect tab.is_visible("There's no room for anyone else to set out just now.")
+}
+
+test "a crosswalk's two sidewalks have room for six walkers, and the page says so at the seventh"
+    with test_tabs {
+  set_time_limit(12m)
+  var world = first_world()
+  world.arrange(Preset.five_ways.layout().with_crosswalks(true), 60, false)
+  for side in [Side.right, :left] {
+    for at in [-100, -500, -900] {
+      expect starts_of(edit world, :walker(none))
+        == [(Way { road: :amber, track: :sidewalk(side) }, at)]
+    }
+  }
+
+  expect starts_of(edit world, :walker(none)).is_empty()
+  tab = open_desktop()
+  press_x(tab)
+  expect_room_for(tab, "w", 6)
+}
+
+test "Rose Road has room for eleven buses, and the page says so at the twelfth" with test_tabs {
+  set_time_limit(12m)
+  var world = first_world(), farthest = 0
+  for _ in 0..11 {
+    [(way, at)] = starts_of(edit world, :bus(RoadName.rose)) else panic("one sets out")
+    expect way.road == :rose
+    farthest = min(farthest, at)
+  }
+
+  expect farthest == -18_100 and starts_of(edit world, :bus(RoadName.rose)).is_empty()
+  tab = open_desktop()
+  tab.click("Rose Road")
+  expect_room_for(tab, "b", 11)
+}
+
+test "with no gap wide enough, R lays no road and says why" with test_tabs {
+  set_time_limit(12m)
+  tab = open_desktop()
+  for (name, bearing) in [(RoadName.teal, 334), (:rose, 46), (:azure, 118), (:lime, 190)] {
+    tab.click(name.title)
+    tab.type("Bearing", "{bearing}")
+    wait(400ms)
+  }
+
+  press_keys(tab, ["r"])
+  expect tab.count(css(".swatch")) == 5 and open_card(tab) == ["Lime Lane"]
+  expect tab.is_visible("There's no gap wide enough for another road. Swing two roads apart first.")
+}
+
+test "a road that's removed and laid again has a new road's settings" with test_tabs {
+  set_time_limit(12m)
+  tab = open_desktop()
+  tab.click("Rose Road")
+  tab.type("Cars a minute", "60")
+  wait(400ms)
+  tab.click("Remove this road")
+  wait(400ms)
+  expect tab.count(css(".swatch")) == 4 and open_card(tab).is_empty()
+
+  press_keys(tab, ["r"])
+  expect open_card(tab) == ["Rose Road"]
+  expect tab.texts(css(".road-card b")) == ["24", "1", "2", "2", "35°"]
+  expect tab.value("Junction") == "" and tab.texts(css("option"))[0] == "Your own"
+}
+
+test "a card outlasts a tap on the junction, and open ground or its road's dot closes it"
+    with test_tabs {
+  set_time_limit(12m)
+  tab = open_desktop()
+  tab.click("Rose Road")
+  stroke(tab, [vec2(640, 400)], false)
+  wait(400ms)
+  expect open_card(tab) == ["Rose Road"]
+  stroke(tab, [vec2(860, 680)], false)
+  wait(400ms)
+  expect open_card(tab).is_empty()
+
+  tab.click("Rose Road")
+  wait(400ms)
+  expect open_card(tab) == ["Rose Road"]
+  tab.click("Rose Road")
+  wait(400ms)
+  expect open_card(tab).is_empty() and tab.value("Junction") == "five_ways"
+}
+
+test "a short window shortens the hint, and a shorter one leaves it out" with test_tabs {
+  set_time_limit(12m)
+  tab = open_desktop()
+  resize(tab, (568, 320))
+  expect tab.texts(css(".hint"))
+    == ["Drag a road to swing it. Tap a road to set its traffic, or the junction to send a walker."]
+  expect are_in_sight(tab, ".title-card", ".hint")
+  resize(tab, (568, 300))
+  expect not tab.is_visible(css(".hint"))
+  resize(tab, (667, 375))
+  expect tab.texts(css(".hint")) == [
+    "Drag a road to swing it, or open ground to lay another. Tap a road to set its traffic, or "
+      + "the junction to send a walker. Scroll, pinch, + or − to zoom.",
+  ]
+  expect are_in_sight(tab, ".title-card", ".hint")
 }
