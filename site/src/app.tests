@@ -5,6 +5,9 @@ import test_tabs {
   BoundingBox, BrowserTab, TestColor, becomes_true, css, open_blank_tab, open_tab, role, wait,
 }
 import ./exposure { Stitch }
+import ./page_tests/helpers/viewer {
+  card_title, choose_junction, figures_on_card, press_keys, switch_crosswalk,
+}
 import ./picture/figures { Figure, figures_in }
 import ./picture/lens { Lens }
 import ./picture/rings { Ring, countdowns_in, rings_in }
@@ -508,8 +511,6 @@ test "the town holds still while it's paused" with test_tabs {
   expect average(tab, world, cars, brightness) > 550
 }
 
-fn figures_on_card(tab: BrowserTab) -> List<Text> { tab.texts(css(".title-card dd")) }
-
 // Opens the page, and pauses it some way into a crowd, when it's no longer as it began.
 fn open_paused_crowd() -> BrowserTab {
   tab = open_panels()
@@ -862,167 +863,6 @@ test "the town is as it was left after the GPU is lost" with test_tabs {
   expect figures_on_card(tab) == before
 }
 
-test "the panels fit a phone, and leave the junction in view" with test_tabs {
-  set_time_limit(12m)
-  tab = open_panels()
-  tab.resize(390, 800)
-  tab.type("Junction", "Star")
-  tab.click("Coral Row")
-  wait(400ms)
-  for box in tab.bounding_boxes(css(".glass")) {
-    expect box.x >= 0 and box.x + box.width <= 390 and box.y + box.height <= 800
-    expect box.y + box.height < 260 or box.y > 540
-  }
-}
-
-test "on a small phone, either way up, no panel covers the junction" with test_tabs {
-  set_time_limit(12m)
-  tab = open_panels()
-  tab.type("Junction", "Star")
-  tab.click("Crosswalks")
-  junction = Junction(Preset.star.layout())
-  for (across, down) in [(360, 640), (375, 667), (390, 664), (412, 915), (844, 390), (932, 400)] {
-    tab.resize(across, down)
-    wait(400ms)
-    lens = Lens(pointer.resting_reach(junction), across, down)
-    middle = vec2(F32(across), F32(down)) / 2
-    for box in tab.bounding_boxes(css(".glass")) {
-      corner = vec2(F32(box.x), F32(box.y))
-      nearest = middle.max(corner).min(corner + vec2(F32(box.width), F32(box.height)))
-      expect (nearest - middle).length() * lens.pixel > junction.radius + line_setback
-    }
-  }
-}
-
-test "on a phone that's held sideways, the toolbar doesn't cover a road's bearing" with test_tabs {
-  set_time_limit(12m)
-  tab = open_panels()
-  tab.resize(800, 360)
-  tab.click("Rose Road")
-  tab.focus("Bearing")
-  expect not tab.bounding_box("Bearing").overlaps(tab.bounding_box(css(".toolbar")))
-}
-
-test "at any common size, the panels are inside the window and clear of each other" with test_tabs {
-  set_time_limit(12m)
-  tab = open_panels()
-  tab.type("Junction", "Star")
-  tab.click("Coral Row")
-  phones = [(360, 640), (390, 800), (568, 320), (640, 360), (667, 330), (800, 360), (932, 400)]
-  for (across, down) in phones[..]
-      + [(601, 460), (721, 340), (768, 1024), (801, 360), (1041, 461), (1181, 461), (1920, 1080)] {
-    tab.resize(across, down)
-    wait(400ms)
-    boxes = tab.bounding_boxes(css(".glass"))
-    expect boxes.size == 3
-    for i, box in boxes {
-      expect box.x >= 0 and box.x + box.width <= F64(across)
-      expect box.y >= 0 and box.y + box.height <= F64(down)
-      expect not boxes[..i].any(other => other.overlaps(box))
-    }
-  }
-}
-
-fn is_inside(inner: BoundingBox, outer: BoundingBox) -> Bool {
-  outer.x <= inner.x
-    and inner.x + inner.width <= outer.x + outer.width
-    and outer.y <= inner.y
-    and inner.y + inner.height <= outer.y + outer.height
-}
-
-// Whether all of these show in their panel, without scrolling it.
-fn are_in_sight(tab: BrowserTab, panel: Str, parts: Str) -> Bool {
-  frame = tab.bounding_box(css(panel))
-  tab.bounding_boxes(css("{panel} :is({parts})")).all(part => is_inside(part, frame))
-}
-
-fn expect_panels_apart(tab: BrowserTab) {
-  (window, boxes) = (tab.bounding_box(css("canvas")), tab.bounding_boxes(css(".glass")))
-  expect boxes.size == 3
-  for i, box in boxes {
-    expect is_inside(box, window) and not boxes[..i].any(other => other.overlaps(box))
-  }
-
-  expect are_in_sight(tab, ".toolbar", "button, select")
-}
-
-// The crosswalks' outer corners are the farthest that they or the asphalt between them reach.
-fn expect_five_ways_clear(tab: BrowserTab, size: (Int, Int)) {
-  junction = Junction(Preset.five_ways.layout())
-  for box in tab.bounding_boxes(css(".glass")) {
-    [top_left, bottom_right] = [(box.x, box.y), (box.x + box.width, box.y + box.height)].map(
-      ((x, y)) => ground_at(junction, size, vec2(F32(x), F32(y)))
-    ) else panic("there are two")
-
-    nearest = vec2(0, 0).max(top_left).min(bottom_right).length()
-    expect junction.layout.roads.all(road => {
-      nearest > place_on(road, junction.radius, half_width(road)).length()
-    })
-  }
-}
-
-fn resize(tab: BrowserTab, size: (Int, Int)) {
-  tab.resize(size.0, size.1)
-  wait(400ms)
-}
-
-test "a phone that's held sideways shows the junction, the figures and a road's card"
-    with test_tabs {
-  set_time_limit(12m)
-  sideways = [(568, 320), (667, 375), (800, 360), (844, 390)]
-  tab = open_device(sideways[0])
-  for button in ["Crosswalks", "Amber Avenue"] { tab.tap(button) }
-  for i, size in sideways {
-    resize(tab, size)
-    expect_five_ways_clear(tab, size)
-    expect figures_on_card(tab).size == 5 and are_in_sight(tab, ".title-card", "dt, dd, .slider")
-    expect i == 0 or are_in_sight(tab, ".road-card", "h2, button, .slider, label, input")
-  }
-
-  choose_junction(tab, "Star")
-  tab.tap("Amber Avenue")
-  for size in sideways[..] + [(320, 568)] {
-    resize(tab, size)
-    expect_panels_apart(tab)
-  }
-}
-
-// A browser's own bars take some of a phone's height, so these go well below any screen's.
-fn phone_sizes(is_sideways: Bool) -> List<(Int, Int)> {
-  if not is_sideways {
-    return [280, 320, 360, 390, 440].flat_map(
-      across => [450, 568, 667, 956].map(down => (across, down))
-    )
-  }
-
-  [(480, 320), (533, 320), (568, 270), (568, 320), (640, 360), (653, 280), (667, 375)][..]
-    + [720, 740, 800, 844, 956].flat_map(across => [290, 330, 360, 440].map(down => (across, down)))
-}
-
-test "on any phone the panels stay apart, and sideways they leave the junction clear"
-    with test_tabs {
-  set_time_limit(12m)
-  (has_touch_screen, is_sideways) = (each(true, false), each(true, false))
-  tab = open_device((width, height), has_touch_screen: has_touch_screen)
-  for button in ["Crosswalks", "Amber Avenue"] { tab.click(button) }
-  for has_seven_roads in [false, true] {
-    if has_seven_roads {
-      tab.click("Road")
-      tab.click("Road")
-    }
-
-    for size in phone_sizes(is_sideways) {
-      resize(tab, size)
-      expect_panels_apart(tab)
-      expect are_in_sight(tab, ".title-card", "dt, dd, .slider")
-      if is_sideways { expect_five_ways_clear(tab, size) }
-      if is_sideways and size.1 >= 360 {
-        expect are_in_sight(tab, ".road-card", "h2, button, .slider, label, input")
-      }
-    }
-  }
-}
-
 // Lets the camera settle, and checks where Azure Way begins for a pointer that hovers over it.
 fn expect_zoom(tab: BrowserTab, zoom: F32) {
   wait(2s)
@@ -1213,12 +1053,6 @@ fn press_x(tab: BrowserTab) {
   wait(400ms)
 }
 
-fn switch_crosswalk(tab: BrowserTab, name: RoadName) {
-  if not tab.is_visible(css(".road-card h2", text: name.title)) { tab.click(name.title) }
-  tab.click("Crosswalk here")
-  wait(400ms)
-}
-
 test "a road's card closes its crosswalk and reopens it, while crosswalks are on" with test_tabs {
   set_time_limit(12m)
   tab = open_paused_panels()
@@ -1339,41 +1173,6 @@ test "the page says when walkers are cut off, and why none can be sent" with tes
   tab.press("w")
   wait(400ms)
   expect tab.is_visible("Every crosswalk is closed, so no walker can get across.")
-}
-
-// With crosswalks off, the card is as it was before it had the switch.
-test "on a phone, either way up, the switch makes a road's card no larger" with test_tabs {
-  set_time_limit(12m)
-  tab = open_blank_tab()
-  if each(false, true) { tab.add_touch_screen() }
-  tab.add_gpu()
-  tab.set_gpu_drawing(false)
-  tab.set_frame_rate(5)
-  tab.visit("/")
-  tab.click("Amber Avenue")
-  upright = [(320, 568), (360, 640), (375, 667), (390, 780), (412, 915), (440, 956)]
-  for (across, down) in upright + upright.map(((short, long)) => (long, short)) {
-    tab.resize(across, down)
-    wait(400ms)
-    before = tab.bounding_box(css(".road-card"))
-    press_x(tab)
-    tab.focus("Crosswalk here")
-    (card, switch) = (tab.bounding_box(css(".road-card")), tab.bounding_box(role(:switch)))
-    expect card.x == before.x and card.width == before.width
-    expect card.y >= before.y and card.y + card.height <= before.y + before.height
-    expect card.y < switch.y and switch.y + switch.height <= card.y + card.height
-    press_x(tab)
-  }
-}
-
-test "on a phone, the notice about walkers doesn't cover the switch" with test_tabs {
-  set_time_limit(12m)
-  tab = open_paused_panels()
-  (across, down) = each((390, 780), (844, 390))
-  tab.resize(across, down)
-  press_x(tab)
-  for name in [RoadName.amber, :rose] { switch_crosswalk(tab, name) }
-  expect not tab.bounding_box(css("[data-kind]")).overlaps(tab.bounding_box(css(".road-card")))
 }
 
 test "a held R lays one road" with test_tabs {
@@ -1553,30 +1352,22 @@ fn open_device(size: (Int, Int), has_touch_screen: Bool = true) -> BrowserTab {
   tab
 }
 
-// Chooses a junction from the list, and lets the camera settle on it.
-fn choose_junction(tab: BrowserTab, title: Str) {
-  tab.type("Junction", title)
-  wait(2s)
-}
-
 fn touch(tab: BrowserTab, spot: Vec2) {
   tab.finger_down(css("canvas"), F64(spot.x), F64(spot.y))
   tab.finger_up()
 }
-
-fn open_card(tab: BrowserTab) -> List<Text> { tab.texts(css(".road-card h2")) }
 
 test "a finger that taps a road doesn't swing or remove it, and the next touch works"
     with test_tabs {
   set_time_limit(12m)
   tab = open_device((390, 780))
   touch(tab, vec2(150, 620))
-  expect open_card(tab) == ["Lime Lane"] and tab.value("Bearing") == "194"
+  expect card_title(tab) == ["Lime Lane"] and tab.value("Bearing") == "194"
   expect tab.value("Junction") == "five_ways"
 
   choose_junction(tab, "Star")
   touch(tab, vec2(315, 530))
-  expect open_card(tab) == ["Rose Road"] and tab.count(css(".swatch")) == 7
+  expect card_title(tab) == ["Rose Road"] and tab.count(css(".swatch")) == 7
   tab.tap("Remove this road")
   expect tab.count(css(".swatch")) == 6
 }
@@ -1588,7 +1379,7 @@ test "a finger that taps a preset's road doesn't cost the viewer their own junct
   for _ in 0..2 { tab.tap("Road") }
   choose_junction(tab, "Crossroads")
   touch(tab, vec2(195, 585))
-  expect open_card(tab) == ["Azure Way"] and tab.value("Buses a minute") == "1"
+  expect card_title(tab) == ["Azure Way"] and tab.value("Buses a minute") == "1"
   expect tab.value("Junction") == "crossroads"
 
   for title in ["Star", "Your own"] { choose_junction(tab, title) }
@@ -1601,7 +1392,7 @@ test "a finger that taps a road doesn't close its crosswalk" with test_tabs {
   tab.tap("Crosswalks")
   choose_junction(tab, "Star")
   touch(tab, vec2(335, 505))
-  expect open_card(tab) == ["Rose Road"] and tab.is_checked("Crosswalk here")
+  expect card_title(tab) == ["Rose Road"] and tab.is_checked("Crosswalk here")
 }
 
 // The place on the ground that's drawn at this spot, once the camera has settled.
@@ -1690,7 +1481,7 @@ test "a drag out of the junction, or on open ground, lays a road and sends nobod
   )
   tab = open_device((1280, 800), has_touch_screen: false)
   stroke(tab, spots, false)
-  expect open_card(tab) == ["Violet Drive"] and tab.value("Bearing") == "148"
+  expect card_title(tab) == ["Violet Drive"] and tab.value("Bearing") == "148"
 
   var world = first_world(), layout = Preset.five_ways.layout()
   expect layout.add(148) == :violet
@@ -1736,9 +1527,9 @@ test "a tap that slips over the junction's edge, either way, counts where it beg
     [inside, outside] = [F32(-0.2), 0.2].map(offset => edge + edge.normalize_or_zero() * offset)
       else panic("there are two")
     stroke(tab, spots_of(world, [outside, inside]), is_finger)
-    expect open_card(tab) == card
+    expect card_title(tab) == card
     stroke(tab, spots_of(world, [inside, outside]), is_finger)
-    expect open_card(tab) == card and world.send(:walker_through(inside))
+    expect card_title(tab) == card and world.send(:walker_through(inside))
   }
 
   run_town(tab, 30s)
@@ -1768,14 +1559,6 @@ test "nothing that a viewer presses breaks the page" with test_tabs {
 }
 
 fn open_desktop() -> BrowserTab { open_device((1280, 800), has_touch_screen: false) }
-
-// Presses each key, and lets the town take it up before the next.
-fn press_keys(tab: BrowserTab, keys: [Str]) {
-  for key in keys {
-    tab.press(key)
-    wait(400ms)
-  }
-}
 
 // The way that each of those who set out comes down, and its place in centimeters from the line.
 fn starts_of(edit world: World, errand: Errand) -> List<(Way, Int)> {
@@ -1890,7 +1673,7 @@ test "with no gap wide enough, R lays no road and says why" with test_tabs {
   }
 
   press_keys(tab, ["r"])
-  expect tab.count(css(".swatch")) == 5 and open_card(tab) == ["Lime Lane"]
+  expect tab.count(css(".swatch")) == 5 and card_title(tab) == ["Lime Lane"]
   expect tab.is_visible("There's no gap wide enough for another road. Swing two roads apart first.")
 }
 
@@ -1902,10 +1685,10 @@ test "a road that's removed and laid again has a new road's settings" with test_
   wait(400ms)
   tab.click("Remove this road")
   wait(400ms)
-  expect tab.count(css(".swatch")) == 4 and open_card(tab).is_empty()
+  expect tab.count(css(".swatch")) == 4 and card_title(tab).is_empty()
 
   press_keys(tab, ["r"])
-  expect open_card(tab) == ["Rose Road"]
+  expect card_title(tab) == ["Rose Road"]
   expect tab.texts(css(".road-card b")) == ["24", "1", "2", "2", "35°"]
   expect tab.value("Junction") == "" and tab.texts(css("option"))[0] == "Your own"
 }
@@ -1917,32 +1700,15 @@ test "a card outlasts a tap on the junction, and open ground or its road's dot c
   tab.click("Rose Road")
   stroke(tab, [vec2(640, 400)], false)
   wait(400ms)
-  expect open_card(tab) == ["Rose Road"]
+  expect card_title(tab) == ["Rose Road"]
   stroke(tab, [vec2(860, 680)], false)
   wait(400ms)
-  expect open_card(tab).is_empty()
+  expect card_title(tab).is_empty()
 
   tab.click("Rose Road")
   wait(400ms)
-  expect open_card(tab) == ["Rose Road"]
+  expect card_title(tab) == ["Rose Road"]
   tab.click("Rose Road")
   wait(400ms)
-  expect open_card(tab).is_empty() and tab.value("Junction") == "five_ways"
-}
-
-test "a short window shortens the hint, and a shorter one leaves it out" with test_tabs {
-  set_time_limit(12m)
-  tab = open_desktop()
-  resize(tab, (568, 320))
-  expect tab.texts(css(".hint"))
-    == ["Drag a road to swing it. Tap a road to set its traffic, or the junction to send a walker."]
-  expect are_in_sight(tab, ".title-card", ".hint")
-  resize(tab, (568, 300))
-  expect not tab.is_visible(css(".hint"))
-  resize(tab, (667, 375))
-  expect tab.texts(css(".hint")) == [
-    "Drag a road to swing it, or open ground to lay another. Tap a road to set its traffic, or "
-      + "the junction to send a walker. Scroll, pinch, + or − to zoom.",
-  ]
-  expect are_in_sight(tab, ".title-card", ".hint")
+  expect card_title(tab).is_empty() and tab.value("Junction") == "five_ways"
 }

@@ -1,0 +1,68 @@
+// What a viewer does to the page, and reads on it. A spot is in pixels from the window's top left.
+import test_tabs { BrowserTab, css, open_blank_tab, wait }
+import ../../town/layout { RoadName }
+
+// The size of the window, unless a test asks for another.
+pub const usual_window = (960, 600)
+pub const desktop = (1280, 800)
+
+pub const canvas: Text = css("canvas")
+
+// The page starts paused for someone who has asked for less motion. Drawing is slow in a test and
+// the panels work without it, so unless the page `is_drawn`, it has five blank frames a second.
+// This waits for the first frames, except where that would run the town on by whole ticks.
+pub fn open_page(
+  is_paused: Bool = false,
+  is_drawn: Bool = false,
+  size: (Int, Int) = usual_window,
+  has_touch_screen: Bool = false,
+) -> BrowserTab {
+  tab = open_blank_tab()
+  tab.set_reduced_motion(is_paused)
+  if has_touch_screen { tab.add_touch_screen() }
+  tab.add_gpu()
+  tab.resize(size.0, size.1)
+  if not is_drawn {
+    tab.set_gpu_drawing(false)
+    tab.set_frame_rate(5)
+  }
+
+  tab.visit("/")
+  if is_drawn { wait(40ms) } else if is_paused { catch_up() }
+  tab
+}
+
+// Waits for two slow frames, in which the town takes up what was done and the panels show it.
+pub fn catch_up() { wait(400ms) }
+
+pub fn resize(tab: BrowserTab, size: (Int, Int)) {
+  tab.resize(size.0, size.1)
+  catch_up()
+}
+
+// Lets the town take up each key before the next.
+pub fn press_keys(tab: BrowserTab, keys: [Str]) {
+  for key in keys {
+    tab.press(key)
+    catch_up()
+  }
+}
+
+// Chooses a junction from the list, and lets the camera settle on it.
+pub fn choose_junction(tab: BrowserTab, title: Str) {
+  tab.type("Junction", title)
+  wait(2s)
+}
+
+// Closes a road's crosswalk or reopens it, and leaves its card open.
+pub fn switch_crosswalk(tab: BrowserTab, name: RoadName) {
+  if card_title(tab) != [name.title] { tab.click(name.title) }
+  tab.click("Crosswalk here")
+  catch_up()
+}
+
+// It's empty if no road's card is open.
+pub fn card_title(tab: BrowserTab) -> List<Text> { tab.texts(css(".road-card h2")) }
+
+// The five figures, in the title card's order.
+pub fn figures_on_card(tab: BrowserTab) -> List<Text> { tab.texts(css(".title-card dd")) }
