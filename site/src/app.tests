@@ -2,26 +2,23 @@
 // way, so a second copy of it says where to look.
 import shading { Vec2, direction, srgb, vec2 }
 import test_tabs {
-  BoundingBox, BrowserTab, TestColor, becomes_true, css, open_blank_tab, open_tab, role, wait,
+  BoundingBox, BrowserTab, TestColor, becomes_true, css, open_blank_tab, open_tab, wait,
 }
-import ./exposure { Stitch }
+import ./page_tests/helpers/picture { brightness, skip }
+import ./page_tests/helpers/twin { distance_to_nearest, figures_in_view, first_world }
 import ./page_tests/helpers/viewer {
   card_title, choose_junction, figures_on_card, press_keys, switch_crosswalk,
 }
-import ./picture/figures { Figure, figures_in }
+import ./picture/figures { figures_in }
 import ./picture/lens { Lens }
-import ./picture/rings { Ring, countdowns_in, rings_in }
 import ./picture/tiles { tiles_in }
 import ./town/crosswalks { surface_at }
-import ./town/errands { Errand }
 import ./town/junction {
-  Junction, Side, Way, crosswalk_width, half_width, line_setback, outward, place_on, plaza_width,
+  Junction, Side, Way, crosswalk_width, half_width, outward, place_on, plaza_width,
 }
-import ./town/layout { Layout, Road, RoadName }
+import ./town/layout { Road, RoadName }
 import ./town/presets { Preset }
 import ./town/samples { closing }
-import ./town/scenery { scenery_of }
-import ./town/squares { center_of }
 import ./town/traveler { Traveler }
 
 const width = 960
@@ -38,8 +35,6 @@ fn open_town(is_paused: Bool = false) -> BrowserTab {
   tab
 }
 
-fn first_world() -> World { World(Preset.five_ways.layout(), 60) }
-
 // Where a place on the ground is in the window.
 fn on_screen(world: World, at: Vec2) -> Vec2 {
   Lens(pointer.resting_reach(world.traffic.junction), width, height).uv(at)
@@ -51,50 +46,8 @@ fn color_on(tab: BrowserTab, world: World, at: Vec2) -> TestColor {
   tab.color_at(css("canvas"), F64(spot.x), F64(spot.y))
 }
 
-fn brightness(color: TestColor) -> Int { color.r + color.g + color.b }
-
-fn figures_in_view(world: World) -> List<Figure> {
-  figures_in(world).filter(figure => figure.center.x.abs() < 65 and figure.center.y.abs() < 38)
-}
-
-test "the picture has the roads, and the cars and buses on them" with test_tabs {
-  set_time_limit(12m)
-  (tab, world) = (open_town(), first_world())
-  figures = figures_in_view(world)
-  expect figures.any(figure => figure.kind == :car) and figures.any(figure => figure.kind == :bus)
-  for figure in figures.filter(figure => figure.kind != :walker) {
-    expect brightness(color_on(tab, world, figure.center)) > 330
-  }
-
-  lime = world.traffic.junction.road(:lime)
-  stop_line = color_on(tab, world, place_on(lime, world.traffic.junction.radius + 2.55, -5))
-  expect stop_line.g > stop_line.b + 40
-
-  // The sidewalk is paler than the asphalt on one side of it, and than the land on the other.
-  azure = world.traffic.junction.road(:azure)
-  [asphalt, sidewalk, land] = [F32(-6.95), -9, -12].map(across => {
-    average(
-      tab,
-      world,
-      List.filled_by(6, k => place_on(azure, 44 + F32(k) * 4, across)),
-      brightness,
-    )
-  }) else panic("there are three")
-
-  expect sidewalk > asphalt + 15 and sidewalk > land + 15
-}
-
 test "a browser without a GPU is told why there's no picture" with test_tabs {
   expect open_tab("/").is_visible("This page needs WebGPU.")
-}
-
-// How much more blue or green there is than red. A walker's lantern gives none.
-fn coolness(color: TestColor) -> Int { max(color.g, color.b) - color.r }
-
-fn is_cool(stitch: Stitch) -> Bool { stitch.color.r < 0.1 }
-
-fn distance_to_nearest(figures: [Figure], at: Vec2) -> F32 {
-  figures.map(figure => (figure.center - at).length()).min() else 1000
 }
 
 // The average of a measure over about twenty of these places.
@@ -103,55 +56,9 @@ fn average(tab: BrowserTab, world: World, places: [Vec2], measure: fn(TestColor)
   sample.sum(at => measure(color_on(tab, world, at))) / sample.size
 }
 
-test "paths shine ahead of the cars, linger behind them, and open around a walker" with test_tabs {
-  set_time_limit(12m)
-  (tab, world) = (open_town(), first_world())
-  (figures, now) = (figures_in_view(world), world.now())
-  walkers = figures.filter(figure => figure.kind == :walker)
-  tracks = world.exposure.tracks.filter(stitch => is_cool(stitch) and stitch.to.length() < 24)
-  in_the_open = tracks.filter(stitch => {
-    distance_to_nearest(walkers, stitch.to) > 9 and distance_to_nearest(figures, stitch.to) > 3
-  })
-
-  ahead = in_the_open.filter(stitch => now + 1 < stitch.to_tick < now + 10).map(stitch => stitch.to)
-  behind =
-    in_the_open.filter(stitch => now - 200 < stitch.to_tick < now - 50).map(stitch => stitch.to)
-  underfoot = tracks.map(stitch => stitch.to).filter(at => distance_to_nearest(walkers, at) < 2.2)
-  glow_ahead = average(tab, world, ahead, color => max(color.g, color.b))
-  expect glow_ahead > 210
-  expect 110 < average(tab, world, behind, color => max(color.g, color.b)) < glow_ahead - 40
-  expect average(tab, world, behind, coolness) > 50
-  expect average(tab, world, underfoot, coolness) < 10
-}
-
-test "walkers shine, and so do the steps that they've booked" with test_tabs {
-  set_time_limit(12m)
-  (tab, world) = (open_town(), first_world())
-  walkers = figures_in_view(world).filter(figure => figure.kind == :walker)
-  shoulders = walkers.map(walker => walker.center + walker.heading.perpendicular() * 0.33)
-  expect average(tab, world, shoulders, brightness) > 540
-
-  steps = world.exposure.footsteps
-    .filter(step => 10 < step.to_tick - world.now() < 60)
-    .map(step => step.to)
-  expect average(tab, world, steps, color => color.r) > 170
-  expect average(tab, world, steps.map(at => at + vec2(0.3, 0.3)), color => color.r) < 130
-}
-
 fn point_at(tab: BrowserTab, world: World, at: Vec2) {
   spot = on_screen(world, at)
   tab.point_at(css("canvas"), F64(spot.x), F64(spot.y))
-}
-
-// Lets time pass without drawing, which is slow in a test, and then draws again.
-fn skip(tab: BrowserTab, time: Duration) {
-  tab.set_gpu_drawing(false)
-  tab.set_frame_rate(10)
-  wait(time - 200ms)
-  tab.set_frame_rate(60)
-  wait(200ms)
-  tab.set_gpu_drawing(true)
-  wait(40ms)
 }
 
 // The color at a place, once the camera has settled on this junction.
@@ -238,155 +145,6 @@ test "a key sends a walker across the chosen road, or else through the middle" w
     glow = color_on(tab, world, center + vec2(1, 0))
     expect glow.r > 110 and glow.r > glow.b + 20
   }
-}
-
-test "the town has tiled roofs, trees and streetlamps" with test_tabs {
-  set_time_limit(12m)
-  (tab, world) = (open_town(), first_world())
-  props = scenery_of(world.traffic.junction)
-    .filter(prop => prop.body.center.x.abs() < 65 and prop.body.center.y.abs() < 40)
-  roofs =
-    props.filter(prop => prop.kind == :building and prop.seed < 0.2).map(prop => prop.body.center)
-  lamps = props.filter(prop => prop.kind == :lamp).map(prop => prop.body.center)
-  expect average(tab, world, roofs, color => color.r - color.g) > 8
-  expect average(tab, world, lamps, brightness) > 450
-
-  // The moon lights one side of a tree.
-  trees = props.filter(prop => prop.kind == :tree).map(prop => prop.body.center)
-  lit = average(tab, world, trees.map(at => at - vec2(0.8, 1)), color => color.g)
-  expect lit > average(tab, world, trees.map(at => at + vec2(0.8, 1)), color => color.g) + 8
-}
-
-test "the squares that are booked light up, and no others" with test_tabs {
-  set_time_limit(12m)
-  (tab, world) = (open_town(is_paused: true), first_world())
-  figures = figures_in_view(world)
-  holds = world.traffic.travelers.flat_map(traveler => traveler.journey.booking?.holds else [])
-  now = world.traffic.desk.now - 1
-  booked = holds
-    .filter(hold => hold.from <= now < hold.until)
-    .map(hold => center_of(hold.square))
-    .filter(at => at.length() < 38 and distance_to_nearest(figures, at) > 3)
-  soon = holds.filter(hold => hold.from < now + 10).map(hold => center_of(hold.square))
-  free = List
-    .filled_by(200, k => direction(F32(k) * 2.4) * (F32(k) / 6))
-    .filter(at => soon.all(held => (held - at).length() > 3))
-  lit = [booked, free].map(places => average(tab, world, places, brightness))
-  tab.press("s")
-  wait(40ms)
-  unlit = [booked, free].map(places => average(tab, world, places, brightness))
-  expect lit[0] > unlit[0] + 40 and (lit[1] - unlit[1]).abs() < 5
-}
-
-test "a paused town shows no paths or squares from before its shape changed" with test_tabs {
-  set_time_limit(12m)
-  (tab, world) = (open_town(is_paused: true), first_world())
-  now = world.traffic.desk.now - 1
-  booked = world.traffic.travelers
-    .flat_map(traveler => traveler.journey.booking?.holds else [])
-    .filter(hold => hold.from <= now < hold.until)
-    .map(hold => center_of(hold.square))
-    .filter(at => at.length() < 15)
-  expect average(tab, world, booked, brightness) > 330
-
-  // This leaves the junction's radius, and so the camera, as they are.
-  tab.set_gpu_drawing(false)
-  tab.click("Lime Lane")
-  tab.type("Bearing", "195")
-  skip(tab, 400ms)
-  expect booked.chunks(10).list().all(chunk => brightness(color_on(tab, world, chunk[0])) < 150)
-}
-
-// The places around a ring, from one share of a clockwise turn to another.
-fn arc(ring: Ring, from: F32, to: F32) -> List<Vec2> {
-  List.filled_by(8, k => {
-    ring.center + direction((from + (to - from) * F32(k) / 7 - 0.25) * 6.283) * ring.radius
-  })
-}
-
-// Runs the tab and its copy until a ring like this is in view.
-fn wait_for_ring(tab: BrowserTab, edit world: World, is_wanted: fn(Ring) -> Bool) -> Ring {
-  for tenths in 1..3000 {
-    world.run_for(0.1)
-    ring = rings_in(world).first_where(each => each.center.length() < 38 and is_wanted(each))
-      else continue
-    skip(tab, 100ms * tenths - 40ms)
-    return ring
-  }
-
-  panic("nobody waited like that in five minutes")
-}
-
-// Drags Azure Way along itself, which leaves it where it is.
-fn hold_azure(tab: BrowserTab, edit world: World) {
-  azure = world.traffic.junction.road(:azure)
-  point_at(tab, world, place_on(azure, 45, 0))
-  tab.pointer_down()
-  point_at(tab, world, place_on(azure, 55, 0))
-  world.arrange(copy world.traffic.junction.layout, 60, true)
-}
-
-test "a ring fills around whoever waits, and turns red at the limit" with test_tabs {
-  set_time_limit(12m)
-  var world = first_world()
-  tab = open_town(is_paused: true)
-
-  // A crowd soon gives someone a long wait.
-  tab.click("Crowd")
-  tab.click("Pause")
-  expect world.send(:crowd)
-  half_full = wait_for_ring(tab, edit world, ring => 0.5 < ring.waited < 0.55)
-  filled = average(tab, world, arc(half_full, 0.05, 0.45), brightness)
-  expect filled > average(tab, world, arc(half_full, 0.6, 0.95), brightness) + 100
-
-  // Most are booked as soon as they pass the limit, so this closes the junction.
-  hold_azure(tab, edit world)
-  overdue = wait_for_ring(tab, edit world, ring => ring.waited > 1.05)
-  expect average(tab, world, arc(overdue, 0, 0.9), color => color.r - color.b) > 80
-}
-
-test "a car that stands with a booking wears a draining ring in its road's color" with test_tabs {
-  set_time_limit(12m)
-  var world = first_world()
-  tab = open_town(is_paused: true)
-  for _ in 0..3 {
-    tab.click("Crowd")
-    expect world.send(:crowd)
-  }
-
-  tab.click("Pause")
-  for tenths in 1..600 {
-    world.run_for(0.1)
-
-    // A bus is longer than its ring, so its roof would be taken for part of it.
-    cars = figures_in(world).filter(figure => figure.kind == :car)
-    found = countdowns_in(world).first_where(each => {
-      each.color.r < 0.1
-        and each.center.length() < 38
-        and 0.45 < each.left < 0.5
-        and distance_to_nearest(cars, each.center) < 1
-    })
-
-    half_empty = found else continue
-    skip(tab, 100ms * tenths - 40ms)
-    ring = Ring { center: half_empty.center, radius: half_empty.radius, waited: 0, opacity: 1 }
-    car = cars.min_by(each => (each.center - ring.center).length()) else panic("it wears the ring")
-
-    // Its own path shines in that color too, so this looks only to either side of it.
-    [left, drained] = [arc(ring, 0.03, 0.42), arc(ring, 0.55, 0.94)].map(places => {
-      average(
-        tab,
-        world,
-        places.filter(at => car.heading.cross(at - car.center).abs() > 2),
-        coolness,
-      )
-    }) else panic("there are two")
-
-    expect left > drained + 30
-    return
-  }
-
-  panic("no blue or teal car stood for long")
 }
 
 // The panels work without drawing, so their tests leave that off.

@@ -1,4 +1,5 @@
 // What a viewer does to the page, and reads on it. A spot is in pixels from the window's top left.
+import shading { Vec2 }
 import test_tabs { BrowserTab, css, open_blank_tab, wait }
 import ../../town/layout { RoadName }
 
@@ -66,3 +67,18 @@ pub fn card_title(tab: BrowserTab) -> List<Text> { tab.texts(css(".road-card h2"
 
 // The five figures, in the title card's order.
 pub fn figures_on_card(tab: BrowserTab) -> List<Text> { tab.texts(css(".title-card dd")) }
+
+// Presses at the first of these spots, moves through the rest, and holds on.
+pub fn press_along(tab: BrowserTab, spots: [Vec2], is_finger: Bool = false) {
+  for i, spot in spots {
+    (x, y) = (F64(spot.x), F64(spot.y))
+    if not is_finger {
+      tab.point_at(canvas, x, y)
+      if i == 0 { tab.pointer_down() }
+    } else if i == 0 {
+      tab.finger_down(canvas, x, y)
+    } else {
+      tab.finger_move(canvas, x, y)
+    }
+  }
+}
