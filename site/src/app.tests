@@ -1,13 +1,15 @@
 // These tests open the page with a GPU and look at its picture. The town always starts the same
 // way, so a second copy of it says where to look.
 import shading { Vec2, direction, srgb, vec2 }
-import test_tabs {
-  BoundingBox, BrowserTab, TestColor, becomes_true, css, open_blank_tab, open_tab, wait,
-}
+import test_tabs { BoundingBox, BrowserTab, TestColor, css, open_blank_tab, open_tab, wait }
+import ./page_tests/helpers/events { Event, undergo }
 import ./page_tests/helpers/picture { brightness, skip }
-import ./page_tests/helpers/twin { distance_to_nearest, figures_in_view, first_world }
+import ./page_tests/helpers/twin {
+  distance_to_nearest, figures_after, figures_in_view, figures_of, first_world,
+}
 import ./page_tests/helpers/viewer {
-  card_title, choose_junction, figures_on_card, press_keys, switch_crosswalk,
+  card_title, choose_junction, figures_on_card, longest_wait, open_paused_crowd, press_keys,
+  run_town, stroke, switch_crosswalk, turn_wheel,
 }
 import ./picture/figures { figures_in }
 import ./picture/lens { Lens }
@@ -260,79 +262,6 @@ test "the keys work wherever the focus is, and leave the junction alone" with te
   }
 }
 
-test "the town holds still while it's paused" with test_tabs {
-  set_time_limit(12m)
-  (tab, world) = (open_town(), first_world())
-  tab.click("Pause")
-  skip(tab, 2s)
-  cars = figures_in_view(world).filter(figure => figure.kind == :car).map(figure => figure.center)
-  expect average(tab, world, cars, brightness) > 550
-}
-
-// Opens the page, and pauses it some way into a crowd, when it's no longer as it began.
-fn open_paused_crowd() -> BrowserTab {
-  tab = open_panels()
-  tab.click("Crowd")
-  wait(10s)
-  tab.click("Pause")
-  wait(400ms)
-  expect longest_wait(tab) > 0
-  tab
-}
-
-test "swinging a road doesn't run a paused town" with test_tabs {
-  set_time_limit(12m)
-  tab = open_paused_crowd()
-  before = figures_on_card(tab)
-  tab.click("Rose Road")
-  tab.type("Bearing", "51")
-  wait(2s)
-  expect figures_on_card(tab)[..2] == before[..2]
-}
-
-// Things that can happen to the page, none of which is meant to affect the town's clock.
-type Event = press(Key) | slide(Setting) | choose_junction | remove_road | drag | tap | zoom
-type Key = b | c | r | s | w | x
-type Setting = cars | lanes | bearing | limit
-
-fn every_event() -> List<Event> {
-  Key.all.map(key => Event.press(key))
-    + Setting.all.map(setting => Event.slide(setting))
-    + [:drag, :tap, :zoom, :choose_junction, :remove_road]
-}
-
-fn undergo(tab: BrowserTab, happening: Event) {
-  if not tab.is_visible(css(".road-card h2", text: "Rose Road")) { tab.click("Rose Road") }
-  match happening {
-    :press(key) => tab.press(key.name)
-    :slide(:cars) => tab.type("Cars a minute", "60")
-    :slide(:lanes) => tab.type("Lanes each way", "3")
-    :slide(:bearing) => tab.type("Bearing", "55")
-    :slide(:limit) => tab.type("Waiting limit", "1")
-    :choose_junction => tab.type("Junction", "Star")
-    :remove_road => tab.click("Remove this road")
-    :zoom => turn_wheel(tab, -100.0)
-    :drag | :tap => {
-      tab.point_at(css("canvas"), 480.0, if happening == :tap { 300.0 } else { 500.0 })
-      tab.pointer_down()
-      if happening == :drag { tab.point_at(css("canvas"), 440.0, 500.0) }
-      tab.pointer_up()
-    }
-  }
-}
-
-// The first two figures are of recent bookings, so they change whenever the town runs.
-test "nothing moves a paused town's clock" with test_tabs {
-  set_time_limit(12m)
-  tab = open_paused_crowd()
-  before = figures_on_card(tab)
-  for happening in every_event() {
-    undergo(tab, happening)
-    wait(4s)
-    expect figures_on_card(tab)[..2] == before[..2]
-  }
-}
-
 // Every road's name and settings.
 fn roads_on_cards(tab: BrowserTab) -> List<Text> {
   if tab.is_visible(css(".road-card")) { tab.click("Close") }
@@ -386,181 +315,10 @@ test "whatever the browser does, the town goes on from where it was" with test_t
   expect (longest_wait(tab) - waited).is_near(0.4, 0.15)
 }
 
-test "slow motion stays slow while a road is being dragged" with test_tabs {
-  set_time_limit(12m)
-  tab = open_paused_crowd()
-  tab.point_at(css("canvas"), 800.0, 400.0)
-  tab.pointer_down()
-  tab.point_at(css("canvas"), 800.0, 420.0)
-  wait(400ms)
-  before = longest_wait(tab)
-  tab.press("m")
-  tab.press("p")
-  for k in 0..10 {
-    tab.point_at(css("canvas"), 800.0, 400.0 + F64(k % 2) * 20)
-    wait(1s)
-  }
-
-  expect (longest_wait(tab) - before).is_near(2, 0.15)
-}
-
-// What the card should say if these are sent as the page opens, and the town then runs.
-fn figures_after(sent: [Errand], seconds: F32) -> List<Text> {
-  var world = first_world()
-  for errand in sent { expect world.send(errand) }
-  world.run_for(seconds)
-  figures_of(world)
-}
-
-fn figures_of(world: World) -> List<Text> {
-  figures = world.report()
-  [
-    "{figures.bookings_a_minute}",
-    "{figures.average_wait.to_fixed(1)} s",
-    "{figures.longest_wait.to_fixed(1)} s",
-  ]
-    + [figures.vehicle_crosses_in, figures.walker_crosses_in].map(time => {
-      time.map(mean => "{mean.to_fixed(1)} s") else "–"
-    })
-}
-
-test "the title card gives the junction's figures" with test_tabs {
-  set_time_limit(12m)
-  tab = open_panels()
-  tab.click("Pause")
-  wait(1s)
-  expect first_world().report().bookings_a_minute > 100
-  expect figures_on_card(tab) == figures_after([], 0)
-}
-
 fn open_paused_panels() -> BrowserTab {
   tab = open_panels(is_paused: true)
   wait(400ms)
   tab
-}
-
-// Runs a paused town, and pauses it again.
-fn run_town(tab: BrowserTab, time: Duration) {
-  tab.press("p")
-  wait(time)
-  tab.press("p")
-  wait(400ms)
-}
-
-fn swing_amber(tab: BrowserTab, bearing: Int) {
-  if not tab.is_visible(css(".road-card")) { tab.click("Amber Avenue") }
-  tab.type("Bearing", "{bearing}")
-  wait(400ms)
-}
-
-test "the figures follow a town that's left alone" with test_tabs {
-  set_time_limit(12m)
-  tab = open_paused_panels()
-  expect tab.texts(css(".title-card dt"))[3..] == ["a vehicle crosses in", "a walker crosses in"]
-  expect figures_on_card(tab) == ["134", "0.3 s", "0.0 s", "11.0 s", "15.3 s"]
-  run_town(tab, 10s)
-  expect figures_on_card(tab)[..2] == ["126", "0.4 s"]
-  expect figures_on_card(tab)[3..] == ["11.8 s", "21.0 s"]
-}
-
-test "the times to cross follow a swung road, and are dashes once nobody has left" with test_tabs {
-  set_time_limit(12m)
-  tab = open_paused_panels()
-  swing_amber(tab, 263)
-  run_town(tab, 30s)
-  expect figures_on_card(tab)[3..] == ["12.2 s", "18.9 s"]
-
-  world = first_world()
-  point_at(tab, world, place_on(Road { name: :amber, bearing: 263 }, 35, 0))
-  tab.pointer_down()
-  point_at(tab, world, place_on(Road { name: :amber, bearing: 250 }, 35, 0))
-  run_town(tab, 31s)
-  expect tab.texts(css(".mood")) == ["Closed until you let go of the road."]
-  expect figures_on_card(tab)[3..] == ["–", "–"]
-}
-
-test "those who book again after a road is swung count once in the figures" with test_tabs {
-  set_time_limit(12m)
-  tab = open_paused_panels()
-  swing_amber(tab, 263)
-  expect figures_on_card(tab)[..2] == ["134", "0.3 s"]
-  run_town(tab, 1s)
-  expect figures_on_card(tab)[..2] == ["132", "0.9 s"]
-}
-
-test "swinging a road again and again doesn't inflate the figures" with test_tabs {
-  set_time_limit(12m)
-  tab = open_paused_panels()
-  for bearing in 263..=272 {
-    swing_amber(tab, bearing)
-    run_town(tab, 1s)
-  }
-
-  expect figures_on_card(tab)[..2] == ["126", "2.0 s"]
-  run_town(tab, 30s)
-  expect figures_on_card(tab)[..2] == ["120", "0.2 s"]
-}
-
-test "the title card says when the desk is holding for someone, and when it's closed"
-    with test_tabs {
-  set_time_limit(12m)
-  tab = open_panels()
-  wait(400ms)
-  expect tab.texts(css(".mood")) == ["Taking requests from everyone."]
-  tab.type("Waiting limit", "0")
-  tab.click("Crowd")
-  expect becomes_true(3s, () => tab.has_text(css(".mood"), "Holding for a "))
-  expect tab.texts(css(".title-card b")) == ["0 s"]
-
-  tab.point_at(css("canvas"), 800.0, 400.0)
-  tab.pointer_down()
-  tab.point_at(css("canvas"), 800.0, 440.0)
-  wait(400ms)
-  expect tab.texts(css(".mood")) == ["Closed until you let go of the road."]
-  tab.pointer_up()
-  wait(400ms)
-  expect not tab.has_text(css(".mood"), "Closed")
-}
-
-fn longest_wait(tab: BrowserTab) -> F64 {
-  figures_on_card(tab)[2].strip_suffix(" s")?.to_float() else panic("it's in seconds")
-}
-
-test "the title card's waits last when a road is swung, and run while it's held" with test_tabs {
-  set_time_limit(12m)
-  tab = open_panels()
-  for _ in 0..5 {
-    tab.click("Crowd")
-    wait(2s)
-  }
-
-  expect becomes_true(30s, () => longest_wait(tab) > 7)
-  tab.click("Pause")
-  wait(400ms)
-  before = longest_wait(tab)
-  expect before > 6
-
-  tab.point_at(css("canvas"), 800.0, 400.0)
-  tab.pointer_down()
-  tab.point_at(css("canvas"), 800.0, 440.0)
-  wait(400ms)
-  expect longest_wait(tab) >= before
-  tab.press("p")
-  wait(10s)
-  expect longest_wait(tab) >= before + 10
-  expect tab.texts(css(".mood")) == ["Closed until you let go of the road."]
-}
-
-test "slow motion runs the town at a fifth of its speed" with test_tabs {
-  set_time_limit(12m)
-  var world = first_world()
-  tab = open_town(is_paused: true)
-  tab.click("Slow motion")
-  tab.click("Pause")
-  skip(tab, 5s)
-  world.run_for(1)
-  cars = figures_in_view(world).filter(figure => figure.kind == :car).map(figure => figure.center)
-  expect average(tab, world, cars, brightness) > 550
 }
 
 test "tapping a road opens its card and lights its curbs" with test_tabs {
@@ -631,10 +389,6 @@ fn expect_zoom(tab: BrowserTab, zoom: F32) {
     tab.point_at(css("canvas"), F64(spot.x) * width, F64(spot.y) * height)
     expect tab.is_visible(css("canvas.over-road")) == (share > 1)
   }
-}
-
-fn turn_wheel(tab: BrowserTab, pixels_down: F64) {
-  for _ in 0..20 { tab.scroll_by(css("canvas"), 0.0, pixels_down) }
 }
 
 test "the wheel zooms out a little, and in up to three times" with test_tabs {
@@ -1197,23 +951,6 @@ test "wherever a finger taps a road, the page is just as if its dot had been pre
   expect taps > 10
 }
 
-// Presses at the first of these spots, moves through the rest, and lets go.
-fn stroke(tab: BrowserTab, spots: [Vec2], is_finger: Bool) {
-  for i, spot in spots {
-    (canvas, x, y) = (css("canvas"), F64(spot.x), F64(spot.y))
-    if not is_finger {
-      tab.point_at(canvas, x, y)
-      if i == 0 { tab.pointer_down() }
-    } else if i == 0 {
-      tab.finger_down(canvas, x, y)
-    } else {
-      tab.finger_move(canvas, x, y)
-    }
-  }
-
-  if is_finger { tab.finger_up() } else { tab.pointer_up() }
-}
-
 test "a tap on the junction that slips sends its walker, and lays no road" with test_tabs {
   set_time_limit(12m)
   (size, from, to, is_finger) = each(
@@ -1221,7 +958,7 @@ test "a tap on the junction that slips sends its walker, and lays no road" with 
     ((390, 780), vec2(240, 420), vec2(253, 420), true),
   )
   tab = open_device(size, has_touch_screen: is_finger)
-  stroke(tab, [from, to], is_finger)
+  stroke(tab, [from, to], is_finger: is_finger)
   expect tab.value("Junction") == "five_ways"
 
   run_town(tab, 20s)
@@ -1238,7 +975,7 @@ test "a drag out of the junction, or on open ground, lays a road and sends nobod
     [vec2(740, 460), vec2(860, 680), vec2(740, 460)][..],
   )
   tab = open_device((1280, 800), has_touch_screen: false)
-  stroke(tab, spots, false)
+  stroke(tab, spots)
   expect card_title(tab) == ["Violet Drive"] and tab.value("Bearing") == "148"
 
   var world = first_world(), layout = Preset.five_ways.layout()
@@ -1262,7 +999,11 @@ test "a press that stays in the junction is a tap where it began, wherever it wa
     .filled_by(20, k => direction(F32(k) * 2.4) * ((junction.radius + plaza_width) * F32(k) / 19.2))
     .filter(at => junction.road_at(at) is none)
   for i, place in places {
-    stroke(tab, spots_of(world, [place, places[(i + 5) % places.size], places[i / 2]]), is_finger)
+    stroke(
+      tab,
+      spots_of(world, [place, places[(i + 5) % places.size], places[i / 2]]),
+      is_finger: is_finger,
+    )
     run_town(tab, 3s)
     expect world.send(:walker_through(place))
     world.run_for(3)
@@ -1284,9 +1025,9 @@ test "a tap that slips over the junction's edge, either way, counts where it beg
     // These are 3 pixels apart, which is too little for a drag.
     [inside, outside] = [F32(-0.2), 0.2].map(offset => edge + edge.normalize_or_zero() * offset)
       else panic("there are two")
-    stroke(tab, spots_of(world, [outside, inside]), is_finger)
+    stroke(tab, spots_of(world, [outside, inside]), is_finger: is_finger)
     expect card_title(tab) == card
-    stroke(tab, spots_of(world, [inside, outside]), is_finger)
+    stroke(tab, spots_of(world, [inside, outside]), is_finger: is_finger)
     expect card_title(tab) == card and world.send(:walker_through(inside))
   }
 
@@ -1365,21 +1106,6 @@ test "a crowd goes around one closed crosswalk, and two keep some of it away" wi
   expect figures_on_card(tab) == figures_of(world)
 }
 
-test "the waiting limit changes how a crowd is served" with test_tabs {
-  set_time_limit(12m)
-  cases: List<(Text, List<Text>)> = [
-    ("0", ["172", "0.1 s", "0.0 s", "13.9 s", "20.5 s"]),
-    ("20", ["148", "2.6 s", "16.7 s", "14.1 s", "19.8 s"]),
-  ]
-  (limit, figures) = each(cases)
-  tab = open_desktop()
-  tab.type("Waiting limit", limit)
-  wait(400ms)
-  press_keys(tab, ["c"])
-  run_town(tab, 30s)
-  expect figures_on_card(tab) == figures
-}
-
 // Presses a key this many times with no notice, and once more to be told that there's no room.
 fn expect_room_for(tab: BrowserTab, key: Str, presses: Int) {
   for _ in 0..presses { press_keys(tab, [key]) }
@@ -1456,10 +1182,10 @@ test "a card outlasts a tap on the junction, and open ground or its road's dot c
   set_time_limit(12m)
   tab = open_desktop()
   tab.click("Rose Road")
-  stroke(tab, [vec2(640, 400)], false)
+  stroke(tab, [vec2(640, 400)])
   wait(400ms)
   expect card_title(tab) == ["Rose Road"]
-  stroke(tab, [vec2(860, 680)], false)
+  stroke(tab, [vec2(860, 680)])
   wait(400ms)
   expect card_title(tab).is_empty()
 

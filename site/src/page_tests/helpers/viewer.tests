@@ -1,5 +1,5 @@
 // What a viewer does to the page, and reads on it. A spot is in pixels from the window's top left.
-import shading { Vec2 }
+import shading { Vec2, vec2 }
 import test_tabs { BrowserTab, css, open_blank_tab, wait }
 import ../../town/layout { RoadName }
 
@@ -81,4 +81,46 @@ pub fn press_along(tab: BrowserTab, spots: [Vec2], is_finger: Bool = false) {
       tab.finger_move(canvas, x, y)
     }
   }
+}
+
+// The same, and then lets go. With one spot, that's a tap.
+pub fn stroke(tab: BrowserTab, spots: [Vec2], is_finger: Bool = false) {
+  press_along(tab, spots, is_finger)
+  if is_finger { tab.finger_up() } else { tab.pointer_up() }
+}
+
+// In the usual window, this spot is on Azure Way, which leaves Five ways to the right.
+pub const on_azure: Vec2 = vec2(800, 400)
+
+// Swings Azure Way by a few degrees and holds on, so that nobody is booked.
+pub fn hold_azure_aside(tab: BrowserTab, pixels_down: F32 = 40, is_finger: Bool = false) {
+  press_along(tab, [on_azure, on_azure + vec2(0, pixels_down)], is_finger)
+  catch_up()
+}
+
+pub fn turn_wheel(tab: BrowserTab, pixels_down: F64) {
+  for _ in 0..20 { tab.scroll_by(canvas, 0.0, pixels_down) }
+}
+
+// Runs a paused town, and pauses it again.
+pub fn run_town(tab: BrowserTab, time: Duration) {
+  tab.press("p")
+  wait(time)
+  tab.press("p")
+  catch_up()
+}
+
+pub fn longest_wait(tab: BrowserTab) -> F64 {
+  figures_on_card(tab)[2].strip_suffix(" s")?.to_float() else panic("it's in seconds")
+}
+
+// Opens the page, and pauses it some way into a crowd, when it's no longer as it began.
+pub fn open_paused_crowd() -> BrowserTab {
+  tab = open_page()
+  tab.click("Crowd")
+  wait(10s)
+  tab.click("Pause")
+  catch_up()
+  expect longest_wait(tab) > 0
+  tab
 }
