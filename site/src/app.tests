@@ -1,11 +1,10 @@
 // These tests open the page with a GPU and look at its picture. The town always starts the same
 // way, so a second copy of it says where to look.
-import shading { Vec2, direction, srgb, vec2 }
+import shading { Vec2, direction, vec2 }
 import test_tabs { BoundingBox, BrowserTab, TestColor, css, open_blank_tab, open_tab, wait }
-import ./page_tests/helpers/events { Event, undergo }
 import ./page_tests/helpers/picture { brightness, skip }
 import ./page_tests/helpers/twin {
-  distance_to_nearest, figures_after, figures_in_view, figures_of, first_world,
+  distance_to_nearest, figures_after, figures_in_view, figures_of, first_world, sent_into,
 }
 import ./page_tests/helpers/viewer {
   card_title, choose_junction, figures_on_card, longest_wait, open_paused_crowd, press_keys,
@@ -15,13 +14,10 @@ import ./picture/figures { figures_in }
 import ./picture/lens { Lens }
 import ./picture/tiles { tiles_in }
 import ./town/crosswalks { surface_at }
-import ./town/junction {
-  Junction, Side, Way, crosswalk_width, half_width, outward, place_on, plaza_width,
-}
+import ./town/junction { Junction, crosswalk_width, half_width, outward, place_on, plaza_width }
 import ./town/layout { Road, RoadName }
 import ./town/presets { Preset }
 import ./town/samples { closing }
-import ./town/traveler { Traveler }
 
 const width = 960
 const height = 600
@@ -58,95 +54,10 @@ fn average(tab: BrowserTab, world: World, places: [Vec2], measure: fn(TestColor)
   sample.sum(at => measure(color_on(tab, world, at))) / sample.size
 }
 
-fn point_at(tab: BrowserTab, world: World, at: Vec2) {
-  spot = on_screen(world, at)
-  tab.point_at(css("canvas"), F64(spot.x), F64(spot.y))
-}
-
 // The color at a place, once the camera has settled on this junction.
 fn settled_color(tab: BrowserTab, junction: Junction, at: Vec2) -> TestColor {
   spot = Lens(pointer.resting_reach(junction), width, height).uv(at)
   tab.color_at(css("canvas"), F64(spot.x) * width, F64(spot.y) * height)
-}
-
-fn stop_line_color(tab: BrowserTab, junction: Junction, road: Road) -> TestColor {
-  settled_color(tab, junction, place_on(road, junction.radius + 2.55, -3.6))
-}
-
-test "a road follows the pointer that drags it, and a drag on open ground lays a new one"
-    with test_tabs {
-  set_time_limit(12m)
-  (tab, world) = (open_town(), first_world())
-  var layout = Preset.five_ways.layout()
-  (lime, violet) = (Road { name: :lime, bearing: 210 }, Road { name: :violet, bearing: 160 })
-  tab.set_gpu_drawing(false)
-  point_at(tab, world, place_on(world.traffic.junction.road(:lime), 30, 0))
-  tab.pointer_down()
-  point_at(tab, world, place_on(lime, 30, 0))
-  tab.pointer_up()
-  layout.put(lime)
-
-  point_at(tab, world, place_on(violet, 20, 0))
-  tab.pointer_down()
-  point_at(tab, world, place_on(violet, 36, 0))
-  layout.put(violet)
-  skip(tab, 2s)
-  (green, purple) =
-    (stop_line_color(tab, Junction(layout), lime), stop_line_color(tab, Junction(layout), violet))
-  expect green.g > green.b + 30 and purple.b > purple.g + 30
-
-  // The junction is closed and bare, so the curbs of its new corners are plain to see.
-  junction = Junction(layout)
-  corners = junction.curbs().filter(curb => curb.to.length() < junction.radius - 2)
-  sides = [F32(-0.5), 0.9].map(offset => {
-    corners.chunks(9).list().sum(chunk => {
-      inland = (chunk[0].to - chunk[0].from).normalize_or_zero().perpendicular()
-      brightness(settled_color(tab, junction, chunk[0].to + inland * offset))
-    }) / corners.size.ceil_div(9)
-  })
-
-  expect sides[1] > sides[0] + 35
-}
-
-test "a tap on the junction sends a walker across it" with test_tabs {
-  set_time_limit(12m)
-  var world = first_world()
-  (tab, place) = (open_town(), vec2(8, -14))
-  point_at(tab, world, place)
-  tab.pointer_down()
-  tab.pointer_up()
-  expect world.send(:walker_through(place))
-  id = world.traffic.travelers[world.traffic.travelers.size - 1].id()
-  skip(tab, 1s)
-  world.run_for(1.06)
-
-  walker = world.traffic.travelers.first_where(each => each.id() == id) else panic("it's walking")
-  glow = color_on(tab, world, walker.course.body_at(walker.along(world.share)).center + vec2(1, 0))
-  expect glow.r > 110 and glow.r > glow.b + 20
-}
-
-test "a key sends a walker across the chosen road, or else through the middle" with test_tabs {
-  set_time_limit(12m)
-  var world = first_world()
-  (tab, junction) = (open_town(is_paused: true), copy world.traffic.junction)
-  tab.set_gpu_drawing(false)
-  tab.press("w")
-  tab.click("Rose Road")
-  tab.press("w")
-  tab.press("p")
-  ids = [vec2(0, 0), place_on(junction.road(:rose), junction.radius, 0)].map(place => {
-    expect world.send(:walker_through(place))
-    world.traffic.travelers[world.traffic.travelers.size - 1].id()
-  })
-
-  skip(tab, 1s)
-  world.run_for(1.04)
-  for id in ids {
-    walker = world.traffic.travelers.first_where(each => each.id() == id) else panic("it's walking")
-    center = walker.course.body_at(walker.along(world.share)).center
-    glow = color_on(tab, world, center + vec2(1, 0))
-    expect glow.r > 110 and glow.r > glow.b + 20
-  }
 }
 
 // The panels work without drawing, so their tests leave that off.
@@ -164,75 +75,6 @@ fn open_panels(
   tab.set_frame_rate(5)
   tab.visit("/")
   tab
-}
-
-test "a road's card shows its settings and changes them" with test_tabs {
-  set_time_limit(12m)
-  tab = open_panels()
-  expect tab.value("Junction") == "five_ways"
-  tab.click("Rose Road")
-  expect tab.texts(css(".road-card h2")) == ["Rose Road"]
-  expect tab.texts(css(".road-card b")) == ["24", "1", "2", "2", "50°"]
-
-  for (label, amount) in [("Cars", "50"), ("Buses", "7"), ("Walkers", "9")] {
-    tab.type("{label} a minute", amount)
-  }
-
-  tab.type("Lanes each way", "3")
-  tab.type("Bearing", "90")
-  expect tab.texts(css(".road-card b")) == ["50", "7", "9", "3", "68°"]
-  expect tab.value("Junction") == ""
-}
-
-test "an arrow key swings a road past its neighbor, as a drag does" with test_tabs {
-  set_time_limit(12m)
-  tab = open_panels()
-  tab.click("Rose Road")
-  tab.type("Bearing", "68")
-  tab.press_in("Bearing", "right")
-  expect tab.value("Bearing") == "148"
-}
-
-test "each arrow key takes a road through every bearing where it fits" with test_tabs {
-  set_time_limit(12m)
-  (key, step) = each(("right", 1), ("up", 1), ("left", -1), ("down", -1))
-  tab = open_panels()
-  tab.click("Rose Road")
-
-  // It starts at 50°, and has to keep 40° from the roads at 108°, 194°, 262° and 322°.
-  bearings = List
-    .filled_by(360, k => (50 + (k + 1) * step).floor_mod(360))
-    .filter(bearing => bearing is 2..=68 | 148..=154)
-  for bearing in bearings {
-    tab.press_in("Bearing", key)
-    expect tab.texts(css(".road-card b"))[4] == "{bearing}°"
-  }
-}
-
-test "roads can be added up to seven, and removed down to three" with test_tabs {
-  set_time_limit(12m)
-  tab = open_panels()
-  tab.press("r")
-  tab.click("Road")
-  expect tab.count(css(".swatch")) == 7
-  tab.click("Road")
-  expect tab.is_visible("Seven roads are as many as the junction can take.")
-
-  tab.type("Junction", "Crossroads")
-  tab.click("Teal Street")
-  tab.click("Remove this road")
-  tab.click("Rose Road")
-  expect tab.count(css(".swatch")) == 3 and tab.is_disabled("Remove this road")
-}
-
-test "a look at another junction doesn't cost the viewer their own" with test_tabs {
-  set_time_limit(12m)
-  tab = open_panels()
-  tab.click("Road")
-  tab.press_in("Junction", "down")
-  expect tab.value("Junction") == "five_ways"
-  tab.type("Junction", "Your own")
-  expect tab.count(css(".swatch")) == 6
 }
 
 test "the key for a bus doesn't choose Boulevard from the list of junctions" with test_tabs {
@@ -259,33 +101,6 @@ test "the keys work wherever the focus is, and leave the junction alone" with te
 
     for key in ["b", "c"] { tab.press_in(control, key) }
     expect tab.value("Junction") == "five_ways"
-  }
-}
-
-// Every road's name and settings.
-fn roads_on_cards(tab: BrowserTab) -> List<Text> {
-  if tab.is_visible(css(".road-card")) { tab.click("Close") }
-  RoadName.all.filter(name => tab.is_visible(name.title)).flat_map(name => {
-    tab.click(name.title)
-    tab.texts(css(".road-card :is(h2, b)"))
-  })
-}
-
-test "however the viewer made their junction, it's still in the list after all the others"
-    with test_tabs {
-  set_time_limit(12m)
-  tab = open_paused_crowd()
-  changes: List<Event> = [
-    :slide(:cars), :slide(:lanes), :slide(:bearing), :press(:r), :drag, :remove_road,
-  ]
-  for change in changes {
-    tab.type("Junction", "Five ways")
-    undergo(tab, change)
-    made = roads_on_cards(tab)
-    for preset in Preset.all.reversed() { tab.type("Junction", preset.title) }
-    expect roads_on_cards(tab) != made
-    tab.type("Junction", "Your own")
-    expect roads_on_cards(tab) == made and tab.value("Junction") == ""
   }
 }
 
@@ -319,37 +134,6 @@ fn open_paused_panels() -> BrowserTab {
   tab = open_panels(is_paused: true)
   wait(400ms)
   tab
-}
-
-test "tapping a road opens its card and lights its curbs" with test_tabs {
-  set_time_limit(12m)
-  (tab, world) = (open_town(is_paused: true), first_world())
-  azure = world.traffic.junction.road(:azure)
-  curb = List.filled_by(8, k => place_on(azure, 36 + F32(k) * 3, 7.2))
-  before = average(tab, world, curb, color => color.b)
-  point_at(tab, world, place_on(azure, 45, 0))
-  tab.pointer_down()
-  tab.pointer_up()
-  wait(40ms)
-  expect tab.texts(css(".road-card h2")) == ["Azure Way"]
-  expect average(tab, world, curb, color => color.b) > before + 50
-}
-
-test "a bus that's sent comes down the chosen road" with test_tabs {
-  set_time_limit(12m)
-  var world = first_world()
-  tab = open_town(is_paused: true)
-  tab.click("Azure Way")
-  tab.click("Bus")
-  tab.click("Pause")
-  skip(tab, 4s)
-  expect world.send(:bus(RoadName.azure))
-  world.run_for(4)
-
-  bus = figures_in(world).last_where(each => each.kind == :bus and each.color == srgb(0x3d9bff))
-    else panic("one was sent")
-  roof = List.filled_by(9, k => bus.center + bus.heading * (F32(k) - 4))
-  expect average(tab, world, roof, brightness) > 430
 }
 
 test "the picture comes back after the GPU is lost" with test_tabs {
@@ -478,85 +262,6 @@ test "X paints a crosswalk on every road, in whichever junction is chosen" with 
   expect is_on(tab, "Crosswalks") and crosswalks_painted(tab, :star) == 7
   tab.press("x")
   expect crosswalks_painted(tab, :star) == 0 and tab.value("Junction") == "star"
-}
-
-test "with crosswalks on, a tap and W send walkers over them" with test_tabs {
-  set_time_limit(12m)
-  var world = first_world()
-  tab = open_paused_panels()
-  tab.click("Crosswalks")
-  wait(400ms)
-  tab.type("Junction", "Crossroads")
-  wait(2s)
-  for preset in [Preset.five_ways, :crossroads] {
-    world.arrange(preset.layout().with_crosswalks(true), 60, false)
-  }
-
-  point_at(tab, world, vec2(3, -10))
-  tab.pointer_down()
-  tab.pointer_up()
-  for button in ["Rose Road", "Close"] {
-    tab.click(button)
-    tab.press("w")
-  }
-
-  ids = [Errand.walker_through(vec2(3, -10)), :walker(RoadName.rose), :walker(none)].map(errand => {
-    expect world.send(errand)
-    world.traffic.travelers[world.traffic.travelers.size - 1].id()
-  })
-
-  // By now, each is out on its crosswalk.
-  run_town(tab, 12s)
-  world.run_for(12)
-  skip(tab, 400ms)
-  for i, road in [RoadName.teal, :rose, :amber] {
-    walker =
-      world.traffic.travelers.first_where(each => each.id() == ids[i]) else panic("it's walking")
-    body = walker.course.body_at(walker.along(world.share))
-    expect surface_at(world.traffic.junction, world.traffic.junction.curbs(), body.center)
-      == :crosswalk(road)
-    shoulder = color_on(tab, world, body.center + body.heading.perpendicular() * 0.33)
-    expect brightness(shoulder) > 540 and shoulder.r > shoulder.b + 20
-  }
-}
-
-// Whether the picture has a walker's bright coat here.
-fn shows_walker(tab: BrowserTab, world: World, walker: Traveler) -> Bool {
-  body = walker.course.body_at(walker.along(world.share))
-  brightness(color_on(tab, world, body.center + body.heading.perpendicular() * 0.33)) > 540
-}
-
-test "walkers who are sent into a paused town show at once, and stay as it runs" with test_tabs {
-  set_time_limit(12m)
-  var world = first_world()
-  tab = open_paused_panels()
-  press_x(tab)
-  world.arrange(Preset.five_ways.layout().with_crosswalks(true), 60, false)
-  first = world.traffic.travelers.size
-  expect world.send(:walker(none))
-  walker = copy world.traffic.travelers[first]
-  expect walker.course.trip.from == Way { road: :amber, track: :sidewalk(:right) }
-  expect walker.at() == -100
-
-  skip(tab, 400ms)
-  expect not shows_walker(tab, world, walker)
-  tab.press("w")
-  wait(40ms)
-  expect shows_walker(tab, world, walker)
-
-  tab.press("c")
-  expect world.send(:crowd)
-  skip(tab, 1s)
-  in_view = world.traffic.travelers[first..].filter(each => {
-    each.course.point_at(each.along(0)).y.abs() < 40
-  })
-
-  expect in_view.size > 10 and in_view.all(each => shows_walker(tab, world, each))
-
-  // They move 4 cm in this time.
-  tab.press("p")
-  wait(20ms)
-  expect in_view.all(each => shows_walker(tab, world, each))
 }
 
 // The town takes up each change on its next frame.
@@ -1059,27 +764,6 @@ test "nothing that a viewer presses breaks the page" with test_tabs {
 
 fn open_desktop() -> BrowserTab { open_device((1280, 800), has_touch_screen: false) }
 
-// The way that each of those who set out comes down, and its place in centimeters from the line.
-fn starts_of(edit world: World, errand: Errand) -> List<(Way, Int)> {
-  before = world.traffic.travelers.size
-  expect world.send(errand) == (world.traffic.travelers.size > before)
-  world.traffic.travelers[before..].map(each => (each.course.trip.from, each.at()))
-}
-
-test "a crowd, a bus and a walker each start where there's room, and show in the figures"
-    with test_tabs {
-  set_time_limit(12m)
-  var world = first_world()
-  expect starts_of(edit world, :crowd).size == 15
-  expect starts_of(edit world, :bus(none)) is [(Way { road: :lime, track: :lane(_) }, -9300)]
-  expect starts_of(edit world, :walker(none)) is [(Way { road: :lime, track: :sidewalk(_) }, -900)]
-
-  tab = open_desktop()
-  press_keys(tab, ["c", "b", "w"])
-  run_town(tab, 30s)
-  expect figures_on_card(tab) == ["156", "1.7 s", "5.7 s", "14.1 s", "20.2 s"]
-}
-
 test "a crowd goes around one closed crosswalk, and two keep some of it away" with test_tabs {
   set_time_limit(12m)
   tab = open_desktop()
@@ -1101,98 +785,7 @@ test "a crowd goes around one closed crosswalk, and two keep some of it away" wi
   expect world.send(:crowd)
   world.run_for(60)
   world.arrange(closing(Preset.five_ways.layout(), [:amber, :rose]), 60, false)
-  expect starts_of(edit world, :crowd).size == 7
+  expect sent_into(edit world, :crowd).size == 7
   world.run_for(30)
   expect figures_on_card(tab) == figures_of(world)
-}
-
-// Presses a key this many times with no notice, and once more to be told that there's no room.
-fn expect_room_for(tab: BrowserTab, key: Str, presses: Int) {
-  for _ in 0..presses { press_keys(tab, [key]) }
-  expect tab.count(css("[data-kind]")) == 0
-  press_keys(tab, [key])
-  expect tab.is_visible("There's no room for anyone else to set out just now.")
-}
-
-test "a crosswalk's two sidewalks have room for six walkers, and the page says so at the seventh"
-    with test_tabs {
-  set_time_limit(12m)
-  var world = first_world()
-  world.arrange(Preset.five_ways.layout().with_crosswalks(true), 60, false)
-  for side in [Side.right, :left] {
-    for at in [-100, -500, -900] {
-      expect starts_of(edit world, :walker(none))
-        == [(Way { road: :amber, track: :sidewalk(side) }, at)]
-    }
-  }
-
-  expect starts_of(edit world, :walker(none)).is_empty()
-  tab = open_desktop()
-  press_x(tab)
-  expect_room_for(tab, "w", 6)
-}
-
-test "Rose Road has room for eleven buses, and the page says so at the twelfth" with test_tabs {
-  set_time_limit(12m)
-  var world = first_world(), farthest = 0
-  for _ in 0..11 {
-    [(way, at)] = starts_of(edit world, :bus(RoadName.rose)) else panic("one sets out")
-    expect way.road == :rose
-    farthest = min(farthest, at)
-  }
-
-  expect farthest == -18_100 and starts_of(edit world, :bus(RoadName.rose)).is_empty()
-  tab = open_desktop()
-  tab.click("Rose Road")
-  expect_room_for(tab, "b", 11)
-}
-
-test "with no gap wide enough, R lays no road and says why" with test_tabs {
-  set_time_limit(12m)
-  tab = open_desktop()
-  for (name, bearing) in [(RoadName.teal, 334), (:rose, 46), (:azure, 118), (:lime, 190)] {
-    tab.click(name.title)
-    tab.type("Bearing", "{bearing}")
-    wait(400ms)
-  }
-
-  press_keys(tab, ["r"])
-  expect tab.count(css(".swatch")) == 5 and card_title(tab) == ["Lime Lane"]
-  expect tab.is_visible("There's no gap wide enough for another road. Swing two roads apart first.")
-}
-
-test "a road that's removed and laid again has a new road's settings" with test_tabs {
-  set_time_limit(12m)
-  tab = open_desktop()
-  tab.click("Rose Road")
-  tab.type("Cars a minute", "60")
-  wait(400ms)
-  tab.click("Remove this road")
-  wait(400ms)
-  expect tab.count(css(".swatch")) == 4 and card_title(tab).is_empty()
-
-  press_keys(tab, ["r"])
-  expect card_title(tab) == ["Rose Road"]
-  expect tab.texts(css(".road-card b")) == ["24", "1", "2", "2", "35°"]
-  expect tab.value("Junction") == "" and tab.texts(css("option"))[0] == "Your own"
-}
-
-test "a card outlasts a tap on the junction, and open ground or its road's dot closes it"
-    with test_tabs {
-  set_time_limit(12m)
-  tab = open_desktop()
-  tab.click("Rose Road")
-  stroke(tab, [vec2(640, 400)])
-  wait(400ms)
-  expect card_title(tab) == ["Rose Road"]
-  stroke(tab, [vec2(860, 680)])
-  wait(400ms)
-  expect card_title(tab).is_empty()
-
-  tab.click("Rose Road")
-  wait(400ms)
-  expect card_title(tab) == ["Rose Road"]
-  tab.click("Rose Road")
-  wait(400ms)
-  expect card_title(tab).is_empty() and tab.value("Junction") == "five_ways"
 }

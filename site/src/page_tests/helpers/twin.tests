@@ -2,6 +2,7 @@
 import shading { Vec2 }
 import ../../picture/figures { Figure, figures_in }
 import ../../town/errands { Errand }
+import ../../town/traveler { Traveler }
 import ../../world { World }
 import ./picture { five_ways }
 
@@ -34,4 +35,11 @@ pub fn figures_after(sent: [Errand], seconds: F32) -> List<Text> {
   for errand in sent { expect world.send(errand) }
   world.run_for(seconds)
   figures_of(world)
+}
+
+// Returns those who set out, as they are at that moment.
+pub fn sent_into(edit world: World, errand: Errand) -> List<Traveler> {
+  before = world.traffic.travelers.size
+  expect world.send(errand) == (world.traffic.travelers.size > before)
+  world.traffic.travelers[before..]
 }
