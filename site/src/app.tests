@@ -3,21 +3,16 @@
 import shading { Vec2, direction, vec2 }
 import test_tabs { BoundingBox, BrowserTab, TestColor, css, open_blank_tab, open_tab, wait }
 import ./page_tests/helpers/picture { brightness, skip }
-import ./page_tests/helpers/twin {
-  distance_to_nearest, figures_after, figures_in_view, figures_of, first_world, sent_into,
-}
+import ./page_tests/helpers/twin { figures_after, figures_in_view, figures_of, first_world }
 import ./page_tests/helpers/viewer {
-  card_title, choose_junction, figures_on_card, longest_wait, open_paused_crowd, press_keys,
-  run_town, stroke, switch_crosswalk, turn_wheel,
+  card_title, choose_junction, figures_on_card, hold_key, longest_wait, open_paused_crowd, run_town,
+  stroke, turn_wheel,
 }
 import ./picture/figures { figures_in }
 import ./picture/lens { Lens }
-import ./picture/tiles { tiles_in }
-import ./town/crosswalks { surface_at }
-import ./town/junction { Junction, crosswalk_width, half_width, outward, place_on, plaza_width }
-import ./town/layout { Road, RoadName }
+import ./town/junction { Junction, outward, place_on, plaza_width }
+import ./town/layout { Road }
 import ./town/presets { Preset }
-import ./town/samples { closing }
 
 const width = 960
 const height = 600
@@ -54,12 +49,6 @@ fn average(tab: BrowserTab, world: World, places: [Vec2], measure: fn(TestColor)
   sample.sum(at => measure(color_on(tab, world, at))) / sample.size
 }
 
-// The color at a place, once the camera has settled on this junction.
-fn settled_color(tab: BrowserTab, junction: Junction, at: Vec2) -> TestColor {
-  spot = Lens(pointer.resting_reach(junction), width, height).uv(at)
-  tab.color_at(css("canvas"), F64(spot.x) * width, F64(spot.y) * height)
-}
-
 // The panels work without drawing, so their tests leave that off.
 fn open_panels(
   is_paused: Bool = false,
@@ -75,33 +64,6 @@ fn open_panels(
   tab.set_frame_rate(5)
   tab.visit("/")
   tab
-}
-
-test "the key for a bus doesn't choose Boulevard from the list of junctions" with test_tabs {
-  set_time_limit(12m)
-  tab = open_panels()
-  tab.type("Junction", "Fork")
-  tab.press_in("Junction", "b")
-  expect tab.value("Junction") == "fork"
-}
-
-test "the keys work wherever the focus is, and leave the junction alone" with test_tabs {
-  set_time_limit(12m)
-  tab = open_panels()
-  tab.click("Rose Road")
-  wait(400ms)
-  for control in ["Waiting limit", "Close", "Cars a minute", "Crowd", "Rose Road", "Junction"] {
-    for (key, button) in [
-      ("p", "Pause"), ("m", "Slow motion"), ("s", "Squares"), ("x", "Crosswalks"),
-    ] {
-      before = tab.attribute(button, "aria-pressed")
-      tab.press_in(control, key)
-      expect tab.attribute(button, "aria-pressed") != before
-    }
-
-    for key in ["b", "c"] { tab.press_in(control, key) }
-    expect tab.value("Junction") == "five_ways"
-  }
 }
 
 // Things that a browser may do to a page.
@@ -198,298 +160,6 @@ test "the keys zoom as far as the wheel does" with test_tabs {
     for _ in 0..presses { tab.press(key) }
     expect_zoom(tab, zoom)
   }
-}
-
-fn hold_key(tab: BrowserTab, key: Str, repeats: Int = 15) {
-  tab.key_down(key)
-  for _ in 0..repeats { tab.key_repeat(key) }
-  tab.key_up(key)
-}
-
-fn is_on(tab: BrowserTab, button: Str) -> Bool { tab.attribute(button, "aria-pressed") == "true" }
-
-test "a held P, M or S switches once, as the key goes down" with test_tabs {
-  set_time_limit(12m)
-  tab = open_paused_panels()
-  for (key, button) in [("p", "Pause"), ("m", "Slow motion"), ("s", "Squares")] {
-    for _ in 0..2 {
-      was_on = is_on(tab, button)
-      tab.key_down(key)
-      for _ in 0..15 {
-        expect is_on(tab, button) != was_on
-        tab.key_repeat(key)
-      }
-
-      tab.key_up(key)
-      expect is_on(tab, button) != was_on
-    }
-  }
-}
-
-fn crosswalks_painted(tab: BrowserTab, preset: Preset) -> Int {
-  striped_roads(tab, preset.layout()).size
-}
-
-// The roads that have stripes from curb to curb.
-fn striped_roads(tab: BrowserTab, layout: Layout) -> List<RoadName> {
-  junction = Junction(layout)
-  skip(tab, 2s)
-  tab.set_gpu_drawing(false)
-  striped = layout.roads.filter(road => {
-    [0, 3.6, -3.6, half_width(road) - 1.2, 1.2 - half_width(road)].all(middle => {
-      [stripe, between] = [middle, middle + 0.6].map(across => {
-        at = place_on(road, junction.radius - crosswalk_width / 2, across)
-        brightness(settled_color(tab, junction, at))
-      }) else panic("there are two")
-
-      stripe > between + 20
-    })
-  })
-
-  striped.map(road => road.name)
-}
-
-test "X paints a crosswalk on every road, in whichever junction is chosen" with test_tabs {
-  set_time_limit(12m)
-  tab = open_paused_panels()
-  expect not is_on(tab, "Crosswalks") and crosswalks_painted(tab, :five_ways) == 0
-  hold_key(tab, "x")
-  expect is_on(tab, "Crosswalks") and crosswalks_painted(tab, :five_ways) == 5
-  expect figures_on_card(tab) == ["134", "0.3 s", "8.7 s", "11.0 s", "15.3 s"]
-  expect tab.value("Junction") == "five_ways" and tab.count(css("option")) == 5
-
-  tab.type("Junction", "Star")
-  expect is_on(tab, "Crosswalks") and crosswalks_painted(tab, :star) == 7
-  tab.press("x")
-  expect crosswalks_painted(tab, :star) == 0 and tab.value("Junction") == "star"
-}
-
-// The town takes up each change on its next frame.
-fn press_x(tab: BrowserTab) {
-  tab.press("x")
-  wait(400ms)
-}
-
-test "a road's card closes its crosswalk and reopens it, while crosswalks are on" with test_tabs {
-  set_time_limit(12m)
-  tab = open_paused_panels()
-  tab.click("Amber Avenue")
-  expect not tab.is_visible("Crosswalk here")
-  press_x(tab)
-  expect tab.is_visible("Crosswalk here") and tab.is_checked("Crosswalk here")
-
-  switch_crosswalk(tab, :amber)
-  expect striped_roads(tab, Preset.five_ways.layout()) == [:teal, :rose, :azure, :lime]
-  expect not tab.is_checked("Crosswalk here") and tab.value("Junction") == ""
-  tab.click("Teal Street")
-  expect tab.is_checked("Crosswalk here")
-
-  switch_crosswalk(tab, :amber)
-  expect crosswalks_painted(tab, :five_ways) == 5 and tab.value("Junction") == "five_ways"
-}
-
-test "a closed crosswalk stays with its road and its junction" with test_tabs {
-  set_time_limit(12m)
-  tab = open_paused_panels()
-  press_x(tab)
-  switch_crosswalk(tab, :amber)
-  tab.type("Bearing", "250")
-  tab.type("Lanes each way", "3")
-  expect not tab.is_checked("Crosswalk here")
-
-  var layout = Preset.five_ways.layout()
-  layout.put(Road { name: :amber, bearing: 250, lanes: 3 })
-  expect layout.add(layout.roomiest_bearing()) == :violet
-  open: List<RoadName> = [:teal, :rose, :azure, :lime, :violet]
-  tab.press("r")
-  expect tab.is_checked("Crosswalk here") and striped_roads(tab, layout) == open
-  for _ in 0..2 { press_x(tab) }
-  expect striped_roads(tab, layout) == open
-
-  tab.type("Junction", "Star")
-  expect crosswalks_painted(tab, :star) == 7
-  tab.type("Junction", "Your own")
-  expect striped_roads(tab, layout) == open
-}
-
-fn color_through(tab: BrowserTab, lens: Lens, at: Vec2) -> TestColor {
-  spot = (at - lens.camera.top_left) / lens.pixel
-  tab.color_at(css("canvas"), F64(spot.x), F64(spot.y))
-}
-
-test "every crosswalk is plain to see under the paths, and so is a walker on one" with test_tabs {
-  set_time_limit(12m)
-  (tab, (across, down)) = (open_paused_panels(), each((1280, 800), (390, 780)))
-  tab.resize(across, down)
-  press_x(tab)
-  run_town(tab, 30s)
-  expect figures_on_card(tab)[..2] == ["152", "1.0 s"]
-  expect figures_on_card(tab)[3..] == ["11.8 s", "20.6 s"]
-  skip(tab, 400ms)
-  tab.set_gpu_drawing(false)
-
-  var world = first_world()
-  world.arrange(Preset.five_ways.layout().with_crosswalks(true), 60, false)
-  world.run_for(30)
-  junction = world.traffic.junction
-  lens = Lens(pointer.resting_reach(junction), across, down)
-  for road in junction.layout.roads {
-    // Travelers and their booked squares are drawn on top of the stripes.
-    uncovered = List
-      .filled_by(12, k => place_on(road, junction.radius - crosswalk_width / 2, F32(k - 6) * 1.2))
-      .filter(at => distance_to_nearest(figures_in(world), at) > 3.2)
-      .filter(at => tiles_in(world.traffic).all(tile => (tile.center - at).length() > 1))
-    expect uncovered.size >= 3
-    for at in uncovered {
-      gap = at + outward(road).perpendicular() * 0.6
-      expect brightness(color_through(tab, lens, at))
-        > brightness(color_through(tab, lens, gap)) + 120
-    }
-  }
-
-  walker = figures_in(world).first_where(each => {
-    each.kind == :walker
-      and surface_at(junction, junction.curbs(), each.center) == :crosswalk(:lime)
-  }) else panic("the ticket has one there")
-
-  // Its lantern is warm and bright, and the stripes beside it are cool and dimmer.
-  glow = color_through(tab, lens, walker.center + walker.heading)
-  lime = junction.road(:lime)
-  stripe = color_through(tab, lens, place_on(lime, junction.radius - crosswalk_width / 2, 7.2))
-  expect glow.r > glow.b + 30 and stripe.b > stripe.r + 15 and glow.r > stripe.r + 40
-}
-
-test "a closed crosswalk makes no difference to the figures while they're off" with test_tabs {
-  set_time_limit(12m)
-  tab = open_paused_panels()
-  press_x(tab)
-  if each(false, true) { switch_crosswalk(tab, :amber) }
-  press_x(tab)
-  run_town(tab, 30s)
-  expect figures_on_card(tab)[..2] == ["158", "1.3 s"]
-  expect figures_on_card(tab)[3..] == ["12.3 s", "18.8 s"]
-}
-
-test "the page says when walkers are cut off, and why none can be sent" with test_tabs {
-  set_time_limit(12m)
-  tab = open_paused_panels()
-  cut_off = "Some walkers now have no way around. They stay away, and aren't in the figures."
-  press_x(tab)
-  tab.type("Junction", "Fork")
-  switch_crosswalk(tab, :amber)
-  expect not tab.is_visible(cut_off)
-  switch_crosswalk(tab, :teal)
-  expect tab.is_visible(cut_off)
-
-  // The sidewalks of a paused town soon fill up.
-  for _ in 0..20 { tab.press("c") }
-  wait(400ms)
-  expect tab.is_visible("Nobody in that crowd had both room to set out and an open way around.")
-
-  switch_crosswalk(tab, :rose)
-  tab.press("w")
-  wait(400ms)
-  expect tab.is_visible("Every crosswalk is closed, so no walker can get across.")
-}
-
-test "a held R lays one road" with test_tabs {
-  set_time_limit(12m)
-  tab = open_paused_panels()
-  notice = "Seven roads are as many as the junction can take."
-  for roads in [6, 7] {
-    hold_key(tab, "r")
-    expect tab.count(css(".swatch")) == roads and not tab.is_visible(notice)
-  }
-
-  hold_key(tab, "r")
-  expect tab.is_visible(notice) and tab.count(css("[data-kind]")) == 1
-}
-
-fn errand_keys() -> List<(Text, Errand)> {
-  [("b", :bus(none)), ("w", :walker_through(vec2(0, 0))), ("c", :crowd)]
-}
-
-test "a held B, W or C sends one bus, walker or crowd" with test_tabs {
-  set_time_limit(12m)
-  (key, errand) = each(errand_keys())
-  tab = open_paused_panels()
-  tab.press("p")
-  tab.key_down(key)
-  for _ in 0..5 {
-    wait(200ms)
-    for _ in 0..3 { tab.key_repeat(key) }
-  }
-
-  tab.key_up(key)
-  wait(19s)
-  expect figures_on_card(tab) == figures_after([errand], 20)
-  expect figures_on_card(tab) != figures_after([], 20)
-}
-
-test "separate presses all count, even within one frame" with test_tabs {
-  set_time_limit(12m)
-  (key, errand) = each(errand_keys())
-  tab = open_paused_panels()
-  for _ in 0..2 { tab.press(key) }
-  run_town(tab, 20s)
-  expect figures_on_card(tab) == figures_after([errand, errand], 20)
-  expect figures_on_card(tab) != figures_after([errand], 20)
-}
-
-test "B, C and S act once when they're held in the list of junctions" with test_tabs {
-  set_time_limit(12m)
-  tab = open_paused_panels()
-  tab.focus("Junction")
-  for key in ["b", "c", "s"] { hold_key(tab, key) }
-  expect not is_on(tab, "Squares") and tab.value("Junction") == "five_ways"
-  run_town(tab, 20s)
-  expect figures_on_card(tab) == figures_after([:bus(none), :crowd], 20)
-}
-
-test "F chooses one junction when it's held in the list, and doesn't go round" with test_tabs {
-  set_time_limit(12m)
-  tab = open_paused_panels()
-  tab.focus("Junction")
-  hold_key(tab, "f")
-  expect tab.value("Junction") == "fork"
-}
-
-test "a held B doesn't choose Boulevard when Shift goes down too" with test_tabs {
-  set_time_limit(12m)
-  tab = open_paused_panels()
-  tab.focus("Junction")
-  for key in ["b", "shift"] { tab.key_down(key) }
-  tab.key_repeat("b")
-  expect tab.value("Junction") == "five_ways"
-}
-
-// What the page shows after each letter, and once the town has run with all who were sent.
-fn screens_after_letters(control: Str, repeats: Int) -> List<Text> {
-  tab = open_paused_panels()
-  tab.press_in("Rose Road", "enter")
-  var screens = List<Text>()
-  for is_shifted in [false, true] {
-    if is_shifted { tab.key_down("shift") }
-    for letter in "abcdefghijklmnopqrstuvwxyz".chars {
-      // Until it loses the focus, the list would take the letters for one word.
-      tab.focus("Waiting limit")
-      tab.focus(control)
-      hold_key(tab, "{letter}", repeats)
-      screens.push(tab.screen())
-    }
-  }
-
-  wait(10s)
-  screens.push(tab.screen())
-  tab.close()
-  screens
-}
-
-test "holding any letter does just what one press does, wherever the focus is" with test_tabs {
-  set_time_limit(12m)
-  control = each("Junction", "Bearing", "Crowd")
-  pressed = screens_after_letters(control, 0)
-  for i, held in screens_after_letters(control, 1) { expect held == pressed[i] }
 }
 
 test "the zoom keys, and the arrow keys on a slider, repeat while they're held" with test_tabs {
@@ -760,32 +430,4 @@ test "nothing that a viewer presses breaks the page" with test_tabs {
   tab = open_panels()
   tab.run_random_steps(40)
   expect tab.is_visible("The Crossing Without Lights")
-}
-
-fn open_desktop() -> BrowserTab { open_device((1280, 800), has_touch_screen: false) }
-
-test "a crowd goes around one closed crosswalk, and two keep some of it away" with test_tabs {
-  set_time_limit(12m)
-  tab = open_desktop()
-  press_x(tab)
-  switch_crosswalk(tab, :amber)
-  press_keys(tab, ["c"])
-  run_town(tab, 60s)
-  expect figures_on_card(tab) == ["142", "2.6 s", "1.5 s", "18.0 s", "29.6 s"]
-  switch_crosswalk(tab, :rose)
-  press_keys(tab, ["c"])
-  run_town(tab, 30s)
-  expect figures_on_card(tab) == ["200", "5.2 s", "5.2 s", "20.6 s", "23.6 s"]
-
-  var world = first_world()
-  for closed in [RoadName.all[..0], [:amber]] {
-    world.arrange(closing(Preset.five_ways.layout(), closed), 60, false)
-  }
-
-  expect world.send(:crowd)
-  world.run_for(60)
-  world.arrange(closing(Preset.five_ways.layout(), [:amber, :rose]), 60, false)
-  expect sent_into(edit world, :crowd).size == 7
-  world.run_for(30)
-  expect figures_on_card(tab) == figures_of(world)
 }

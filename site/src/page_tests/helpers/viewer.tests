@@ -124,3 +124,13 @@ pub fn open_paused_crowd() -> BrowserTab {
   expect longest_wait(tab) > 0
   tab
 }
+
+pub fn hold_key(tab: BrowserTab, key: Str, repeats: Int = 15) {
+  tab.key_down(key)
+  for _ in 0..repeats { tab.key_repeat(key) }
+  tab.key_up(key)
+}
+
+pub fn is_on(tab: BrowserTab, button: Str) -> Bool {
+  tab.attribute(button, "aria-pressed") == "true"
+}
