@@ -76,7 +76,7 @@ fn lone_walk(take layout: Layout, from: Way, to: Way) -> World {
   }
 
   var traffic = Traffic(layout, 60, 1)
-  expect traffic.admit(Trip { kind: :walker, from, to }, -100)
+  expect traffic.admit(Trip { kind: :walker, from, to }, -100, :sent)
   var world = World { traffic }
   world.tick()
   world

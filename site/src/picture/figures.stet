@@ -54,7 +54,9 @@ fn Figure.of(traveler: Traveler, share: F32) -> Figure {
   (kind, along) = (traveler.kind(), traveler.along(share))
   body = traveler.course.body_at(along)
   to_the_end = meters(traveler.course.curve_end + kind.departure) - along
-  faded_in = if traveler.fades_in { (F32(traveler.age) + share) / 5 } else { 1 }
+
+  // One who's sent doesn't fade in, since it has to be seen even while the town is paused.
+  faded_in = if traveler.origin == :by_itself { (F32(traveler.age) + share) / 5 } else { 1 }
   Figure {
     kind,
     center: body.center,

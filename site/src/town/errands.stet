@@ -1,9 +1,9 @@
 // Travelers whom the viewer sends, on top of the usual traffic.
 import shading { Vec2, saturate, vec2 }
-import ../rules/motion { stop_line }
 import ./course { Trip }
 import ./junction { Junction, Side, Way, outward, place_on }
 import ./layout { Layout, Road, RoadName }
+import ./room { is_short_file }
 import ./traffic { Traffic }
 
 // A bus comes down the road that's named, or else down any of them. A walker crosses the one that's
@@ -13,9 +13,6 @@ pub type Errand = bus(RoadName?) | crowd | walker(RoadName?) | walker_through(Ve
 // They start nearer than others do, in centimeters from the line, so that they're seen soon.
 const bus_start = -6000
 const walker_start = -100
-
-// A sidewalk always has room until this many walkers on it have yet to pass its line.
-const full_file = 3
 
 // Returns false if nobody set out, for want of room or of an open crosswalk.
 pub fn run(edit traffic: Traffic, errand: Errand) -> Bool {
@@ -31,7 +28,7 @@ fn send_bus(edit traffic: Traffic, name: RoadName?) -> Bool {
   roads = traffic.junction.layout.roads.filter(road => name is none or road.name == name)
   for _ in 0..10 {
     trip = traffic.draw_trip(roads, :bus) else return false
-    if traffic.admit(trip, bus_start) { return true }
+    if traffic.admit(trip, bus_start, :sent) { return true }
   }
 
   false
@@ -48,7 +45,11 @@ fn send_three(edit traffic: Traffic, road: Road) {
   for _ in 0..3 {
     walk = traffic.draw_trip([road], :walker) else panic("there's a road to draw from")
     if walk.is_cut_off(traffic.junction.layout) { continue }
-    if admit_walker(edit traffic, walk) { is_anyone_out = true } else { was_one_full = true }
+    if traffic.admit(walk, walker_start, :sent) {
+      is_anyone_out = true
+    } else {
+      was_one_full = true
+    }
   }
 
   // They may all have drawn the same sidewalk, and the other may have room.
@@ -59,7 +60,7 @@ fn send_three(edit traffic: Traffic, road: Road) {
 spec fn is_sure_of_room(traffic: Traffic, walk: Trip) -> Bool {
   walk.kind == :walker
     and not walk.is_cut_off(traffic.junction.layout)
-    and traffic.travelers.count(each => each.course.trip.from == walk.from and each.at() <= 0) < 3
+    and is_short_file(traffic.travelers, walk.from)
 }
 
 // The walker makes the first of these trips that has room for it.
@@ -76,21 +77,10 @@ fn send_walker(edit traffic: Traffic, trips: [Trip]) -> Bool {
   }
 
   for trip in trips {
-    if admit_walker(edit traffic, trip) { return true }
+    if traffic.admit(trip, walker_start, :sent) { return true }
   }
 
   false
-}
-
-// It starts near the line if it can. Otherwise it falls in behind a short file, however far back.
-fn admit_walker(edit traffic: Traffic, walk: Trip) -> Bool {
-  claim if is_sure_of_room(old traffic, walk) { result }
-
-  if traffic.admit(walk, walker_start) { return true }
-  coming =
-    traffic.travelers.count(each => each.course.trip.from == walk.from and each.at() <= stop_line)
-  last = traffic.last_on(walk.from) else return false
-  coming < full_file and traffic.admit(walk, traffic.travelers[last].tail())
 }
 
 // With no road to cross, it takes the first road's crosswalk, or else cuts through the middle.

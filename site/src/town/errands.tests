@@ -88,7 +88,7 @@ test "a walker starts from the other end once its own is full, and then not at a
 
 test "a walker falls in behind one or two, however far back, and not behind three" {
   var traffic = crossroads_with_crosswalks()
-  expect traffic.admit(over(:teal, :right, :left), -2700)
+  expect traffic.admit(over(:teal, :right, :left), -2700, :sent)
   for _ in 0..3 { expect run(edit traffic, :walker(RoadName.teal)) }
   expect traffic.travelers.map(walker => (walker.course.trip.from.track, walker.at())) == [
     (:sidewalk(:right), -2700),
@@ -101,7 +101,7 @@ test "a walker falls in behind one or two, however far back, and not behind thre
 test "a crowd sets out from a road that has one sidewalk full" (seed: u8) {
   var traffic = Traffic(Preset.crossroads.layout(), 60, seed)
   for _ in 0..3 {
-    expect traffic.admit(over(:teal, :right, :left), walker_start)
+    expect traffic.admit(over(:teal, :right, :left), walker_start, :sent)
   }
 
   expect run(edit traffic, :crowd)

@@ -6,13 +6,14 @@ import ../rules/ledger { TravelerId, has_run_out }
 import ../rules/motion { is_possible, ticks_per_second }
 import ../rules/plan { Plan }
 import ./course { Course, Kind, Trip }
-import ./junction { Junction, Way }
+import ./junction { Junction }
 import ./layout { Layout, Road }
 import ./queues {
   are_in_turn, are_leaders, counts_waits, have_rising_ids, is_leader, is_on_record, is_up_next,
   leaders_of, someone_is_up_next, start_waits,
 }
-import ./traveler { Traveler, can_stay, is_predictable, is_unbooked_twin }
+import ./room { is_short_file, last_on, start_for }
+import ./traveler { Origin, Traveler, can_stay, is_predictable, is_unbooked_twin }
 import ./trips { per_minute, random_trip }
 
 const ticks_per_minute = 60 * ticks_per_second
@@ -246,9 +247,9 @@ spec fn has_only_gained(before: Traffic, after: Traffic) -> Bool {
     }
 }
 
-// Starts a trip at this place on its course, or a few lengths back if someone's in the way.
-// Returns false if there's no room even there, or if closed crosswalks have cut the trip off.
-pub fn Traffic.admit(edit self, trip: Trip, at: Int, fades_in: Bool = false) -> ignorable Bool {
+// Starts a trip at this place on its course, or farther back if someone's in the way. Returns false
+// if room.stet finds no room for it, or if closed crosswalks have cut the trip off.
+pub fn Traffic.admit(edit self, trip: Trip, at: Int, origin: Origin) -> ignorable Bool {
   claim counts_waits(old @desk, @desk, @travelers) and keeps_clock_and_limit(old @desk, @desk)
   claim has_only_gained(old self, self)
 
@@ -258,9 +259,11 @@ pub fn Traffic.admit(edit self, trip: Trip, at: Int, fades_in: Bool = false) -> 
   // A walker with no way around stays away.
   claim if trip.is_cut_off(old @junction.layout) { not result and identical(self, old self) }
 
-  // Any other walker finds room, if it asks for a place behind everyone on its sidewalk.
+  // Any other walker finds room if it asks for a place behind everyone on its sidewalk, or if it's
+  // sent to join a short file.
   claim if trip.kind == :walker and not trip.is_cut_off(old @junction.layout) and at <= 0 {
-    result or (old self).last_on(trip.from) is some(last) and at > (old @travelers)[last].tail()
+    (result or last_on(old @travelers, trip.from) is some(last) and at > last.tail())
+      and (result or origin != :sent or not is_short_file(old @travelers, trip.from))
   }
 
   // Either one traveler sets out, on this trip, or nothing changes.
@@ -272,28 +275,11 @@ pub fn Traffic.admit(edit self, trip: Trip, at: Int, fades_in: Bool = false) -> 
   }
 
   if trip.is_cut_off(@junction.layout) { return false }
-  last = @last_on(trip.from)
-  course = Course(@junction, trip)
-  for lengths_back in 0..12 {
-    invariant if trip.kind == :walker and at <= 0 and lengths_back > 3 {
-      last is some(i) and at > @travelers[i].tail()
-    }
-
-    start = at - lengths_back * trip.kind.length
-    traveler =
-      Traveler.enter(@next_id, course, start, traveler_at(@travelers, last), fades_in) else continue
-    @travelers.push(traveler)
-    @next_id += 1
-    start_waits(edit @desk, @travelers)
-    return true
-  }
-
-  false
-}
-
-// The index of the latest traveler to set out down this way.
-pub fn Traffic.last_on(self, way: Way) -> Int? {
-  @travelers.find_last_where(each => each.course.trip.from == way)
+  start = start_for(@travelers, trip, at, origin) else return false
+  @travelers.push(Traveler(@next_id, Course(@junction, trip), start, origin))
+  @next_id += 1
+  start_waits(edit @desk, @travelers)
+  true
 }
 
 // A random trip from one of these roads.
@@ -312,7 +298,7 @@ fn Traffic.admit_arrivals(edit self) {
   for road in layout.roads {
     for kind in Kind.all {
       if @rng.below(ticks_per_minute) < per_minute(road.demand, kind) {
-        @admit(random_trip(edit @rng, layout, road, kind), -kind.approach, fades_in: true)
+        @admit(random_trip(edit @rng, layout, road, kind), -kind.approach, :by_itself)
       }
     }
   }

@@ -159,7 +159,7 @@ test "a walker who stops behind one who's still moving doesn't lock the junction
   (left, right) =
     (Way { road: :amber, track: :sidewalk(:left) }, Way { road: :amber, track: :sidewalk(:right) })
   for at in [-1000, -1400] {
-    expect traffic.admit(Trip { kind: :walker, from: left, to: right }, at)
+    expect traffic.admit(Trip { kind: :walker, from: left, to: right }, at, :sent)
   }
 
   for _ in 0..4 { traffic.travelers[1].advance(0) }
@@ -183,7 +183,7 @@ pub fn car_before_a_gap(ticks_off: Int, wait_limit: Size = 60) -> Traffic {
   expect traffic.desk.request(-1, [Hold { square, from: 0, until: 70 + ticks_off }])
   traffic.desk.forget(-1)
 
-  expect traffic.admit(drive(:teal, :azure), -2000)
+  expect traffic.admit(drive(:teal, :azure), -2000, :sent)
   traffic.is_closed = true
   for _ in 0..70 { traffic.tick() }
   traffic.is_closed = false
@@ -202,7 +202,7 @@ test "a car that's past the limit takes the earliest gap at once, up to 30 s ahe
 
 test "with a gap 31 s ahead, it holds up every later request until that's 30 s off" {
   var traffic = car_before_a_gap(310)
-  expect traffic.admit(drive(:azure, :teal), -5000)
+  expect traffic.admit(drive(:azure, :teal), -5000, :sent)
   expect watch(edit traffic, 1).is_empty()
   expect traffic.tick().map(grant => (grant.id, grant.waited)) == [(0, 80), (1, 10)]
 }
@@ -262,15 +262,15 @@ test "a walker who's cut off by a second closed crosswalk fades, and no more set
   layout = with_demand(Preset.crossroads.layout(), none_at_all)
   var traffic = Traffic(closing(layout, [:amber]), 0, 1)
   (long_way, short_way) = (walk_over(:amber, :right, :left), walk_over(:teal, :right, :left))
-  for trip in [long_way, short_way] { expect traffic.admit(trip, -100) }
+  for trip in [long_way, short_way] { expect traffic.admit(trip, -100, :sent) }
 
   expect traffic.rebuild(closing(layout, [:amber, :rose])).map(each => each.course.trip)
     == [long_way]
-  expect not traffic.admit(long_way, -1000)
+  expect not traffic.admit(long_way, -1000, :sent)
   expect watch(edit traffic, 5).map(grant => grant.course.trip) == [short_way]
 
   traffic.rebuild(traffic.junction.layout.with_crosswalks(false))
-  expect traffic.admit(long_way, -1000)
+  expect traffic.admit(long_way, -1000, :sent)
 }
 
 test "the same vehicles come whichever crosswalks are closed, and with all closed, no walkers" {

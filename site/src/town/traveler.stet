@@ -23,21 +23,23 @@ const longest_overdue_hesitation = 30 * ticks_per_second
 const hesitation_step = 2
 
 // A follower leaves this much room in centimeters, and as far again as it goes in `headway` ticks.
-const standing_gap = 140
+pub const standing_gap = 140
 const headway = 3
 
 // Once a leader's tail is this far past the line, its squares protect it from its follower.
 const following_ends = 600
 
+// A traveler comes by itself, as its road's demand has it, or else the viewer sends it.
+pub type Origin = by_itself | sent
+
 // `crossing` is none until `survey` is called. `was_at` is where it was a tick ago, and
-// `age` is how many ticks it has been on its way. Only one who comes by itself `fades_in`, since
-// one who's sent has to be seen even while the town is paused.
+// `age` is how many ticks it has been on its way.
 pub type Traveler {
   pub readonly journey: Journey,
   pub readonly course: Course,
   pub readonly was_at: Int,
   pub readonly age: Int = 0,
-  pub readonly fades_in: Bool,
+  pub readonly origin: Origin,
   pub readonly is_braking: Bool = false,
   crossing: Frozen<Crossing>? = none,
 }
@@ -45,28 +47,11 @@ pub type Traveler {
   claim if @crossing is some(crossing) { covers(crossing, @course) }
   claim if @journey.booking is some(booking) { covers(booking.crossing, @course) }
 
-// A traveler who's cruising at this place. Returns none if it couldn't stop for the line from
-// there, or for the one ahead.
-pub fn Traveler.enter(
-  id: TravelerId,
-  course: Course,
-  at: Int,
-  leader: read Traveler?,
-  fades_in: Bool = false,
-) -> Traveler? {
-  // A walker can always start 3 m short of both the line and the one ahead.
-  claim if course.trip.kind == :walker and at <= -300 {
-    result is not none or leader is some(ahead) and at > ahead.tail() - 300
-  }
+pub fn Traveler.new(id: TravelerId, course: Course, start: Motion, origin: Origin) -> Traveler {
+  proved require can_stop_by(start, stop_line)
 
-  motion = Motion { at, speed: course.trip.kind.cruise }
-  if leader is some(ahead) {
-    if at > ahead.tail() - standing_gap or behind(leader, 0, motion, motion.speed) < motion.speed {
-      return none
-    }
-  }
-
-  Traveler { journey: try Journey.start(id, motion), course, was_at: at - motion.speed, fades_in }
+  journey = Journey.start(id, start) else panic("it can stop for the line")
+  Traveler { journey, course, was_at: start.at - start.speed, origin }
 }
 
 // Whether it could still stop for the line, and this layout has both of its ways, and a way
@@ -98,7 +83,7 @@ pub fn Traveler.moved_to(self, junction: Junction) -> Traveler? {
     course: Course(junction, @course.trip),
     was_at: @was_at,
     age: @age,
-    fades_in: @fades_in,
+    origin: @origin,
   }
 }
 
@@ -144,7 +129,7 @@ fn Traveler.motion_in(self, ticks: Int) -> Motion {
 }
 
 // The nearest speed to `wish` that keeps a safe distance from the leader, this many ticks from now.
-fn behind(leader: read Traveler?, ticks: Int, motion: Motion, wish: Speed) -> Speed {
+pub fn behind(leader: read Traveler?, ticks: Int, motion: Motion, wish: Speed) -> Speed {
   ahead = leader else return wish
   its_motion = ahead.motion_in(ticks)
   if its_motion.at - ahead.kind().length > following_ends { return wish }

@@ -13,7 +13,7 @@ fn course_between(from: RoadName, to: RoadName) -> Course {
 }
 
 fn car(id: TravelerId, from: RoadName, to: RoadName, at: Int) -> Traveler {
-  Traveler.enter(id, course_between(from, to), at, none) else panic("it has room to stop")
+  Traveler(id, course_between(from, to), Motion { at, speed: Kind.car.cruise }, :sent)
 }
 
 fn book(edit traveler: Traveler, edit desk: Desk) -> Plan? {
@@ -52,12 +52,6 @@ test "a follower pulls up behind its leader, and has no plan before the leader i
   expect follower.at() == -440 - standing_gap
   expect leader.has_to_wait() and follower.has_to_wait()
   expect is_predictable(none) and not is_predictable(leader)
-}
-
-test "nobody enters on top of the one ahead" {
-  leader = car(1, :teal, :azure, -11_800)
-  expect Traveler.enter(2, course_between(:teal, :azure), -12_000, leader) is none
-  expect Traveler.enter(2, course_between(:teal, :azure), -13_000, leader) is not none
 }
 
 // Works out each plan from the start, and tries all of its squares.
