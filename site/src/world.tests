@@ -4,12 +4,13 @@ import ./picture/rings { Ring, countdowns_in, rings_in }
 import ./rules/ledger { TravelerId }
 import ./town/bystander { Bystander }
 import ./town/course { Trip }
-import ./town/crosswalks { Surface, surface_at }
-import ./town/junction { Side, Way }
+import ./town/junction { Way }
 import ./town/layout { Bearing, Demand, Lanes, Road, RoadName }
 import ./town/presets { Preset }
-import ./town/samples { closing }
-import ./town/traffic { car_before_a_gap }
+import ./town/samples {
+  Surface, car_before_a_gap, closing, none_at_all, sidewalk, surface_at, trips_sent, walk_over,
+  with_demand,
+}
 
 test "the town keeps time, whatever the frame rate" {
   var world = World(Preset.fork.layout(), 60)
@@ -70,12 +71,8 @@ test "while crosswalks are off, changing which are closed disturbs nobody" {
 }
 
 // A town that's empty but for one walker, who has just been booked.
-fn lone_walk(take layout: Layout, from: Way, to: Way) -> World {
-  for road in copy layout.roads {
-    layout.put(Road { ..road, demand: Demand { cars: 0, buses: 0, walkers: 0 } })
-  }
-
-  var traffic = Traffic(layout, 60, 1)
+fn lone_walk(layout: Layout, from: Way, to: Way) -> World {
+  var traffic = Traffic(with_demand(layout, none_at_all), 60, 1)
   expect traffic.admit(Trip { kind: :walker, from, to }, -100, :sent)
   var world = World { traffic }
   world.tick()
@@ -83,8 +80,7 @@ fn lone_walk(take layout: Layout, from: Way, to: Way) -> World {
 }
 
 test "a walker's stepping stones show its whole way around, from its one booking" {
-  (from, to) =
-    (Way { road: :amber, track: :sidewalk(:left) }, Way { road: :azure, track: :sidewalk(:right) })
+  (from, to) = (sidewalk(:amber, :left), sidewalk(:azure, :right))
   var world = lone_walk(Preset.crossroads.layout().with_crosswalks(true), from, to)
   junction = copy world.traffic.junction
   surfaces = world.exposure.footsteps.map(step => surface_at(junction, junction.curbs(), step.to))
@@ -98,8 +94,7 @@ test "a walker's stepping stones show its whole way around, from its one booking
 }
 
 test "the long way around a closed crosswalk takes one booking, and its stones show all of it" {
-  (from, to) =
-    (Way { road: :rose, track: :sidewalk(:right) }, Way { road: :amber, track: :sidewalk(:left) })
+  (from, to) = (sidewalk(:rose, :right), sidewalk(:amber, :left))
   var world = lone_walk(closing(Preset.five_ways.layout(), [:teal]), from, to)
   (junction, steps) = (copy world.traffic.junction, copy world.exposure.footsteps)
   surfaces = steps.map(step => surface_at(junction, junction.curbs(), step.to))
@@ -195,35 +190,26 @@ test "just those who stand with a booking wear a draining ring, in their own col
   expect kinds.has("car") and kinds.has("walker")
 }
 
-// The town as the page opens it, after it has run for this many ticks.
-fn opened_for(ticks: Int, has_crosswalks: Bool) -> World {
+// Who is sent in the town as the page opens it, after it has run for this many ticks.
+fn trips_sent_after(ticks: Int, has_crosswalks: Bool, errand: Errand) -> List<Trip> {
   var world = World(Preset.five_ways.layout(), 60)
   world.arrange(Preset.five_ways.layout().with_crosswalks(has_crosswalks), 60, false)
   for _ in 0..ticks { world.tick() }
-  world
+  trips_sent(edit world.traffic, errand)
 }
-
-fn trips_sent(take world: World, errand: Errand) -> List<Trip> {
-  before = world.traffic.travelers.size
-  expect world.send(errand)
-  world.traffic.travelers[before..].map(each => each.course.trip)
-}
-
-fn sidewalk(road: RoadName, side: Side) -> Way { Way { road, track: :sidewalk(side) } }
 
 test "W's walker crosses clockwise, though someone is strolling far up its sidewalk" {
   (road, ticks) = each((RoadName.azure, 0), (RoadName.teal, 236))
-  expect trips_sent(opened_for(ticks, true), :walker(road))
-    == [Trip { kind: :walker, from: sidewalk(road, :right), to: sidewalk(road, :left) }]
+  expect trips_sent_after(ticks, true, :walker(road)) == [walk_over(road, :right, :left)]
 }
 
 test "without crosswalks, strollers don't push W's walker onto another road" {
-  [trip] = trips_sent(opened_for(1341, false), :walker(RoadName.lime)) else panic("W sends one")
+  [trip] = trips_sent_after(1341, false, :walker(RoadName.lime)) else panic("W sends one")
   expect trip.from.road == :lime and trip.to.road == :lime and trip.from != trip.to
 }
 
 test "a stroller doesn't keep a crowd off its road" {
-  expect Set.of(trips_sent(opened_for(60, false), :crowd).map(trip => trip.from.road)).size == 5
+  expect Set.of(trips_sent_after(60, false, :crowd).map(trip => trip.from.road)).size == 5
 }
 
 // How plainly each of the travelers who are still there is drawn, from 0 to 1.
@@ -374,12 +360,9 @@ test "until a crosswalk is closed, everyone is booked and moves as they did with
 }
 
 test "a lone walker who's strolling up to the junction isn't waiting" {
-  var layout = Preset.five_ways.layout()
-  for road in copy layout.roads {
-    demand = Demand { cars: 0, buses: 0, walkers: if road.name == :amber { 1 } else { 0 } }
-    layout.put(Road { ..road, demand })
-  }
-
+  var layout = with_demand(Preset.five_ways.layout(), none_at_all)
+  amber = layout.road(:amber) else panic("every preset has it")
+  layout.put(Road { ..amber, demand: Demand { ..none_at_all, walkers: 1 } })
   var scene = Scene(layout)
   while not (scene.world.traffic.travelers is [walker] and walker.at() == -1000) { scene.tick() }
   expect rings_in(scene.world).is_empty() and scene.world.report().longest_wait == 0

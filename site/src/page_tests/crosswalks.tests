@@ -2,11 +2,10 @@
 import test_tabs { BrowserTab, css }
 import ../picture/figures { figures_in }
 import ../picture/tiles { tiles_in }
-import ../town/crosswalks { surface_at }
 import ../town/junction { Junction, crosswalk_width, half_width, outward, place_on }
 import ../town/layout { Layout, Road, RoadName }
 import ../town/presets { Preset }
-import ../town/samples { closing }
+import ../town/samples { closing, surface_at }
 import ./helpers/picture { Picture, brightness, five_ways, skip }
 import ./helpers/twin { distance_to_nearest, figures_of, first_world, sent_into }
 import ./helpers/viewer {

@@ -3,11 +3,11 @@ import shading { srgb, vec2 }
 import test_tabs { BrowserTab, TestColor, css, wait }
 import ../picture/figures { figures_in }
 import ../rules/ledger { TravelerId }
-import ../town/crosswalks { surface_at }
 import ../town/errands { Errand }
 import ../town/junction { Junction, Side, Way, place_on }
 import ../town/layout { RoadName }
 import ../town/presets { Preset }
+import ../town/samples { surface_at }
 import ../town/squares { Body }
 import ../town/traveler { Traveler }
 import ../world { World }

@@ -1,7 +1,7 @@
 import ./junction { Side, Track, distance_past }
 import ./layout { Bearing, Lanes, Layout, RoadName }
 import ./presets { Preset }
-import ./samples { awkward_layouts, both_ways, closing, closing_some, layout_of, overlap }
+import ./samples { awkward_layouts, both_ways, closing, closing_some, drive, layout_of, overlap }
 import ./squares { center_of, square_at, square_size }
 
 fn from_the_top(kind: Kind, to: Way) -> Course {
@@ -31,8 +31,7 @@ test "wherever a body is, the sweep has the squares under it" (
   is_bus: Bool,
 ) {
   junction = Junction(layout_of(shapes))
-  (from, to) = (Way { road: :amber, track: :lane(0) }, Way { road: :teal, track: :lane(0) })
-  course = Course(junction, Trip { kind: if is_bus { :bus } else { :car }, from, to })
+  course = Course(junction, Trip { ..drive(:amber, :teal), kind: if is_bus { :bus } else { :car } })
   patches = Map.of(course.sweep().patches, patch => (patch.square, patch))
   for at in 1..=course.booked_end by 13 {
     for point in course.body_at(meters(at)).outline() {

@@ -1,29 +1,12 @@
 // These tests follow a walker's body along its whole course, and ask what's under it.
 import ./course { Course, Trip, meters }
-import ./junction { Curb, Side, distance_past, past_plaza, sidewalk_width }
+import ./junction { Curb, Side, distance_past }
 import ./layout { Bearing, Lanes, Layout, RoadName }
 import ./presets { Preset }
-import ./samples { awkward_layouts, closing, closing_some, layout_of, sidewalks_of }
-import ./squares { center_of }
-
-// What the picture has at a place. Where two crosswalks join, it counts as the nearer road's.
-pub type Surface = paving | crosswalk(RoadName) | asphalt | grass
-
-pub fn surface_at(junction: Junction, curbs: [Curb], at: Vec2) -> Surface {
-  past_curb = distance_past(curbs, at)
-  if past_curb > 0 {
-    is_paved = past_curb < sidewalk_width or past_plaza(at, junction.radius, past_curb) < 0
-    return if is_paved { :paving } else { :grass }
-  }
-
-  road = junction.layout.roads.max_by(each => centimeters(outward(each).dot(at)))
-    else panic("it has roads")
-  inside_mouth = junction.radius - outward(road).dot(at)
-  is_striped = road.has_crosswalk and 0 <= inside_mouth <= crosswalk_width
-  if is_striped { :crosswalk(road.name) } else { :asphalt }
+import ./samples {
+  awkward_layouts, closing, closing_some, layout_of, sidewalk, sidewalks_of, surface_at, walk_over,
 }
-
-fn centimeters(length: F32) -> Int { (length * 100).to_int_clamped() }
+import ./squares { center_of }
 
 // Returns the roads whose center lines it crosses, in order.
 fn expect_safe_walk(
@@ -56,8 +39,6 @@ fn expect_safe_walk(
 
   crossed
 }
-
-fn sidewalk(road: RoadName, side: Side) -> Way { Way { road, track: :sidewalk(side) } }
 
 fn roads_walked_over(layout: Layout, from: Way, to: Way) -> List<RoadName> {
   junction = Junction(layout.with_crosswalks(true))
@@ -187,8 +168,7 @@ test "walkers who go over a crosswalk in opposite directions share none of its s
   junction = Junction(Preset.five_ways.layout().with_crosswalks(true))
   (road, curbs) = (each(RoadName.amber, :teal, :rose, :azure, :lime), junction.curbs())
   squares = [(Side.left, Side.right), (:right, :left)].map(((from, to)) => {
-    trip = Trip { kind: :walker, from: sidewalk(road, from), to: sidewalk(road, to) }
-    Course(junction, trip).sweep().patches.map(patch => patch.square)
+    Course(junction, walk_over(road, from, to)).sweep().patches.map(patch => patch.square)
   })
 
   common = squares[0].filter(square => squares[1].has(square))

@@ -2,7 +2,7 @@ import shading { vec2 }
 import ./course { meters }
 import ./junction { crosswalk_width }
 import ./presets { Preset }
-import ./samples { closing, closing_some, layout_of }
+import ./samples { closing, closing_some, layout_of, trips_sent, walk_over }
 
 fn empty_five_ways() -> Traffic { Traffic(Preset.five_ways.layout(), 60, 1) }
 
@@ -40,14 +40,6 @@ fn crossroads_with_crosswalks() -> Traffic {
   Traffic(Preset.crossroads.layout().with_crosswalks(true), 60, 1)
 }
 
-fn over(road: RoadName, from: Side, to: Side) -> Trip {
-  Trip {
-    kind: :walker,
-    from: Way { road, track: :sidewalk(from) },
-    to: Way { road, track: :sidewalk(to) },
-  }
-}
-
 // Teal goes up the picture and Rose to the right, so Teal's left sidewalk and Rose's right one are
 // on the corner between them. Amber's right one is on the corner between Azure and Amber.
 test "a tap or the button sends a walker over the right crosswalk, from the right end" {
@@ -56,8 +48,10 @@ test "a tap or the button sends a walker over the right crosswalk, from the righ
     expect run(edit traffic, errand)
   }
 
-  expect traffic.travelers.map(walker => walker.course.trip)
-    == [over(:teal, :left, :right), over(:rose, :right, :left), over(:amber, :right, :left)]
+  expect traffic.travelers.map(walker => walker.course.trip) == [
+    walk_over(:teal, :left, :right), walk_over(:rose, :right, :left),
+    walk_over(:amber, :right, :left),
+  ]
   starts = traffic.travelers.map(walker => walker.course.point_at(0).map(part => part.sign()))
   expect starts == [vec2(1, -1), vec2(1, -1), vec2(-1, 1)]
 }
@@ -83,12 +77,13 @@ test "a walker starts from the other end once its own is full, and then not at a
   errand = each(Errand.walker(RoadName.teal), :walker_through(vec2(-3, -10)))
   while run(edit traffic, errand) {}
   expect traffic.travelers.map(walker => walker.course.trip)
-    == List.filled(3, over(:teal, :right, :left)) + List.filled(3, over(:teal, :left, :right))
+    == List.filled(3, walk_over(:teal, :right, :left))
+      + List.filled(3, walk_over(:teal, :left, :right))
 }
 
 test "a walker falls in behind one or two, however far back, and not behind three" {
   var traffic = crossroads_with_crosswalks()
-  expect traffic.admit(over(:teal, :right, :left), -2700, :sent)
+  expect traffic.admit(walk_over(:teal, :right, :left), -2700, :sent)
   for _ in 0..3 { expect run(edit traffic, :walker(RoadName.teal)) }
   expect traffic.travelers.map(walker => (walker.course.trip.from.track, walker.at())) == [
     (:sidewalk(:right), -2700),
@@ -101,7 +96,7 @@ test "a walker falls in behind one or two, however far back, and not behind thre
 test "a crowd sets out from a road that has one sidewalk full" (seed: u8) {
   var traffic = Traffic(Preset.crossroads.layout(), 60, seed)
   for _ in 0..3 {
-    expect traffic.admit(over(:teal, :right, :left), walker_start, :sent)
+    expect traffic.admit(walk_over(:teal, :right, :left), walker_start, :sent)
   }
 
   expect run(edit traffic, :crowd)
@@ -110,24 +105,24 @@ test "a crowd sets out from a road that has one sidewalk full" (seed: u8) {
 
 fn trip_sent(layout: Layout, errand: Errand) -> Trip? {
   var traffic = Traffic(layout, 60, 1)
-  expect run(edit traffic, errand) == not traffic.travelers.is_empty()
-  traffic.travelers.first()?.course.trip
+  trips_sent(edit traffic, errand).first()
 }
 
 test "a tap or the button passes over a closed crosswalk" {
   no_teal = closing(Preset.crossroads.layout(), [:teal])
-  expect trip_sent(no_teal, :walker_through(vec2(3, -10))) == over(:rose, :right, :left)
+  expect trip_sent(no_teal, :walker_through(vec2(3, -10))) == walk_over(:rose, :right, :left)
 
   no_amber = closing(Preset.crossroads.layout(), [:amber])
-  expect trip_sent(no_amber, :walker(RoadName.amber)) == over(:teal, :right, :left)
-  expect trip_sent(no_amber, :walker(none)) == over(:teal, :right, :left)
-  expect trip_sent(no_amber, :walker(RoadName.azure)) == over(:azure, :right, :left)
+  expect trip_sent(no_amber, :walker(RoadName.amber)) == walk_over(:teal, :right, :left)
+  expect trip_sent(no_amber, :walker(none)) == walk_over(:teal, :right, :left)
+  expect trip_sent(no_amber, :walker(RoadName.azure)) == walk_over(:azure, :right, :left)
 }
 
 test "the button goes clockwise to an open crosswalk, whatever the toolbar's order" {
   layout = layout_of([(300, 1), (200, 1), (100, 1), (0, 1)])
-  expect trip_sent(closing(layout, [:amber]), :walker(none)) == over(:azure, :right, :left)
-  expect trip_sent(closing(layout, [:amber, :azure]), :walker(none)) == over(:rose, :right, :left)
+  expect trip_sent(closing(layout, [:amber]), :walker(none)) == walk_over(:azure, :right, :left)
+  expect trip_sent(closing(layout, [:amber, :azure]), :walker(none))
+    == walk_over(:rose, :right, :left)
 }
 
 test "a tap takes the nearest open crosswalk, from its nearer end" (x: i8, y: i8, closed: u8) {

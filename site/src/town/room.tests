@@ -1,19 +1,12 @@
 import ./course { Course }
 import ./junction { Junction }
 import ./presets { Preset }
+import ./samples { drive }
+
+fn cruising(at: Int) -> Motion { Motion { at, speed: Kind.car.cruise } }
 
 test "nobody starts on top of the one ahead" {
-  trip = Trip {
-    kind: :car,
-    from: Way { road: :teal, track: :lane(0) },
-    to: Way { road: :azure, track: :lane(0) },
-  }
-
-  [ahead, too_near, far_enough] = [-11_800, -12_000, -13_000].map(at => Motion {
-    at,
-    speed: Kind.car.cruise,
-  }) else panic("there are three")
-
-  leader = Traveler(1, Course(Junction(Preset.crossroads.layout()), trip), ahead, :sent)
-  expect not is_clear(too_near, leader) and is_clear(far_enough, leader)
+  course = Course(Junction(Preset.crossroads.layout()), drive(:teal, :azure))
+  leader = Traveler(1, course, cruising(-11_800), :sent)
+  expect not is_clear(cruising(-12_000), leader) and is_clear(cruising(-13_000), leader)
 }

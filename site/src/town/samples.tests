@@ -1,8 +1,17 @@
-// Things that the town's tests share.
-import ./junction { Side, Way }
-import ./layout { Bearing, Lanes, Layout, Road, RoadName }
+// Things that the town's tests share. The only others are bystander.tests, and `take_square`.
+import shading { Vec2 }
+import ./course { Course, Trip }
+import ./errands { Errand }
+import ./junction {
+  Curb, Junction, Side, Way, crosswalk_width, distance_past, outward, past_plaza, sidewalk_width,
+}
+import ./layout { Bearing, Demand, Lanes, Layout, Road, RoadName }
 import ./presets { Preset }
-import ./squares { Body }
+import ./squares { Body, square_at }
+import ./traffic { Traffic, take_square }
+
+pub const rush_hour = Demand { cars: 60, buses: 6, walkers: 8 }
+pub const none_at_all = Demand { cars: 0, buses: 0, walkers: 0 }
 
 // A junction of just this shape, if there can be one. Otherwise it's what the viewer would get by
 // moving and adding roads to match.
@@ -37,6 +46,11 @@ pub fn awkward_layouts() -> List<Layout> {
   ]
 }
 
+pub fn with_demand(take layout: Layout, demand: Demand) -> Layout {
+  for road in copy layout.roads { layout.put(Road { ..road, demand }) }
+  layout
+}
+
 // Each of these layouts as it is, and with crosswalks.
 pub fn both_ways(layouts: [Layout]) -> List<Layout> {
   layouts + layouts.map(layout => layout.with_crosswalks(true))
@@ -56,11 +70,44 @@ pub fn closing_some(layout: Layout, bits: u8) -> Layout {
   closing(layout, RoadName.all.filter(name => ((bits >> Int(name)) & 1) == 1))
 }
 
+pub fn sidewalk(road: RoadName, side: Side) -> Way { Way { road, track: :sidewalk(side) } }
+
 pub fn sidewalks_of(layout: Layout) -> List<Way> {
-  layout.roads.flat_map(road => Side.all.map(side => Way {
-    road: road.name,
-    track: :sidewalk(side),
-  }))
+  layout.roads.flat_map(road => Side.all.map(side => sidewalk(road.name, side)))
+}
+
+pub fn walk_over(road: RoadName, from: Side, to: Side) -> Trip {
+  Trip { kind: :walker, from: sidewalk(road, from), to: sidewalk(road, to) }
+}
+
+// A car's trip between two inner lanes.
+pub fn drive(from: RoadName, to: RoadName) -> Trip {
+  Trip {
+    kind: :car,
+    from: Way { road: from, track: :lane(0) },
+    to: Way { road: to, track: :lane(0) },
+  }
+}
+
+pub fn trips_sent(edit traffic: Traffic, errand: Errand) -> List<Trip> {
+  before = traffic.travelers.size
+  expect errands.run(edit traffic, errand) == (traffic.travelers.size > before)
+  traffic.travelers[before..].map(each => each.course.trip)
+}
+
+// An empty crossroads, where a car has waited 7 s and stands at Teal's line. The square in front of
+// it is taken for this many ticks more.
+pub fn car_before_a_gap(ticks_off: Int, wait_limit: Size = 60) -> Traffic {
+  var traffic = Traffic(with_demand(Preset.crossroads.layout(), none_at_all), wait_limit, 1)
+  square = square_at(Course(traffic.junction, drive(:teal, :azure)).point_at(0.1))
+  take_square(edit traffic, square, 70 + ticks_off)
+
+  expect traffic.admit(drive(:teal, :azure), -2000, :sent)
+  traffic.is_closed = true
+  for _ in 0..70 { traffic.tick() }
+  traffic.is_closed = false
+  expect traffic.travelers[0].at() == 0 and traffic.travelers[0].was_at == 0
+  traffic
 }
 
 // Two rectangles overlap unless one of their four axes separates them.
@@ -73,3 +120,22 @@ pub fn overlap(a: Body, b: Body) -> Bool {
     })
   })
 }
+
+// What the picture has at a place. Where two crosswalks join, it counts as the nearer road's.
+pub type Surface = paving | crosswalk(RoadName) | asphalt | grass
+
+pub fn surface_at(junction: Junction, curbs: [Curb], at: Vec2) -> Surface {
+  past_curb = distance_past(curbs, at)
+  if past_curb > 0 {
+    is_paved = past_curb < sidewalk_width or past_plaza(at, junction.radius, past_curb) < 0
+    return if is_paved { :paving } else { :grass }
+  }
+
+  road = junction.layout.roads.max_by(each => centimeters(outward(each).dot(at)))
+    else panic("it has roads")
+  inside_mouth = junction.radius - outward(road).dot(at)
+  is_striped = road.has_crosswalk and 0 <= inside_mouth <= crosswalk_width
+  if is_striped { :crosswalk(road.name) } else { :asphalt }
+}
+
+fn centimeters(length: F32) -> Int { (length * 100).to_int_clamped() }

@@ -1,25 +1,18 @@
 // These tests watch whole runs of traffic from outside, as a bystander with a tape measure would.
 import shading { vec2 }
-import ../rules/ledger { Hold }
+import ../rules/ledger { Hold, Square }
 import ../rules/motion { acceleration, braking }
 import ./bystander { Bystander }
 import ./course { meters }
-import ./crosswalks { surface_at }
 import ./errands { Errand }
 import ./junction { Side, Way }
 import ./layout { Bearing, Demand, Lanes, RoadName }
 import ./presets { Preset }
 import ./samples {
-  awkward_layouts, both_ways, closing, closing_some, layout_of, overlap, sidewalks_of,
+  awkward_layouts, both_ways, car_before_a_gap, closing, closing_some, drive, layout_of,
+  none_at_all, overlap, rush_hour, sidewalks_of, surface_at, trips_sent, walk_over, with_demand,
 }
 import ./squares { square_at }
-
-const rush_hour = Demand { cars: 60, buses: 6, walkers: 8 }
-
-fn with_demand(take layout: Layout, demand: Demand) -> Layout {
-  for road in copy layout.roads { layout.put(Road { ..road, demand }) }
-  layout
-}
 
 fn expect_no_collision(traffic: Traffic, share: F32) {
   bodies = traffic.travelers.map(traveler => traveler.course.body_at(traveler.along(share)))
@@ -151,15 +144,11 @@ test "in any junction, everyone keeps their turn when crowds are sent" (
   }
 }
 
-const none_at_all = Demand { cars: 0, buses: 0, walkers: 0 }
-
 // No run has been found in which a walker stops before the one ahead does, so this one is made to.
 test "a walker who stops behind one who's still moving doesn't lock the junction" {
   var traffic = Traffic(with_demand(Preset.fork.layout(), none_at_all), 0, 1)
-  (left, right) =
-    (Way { road: :amber, track: :sidewalk(:left) }, Way { road: :amber, track: :sidewalk(:right) })
   for at in [-1000, -1400] {
-    expect traffic.admit(Trip { kind: :walker, from: left, to: right }, at, :sent)
+    expect traffic.admit(walk_over(:amber, :left, :right), at, :sent)
   }
 
   for _ in 0..4 { traffic.travelers[1].advance(0) }
@@ -167,28 +156,11 @@ test "a walker who stops behind one who's still moving doesn't lock the junction
   expect watch(edit traffic, 10).map(grant => grant.id) == [0, 1]
 }
 
-fn drive(from: RoadName, to: RoadName) -> Trip {
-  Trip {
-    kind: :car,
-    from: Way { road: from, track: :lane(0) },
-    to: Way { road: to, track: :lane(0) },
-  }
-}
-
-// An empty crossroads, where a car has waited 7 s and stands at Teal's line. The square in front of
-// it is taken for this many ticks more.
-pub fn car_before_a_gap(ticks_off: Int, wait_limit: Size = 60) -> Traffic {
-  var traffic = Traffic(with_demand(Preset.crossroads.layout(), none_at_all), wait_limit, 1)
-  square = square_at(Course(traffic.junction, drive(:teal, :azure)).point_at(0.1))
-  expect traffic.desk.request(-1, [Hold { square, from: 0, until: 70 + ticks_off }])
+// Books a square for nobody, until this tick. It can't be in samples.tests, since only the traffic
+// and its own tests can write to its desk.
+pub fn take_square(edit traffic: Traffic, square: Square, until: Int) {
+  expect traffic.desk.request(-1, [Hold { square, from: 0, until }])
   traffic.desk.forget(-1)
-
-  expect traffic.admit(drive(:teal, :azure), -2000, :sent)
-  traffic.is_closed = true
-  for _ in 0..70 { traffic.tick() }
-  traffic.is_closed = false
-  expect traffic.travelers[0].at() == 0 and traffic.travelers[0].was_at == 0
-  traffic
 }
 
 // How many ticks a plan spends behind the line.
@@ -250,14 +222,6 @@ test "while a road is held, everyone stops at the lines, and afterward they all 
   expect held.all(id => granted.has(id))
 }
 
-fn walk_over(road: RoadName, from: Side, to: Side) -> Trip {
-  Trip {
-    kind: :walker,
-    from: Way { road, track: :sidewalk(from) },
-    to: Way { road, track: :sidewalk(to) },
-  }
-}
-
 test "a walker who's cut off by a second closed crosswalk fades, and no more set out" {
   layout = with_demand(Preset.crossroads.layout(), none_at_all)
   var traffic = Traffic(closing(layout, [:amber]), 0, 1)
@@ -290,12 +254,6 @@ test "the same vehicles come whichever crosswalks are closed, and with all close
 // README.md's rule.
 fn has_room(traffic: Traffic, way: Way) -> Bool {
   traffic.travelers.count(each => each.course.trip.from == way and each.at() <= 0) < 3
-}
-
-fn trips_sent(edit traffic: Traffic, errand: Errand) -> List<Trip> {
-  before = traffic.travelers.size
-  expect errands.run(edit traffic, errand) == (traffic.travelers.size > before)
-  traffic.travelers[before..].map(each => each.course.trip)
 }
 
 fn expect_room_for_a_walker(edit traffic: Traffic, road: RoadName) {

@@ -1,19 +1,14 @@
 import ../rules/ledger { Hold }
-import ./course { Trip }
 import ./errands
-import ./junction { Way }
 import ./layout { RoadName }
 import ./presets { Preset }
 import ./queues { leaders_of }
+import ./samples { drive }
 import ./traffic { Traffic }
 
-fn course_between(from: RoadName, to: RoadName) -> Course {
-  (entrance, exit) = (Way { road: from, track: :lane(0) }, Way { road: to, track: :lane(0) })
-  Course(Junction(Preset.crossroads.layout()), Trip { kind: :car, from: entrance, to: exit })
-}
-
 fn car(id: TravelerId, from: RoadName, to: RoadName, at: Int) -> Traveler {
-  Traveler(id, course_between(from, to), Motion { at, speed: Kind.car.cruise }, :sent)
+  course = Course(Junction(Preset.crossroads.layout()), drive(from, to))
+  Traveler(id, course, Motion { at, speed: Kind.car.cruise }, :sent)
 }
 
 fn book(edit traveler: Traveler, edit desk: Desk) -> Plan? {
