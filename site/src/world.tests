@@ -128,30 +128,19 @@ fn is_standing_unbooked(traveler: Traveler) -> Bool {
   traveler.journey.motion.speed == 0 and not traveler.is_booked()
 }
 
+// At each tick, the scene looks for the rings and its bystander checks that nobody is passed.
 test "a walker who stands in a queue has a ring, and isn't passed once it's past the limit" {
-  var world = World(Preset.five_ways.layout(), 60), stopped_at = Map<Int, Tick>()
-  var overdue_seen = 0
+  var scene = Scene(Preset.five_ways.layout()), standing_overdue = 0
   for ticks in 0..300 {
-    if ticks % 20 == 0 and ticks < 100 { expect world.send(:crowd) }
-    asked_at = copy world.traffic.desk.waiting
-    now = world.traffic.desk.now
-    world.tick()
-    granted = world.traffic.travelers.filter(each => each.journey.booking?.step == 1)
-    for walker in world.traffic.travelers.filter(each => each.kind() == :walker) {
-      if is_standing_unbooked(walker) {
-        _ = stopped_at.get_or_insert(walker.id(), now + 1)
-        expect ring_of(world, walker) is not none
-      }
-
-      since = stopped_at.get(walker.id()) else continue
-      if walker.is_booked() or now - since <= 60 { continue }
-      overdue_seen += 1
-      expect world.report().mood is :holding_for(_, _)
-      expect granted.all(each => (asked_at.get(each.id()) else now) <= since)
+    if ticks % 20 == 0 and ticks < 100 { scene.send_crowd() }
+    scene.tick()
+    for traveler in scene.bystander.overdue(scene.world.traffic) {
+      expect scene.world.report().mood is :holding_for(_, _)
+      if traveler.kind() == :walker and is_standing_unbooked(traveler) { standing_overdue += 1 }
     }
   }
 
-  expect overdue_seen > 0
+  expect standing_overdue > 0
 }
 
 test "a car that books a gap 20 s ahead trades its red ring for one that drains" {

@@ -34,7 +34,7 @@ pub fn Bystander.watch(edit self, edit traffic: Traffic, seconds: Int) {
 // Call this after each tick, and after anything that the viewer does.
 pub fn Bystander.look(edit self, traffic: Traffic) {
   for traveler in traffic.travelers {
-    if has_to_wait(traveler) { _ = @began.get_or_insert(traveler.id(), traffic.desk.now) }
+    if has_to_wait(traveler) and not @began.has(traveler.id()) { @begin_wait(traffic, traveler) }
     if traveler.is_booked() and not @booked.has(traveler.id()) {
       @sightings.push(Sighting { id: traveler.id(), at: traffic.desk.now })
     }
@@ -51,6 +51,23 @@ pub fn Bystander.look(edit self, traffic: Traffic) {
   @booked = Set.of(traffic.travelers.filter(each => each.is_booked()).map(each => each.id()))
 }
 
+// Those who still have no booking, though they were past the limit when the latest were made.
+pub fn Bystander.overdue(self, traffic: Traffic) -> List<Traveler> {
+  traffic.travelers.filter(each => {
+    since = @began.get(each.id()) else return false
+    not each.is_booked() and traffic.desk.now - 1 - since > traffic.desk.wait_limit
+  })
+}
+
+// A wait also starts that of anyone who set out earlier down the same way, and isn't waiting yet.
+fn Bystander.begin_wait(edit self, traffic: Traffic, traveler: Traveler) {
+  for other in traffic.travelers {
+    if other.course.trip.from == traveler.course.trip.from and other.id() <= traveler.id() {
+      _ = @began.get_or_insert(other.id(), traffic.desk.now)
+    }
+  }
+}
+
 // The distances are README.md's.
 fn has_to_wait(traveler: Traveler) -> Bool {
   if traveler.kind() != :walker { return traveler.at() >= -5400 }
@@ -64,10 +81,8 @@ fn is_beyond_the_junction(traveler: Traveler) -> Bool {
 // The latest bookings were made a tick ago.
 fn Bystander.expect_nobody_passed(self, traffic: Traffic) {
   granted = traffic.travelers.filter(each => each.is_booked() and not @booked.has(each.id()))
-  for traveler in traffic.travelers {
-    since = @began.get(traveler.id()) else continue
-    if traveler.is_booked() or traffic.desk.now - 1 - since <= traffic.desk.wait_limit { continue }
-    expect granted.all(each => @began[each.id()] <= since)
+  for traveler in @overdue(traffic) {
+    expect granted.all(each => @began[each.id()] <= @began[traveler.id()])
   }
 }
 

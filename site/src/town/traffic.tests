@@ -98,26 +98,17 @@ test "at rush hour the limit is reached, and still nobody waits for long" {
   expect traffic.desk.waiting.all((id, _) => traffic.desk.waited(id) < 600)
 }
 
-// This keeps its own record of when each wait began, so it also covers those who are stuck in a
-// queue, whom the desk might otherwise never hear of.
+// The bystander also covers those who are stuck in a queue, whom the desk might never hear of.
 test "at rush hour, no newcomer is booked before someone who has queued past the limit" {
   set_time_limit(5m)
   var traffic = Traffic(with_demand(Preset.five_ways.layout(), rush_hour), 30, 5)
-  var began = Map<TravelerId, Int>(), overdue_seen = 0
-  for now in 0..900 {
-    for traveler in traffic.travelers {
-      is_queuing = traveler.kind() == :walker and traveler.at() == traveler.was_at
-      if traveler.at() >= -traveler.kind().asks_from or is_queuing {
-        _ = began.get_or_insert(traveler.id(), now)
-      }
-    }
-
+  var bystander = Bystander(), overdue_seen = 0
+  for _ in 0..900 {
     grants = traffic.tick()
-    for traveler in traffic.travelers {
-      since = began.get(traveler.id()) else continue
-      if traveler.is_booked() or now - since <= 30 { continue }
+    bystander.look(traffic)
+    for traveler in bystander.overdue(traffic) {
       overdue_seen += 1
-      expect grants.all(grant => began[grant.id] <= since)
+      expect grants.all(grant => bystander.began[grant.id] <= bystander.began[traveler.id()])
     }
   }
 
@@ -153,6 +144,12 @@ test "a walker who stops behind one who's still moving doesn't lock the junction
 
   for _ in 0..4 { traffic.travelers[1].advance(0) }
   start_waits(edit traffic.desk, traffic.travelers)
+
+  // The wait of the one behind starts that of the one ahead.
+  var bystander = Bystander(), watched = copy traffic
+  bystander.look(watched)
+  bystander.watch(edit watched, 10)
+  expect bystander.began[0] == 0 and bystander.began[1] == 0
   expect watch(edit traffic, 10).map(grant => grant.id) == [0, 1]
 }
 
