@@ -5,11 +5,71 @@ import ./rules/ledger { TravelerId }
 import ./town/bystander { Bystander }
 import ./town/course { Trip }
 import ./town/junction { Way }
-import ./town/layout { Bearing, Demand, Lanes, Road, RoadName }
+import ./town/layout { Demand, Road, RoadName }
 import ./town/presets { Preset }
 import ./town/samples {
-  Surface, car_before_a_gap, closing, none_at_all, sidewalk, surface_at, trips_sent, walk_over,
-  with_demand,
+  Edit, Surface, controls_after, car_before_a_gap, closing, none_at_all, sidewalk, surface_at,
+  trips_sent, walk_over, with_demand,
+}
+
+// The town as the page opens it, with a bystander who has been there all along.
+data Scene { world: World, bystander: Bystander = Bystander() }
+
+fn Scene.new(layout: Layout) -> Scene {
+  var scene = Scene { world: World { traffic: Traffic(layout, 60, seed) } }
+  scene.run_for(head_start_seconds)
+  scene
+}
+
+fn Scene.run_for(edit self, seconds: Int) {
+  for _ in 0..seconds * ticks_per_second { @tick() }
+}
+
+fn Scene.tick(edit self) {
+  @world.tick()
+  @bystander.look(@world.traffic)
+  for walker in @world.traffic.travelers {
+    if walker.kind() != :walker or not is_standing_unbooked(walker) { continue }
+    expect ring_of(@world, walker) is not none
+    if @world.traffic.desk.now - @bystander.began[walker.id()] > @world.traffic.desk.wait_limit {
+      expect @world.report().mood != :flowing
+    }
+  }
+}
+
+fn Scene.arrange(edit self, layout: Layout, is_closed: Bool = false) {
+  @world.arrange(layout, 60, is_closed)
+  @bystander.look(@world.traffic)
+}
+
+// Returns those who set out.
+fn Scene.send_crowd(edit self) -> ignorable List<TravelerId> {
+  before = @world.traffic.travelers.size
+  expect @world.send(:crowd)
+  @bystander.look(@world.traffic)
+  @world.traffic.travelers[before..].map(each => each.id())
+}
+
+fn Scene.is_unbooked(self, id: TravelerId) -> Bool {
+  @world.traffic.travelers.any(each => each.id() == id and not each.is_booked())
+}
+
+// The ring around a car or a walker.
+fn ring_of(world: World, traveler: Traveler) -> Ring? {
+  center = traveler.course.body_at(traveler.along(world.share)).center
+  rings_in(world).first_where(ring => (ring.center - center).length() < 0.1)
+}
+
+fn is_red(ring: Ring?) -> Bool { ring is some(found) and found.waited > 1 }
+
+fn is_standing_unbooked(traveler: Traveler) -> Bool {
+  traveler.journey.motion.speed == 0 and not traveler.is_booked()
+}
+
+fn swung_by_a_degree(take layout: Layout) -> Layout {
+  amber = layout.road(:amber) else panic("every preset has it")
+  layout.put(Road { ..amber, bearing: amber.bearing + 1 })
+  layout
 }
 
 test "the town keeps time, whatever the frame rate" {
@@ -116,16 +176,6 @@ test "finishing a fade removes the old picture, and leaves the new one and the c
   world.finish_fading()
   expect world.ghosts.is_empty() and world.exposure.tracks == fresh and world.now() == now
   expect world.exposure.footsteps.all(stitch => stitch.voided > now)
-}
-
-// The ring around a car or a walker.
-fn ring_of(world: World, traveler: Traveler) -> Ring? {
-  center = traveler.course.body_at(traveler.along(world.share)).center
-  rings_in(world).first_where(ring => (ring.center - center).length() < 0.1)
-}
-
-fn is_standing_unbooked(traveler: Traveler) -> Bool {
-  traveler.journey.motion.speed == 0 and not traveler.is_booked()
 }
 
 // At each tick, the scene looks for the rings and its bystander checks that nobody is passed.
@@ -241,43 +291,6 @@ test "those who come by themselves fade in, over half a second" {
   }
 }
 
-// The town as the page opens it, with a bystander who has been there all along.
-data Scene { world: World, bystander: Bystander = Bystander() }
-
-fn Scene.new(layout: Layout) -> Scene {
-  var scene = Scene { world: World { traffic: Traffic(layout, 60, seed) } }
-  scene.run_for(head_start_seconds)
-  scene
-}
-
-fn Scene.run_for(edit self, seconds: Int) {
-  for _ in 0..seconds * ticks_per_second { @tick() }
-}
-
-fn Scene.tick(edit self) {
-  @world.tick()
-  @bystander.look(@world.traffic)
-  for walker in @world.traffic.travelers {
-    if walker.kind() != :walker or not is_standing_unbooked(walker) { continue }
-    expect ring_of(@world, walker) is not none
-    if @world.traffic.desk.now - @bystander.began[walker.id()] > 60 {
-      expect @world.report().mood != :flowing
-    }
-  }
-}
-
-// Returns those who set out.
-fn Scene.send_crowd(edit self) -> ignorable List<TravelerId> {
-  before = @world.traffic.travelers.size
-  expect @world.send(:crowd)
-  @bystander.look(@world.traffic)
-  @world.traffic.travelers[before..].map(each => each.id())
-}
-
-fn Scene.is_unbooked(self, id: TravelerId) -> Bool {
-  @world.traffic.travelers.any(each => each.id() == id and not each.is_booked())
-}
-
 test "three crowds keep their turns, and are all booked within three minutes" {
   set_time_limit(5m)
   preset = each(Preset.all).layout()
@@ -357,12 +370,6 @@ test "a lone walker who's strolling up to the junction isn't waiting" {
   expect rings_in(scene.world).is_empty() and scene.world.report().longest_wait == 0
 }
 
-fn swung_by_a_degree(take layout: Layout) -> Layout {
-  amber = layout.road(:amber) else panic("every preset has it")
-  layout.put(Road { ..amber, bearing: amber.bearing + 1 })
-  layout
-}
-
 // The ticks that each traveler who's past the limit has waited.
 fn overdue_in(world: World) -> Map<TravelerId, Int> {
   desk = world.traffic.desk
@@ -386,11 +393,6 @@ test "swinging a road by a degree costs nobody their turn" {
   for id, waited in before { expect after.get(id) == waited }
   expect rings_in(world).count(ring => ring.waited > 1) >= red_rings
   expect world.report().mood is :holding_for(_, _)
-}
-
-fn Scene.arrange(edit self, layout: Layout, is_closed: Bool = false) {
-  @world.arrange(layout, 60, is_closed)
-  @bystander.look(@world.traffic)
 }
 
 // Sends five crowds two seconds apart, and stops as soon as there's a traveler like this.
@@ -421,8 +423,6 @@ fn Scene.run_until_booked(edit self, id: TravelerId) -> Tick {
 fn is_overdue_car(traffic: Traffic, traveler: Traveler) -> Bool {
   traveler.kind() == :car and traffic.desk.waited(traveler.id()) > 61
 }
-
-fn is_red(ring: Ring?) -> Bool { ring is some(found) and found.waited > 1 }
 
 test "a car that's past the limit keeps its turn in a junction of any other shape" {
   var scene = Scene(Preset.five_ways.layout())
@@ -541,35 +541,17 @@ fn Scene.times_to_cross(self, is_on_foot: Bool, after: Tick = 0) -> List<F64> {
   times
 }
 
-type Roadwork =
-  | swing(Bearing)
-  | widen(Lanes)
-  | add(Bearing)
-  | remove
-  | choose(Preset)
-  | switch
-  | switch_here
-  | hold
-
 // `pick` chooses the road, and the town then runs for `ticks`.
-data Step { work: Roadwork, pick: u8, ticks: u8 } where ticks <= 40
-type Steps = List<Step> where it.size <= 5
+data Step { change: Edit, pick: u8, ticks: u8 } where ticks <= 40
+type Steps = List<Step> where it.size <= 7
 
+// A road is held for one step at a time.
 fn Scene.undergo(edit self, step: Step) {
-  var layout = copy @world.traffic.junction.layout
-  road = copy layout.roads[Int(step.pick) % layout.roads.size]
-  match step.work {
-    :swing(bearing) => layout.put(Road { ..road, bearing })
-    :widen(lanes) => layout.put(Road { ..road, lanes })
-    :add(bearing) => _ = layout.add(bearing)
-    :remove => layout.remove(road.name)
-    :choose(preset) => layout = preset.layout()
-    :switch => layout = layout.with_crosswalks(not layout.has_crosswalks)
-    :switch_here => layout = closing(layout, if road.has_crosswalk { [road.name] } else { [] })
-    :hold => {}
-  }
-
-  @arrange(layout, is_closed: step.work == :hold)
+  @world.traffic.is_closed = false
+  next = controls_after(@world.traffic, step.change, step.pick)
+  @world.arrange(next.layout, next.wait_limit, next.is_closed)
+  if next.errand is some(errand) { _ = @world.send(errand) }
+  @bystander.look(@world.traffic)
 }
 
 fn Scene.check_figures_for(edit self, ticks: Int) {
@@ -580,7 +562,7 @@ fn Scene.check_figures_for(edit self, ticks: Int) {
   }
 }
 
-test "whatever is done to the roads, each traveler counts once, by their latest booking" (
+test "however the viewer meddles, each traveler counts once, by their latest booking" (
   steps: Steps,
 ) {
   set_time_limit(12m)

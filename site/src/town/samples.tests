@@ -1,5 +1,5 @@
 // Things that the town's tests share. The only others are bystander.tests, and `take_square`.
-import shading { Vec2 }
+import shading { Vec2, vec2 }
 import ./course { Course, Trip }
 import ./errands { Errand }
 import ./junction {
@@ -93,6 +93,49 @@ pub fn trips_sent(edit traffic: Traffic, errand: Errand) -> List<Trip> {
   before = traffic.travelers.size
   expect errands.run(edit traffic, errand) == (traffic.travelers.size > before)
   traffic.travelers[before..].map(each => each.course.trip)
+}
+
+// One thing that a viewer can do. `close` has a bit for each road, as in `closing_some`.
+pub type Edit =
+  | swing(Bearing)
+  | widen(Lanes)
+  | add(Bearing)
+  | remove
+  | choose(Preset)
+  | toggle_closed
+  | toggle_crosswalks
+  | toggle_crosswalk_here
+  | close(u8)
+  | limit(u8)
+  | bus
+  | crowd
+  | tap(i8, i8)
+
+// What the page's controls ask of the town on one frame.
+pub data Controls { layout: Layout, wait_limit: Size, is_closed: Bool, errand: Errand? = none }
+
+// `pick` chooses the road, for an edit that needs one.
+pub fn controls_after(traffic: Traffic, change: Edit, pick: u8) -> Controls {
+  layout = traffic.junction.layout
+  road = layout.roads[Int(pick) % layout.roads.size]
+  var next = Controls { layout, wait_limit: traffic.desk.wait_limit, is_closed: traffic.is_closed }
+  match change {
+    :swing(bearing) => next.layout.put(Road { ..road, bearing })
+    :widen(lanes) => next.layout.put(Road { ..road, lanes })
+    :add(bearing) => _ = next.layout.add(bearing)
+    :remove => next.layout.remove(road.name)
+    :choose(preset) => next.layout = preset.layout().with_crosswalks(layout.has_crosswalks)
+    :toggle_closed => next.is_closed = not traffic.is_closed
+    :toggle_crosswalks => next.layout = layout.with_crosswalks(not layout.has_crosswalks)
+    :toggle_crosswalk_here => next.layout.put(Road { ..road, has_crosswalk: not road.has_crosswalk })
+    :close(bits) => next.layout = closing_some(layout, bits)
+    :limit(ticks) => next.wait_limit = ticks
+    :bus => next.errand = Errand.bus(road.name)
+    :crowd => next.errand = Errand.crowd
+    :tap(x, y) => next.errand = Errand.walker_through(vec2(F32(x), F32(y)))
+  }
+
+  next
 }
 
 // An empty crossroads, where a car has waited 7 s and stands at Teal's line. The square in front of

@@ -1,5 +1,4 @@
 // These tests watch whole runs of traffic from outside, as a bystander with a tape measure would.
-import shading { vec2 }
 import ../rules/ledger { Hold, Square }
 import ../rules/motion { acceleration, braking }
 import ./bystander { Bystander }
@@ -9,8 +8,9 @@ import ./junction { Side, Way }
 import ./layout { Bearing, Demand, Lanes, RoadName }
 import ./presets { Preset }
 import ./samples {
-  awkward_layouts, both_ways, car_before_a_gap, closing, closing_some, drive, layout_of,
-  none_at_all, overlap, rush_hour, sidewalks_of, surface_at, trips_sent, walk_over, with_demand,
+  Edit, awkward_layouts, controls_after, both_ways, car_before_a_gap, closing, closing_some, drive,
+  layout_of, none_at_all, overlap, rush_hour, sidewalks_of, surface_at, trips_sent, walk_over,
+  with_demand,
 }
 import ./squares { square_at }
 
@@ -302,42 +302,17 @@ test "whoever is sent has room behind fewer than three, touches nobody and takes
   }
 }
 
-type Edit =
-  | swing(Bearing)
-  | widen(Lanes)
-  | add(Bearing)
-  | remove
-  | choose(Preset)
-  | toggle_closed
-  | toggle_crosswalks
-  | toggle_crosswalk_here
-  | limit(u8)
-  | bus
-  | crowd
-  | tap(i8, i8)
-
 type Edits = List<(Edit, u8)> where it.size <= 6
 
+// The rush hour goes on in whichever junction is chosen.
 fn meddle(edit traffic: Traffic, change: Edit, pick: u8) {
-  var layout = copy traffic.junction.layout
-  road = copy layout.roads[Int(pick) % layout.roads.size]
-  match change {
-    :swing(bearing) => layout.put(Road { ..road, bearing })
-    :widen(lanes) => layout.put(Road { ..road, lanes })
-    :add(bearing) => _ = layout.add(bearing)
-    :remove => layout.remove(road.name)
-    :choose(preset) =>
-      layout = with_demand(preset.layout(), rush_hour).with_crosswalks(layout.has_crosswalks)
-    :toggle_crosswalks => layout = layout.with_crosswalks(not layout.has_crosswalks)
-    :toggle_crosswalk_here => layout.put(Road { ..road, has_crosswalk: not road.has_crosswalk })
-    :toggle_closed => traffic.is_closed = not traffic.is_closed
-    :limit(ticks) => traffic.set_wait_limit(ticks)
-    :bus => _ = errands.run(edit traffic, :bus(road.name))
-    :crowd => _ = errands.run(edit traffic, :crowd)
-    :tap(x, y) => _ = errands.run(edit traffic, :walker_through(vec2(F32(x), F32(y))))
-  }
-
-  traffic.rebuild(layout)
+  next = controls_after(traffic, change, pick)
+  traffic.set_wait_limit(next.wait_limit)
+  traffic.is_closed = next.is_closed
+  traffic.rebuild(
+    if change is :choose(_) { with_demand(next.layout, rush_hour) } else { next.layout }
+  )
+  if next.errand is some(errand) { _ = errands.run(edit traffic, errand) }
 }
 
 test "the rules hold however the viewer meddles" (has_crosswalks: Bool, edits: Edits) {
