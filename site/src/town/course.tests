@@ -98,34 +98,22 @@ fn expect_footprints_to_cover(course: Course) {
 
 test "a footprint has every square that the body overlaps, on any trip" (
   shapes: List<(Bearing, Lanes)>,
-  kind: Kind,
-  pick: u16,
-) {
-  set_time_limit(5m)
-  layout = layout_of(shapes)
-  trips = all_trips(layout).filter(trip => trip.kind == kind)
-  expect_footprints_to_cover(Course(Junction(layout), trips[Int(pick) % trips.size]))
-}
-
-test "a footprint has every square that the body overlaps, on any walk over crosswalks" (
-  shapes: List<(Bearing, Lanes)>,
-  pick: u16,
-) {
-  set_time_limit(5m)
-  layout = layout_of(shapes).with_crosswalks(true)
-  trips = all_trips(layout).filter(trip => trip.kind == :walker)
-  expect_footprints_to_cover(Course(Junction(layout), trips[Int(pick) % trips.size]))
-}
-
-test "a footprint has every square that the body overlaps, on any walk around closed crosswalks" (
-  shapes: List<(Bearing, Lanes)>,
+  any_kind: Kind,
   closed: u8,
   pick: u16,
 ) {
   set_time_limit(5m)
-  layout = closing_some(layout_of(shapes), closed)
-  trips = all_trips(layout).filter(trip => trip.kind == :walker)
-  expect_footprints_to_cover(Course(Junction(layout), trips[Int(pick) % trips.size]))
+  plain = layout_of(shapes)
+
+  // Crosswalks change only a walker's course.
+  for (layout, kind) in [
+    (plain, any_kind),
+    (plain.with_crosswalks(true), Kind.walker),
+    (closing_some(plain, closed), Kind.walker),
+  ] {
+    trips = all_trips(layout).filter(trip => trip.kind == kind)
+    expect_footprints_to_cover(Course(Junction(layout), trips[Int(pick) % trips.size]))
+  }
 }
 
 test "a footprint has every square that the body overlaps, on the tightest turns" {
@@ -170,21 +158,16 @@ fn expect_queues_to_be_missed(layout: Layout) {
 }
 
 test "no trip touches another way's queue, in the presets and the most awkward junctions" {
-  set_time_limit(5m)
+  set_time_limit(12m)
+  plain = each(awkward_layouts() + Preset.all.map(preset => preset.layout()))
   expect_queues_to_be_missed(
-    each(both_ways(awkward_layouts() + Preset.all.map(preset => preset.layout())))
+    each(plain, plain.with_crosswalks(true), closing(plain, [:amber]), closing(plain, [:teal]))
   )
 }
 
 test "no trip touches another way's queue, in any junction" (shapes: List<(Bearing, Lanes)>) {
   set_time_limit(5m)
   for layout in both_ways([layout_of(shapes)]) { expect_queues_to_be_missed(layout) }
-}
-
-test "no trip touches another way's queue, with a closed crosswalk in those junctions" {
-  set_time_limit(5m)
-  layout = each(awkward_layouts() + Preset.all.map(preset => preset.layout()))
-  expect_queues_to_be_missed(closing(layout, [each(RoadName.amber, :teal)]))
 }
 
 // How far over a curb the car that strays the most gets, between any two outer lanes.

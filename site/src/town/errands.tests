@@ -56,22 +56,6 @@ test "a tap or the button sends a walker over the right crosswalk, from the righ
   expect starts == [vec2(1, -1), vec2(1, -1), vec2(-1, 1)]
 }
 
-test "a tap takes the crosswalk whose middle is nearest, from its nearer end" (x: i8, y: i8) {
-  var traffic = Traffic(Preset.boulevard.layout().with_crosswalks(true), 60, 1)
-  (junction, place) = (copy traffic.junction, vec2(F32(x), F32(y)) / 4)
-  expect run(edit traffic, :walker_through(place))
-
-  trip = traffic.travelers[0].course.trip
-  middle = junction.radius - crosswalk_width / 2
-  distance = (place_on(junction.road(trip.from.road), middle, 0) - place).length()
-  expect junction.layout.roads.all(
-    road => (place_on(road, middle, 0) - place).length() > distance - 0.001
-  )
-  expect trip.to.road == trip.from.road and trip.to != trip.from
-  expect (junction.entrance(trip.from).at - place).length()
-    < (junction.entrance(trip.to).at - place).length() + 0.001
-}
-
 test "a walker starts from the other end once its own is full, and then not at all" {
   var traffic = crossroads_with_crosswalks()
   errand = each(Errand.walker(RoadName.teal), :walker_through(vec2(-3, -10)))
@@ -126,7 +110,7 @@ test "the button goes clockwise to an open crosswalk, whatever the toolbar's ord
 }
 
 test "a tap takes the nearest open crosswalk, from its nearer end" (x: i8, y: i8, closed: u8) {
-  junction = Junction(closing_some(Preset.boulevard.layout(), closed))
+  junction = Junction(closing_some(Preset.boulevard.layout(), each(0, closed)))
   (place, middle) = (vec2(F32(x), F32(y)) / 4, junction.radius - crosswalk_width / 2)
   open = junction.layout.roads.filter(road => road.has_crosswalk)
   sent = trip_sent(junction.layout, :walker_through(place))

@@ -73,37 +73,31 @@ fn roads_swept(layout: Layout, from: Way, to: Way, turn: Int) -> List<RoadName> 
   names
 }
 
-test "in any junction, a route is the better of the two ways round" (
-  shapes: List<(Bearing, Lanes)>,
-) {
-  layout = layout_of(shapes)
-  for from in sidewalks_of(layout) {
-    for to in sidewalks_of(layout).filter(way => way != from) {
-      (clockwise, other) = (roads_swept(layout, from, to, 1), roads_swept(layout, from, to, -1))
-      route = Route.of(layout, from, to) else panic("every crosswalk is open")
-      expect route.sidewalks.first() == from and route.sidewalks.last() == to
-      expect route.is_clockwise == (clockwise.size <= other.size)
-      expect roads_crossed(route) == if route.is_clockwise { clockwise } else { other }
-    }
-  }
-}
-
-test "whichever crosswalks are closed, a route is the better of the ways that are open" (
-  shapes: List<(Bearing, Lanes)>,
-  closed: u8,
-) {
-  layout = closing_some(layout_of(shapes), closed)
+fn expect_best_routes(layout: Layout) {
   var is_anyone_cut_off = false
   for from in sidewalks_of(layout) {
     for to in sidewalks_of(layout).filter(way => way != from) {
-      open_ways = [1, -1]
-        .map(turn => roads_swept(layout, from, to, turn))
-        .filter(names => names.all(name => layout.road(name)?.has_crosswalk == true))
-      expect Route.of(layout, from, to).map(route => roads_crossed(route))
-        == open_ways.sorted_by(names => names.size).first()
-      if open_ways.is_empty() { is_anyone_cut_off = true }
+      // The sort is stable, so clockwise wins a tie.
+      best = [1, -1]
+        .map(turn => (turn == 1, roads_swept(layout, from, to, turn)))
+        .filter(((_, names)) => names.all(name => layout.road(name)?.has_crosswalk == true))
+        .sorted_by(((_, names)) => names.size)
+        .first()
+      found = Route.of(layout, from, to)
+      expect found.map(route => (route.is_clockwise, roads_crossed(route))) == best
+      match found {
+        some(route) => expect route.sidewalks.first() == from and route.sidewalks.last() == to
+        none => is_anyone_cut_off = true
+      }
     }
   }
 
   expect layout.cuts_walkers_off() == is_anyone_cut_off
+}
+
+test "in any junction, a route is the better of the ways round that are open" (
+  shapes: List<(Bearing, Lanes)>,
+  closed: u8,
+) {
+  for bits in [0, closed] { expect_best_routes(closing_some(layout_of(shapes), bits)) }
 }
