@@ -41,7 +41,7 @@ task find_gpu {
 task play {
   run while @gpus_found > 0 and @screen is some(canvas)
 
-  var world = World(controls.built_layout, controls.wait_limit)
+  var world = World(controls.layout, controls.wait_limit)
   loop {
     while @has_gpu != true { _ = await Window.next_frame() }
     await play_until_gpu_is_lost(edit world, canvas)
@@ -70,11 +70,9 @@ fn play_until_gpu_is_lost(edit world: World, canvas: HTMLCanvasElement) {
 }
 
 fn follow_controls(edit world: World, seconds: F32) {
-  world.arrange(controls.built_layout, controls.wait_limit, pointer.is_holding_road)
+  world.arrange(controls.layout, controls.wait_limit, pointer.is_holding_road)
   for errand in controls.take_errands() {
-    if not world.send(errand) {
-      toasts.show(why_nobody_set_out(errand, controls.built_layout))
-    }
+    if not world.send(errand) { toasts.show(why_nobody_set_out(errand, controls.layout)) }
   }
 
   // Nothing fades in a paused town, so an old junction's picture would lie across the new one.
@@ -83,7 +81,7 @@ fn follow_controls(edit world: World, seconds: F32) {
 }
 
 fn why_nobody_set_out(errand: Errand, layout: Layout) -> Str {
-  if errand is not :bus(_) and layout.has_crosswalks and layout.open_crosswalks().is_empty() {
+  if errand is not :bus(_) and layout.crosswalks_are_on and layout.open_crosswalks().is_empty() {
     "Every crosswalk is closed, so no walker can get across."
   } else if errand == :crowd and layout.cuts_walkers_off() {
     "Nobody in that crowd had both room to set out and an open way around."

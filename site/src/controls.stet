@@ -8,7 +8,6 @@ import ./town/presets { Preset }
 pub var layout: Layout = Preset.five_ways.layout()
 pub var chosen: RoadName? = none
 pub var wait_limit_seconds: Size = 6
-pub var has_crosswalks = false
 pub var is_paused = Window.matches_media("(prefers-reduced-motion: reduce)")
 pub var is_slow = false
 pub var shows_squares = true
@@ -17,16 +16,18 @@ var orders: List<Errand> = []
 // The viewer's own layout, as it was when they last left it for a preset.
 var set_aside: Layout? = none
 
-pub live preset = Preset.all.first_where(each => each.layout() == @layout)
+pub live preset = Preset.all.first_where(each => as_switched(each.layout(), @layout) == @layout)
 pub live has_own_layout = @preset is none or @set_aside is not none
-
-// The Crosswalks switch is kept out of `layout`, so it lasts from one junction to the next, and
-// makes none the viewer's own.
-pub live built_layout = @layout.with_crosswalks(@has_crosswalks)
 pub live wait_limit: Size = @wait_limit_seconds * ticks_per_second
 
 // How many of the town's seconds pass in one of the viewer's.
 pub live pace: F32 = if @is_paused { 0 } else if @is_slow { 0.2 } else { 1 }
+
+// The Crosswalks switch lasts from one junction to the next, and makes none the viewer's own. So
+// another layout takes the current one's switch before it's chosen or compared.
+fn as_switched(other: Layout, current: Layout) -> Layout {
+  other.with_crosswalks(current.crosswalks_are_on)
+}
 
 pub fn set_wait_limit(seconds: Size) { @wait_limit_seconds = seconds }
 
@@ -36,15 +37,17 @@ pub fn toggle_slow_motion() { @is_slow = not @is_slow }
 
 pub fn toggle_squares() { @shows_squares = not @shows_squares }
 
-pub fn toggle_crosswalks() { @has_crosswalks = not @has_crosswalks }
+pub fn toggle_crosswalks() {
+  @layout = @layout.with_crosswalks(not @layout.crosswalks_are_on)
+}
 
 pub fn start_from(next: Preset) {
   if @preset is none { @set_aside = @layout }
-  (@layout, @chosen) = (next.layout(), none)
+  (@layout, @chosen) = (as_switched(next.layout(), @layout), none)
 }
 
 pub fn return_to_own_layout() {
-  if @set_aside is some(own) { (@layout, @chosen) = (own, none) }
+  if @set_aside is some(own) { (@layout, @chosen) = (as_switched(own, @layout), none) }
 }
 
 pub fn choose(name: RoadName?) { @chosen = name }
@@ -52,9 +55,9 @@ pub fn choose(name: RoadName?) { @chosen = name }
 pub fn change(road: Road) { @layout.put(road) }
 
 // The figures only count the walkers who come, so the viewer is told when some no longer can.
-pub fn set_crosswalk(road: Road, has_crosswalk: Bool) {
-  change(Road { ..road, has_crosswalk })
-  if not has_crosswalk and @built_layout.cuts_walkers_off() {
+pub fn set_crosswalk(road: Road, wants_crosswalk: Bool) {
+  change(Road { ..road, wants_crosswalk })
+  if not wants_crosswalk and @layout.cuts_walkers_off() {
     toasts.show("Some walkers now have no way around. They stay away, and aren't in the figures.")
   }
 }

@@ -230,9 +230,9 @@ test "just those who stand with a booking wear a draining ring, in their own col
 }
 
 // Who is sent in the town as the page opens it, after it has run for this many ticks.
-fn trips_sent_after(ticks: Int, has_crosswalks: Bool, errand: Errand) -> List<Trip> {
+fn trips_sent_after(ticks: Int, crosswalks_are_on: Bool, errand: Errand) -> List<Trip> {
   var world = World(Preset.five_ways.layout(), 60)
-  world.arrange(Preset.five_ways.layout().with_crosswalks(has_crosswalks), 60, false)
+  world.arrange(Preset.five_ways.layout().with_crosswalks(crosswalks_are_on), 60, false)
   for _ in 0..ticks { world.tick() }
   trips_sent(edit world.traffic, errand)
 }
@@ -260,12 +260,12 @@ fn opacities(world: World) -> Map<TravelerId, F32> {
 }
 
 test "whoever is sent is drawn in full from that moment on, through a change of shape too" (
-  has_crosswalks: Bool,
+  crosswalks_are_on: Bool,
   hundredths: u8,
 ) {
   set_time_limit(5m)
   errand = each(Errand.bus(none), :crowd, :walker(none), :walker_through(vec2(8, -14)))
-  layout = Preset.fork.layout().with_crosswalks(has_crosswalks)
+  layout = Preset.fork.layout().with_crosswalks(crosswalks_are_on)
   var world = World { traffic: Traffic(layout, 60, seed) }
   world.run_for(F32(hundredths) / 100)
   before = world.traffic.travelers.size
@@ -309,11 +309,11 @@ test "three crowds keep their turns, and are all booked within three minutes" {
 }
 
 // The mean time to cross, of all the vehicles that leave any preset once three crowds have begun.
-fn time_to_cross_after_crowds(has_crosswalks: Bool) -> F64 {
+fn time_to_cross_after_crowds(crosswalks_are_on: Bool) -> F64 {
   times = Preset.all.flat_map(preset => {
     var scene = Scene(Preset.five_ways.layout())
-    scene.arrange(Preset.five_ways.layout().with_crosswalks(has_crosswalks))
-    scene.arrange(preset.layout().with_crosswalks(has_crosswalks))
+    scene.arrange(Preset.five_ways.layout().with_crosswalks(crosswalks_are_on))
+    scene.arrange(preset.layout().with_crosswalks(crosswalks_are_on))
     scene.run_for(20)
     first_press = scene.world.traffic.desk.now
     for seconds in [2, 2, 180] {

@@ -53,6 +53,18 @@ test "X paints a crosswalk on every road, in whichever junction is chosen" {
   expect crosswalks_painted(tab, :star) == 0 and tab.value("Junction") == "star"
 }
 
+test "the viewer's own junction comes back with the switch as it's set by then" {
+  set_time_limit(12m)
+  tab = open_page(is_paused: true)
+  tab.click("Road")
+  for is_now_on in [true, false] {
+    tab.type("Junction", "Star")
+    press_keys(tab, ["x"])
+    tab.type("Junction", "Your own")
+    expect is_on(tab, "Crosswalks") == is_now_on and tab.count(css(".swatch")) == 6
+  }
+}
+
 test "every crosswalk is plain to see under the paths, and so is a walker on one" {
   set_time_limit(12m)
   (tab, size) = (open_page(is_paused: true), each((1280, 800), (390, 780)))

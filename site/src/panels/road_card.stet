@@ -68,13 +68,13 @@ pub view RoadCard(road: Road) {
       on.slide={controls.swing(road.name, value % 360)}
       on.keydown={nudge(event)}
     />
-    if controls.has_crosswalks {
+    if controls.layout.crosswalks_are_on {
       <label class="crosswalk-here">
         "Crosswalk here"
         <input
           type="checkbox"
           role="switch"
-          checked={road.has_crosswalk}
+          checked={road.wants_crosswalk}
           on.change={controls.set_crosswalk(road, checked)}
         />
       </label>

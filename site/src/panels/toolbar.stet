@@ -83,7 +83,7 @@ pub view Toolbar() {
         does={:crosswalks}
         icon={icons.tally_4}
         tip="Keep walkers to crosswalks"
-        is_on={controls.has_crosswalks}
+        is_on={controls.layout.crosswalks_are_on}
       />
     </div>
     <div role="group" aria-label="Add">
@@ -92,7 +92,7 @@ pub view Toolbar() {
         does={:walker}
         icon={icons.person_standing}
         tip={
-          if controls.has_crosswalks {
+          if controls.layout.crosswalks_are_on {
             "Send a walker over the chosen or first road's crosswalk, or the next open one"
           } else {
             "Send a walker across the chosen road, or the middle"

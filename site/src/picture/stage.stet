@@ -79,7 +79,7 @@ pub fn Stage.draw(self, world: World, canvas: HTMLCanvasElement, framing: Framin
     pass.camera = lens.camera
     @draw_backdrop(edit pass, lens, light, highlight)
     pass.fill_with_alpha(:add, pixel => weave.parted(pixel, threads, parting, lens).opaque())
-    if @backdrop.layout.has_crosswalks { @draw_crosswalks(edit pass, lens, light, parting) }
+    if @backdrop.layout.crosswalks_are_on { @draw_crosswalks(edit pass, lens, light, parting) }
     @draw_bookings(edit pass, lens, now, framing.shows_squares)
     draw_travelers(edit pass, lens, light, figures)
     draw_countdowns(edit pass, lens, countdowns_in(world))

@@ -27,9 +27,9 @@ pub data Trip { kind: Kind, from: Way, to: Way, swing: F32 = 1 }
 // Whether it's a walk that would take a closed crosswalk either way around.
 pub fn Trip.is_cut_off(self, layout: Layout) -> Bool {
   // Closing crosswalks stops no vehicle, and nobody at all while they're switched off.
-  claim if result { @kind == :walker and layout.has_crosswalks }
+  claim if result { @kind == :walker and layout.crosswalks_are_on }
 
-  @kind == :walker and layout.has_crosswalks and Route.of(layout, @from, @to) is none
+  @kind == :walker and layout.crosswalks_are_on and Route.of(layout, @from, @to) is none
 }
 
 pub const widest_swing: F32 = 1.3
@@ -70,7 +70,7 @@ pub fn Course.new(junction: Junction, trip: Trip) -> Course {
   (from, to) = (junction.entrance(trip.from), junction.exit(trip.to))
   is_on_foot = trip.kind == :walker
   handle = if is_on_foot { walking_handle(trip) } else { round_handle(from, to) * trip.swing }
-  path = if is_on_foot and junction.layout.has_crosswalks {
+  path = if is_on_foot and junction.layout.crosswalks_are_on {
     path_around(junction, trip.from, trip.to)
   } else {
     Path.between(from, to, handle)

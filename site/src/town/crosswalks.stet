@@ -15,8 +15,8 @@ const counterclockwise_file = File { depth: 0.9, inland: 3.6 }
 
 // A walk may start or end beside a closed crosswalk. At a tight corner the deeper file is off the
 // paving there, so both keep to the shallower one's depth.
-fn File.depth_on(self, road: Road) -> F32 {
-  if road.has_crosswalk { @depth } else { counterclockwise_file.depth }
+fn File.depth_on(self, junction: Junction, road: Road) -> F32 {
+  if junction.layout.has_crosswalk_on(road) { @depth } else { counterclockwise_file.depth }
 }
 
 // In meters. The curb is looked at this often, and the walk bends no more often than `stride`.
@@ -27,8 +27,8 @@ pub fn path_around(junction: Junction, from: Way, to: Way) -> Path {
   route = Route.of(junction.layout, from, to) else panic("nobody sets out without a way around")
   file = if route.is_clockwise { clockwise_file } else { counterclockwise_file }
   (entrance, exit) = (junction.entrance(from), junction.exit(to))
-  first_turn = entrance.at + entrance.heading * file.depth_on(junction.road(from.road))
-  last_turn = exit.at - exit.heading * file.depth_on(junction.road(to.road))
+  first_turn = entrance.at + entrance.heading * file.depth_on(junction, junction.road(from.road))
+  last_turn = exit.at - exit.heading * file.depth_on(junction, junction.road(to.road))
   var marks: List<Vec2> = [entrance.at, first_turn]
   for i in 1..route.sidewalks.size {
     (here, next) = (route.sidewalks[i - 1], route.sidewalks[i])
@@ -70,7 +70,7 @@ fn File.along_corner(self, junction: Junction, from: Way, to: Way) -> List<Vec2>
   places = List.filled_by(pieces + 1, i => {
     var place = curb.beside(curb.length() * F32(i) / F32(pieces), @inland)
     for road in roads {
-      line = junction.radius - @depth_on(road)
+      line = junction.radius - @depth_on(junction, road)
       place -= outward(road) * max(outward(road).dot(place) - line, 0)
     }
 

@@ -154,9 +154,9 @@ test "a walk starts and ends where it would without crosswalks" (shapes: List<(B
   layout = layout_of(shapes)
   sidewalks = sidewalks_of(layout)
   for to in sidewalks[1..] {
-    ends = [false, true].map(has_crosswalks => {
+    ends = [false, true].map(crosswalks_are_on => {
       trip = Trip { kind: :walker, from: sidewalks[0], to }
-      course = Course(Junction(layout.with_crosswalks(has_crosswalks)), trip)
+      course = Course(Junction(layout.with_crosswalks(crosswalks_are_on)), trip)
       (course.point_at(-16), course.point_at(meters(course.curve_end) + 16))
     })
 

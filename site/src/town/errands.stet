@@ -93,7 +93,7 @@ fn send_walker(edit traffic: Traffic, trips: [Trip]) -> Bool {
 // road's mouth, or else the middle.
 fn choices_for_key(junction: Junction, name: RoadName?) -> List<Trip> {
   road = junction.layout.roads.first_where(each => each.name == name)
-  if junction.layout.has_crosswalks {
+  if junction.layout.crosswalks_are_on {
     open = next_open_crosswalk(junction.layout, road else junction.layout.roads[0]) else return []
     return there_and_back(open)
   }
@@ -122,7 +122,7 @@ fn next_open_crosswalk(layout: Layout, from: Road) -> Road? {
 
 // The walks that a tap on this place asks for, best first.
 fn choices_for_tap(junction: Junction, place: Vec2) -> List<Trip> {
-  if not junction.layout.has_crosswalks {
+  if not junction.layout.crosswalks_are_on {
     return every_walk(junction).sorted_by(walk => detour(junction, walk, place))
   }
 

@@ -112,7 +112,7 @@ test "the button goes clockwise to an open crosswalk, whatever the toolbar's ord
 test "a tap takes the nearest open crosswalk, from its nearer end" (x: i8, y: i8, closed: u8) {
   junction = Junction(closing_some(Preset.boulevard.layout(), each(0, closed)))
   (place, middle) = (vec2(F32(x), F32(y)) / 4, junction.radius - crosswalk_width / 2)
-  open = junction.layout.roads.filter(road => road.has_crosswalk)
+  open = junction.layout.roads.filter(road => road.wants_crosswalk)
   sent = trip_sent(junction.layout, :walker_through(place))
   expect (sent is none) == open.is_empty()
 
@@ -120,7 +120,7 @@ test "a tap takes the nearest open crosswalk, from its nearer end" (x: i8, y: i8
   road = junction.road(trip.from.road)
   distance = (place_on(road, middle, 0) - place).length()
   expect open.all(each => (place_on(each, middle, 0) - place).length() > distance - 0.001)
-  expect road.has_crosswalk and trip.to.road == road.name and trip.to != trip.from
+  expect road.wants_crosswalk and trip.to.road == road.name and trip.to != trip.from
   expect (junction.entrance(trip.from).at - place).length()
     < (junction.entrance(trip.to).at - place).length() + 0.001
 }

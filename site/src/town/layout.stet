@@ -25,13 +25,14 @@ pub type Lanes = Int where 1 <= it <= 3
 // How many of each come down a road in a minute.
 pub data Demand { cars: Size = 24, buses: Size = 1, walkers: Size = 2 }
 
-// `has_crosswalk` only counts while its layout has crosswalks, and is remembered until then.
+// `wants_crosswalk` is the setting on the road's card, which is remembered while crosswalks are
+// off. To tell whether one is there, ask `Layout.has_crosswalk_on`.
 pub data Road {
   key name: RoadName,
   bearing: Bearing,
   lanes: Lanes = 2,
   demand: Demand = Demand {},
-  has_crosswalk: Bool = true,
+  wants_crosswalk: Bool = true,
 }
 
 pub fn angle_between(a: Bearing, b: Bearing) -> Int {
@@ -41,7 +42,8 @@ pub fn angle_between(a: Bearing, b: Bearing) -> Int {
   min((a - b).abs(), 360 - (a - b).abs())
 }
 
-pub type Layout { pub readonly roads: List<Road>, pub readonly has_crosswalks: Bool = false }
+// `crosswalks_are_on` is the toolbar's Crosswalks switch.
+pub type Layout { pub readonly roads: List<Road>, pub readonly crosswalks_are_on: Bool = false }
   claim @roads.size >= fewest_roads
   claim every j in 0..@roads.size {
     every i in 0..j { can_meet(@roads[i], @roads[j]) }
@@ -61,40 +63,42 @@ pub fn Layout.of(roads: [Road]) -> Layout? {
   Layout { roads }
 }
 
-pub fn Layout.with_crosswalks(self, has_crosswalks: Bool) -> Layout {
-  Layout { ..self, has_crosswalks }
+pub fn Layout.with_crosswalks(self, crosswalks_are_on: Bool) -> Layout {
+  Layout { ..self, crosswalks_are_on }
 }
 
 pub fn Layout.road(self, name: RoadName) -> Road? { @roads.first_where(road => road.name == name) }
 
-pub fn Layout.has_crosswalk_on(self, road: Road) -> Bool { @has_crosswalks and road.has_crosswalk }
+// Whether a crosswalk is there, painted and in use. One that isn't, while they're on, is closed.
+pub fn Layout.has_crosswalk_on(self, road: Road) -> Bool {
+  @crosswalks_are_on and road.wants_crosswalk
+}
 
-// The roads whose crosswalks are painted and in use.
 pub fn Layout.open_crosswalks(self) -> List<Road> { @roads.filter(road => @has_crosswalk_on(road)) }
 
 // One closed crosswalk can be walked around, but two split the sidewalks into separate parts.
 pub fn Layout.cuts_walkers_off(self) -> Bool {
-  @has_crosswalks and @roads.count(road => not road.has_crosswalk) >= 2
+  @crosswalks_are_on and @roads.count(road => not @has_crosswalk_on(road)) >= 2
 }
 
 // Whether the two layouts differ in nothing but their demand, and the settings of crosswalks that
 // are switched off.
 pub fn Layout.has_shape_of(self, other: Layout) -> Bool {
   claim result
-    == (@has_crosswalks == other.has_crosswalks
+    == (@crosswalks_are_on == other.crosswalks_are_on
       and @roads.size == other.roads.size
       and every i, road in @roads {
         road.name == other.roads[i].name
           and road.bearing == other.roads[i].bearing
           and road.lanes == other.roads[i].lanes
-          and if @has_crosswalks { road.has_crosswalk == other.roads[i].has_crosswalk }
+          and if @crosswalks_are_on { road.wants_crosswalk == other.roads[i].wants_crosswalk }
       })
 
-  @has_crosswalks == other.has_crosswalks and @shape() == other.shape()
+  @crosswalks_are_on == other.crosswalks_are_on and @shape() == other.shape()
 }
 
 fn Layout.shape(self) -> List<Road> {
-  @roads.map(road => Road { ..road, demand: Demand {}, has_crosswalk: @has_crosswalk_on(road) })
+  @roads.map(road => Road { ..road, demand: Demand {}, wants_crosswalk: @has_crosswalk_on(road) })
 }
 
 // Adds a road or replaces the one of that name. If its bearing is too close to another road's, it
@@ -120,7 +124,7 @@ fn Layout.put_turned(edit self, road: Road, degrees: Int) -> Bool {
   place = @roads.find_where(other => other.name == road.name) else @roads.size
   turned = Road { ..road, bearing: (road.bearing + degrees).floor_mod(360) }
   roads = @roads[..place] + [turned] + @roads[min(place + 1, @roads.size)..]
-  self = Layout.of(roads)?.with_crosswalks(@has_crosswalks) else return false
+  self = Layout.of(roads)?.with_crosswalks(@crosswalks_are_on) else return false
   true
 }
 
@@ -133,7 +137,7 @@ pub fn Layout.add(edit self, bearing: Bearing) -> RoadName? {
 // Does nothing if it would leave too few roads.
 pub fn Layout.remove(edit self, name: RoadName) {
   roads = @roads.filter(road => road.name != name)
-  self = Layout.of(roads)?.with_crosswalks(@has_crosswalks) else return
+  self = Layout.of(roads)?.with_crosswalks(@crosswalks_are_on) else return
 }
 
 // The bearing that's farthest from every road.

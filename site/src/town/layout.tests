@@ -50,7 +50,7 @@ test "crosswalks are part of a layout's shape, and last while its roads are chan
   expect not layout.has_shape_of(Preset.five_ways.layout())
   layout.nudge(:amber, true)
   layout.remove(:rose)
-  expect layout.add(20) is not none and layout.has_crosswalks
+  expect layout.add(20) is not none and layout.crosswalks_are_on
 }
 
 test "a closed crosswalk is part of a layout's shape only while crosswalks are on" {
@@ -60,7 +60,7 @@ test "a closed crosswalk is part of a layout's shape only while crosswalks are o
 }
 
 fn closed_in(layout: Layout) -> List<RoadName> {
-  layout.roads.filter(road => not road.has_crosswalk).map(road => road.name)
+  layout.roads.filter(road => not road.wants_crosswalk).map(road => road.name)
 }
 
 test "a closed crosswalk follows its road, and a new road's is open" {

@@ -6,7 +6,7 @@ import ./layout { Layout }
 // on that road's crosswalk, and between any others it's on a corner.
 pub data Route { sidewalks: List<Way>, is_clockwise: Bool }
 
-// Returns none if both ways around take a closed crosswalk.
+// Returns none if both ways around cross a road that has no crosswalk.
 pub fn Route.of(layout: Layout, from: Way, to: Way) -> Route? {
   roads = layout.roads.sorted_by(road => road.bearing)
   ring = roads.flat_map(road => {
@@ -15,7 +15,7 @@ pub fn Route.of(layout: Layout, from: Way, to: Way) -> Route? {
 
   start = ring.find(from) else panic("a walker sets out on a sidewalk")
   goal = ring.find(to) else panic("a walker makes for a sidewalk")
-  steps = try open_steps_around(roads.map(road => road.has_crosswalk), start, goal)
+  steps = try open_steps_around(roads.map(road => layout.has_crosswalk_on(road)), start, goal)
   sidewalks = List.filled_by(steps.abs() + 1, i => {
     ring[(if steps < 0 { start - i } else { start + i }).floor_mod(ring.size)]
   })

@@ -22,7 +22,8 @@ fn expect_route(
 ) {
   for start in sidewalks_on(from) {
     for goal in sidewalks_on(to) {
-      expect Route.of(layout, start, goal) is some(route) and roads_crossed(route) == over
+      expect Route.of(layout.with_crosswalks(true), start, goal) is some(route)
+        and roads_crossed(route) == over
     }
   }
 }
@@ -80,7 +81,7 @@ fn expect_best_routes(layout: Layout) {
       // The sort is stable, so clockwise wins a tie.
       best = [1, -1]
         .map(turn => (turn == 1, roads_swept(layout, from, to, turn)))
-        .filter(((_, names)) => names.all(name => layout.road(name)?.has_crosswalk == true))
+        .filter(((_, names)) => names.all(name => layout.road(name)?.wants_crosswalk == true))
         .sorted_by(((_, names)) => names.size)
         .first()
       found = Route.of(layout, from, to)

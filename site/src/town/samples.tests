@@ -59,7 +59,7 @@ pub fn both_ways(layouts: [Layout]) -> List<Layout> {
 // The layout with crosswalks on, and those of these roads closed.
 pub fn closing(take layout: Layout, names: [RoadName]) -> Layout {
   for road in copy layout.roads {
-    layout.put(Road { ..road, has_crosswalk: not names.has(road.name) })
+    layout.put(Road { ..road, wants_crosswalk: not names.has(road.name) })
   }
 
   layout.with_crosswalks(true)
@@ -124,10 +124,11 @@ pub fn controls_after(traffic: Traffic, change: Edit, pick: u8) -> Controls {
     :widen(lanes) => next.layout.put(Road { ..road, lanes })
     :add(bearing) => _ = next.layout.add(bearing)
     :remove => next.layout.remove(road.name)
-    :choose(preset) => next.layout = preset.layout().with_crosswalks(layout.has_crosswalks)
+    :choose(preset) => next.layout = preset.layout().with_crosswalks(layout.crosswalks_are_on)
     :toggle_closed => next.is_closed = not traffic.is_closed
-    :toggle_crosswalks => next.layout = layout.with_crosswalks(not layout.has_crosswalks)
-    :toggle_crosswalk_here => next.layout.put(Road { ..road, has_crosswalk: not road.has_crosswalk })
+    :toggle_crosswalks => next.layout = layout.with_crosswalks(not layout.crosswalks_are_on)
+    :toggle_crosswalk_here =>
+      next.layout.put(Road { ..road, wants_crosswalk: not road.wants_crosswalk })
     :close(bits) => next.layout = closing_some(layout, bits)
     :limit(ticks) => next.wait_limit = ticks
     :bus => next.errand = Errand.bus(road.name)
@@ -177,7 +178,9 @@ pub fn surface_at(junction: Junction, curbs: [Curb], at: Vec2) -> Surface {
   road = junction.layout.roads.max_by(each => centimeters(outward(each).dot(at)))
     else panic("it has roads")
   inside_mouth = junction.radius - outward(road).dot(at)
-  is_striped = road.has_crosswalk and 0 <= inside_mouth <= crosswalk_width
+  is_striped = junction.layout.crosswalks_are_on
+    and road.wants_crosswalk
+    and 0 <= inside_mouth <= crosswalk_width
   if is_striped { :crosswalk(road.name) } else { :asphalt }
 }
 

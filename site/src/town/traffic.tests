@@ -80,12 +80,12 @@ test "the most awkward junctions keep the rules at rush hour" {
 
 test "any junction keeps the rules" (
   shapes: List<(Bearing, Lanes)>,
-  has_crosswalks: Bool,
+  crosswalks_are_on: Bool,
   wait_limit: u8,
   seed: u8,
 ) {
   set_time_limit(5m)
-  layout = layout_of(shapes).with_crosswalks(has_crosswalks)
+  layout = layout_of(shapes).with_crosswalks(crosswalks_are_on)
   var traffic = Traffic(with_demand(layout, rush_hour), wait_limit, seed)
   expect not watch(edit traffic, 20).is_empty()
 }
@@ -120,13 +120,13 @@ type Pauses = List<Pause> where it.size <= 3
 
 test "in any junction, everyone keeps their turn when crowds are sent" (
   shapes: List<(Bearing, Lanes)>,
-  has_crosswalks: Bool,
+  crosswalks_are_on: Bool,
   pauses: Pauses,
   wait_limit: u8,
   seed: u8,
 ) {
   set_time_limit(5m)
-  layout = layout_of(shapes).with_crosswalks(has_crosswalks)
+  layout = layout_of(shapes).with_crosswalks(crosswalks_are_on)
   var traffic = Traffic(layout, wait_limit, seed), bystander = Bystander()
   for seconds in pauses + [10] {
     _ = errands.run(edit traffic, :crowd)
@@ -261,7 +261,7 @@ fn expect_room_for_a_walker(edit traffic: Traffic, road: RoadName) {
   first = with_room.first() else return
   [walk] = sent else panic("there was room, and W didn't send one")
   expect walk.from.road == road and walk.to.road == road
-  if traffic.junction.layout.has_crosswalks and first.from.track == :sidewalk(:right) {
+  if traffic.junction.layout.crosswalks_are_on and first.from.track == :sidewalk(:right) {
     expect walk == first
   }
 }
@@ -278,13 +278,14 @@ type Presses = List<Press> where it.size <= 8
 
 test "whoever is sent has room behind fewer than three, touches nobody and takes no turn" (
   shapes: List<(Bearing, Lanes)>,
-  has_crosswalks: Bool,
+  crosswalks_are_on: Bool,
   presses: Presses,
   seed: u8,
 ) {
   set_time_limit(5m)
   layout = with_demand(layout_of(shapes), Demand { cars: 6, buses: 0, walkers: 15 })
-  var traffic = Traffic(layout.with_crosswalks(has_crosswalks), 30, seed), bystander = Bystander()
+  var traffic = Traffic(layout.with_crosswalks(crosswalks_are_on), 30, seed)
+  var bystander = Bystander()
   bystander.watch(edit traffic, 6)
   for press in presses + [Press { is_crowd: true, pick: 0, ticks: 30 }] {
     if press.is_crowd {
@@ -315,9 +316,9 @@ fn meddle(edit traffic: Traffic, change: Edit, pick: u8) {
   if next.errand is some(errand) { _ = errands.run(edit traffic, errand) }
 }
 
-test "the rules hold however the viewer meddles" (has_crosswalks: Bool, edits: Edits) {
+test "the rules hold however the viewer meddles" (crosswalks_are_on: Bool, edits: Edits) {
   set_time_limit(5m)
-  layout = Preset.crossroads.layout().with_crosswalks(has_crosswalks)
+  layout = Preset.crossroads.layout().with_crosswalks(crosswalks_are_on)
   var traffic = Traffic(with_demand(layout, rush_hour), 30, 4)
   var bystander = Bystander()
   bystander.watch(edit traffic, 7)
@@ -347,7 +348,7 @@ test "crosswalks can be switched at any moment of a crowd" {
   for ticks in [70, 1, 25, 3, 110, 150, 9, 240] {
     _ = errands.run(edit traffic, :crowd)
     bystander.look(traffic)
-    layout = traffic.junction.layout.with_crosswalks(not traffic.junction.layout.has_crosswalks)
+    layout = traffic.junction.layout.with_crosswalks(not traffic.junction.layout.crosswalks_are_on)
     too_far_along = traffic.travelers.count(each => each.journey.motion.stop_point() > 0)
     expect traffic.rebuild(layout).size == too_far_along
     expect not traffic.travelers.any(each => each.is_booked())
@@ -355,7 +356,7 @@ test "crosswalks can be switched at any moment of a crowd" {
     for tick in 0..ticks {
       _ = checked_tick(edit traffic)
       bystander.look(traffic)
-      if layout.has_crosswalks and tick % 10 == 0 { expect_walkers_off_the_asphalt(traffic) }
+      if layout.crosswalks_are_on and tick % 10 == 0 { expect_walkers_off_the_asphalt(traffic) }
     }
   }
 
@@ -404,12 +405,12 @@ fn expect_everyone_booked(edit traffic: Traffic, within_seconds: Int) {
 
 test "in any junction, everyone is booked within two minutes while the rush hour goes on" (
   shapes: List<(Bearing, Lanes)>,
-  has_crosswalks: Bool,
+  crosswalks_are_on: Bool,
   wait_limit: u8,
   seed: u8,
 ) {
   set_time_limit(12m)
-  layout = layout_of(shapes).with_crosswalks(has_crosswalks)
+  layout = layout_of(shapes).with_crosswalks(crosswalks_are_on)
   var traffic = Traffic(with_demand(layout, rush_hour), wait_limit, seed)
   for _ in 0..10 * ticks_per_second { traffic.tick() }
   expect not traffic.travelers.is_empty()
@@ -418,12 +419,12 @@ test "in any junction, everyone is booked within two minutes while the rush hour
 
 test "however the viewer meddles, the junction empties once nobody else comes" (
   shapes: List<(Bearing, Lanes)>,
-  has_crosswalks: Bool,
+  crosswalks_are_on: Bool,
   edits: Edits,
   seed: u8,
 ) {
   set_time_limit(12m)
-  layout = layout_of(shapes).with_crosswalks(has_crosswalks)
+  layout = layout_of(shapes).with_crosswalks(crosswalks_are_on)
   var traffic = Traffic(with_demand(layout, rush_hour), 30, seed)
   for _ in 0..7 * ticks_per_second { traffic.tick() }
   for (change, pick) in edits {
@@ -441,7 +442,7 @@ test "however the viewer meddles, the junction empties once nobody else comes" (
 // The most ticks that anyone's course takes beyond what it would if no crosswalk were closed.
 fn longest_detour(traffic: Traffic) -> Int {
   layout = traffic.junction.layout
-  all_open = Junction(closing(layout, []).with_crosswalks(layout.has_crosswalks))
+  all_open = Junction(closing(layout, []).with_crosswalks(layout.crosswalks_are_on))
   traffic.travelers
       .map(each => {
         (each.course.curve_end - Course(all_open, each.course.trip).curve_end) / each.kind().cruise
