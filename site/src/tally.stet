@@ -15,7 +15,7 @@ data Crossed { at: Tick, departure: Departure }
 // A change of shape makes travelers book again, so `recent` has only each one's latest booking.
 pub type Tally { recent: Map<TravelerId, Served> = Map(), crossed: List<Crossed> = [] }
 
-pub type Mood = flowing | closed | holding_for(kind: Kind, road: RoadName)
+pub type Mood = flowing | suspended | holding_for(kind: Kind, road: RoadName)
 
 // Waits are in seconds. The average is of recent bookings, and the longest is one that's going on.
 // So are the times to cross, which are none if nobody of that kind has left the junction lately.
@@ -85,8 +85,8 @@ pub fn Tally.report(self, traffic: Traffic) -> Report {
 
   longest: read Traveler? = traffic.travelers.max_by(traveler => traffic.desk.waited(traveler.id()))
   waited = longest.map(traveler => traffic.desk.waited(traveler.id())) else 0
-  mood: Mood = if traffic.is_closed {
-    :closed
+  mood: Mood = if traffic.is_suspended {
+    :suspended
   } else if longest is some(traveler) and waited > traffic.desk.wait_limit {
     :holding_for(traveler.kind(), traveler.course.trip.from.road)
   } else {

@@ -33,9 +33,9 @@ pub fn World.new(layout: Layout, wait_limit: Size) -> World {
   world
 }
 
-pub fn World.arrange(edit self, layout: Layout, wait_limit: Size, is_closed: Bool) {
+pub fn World.arrange(edit self, layout: Layout, wait_limit: Size, is_suspended: Bool) {
   @traffic.set_wait_limit(wait_limit)
-  @traffic.is_closed = is_closed
+  @traffic.is_suspended = is_suspended
   if layout == @traffic.junction.layout { return }
 
   now = @traffic.desk.now

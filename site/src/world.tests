@@ -37,8 +37,8 @@ fn Scene.tick(edit self) {
   }
 }
 
-fn Scene.arrange(edit self, layout: Layout, is_closed: Bool = false) {
-  @world.arrange(layout, 60, is_closed)
+fn Scene.arrange(edit self, layout: Layout, is_suspended: Bool = false) {
+  @world.arrange(layout, 60, is_suspended)
   @bystander.look(@world.traffic)
 }
 
@@ -482,18 +482,18 @@ test "waits run while a road is held, and are then served in the order that they
   car = scene.crowd_until(
     (_, each) => each.kind() == :car and each.at() == 0 and is_standing_unbooked(each)
   )
-  scene.arrange(swung_by_a_degree(Preset.five_ways.layout()), is_closed: true)
+  scene.arrange(swung_by_a_degree(Preset.five_ways.layout()), is_suspended: true)
   scene.run_for(10)
   expect not scene.world.traffic.travelers.any(each => each.is_booked())
   held = scene.world.traffic.travelers.first_where(each => each.id() == car.id())
     else panic("it's at the line")
   expect held.at() == 0 and is_red(ring_of(scene.world, held))
-  expect scene.world.report().longest_wait >= 10 and scene.world.report().mood == :closed
+  expect scene.world.report().longest_wait >= 10 and scene.world.report().mood == :suspended
 
   // Several can be booked in one tick, so this goes by the order of the grants.
   overdue = overdue_in(scene.world)
   var traffic = copy scene.world.traffic, served = List<Tick>()
-  traffic.is_closed = false
+  traffic.is_suspended = false
   for _ in 0..600 {
     for grant in traffic.tick() {
       if overdue.has(grant.id) { served.push(scene.bystander.began[grant.id]) }
@@ -547,9 +547,9 @@ type Steps = List<Step> where it.size <= 7
 
 // A road is held for one step at a time.
 fn Scene.undergo(edit self, step: Step) {
-  @world.traffic.is_closed = false
+  @world.traffic.is_suspended = false
   next = controls_after(@world.traffic, step.change, step.pick)
-  @world.arrange(next.layout, next.wait_limit, next.is_closed)
+  @world.arrange(next.layout, next.wait_limit, next.is_suspended)
   if next.errand is some(errand) { _ = @world.send(errand) }
   @bystander.look(@world.traffic)
 }
@@ -573,8 +573,8 @@ test "however the viewer meddles, each traveler counts once, by their latest boo
     scene.check_figures_for(step.ticks)
   }
 
-  // With the junction closed, every booking grows too old to count.
-  scene.arrange(copy scene.world.traffic.junction.layout, is_closed: true)
+  // With bookings suspended, every one grows too old to count.
+  scene.arrange(copy scene.world.traffic.junction.layout, is_suspended: true)
   scene.check_figures_for(300)
   expect scene.world.report().bookings_a_minute == 0
 }

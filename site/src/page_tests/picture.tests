@@ -177,7 +177,7 @@ test "a ring fills around whoever waits, and turns red at the limit" {
   filled = picture.average(arc(half_full, 0.05, 0.45), brightness)
   expect filled > picture.average(arc(half_full, 0.6, 0.95), brightness) + 100
 
-  // Most are booked as soon as they pass the limit, so this closes the junction.
+  // Most are booked as soon as they pass the limit, so this suspends bookings.
   hold_azure(tab, edit world)
   overdue = wait_for_ring(tab, edit world, ring => ring.waited > 1.05)
   expect picture.average(arc(overdue, 0, 0.9), color => color.r - color.b) > 80

@@ -87,7 +87,7 @@ test "swinging a road again and again doesn't inflate the figures" {
   expect figures_on_card(tab)[..2] == ["120", "0.2 s"]
 }
 
-test "the title card says when the desk is holding for someone, and when it's closed" {
+test "the title card says when the desk is holding for someone, and when a road is held" {
   set_time_limit(12m)
   tab = open_page()
   catch_up()

@@ -42,7 +42,7 @@ fn time_or_dash(seconds: F64?) -> Text { seconds.map(time => "{time.to_fixed(1)}
 fn describe(mood: Mood) -> Text {
   match mood {
     :flowing => "Taking requests from everyone."
-    :closed => "Closed until you let go of the road."
+    :suspended => "Closed until you let go of the road."
     :holding_for(kind, road) => "Holding for a {kind.name} on {road.title}."
   }
 }

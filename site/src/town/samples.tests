@@ -102,7 +102,7 @@ pub type Edit =
   | add(Bearing)
   | remove
   | choose(Preset)
-  | toggle_closed
+  | toggle_suspended
   | toggle_crosswalks
   | toggle_crosswalk_here
   | close(u8)
@@ -112,20 +112,20 @@ pub type Edit =
   | tap(i8, i8)
 
 // What the page's controls ask of the town on one frame.
-pub data Controls { layout: Layout, wait_limit: Size, is_closed: Bool, errand: Errand? = none }
+pub data Controls { layout: Layout, wait_limit: Size, is_suspended: Bool, errand: Errand? = none }
 
 // `pick` chooses the road, for an edit that needs one.
 pub fn controls_after(traffic: Traffic, change: Edit, pick: u8) -> Controls {
   layout = traffic.junction.layout
   road = layout.roads[Int(pick) % layout.roads.size]
-  var next = Controls { layout, wait_limit: traffic.desk.wait_limit, is_closed: traffic.is_closed }
+  var next = Controls { layout, wait_limit: traffic.desk.wait_limit, is_suspended: traffic.is_suspended }
   match change {
     :swing(bearing) => next.layout.put(Road { ..road, bearing })
     :widen(lanes) => next.layout.put(Road { ..road, lanes })
     :add(bearing) => _ = next.layout.add(bearing)
     :remove => next.layout.remove(road.name)
     :choose(preset) => next.layout = preset.layout().with_crosswalks(layout.crosswalks_are_on)
-    :toggle_closed => next.is_closed = not traffic.is_closed
+    :toggle_suspended => next.is_suspended = not traffic.is_suspended
     :toggle_crosswalks => next.layout = layout.with_crosswalks(not layout.crosswalks_are_on)
     :toggle_crosswalk_here =>
       next.layout.put(Road { ..road, wants_crosswalk: not road.wants_crosswalk })
@@ -147,9 +147,9 @@ pub fn car_before_a_gap(ticks_off: Int, wait_limit: Size = 60) -> Traffic {
   take_square(edit traffic, square, 70 + ticks_off)
 
   expect traffic.admit(drive(:teal, :azure), -2000, :sent)
-  traffic.is_closed = true
+  traffic.is_suspended = true
   for _ in 0..70 { traffic.tick() }
-  traffic.is_closed = false
+  traffic.is_suspended = false
   expect traffic.travelers[0].at() == 0 and traffic.travelers[0].was_at == 0
   traffic
 }

@@ -24,13 +24,13 @@ pub data Grant { id: TravelerId, course: Course, plan: Plan, waited: Int }
 // A traveler who has just left the junction, this many ticks after their wait first began.
 pub data Departure { kind: Kind, took: Int }
 
-// `travelers` are in order of arrival, so a leader always comes before its followers. While the
-// junction is closed, no requests are heard, so everyone without a booking waits at the line.
+// `travelers` are in order of arrival, so a leader always comes before its followers. Booking
+// `is_suspended` while the viewer holds a road, so everyone who has none waits at the line.
 pub type Traffic {
   pub readonly junction: Junction,
   pub readonly desk: Desk,
   pub readonly travelers: List<Traveler> = [],
-  pub is_closed: Bool = false,
+  pub is_suspended: Bool = false,
   rng: Rng,
   next_id: TravelerId = 0,
 }
@@ -60,10 +60,14 @@ pub fn Traffic.new(layout: Layout, wait_limit: Size, seed: Int) -> Traffic {
 pub fn Traffic.tick(edit self) -> ignorable List<Grant> {
   claim @desk.now == old @desk.now + 1 and @desk.wait_limit == old @desk.wait_limit
 
-  // Nobody is booked while the junction is closed.
-  claim if old @is_closed {
+  // Nobody is booked while booking is suspended.
+  claim if old @is_suspended {
     result.is_empty() and every id, _ in @desk.served { (old @desk).served.has(id) }
   }
+
+  // Otherwise the junction never locks up. Once its bookings have run out, someone who's waiting
+  // gets one.
+  claim if not old @is_suspended and is_idle(old @desk) { not result.is_empty() }
 
   // Nobody vanishes before their way ends, and each makes one move that a real vehicle could.
   spec staying = (old @travelers).filter(traveler => not traveler.is_gone())
@@ -75,9 +79,7 @@ pub fn Traffic.tick(edit self) -> ignorable List<Grant> {
   // Each wait begins in the very tick that it's due.
   claim counts_waits(old @desk, @desk, @travelers)
 
-  // An open junction never locks up. Once its bookings have run out, someone who's waiting gets
-  // one.
-  claim if not old @is_closed and is_idle(old @desk) { not result.is_empty() }
+  // Whoever is granted was waiting, and is now served.
   claim every grant in result {
     (old @desk).waiting.has(grant.id) and @desk.served.has(grant.id)
   }
@@ -85,7 +87,7 @@ pub fn Traffic.tick(edit self) -> ignorable List<Grant> {
   @see_off_the_gone()
   @admit_arrivals()
   leaders = leaders_of(@travelers)
-  grants: List<Grant> = if @is_closed { [] } else { @hear_requests(leaders) }
+  grants: List<Grant> = if @is_suspended { [] } else { @hear_requests(leaders) }
 
   // Nobody is booked after this, and a wait that's yet to begin can't be past the limit.
   prove passes_nobody(old @desk, @desk)
@@ -106,7 +108,7 @@ fn Traffic.see_off_the_gone(edit self) {
   claim identical(@travelers, (old @travelers).filter(traveler => not traveler.is_gone()))
   claim keeps_clock_and_limit(old @desk, @desk)
   claim identical(@desk.waiting, old @desk.waiting) and identical(@desk.ledger, old @desk.ledger)
-  claim @next_id == old @next_id and @is_closed == old @is_closed
+  claim @next_id == old @next_id and @is_suspended == old @is_suspended
   claim every each in @travelers {
     @desk.served.get(each.id()) == (old @desk).served.get(each.id())
   }
@@ -237,7 +239,7 @@ pub fn Traffic.rebuild(edit self, layout: Layout) -> ignorable List<Traveler> {
 spec fn has_only_gained(before: Traffic, after: Traffic) -> Bool {
   before.travelers.size <= after.travelers.size
     and after.next_id >= before.next_id
-    and after.is_closed == before.is_closed
+    and after.is_suspended == before.is_suspended
     and every i, traveler in after.travelers {
       if i < before.travelers.size {
         identical(traveler, before.travelers[i])

@@ -209,12 +209,12 @@ test "while a road is held, everyone stops at the lines, and afterward they all 
   lifted = traffic.rebuild(layout)
   expect lifted.size > 0 and lifted.size + traffic.travelers.size == population
 
-  traffic.is_closed = true
+  traffic.is_suspended = true
   expect watch(edit traffic, 20).is_empty()
   held = traffic.travelers.filter(each => each.journey.motion.speed == 0).map(each => each.id())
   expect held.size > 10
 
-  traffic.is_closed = false
+  traffic.is_suspended = false
   granted = watch(edit traffic, 40).map(grant => grant.id)
   expect held.all(id => granted.has(id))
 }
@@ -309,7 +309,7 @@ type Edits = List<(Edit, u8)> where it.size <= 6
 fn meddle(edit traffic: Traffic, change: Edit, pick: u8) {
   next = controls_after(traffic, change, pick)
   traffic.set_wait_limit(next.wait_limit)
-  traffic.is_closed = next.is_closed
+  traffic.is_suspended = next.is_suspended
   traffic.rebuild(
     if change is :choose(_) { with_demand(next.layout, rush_hour) } else { next.layout }
   )
@@ -327,7 +327,7 @@ test "the rules hold however the viewer meddles" (crosswalks_are_on: Bool, edits
     bystander.look(traffic)
     for _ in 0..3 * ticks_per_second {
       grants = checked_tick(edit traffic)
-      expect grants.is_empty() or not traffic.is_closed
+      expect grants.is_empty() or not traffic.is_suspended
       bystander.look(traffic)
     }
   }
@@ -432,7 +432,7 @@ test "however the viewer meddles, the junction empties once nobody else comes" (
     for _ in 0..2 * ticks_per_second { traffic.tick() }
   }
 
-  traffic.is_closed = false
+  traffic.is_suspended = false
   expect traffic.rebuild(with_demand(traffic.junction.layout, none_at_all)).is_empty()
   expect_everyone_booked(edit traffic, 240)
   for _ in 0..90 * ticks_per_second + longest_detour(traffic) { traffic.tick() }
