@@ -118,7 +118,12 @@ pub data Controls { layout: Layout, wait_limit: Size, is_suspended: Bool, errand
 pub fn controls_after(traffic: Traffic, change: Edit, pick: u8) -> Controls {
   layout = traffic.junction.layout
   road = layout.roads[Int(pick) % layout.roads.size]
-  var next = Controls { layout, wait_limit: traffic.desk.wait_limit, is_suspended: traffic.is_suspended }
+  var next = Controls {
+    layout,
+    wait_limit: traffic.desk.wait_limit,
+    is_suspended: traffic.is_suspended,
+  }
+
   match change {
     :swing(bearing) => next.layout.put(Road { ..road, bearing })
     :widen(lanes) => next.layout.put(Road { ..road, lanes })

@@ -16,6 +16,8 @@ import ./room { is_short_file, last_on, start_for }
 import ./traveler { Origin, Traveler, can_stay, is_predictable, is_unbooked_twin }
 import ./trips { per_minute, random_trip }
 
+part traffic/admitting, traffic/rebuilding
+
 const ticks_per_minute = 60 * ticks_per_second
 
 // A booking that has just been made, for a traveler who had waited this many ticks for it.
@@ -57,6 +59,21 @@ pub fn Traffic.new(layout: Layout, wait_limit: Size, seed: Int) -> Traffic {
   Traffic { junction: Junction(layout), desk: Desk(0, wait_limit), rng: random.new(seed) }
 }
 
+pub fn Traffic.set_wait_limit(edit self, ticks: Size) {
+  claim @desk.wait_limit == ticks and @desk.now == old @desk.now
+
+  @desk.wait_limit = ticks
+}
+
+// Those who left the junction in the last tick.
+pub fn Traffic.departures(self) -> List<Departure> {
+  @travelers.filter(traveler => traveler.has_just_left()).map(traveler => {
+    began = @desk.place_of(traveler.id()) else panic("nobody crosses without having asked")
+    Departure { kind: traveler.kind(), took: @desk.now - began }
+  })
+}
+
+// Its four steps follow it, in order.
 pub fn Traffic.tick(edit self) -> ignorable List<Grant> {
   claim @desk.now == old @desk.now + 1 and @desk.wait_limit == old @desk.wait_limit
 
@@ -84,7 +101,7 @@ pub fn Traffic.tick(edit self) -> ignorable List<Grant> {
     (old @desk).waiting.has(grant.id) and @desk.served.has(grant.id)
   }
 
-  @see_off_the_gone()
+  @remove_the_gone()
   @admit_arrivals()
   leaders = leaders_of(@travelers)
   grants: List<Grant> = if @is_suspended { [] } else { @hear_requests(leaders) }
@@ -95,16 +112,7 @@ pub fn Traffic.tick(edit self) -> ignorable List<Grant> {
   grants
 }
 
-// Whether someone is waiting at a junction that nobody has booked.
-spec fn is_idle(desk: Desk) -> Bool {
-  has_run_out(desk.ledger, desk.now) and not desk.waiting.is_empty()
-}
-
-spec fn is_same_trip(before: Traveler, after: Traveler) -> Bool {
-  after.id() == before.id() and identical(after.course, before.course)
-}
-
-fn Traffic.see_off_the_gone(edit self) {
+fn Traffic.remove_the_gone(edit self) {
   claim identical(@travelers, (old @travelers).filter(traveler => not traveler.is_gone()))
   claim keeps_clock_and_limit(old @desk, @desk)
   claim identical(@desk.waiting, old @desk.waiting) and identical(@desk.ledger, old @desk.ledger)
@@ -126,172 +134,6 @@ fn Traffic.see_off_the_gone(edit self) {
   @travelers.retain(traveler => not traveler.is_gone())
 }
 
-fn Traffic.move_everyone(edit self, leaders: [Int?]) {
-  claim @desk.now == old @desk.now + 1 and @desk.wait_limit == old @desk.wait_limit
-  claim identical(@desk.served, old @desk.served)
-  claim every id, since in @desk.waiting {
-    since == (old @desk).waiting.get(id) or since == @desk.now
-  }
-
-  claim counts_waits(old @desk, @desk, @travelers)
-  claim @travelers.size == old @travelers.size and every i, before in old @travelers {
-    is_same_trip(before, @travelers[i])
-      and is_possible(before.journey.motion, @travelers[i].journey.motion)
-  }
-
-  for i in 0..@travelers.size {
-    wish = @travelers[i].wish(traveler_at(@travelers, leaders[i]))
-    @travelers[i].advance(wish)
-  }
-
-  @desk.tick()
-  start_waits(edit @desk, @travelers)
-}
-
-// Those who left the junction in the last tick.
-pub fn Traffic.departures(self) -> List<Departure> {
-  @travelers.filter(traveler => traveler.has_just_left()).map(traveler => {
-    began = @desk.place_of(traveler.id()) else panic("nobody crosses without having asked")
-    Departure { kind: traveler.kind(), took: @desk.now - began }
-  })
-}
-
-pub fn Traffic.set_wait_limit(edit self, ticks: Size) {
-  claim @desk.wait_limit == ticks and @desk.now == old @desk.now
-
-  @desk.wait_limit = ticks
-}
-
-// How long anyone has waited, and whether that's too long, depend on these as well as their place.
-spec fn keeps_clock_and_limit(before: Desk, after: Desk) -> Bool {
-  after.now == before.now and after.wait_limit == before.wait_limit
-}
-
-// Takes up a new layout. Bookings mean nothing in a junction of another shape, so if the shape has
-// changed, they're void. Those who are too far along to stop, or whose way is gone, are lifted out
-// and returned.
-pub fn Traffic.rebuild(edit self, layout: Layout) -> ignorable List<Traveler> {
-  spec is_new_shape = not layout.has_shape_of(old @junction.layout)
-  claim identical(@junction.layout, layout) and keeps_clock_and_limit(old @desk, @desk)
-  claim if not is_new_shape {
-    result.is_empty() and identical(self, Traffic { ..old self, junction: @junction })
-  }
-
-  // Everyone who can stay does, as far along as they were, on a new course and with no booking.
-  spec staying = (old @travelers).filter(traveler => can_stay(traveler, layout))
-  claim if is_new_shape {
-    identical(result, (old @travelers).filter(traveler => not can_stay(traveler, layout)))
-  }
-
-  claim if is_new_shape {
-    @travelers.size == staying.size
-      and every i, before in staying { is_unbooked_twin(before, @travelers[i]) }
-  }
-
-  claim if is_new_shape {
-    every traveler in @travelers {
-      identical(traveler.course, Course(@junction, traveler.course.trip))
-    }
-  }
-
-  // Nobody who stays loses their place.
-  claim every traveler in @travelers {
-    if (old @desk).waiting.get(traveler.id()) is some(since) {
-      @desk.waiting.get(traveler.id()) == since
-    }
-  }
-
-  // After a change of shape, that includes those who had a booking, and nobody else is waiting.
-  claim if is_new_shape {
-    every id: TravelerId {
-      @desk.waiting.get(id)
-        == if @travelers.any(each => each.id() == id) { (old @desk).place_of(id) } else { none }
-    }
-  }
-
-  is_same_shape = layout.has_shape_of(@junction.layout)
-  @junction = Junction(layout)
-  if is_same_shape { return [] }
-
-  var lifted = List<Traveler>()
-  for at, traveler in take replace(edit @travelers, []) {
-    spec stayed = (old @travelers)[..at].filter(each => can_stay(each, layout))
-
-    invariant @travelers.size == stayed.size
-      and every i, before in stayed { is_unbooked_twin(before, @travelers[i]) }
-    invariant every moved in @travelers {
-      moved.id() < @next_id
-        and not moved.is_booked()
-        and every later in (old @travelers)[at..] { moved.id() < later.id() }
-    }
-
-    match traveler.moved_to(@junction) {
-      some(moved) => @travelers.push(moved)
-      none => lifted.push(traveler)
-    }
-  }
-
-  @desk = @desk.without_bookings(@travelers.map(traveler => traveler.id()))
-  lifted
-}
-
-// Whether the travelers are as they were, apart from any newcomers at the end.
-spec fn has_only_gained(before: Traffic, after: Traffic) -> Bool {
-  before.travelers.size <= after.travelers.size
-    and after.next_id >= before.next_id
-    and after.is_suspended == before.is_suspended
-    and every i, traveler in after.travelers {
-      if i < before.travelers.size {
-        identical(traveler, before.travelers[i])
-      } else {
-        traveler.id() >= before.next_id
-      }
-    }
-}
-
-// Starts a trip at this place on its course, or farther back if someone's in the way. Returns false
-// if room.stet finds no room for it, or if closed crosswalks have cut the trip off.
-pub fn Traffic.admit(edit self, trip: Trip, at: Int, origin: Origin) -> ignorable Bool {
-  claim counts_waits(old @desk, @desk, @travelers) and keeps_clock_and_limit(old @desk, @desk)
-  claim has_only_gained(old self, self)
-
-  // Setting out from the far end of a road starts nobody's wait.
-  claim if at <= -trip.kind.approach { identical(@desk, old @desk) }
-
-  // A walker with no way around stays away.
-  claim if trip.is_cut_off(old @junction.layout) { not result and identical(self, old self) }
-
-  // Any other walker finds room if it asks for a place behind everyone on its sidewalk, or if it's
-  // sent to join a short file.
-  claim if trip.kind == :walker and not trip.is_cut_off(old @junction.layout) and at <= 0 {
-    (result or last_on(old @travelers, trip.from) is some(last) and at > last.tail())
-      and (result or origin != :sent or not is_short_file(old @travelers, trip.from))
-  }
-
-  // Either one traveler sets out, on this trip, or nothing changes.
-  claim if result {
-    @travelers.size == old @travelers.size + 1
-      and identical(@travelers.last()?.course.trip, some(trip))
-  } else {
-    identical(self, old self)
-  }
-
-  if trip.is_cut_off(@junction.layout) { return false }
-  start = start_for(@travelers, trip, at, origin) else return false
-  @travelers.push(Traveler(@next_id, Course(@junction, trip), start, origin))
-  @next_id += 1
-  start_waits(edit @desk, @travelers)
-  true
-}
-
-// A random trip from one of these roads.
-pub fn Traffic.draw_trip(edit self, roads: [Road], kind: Kind) -> Trip? {
-  claim keeps_clock_and_limit(old @desk, @desk)
-
-  road = try @rng.choice(roads)
-  random_trip(edit @rng, @junction.layout, road, kind)
-}
-
 // Anyone who finds the road backed up to its end, or no open way around, goes some other way.
 fn Traffic.admit_arrivals(edit self) {
   claim identical(@desk, old @desk) and has_only_gained(old self, self)
@@ -304,20 +146,6 @@ fn Traffic.admit_arrivals(edit self) {
       }
     }
   }
-}
-
-fn traveler_at(travelers: [Traveler], index: Int?) -> read Traveler? { travelers[try index] }
-
-// Whether nobody has moved, and no wait has begun.
-spec fn has_only_booked(before: Traffic, after: Traffic) -> Bool {
-  keeps_clock_and_limit(before.desk, after.desk)
-    and (every id: TravelerId { after.desk.place_of(id) == before.desk.place_of(id) })
-    and (every id, since in after.desk.waiting { before.desk.waiting.get(id) == since })
-    and after.travelers.size == before.travelers.size
-    and every i, traveler in before.travelers {
-      is_same_trip(traveler, after.travelers[i])
-        and after.travelers[i].journey.motion == traveler.journey.motion
-    }
 }
 
 // Whoever has waited longest gets the first chance at the squares.
@@ -378,4 +206,54 @@ fn Traffic.hear(edit self, i: Int, leader: Int?) -> Grant? {
   plan = try @travelers[i].search(@desk, traveler_at(@travelers, leader))
   grant = Grant { id, course: @travelers[i].course, plan, waited: @desk.waited(id) }
   if @travelers[i].ask(edit @desk, plan) { grant } else { none }
+}
+
+fn Traffic.move_everyone(edit self, leaders: [Int?]) {
+  claim @desk.now == old @desk.now + 1 and @desk.wait_limit == old @desk.wait_limit
+  claim identical(@desk.served, old @desk.served)
+  claim every id, since in @desk.waiting {
+    since == (old @desk).waiting.get(id) or since == @desk.now
+  }
+
+  claim counts_waits(old @desk, @desk, @travelers)
+  claim @travelers.size == old @travelers.size and every i, before in old @travelers {
+    is_same_trip(before, @travelers[i])
+      and is_possible(before.journey.motion, @travelers[i].journey.motion)
+  }
+
+  for i in 0..@travelers.size {
+    wish = @travelers[i].wish(traveler_at(@travelers, leaders[i]))
+    @travelers[i].advance(wish)
+  }
+
+  @desk.tick()
+  start_waits(edit @desk, @travelers)
+}
+
+fn traveler_at(travelers: [Traveler], index: Int?) -> read Traveler? { travelers[try index] }
+
+// How long anyone has waited, and whether that's too long, depend on these as well as their place.
+spec fn keeps_clock_and_limit(before: Desk, after: Desk) -> Bool {
+  after.now == before.now and after.wait_limit == before.wait_limit
+}
+
+// Whether someone is waiting at a junction that nobody has booked.
+spec fn is_idle(desk: Desk) -> Bool {
+  has_run_out(desk.ledger, desk.now) and not desk.waiting.is_empty()
+}
+
+spec fn is_same_trip(before: Traveler, after: Traveler) -> Bool {
+  after.id() == before.id() and identical(after.course, before.course)
+}
+
+// Whether nobody has moved, and no wait has begun.
+spec fn has_only_booked(before: Traffic, after: Traffic) -> Bool {
+  keeps_clock_and_limit(before.desk, after.desk)
+    and (every id: TravelerId { after.desk.place_of(id) == before.desk.place_of(id) })
+    and (every id, since in after.desk.waiting { before.desk.waiting.get(id) == since })
+    and after.travelers.size == before.travelers.size
+    and every i, traveler in before.travelers {
+      is_same_trip(traveler, after.travelers[i])
+        and after.travelers[i].journey.motion == traveler.journey.motion
+    }
 }
