@@ -30,8 +30,8 @@ pub data Report {
 
 pub fn Tally.new() -> Tally { Tally {} }
 
-// Call this after each tick, with that tick's grants.
-pub fn Tally.record(edit self, now: Tick, grants: [Grant]) {
+// Call this after each tick, with its grants and those who left the junction in it.
+pub fn Tally.record(edit self, now: Tick, grants: [Grant], departures: [Departure]) {
   // Whoever has just been booked counts by that booking alone.
   claim every grant in grants {
     any latest in grants {
@@ -49,6 +49,11 @@ pub fn Tally.record(edit self, now: Tick, grants: [Grant]) {
     }
   }
 
+  // Each who has left counts once, until it's 30 seconds since they did.
+  claim @crossed
+    == (old @crossed).filter(each => now - each.at < 300)
+      + departures.map(departure => Crossed { at: now, departure })
+
   for done, grant in grants {
     invariant every id: TravelerId {
       grants[..done].any(each => each.id == id) or @recent.get(id) == (old @recent).get(id)
@@ -58,16 +63,6 @@ pub fn Tally.record(edit self, now: Tick, grants: [Grant]) {
   }
 
   @recent.retain((_, served) => now - served.at < window_seconds * ticks_per_second)
-}
-
-// Call this after each tick too, with those who left the junction in it.
-pub fn Tally.see_off(edit self, now: Tick, departures: [Departure]) {
-  // Each of them counts once, until it's 30 seconds since they left.
-  claim @crossed
-    == (old @crossed).filter(each => now - each.at < 300)
-      + departures.map(departure => Crossed { at: now, departure })
-  claim identical(@recent, old @recent)
-
   @crossed.retain(each => now - each.at < window_seconds * ticks_per_second)
   @crossed.append(departures.map(departure => Crossed { at: now, departure }))
 }

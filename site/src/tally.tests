@@ -16,7 +16,7 @@ test "an empty junction reports nothing but zeros, and no times to cross" {
 fn report_after(bookings: [(Tick, TravelerId, Int)]) -> Report {
   var traffic = Traffic(Preset.fork.layout(), 60, 1), grants = List<Grant>(), tally = Tally()
   while grants.is_empty() { grants = traffic.tick() }
-  for (now, id, waited) in bookings { tally.record(now, [Grant { ..grants[0], id, waited }]) }
+  for (now, id, waited) in bookings { tally.record(now, [Grant { ..grants[0], id, waited }], []) }
   tally.report(traffic)
 }
 
@@ -33,10 +33,14 @@ test "a traveler's latest booking replaces the others, and counts for a half min
 test "buses count as vehicles, and walkers apart, for a half minute after they've left" {
   var tally = Tally()
   traffic = Traffic(Preset.fork.layout(), 60, 1)
-  tally.see_off(100, [Departure { kind: :car, took: 90 }, Departure { kind: :walker, took: 200 }])
-  tally.see_off(101, [Departure { kind: :bus, took: 140 }])
+  tally.record(
+    100,
+    [],
+    [Departure { kind: :car, took: 90 }, Departure { kind: :walker, took: 200 }],
+  )
+  tally.record(101, [], [Departure { kind: :bus, took: 140 }])
   times = [399, 400, 401].map(now => {
-    tally.see_off(now, [])
+    tally.record(now, [], [])
     (tally.report(traffic).vehicle_crosses_in, tally.report(traffic).walker_crosses_in)
   })
 

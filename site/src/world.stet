@@ -67,7 +67,6 @@ pub fn World.report(self) -> Report { @tally.report(@traffic) }
 fn World.tick(edit self) {
   grants = @traffic.tick()
   for grant in grants { @exposure.add(grant) }
-  @tally.record(@traffic.desk.now, grants)
-  @tally.see_off(@traffic.desk.now, @traffic.departures())
+  @tally.record(@traffic.desk.now, grants, @traffic.departures())
   @ghosts.retain(ghost => @traffic.desk.now <= ghost.lifted_at + unraveling_ticks)
 }
