@@ -101,7 +101,8 @@ main {
   .crossing-times div { display: flex; flex: none; align-items: baseline; gap: 3px; }
 }
 
-/* A phone that's held sideways. Five ways is 56% of its height across, and the cards keep to either side. */
+/* A phone that's held sideways. Five ways is 56% of its height across, which follows from
+   `road_in_view` in src/camera.stet, and the cards keep to either side. */
 @media (max-height: 500px) and (aspect-ratio >= 3/2) {
   main { grid-template-columns: minmax(0, 1fr) 58dvh minmax(0, 1fr); row-gap: 4px; padding: 6px; }
   .slider, .crosswalk-here { font-size: 12px; line-height: 1.2; }

@@ -4,6 +4,7 @@ import gpu
 import graphics
 import widgets/toasts
 import widgets/tooltips
+import ./camera
 import ./controls
 import ./panels/road_card { RoadCard }
 import ./panels/title_card { TitleCard }
@@ -62,7 +63,7 @@ fn play_until_gpu_is_lost(edit world: World, canvas: HTMLCanvasElement) {
     follow_controls(edit world, seconds)
     @report = world.report()
 
-    pointer.move_camera(seconds)
+    camera.glide(seconds)
     graphics.resize_to_display(canvas)
     stage.catch_up(world)
     stage.draw(world, canvas, framing())
@@ -92,7 +93,7 @@ fn why_nobody_set_out(errand: Errand, layout: Layout) -> Str {
 
 fn framing() -> Framing {
   highlighted = pointer.hovered else controls.chosen
-  Framing { reach: pointer.reach, highlighted, shows_squares: controls.shows_squares }
+  Framing { reach: camera.reach, highlighted, shows_squares: controls.shows_squares }
 }
 
 view Page() {

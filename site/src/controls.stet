@@ -2,6 +2,7 @@
 import widgets/toasts
 import ./rules/motion { ticks_per_second }
 import ./town/errands { Errand }
+import ./town/junction { Junction }
 import ./town/layout { Bearing, Layout, Road, RoadName }
 import ./town/presets { Preset }
 
@@ -16,6 +17,7 @@ var orders: List<Errand> = []
 // The viewer's own layout, as it was when they last left it for a preset.
 var set_aside: Layout? = none
 
+pub live junction = Junction(@layout)
 pub live preset = Preset.all.first_where(each => as_switched(each.layout(), @layout) == @layout)
 pub live has_own_layout = @preset is none or @set_aside is not none
 pub live wait_limit: Size = @wait_limit_seconds * ticks_per_second

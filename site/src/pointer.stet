@@ -1,13 +1,10 @@
 // What dragging, tapping and pinching the picture do.
 import shading { Vec2, vec2 }
 import extra/gestures
+import ./camera
 import ./controls
-import ./picture/lens { camera_for }
-import ./town/junction { Junction, bearing_of, plaza_width }
+import ./town/junction { bearing_of, plaza_width }
 import ./town/layout { RoadName }
-
-// The window shows this many meters of each road, until the viewer zooms.
-const road_in_view: F32 = 20
 
 // Any nearer to the middle than this, a small move of the pointer would spin a road right around.
 const dead_zone: F32 = 6
@@ -19,39 +16,19 @@ type Grip = nothing | junction | open_ground | road(name: RoadName, offset: Int)
 var pointers = gestures.Pointers.new()
 var grip = Grip.nothing
 var pressed_at = vec2(0, 0)
-var zoom: F32 = 1
-
-// How many meters the window shows around the middle.
-pub var reach: F32 = 0
 pub var hovered: RoadName? = none
 pub var is_holding_road = false
 
-live junction = Junction(controls.layout)
-
-pub fn resting_reach(shown: Junction) -> F32 { shown.radius + road_in_view }
-
-// The camera glides as the junction grows and shrinks.
-pub fn move_camera(seconds: F32) {
-  goal = resting_reach(@junction) / @zoom
-  @reach = if @reach == 0 { goal } else { goal + (@reach - goal) * (-6 * seconds).exp() }
-}
-
-fn place_of(event: PointerEvent) -> Vec2 {
-  size = vec2(F32(max(event.width, 1.0)), F32(max(event.height, 1.0)))
-  camera = camera_for(@reach, size.x, size.y)
-  camera.top_left + camera.size * vec2(F32(event.x), F32(event.y)) / size
-}
-
 // A tap here sends a walker.
 fn is_in_junction(at: Vec2) -> Bool {
-  @junction.road_at(at) is none and at.length() < @junction.radius + plaza_width
+  controls.junction.road_at(at) is none and at.length() < controls.junction.radius + plaza_width
 }
 
 pub fn press(event: PointerEvent) {
   if event.button != 0 { return }
   @pointers.press(event)
-  @pressed_at = place_of(event)
-  @grip = match @junction.road_at(@pressed_at) {
+  @pressed_at = camera.place_of(event)
+  @grip = match controls.junction.road_at(@pressed_at) {
     _ if @pointers.count() > 1 => :nothing
     some(road) => :road(road.name, bearing_of(@pressed_at) - road.bearing)
     none if is_in_junction(@pressed_at) => :junction
@@ -60,10 +37,10 @@ pub fn press(event: PointerEvent) {
 }
 
 pub fn move(event: PointerEvent) {
-  at = place_of(event)
-  if @pointers.count() == 0 { @hovered = @junction.road_at(at)?.name }
+  at = camera.place_of(event)
+  if @pointers.count() == 0 { @hovered = controls.junction.road_at(at)?.name }
   motion = @pointers.move(event) else return
-  if motion.pointer_count > 1 { zoom_by(motion.scale) } else if at.length() > dead_zone { drag(at) }
+  if motion.pointer_count > 1 { camera.zoom_by(motion.scale) } else if at.length() > dead_zone { drag(at) }
 }
 
 // A drag across open ground, or out of the junction, lays a new road. That then follows the pointer
@@ -96,13 +73,11 @@ fn tap(at: Vec2) {
   if is_in_junction(at) {
     controls.send(:walker_through(at))
   } else {
-    controls.choose(@junction.road_at(at)?.name)
+    controls.choose(controls.junction.road_at(at)?.name)
   }
 }
 
 pub fn turn_wheel(event: PointerEvent) {
   event.prevent_default()
-  zoom_by(gestures.wheel(event, always_zooms: true).scale)
+  camera.zoom_by(gestures.wheel(event, always_zooms: true).scale)
 }
-
-pub fn zoom_by(scale: F64) { @zoom = (@zoom * F32(scale)).clamp(0.85, 3) }

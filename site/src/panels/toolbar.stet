@@ -1,8 +1,8 @@
 // The buttons along the bottom of the window, and the keys that do the same.
 import icons { Drawing, Icon }
 import widgets/shortcuts
+import ../camera
 import ../controls
-import ../pointer
 import ../town/presets { Preset }
 
 const zoom_step = 1.25
@@ -58,8 +58,8 @@ fn perform(chosen: Action) {
     :walker => controls.send(:walker(controls.chosen))
     :crowd => controls.send(:crowd)
     :road => controls.add_road(controls.layout.roomiest_bearing())
-    :zoom_in => pointer.zoom_by(zoom_step)
-    :zoom_out => pointer.zoom_by(1 / zoom_step)
+    :zoom_in => camera.zoom_by(zoom_step)
+    :zoom_out => camera.zoom_by(1 / zoom_step)
   }
 }
 

@@ -1,8 +1,8 @@
 // The picture on the canvas. A place is on the ground, in meters, and a spot is in the window.
 import shading { Vec2 }
 import test_tabs { BrowserTab, TestColor, wait }
+import ../../camera
 import ../../picture/lens { Lens }
-import ../../pointer
 import ../../town/junction { Junction }
 import ../../town/layout { Layout }
 import ../../town/presets { Preset }
@@ -19,7 +19,7 @@ pub fn Picture.new(
   size: (Int, Int) = usual_window,
   zoom: F32 = 1,
 ) -> Picture {
-  Picture { tab, lens: Lens(pointer.resting_reach(Junction(layout)) / zoom, size.0, size.1) }
+  Picture { tab, lens: Lens(camera.resting_reach(Junction(layout)) / zoom, size.0, size.1) }
 }
 
 pub fn Picture.spot_of(self, place: Vec2) -> Vec2 { (place - @lens.camera.top_left) / @lens.pixel }
