@@ -40,7 +40,11 @@ pub fn move(event: PointerEvent) {
   at = camera.place_of(event)
   if @pointers.count() == 0 { @hovered = controls.junction.road_at(at)?.name }
   motion = @pointers.move(event) else return
-  if motion.pointer_count > 1 { camera.zoom_by(motion.scale) } else if at.length() > dead_zone { drag(at) }
+  if motion.pointer_count > 1 {
+    camera.zoom_by(motion.scale)
+  } else if at.length() > dead_zone {
+    drag(at)
+  }
 }
 
 // A drag across open ground, or out of the junction, lays a new road. That then follows the pointer

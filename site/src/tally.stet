@@ -17,8 +17,9 @@ pub type Tally { recent: Map<TravelerId, Served> = Map(), crossed: List<Crossed>
 
 pub type Mood = flowing | suspended | holding_for(kind: Kind, road: RoadName)
 
-// Waits are in seconds. The average is of recent bookings, and the longest is one that's going on.
-// So are the times to cross, which are none if nobody of that kind has left the junction lately.
+// Waits and times to cross are in seconds. The average wait is of recent bookings, and the longest
+// is one that's going on. A time to cross is none if nobody of that kind has left the junction
+// lately.
 pub data Report {
   bookings_a_minute: Int,
   average_wait: F64,

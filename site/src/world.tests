@@ -1,6 +1,6 @@
 import shading { srgb, vec2 }
 import ./picture/figures { figures_in, lantern }
-import ./picture/rings { Ring, countdowns_in, rings_in }
+import ./picture/rings { WaitingRing, booked_rings_in, waiting_rings_in }
 import ./rules/ledger { TravelerId }
 import ./town/bystander { Bystander }
 import ./town/course { Trip }
@@ -30,7 +30,7 @@ fn Scene.tick(edit self) {
   @bystander.look(@world.traffic)
   for walker in @world.traffic.travelers {
     if walker.kind() != :walker or not is_standing_unbooked(walker) { continue }
-    expect ring_of(@world, walker) is not none
+    expect waiting_ring_of(@world, walker) is not none
     if @world.traffic.desk.now - @bystander.began[walker.id()] > @world.traffic.desk.wait_limit {
       expect @world.report().mood != :flowing
     }
@@ -54,13 +54,13 @@ fn Scene.is_unbooked(self, id: TravelerId) -> Bool {
   @world.traffic.travelers.any(each => each.id() == id and not each.is_booked())
 }
 
-// The ring around a car or a walker.
-fn ring_of(world: World, traveler: Traveler) -> Ring? {
+// This works for a car or a walker, whose ring is centered on its body.
+fn waiting_ring_of(world: World, traveler: Traveler) -> WaitingRing? {
   center = traveler.course.body_at(traveler.along(world.share)).center
-  rings_in(world).first_where(ring => (ring.center - center).length() < 0.1)
+  waiting_rings_in(world).first_where(ring => (ring.center - center).length() < 0.1)
 }
 
-fn is_red(ring: Ring?) -> Bool { ring is some(found) and found.waited > 1 }
+fn is_red(ring: WaitingRing?) -> Bool { ring is some(found) and found.waited > 1 }
 
 fn is_standing_unbooked(traveler: Traveler) -> Bool {
   traveler.journey.motion.speed == 0 and not traveler.is_booked()
@@ -195,18 +195,18 @@ test "a walker who stands in a queue has a ring, and isn't passed once it's past
 
 test "a car that books a gap 20 s ahead trades its red ring for one that drains" {
   var world = World { traffic: car_before_a_gap(200) }
-  expect is_red(rings_in(world).first()) and countdowns_in(world).is_empty()
+  expect is_red(waiting_rings_in(world).first()) and booked_rings_in(world).is_empty()
   expect world.report().mood == :holding_for(:car, :teal)
 
   world.tick()
-  expect rings_in(world).is_empty() and world.report().mood == :flowing
+  expect waiting_rings_in(world).is_empty() and world.report().mood == :flowing
   for ticks in 0..200 {
-    [ring] = countdowns_in(world) else panic("it's standing with a booking")
+    [ring] = booked_rings_in(world) else panic("it's standing with a booking")
     expect ring.color == srgb(0x1fe0c4) and ring.left.is_near(1 - F32(ticks) / 200, 1e-4)
     world.tick()
   }
 
-  expect world.traffic.travelers[0].at() > 0 and countdowns_in(world).is_empty()
+  expect world.traffic.travelers[0].at() > 0 and booked_rings_in(world).is_empty()
 }
 
 test "just those who stand with a booking wear a draining ring, in their own color" {
@@ -215,7 +215,7 @@ test "just those who stand with a booking wear a draining ring, in their own col
     if ticks % 20 == 0 and ticks < 60 { expect world.send(:crowd) }
     world.tick()
     standing = world.traffic.travelers.filter(each => each.is_booked() and each.at() == each.was_at)
-    rings = countdowns_in(world)
+    rings = booked_rings_in(world)
     expect rings.size == standing.size
     for i, each in standing {
       kinds.add(each.kind().name)
@@ -327,7 +327,7 @@ fn time_to_cross_after_crowds(crosswalks_are_on: Bool) -> F64 {
   times.sum() / F64(times.size)
 }
 
-// It was 29.8 s when those past the limit would hang back for only 11 s.
+// This is why those past the limit may hang back for 30 s. With only 11 s, it comes to about 30 s.
 test "after three crowds, vehicles cross in at most 22 s on average" {
   set_time_limit(12m)
   expect time_to_cross_after_crowds(each(false, true)) <= 22
@@ -347,15 +347,15 @@ fn fingerprint(layout: Layout, seconds: Int) -> Int {
   sum
 }
 
-// These were recorded before there were crosswalks, or gaps of more than 11 s.
-test "until someone takes a far gap, everyone is booked and moves as they always did" {
+// These numbers were recorded from a run. Any change to who comes, when they're booked or how they
+// move alters them, so record them again only if that's what you meant.
+test "with crosswalks off, each preset's first minute is as it was recorded" {
   set_time_limit(5m)
   expect Preset.all.map(preset => fingerprint(preset.layout(), 60))
     == [792_944_607, 731_558_325, 29_335_204, 466_471_940, 962_848_067]
 }
 
-// These were recorded before a crosswalk could be closed.
-test "until a crosswalk is closed, everyone is booked and moves as they did with them all" {
+test "with every crosswalk open, each preset's first minute is as it was recorded" {
   set_time_limit(5m)
   expect Preset.all.map(preset => fingerprint(preset.layout().with_crosswalks(true), 60))
     == [76_438_149, 528_117_227, 935_804_610, 718_420_665, 438_517_415]
@@ -367,7 +367,7 @@ test "a lone walker who's strolling up to the junction isn't waiting" {
   layout.put(Road { ..amber, demand: Demand { ..none_at_all, walkers: 1 } })
   var scene = Scene(layout)
   while not (scene.world.traffic.travelers is [walker] and walker.at() == -1000) { scene.tick() }
-  expect rings_in(scene.world).is_empty() and scene.world.report().longest_wait == 0
+  expect waiting_rings_in(scene.world).is_empty() and scene.world.report().longest_wait == 0
 }
 
 // The ticks that each traveler who's past the limit has waited.
@@ -385,13 +385,13 @@ test "swinging a road by a degree costs nobody their turn" {
   }
 
   before = overdue_in(world)
-  red_rings = rings_in(world).count(ring => ring.waited > 1)
+  red_rings = waiting_rings_in(world).count(ring => ring.waited > 1)
   expect red_rings > 0
 
   world.arrange(swung_by_a_degree(world.traffic.junction.layout), 60, false)
   after = overdue_in(world)
   for id, waited in before { expect after.get(id) == waited }
-  expect rings_in(world).count(ring => ring.waited > 1) >= red_rings
+  expect waiting_rings_in(world).count(ring => ring.waited > 1) >= red_rings
   expect world.report().mood is :holding_for(_, _)
 }
 
@@ -432,7 +432,7 @@ test "a car that's past the limit keeps its turn in a junction of any other shap
   moved = scene.world.traffic.travelers.first_where(each => each.id() == car.id())
     else panic("its ways are still there")
   expect scene.world.traffic.desk.waited(car.id()) == waited
-  expect is_red(ring_of(scene.world, moved))
+  expect is_red(waiting_ring_of(scene.world, moved))
   _ = scene.run_until_booked(car.id())
 }
 
@@ -487,7 +487,7 @@ test "waits run while a road is held, and are then served in the order that they
   expect not scene.world.traffic.travelers.any(each => each.is_booked())
   held = scene.world.traffic.travelers.first_where(each => each.id() == car.id())
     else panic("it's at the line")
-  expect held.at() == 0 and is_red(ring_of(scene.world, held))
+  expect held.at() == 0 and is_red(waiting_ring_of(scene.world, held))
   expect scene.world.report().longest_wait >= 10 and scene.world.report().mood == :suspended
 
   // Several can be booked in one tick, so this goes by the order of the grants.

@@ -3,7 +3,7 @@ import shading { Vec2, direction, vec2 }
 import test_tabs { BrowserTab, TestColor, wait }
 import ../exposure { Stitch }
 import ../picture/figures { figures_in }
-import ../picture/rings { Ring, countdowns_in, rings_in }
+import ../picture/rings { WaitingRing, booked_rings_in, waiting_rings_in }
 import ../town/junction { place_on }
 import ../town/scenery { scenery_of }
 import ../town/squares { center_of }
@@ -137,17 +137,23 @@ test "a paused town shows no paths or squares from before its shape changed" {
 }
 
 // The places around a ring, from one share of a clockwise turn to another.
-fn arc(ring: Ring, from: F32, to: F32) -> List<Vec2> {
-  List.filled_by(8, k => {
-    ring.center + direction((from + (to - from) * F32(k) / 7 - 0.25) * 6.283) * ring.radius
-  })
+fn arc(center: Vec2, radius: F32, from: F32, to: F32) -> List<Vec2> {
+  List.filled_by(
+    8,
+    k => center + direction((from + (to - from) * F32(k) / 7 - 0.25) * 6.283) * radius,
+  )
 }
 
-// Runs the tab and its copy until a ring like this is in view.
-fn wait_for_ring(tab: BrowserTab, edit world: World, is_wanted: fn(Ring) -> Bool) -> Ring {
+// Runs the page and its twin until a ring like this is in view.
+fn run_until_ring(
+  tab: BrowserTab,
+  edit world: World,
+  is_wanted: fn(WaitingRing) -> Bool,
+) -> WaitingRing {
   for tenths in 1..3000 {
     world.run_for(0.1)
-    ring = rings_in(world).first_where(each => each.center.length() < 38 and is_wanted(each))
+    ring = waiting_rings_in(world)
+        .first_where(each => each.center.length() < 38 and is_wanted(each))
       else continue
     skip(tab, 100ms * tenths - 40ms)
     return ring
@@ -173,14 +179,14 @@ test "a ring fills around whoever waits, and turns red at the limit" {
   tab.click("Crowd")
   tab.click("Pause")
   expect world.send(:crowd)
-  half_full = wait_for_ring(tab, edit world, ring => 0.5 < ring.waited < 0.55)
-  filled = picture.average(arc(half_full, 0.05, 0.45), brightness)
-  expect filled > picture.average(arc(half_full, 0.6, 0.95), brightness) + 100
+  half = run_until_ring(tab, edit world, ring => 0.5 < ring.waited < 0.55)
+  filled = picture.average(arc(half.center, half.radius, 0.05, 0.45), brightness)
+  expect filled > picture.average(arc(half.center, half.radius, 0.6, 0.95), brightness) + 100
 
   // Most are booked as soon as they pass the limit, so this suspends bookings.
   hold_azure(tab, edit world)
-  overdue = wait_for_ring(tab, edit world, ring => ring.waited > 1.05)
-  expect picture.average(arc(overdue, 0, 0.9), color => color.r - color.b) > 80
+  red = run_until_ring(tab, edit world, ring => ring.waited > 1.05)
+  expect picture.average(arc(red.center, red.radius, 0, 0.9), color => color.r - color.b) > 80
 }
 
 test "a car that stands with a booking wears a draining ring in its road's color" {
@@ -199,20 +205,20 @@ test "a car that stands with a booking wears a draining ring in its road's color
 
     // A bus is longer than its ring, so its roof would be taken for part of it.
     cars = figures_in(world).filter(figure => figure.kind == :car)
-    found = countdowns_in(world).first_where(each => {
+    found = booked_rings_in(world).first_where(each => {
       each.color.r < 0.1
         and each.center.length() < 38
         and 0.45 < each.left < 0.5
         and distance_to_nearest(cars, each.center) < 1
     })
 
-    half_empty = found else continue
+    ring = found else continue
     skip(tab, 100ms * tenths - 40ms)
-    ring = Ring { center: half_empty.center, radius: half_empty.radius, waited: 0, opacity: 1 }
     car = cars.min_by(each => (each.center - ring.center).length()) else panic("it wears the ring")
 
     // Its own path shines in that color too, so this looks only to either side of it.
-    [left, drained] = [arc(ring, 0.03, 0.42), arc(ring, 0.55, 0.94)].map(places => {
+    [left, drained] = [(F32(0.03), F32(0.42)), (0.55, 0.94)].map(((from, to)) => {
+      places = arc(ring.center, ring.radius, from, to)
       picture.average(places.filter(at => car.heading.cross(at - car.center).abs() > 2), coolness)
     }) else panic("there are two")
 

@@ -16,7 +16,7 @@ import ./film
 import ./ground { Ground }
 import ./highlight { Highlight }
 import ./lens { Lens }
-import ./rings { Countdown, Ring, countdowns_in, rings_in }
+import ./rings { BookedRing, WaitingRing, booked_rings_in, waiting_rings_in }
 import ./tiles { Tile, tiles_in }
 import ./weave
 
@@ -82,8 +82,8 @@ pub fn Stage.draw(self, world: World, canvas: HTMLCanvasElement, framing: Framin
     if @backdrop.layout.crosswalks_are_on { @draw_crosswalks(edit pass, lens, light, parting) }
     @draw_bookings(edit pass, lens, now, framing.shows_squares)
     draw_travelers(edit pass, lens, light, figures)
-    draw_countdowns(edit pass, lens, countdowns_in(world))
-    draw_rings(edit pass, lens, now, rings_in(world))
+    draw_booked_rings(edit pass, lens, booked_rings_in(world))
+    draw_waiting_rings(edit pass, lens, now, waiting_rings_in(world))
   })
 
   film.develop(frame, scene)
@@ -198,7 +198,7 @@ fn draw_travelers(
   )
 }
 
-fn draw_rings(edit pass: g.RenderPass, lens: Lens, now: F32, rings: [Ring]) {
+fn draw_waiting_rings(edit pass: g.RenderPass, lens: Lens, now: F32, rings: [WaitingRing]) {
   pass.draw_quads(
     gpu.Buffer.of(rings),
     :alpha,
@@ -207,11 +207,11 @@ fn draw_rings(edit pass: g.RenderPass, lens: Lens, now: F32, rings: [Ring]) {
   )
 }
 
-fn draw_countdowns(edit pass: g.RenderPass, lens: Lens, countdowns: [Countdown]) {
+fn draw_booked_rings(edit pass: g.RenderPass, lens: Lens, rings: [BookedRing]) {
   pass.draw_quads(
-    gpu.Buffer.of(countdowns),
+    gpu.Buffer.of(rings),
     :alpha,
-    countdown => countdown.quad(),
-    (pixel, countdown) => countdown.color_at(pixel, lens),
+    ring => ring.quad(),
+    (pixel, ring) => ring.color_at(pixel, lens),
   )
 }

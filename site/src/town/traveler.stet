@@ -1,5 +1,7 @@
 // How a car, a bus or a walker chooses its speed, and searches for a crossing that it can book.
-// Nothing here has to be trusted, since the rules check whatever it proposes.
+// The rules check any speed or plan that it proposes. But two of README.md's rules are defined
+// here, and the proofs take them on trust: `has_to_wait` says when a wait starts, and `can_stay`
+// who outlasts a change of shape.
 import ../rules/crossing { Crossing }
 import ../rules/desk { Desk }
 import ../rules/journey { Journey }
