@@ -1,125 +1,126 @@
 # The Crossing Without Lights
 
-A junction at night, with no traffic lights. Each driverless car, bus and walker asks a desk for the half-meter squares that its body will sweep, a tenth of a second at a time, and slows until it gets a booking. A booked vehicle lights up in its road's color and its path shines ahead of it. The paths linger as a long exposure, which parts around every walker.
+This is a web page that shows how a junction could work with no traffic lights. Each driverless car, bus and walker asks a desk for the half-meter squares that its body will sweep, a tenth of a second at a time, and slows until it gets a booking. You reshape the roads, send more travelers, and watch who has to wait.
 
-    stet run     # serves it at http://127.0.0.1:8080, for a browser that has WebGPU
-    stet prove   # proves the rules
-    stet test    # runs the tests
+A booked vehicle lights up in its road's color, and its path shines ahead of it. The paths linger as a long exposure, which parts around every walker.
 
-## What you can do
-- **Drag a road** to swing it, or **drag on open ground** to lay another. A junction has three to seven roads, at least 40° apart. It's closed while you hold a road, so everyone stops at the lines. Their waits start and run as usual.
-- **Tap a road** to set its cars, buses, walkers and lanes, or to remove it. The tap opens its card and does nothing else. Its dot in the toolbar does the same, and the arrow keys on its bearing swing it.
-- **Tap the junction** to send a walker across near that spot. That's anywhere from the middle out to 7 m past the roads' mouths, except on a road or its sidewalks. A press that begins there counts as a tap where it began, however far it slips, and lays a road only once it's dragged out of that area. The toolbar sends a bus (B), a walker (W) or a crowd (C), lays a road (R), and has five junctions to start from. The last one that you changed stays in the list as "Your own", until the page is reloaded.
-- **Switch on Crosswalks (X).** Every road gets one unless you've closed it, and walkers go around the junction on paving and crosswalks alone. Each goes the way that has fewer crosswalks, or clockwise if they tie, on one booking. A crosswalk gives nobody priority. The switch starts off, stays as it's set when you choose another junction, and doesn't make one "Your own". Switching it either way is a change of shape.
-- **Close a road's crosswalk.** While Crosswalks is on, a road's card has a switch, "Crosswalk here", which starts on. Switching it off leaves plain asphalt, and a walker whose usual way would take that crosswalk goes the other way around, however long, on one booking. Closing or reopening one is a change of shape, and makes the junction "Your own". The setting stays with its road and its junction. While Crosswalks is off, it's hidden and remembered, and makes no difference to the traffic.
-- **Send a walker over a crosswalk.** While they're on, a tap on the junction sends one over the open crosswalk whose middle is nearest, from its nearer end. W sends one clockwise over the chosen road's, or else the first road's in the toolbar. If that's closed, it takes the next open one clockwise. If there's no room at that end, the walker starts from the other.
-- **Find room on a sidewalk.** A sidewalk always has room while fewer than three walkers who are coming down it have yet to pass its line, with Crosswalks on or off. The newcomer starts 1 m short of the line, or else falls in behind them, however far back that is. Behind three or more, there's room only if it can start within 12 m of the line. With Crosswalks off, W or a tap that finds no room for its walk takes the next nearest, which may start on another road. C draws three walkers for each road. If those who have a way around all find their sidewalk full, one crosses that road from whichever side has room.
-- **Set the waiting limit.** A thick ring fills around whoever is waiting, and turns red at the limit. They then take the earliest free crossing that needs up to 30 s of hanging back. Within the limit, it's 5.6 s.
-- **See who's booked but standing.** Behind their line, they wear a thin, dashed ring in their own color: their road's for a vehicle, and its lantern's for a walker. It shows only while they stand, and drains steadily, from full at their booking to empty as they pass the line.
-- **Read the figures.** The first two cover the last 30 seconds, and each traveler counts once in them, by their latest booking. "Bookings a minute" is twice the number of different travelers who were booked in that time. "Average wait" is the mean of what each had waited at that booking, from when their wait first began. A booking that was voided still counts until it's replaced or is 30 seconds old, even if its traveler has faded away.
-- **Compare crossing times.** "A vehicle crosses in" and "a walker crosses in" are means over those who left the junction in the last 30 seconds, of the time from when their wait first began until they left it. Buses are vehicles. Anyone who fades before leaving never counts, and with nobody to count there's a dash.
-- **Look closer.** Scroll, pinch or press + and − to zoom, pause (P), slow down (M), or hide the squares (S). A paused town stays still while you change it. Whoever you send shows at once where they start, paused or not, though a bus starts at least 60 m back, which is outside most windows.
-- **Use a phone, either way up.** No panel overlaps another or leaves the window. Held sideways, the cards keep to either side of Five ways' crosswalks unless you zoom in, and the toolbar keeps to one row. The figures and the waiting limit show without scrolling. In a window under 360 pixels high, the hint is shortened or left out, and a road's card may have to be scrolled. A notice can cover a panel for its five seconds.
-- **Hold a key.** A letter acts once, as it goes down, and does nothing more until it's pressed again, wherever the focus is. Separate presses all count, however quick. The zoom keys, and the arrow keys on a slider, repeat while they're held. A repeat still hides a tooltip, as any key does.
+## Running it
+    stet run     # serves the page at http://127.0.0.1:8080
+    stet prove   # proves the claims, in a minute or two
+    stet test    # runs the tests, which need Chromium and take about twenty minutes
 
-## Limits
-- **Nothing is saved.** The page always opens the same way, on Five ways.
-- **Nothing limits a wait under overload.** The sliders keep their range, and the third rule isn't bent: whoever is past the limit holds up every later request.
-- **A walker's time counts only once it has left.** The long way around a closed crosswalk can take more than a minute, so "a walker crosses in" takes that long to show who pays.
-- **A car or a bus that stands more than 54 m back isn't waiting yet.** So it has no ring, and someone who comes later down another road can be booked first.
+Open that address in a browser that has WebGPU. Traffic is already flowing through a junction called Five ways. Then try this:
+
+1. Press **P**. The town stops.
+2. Press **X**. A striped crosswalk appears on each of the five roads, and the junction empties, since every booking is now void.
+3. Press **W**. A walker with a lantern appears beside Amber Avenue, which is the road on the left.
+4. Press **P** again. The walker is soon booked, and stepping stones light its way over Amber's crosswalk.
+5. Press **R**. A sixth road, Violet Drive, appears at the top. Its card opens with a bearing of 6°, and the list of junctions says "Your own".
+
+## What is proved, and what is only tested
+Three promises are proved for the whole traffic, whatever the viewer does to it:
+- No square is booked for two travelers at the same instant.
+- A traveler without a booking can always stop before the junction.
+- Once someone has waited past the limit, later requests can't be granted ahead of theirs.
+
+It's only tested that bodies never touch, that walkers keep to the crosswalks, and that everyone gets through. Each group of rules below ends by saying just which parts of it are proved. All the proofs share three gaps:
+- They don't cover the page. It's only tested that the controls reach the traffic, and that the picture and the cards show it truly.
+- They don't say that anyone sets out, but for a walker who's sent. It's only tested that travelers come down the roads, and that a bus that's sent finds room.
+- They say nothing about code that panics or never ends.
 
 ## The rules
-Each rule below says which part of it is proved, and which is only tested. The proofs hold for the whole traffic, whatever the viewer does to it. They share three gaps:
-- **They don't cover the page.** That the controls reach the traffic, and that the picture and the cards show it truly, are only tested.
-- **They don't say that anyone sets out, but for a walker who's sent.** That travelers come down the roads, or that a bus that's sent finds room, is only tested.
-- **They say nothing about code that panics or never ends.**
 
-**No square is booked for two travelers at the same instant.**
-- Proved: the rule itself, and that a booking takes only the squares and times that were asked for.
-- Proved: a booked traveler moves exactly as it planned, all the way across, and keeps its squares until it has used them.
-- Proved: whoever is in the junction has booked every square of their *footprint*, the squares that are worked out to be under them. So no two footprints there ever share a square.
-- Only tested: that the footprint covers the whole body, and that "in the junction" reaches as far as it should. That's from the stop line to 26 m past the end of a vehicle's curve, or 3 m past a walker's. With crosswalks on, a walker's curve is its whole way around.
+### Bookings
+A booking takes only the squares and times that were asked for. A booked traveler moves exactly as it planned, all the way across, and keeps its squares until it has used them. Nobody passes the stop line without a booking, or brakes or accelerates harder than the limits. Whoever is in the junction has booked every square of their *footprint*, the squares that are worked out to be under them, so no two footprints there share a square.
 
-**A vehicle without a booking can always stop before the junction.**
-- Proved: the rule itself, for walkers too. Nobody passes the stop line without a booking, or brakes or accelerates harder than the limits.
-- Only tested: that the line is painted in that place, and that nobody who's crossing touches those who wait behind it.
+**All of that is proved.** Two things are checked as the town runs, and would stop it with a panic. A course's squares leave no gap between the stop line and the far side. A plan that's asked for starts now, from where its traveler is, and that traveler has no booking yet.
 
-**Once someone has waited past the limit, later requests can't be granted ahead of theirs.**
-- Proved: the rule itself. A request is granted exactly when its squares are free and nobody who asked earlier is past the limit.
-- Proved: nobody loses their place until they've gone, and only those who are still there without a booking can hold anyone up. Changing the roads or sending a traveler alters neither the clock nor the limit.
-- Proved: a car's or a bus's wait starts 54 m from the line, even if it's stuck in a queue there. A walker's starts 2 m from the line, or when it first stands still in a queue, however far back. Shuffling forward doesn't restart it.
-- Proved: when a wait starts, so does that of anyone who set out earlier in the same lane or on the same sidewalk and isn't waiting yet. Nobody is booked before those travelers.
-- Only tested: that those who set out earlier stay ahead.
-
-**An open junction never locks up.**
-- Proved: if anyone is waiting and all the bookings have run out, one of them is booked in the next tenth of a second. While the junction is closed, nobody is.
-- Only tested: that bookings do run out, that the search for a crossing comes to an end, and how long anyone waits.
-
-**A change of shape costs nobody who stays their turn.**
-- Proved: it fades out exactly those who can't stop for the line, whose lane or road is gone, or for whom no way around the closed crosswalks is found.
-- Proved: the rest keep their speed and their distance from the line, lose their bookings, and get a course through the new junction. Their waits count from when they first began.
-- Proved: switching Crosswalks is a change of shape, and so is closing or reopening one while they're on. A change of demand disturbs nobody, and nor does a change to which crosswalks are closed while they're off.
-- Only tested: that those remembered closures make no difference to the traffic afterward.
-
-**The figures count each traveler once, for 30 seconds.**
-- Proved: of the bookings that the tally is told of, it keeps each traveler's latest until that's 30 seconds old. "Bookings a minute" is twice their number.
-- Proved: it keeps each time to cross for 30 seconds too, and has no figure exactly when it has none of that kind.
-- Only tested: that it's told of every booking and everyone who leaves, with their true times, and the averages that it works out. They're compared with a bystander's record while the roads are changed at random. "Longest wait now" is only tested too.
-
-**A walker goes the way that has fewer crosswalks, and clockwise if they tie.** If that way takes a closed one, it goes the other way. If both do, it doesn't set out.
-- Proved: the choice between the two ways, given the crosswalks in order around the junction. It takes two closed ones to leave a walker with no way.
-- Only tested: putting them in that order, and that the walker then walks the way that was chosen, or stays away if there's none.
-
-**If W's crosswalk is closed, it takes the next open one clockwise.**
-- Proved: it finds one unless all are closed, and skips no open one.
-- Only tested: that the one it finds is really open, that the walker is sent over it, and which one a tap takes.
-
-**A sidewalk has room while fewer than three walkers on it have yet to pass its line.**
-- Proved: a walker who's sent down such a sidewalk sets out, unless it's found to have no way around. Given W's or a tap's walks in order of preference, at most one walker sets out, and it never passes over a walk that has such room.
-- Only tested: that those are the right walks in the right order, where the walker starts, and that a crowd leaves out no road that has room, with Crosswalks off or all of them open.
-
-**A junction has at least three roads, with different names and at least 40° apart.** That's all proved.
-
-### What's checked as it runs
-If one of these failed, the town would stop with a panic.
-- A course's squares leave no gap between the stop line and the far side, so nobody can book an empty crossing.
-- A plan that's asked for starts now, from where its traveler is, and that traveler has no booking yet.
-
-### What's only tested
-- **Footprints.** They're compared with a plain search of the squares nearby, for cars, buses and walkers, on the tightest turns and on random trips through random junctions.
-- **Bodies never touch,** in the junction or on the roads. Tests measure every pair at each tick and half tick, in the presets, in awkward and random junctions at rush hour, and while roads are being changed, with crosswalks on, off, closed and being switched. They also run every trip through those junctions, and check that it misses every other queue, and the walkers who are leaving by other sidewalks.
-- **With crosswalks on, no part of a walker is on the asphalt outside an open one,** or on the grass. Tests follow its corners, sides and middle every 20 cm, on every walk in the presets and in awkward junctions, on walks in random ones, and at each angle of a tight corner. They do so again for walks that start or end beside a closed crosswalk, and with random ones closed.
-- **The search** finds the earliest free crossing within its reach. It's compared with a plain search, in crowds. On each preset, the first minute's bookings and plans are checked to be just what they were before there were crosswalks or a 30 s search. With every crosswalk open, they're checked to be what they were before one could be closed.
-- **Recovery.** In the three minutes after three crowds, vehicles take at most 22 s to cross, on average over the five presets. It's about 19 s without crosswalks and 16 s with them.
-- **Everyone gets through.** No proof limits a wait. In two minutes of rush hour on Five ways, none reaches a minute, and three crowds in a row are all booked within three minutes on every preset, with crosswalks, without, or with Amber's closed. In a random junction, or an awkward one with a crosswalk closed, all who are there ten seconds into a rush hour are booked within two more minutes, and after random meddling a junction empties once nobody else comes. Waits get longer if more keep coming than can cross, above all if many are walkers, who each take their turn and are slow to cross. With every road's sliders at their top, the longest that was measured was about three minutes, or two with crosswalks. Closing one makes the longest waits there nearly twice as long.
+**The rest is only tested:**
+- A footprint covers the whole body. Tests compare it with a plain search, on the tightest turns and on random trips.
+- The junction reaches from the painted stop line to 26 m past the end of a vehicle's curve, or 3 m past a walker's. With crosswalks on, a walker's curve is its whole way around.
+- Bodies never touch, in the junction or on the roads. Tests measure every pair at each tick and half tick, in preset, awkward and random junctions, at rush hour and while roads and crosswalks are changed. They also check that every trip misses the other queues, and the walkers who are leaving.
 - Cars keep to the asphalt, and buildings keep off it. A bus may overhang the curb of a tight corner, on squares that it has booked.
-- **The controls.** Page tests drag, tap, scroll and pinch, and press the buttons and keys. A finger taps each road all over the place where its card opens, and a finger and a mouse wander over the junction and slip across its edge. The touch screen is Chromium's emulated one. The tests compare holding each letter with one press of it, with the focus on a button, a slider and the list of junctions. They also check that Pause stops the town, and that the page keeps the same town when the GPU is lost.
-- **The picture.** Page tests look for the roads, crosswalks, vehicles, walkers, paths, squares, both kinds of ring and scenery, and read the panels. They check that every crosswalk's stripes show under the paths, in a wide window and on a phone, and that the switch makes a road's card no larger on a phone. They use a software GPU, so the frame rate on a real one hasn't been measured.
-- **The panels** are measured at 47 phone sizes, from 280 pixels wide and 270 high, with and without a touch screen. That's in Chromium alone, with no real phone.
-- **Whoever is sent** is drawn in full from that moment on. Walkers and crowds are sent among strollers in random junctions, where they find room as promised, touch nobody and take nobody's turn.
 
-Beside the proofs, a bystander in the tests keeps its own record of when each wait began, from what it can see. It checks the desk against that at every tick, while crowds are sent and roads are changed or held.
+### Waiting
+- A car's or a bus's wait starts 54 m from the line, even in a queue. One that stands farther back isn't waiting yet, so someone who comes later down another road can be booked first.
+- A walker's wait starts 2 m from the line, or when it first stands still in a queue, however far back. Shuffling forward doesn't restart it.
+- When a wait starts, so does that of anyone who set out earlier in the same lane or on the same sidewalk and isn't waiting yet. Nobody is booked before those travelers.
+- A request is granted exactly when its squares are free and nobody who asked earlier is past the waiting limit, even for other squares. Those who first ask in the same tick count as equals. Once the overdue one is booked, a later one may still cross first, in a gap that doesn't delay it.
+- Nobody loses their place until they've gone, and only those who are still there without a booking can hold anyone up. Changing the roads or sending a traveler alters neither the clock nor the limit.
+- The junction never locks up. If anyone is waiting and all the bookings have run out, one of them is booked in the next tenth of a second. But while you hold a road, nobody is booked, so everyone stops at the lines and their waits run on.
 
-### Where the brief was silent
-- Someone who's past the limit holds up every later request, even one for other squares. Once they have their booking, a later one may still cross before them, in a gap that doesn't delay them. Those who first ask in the same tick count as equals.
-- Bookings mean nothing in a junction of another shape. So when the shape changes, anyone who's too far along to stop, or whose lane or way around is gone, fades away. The rest lose their bookings, but their waits count from when they first began, including any time that they spent booked. Choosing another junction is a change of shape too.
-- A crosswalk is 4.5 m wide, and ends 3 m short of its stop line. The junction doesn't grow for it, so neighbors join at a tight corner. Walkers who go opposite ways keep to their right, in two files, so they needn't take turns.
-- Any number of crosswalks can be closed. With two or more, some walkers have a closed one on both ways around, and they never take to the asphalt. Such a walker doesn't set out, and one who's already there fades at the change of shape. So fewer walkers come than the sliders say, and the figures leave out those who stayed away. The page says so as you close one. With all of them closed, a tap, W and C send nobody, and say why.
-- Hanging back is tried in steps of 0.2 s, and is counted from the request. Someone who follows a booked leader may take longer to reach the line than they'd hang back by themselves.
-- A crosswalk's stripes give their own cool light, and the paths are dimmed where they pass over it. Around a walker, the stripes give way to its lantern's pool. Travelers, squares and stepping stones are drawn on top at full strength.
+**Those rules are proved.** Beside the proofs, a bystander in the tests keeps its own record of when each wait began, and checks the desk against it at every tick.
+
+**The rest is only tested:**
+- Those who set out earlier stay ahead, bookings do run out, and the search for a crossing comes to an end.
+- A traveler takes the earliest free crossing that needs up to 5.6 s of hanging back, or 30 s once it's past the limit. That's counted from the request, in steps of 0.2 s, and one who follows a booked leader may take longer to reach the line. Tests compare this with a plain search, and each preset's first minute with a recording.
+- Nothing limits a wait under overload, above all if many are walkers, who each take their turn and are slow to cross. With every slider at its top, the longest that was measured was about three minutes, or two with crosswalks. Closing one nearly doubles that.
+- In two minutes of rush hour on Five ways, no wait reaches a minute. In a random junction, or an awkward one with a crosswalk closed, all who are there ten seconds into a rush hour are booked within two more minutes. After random meddling, a junction empties once nobody else comes.
+- On every preset, three crowds in a row are all booked within three minutes, with crosswalks on, off, or with Amber's closed. In those minutes, vehicles cross in at most 22 s on average. It's about 19 s without crosswalks and 16 s with them.
+
+### Roads, and changes of shape
+A junction has three to seven roads, with different names and at least 40° apart. The list has five junctions to start from, and keeps the last one that you changed as "Your own". Nothing is saved, so the page always opens the same way.
+
+The *shape* changes when you swing, lay or remove a road, change its lanes, choose another junction, switch Crosswalks, or close or reopen a crosswalk while they're on. Every booking is then void. Those who can't stop for the line fade away, and so do those whose lane, road or way around is gone. The rest keep their speed and their distance from the line, and get a course through the new junction. Their waits count from when they first began, including any time that they spent booked. Any other change to the roads, such as to their demand, disturbs nobody.
+
+**It's proved** that there are at least three roads, named and spaced like that. It's also proved which changes are of shape, who fades and what the rest keep, given the ways around that are found. The list is only tested.
+
+### Crosswalks
+- The Crosswalks switch (X) starts off, stays as it's set when you choose another junction, and doesn't make one "Your own".
+- While it's on, every road has a crosswalk unless you close it with "Crosswalk here" on the road's card, which leaves plain asphalt. That setting stays with its road and its junction, and changing it makes the junction "Your own". While Crosswalks is off, it's hidden and remembered, and makes no difference to the traffic.
+- A crosswalk is 4.5 m wide, ends 3 m short of its stop line, and gives nobody priority. The junction doesn't grow for it, so neighbors join at a tight corner.
+- With crosswalks on, a walker goes around the junction on one booking, on paving and open crosswalks alone. Those who go opposite ways keep to their right, in two files, so they needn't take turns.
+- A walker goes the way that has fewer crosswalks, or clockwise if they tie. If that way takes a closed one, it goes the other way, however long. If both do, it doesn't set out.
+- Any number can be closed. With two or more, fewer walkers come than the sliders say, and the figures leave out those who stay away. The page says so as you close one. With all of them closed, a tap, W and C send nobody, and say why.
+
+**It's proved** that the right one of the two ways is chosen, given the crosswalks in order around the junction, and that it takes two closed ones to leave a walker with no way. **The rest is only tested,** including that order, and that the walker then walks the way that was chosen. Tests follow its corners, sides and middle every 20 cm, in preset, awkward and random junctions and at each angle of a tight corner, with crosswalks open and closed.
+
+### Sending travelers
+- **B sends a bus** down the chosen road, or else any road. It starts 60 m to 181 m short of the line, which is outside most windows.
+- **W sends a walker** across the chosen road, or else through the middle. With crosswalks on, it goes clockwise over the chosen road's, or else the first road's in the toolbar. If that's closed, it takes the next open one clockwise.
+- **A tap on the junction sends a walker** across near that spot. With crosswalks on, it takes the open one whose middle is nearest, from its nearer end.
+- **C sends a crowd,** by drawing three walkers for each road. If those who have a way around all find their sidewalk full, one crosses that road from whichever side has room.
+- A sidewalk always has room while fewer than three walkers who are coming down it have yet to pass its line. The newcomer starts 1 m short of the line, or else falls in behind them, however far back that is. Behind three or more, there's room only if it can start within 12 m of the line.
+- If W or a tap finds no room, the walker starts from the crosswalk's other end. With crosswalks off, it takes the next nearest walk, which may start on another road. When nobody can set out, the page says so.
+- Whoever you send shows at once where they start, even while the town is paused.
+
+**It's proved** that a walker who's sent has room behind fewer than three, unless it's found to have no way around. Given W's or a tap's walks in order of preference, at most one walker sets out, and it never passes over a walk that has such room. It's also proved that the crosswalk found for W is the junction's next open one, and that one is found unless all are closed. **The rest is only tested,** including those walks and their order, and where the walker starts. That a crowd leaves out no road that has room is tested with crosswalks off or all open.
+
+### The figures
+- "Bookings a minute" is twice the number of different travelers who were booked in the last 30 seconds. Each counts once, by their latest booking. One that was voided counts until it's replaced or is 30 seconds old, even if its traveler has faded away.
+- "Average wait" is the mean of what those travelers had waited at that booking, from when their wait first began. "Longest wait now" is the longest that's still going on.
+- "A vehicle crosses in" and "a walker crosses in" are means over those who left the junction in the last 30 seconds, of the time from when their wait first began until they left. Buses are vehicles, and with nobody to count there's a dash. Anyone who fades first never counts, and a walker who goes the long way around may not count for more than a minute.
+
+**It's proved** that the tally keeps what it's told of for just those 30 seconds, that "bookings a minute" is twice the number of travelers that it has kept, and when there's a dash. **It's only tested** that it's told of everyone with their true times, and that the other figures are right. Tests compare the averages with the bystander's record while the town is meddled with at random.
+
+### The controls
+- Drag a road to swing it. Drag on open ground, or press R, to lay another.
+- Tap a road, or its dot in the toolbar, to open its card and do nothing else. The card sets its cars, buses, walkers and lanes, or removes it, and the arrow keys on its bearing swing it. A tap on open ground or on that dot closes the card.
+- For a tap, the junction reaches from the middle to 7 m past the roads' mouths, except on a road or its sidewalks. A press that begins there is a tap where it began, however far it slips, and lays a road only once it's dragged out of that area.
+- Scroll, pinch, or press + and − to zoom. P pauses, M slows the town down, and S hides the squares. The toolbar has a button for each letter, and the title card sets the waiting limit.
+- A letter acts once as it goes down, wherever the focus is, and separate presses all count, however quick. The zoom keys, and the arrow keys on a slider, repeat while they're held.
+- A paused town stays still while you change it, and the page starts paused if your device asks for less motion. The town sleeps while its tab is hidden or the browser has no GPU for it, and then goes on from where it was.
+
+### What the page shows
+- A thick ring fills around whoever is waiting, and turns red at the limit.
+- Whoever stands behind their line with a booking wears a thin, dashed ring, in their road's color or a walker's lantern's. It shows only while they stand, and drains steadily from full at their booking to empty as they pass the line.
 - The paths are drawn bent around walkers. The vehicles themselves keep to their true paths, and miss the walkers by their timing.
-- The town sleeps while its tab is hidden or the browser has no GPU for it, and then goes on from where it was.
-- The page starts paused if your device asks for less motion.
+- A crosswalk's stripes give their own cool light, and the paths are dimmed over it. Around a walker, the stripes give way to its lantern's pool. Travelers, squares and stepping stones are drawn on top at full strength.
+- On a phone, either way up, no panel overlaps another or leaves the window, and the figures and the waiting limit show without scrolling. "Crosswalk here" makes a road's card no larger. A notice can cover a panel for its five seconds.
+- On a phone that's held sideways, the toolbar keeps to one row, and the cards keep to either side of Five ways' crosswalks unless you zoom in. Under 360 pixels high, the hint is shortened or left out, and a road's card may have to be scrolled.
+
+**The controls and the page are only tested.** Tests press, drag, tap and pinch, read the panels and look at the picture's pixels. They measure the panels at 48 phone sizes, from 280 pixels wide and 270 high. They use Chromium's emulated touch screen and a software GPU, so no real phone has been tried, and the frame rate on a real GPU hasn't been measured.
 
 ## The code
 It's all in site/src.
 
-| | |
+| Where | What it has |
 |-|-|
-| rules/ | Motion, the ledger, the desk, plans, crossings and journeys, in whole numbers and with their claims. No other code can write a ledger, a plan or a booking |
-| town/ | The junction's shape, each traveler's course, a walker's route and path over the crosswalks, the search for a plan, the queues, the traffic, and the scenery. safety.stet proves that no two footprints meet |
-| world, exposure, tally | The town in real time, its threads of light, and its figures |
-| picture/ | The shaders. Start with stage.stet, which draws them in order |
-| app, controls, pointer, panels/ | The page |
+| rules/ | This has motion, the ledger, the desk, plans, crossings and journeys, in whole numbers and with their claims. No other code can write a ledger, a plan or a booking. |
+| town/ | This has the junction's shape, each traveler's course, the search for a plan, and the queues. Start with `tick` in traffic.stet. room.stet decides where a newcomer starts, and safety.stet proves that no two footprints meet. The tests share samples.tests and bystander.tests. |
+| world, exposure, tally | These run the town in real time, and keep its threads of light and its figures. |
+| picture/ | These are the shaders. Start with stage.stet, which draws them in order. |
+| app, controls, pointer, camera, panels/ | These make the page. |
+| page_tests/ | These test the page, with a file for each subject. They share what's in helpers/. |
 
 The page uses Stet's look, icons, gestures, shortcuts, toasts and tooltips. It leaves out extra/zoomable, which pans a picture that has edges, because a drag here moves a road and the camera stays on the junction.

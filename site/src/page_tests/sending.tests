@@ -12,9 +12,10 @@ import ../town/squares { Body }
 import ../town/traveler { Traveler }
 import ../world { World }
 import ./helpers/picture { Picture, brightness, five_ways, skip }
-import ./helpers/twin { first_world, sent_into }
+import ./helpers/twin { figures_of, first_world, sent_into }
 import ./helpers/viewer {
-  catch_up, choose_junction, desktop, figures_on_card, open_page, press_keys, run_town, stroke,
+  card_title, catch_up, choose_junction, desktop, figures_on_card, open_page, press_keys, run_town,
+  stroke,
 }
 
 with test_tabs
@@ -207,4 +208,28 @@ test "Rose Road has room for eleven buses, and the page says so at the twelfth" 
   tab = open_page(is_paused: true, size: desktop)
   tab.click("Rose Road")
   expect_room_for(tab, "b", 11)
+}
+
+test "README.md's example runs as shown, however long the viewer has watched first" {
+  set_time_limit(12m)
+  var world = first_world()
+  (tab, seconds) = (open_page(is_paused: true), each(1, 7, 30))
+  run_town(tab, 1s * seconds)
+  world.run_for(F32(seconds))
+  press_keys(tab, ["x", "w"])
+  world.arrange(five_ways.with_crosswalks(true), 60, false)
+  [walker] = sent_into(edit world, :walker(none)) else panic("W sends one")
+  expect walker.course.trip.from.road == :amber and walker.course.trip.to.road == :amber
+  tab.set_gpu_drawing(true)
+  catch_up()
+  expect shows_walker(Picture(tab), world, walker)
+
+  tab.set_gpu_drawing(false)
+  run_town(tab, 10s)
+  world.run_for(10)
+  expect world.traffic.desk.served.has(walker.id()) and figures_on_card(tab) == figures_of(world)
+
+  press_keys(tab, ["r"])
+  expect card_title(tab) == ["Violet Drive"] and tab.value("Bearing") == "6"
+  expect tab.count(css(".swatch")) == 6 and tab.value("Junction") == ""
 }
