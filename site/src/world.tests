@@ -8,7 +8,7 @@ import ./town/junction { Way }
 import ./town/layout { Demand, Road, RoadName }
 import ./town/presets { Preset }
 import ./town/samples {
-  Edit, Surface, controls_after, car_before_a_gap, closing, none_at_all, sidewalk, surface_at,
+  Edit, Surface, car_before_a_gap, closing, controls_after, none_at_all, sidewalk, surface_at,
   trips_sent, walk_over, with_demand,
 }
 

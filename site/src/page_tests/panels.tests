@@ -6,7 +6,7 @@ import ../town/layout { RoadName }
 import ../town/presets { Preset }
 import ./helpers/picture { Picture, five_ways }
 import ./helpers/viewer {
-  canvas, catch_up, desktop, figures_on_card, open_page, press_keys, resize, switch_crosswalk,
+  canvas, desktop, figures_on_card, open_page, press_keys, resize, switch_crosswalk,
 }
 
 with test_tabs

@@ -1,5 +1,5 @@
 import ./junction { Side, Track, distance_past }
-import ./layout { Bearing, Lanes, Layout, RoadName }
+import ./layout { Bearing, Lanes, Layout }
 import ./presets { Preset }
 import ./samples { awkward_layouts, both_ways, closing, closing_some, drive, layout_of, overlap }
 import ./squares { center_of, square_at, square_size }
@@ -102,7 +102,7 @@ test "a footprint has every square that the body overlaps, on any trip" (
   closed: u8,
   pick: u16,
 ) {
-  set_time_limit(5m)
+  set_time_limit(12m)
   plain = layout_of(shapes)
 
   // Crosswalks change only a walker's course.

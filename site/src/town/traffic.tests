@@ -3,16 +3,16 @@ import ../rules/ledger { Hold, Square }
 import ../rules/motion { acceleration, braking }
 import ./bystander { Bystander }
 import ./course { meters }
-import ./errands { Errand }
-import ./junction { Side, Way }
+import ./junction { Way }
 import ./layout { Bearing, Demand, Lanes, RoadName }
 import ./presets { Preset }
 import ./samples {
-  Edit, awkward_layouts, controls_after, both_ways, car_before_a_gap, closing, closing_some, drive,
+  Edit, awkward_layouts, both_ways, car_before_a_gap, closing, closing_some, controls_after, drive,
   layout_of, none_at_all, overlap, rush_hour, sidewalks_of, surface_at, trips_sent, walk_over,
   with_demand,
 }
 import ./squares { square_at }
+import ./errands
 
 fn expect_no_collision(traffic: Traffic, share: F32) {
   bodies = traffic.travelers.map(traveler => traveler.course.body_at(traveler.along(share)))
